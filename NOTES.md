@@ -1,0 +1,15 @@
+# Notes
+
+## Open questions
+- **May a task use bandwidth that was just given up?** Jobs that were admitted before the bandwidth was lowered keep their deadlines, and so still need the old share. A task that ran in that share at once could miss a deadline, though the sum is at most one. So the task is admitted, as the spec says, and its reply gives a start time, by which those jobs are due.
+- **Is the "previous deadline" the rounded one?** It's taken to be the one that was answered, so each job can add up to a microsecond of slack.
+- **Should a task or a job be removable?** The spec has no such request, so there is none. A mistaken task keeps its share, and a job with an arrival far in the future pushes back every later deadline, until the server is given a new data folder.
+
+## Rules that must always hold
+1. A job's deadline is the later of its arrival and the previous deadline, plus its cost divided by the reserved bandwidth, worked out exactly and rounded up to the next microsecond.
+2. Deadlines never decrease in order of admission.
+3. The tasks' utilizations and the reserved bandwidth never add up to more than one, as exact fractions.
+4. Nothing that was admitted makes a task or a job miss its deadline.
+5. A refused request changes nothing.
+6. What was confirmed survives a crash or a power failure.
+7. Only an operator can change the bandwidth or read the schedule, and a stranger can do nothing.
