@@ -1,0 +1,38 @@
+// Keeps the schedule on disk as a log of commands, which run one at a time.
+import bytes { Bytes }
+import error
+import server/state_machine
+import ./schedule { Refusal, Schedule }
+import ./units { Bandwidth, Micros }
+
+pub type Command = admit_job(arrival: Micros, cost: Micros)
+
+pub Command is Bytes
+
+pub type Answer = deadline(Micros)
+
+pub shared port Engine = state_machine.Machine<Schedule, Command, (), Answer, Refusal, ()>
+
+// Loads the schedule from `folder`, and takes commands for as long as `serve` runs.
+pub fn run(folder: Path, initial_bandwidth: Bandwidth, serve: concurrent fn() fails error.Error) {
+  state_machine.run(
+    Engine,
+    folder,
+    () => Schedule(initial_bandwidth),
+    execute: apply,
+    look_up: (_, _) => (),
+    serve: serve,
+  )
+}
+
+// Returns once the command is on disk.
+pub fn execute(command: Command) -> Answer { state_machine.execute(Engine, command) }
+
+fn apply(edit schedule: Schedule, command: Command) -> Answer fails Refusal {
+  // A refused command changes nothing. The log doesn't roll one back, so this has to hold.
+  claim if fails { identical(schedule, old schedule) }
+
+  match command {
+    :admit_job(arrival, cost) => :deadline(schedule.admit_job(arrival, cost))
+  }
+}

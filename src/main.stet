@@ -1,0 +1,39 @@
+// admitter --listen HOST:PORT [--data DIR] [--initial-bandwidth N/D]
+//
+// Admits aperiodic jobs beside periodic tasks. README.md describes the protocol.
+import cli
+import net
+import system
+import tasks
+import server/listener
+import server/state_machine
+import ./engine { Engine }
+import ./talk
+import ./units
+
+data Options is cli.Cli {
+  listen: net.Address,               // where clients connect
+  data: cli.File?,                   // the folder that holds the schedule (data by default)
+  initial_bandwidth: Text = "1/10",  // the share reserved for jobs, if the folder is new
+}
+
+fn listen(address: net.Address) {
+  has_listened = listener.serve(
+    address.host,
+    address.port,
+    talk.options,
+    port => Console.line("listening on {address.line_with_port(port)}"),
+    connection => talk.handle_connection(edit connection),
+    talk.send_goodbye,
+  )
+  if not has_listened { tasks.quit(1) }
+}
+
+fn main() {
+  system.private_file_modes()  // so that this machine's other users can't read what it saves
+  options = cli.read<Options>("admitter")
+  bandwidth = units.parse_bandwidth(options.initial_bandwidth)
+    else fail cli.invalid("admitter", "--initial-bandwidth must be N/D, with 1 <= N <= D")
+  folder: Path = options.data?.path() else "data"
+  with Engine = state_machine.new() { engine.run(folder, bandwidth, () => listen(options.listen)) }
+}

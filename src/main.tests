@@ -1,0 +1,70 @@
+// These tests run the real main on a simulated network, disk and clock.
+import server/scenarios { checkpoint, power_loss, send_sigterm, set_disk_fault, start, write_bytes }
+
+with scenarios
+
+fn with_server(scenario: fn()) {
+  settings = ["--listen", "127.0.0.1:8090", "--initial-bandwidth", "1/4"]
+  scenarios.run(main, settings: settings, scenario)
+}
+
+// Sends a request on the named connection, which stays open. Returns the reply, which is empty if
+// there wasn't one.
+fn send(connection: Str, request: Str) -> Text {
+  write_bytes(connection, "{request}\n", 10s).bytes().utf8_lossy().trim_end()
+}
+
+test "jobs from all clients share one chain of deadlines" {
+  with_server(() => {
+    expect send("a", "JOB 3 1\nJOB 9 2") == "OK 7\nOK 17"
+    expect send("b", "JOB 14 1") == "OK 21"
+  })
+}
+
+test "a refused request leaves the connection open" {
+  with_server(() => {
+    expect send("a", "JOB 1\nJOB 9223372036854775807 1\nJOB 0 1") == "ERR bad\nERR range\nOK 4"
+  })
+}
+
+test "a line that isn't a request closes the connection, and the lines after it aren't run" {
+  with_server(() => {
+    line = each("HELLO", "JOB 0 {"0".repeat(1_024)}")
+    reply = write_bytes("a", "{line}\nJOB 0 1\n", 1s)
+    expect reply.bytes() == "ERR unknown\n" and reply.is_closed()
+    expect send("b", "JOB 0 1") == "OK 4"
+  })
+}
+
+test "the last deadline survives a shutdown and a power failure" {
+  with_server(() => {
+    expect send("a", "JOB 0 1") == "OK 4"
+    since = checkpoint()
+    send_sigterm()
+    expect since.exit_codes() == [0]
+
+    start([])
+    expect send("b", "JOB 0 1") == "OK 8"
+    power_loss()
+    start([])
+    expect send("c", "JOB 0 1") == "OK 12"
+  })
+}
+
+test "a job that can't be saved isn't admitted" {
+  with_server(() => {
+    set_disk_fault(:full)
+    expect send("a", "JOB 0 100") == "ERR down"
+    set_disk_fault(:ok)
+    scenarios.wait(10s)
+    expect send("b", "JOB 0 1") == "OK 4"
+  })
+}
+
+test "a bandwidth that isn't a share of the processor stops the start" {
+  scenarios.run(main, autostart: false, () => {
+    bandwidth = each("0/1", "3/2", "1/0", "0.5")
+    result = scenarios.run_command("--listen 127.0.0.1:8090 --initial-bandwidth {bandwidth}")
+    expect result.exit_code == 2
+  })
+}

@@ -1,0 +1,29 @@
+// Turns lines into requests, and answers into lines. README.md describes the protocol.
+import ./engine { Answer, Command }
+import ./units { parse_micros }
+
+pub type ParseError =
+  | unknown  // The line doesn't begin with a request's name.
+  | bad      // An argument is missing, extra, malformed or out of range.
+
+pub fn parse(line: [u8]) -> Command fails ParseError {
+  words = (line.utf8() else fail ParseError.unknown).words().list()
+  [name, ..] = words else fail ParseError.unknown
+  command = match name {
+    "JOB" => parse_job(words[1..])
+    else => fail ParseError.unknown
+  }
+
+  command else fail ParseError.bad
+}
+
+fn parse_job(arguments: [Str]) -> Command? {
+  [arrival, cost] = arguments else return none
+  :admit_job(try parse_micros(arrival), try parse_micros(cost))
+}
+
+pub fn format_answer(answer: Answer) -> Text {
+  match answer {
+    :deadline(time) => "OK {time}\n"
+  }
+}

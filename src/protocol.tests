@@ -1,0 +1,22 @@
+test "a job has an arrival and a cost" {
+  expect parse("JOB 5 7") == :admit_job(5, 7)
+  expect parse(" JOB  0\t9223372036854775807 ") == :admit_job(0, Int.max_value())
+}
+
+test "a request with a wrong argument is bad" {
+  line = each(
+    "JOB",
+    "JOB 1",
+    "JOB 1 2 3",
+    "JOB -1 2",
+    "JOB +1 2",
+    "JOB 1 2.5",
+    "JOB 9223372036854775808 1",
+  )
+  expect parse(line) fails :bad
+}
+
+test "any other line is unknown" {
+  expect parse(each("", "job 1 2", "GET / HTTP/1.1")) fails :unknown
+  expect parse([0xff]) fails :unknown
+}

@@ -1,0 +1,24 @@
+fn with_bandwidth(numerator: Int, denominator: Int) -> Schedule {
+  Schedule(Bandwidth { numerator, denominator })
+}
+
+test "a job starts at the later of its arrival and the previous deadline" {
+  var schedule = with_bandwidth(1, 4)
+  expect schedule.admit_job(3, 1) == 7
+  expect schedule.admit_job(9, 2) == 17
+  expect schedule.admit_job(14, 1) == 21
+  expect schedule.admit_job(21, 1) == 25
+  expect schedule.admit_job(0, 0) == 25
+}
+
+test "the next job builds on the rounded deadline" {
+  var schedule = with_bandwidth(2, 3)
+  expect schedule.admit_job(0, 1) == 2
+  expect schedule.admit_job(0, 1) == 4
+}
+
+test "a job whose deadline is out of range leaves the last deadline alone" {
+  var schedule = with_bandwidth(1, 4)
+  expect schedule.admit_job(Int.max_value() - 3, 1) fails :range
+  expect schedule.admit_job(0, 1) == 4
+}

@@ -1,0 +1,20 @@
+// The quantities that requests are made of.
+import bytes { Bytes }
+
+// A time or a length of time, in microseconds. The clients choose when time 0 is.
+pub type Micros = Int where it >= 0
+
+// A share of the processor, above zero and at most one.
+pub data Bandwidth { numerator: Int, denominator: Int } where 1 <= numerator <= denominator
+
+pub Bandwidth is Bytes
+
+pub fn parse_micros(text: Str) -> Micros? { Micros.of(try text.parse_digits(10)) }
+
+// Reads a fraction such as "1/5".
+pub fn parse_bandwidth(text: Str) -> Bandwidth? {
+  (above, below) = text.cut('/')
+  numerator = try above.parse_digits(10)
+  denominator = try (try below).parse_digits(10)
+  if 1 <= numerator <= denominator { Bandwidth { numerator, denominator } } else { none }
+}
