@@ -3,13 +3,15 @@ import bytes { Bytes }
 import error
 import server/state_machine
 import ./schedule { Refusal, Schedule }
-import ./units { Bandwidth, Micros }
+import ./units { Bandwidth, Micros, Period, TaskName }
 
-pub type Command = admit_job(arrival: Micros, cost: Micros)
+pub type Command =
+  | register(name: TaskName, cost: Micros, period: Period)
+  | admit_job(arrival: Micros, cost: Micros)
 
 pub Command is Bytes
 
-pub type Answer = deadline(Micros)
+pub type Answer = done | deadline(Micros)
 
 pub shared port Engine = state_machine.Machine<Schedule, Command, (), Answer, Refusal, ()>
 
@@ -33,6 +35,10 @@ fn apply(edit schedule: Schedule, command: Command) -> Answer fails Refusal {
   claim if fails { identical(schedule, old schedule) }
 
   match command {
+    :register(name, cost, period) => {
+      schedule.register(name, cost, period)
+      :done
+    }
     :admit_job(arrival, cost) => :deadline(schedule.admit_job(arrival, cost))
   }
 }

@@ -51,6 +51,19 @@ test "the last deadline survives a shutdown and a power failure" {
   })
 }
 
+test "tasks keep their shares after a shutdown and a power failure" {
+  with_server(() => {
+    expect send("a", "TASK flow 1 3") == "OK"
+    send_sigterm()
+    start([])
+    expect send("b", "TASK heat 5 12") == "OK"
+    power_loss()
+    start([])
+    expect send("c", "TASK more 1 1000000") == "ERR overload"
+    expect send("c", "TASK flow 1 4") == "ERR exists"
+  })
+}
+
 test "a job that can't be saved isn't admitted" {
   with_server(() => {
     set_disk_fault(:full)

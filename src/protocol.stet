@@ -1,6 +1,6 @@
 // Turns lines into requests, and answers into lines. README.md describes the protocol.
 import ./engine { Answer, Command }
-import ./units { parse_micros }
+import ./units { parse_micros, Period, TaskName }
 
 pub type ParseError =
   | unknown  // The line doesn't begin with a request's name.
@@ -10,11 +10,17 @@ pub fn parse(line: [u8]) -> Command fails ParseError {
   words = (line.utf8() else fail ParseError.unknown).words().list()
   [name, ..] = words else fail ParseError.unknown
   command = match name {
+    "TASK" => parse_task(words[1..])
     "JOB" => parse_job(words[1..])
     else => fail ParseError.unknown
   }
 
   command else fail ParseError.bad
+}
+
+fn parse_task(arguments: [Str]) -> Command? {
+  [name, cost, period] = arguments else return none
+  :register(try TaskName.of(name), try parse_micros(cost), try Period.of(try parse_micros(period)))
 }
 
 fn parse_job(arguments: [Str]) -> Command? {
@@ -24,6 +30,7 @@ fn parse_job(arguments: [Str]) -> Command? {
 
 pub fn format_answer(answer: Answer) -> Text {
   match answer {
+    :done => "OK\n"
     :deadline(time) => "OK {time}\n"
   }
 }

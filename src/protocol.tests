@@ -1,3 +1,9 @@
+test "a task has a name, a cost and a period" {
+  expect parse("TASK Node-1.flow_a 5 7") == :register("Node-1.flow_a", 5, 7)
+  expect parse("TASK {"n".repeat(64)} 0 1") succeeds
+  expect parse("TASK {"n".repeat(65)} 0 1") fails :bad
+}
+
 test "a job has an arrival and a cost" {
   expect parse("JOB 5 7") == :admit_job(5, 7)
   expect parse(" JOB  0\t9223372036854775807 ") == :admit_job(0, Int.max_value())
@@ -5,6 +11,11 @@ test "a job has an arrival and a cost" {
 
 test "a request with a wrong argument is bad" {
   line = each(
+    "TASK flow 1",
+    "TASK flow 1 0",
+    "TASK flow -1 2",
+    "TASK a/b 1 2",
+    "TASK é 1 2",
     "JOB",
     "JOB 1",
     "JOB 1 2 3",

@@ -2,16 +2,58 @@
 import bytes { Bytes }
 import server/state_machine
 import ./deadline
-import ./units { Bandwidth, Micros }
+import ./periodic { Task, TaskSet }
+import ./units { Bandwidth, Micros, Period, TaskName }
+
+// This quota bounds the size of the exact total, and so the time that a request can take.
+const max_tasks = 10_000
 
 pub type Refusal =
-  | range  // The job's deadline would be too late to represent.
+  | overload  // The utilizations and the bandwidth would add up to more than one.
+  | exists    // A different task has that name.
+  | full      // There are already `max_tasks` tasks.
+  | range     // The job's deadline would be too late to represent.
 
-pub type Schedule { pub readonly bandwidth: Bandwidth, pub readonly last_deadline: Micros = 0 }
+pub type Schedule {
+  pub readonly bandwidth: Bandwidth,
+  pub readonly last_deadline: Micros = 0,
+  pub readonly registered: TaskSet,
+}
+  // The tasks and the reserved bandwidth never add up to more than one.
+  claim periodic.fit_beside(@registered.tasks, @bandwidth)
+
   // Deadlines never decrease.
   claim every method except [restore] { @last_deadline >= old @last_deadline }
 
-pub fn Schedule.new(bandwidth: Bandwidth) -> Schedule { Schedule { bandwidth } }
+pub fn Schedule.new(bandwidth: Bandwidth) -> Schedule {
+  Schedule { bandwidth, registered: TaskSet() }
+}
+
+// Registering the same task again succeeds and adds nothing, so a client can safely retry.
+pub fn Schedule.register(edit self, name: TaskName, cost: Micros, period: Period) fails Refusal {
+  spec before = old @registered.tasks
+  spec wanted = Task { name, cost, period }
+
+  // A new task is refused only if it doesn't fit, or the quota is used up.
+  claim if before.all(task => task.name != name) {
+    succeeds == (before.size < max_tasks and periodic.fit_beside(before + [wanted], @bandwidth))
+      and if succeeds { @registered.tasks == before + [wanted] }
+  } else {
+    identical(self, old self)
+  }
+
+  claim if succeeds { @registered.tasks.has(wanted) }
+  claim @bandwidth == old @bandwidth and @last_deadline == old @last_deadline
+  claim if fails { identical(self, old self) }
+
+  if @registered.tasks.first_where(task => task.name == name) is some(known) {
+    if known.cost != cost or known.period != period { fail Refusal.exists }
+    return
+  }
+
+  if @registered.tasks.size >= max_tasks { fail Refusal.full }
+  if not @registered.add_if_fits(Task { name, cost, period }, @bandwidth) { fail Refusal.overload }
+}
 
 // Returns the job's deadline.
 pub fn Schedule.admit_job(edit self, arrival: Micros, cost: Micros) -> Micros fails Refusal {
@@ -19,7 +61,7 @@ pub fn Schedule.admit_job(edit self, arrival: Micros, cost: Micros) -> Micros fa
   claim succeeds == deadline.supplies(@bandwidth, Int.max_value() - earliest, cost)
   claim if succeeds { deadline.is_exact(result, earliest, cost, @bandwidth) }
   claim if succeeds { @last_deadline == result }
-  claim @bandwidth == old @bandwidth
+  claim @bandwidth == old @bandwidth and @registered.tasks == old @registered.tasks
   claim if fails { identical(self, old self) }
 
   due = deadline.after(max(arrival, @last_deadline), cost, @bandwidth) else fail Refusal.range
@@ -29,18 +71,27 @@ pub fn Schedule.admit_job(edit self, arrival: Micros, cost: Micros) -> Micros fa
 
 // ## Snapshots
 
-pub type SavedRow = reservation(bandwidth: Bandwidth, last_deadline: Micros)
+// The reservation comes first. The total utilization isn't saved, but worked out again.
+pub type SavedRow = reservation(bandwidth: Bandwidth, last_deadline: Micros) | task(Task)
 
 pub SavedRow is Bytes
 
 pub Schedule is state_machine.InRows {
   Row = SavedRow
 
-  fn each_row(self, save: fn(take SavedRow)) { save(:reservation(@bandwidth, @last_deadline)) }
+  fn each_row(self, save: fn(take SavedRow)) {
+    save(:reservation(@bandwidth, @last_deadline))
+    for task in @registered.tasks { save(:task(task)) }
+  }
 
   fn restore(edit self, row: SavedRow) {
     match row {
-      :reservation(bandwidth, last_deadline) => self = Schedule { bandwidth, last_deadline }
+      :reservation(bandwidth, last_deadline) => {
+        self = Schedule { bandwidth, last_deadline, registered: TaskSet() }
+      }
+      :task(task) => {
+        if not @registered.add_if_fits(task, @bandwidth) { panic("the saved tasks don't fit") }
+      }
     }
   }
 }

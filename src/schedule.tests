@@ -22,3 +22,19 @@ test "a job whose deadline is out of range leaves the last deadline alone" {
   expect schedule.admit_job(Int.max_value() - 3, 1) fails :range
   expect schedule.admit_job(0, 1) == 4
 }
+
+test "a task is refused if it doesn't fit beside the others and the bandwidth" {
+  var schedule = with_bandwidth(1, 4)
+  schedule.register("flow", 1, 3)
+  expect schedule.register("heat", 1, 2) fails :overload
+  schedule.register("heat", 5, 12)
+}
+
+test "a task can be registered again, but not changed" {
+  var schedule = with_bandwidth(1, 4)
+  schedule.register("flow", 3, 4)
+  schedule.register("flow", 3, 4)
+  expect schedule.register("flow", 2, 4) fails :exists
+  expect schedule.register("flow", 3, 5) fails :exists
+  expect schedule.registered.tasks.size == 1
+}

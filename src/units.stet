@@ -3,6 +3,11 @@ import bytes { Bytes }
 
 // A time or a length of time, in microseconds. The clients choose when time 0 is.
 pub type Micros = Int where it >= 0
+pub type Period = Int where it >= 1
+
+const name_characters = ascii_set_where(c => c.is_letter() or c.is_digit() or c is '-' | '_' | '.')
+
+pub type TaskName = Text where 1 <= it.size <= 64 and it.skip(0, name_characters) == it.size
 
 // A share of the processor, above zero and at most one.
 pub data Bandwidth { numerator: Int, denominator: Int } where 1 <= numerator <= denominator

@@ -1,0 +1,69 @@
+// The periodic tasks, and their exact total utilization.
+import big { Integer }
+import bytes { Bytes }
+import ./units { Bandwidth, Micros, Period, TaskName }
+
+pub data Task { name: TaskName, cost: Micros, period: Period }
+
+pub Task is Bytes
+
+// These two are the sum of each task's cost / period, as a fraction that isn't reduced.
+pub spec fn sum_denominator(tasks: [Task]) -> Int {
+  claim result >= 1
+
+  last = tasks.last() else return 1
+  sum_denominator(tasks[..tasks.size - 1]) * last.period
+}
+
+pub spec fn sum_numerator(tasks: [Task]) -> Int {
+  claim result >= 0
+
+  last = tasks.last() else return 0
+  others = tasks[..tasks.size - 1]
+  sum_numerator(others) * last.period + last.cost * sum_denominator(others)
+}
+
+// Whether the tasks' utilizations and `bandwidth` add up to at most one.
+pub spec fn fit_beside(tasks: [Task], bandwidth: Bandwidth) -> Bool {
+  sum_numerator(tasks) * bandwidth.denominator + bandwidth.numerator * sum_denominator(tasks)
+    <= sum_denominator(tasks) * bandwidth.denominator
+}
+
+// It takes big integers, since seven periods of about a second can outgrow 128 bits. It's never
+// reduced, which keeps each step linear in its size: at most 8 bytes a task, above and below.
+type Utilization { numerator: Integer, denominator: Integer }
+
+fn Utilization.plus(self, task: Task) -> Utilization {
+  Utilization {
+    numerator: @numerator.mul_int(task.period).add(@denominator.mul_int(task.cost)),
+    denominator: @denominator.mul_int(task.period),
+  }
+}
+
+fn Utilization.fits_beside(self, bandwidth: Bandwidth) -> Bool {
+  rest = bandwidth.denominator - bandwidth.numerator
+  @numerator.mul_int(bandwidth.denominator).compare(@denominator.mul_int(rest)) <= 0
+}
+
+pub type TaskSet { pub readonly tasks: List<Task>, total: Utilization }
+  claim @total.numerator.value() == sum_numerator(@tasks)
+  claim @total.denominator.value() == sum_denominator(@tasks)
+
+pub fn TaskSet.new() -> TaskSet {
+  claim result.tasks == []
+
+  total = Utilization { numerator: Integer.from_int(0), denominator: Integer.from_int(1) }
+  TaskSet { tasks: [], total }
+}
+
+// Adds the task and returns true, unless it wouldn't fit beside the others and `bandwidth`.
+pub fn TaskSet.add_if_fits(edit self, task: Task, bandwidth: Bandwidth) -> Bool {
+  claim result == fit_beside(old @tasks + [task], bandwidth)
+  claim if result { @tasks == old @tasks + [task] } else { identical(self, old self) }
+
+  total = @total.plus(task)
+  if not total.fits_beside(bandwidth) { return false }
+  @tasks.push(task)
+  @total = total
+  true
+}
