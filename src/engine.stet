@@ -8,10 +8,11 @@ import ./units { Bandwidth, Micros, Period, TaskName }
 pub type Command =
   | register(name: TaskName, cost: Micros, period: Period)
   | admit_job(arrival: Micros, cost: Micros)
+  | set_bandwidth(Bandwidth)
 
 pub Command is Bytes
 
-pub type Answer = done | deadline(Micros)
+pub type Answer = done | start(Micros) | deadline(Micros)
 
 pub shared port Engine = state_machine.Machine<Schedule, Command, (), Answer, Refusal, ()>
 
@@ -35,10 +36,11 @@ fn apply(edit schedule: Schedule, command: Command) -> Answer fails Refusal {
   claim if fails { identical(schedule, old schedule) }
 
   match command {
-    :register(name, cost, period) => {
-      schedule.register(name, cost, period)
+    :register(name, cost, period) => :start(schedule.register(name, cost, period))
+    :admit_job(arrival, cost) => :deadline(schedule.admit_job(arrival, cost))
+    :set_bandwidth(bandwidth) => {
+      schedule.set_bandwidth(bandwidth)
       :done
     }
-    :admit_job(arrival, cost) => :deadline(schedule.admit_job(arrival, cost))
   }
 }

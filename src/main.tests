@@ -53,14 +53,24 @@ test "the last deadline survives a shutdown and a power failure" {
 
 test "tasks keep their shares after a shutdown and a power failure" {
   with_server(() => {
-    expect send("a", "TASK flow 1 3") == "OK"
+    expect send("a", "TASK flow 1 3") == "OK 0"
     send_sigterm()
     start([])
-    expect send("b", "TASK heat 5 12") == "OK"
+    expect send("b", "TASK heat 5 12") == "OK 0"
     power_loss()
     start([])
     expect send("c", "TASK more 1 1000000") == "ERR overload"
     expect send("c", "TASK flow 1 4") == "ERR exists"
+  })
+}
+
+test "a changed bandwidth outlasts a restart, and so does the start time that it set" {
+  with_server(() => {
+    expect send("a", "JOB 0 25\nBANDWIDTH 1/10") == "OK 100\nOK"
+    if each(false, true) { power_loss() } else { send_sigterm() }
+    start([])
+    expect send("b", "JOB 0 1\nTASK flow 9 10") == "OK 110\nOK 100"
+    expect send("b", "BANDWIDTH 1/9") == "ERR overload"
   })
 }
 

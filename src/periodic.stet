@@ -3,7 +3,8 @@ import big { Integer }
 import bytes { Bytes }
 import ./units { Bandwidth, Micros, Period, TaskName }
 
-pub data Task { name: TaskName, cost: Micros, period: Period }
+// A task's first period mustn't begin before `start`.
+pub data Task { name: TaskName, cost: Micros, period: Period, start: Micros }
 
 pub Task is Bytes
 
@@ -54,6 +55,12 @@ pub fn TaskSet.new() -> TaskSet {
 
   total = Utilization { numerator: Integer.from_int(0), denominator: Integer.from_int(1) }
   TaskSet { tasks: [], total }
+}
+
+pub fn TaskSet.fits_beside(self, bandwidth: Bandwidth) -> Bool {
+  claim result == fit_beside(@tasks, bandwidth)
+
+  @total.fits_beside(bandwidth)
 }
 
 // Adds the task and returns true, unless it wouldn't fit beside the others and `bandwidth`.

@@ -1,5 +1,5 @@
 fn TaskSet.offer(edit self, cost: Micros, period: Period, bandwidth: Bandwidth) -> Bool {
-  @add_if_fits(Task { name: "task", cost, period }, bandwidth)
+  @add_if_fits(Task { name: "task", cost, period, start: 0 }, bandwidth)
 }
 
 const tenth = Bandwidth { numerator: 1, denominator: 10 }

@@ -1,6 +1,6 @@
 // Turns lines into requests, and answers into lines. README.md describes the protocol.
 import ./engine { Answer, Command }
-import ./units { parse_micros, Period, TaskName }
+import ./units { parse_micros, parse_bandwidth, Period, TaskName }
 
 pub type ParseError =
   | unknown  // The line doesn't begin with a request's name.
@@ -12,6 +12,7 @@ pub fn parse(line: [u8]) -> Command fails ParseError {
   command = match name {
     "TASK" => parse_task(words[1..])
     "JOB" => parse_job(words[1..])
+    "BANDWIDTH" => parse_set_bandwidth(words[1..])
     else => fail ParseError.unknown
   }
 
@@ -28,9 +29,14 @@ fn parse_job(arguments: [Str]) -> Command? {
   :admit_job(try parse_micros(arrival), try parse_micros(cost))
 }
 
+fn parse_set_bandwidth(arguments: [Str]) -> Command? {
+  [fraction] = arguments else return none
+  :set_bandwidth(try parse_bandwidth(fraction))
+}
+
 pub fn format_answer(answer: Answer) -> Text {
   match answer {
     :done => "OK\n"
-    :deadline(time) => "OK {time}\n"
+    :start(time) | :deadline(time) => "OK {time}\n"
   }
 }

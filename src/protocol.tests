@@ -9,6 +9,11 @@ test "a job has an arrival and a cost" {
   expect parse(" JOB  0\t9223372036854775807 ") == :admit_job(0, Int.max_value())
 }
 
+test "a bandwidth is a fraction" {
+  expect parse("BANDWIDTH 2/6") == :set_bandwidth(units.Bandwidth { numerator: 2, denominator: 6 })
+  expect parse("BANDWIDTH 1/1") succeeds
+}
+
 test "a request with a wrong argument is bad" {
   line = each(
     "TASK flow 1",
@@ -23,6 +28,11 @@ test "a request with a wrong argument is bad" {
     "JOB +1 2",
     "JOB 1 2.5",
     "JOB 9223372036854775808 1",
+    "BANDWIDTH 1",
+    "BANDWIDTH 0/1",
+    "BANDWIDTH 1/0",
+    "BANDWIDTH 3/2",
+    "BANDWIDTH 1/2/3",
   )
   expect parse(line) fails :bad
 }

@@ -17,6 +17,9 @@ pub type Refusal =
 pub type Schedule {
   pub readonly bandwidth: Bandwidth,
   pub readonly last_deadline: Micros = 0,
+  // Jobs that are due by this time may have been promised more than the present bandwidth, so new
+  // tasks start no earlier.
+  pub readonly earliest_start: Micros = 0,
   pub readonly registered: TaskSet,
 }
   // The tasks and the reserved bandwidth never add up to more than one.
@@ -29,10 +32,12 @@ pub fn Schedule.new(bandwidth: Bandwidth) -> Schedule {
   Schedule { bandwidth, registered: TaskSet() }
 }
 
-// Registering the same task again succeeds and adds nothing, so a client can safely retry.
-pub fn Schedule.register(edit self, name: TaskName, cost: Micros, period: Period) fails Refusal {
+// Returns the task's start time. Registering the same task again gives the same answer and adds
+// nothing, so a client can safely retry.
+pub fn Schedule.register(edit self, name: TaskName, cost: Micros, period: Period) -> Micros
+    fails Refusal {
   spec before = old @registered.tasks
-  spec wanted = Task { name, cost, period }
+  spec wanted = Task { name, cost, period, start: old @earliest_start }
 
   // A new task is refused only if it doesn't fit, or the quota is used up.
   claim if before.all(task => task.name != name) {
@@ -42,17 +47,22 @@ pub fn Schedule.register(edit self, name: TaskName, cost: Micros, period: Period
     identical(self, old self)
   }
 
-  claim if succeeds { @registered.tasks.has(wanted) }
-  claim @bandwidth == old @bandwidth and @last_deadline == old @last_deadline
+  claim if succeeds {
+    @registered.tasks.has(Task { name, cost, period, start: result })
+  }
+
+  claim identical(self, Schedule { ..old self, registered: @registered })
   claim if fails { identical(self, old self) }
 
   if @registered.tasks.first_where(task => task.name == name) is some(known) {
     if known.cost != cost or known.period != period { fail Refusal.exists }
-    return
+    return known.start
   }
 
   if @registered.tasks.size >= max_tasks { fail Refusal.full }
-  if not @registered.add_if_fits(Task { name, cost, period }, @bandwidth) { fail Refusal.overload }
+  task = Task { name, cost, period, start: @earliest_start }
+  if not @registered.add_if_fits(task, @bandwidth) { fail Refusal.overload }
+  task.start
 }
 
 // Returns the job's deadline.
@@ -61,7 +71,8 @@ pub fn Schedule.admit_job(edit self, arrival: Micros, cost: Micros) -> Micros fa
   claim succeeds == deadline.supplies(@bandwidth, Int.max_value() - earliest, cost)
   claim if succeeds { deadline.is_exact(result, earliest, cost, @bandwidth) }
   claim if succeeds { @last_deadline == result }
-  claim @bandwidth == old @bandwidth and @registered.tasks == old @registered.tasks
+  claim @bandwidth == old @bandwidth and @earliest_start == old @earliest_start
+  claim identical(@registered, old @registered)
   claim if fails { identical(self, old self) }
 
   due = deadline.after(max(arrival, @last_deadline), cost, @bandwidth) else fail Refusal.range
@@ -69,10 +80,26 @@ pub fn Schedule.admit_job(edit self, arrival: Micros, cost: Micros) -> Micros fa
   due
 }
 
+// Jobs that are already admitted keep their deadlines.
+pub fn Schedule.set_bandwidth(edit self, bandwidth: Bandwidth) fails Refusal {
+  claim succeeds == periodic.fit_beside(@registered.tasks, bandwidth)
+  claim if succeeds { @bandwidth == bandwidth }
+  claim @earliest_start
+    == if @bandwidth.is_less_than(old @bandwidth) { @last_deadline } else { old @earliest_start }
+  claim @last_deadline == old @last_deadline and identical(@registered, old @registered)
+  claim if fails { identical(self, old self) }
+
+  if not @registered.fits_beside(bandwidth) { fail Refusal.overload }
+  if bandwidth.is_less_than(@bandwidth) { @earliest_start = @last_deadline }
+  @bandwidth = bandwidth
+}
+
 // ## Snapshots
 
 // The reservation comes first. The total utilization isn't saved, but worked out again.
-pub type SavedRow = reservation(bandwidth: Bandwidth, last_deadline: Micros) | task(Task)
+pub type SavedRow =
+  | reservation(bandwidth: Bandwidth, last_deadline: Micros, earliest_start: Micros)
+  | task(Task)
 
 pub SavedRow is Bytes
 
@@ -80,14 +107,14 @@ pub Schedule is state_machine.InRows {
   Row = SavedRow
 
   fn each_row(self, save: fn(take SavedRow)) {
-    save(:reservation(@bandwidth, @last_deadline))
+    save(:reservation(@bandwidth, @last_deadline, @earliest_start))
     for task in @registered.tasks { save(:task(task)) }
   }
 
   fn restore(edit self, row: SavedRow) {
     match row {
-      :reservation(bandwidth, last_deadline) => {
-        self = Schedule { bandwidth, last_deadline, registered: TaskSet() }
+      :reservation(bandwidth, last_deadline, earliest_start) => {
+        self = Schedule { bandwidth, last_deadline, earliest_start, registered: TaskSet() }
       }
       :task(task) => {
         if not @registered.add_if_fits(task, @bandwidth) { panic("the saved tasks don't fit") }

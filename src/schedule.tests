@@ -1,5 +1,7 @@
+fn share(numerator: Int, denominator: Int) -> Bandwidth { Bandwidth { numerator, denominator } }
+
 fn with_bandwidth(numerator: Int, denominator: Int) -> Schedule {
-  Schedule(Bandwidth { numerator, denominator })
+  Schedule(share(numerator, denominator))
 }
 
 test "a job starts at the later of its arrival and the previous deadline" {
@@ -25,16 +27,43 @@ test "a job whose deadline is out of range leaves the last deadline alone" {
 
 test "a task is refused if it doesn't fit beside the others and the bandwidth" {
   var schedule = with_bandwidth(1, 4)
-  schedule.register("flow", 1, 3)
+  expect schedule.register("flow", 1, 3) == 0
   expect schedule.register("heat", 1, 2) fails :overload
-  schedule.register("heat", 5, 12)
+  expect schedule.register("heat", 5, 12) == 0
 }
 
 test "a task can be registered again, but not changed" {
   var schedule = with_bandwidth(1, 4)
-  schedule.register("flow", 3, 4)
-  schedule.register("flow", 3, 4)
+  expect schedule.register("flow", 3, 4) == 0
+  expect schedule.register("flow", 3, 4) == 0
   expect schedule.register("flow", 2, 4) fails :exists
   expect schedule.register("flow", 3, 5) fails :exists
   expect schedule.registered.tasks.size == 1
+}
+
+test "the bandwidth can rise as far as the tasks allow, and applies to later jobs" {
+  var schedule = with_bandwidth(1, 4)
+  _ = schedule.register("flow", 1, 3)
+  expect schedule.admit_job(0, 2) == 8
+  expect schedule.set_bandwidth(share(667, 1_000)) fails :overload
+  expect schedule.admit_job(0, 2) == 16
+  schedule.set_bandwidth(share(2, 3))
+  expect schedule.admit_job(0, 2) == 19
+}
+
+test "after the bandwidth is lowered, a new task starts once the earlier jobs are due" {
+  var schedule = with_bandwidth(1, 2)
+  expect schedule.register("flow", 1, 10) == 0
+  expect schedule.admit_job(0, 50) == 100
+  schedule.set_bandwidth(share(1, 10))
+  expect schedule.admit_job(0, 50) == 600
+  expect schedule.register("heat", 8, 10) == 100
+  expect schedule.register("flow", 1, 10) == 0
+}
+
+test "keeping or raising the bandwidth delays no task" {
+  var schedule = with_bandwidth(1, 2)
+  _ = schedule.admit_job(0, 50)
+  schedule.set_bandwidth(each(share(2, 4), share(3, 4)))
+  expect schedule.register("flow", 1, 10) == 0
 }

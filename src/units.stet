@@ -14,6 +14,12 @@ pub data Bandwidth { numerator: Int, denominator: Int } where 1 <= numerator <= 
 
 pub Bandwidth is Bytes
 
+pub fn Bandwidth.is_less_than(self, other: Bandwidth) -> Bool {
+  claim result == (@numerator * other.denominator < other.numerator * @denominator)
+
+  i128(@numerator) * other.denominator < i128(other.numerator) * @denominator
+}
+
 pub fn parse_micros(text: Str) -> Micros? { Micros.of(try text.parse_digits(10)) }
 
 // Reads a fraction such as "1/5".
