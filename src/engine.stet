@@ -2,7 +2,7 @@
 import bytes { Bytes }
 import error
 import server/state_machine
-import ./schedule { Refusal, Schedule }
+import ./schedule { Refusal, Report, Schedule }
 import ./units { Bandwidth, Micros, Period, TaskName }
 
 pub type Command =
@@ -14,7 +14,7 @@ pub Command is Bytes
 
 pub type Answer = done | start(Micros) | deadline(Micros)
 
-pub shared port Engine = state_machine.Machine<Schedule, Command, (), Answer, Refusal, ()>
+pub shared port Engine = state_machine.Machine<Schedule, Command, (), Answer, Refusal, Report>
 
 // Loads the schedule from `folder`, and takes commands for as long as `serve` runs.
 pub fn run(folder: Path, initial_bandwidth: Bandwidth, serve: concurrent fn() fails error.Error) {
@@ -23,13 +23,16 @@ pub fn run(folder: Path, initial_bandwidth: Bandwidth, serve: concurrent fn() fa
     folder,
     () => Schedule(initial_bandwidth),
     execute: apply,
-    look_up: (_, _) => (),
+    look_up: (schedule, _) => schedule.report(),
     serve: serve,
   )
 }
 
 // Returns once the command is on disk.
 pub fn execute(command: Command) -> Answer { state_machine.execute(Engine, command) }
+
+// Shows nothing that isn't on disk yet.
+pub fn report() -> Report { state_machine.look_up(Engine, ()) }
 
 fn apply(edit schedule: Schedule, command: Command) -> Answer fails Refusal {
   // A refused command changes nothing. The log doesn't roll one back, so this has to hold.

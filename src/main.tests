@@ -74,6 +74,31 @@ test "a changed bandwidth outlasts a restart, and so does the start time that it
   })
 }
 
+test "the schedule shows what was admitted and nothing that was refused, even after a restart" {
+  with_server(() => {
+    expect send("a", "TASK flow 1 3\nJOB 3 1\nBANDWIDTH 1/5\nJOB 0 2\nTASK heat 10 100")
+      == "OK 0\nOK 7\nOK\nOK 17\nOK 7"
+    expect send("a", "TASK big 1 2\nTASK flow 1 4\nBANDWIDTH 3/5\nJOB 0 9223372036854775807")
+      == "ERR overload\nERR exists\nERR overload\nERR range"
+    listing = """
+      OK 8
+      bandwidth 1/5
+      utilization 433334/1000000
+      last-deadline 17
+      earliest-start 7
+      task flow 1 3 0
+      task heat 10 100 7
+      job 3 1 7
+      job 0 2 17
+      """
+    expect send("a", "SCHEDULE") == listing
+
+    if each(false, true) { power_loss() } else { send_sigterm() }
+    start([])
+    expect send("b", "SCHEDULE") == listing
+  })
+}
+
 test "a job that can't be saved isn't admitted" {
   with_server(() => {
     set_disk_fault(:full)

@@ -63,6 +63,12 @@ pub fn TaskSet.fits_beside(self, bandwidth: Bandwidth) -> Bool {
   @total.fits_beside(bandwidth)
 }
 
+// The total utilization in millionths, rounded up. It's only for display.
+pub fn TaskSet.millionths(self) -> Int {
+  quotient = @total.numerator.mul_int(1_000_000).div_rounded(@total.denominator, :ceiling)
+  quotient?.to_int() else panic("the tasks' utilization is at most one")
+}
+
 // Adds the task and returns true, unless it wouldn't fit beside the others and `bandwidth`.
 pub fn TaskSet.add_if_fits(edit self, task: Task, bandwidth: Bandwidth) -> Bool {
   claim result == fit_beside(old @tasks + [task], bandwidth)

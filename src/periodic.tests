@@ -26,3 +26,10 @@ test "a sum of many unlike fractions is exact" {
   expect set.offer(1, last, bandwidth)
   expect not set.offer(1, Int.max_value(), bandwidth)
 }
+
+test "the utilization that's shown is rounded up" {
+  var set = TaskSet()
+  expect set.millionths() == 0
+  expect set.offer(1, 2, tenth) and set.millionths() == 500_000
+  expect set.offer(1, 3, tenth) and set.millionths() == 833_334
+}

@@ -1,37 +1,41 @@
 // Turns lines into requests, and answers into lines. README.md describes the protocol.
 import ./engine { Answer, Command }
-import ./units { parse_micros, parse_bandwidth, Period, TaskName }
+import ./schedule { Report }
+import ./units { parse_micros, parse_bandwidth, parse_period, TaskName }
+
+pub type Request = change(Command) | report
 
 pub type ParseError =
   | unknown  // The line doesn't begin with a request's name.
   | bad      // An argument is missing, extra, malformed or out of range.
 
-pub fn parse(line: [u8]) -> Command fails ParseError {
+pub fn parse(line: [u8]) -> Request fails ParseError {
   words = (line.utf8() else fail ParseError.unknown).words().list()
   [name, ..] = words else fail ParseError.unknown
-  command = match name {
+  request = match name {
     "TASK" => parse_task(words[1..])
     "JOB" => parse_job(words[1..])
     "BANDWIDTH" => parse_set_bandwidth(words[1..])
+    "SCHEDULE" => if words.size == 1 { Request.report } else { none }
     else => fail ParseError.unknown
   }
 
-  command else fail ParseError.bad
+  request else fail ParseError.bad
 }
 
-fn parse_task(arguments: [Str]) -> Command? {
+fn parse_task(arguments: [Str]) -> Request? {
   [name, cost, period] = arguments else return none
-  :register(try TaskName.of(name), try parse_micros(cost), try Period.of(try parse_micros(period)))
+  :change(:register(try TaskName.of(name), try parse_micros(cost), try parse_period(period)))
 }
 
-fn parse_job(arguments: [Str]) -> Command? {
+fn parse_job(arguments: [Str]) -> Request? {
   [arrival, cost] = arguments else return none
-  :admit_job(try parse_micros(arrival), try parse_micros(cost))
+  :change(:admit_job(try parse_micros(arrival), try parse_micros(cost)))
 }
 
-fn parse_set_bandwidth(arguments: [Str]) -> Command? {
+fn parse_set_bandwidth(arguments: [Str]) -> Request? {
   [fraction] = arguments else return none
-  :set_bandwidth(try parse_bandwidth(fraction))
+  :change(:set_bandwidth(try parse_bandwidth(fraction)))
 }
 
 pub fn format_answer(answer: Answer) -> Text {
@@ -39,4 +43,20 @@ pub fn format_answer(answer: Answer) -> Text {
     :done => "OK\n"
     :start(time) | :deadline(time) => "OK {time}\n"
   }
+}
+
+pub fn format_report(report: Report) -> Text {
+  var lines: List<Text> = [
+    "bandwidth {report.bandwidth.numerator}/{report.bandwidth.denominator}\n",
+    "utilization {report.utilization_millionths}/1000000\n",
+    "last-deadline {report.last_deadline}\n",
+    "earliest-start {report.earliest_start}\n",
+  ]
+  for task in report.tasks {
+    lines.push("task {task.name} {task.cost} {task.period} {task.start}\n")
+  }
+
+  for job in report.recent_jobs { lines.push("job {job.arrival} {job.cost} {job.deadline}\n") }
+
+  "OK {lines.size}\n{lines.join("")}"
 }

@@ -1,16 +1,17 @@
 test "a task has a name, a cost and a period" {
-  expect parse("TASK Node-1.flow_a 5 7") == :register("Node-1.flow_a", 5, 7)
+  expect parse("TASK Node-1.flow_a 5 7") == :change(:register("Node-1.flow_a", 5, 7))
   expect parse("TASK {"n".repeat(64)} 0 1") succeeds
   expect parse("TASK {"n".repeat(65)} 0 1") fails :bad
 }
 
 test "a job has an arrival and a cost" {
-  expect parse("JOB 5 7") == :admit_job(5, 7)
-  expect parse(" JOB  0\t9223372036854775807 ") == :admit_job(0, Int.max_value())
+  expect parse("JOB 5 7") == :change(:admit_job(5, 7))
+  expect parse(" JOB  0\t9223372036854775807 ") == :change(:admit_job(0, Int.max_value()))
 }
 
 test "a bandwidth is a fraction" {
-  expect parse("BANDWIDTH 2/6") == :set_bandwidth(units.Bandwidth { numerator: 2, denominator: 6 })
+  expect parse("BANDWIDTH 2/6")
+    == :change(:set_bandwidth(units.Bandwidth { numerator: 2, denominator: 6 }))
   expect parse("BANDWIDTH 1/1") succeeds
 }
 
@@ -33,6 +34,7 @@ test "a request with a wrong argument is bad" {
     "BANDWIDTH 1/0",
     "BANDWIDTH 3/2",
     "BANDWIDTH 1/2/3",
+    "SCHEDULE all",
   )
   expect parse(line) fails :bad
 }

@@ -8,6 +8,13 @@ import ./units { Bandwidth, Micros, Period, TaskName }
 // This quota bounds the size of the exact total, and so the time that a request can take.
 const max_tasks = 10_000
 
+// Only the latest jobs are kept, for operators to see. No decision depends on them.
+const max_recent_jobs = 1_000
+
+pub data Job { arrival: Micros, cost: Micros, deadline: Micros }
+
+pub Job is Bytes
+
 pub type Refusal =
   | overload  // The utilizations and the bandwidth would add up to more than one.
   | exists    // A different task has that name.
@@ -21,6 +28,7 @@ pub type Schedule {
   // tasks start no earlier.
   pub readonly earliest_start: Micros = 0,
   pub readonly registered: TaskSet,
+  recent_jobs: Deque<Job> = Deque(),
 }
   // The tasks and the reserved bandwidth never add up to more than one.
   claim periodic.fit_beside(@registered.tasks, @bandwidth)
@@ -77,6 +85,8 @@ pub fn Schedule.admit_job(edit self, arrival: Micros, cost: Micros) -> Micros fa
 
   due = deadline.after(max(arrival, @last_deadline), cost, @bandwidth) else fail Refusal.range
   @last_deadline = due
+  @recent_jobs.push_back(Job { arrival, cost, deadline: due })
+  if @recent_jobs.size > max_recent_jobs { @recent_jobs.pop_front() }
   due
 }
 
@@ -94,12 +104,36 @@ pub fn Schedule.set_bandwidth(edit self, bandwidth: Bandwidth) fails Refusal {
   @bandwidth = bandwidth
 }
 
+// ## Queries
+
+// A copy of the schedule at one moment. Tasks and jobs are in order of admission.
+pub data Report {
+  bandwidth: Bandwidth,
+  utilization_millionths: Int,
+  last_deadline: Micros,
+  earliest_start: Micros,
+  tasks: List<Task>,
+  recent_jobs: List<Job>,
+}
+
+pub fn Schedule.report(self) -> Report {
+  Report {
+    bandwidth: @bandwidth,
+    utilization_millionths: @registered.millionths(),
+    last_deadline: @last_deadline,
+    earliest_start: @earliest_start,
+    tasks: @registered.tasks,
+    recent_jobs: @recent_jobs.into_list(),
+  }
+}
+
 // ## Snapshots
 
 // The reservation comes first. The total utilization isn't saved, but worked out again.
 pub type SavedRow =
   | reservation(bandwidth: Bandwidth, last_deadline: Micros, earliest_start: Micros)
   | task(Task)
+  | job(Job)
 
 pub SavedRow is Bytes
 
@@ -109,6 +143,7 @@ pub Schedule is state_machine.InRows {
   fn each_row(self, save: fn(take SavedRow)) {
     save(:reservation(@bandwidth, @last_deadline, @earliest_start))
     for task in @registered.tasks { save(:task(task)) }
+    for job in @recent_jobs { save(:job(job)) }
   }
 
   fn restore(edit self, row: SavedRow) {
@@ -119,6 +154,7 @@ pub Schedule is state_machine.InRows {
       :task(task) => {
         if not @registered.add_if_fits(task, @bandwidth) { panic("the saved tasks don't fit") }
       }
+      :job(job) => @recent_jobs.push_back(job)
     }
   }
 }

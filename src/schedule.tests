@@ -67,3 +67,10 @@ test "keeping or raising the bandwidth delays no task" {
   schedule.set_bandwidth(each(share(2, 4), share(3, 4)))
   expect schedule.register("flow", 1, 10) == 0
 }
+
+test "a report has the latest 1,000 jobs" {
+  var schedule = with_bandwidth(1, 1)
+  for arrival in 0..1_001 { _ = schedule.admit_job(arrival, 1) }
+  expect schedule.report().recent_jobs
+    == List.filled_by(1_000, i => Job { arrival: i + 1, cost: 1, deadline: i + 2 })
+}

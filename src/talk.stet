@@ -8,14 +8,18 @@ import ./schedule { Refusal }
 
 const max_line_size = 1_024
 
+// Enough to build the report of a full schedule.
+const report_memory = 8 << 20
+
 pub const options: listener.Options = listener.Options { shutdown_timeout: 4s }
 
 pub fn handle_connection(edit connection: listener.Connection) {
   loop {
     connection.mark_idle()  // A shutdown doesn't wait for a connection that is between requests.
     line = connection.read_line(max_line_size)
-    reply = respond(line) catch e {
+    reply = respond(edit connection, line) catch e {
       match e {
+        listener.EndReason(reason) => fail reason
         // The client may be speaking another protocol, so its later lines mustn't run.
         ParseError(:unknown) => return connection.send("ERR unknown\n")
         ParseError(:bad) => "ERR bad\n"
@@ -34,7 +38,15 @@ pub fn handle_connection(edit connection: listener.Connection) {
   }
 }
 
-fn respond(line: [u8]) -> Text { protocol.format_answer(engine.execute(protocol.parse(line))) }
+fn respond(edit connection: listener.Connection, line: [u8]) -> Text {
+  match protocol.parse(line) {
+    :change(command) => protocol.format_answer(engine.execute(command))
+    :report => {
+      connection.reserve_memory(report_memory)
+      protocol.format_report(engine.report())
+    }
+  }
+}
 
 pub fn send_goodbye(socket: net.Conn, reason: listener.EndReason) {
   match reason {

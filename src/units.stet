@@ -22,6 +22,8 @@ pub fn Bandwidth.is_less_than(self, other: Bandwidth) -> Bool {
 
 pub fn parse_micros(text: Str) -> Micros? { Micros.of(try text.parse_digits(10)) }
 
+pub fn parse_period(text: Str) -> Period? { Period.of(try text.parse_digits(10)) }
+
 // Reads a fraction such as "1/5".
 pub fn parse_bandwidth(text: Str) -> Bandwidth? {
   (above, below) = text.cut('/')
