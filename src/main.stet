@@ -1,12 +1,14 @@
 // admitter --listen HOST:PORT [--data DIR] [--initial-bandwidth N/D]
 //
-// Admits aperiodic jobs beside periodic tasks. README.md describes the protocol.
+// Admits aperiodic jobs beside periodic tasks. README.md describes the protocol, and the
+// tokens in NODE_TOKENS and OPERATOR_TOKENS.
 import cli
 import net
 import system
 import tasks
 import server/listener
 import server/state_machine
+import ./access { Credentials }
 import ./engine { Engine }
 import ./talk
 import ./units
@@ -17,13 +19,13 @@ data Options is cli.Cli {
   initial_bandwidth: Text = "1/10",  // the share reserved for jobs, if the folder is new
 }
 
-fn listen(address: net.Address) {
+fn listen(address: net.Address, credentials: Credentials) {
   has_listened = listener.serve(
     address.host,
     address.port,
     talk.options,
     port => Console.line("listening on {address.line_with_port(port)}"),
-    connection => talk.handle_connection(edit connection),
+    connection => talk.handle_connection(edit connection, credentials),
     talk.send_goodbye,
   )
   if not has_listened { tasks.quit(1) }
@@ -34,6 +36,9 @@ fn main() {
   options = cli.read<Options>("admitter")
   bandwidth = units.parse_bandwidth(options.initial_bandwidth)
     else fail cli.invalid("admitter", "--initial-bandwidth must be N/D, with 1 <= N <= D")
+  credentials = Credentials.from_env()
   folder: Path = options.data?.path() else "data"
-  with Engine = state_machine.new() { engine.run(folder, bandwidth, () => listen(options.listen)) }
+  with Engine = state_machine.new() {
+    engine.run(folder, bandwidth, () => listen(options.listen, credentials))
+  }
 }

@@ -3,9 +3,22 @@ import server/scenarios { checkpoint, power_loss, send_sigterm, set_disk_fault, 
 
 with scenarios
 
+const node_token = "token-of-the-first-node"
+const operator_token = "token-of-the-operator"
+
 fn with_server(scenario: fn()) {
-  settings = ["--listen", "127.0.0.1:8090", "--initial-bandwidth", "1/4"]
-  scenarios.run(main, settings: settings, scenario)
+  scenarios.run(
+    main,
+    settings: [
+      "--listen",
+      "127.0.0.1:8090",
+      "--initial-bandwidth",
+      "1/4",
+      "NODE_TOKENS=pump:{node_token}",
+      "OPERATOR_TOKENS=ann:{operator_token}",
+    ],
+    scenario,
+  )
 }
 
 // Sends a request on the named connection, which stays open. Returns the reply, which is empty if
@@ -14,15 +27,24 @@ fn send(connection: Str, request: Str) -> Text {
   write_bytes(connection, "{request}\n", 10s).bytes().utf8_lossy().trim_end()
 }
 
+fn sign_in_node(connection: Str) { expect send(connection, "AUTH node {node_token}") == "OK" }
+
+fn sign_in_operator(connection: Str) {
+  expect send(connection, "AUTH operator {operator_token}") == "OK"
+}
+
 test "jobs from all clients share one chain of deadlines" {
   with_server(() => {
+    sign_in_node("a")
     expect send("a", "JOB 3 1\nJOB 9 2") == "OK 7\nOK 17"
+    sign_in_node("b")
     expect send("b", "JOB 14 1") == "OK 21"
   })
 }
 
 test "a refused request leaves the connection open" {
   with_server(() => {
+    sign_in_node("a")
     expect send("a", "JOB 1\nJOB 9223372036854775807 1\nJOB 0 1") == "ERR bad\nERR range\nOK 4"
   })
 }
@@ -30,35 +52,43 @@ test "a refused request leaves the connection open" {
 test "a line that isn't a request closes the connection, and the lines after it aren't run" {
   with_server(() => {
     line = each("HELLO", "JOB 0 {"0".repeat(1_024)}")
+    sign_in_node("a")
     reply = write_bytes("a", "{line}\nJOB 0 1\n", 1s)
     expect reply.bytes() == "ERR unknown\n" and reply.is_closed()
+    sign_in_node("b")
     expect send("b", "JOB 0 1") == "OK 4"
   })
 }
 
 test "the last deadline survives a shutdown and a power failure" {
   with_server(() => {
+    sign_in_node("a")
     expect send("a", "JOB 0 1") == "OK 4"
     since = checkpoint()
     send_sigterm()
     expect since.exit_codes() == [0]
 
     start([])
+    sign_in_node("b")
     expect send("b", "JOB 0 1") == "OK 8"
     power_loss()
     start([])
+    sign_in_node("c")
     expect send("c", "JOB 0 1") == "OK 12"
   })
 }
 
 test "tasks keep their shares after a shutdown and a power failure" {
   with_server(() => {
+    sign_in_node("a")
     expect send("a", "TASK flow 1 3") == "OK 0"
     send_sigterm()
     start([])
+    sign_in_node("b")
     expect send("b", "TASK heat 5 12") == "OK 0"
     power_loss()
     start([])
+    sign_in_node("c")
     expect send("c", "TASK more 1 1000000") == "ERR overload"
     expect send("c", "TASK flow 1 4") == "ERR exists"
   })
@@ -66,9 +96,11 @@ test "tasks keep their shares after a shutdown and a power failure" {
 
 test "a changed bandwidth outlasts a restart, and so does the start time that it set" {
   with_server(() => {
+    sign_in_operator("a")
     expect send("a", "JOB 0 25\nBANDWIDTH 1/10") == "OK 100\nOK"
     if each(false, true) { power_loss() } else { send_sigterm() }
     start([])
+    sign_in_operator("b")
     expect send("b", "JOB 0 1\nTASK flow 9 10") == "OK 110\nOK 100"
     expect send("b", "BANDWIDTH 1/9") == "ERR overload"
   })
@@ -76,6 +108,7 @@ test "a changed bandwidth outlasts a restart, and so does the start time that it
 
 test "the schedule shows what was admitted and nothing that was refused, even after a restart" {
   with_server(() => {
+    sign_in_operator("a")
     expect send("a", "TASK flow 1 3\nJOB 3 1\nBANDWIDTH 1/5\nJOB 0 2\nTASK heat 10 100")
       == "OK 0\nOK 7\nOK\nOK 17\nOK 7"
     expect send("a", "TASK big 1 2\nTASK flow 1 4\nBANDWIDTH 3/5\nJOB 0 9223372036854775807")
@@ -95,16 +128,19 @@ test "the schedule shows what was admitted and nothing that was refused, even af
 
     if each(false, true) { power_loss() } else { send_sigterm() }
     start([])
+    sign_in_operator("b")
     expect send("b", "SCHEDULE") == listing
   })
 }
 
 test "a job that can't be saved isn't admitted" {
   with_server(() => {
+    sign_in_node("a")
     set_disk_fault(:full)
     expect send("a", "JOB 0 100") == "ERR down"
     set_disk_fault(:ok)
     scenarios.wait(10s)
+    sign_in_node("b")
     expect send("b", "JOB 0 1") == "OK 4"
   })
 }
@@ -113,6 +149,37 @@ test "a bandwidth that isn't a share of the processor stops the start" {
   scenarios.run(main, autostart: false, () => {
     bandwidth = each("0/1", "3/2", "1/0", "0.5")
     result = scenarios.run_command("--listen 127.0.0.1:8090 --initial-bandwidth {bandwidth}")
-    expect result.exit_code == 2
+    expect result.exit_code == 2 and result.stderr.contains("--initial-bandwidth")
+  })
+}
+
+test "a client that doesn't sign in is turned away, and its requests aren't run" {
+  with_server(() => {
+    first_line = each(
+      "JOB 0 1",
+      "AUTH node",
+      "AUTH node guess",
+      "AUTH operator {node_token}",
+      "AUTH pump {node_token}",
+    )
+    reply = write_bytes("stranger", "{first_line}\nJOB 0 1\n", 1s)
+    expect reply.bytes() == "ERR denied\n" and reply.is_closed()
+    sign_in_node("a")
+    expect send("a", "JOB 0 1") == "OK 4"
+  })
+}
+
+test "a node can't change the bandwidth or read the schedule" {
+  with_server(() => {
+    sign_in_node("a")
+    expect send("a", "BANDWIDTH 1/2\nSCHEDULE\nJOB 0 1") == "ERR denied\nERR denied\nOK 4"
+  })
+}
+
+test "a token that both roles have stops the start" {
+  settings: [Str] = ["NODE_TOKENS=pump:{node_token}", "OPERATOR_TOKENS=ann:{node_token}"]
+  scenarios.run(main, autostart: false, settings: settings, () => {
+    result = scenarios.run_command("--listen 127.0.0.1:8090")
+    expect result.exit_code == 2 and result.stderr.contains("also in OPERATOR_TOKENS")
   })
 }

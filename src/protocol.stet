@@ -3,11 +3,20 @@ import ./engine { Answer, Command }
 import ./schedule { Report }
 import ./units { parse_micros, parse_bandwidth, parse_period, TaskName }
 
+pub type Role = node | operator
+pub data SignIn { role: Role, token: Text }
+
 pub type Request = change(Command) | report
 
 pub type ParseError =
   | unknown  // The line doesn't begin with a request's name.
   | bad      // An argument is missing, extra, malformed or out of range.
+
+// Reads a connection's first line.
+pub fn parse_sign_in(line: [u8]) -> SignIn? {
+  ["AUTH", role, token] = (try line.utf8()).words().list() else return none
+  SignIn { role: try Role.from_name(role), token }
+}
 
 pub fn parse(line: [u8]) -> Request fails ParseError {
   words = (line.utf8() else fail ParseError.unknown).words().list()

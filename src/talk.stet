@@ -1,9 +1,11 @@
-// Handles one connection: it reads each line, runs the request, and sends the reply.
+// Handles one connection: it signs the client in, and then reads each line, runs the request, and
+// sends the reply.
 import error
 import net
 import server/listener
+import ./access { Credentials }
 import ./engine
-import ./protocol { ParseError }
+import ./protocol { ParseError, Request, Role }
 import ./schedule { Refusal }
 
 const max_line_size = 1_024
@@ -13,16 +15,37 @@ const report_memory = 8 << 20
 
 pub const options: listener.Options = listener.Options { shutdown_timeout: 4s }
 
-pub fn handle_connection(edit connection: listener.Connection) {
+data Denied {}
+
+pub fn handle_connection(edit connection: listener.Connection, credentials: Credentials) {
+  connection.mark_idle()
+  sign_in = protocol.parse_sign_in(connection.read_line(max_line_size))
+    else return connection.send("ERR denied\n")
+  match credentials.verify(connection.socket, sign_in) {
+    :valid(_) => {
+      connection.send("OK\n")
+      serve_requests(edit connection, sign_in.role)
+    }
+    :invalid => connection.send("ERR denied\n")
+    :try_later => connection.send("ERR busy\n")
+  }
+}
+
+fn serve_requests(edit connection: listener.Connection, role: Role) {
+  // A node can neither change the bandwidth nor read the schedule.
+  claim before engine.execute(command) { role is :operator or command is not :set_bandwidth(_) }
+  claim before engine.report() { role is :operator }
+
   loop {
     connection.mark_idle()  // A shutdown doesn't wait for a connection that is between requests.
     line = connection.read_line(max_line_size)
-    reply = respond(edit connection, line) catch e {
+    reply = respond(edit connection, role, protocol.parse(line)) catch e {
       match e {
         listener.EndReason(reason) => fail reason
         // The client may be speaking another protocol, so its later lines mustn't run.
         ParseError(:unknown) => return connection.send("ERR unknown\n")
         ParseError(:bad) => "ERR bad\n"
+        Denied(_) => "ERR denied\n"
         Refusal(reason) => "ERR {reason.name}\n"
         error.Error(failure) => {
           Log.line("can't carry out a request: {failure}")
@@ -38,8 +61,9 @@ pub fn handle_connection(edit connection: listener.Connection) {
   }
 }
 
-fn respond(edit connection: listener.Connection, line: [u8]) -> Text {
-  match protocol.parse(line) {
+fn respond(edit connection: listener.Connection, role: Role, request: Request) -> Text {
+  if not access.allows(role, request) { fail Denied {} }
+  match request {
     :change(command) => protocol.format_answer(engine.execute(command))
     :report => {
       connection.reserve_memory(report_memory)

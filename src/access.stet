@@ -1,0 +1,32 @@
+// Who a client is, and what it may do.
+import net
+import server/auth_throttle
+import server/config
+import ./protocol { Request, Role, SignIn }
+
+pub type Credentials { nodes: config.Tokens, operators: config.Tokens }
+
+pub fn Credentials.from_env() -> Credentials {
+  nodes = config.tokens_from_env("NODE_TOKENS")
+  operators = config.tokens_from_env("OPERATOR_TOKENS")
+  if nodes.overlaps(operators) {
+    fail config.invalid("NODE_TOKENS", "has a token that is also in OPERATOR_TOKENS")
+  }
+
+  Credentials { nodes, operators }
+}
+
+// Checks the token against those of the role that the client asked for.
+pub fn Credentials.verify(self, socket: net.Conn, sign_in: SignIn) -> auth_throttle.Outcome<Text> {
+  match sign_in.role {
+    :node => auth_throttle.verify_token_text(socket, sign_in.token, @nodes)
+    :operator => auth_throttle.verify_token_text(socket, sign_in.token, @operators)
+  }
+}
+
+pub fn allows(role: Role, request: Request) -> Bool {
+  match request {
+    :change(:register(_, _, _)) | :change(:admit_job(_, _)) => true
+    :change(:set_bandwidth(_)) | :report => role is :operator
+  }
+}
