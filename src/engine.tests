@@ -1,0 +1,134 @@
+// Generated histories of commands, checked against a plain model and run on a simulated processor.
+
+type Small = Int where 1 <= it <= 8
+type Cost = Int where 0 <= it <= 4
+type Arrival = Int where 0 <= it <= 60
+type Name = a | b | c | d | e
+
+type Step = task(Name, Cost, Small) | job(Arrival, Cost) | bandwidth(Small, Small)
+
+fn Step.command(self) -> Command {
+  match self {
+    :task(name, cost, period) => :register(name.name, cost, period)
+    :job(arrival, cost) => :admit_job(arrival, cost)
+    :bandwidth(x, y) => :set_bandwidth(Bandwidth { numerator: min(x, y), denominator: max(x, y) })
+  }
+}
+
+type Outcome = answered(Answer) | refused(Refusal)
+
+fn outcome_of(edit schedule: Schedule, command: Command) -> Outcome {
+  :answered(apply(edit schedule, command) catch reason { return :refused(reason) })
+}
+
+fn new_schedule() -> Schedule { Schedule(Bandwidth { numerator: 1, denominator: 2 }) }
+
+// ## A model
+
+// Shares are counted in 840ths, since every Small divides 840.
+const whole = 840
+
+data ModelTask { cost: Int, period: Int, start: Int }
+
+type Model {
+  reserved: Int = whole / 2,
+  tasks: Map<Text, ModelTask> = Map(),
+  last_deadline: Int = 0,
+  earliest_start: Int = 0,
+}
+
+fn Model.used(self) -> Int { @tasks.values().sum(task => task.cost * whole / task.period) }
+
+fn Model.run(edit self, command: Command) -> Outcome {
+  match command {
+    :register(name, cost, period) => {
+      if @tasks.get(name) is some(known) {
+        is_same = known.cost == cost and known.period == period
+        return if is_same { :answered(:start(known.start)) } else { :refused(:exists) }
+      }
+
+      if @used() + cost * whole / period + @reserved > whole { return :refused(:overload) }
+      @tasks[name] = ModelTask { cost, period, start: @earliest_start }
+      :answered(:start(@earliest_start))
+    }
+    :admit_job(arrival, cost) => {
+      var time = max(Int(arrival), @last_deadline), work_left = cost * whole
+      while work_left > 0 {
+        work_left -= @reserved
+        time += 1
+      }
+
+      @last_deadline = time
+      :answered(:deadline(time))
+    }
+    :set_bandwidth(bandwidth) => {
+      reserved = bandwidth.numerator * whole / bandwidth.denominator
+      if @used() + reserved > whole { return :refused(:overload) }
+      if reserved < @reserved { @earliest_start = @last_deadline }
+      @reserved = reserved
+      :answered(:done)
+    }
+  }
+}
+
+test "every command ends as it does in the model" (steps: List<Step>) {
+  var schedule = new_schedule(), model = Model {}
+  for step in steps {
+    expect outcome_of(edit schedule, step.command()) == model.run(step.command())
+  }
+}
+
+// ## A processor
+
+// One job, or one period of a task.
+data Work { release: Int, left: Int, due: Int }
+
+// Runs the work a microsecond at a time, earliest deadline first.
+fn meets_every_deadline(take work: List<Work>) -> Bool {
+  work.sort_by(item => item.due)
+  var now = 0
+  loop {
+    work.retain(item => item.left > 0)
+    most_urgent = work.first() else return true
+    if most_urgent.due <= now { return false }
+    if work.find_where(item => item.release <= now) is some(at) { work[at].left -= 1 }
+    now += 1
+  }
+}
+
+// The work that the replies to these steps allow, with tasks that start as soon as they may and run
+// until after the last job is due.
+fn admitted_work(steps: [Step]) -> List<Work> {
+  var schedule = new_schedule(), work = List<Work>(), tasks = Map<Name, ModelTask>()
+  for step in steps {
+    match (step, outcome_of(edit schedule, step.command())) {
+      (:job(arrival, cost), :answered(:deadline(due))) => {
+        work.push(Work { release: arrival, left: cost, due })
+      }
+      (:task(name, cost, period), :answered(:start(start))) => {
+        tasks[name] = ModelTask { cost, period, start }
+      }
+      else => {}
+    }
+  }
+
+  for _, task in tasks {
+    var release = task.start
+    while release < schedule.last_deadline + 60 {
+      work.push(Work { release, left: task.cost, due: release + task.period })
+      release += task.period
+    }
+  }
+
+  work
+}
+
+test "nothing that was admitted misses its deadline" (steps: List<Step>) {
+  expect meets_every_deadline(admitted_work(steps))
+}
+
+test "a task that takes freed bandwidth would make a job late if it started at once" {
+  work = admitted_work([:bandwidth(1, 1), :job(0, 4), :bandwidth(1, 2), :task(:a, 1, 2)])
+  expect meets_every_deadline(work)
+  expect not meets_every_deadline(work + [Work { release: 0, left: 1, due: 2 }])
+}
