@@ -1,4 +1,7 @@
 // These tests run the real main on a simulated network, disk and clock.
+import concurrency_check { Call, Timing }
+import sim
+import tasks
 import server/scenarios { checkpoint, power_loss, send_sigterm, set_disk_fault, start, write_bytes }
 
 with scenarios
@@ -181,5 +184,125 @@ test "a token that both roles have stops the start" {
   scenarios.run(main, autostart: false, settings: settings, () => {
     result = scenarios.run_command("--listen 127.0.0.1:8090")
     expect result.exit_code == 2 and result.stderr.contains("also in OPERATOR_TOKENS")
+  })
+}
+
+// ## Races and failures
+
+// Bandwidths and utilizations are in twelfths, so that a model can add them as whole numbers.
+type Step =
+  | task(name: Text, twelfths: Int)
+  | job(arrival: Int, cost: Int)
+  | bandwidth(twelfths: Int)
+
+fn Step.line(self) -> Text {
+  match self {
+    :task(name, twelfths) => "TASK {name} {twelfths} 12"
+    :job(arrival, cost) => "JOB {arrival} {cost}"
+    :bandwidth(twelfths) => "BANDWIDTH {twelfths}/12"
+  }
+}
+
+fn random_step(name: Str) -> Step {
+  match Sim.below(3) {
+    0 => :task(name, 1 + Sim.below(6))
+    1 => :job(Sim.below(20), 1 + Sim.below(4))
+    else => :bandwidth(1 + Sim.below(9))
+  }
+}
+
+data Model { used: Int = 0, reserved: Int = 3, last_deadline: Int = 0, earliest_start: Int = 0 }
+
+fn Model.reply(edit self, step: Step) -> Text {
+  match step {
+    :task(_, twelfths) => {
+      if @used + twelfths + @reserved > 12 { return "ERR overload" }
+      @used += twelfths
+      "OK {@earliest_start}"
+    }
+    :job(arrival, cost) => {
+      @last_deadline = max(arrival, @last_deadline) + (cost * 12).ceil_div(@reserved)
+      "OK {@last_deadline}"
+    }
+    :bandwidth(twelfths) => {
+      if @used + twelfths > 12 { return "ERR overload" }
+      if twelfths < @reserved { @earliest_start = @last_deadline }
+      @reserved = twelfths
+      "OK"
+    }
+  }
+}
+
+fn make_random_calls(client: Str) -> List<Call<Step, Text>> {
+  sign_in_operator(client)
+  var calls = List<Call<Step, Text>>()
+  for i in 0..3 {
+    step = random_step("{client}-{i}")
+    pace = Timing { gaps: [0s, 1ms, 150ms] }
+    calls.push(concurrency_check.call(step, pace, request => send(client, request.line())))
+  }
+
+  calls
+}
+
+test "clients that act at once get replies that some order of their requests explains" {
+  with_server(() => {
+    histories =
+      simulate(only: [], () => tasks.map(["a", "b", "c"], name => make_random_calls(name)))
+    violation = concurrency_check.find_violation(
+      Model {},
+      concurrency_check.merge(histories),
+      (model, call) => call.result == model.reply(call.request),
+    )
+    expect violation is none
+  })
+}
+
+test "of two tasks and a new bandwidth that race for the same room, only one gets it" {
+  with_server(() => {
+    requests = ["TASK flow 3 4", "TASK heat 3 4", "BANDWIDTH 1/1"]
+    for request in requests { sign_in_operator(request) }
+    replies = simulate(only: [], () => tasks.map(requests, request => send(request, request)))
+    expect replies.count(reply => reply.starts_with("OK")) == 1
+    expect replies.count(reply => reply == "ERR overload") == 2
+  })
+}
+
+// This runs many times, with a crash, a power loss, a full disk or a failed sync at each write.
+test "whatever fails, a confirmed request is kept, and one that was turned down leaves no trace" {
+  with_server(() => {
+    (request, confirmation, change) = each(
+      ("JOB 0 2", "OK 12", "job 0 2 12"),
+      ("TASK flow 1 2", "OK 0", "task flow 1 2 0"),
+      ("BANDWIDTH 1/3", "OK", "bandwidth 1/3"),
+    )
+    sign_in_operator("writer")
+    expect send("writer", "JOB 0 1") == "OK 4"
+    before = send("writer", "SCHEDULE")
+    reply = simulate(() => send("writer", request))
+
+    sign_in_operator("reader")
+    after = send("reader", "SCHEDULE")
+    was_kept = after.lines().has(change) and after.lines().has("job 0 1 4")
+    match reply {
+      "ERR down" => expect after == before
+      "UNSURE" | "" => expect was_kept or after == before
+      else => expect reply == confirmation and was_kept
+    }
+  })
+}
+
+test "a shutdown answers a job that is being saved" {
+  with_server(() => {
+    sign_in_node("a")
+    set_disk_fault(:slow(1s))
+    (reply, _) = tasks.all(
+      () => send("a", "JOB 0 1"),
+      () => {
+        scenarios.wait(100ms)
+        send_sigterm()
+      },
+    )
+    expect reply == "OK 4"
   })
 }
