@@ -1,0 +1,113 @@
+#!/usr/bin/env python3
+"""Fills the built server to its quotas with the largest numbers, from many clients at once."""
+import os
+import socket
+import subprocess
+import time
+from concurrent.futures import ThreadPoolExecutor
+from fractions import Fraction
+from math import ceil
+
+PORT = int(os.environ["PORT"])
+TOKENS = {"node": "token-of-the-first-node", "operator": "token-of-the-operator"}
+CLIENTS = 100
+MAX_TASKS = 10_000
+LARGEST = 2**63 - 1
+
+# Each task costs 1 and has a period of n (n + 1), so together they use exactly 1/FIRST - 1/LAST.
+FIRST = 3_000_000_000
+LAST = FIRST + MAX_TASKS
+ROOM = 1 - Fraction(1, FIRST) + Fraction(1, LAST)
+
+
+def start_server():
+    server = subprocess.Popen(
+        [os.environ["PROGRAM"], "--listen", f"127.0.0.1:{PORT}"],
+        env={
+            **os.environ,
+            "NODE_TOKENS": f"pump:{TOKENS['node']}",
+            "OPERATOR_TOKENS": f"ann:{TOKENS['operator']}",
+        },
+        stdout=subprocess.PIPE,
+    )
+    assert server.stdout.readline().startswith(b"listening on"), "the server didn't start"
+    return server
+
+
+class Client:
+    def __init__(self, role):
+        self.socket = socket.create_connection(("127.0.0.1", PORT), timeout=60)
+        self.replies = self.socket.makefile()
+        assert self.ask(f"AUTH {role} {TOKENS[role]}") == "OK"
+
+    def ask(self, request):
+        self.socket.sendall(f"{request}\n".encode())
+        return self.replies.readline().strip()
+
+    def schedule(self):
+        count = int(self.ask("SCHEDULE").removeprefix("OK "))
+        return [self.replies.readline().strip() for _ in range(count)]
+
+
+def on_every_client(role, work):
+    with ThreadPoolExecutor(CLIENTS) as pool:
+        return list(pool.map(lambda index: work(index, Client(role)), range(CLIENTS)))
+
+
+def register_tasks(index, client):
+    for n in range(FIRST + index, LAST, CLIENTS):
+        assert client.ask(f"TASK {n:064} 1 {n * (n + 1)}") == "OK 0"
+
+
+def check_tasks():
+    on_every_client("node", register_tasks)
+    operator = Client("operator")
+    assert operator.ask("TASK extra 0 1") == "ERR full"
+
+    too_much = Fraction(int(ROOM * LARGEST) + 1, LARGEST)
+    assert operator.ask(f"BANDWIDTH {too_much}") == "ERR overload"
+    assert operator.ask(f"BANDWIDTH {ROOM}") == "OK"
+
+
+def check_jobs():
+    arrival, cost = 2**62, 10**15
+
+    def submit_jobs(_, client):
+        return [client.ask(f"JOB {arrival} {cost}") for _ in range(20)]
+
+    replies = sum(on_every_client("node", submit_jobs), [])
+    step = ceil(cost / ROOM)
+    assert sorted(replies) == [f"OK {arrival + step * (i + 1)}" for i in range(len(replies))]
+
+
+def check_reports(expected):
+    assert all(on_every_client("operator", lambda _, client: client.schedule() == expected))
+
+
+def timed(name, work):
+    began = time.monotonic()
+    result = work()
+    print(f"{name}: {time.monotonic() - began:.2f} s")
+    return result
+
+
+server = start_server()
+try:
+    timed("tasks", check_tasks)
+    timed("jobs", check_jobs)
+    schedule = timed("one report", Client("operator").schedule)
+    assert len(schedule) == 4 + MAX_TASKS + 1_000
+    timed("many reports", lambda: check_reports(schedule))
+
+    server.kill()
+    server.wait()
+    server = timed("start from the log", start_server)
+    assert Client("operator").schedule() == schedule
+
+    server.terminate()
+    assert server.wait(30) == 0
+    server = timed("start from a snapshot", start_server)
+    assert Client("operator").schedule() == schedule
+finally:
+    server.kill()
+    server.wait()
