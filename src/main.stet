@@ -2,6 +2,10 @@
 //
 // Admits aperiodic jobs beside periodic tasks. README.md describes the protocol, and the
 // tokens in NODE_TOKENS and OPERATOR_TOKENS.
+
+// This covers the imported modules too, since a panic in a command would end the whole server.
+must only panic explicitly
+
 import cli
 import net
 import system
