@@ -13,3 +13,12 @@
 5. A refused request changes nothing.
 6. What was confirmed survives a crash or a power failure.
 7. Only an operator can change the bandwidth or read the schedule, and a stranger can do nothing.
+
+## Other rules
+- A task or a job may cost nothing.
+- A task that costs more than its period is refused with `ERR overload`.
+- A job may arrive earlier than one that was admitted before it. It still gets its deadline in order of admission.
+- A new bandwidth applies only to later jobs, and is shown as it was given, without being reduced.
+- A new task gets the later start time even if it would also have fitted beside the old bandwidth.
+- All clients share one set of task names, and one quota of tasks.
+- The server doesn't start without both lists of tokens, or if a token is in both.
