@@ -63,6 +63,55 @@ test "a line that isn't a request closes the connection, and the lines after it 
   })
 }
 
+test "a line may have 1,024 bytes, besides its ending, and no more" {
+  with_server(() => {
+    ending = each("\n", "\r\n")
+    expect write_bytes("a", "AUTH node {node_token}".pad_end(1_024) + ending, 1s).bytes() == "OK\n"
+    expect write_bytes("a", "JOB 0 1".pad_end(1_024) + ending, 1s).bytes() == "OK 4\n"
+
+    too_long = write_bytes("a", "JOB 0 1".pad_end(1_025) + ending, 1s)
+    expect too_long.bytes() == "ERR unknown\n" and too_long.is_closed()
+    first_line = write_bytes("b", "AUTH node {node_token}".pad_end(1_025) + ending, 1s)
+    expect first_line.bytes() == "ERR unknown\n" and first_line.is_closed()
+  })
+}
+
+test "a connection that's silent for a minute is closed, and half a request isn't run" {
+  with_server(() => {
+    (sent, replies) = each(
+      ("", ""),
+      ("AUTH node {node_token}\n", "OK\n"),
+      ("AUTH node {node_token}\nJOB 0 1", "OK\n"),
+    )
+    expect write_bytes("a", sent, 100ms).bytes() == replies
+    expect not write_bytes("a", "", 59s).is_closed()
+    last_reply = write_bytes("a", "", 2s)
+    expect last_reply.bytes() == "" and last_reply.is_closed()
+    sign_in_node("b")
+    expect send("b", "JOB 0 1") == "OK 4"
+  })
+}
+
+test "each request gives a connection another minute" {
+  with_server(() => {
+    sign_in_node("a")
+    for deadline in [4, 8] {
+      scenarios.wait(59s)
+      expect send("a", "JOB 0 1") == "OK {deadline}"
+    }
+  })
+}
+
+test "a request that's cut short by a client that hangs up isn't run" {
+  with_server(() => {
+    sign_in_node("a")
+    expect write_bytes("a", "JOB 0 1", 1s).bytes() == ""
+    scenarios.close("a")
+    sign_in_node("b")
+    expect send("b", "JOB 0 1") == "OK 4"
+  })
+}
+
 test "the last deadline survives a shutdown and a power failure" {
   with_server(() => {
     sign_in_node("a")
@@ -145,6 +194,50 @@ test "a job that can't be saved isn't admitted" {
     scenarios.wait(10s)
     sign_in_node("b")
     expect send("b", "JOB 0 1") == "OK 4"
+  })
+}
+
+test "a failed sync is answered with UNSURE, and the requests behind it aren't run" {
+  with_server(() => {
+    sign_in_operator("a")
+    set_disk_fault(:error)
+    reply = write_bytes("a", "JOB 0 1\nTASK flow 1 2\n", 30s)
+    expect reply.bytes() == "UNSURE\n" and reply.is_closed()
+    set_disk_fault(:ok)
+    start([])
+    sign_in_operator("b")
+    expect send("b", "TASK flow 3 4") == "OK 0"
+  })
+}
+
+test "the initial bandwidth is ignored on an old folder, even one that has had no request" {
+  with_server(() => {
+    if each(false, true) { power_loss() } else { send_sigterm() }
+    start(["--listen", "127.0.0.1:8090", "--initial-bandwidth", "1/2"])
+    sign_in_node("a")
+    expect send("a", "JOB 0 1\nTASK flow 3 4") == "OK 4\nOK 0"
+  })
+}
+
+test "logged requests are run again under the old bandwidth, and not the new initial one" {
+  with_server(() => {
+    sign_in_operator("a")
+    expect send("a", "JOB 0 1\nTASK flow 3 4") == "OK 4\nOK 0"
+    listing = send("a", "SCHEDULE")
+    power_loss()
+    start(["--listen", "127.0.0.1:8090", "--initial-bandwidth", "1/2"])
+    sign_in_operator("b")
+    expect send("b", "SCHEDULE") == listing
+  })
+}
+
+test "a new folder starts afresh, with a bandwidth of 1/10 by default" {
+  with_server(() => {
+    sign_in_node("a")
+    expect send("a", "JOB 0 1") == "OK 4"
+    start(["--listen", "127.0.0.1:8090", "--data", "other"])
+    sign_in_node("b")
+    expect send("b", "JOB 0 1") == "OK 10"
   })
 }
 
