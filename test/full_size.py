@@ -1,15 +1,12 @@
 #!/usr/bin/env python3
 """Fills the built server to its quotas with the largest numbers, from many clients at once."""
-import os
-import socket
-import subprocess
 import time
 from concurrent.futures import ThreadPoolExecutor
 from fractions import Fraction
 from math import ceil
 
-PORT = int(os.environ["PORT"])
-TOKENS = {"node": "token-of-the-first-node", "operator": "token-of-the-operator"}
+from harness import Client, start_server
+
 CLIENTS = 100
 MAX_TASKS = 10_000
 LARGEST = 2**63 - 1
@@ -18,35 +15,6 @@ LARGEST = 2**63 - 1
 FIRST = 3_000_000_000
 LAST = FIRST + MAX_TASKS
 ROOM = 1 - Fraction(1, FIRST) + Fraction(1, LAST)
-
-
-def start_server():
-    server = subprocess.Popen(
-        [os.environ["PROGRAM"], "--listen", f"127.0.0.1:{PORT}"],
-        env={
-            **os.environ,
-            "NODE_TOKENS": f"pump:{TOKENS['node']}",
-            "OPERATOR_TOKENS": f"ann:{TOKENS['operator']}",
-        },
-        stdout=subprocess.PIPE,
-    )
-    assert server.stdout.readline().startswith(b"listening on"), "the server didn't start"
-    return server
-
-
-class Client:
-    def __init__(self, role):
-        self.socket = socket.create_connection(("127.0.0.1", PORT), timeout=60)
-        self.replies = self.socket.makefile()
-        assert self.ask(f"AUTH {role} {TOKENS[role]}") == "OK"
-
-    def ask(self, request):
-        self.socket.sendall(f"{request}\n".encode())
-        return self.replies.readline().strip()
-
-    def schedule(self):
-        count = int(self.ask("SCHEDULE").removeprefix("OK "))
-        return [self.replies.readline().strip() for _ in range(count)]
 
 
 def on_every_client(role, work):

@@ -1,0 +1,59 @@
+#!/usr/bin/env python3
+"""Fills the built server with clients, and checks what becomes of one more."""
+import resource
+import time
+
+from harness import TOKENS, Client, start_server
+
+# The server takes as many clients as it has file descriptors for.
+MAX_FILES = 256
+
+
+def limit_files():
+    resource.setrlimit(resource.RLIMIT_NOFILE, (MAX_FILES, MAX_FILES))
+
+
+def fill_server():
+    clients = []
+    for _ in range(MAX_FILES):
+        client = Client()
+        reply = client.sign_in("node")
+        if reply != "OK":
+            assert reply == "ERR busy", reply
+            client.close()
+            return clients
+        clients.append(client)
+    raise AssertionError("no client was turned away")
+
+
+def sign_in_once_there_is_room():
+    for _ in range(100):
+        client = Client()
+        reply = client.sign_in("node")
+        if reply == "OK":
+            return client
+        assert reply == "ERR busy", reply
+        client.close()
+        time.sleep(0.1)
+    raise AssertionError("a client left, but no room was made")
+
+
+server = start_server(preexec_fn=limit_files)
+try:
+    clients = fill_server()
+
+    # One more is told so, its connection closes, and its job isn't run.
+    extra = Client()
+    assert extra.ask(f"AUTH node {TOKENS['node']}\nJOB 0 1") == "ERR busy"
+    assert extra.replies.read() == ""
+    extra.close()
+
+    # Those that had signed in keep their places.
+    for count, client in enumerate(clients, start=1):
+        assert client.ask("JOB 0 1") == f"OK {10 * count}"
+
+    clients[0].close()
+    assert sign_in_once_there_is_room().ask("JOB 0 1") == f"OK {10 * (len(clients) + 1)}"
+finally:
+    server.kill()
+    server.wait()
