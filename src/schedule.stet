@@ -47,12 +47,21 @@ pub fn Schedule.register(edit self, name: TaskName, cost: Micros, period: Period
   spec before = old @registered.tasks
   spec wanted = Task { name, cost, period, start: old @earliest_start }
 
-  // A new task is refused only if it doesn't fit, or the quota is used up.
-  claim if before.all(task => task.name != name) {
-    succeeds == (before.size < max_tasks and periodic.fit_beside(before + [wanted], @bandwidth))
-      and if succeeds { @registered.tasks == before + [wanted] }
-  } else {
+  // An exact repeat is always confirmed, with the start that it got before. A new task is refused
+  // only if the quota is used up or it doesn't fit. Each refusal gives its own reason.
+  claim if before.first_where(task => task.name == name) is some(known) {
     identical(self, old self)
+      and if known.cost == cost and known.period == period {
+        succeeds and result == known.start
+      } else {
+        fails :exists
+      }
+  } else if before.size >= max_tasks {
+    fails :full
+  } else if not periodic.fit_beside(before + [wanted], @bandwidth) {
+    fails :overload
+  } else {
+    succeeds and result == wanted.start and @registered.tasks == before + [wanted]
   }
 
   claim if succeeds {
@@ -77,6 +86,7 @@ pub fn Schedule.register(edit self, name: TaskName, cost: Micros, period: Period
 pub fn Schedule.admit_job(edit self, arrival: Micros, cost: Micros) -> Micros fails Refusal {
   spec earliest = max(arrival, old @last_deadline)
   claim succeeds == deadline.supplies(@bandwidth, Int.max_value() - earliest, cost)
+  claim succeeds or fails :range
   claim if succeeds { deadline.is_exact(result, earliest, cost, @bandwidth) }
   claim if succeeds { @last_deadline == result }
   claim @bandwidth == old @bandwidth and @earliest_start == old @earliest_start
@@ -93,6 +103,7 @@ pub fn Schedule.admit_job(edit self, arrival: Micros, cost: Micros) -> Micros fa
 // Jobs that are already admitted keep their deadlines.
 pub fn Schedule.set_bandwidth(edit self, bandwidth: Bandwidth) fails Refusal {
   claim succeeds == periodic.fit_beside(@registered.tasks, bandwidth)
+  claim succeeds or fails :overload
   claim if succeeds { @bandwidth == bandwidth }
   claim @earliest_start
     == if @bandwidth.is_less_than(old @bandwidth) { @last_deadline } else { old @earliest_start }

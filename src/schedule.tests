@@ -41,6 +41,22 @@ test "a task can be registered again, but not changed" {
   expect schedule.registered.tasks.size == 1
 }
 
+test "when the quota is used up, a task can still be repeated" {
+  var schedule = with_bandwidth(1, 4)
+
+  // Loading these is quicker than registering them, which looks up each name.
+  for n in 1..10_000 {
+    schedule.restore(:task(Task { name: "t{n}", cost: 0, period: 1, start: 7 }))
+  }
+
+  expect schedule.register("last", 3, 4) == 0
+
+  expect schedule.register("extra", each(0, 1), 1) fails :full
+  expect schedule.register("t1", 0, 1) == 7
+  expect schedule.register("last", 3, 4) == 0
+  expect schedule.register("last", 2, 4) fails :exists
+}
+
 test "the bandwidth can rise as far as the tasks allow, and applies to later jobs" {
   var schedule = with_bandwidth(1, 4)
   _ = schedule.register("flow", 1, 3)

@@ -32,6 +32,11 @@ def check_tasks():
     operator = Client("operator")
     assert operator.ask("TASK extra 0 1") == "ERR full"
 
+    # The quota is only for new names.
+    for n in [FIRST, LAST - 1]:
+        assert operator.ask(f"TASK {n:064} 1 {n * (n + 1)}") == "OK 0"
+        assert operator.ask(f"TASK {n:064} 0 {n * (n + 1)}") == "ERR exists"
+
     too_much = Fraction(int(ROOM * LARGEST) + 1, LARGEST)
     assert operator.ask(f"BANDWIDTH {too_much}") == "ERR overload"
     assert operator.ask(f"BANDWIDTH {ROOM}") == "OK"
