@@ -12,6 +12,11 @@ pub type Command =
 
 pub Command is Bytes
 
+// A restart runs the same commands that were logged.
+pub proof fn each_command_reads_back(command: Command) {
+  claim bytes.try_decode<Command>(bytes.encode(command)) == command
+}
+
 pub type Answer = done | start(Micros) | deadline(Micros)
 
 pub shared port Engine = state_machine.Machine<Schedule, Command, (), Answer, Refusal, Report>

@@ -78,6 +78,14 @@ test "every command ends as it does in the model" (steps: List<Step>) {
   }
 }
 
+test "loading a snapshot after each command changes no answer" (steps: List<Step>) {
+  var schedule = new_schedule(), model = Model {}
+  for step in steps {
+    expect outcome_of(edit schedule, step.command()) == model.run(step.command())
+    schedule = schedule.reloaded(Bandwidth { numerator: 1, denominator: 1 })
+  }
+}
+
 // ## A processor
 
 // One job, or one period of a task.

@@ -82,6 +82,22 @@ pub fn TaskSet.add_if_fits(edit self, task: Task, bandwidth: Bandwidth) -> Bool 
   true
 }
 
+// The total depends on nothing but the tasks.
+pub proof fn TaskSet.equals_by_tasks(self, other: TaskSet) {
+  claim (self == other) == (@tasks == other.tasks)
+
+  @total.numerator.equals_by_value(other.total.numerator)
+  @total.denominator.equals_by_value(other.total.denominator)
+}
+
+// Tasks that fit still do without the later ones.
+pub proof fn prefix_fits(tasks: [Task], count: Int, bandwidth: Bandwidth) {
+  require fit_beside(tasks, bandwidth), 0 <= count <= tasks.size
+  claim fit_beside(tasks[..count], bandwidth)
+
+  if count < tasks.size { prefix_fits(tasks[..tasks.size - 1], count, bandwidth) }
+}
+
 // ## Why fitting is enough
 
 // The most work that the tasks can both release and have due within a window of this length.

@@ -1,4 +1,6 @@
 // What has been admitted, and the rules for admitting more.
+part snapshot_proof
+
 import bytes { Bytes }
 import server/state_machine
 import ./deadline
@@ -33,7 +35,7 @@ pub type Schedule {
   // The tasks and the reserved bandwidth never add up to more than one.
   claim periodic.fit_beside(@registered.tasks, @bandwidth)
 
-  // Deadlines never decrease.
+  // Deadlines never decrease. For `restore`, see the claim on `reloaded`.
   claim every method except [restore] { @last_deadline >= old @last_deadline }
 
 pub fn Schedule.new(bandwidth: Bandwidth) -> Schedule {
