@@ -1,5 +1,5 @@
 // What has been admitted, and the rules for admitting more.
-part snapshot_proof
+part proofs/snapshot
 
 import bytes { Bytes }
 import server/state_machine
