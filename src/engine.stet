@@ -1,4 +1,6 @@
 // Keeps the schedule on disk as a log of commands, which run one at a time.
+part proofs/history
+
 import bytes { Bytes }
 import error
 import server/state_machine

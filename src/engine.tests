@@ -140,3 +140,28 @@ test "a task that takes freed bandwidth would make a job late if it started at o
   expect meets_every_deadline(work)
   expect not meets_every_deadline(work + [Work { release: 0, left: 1, due: 2 }])
 }
+
+// ## Histories
+
+// The claims on `promises_after` would say little if it left anything out.
+test "a history lists each job and each task that was confirmed, and nothing else" {
+  (half, tenth) =
+    (Bandwidth { numerator: 1, denominator: 2 }, Bandwidth { numerator: 1, denominator: 10 })
+  promises = promises_after(half, [
+    :command(:register("flow", 1, 10)),
+    :command(:admit_job(3, 50)),
+    :command(:register("heat", 8, 10)),
+    :command(:set_bandwidth(tenth)),
+    :restart_from_snapshot(half),
+    :command(:register("flow", 1, 10)),
+    :command(:register("heat", 8, 10)),
+    :command(:admit_job(Int.max_value(), 1)),
+    :command(:admit_job(0, 1)),
+  ])
+  expect promises.tasks == [
+    Task { name: "flow", cost: 1, period: 10, start: 0 },
+    Task { name: "heat", cost: 8, period: 10, start: 103 },
+  ]
+  expect promises.jobs
+    == [Job { arrival: 3, cost: 50, deadline: 103 }, Job { arrival: 0, cost: 1, deadline: 113 }]
+}

@@ -1,0 +1,96 @@
+// Proves what holds of all the answers that the engine gives, over any series of commands and
+// restarts. The server doesn't call this.
+part of engine
+
+import /src/periodic { Task }
+import /src/schedule { Job }
+import ./windows
+
+// A restart after a crash isn't an event, since it only runs the logged commands again.
+pub type Event = command(Command) | restart_from_snapshot(initial_bandwidth: Bandwidth)
+
+// What clients asked for and were told, in order of admission. Unlike a Schedule, it has every job.
+pub data Promises { tasks: List<Task> = [], jobs: List<Job> = [] }
+
+fn Promises.record(edit self, command: Command, answer: Answer) {
+  match (command, answer) {
+    (:register(name, cost, period), :start(start)) => {
+      task = Task { name, cost, period, start }
+      if not @tasks.has(task) { @tasks.push(task) }
+    }
+    (:admit_job(arrival, cost), :deadline(deadline)) => @jobs.push(Job { arrival, cost, deadline })
+    else => {}
+  }
+}
+
+pub fn promises_after(initial_bandwidth: Bandwidth, events: [Event]) -> Promises {
+  // Deadlines never decrease in order of admission, even across restarts.
+  claim are_in_order(result.jobs)
+
+  // No name is confirmed with two different costs, periods or starts.
+  claim have_distinct_names(result.tasks)
+
+  // Every window of time has room for the tasks and the jobs that were admitted.
+  claim windows.all_have_room(result.tasks, result.jobs)
+
+  var schedule = Schedule(initial_bandwidth), promises = Promises {}
+  proof windows.at_first(schedule)
+  for event in events {
+    invariant backs(schedule, promises)
+
+    match event {
+      :command(command) => apply_and_record(edit schedule, edit promises, command)
+      :restart_from_snapshot(bandwidth) => {
+        spec saved = schedule
+        schedule = schedule.reloaded(bandwidth)
+        proof windows.after_bandwidth(saved, schedule, promises.jobs)
+      }
+    }
+  }
+
+  proof windows.covered_windows_have_room(schedule, promises.jobs)
+  promises
+}
+
+spec fn are_in_order(jobs: [Job]) -> Bool {
+  every i in 1..jobs.size { jobs[i - 1].deadline <= jobs[i].deadline }
+}
+
+spec fn have_distinct_names(tasks: [Task]) -> Bool {
+  every j in 0..tasks.size {
+    every i in 0..j { tasks[i].name != tasks[j].name }
+  }
+}
+
+spec fn backs(schedule: Schedule, promises: Promises) -> Bool {
+  promises.tasks == schedule.registered.tasks
+    and have_distinct_names(promises.tasks)
+    and are_in_order(promises.jobs)
+    and promises.jobs.all(job => job.deadline <= schedule.last_deadline)
+    and windows.covers(schedule, promises.jobs)
+}
+
+fn apply_and_record(edit schedule: Schedule, edit promises: Promises, command: Command) {
+  proved require backs(schedule, promises)
+  claim backs(schedule, promises)
+
+  spec before = schedule
+  spec jobs = promises.jobs
+  answer = apply(edit schedule, command) catch _ { return }
+  promises.record(command, answer)
+  match command {
+    :register(_, _, _) => {
+      prove windows.covers(schedule, jobs) by {
+        if schedule.registered.tasks.size > before.registered.tasks.size {
+          windows.after_task(before, schedule, jobs, promises.tasks[promises.tasks.size - 1])
+        }
+      }
+    }
+    :admit_job(_, _) => {
+      proof windows.after_job(before, schedule, jobs, promises.jobs[jobs.size])
+    }
+    :set_bandwidth(_) => {
+      proof windows.after_bandwidth(before, schedule, jobs)
+    }
+  }
+}
