@@ -4,6 +4,7 @@ part of engine
 
 import /src/periodic { Task }
 import /src/schedule { Job }
+import ./on_time
 import ./windows
 
 // A restart after a crash isn't an event, since it only runs the logged commands again.
@@ -24,6 +25,9 @@ fn Promises.record(edit self, command: Command, answer: Answer) {
 }
 
 pub fn promises_after(initial_bandwidth: Bandwidth, events: [Event]) -> Promises {
+  // No task or job that was admitted misses its deadline, on the processor of processor.stet.
+  claim on_time.meet_every_deadline(result.tasks, result.jobs)
+
   // Deadlines never decrease in order of admission, even across restarts.
   claim are_in_order(result.jobs)
 
@@ -49,6 +53,7 @@ pub fn promises_after(initial_bandwidth: Bandwidth, events: [Event]) -> Promises
   }
 
   proof windows.covered_windows_have_room(schedule, promises.jobs)
+  proof on_time.room_is_enough(promises.tasks, promises.jobs)
   promises
 }
 
