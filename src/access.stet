@@ -18,6 +18,14 @@ pub fn Credentials.from_env() -> Credentials {
 
 // Checks the token against those of the role that the client asked for.
 pub fn Credentials.verify(self, socket: net.Conn, sign_in: SignIn) -> auth_throttle.Outcome<Text> {
+  claim if result is :valid(_) {
+    any auth_throttle.verify_token_text(_, token, tokens) returned outcome {
+      outcome is :valid(_)
+        and token == sign_in.token
+        and identical(tokens, if sign_in.role is :operator { @operators } else { @nodes })
+    }
+  }
+
   match sign_in.role {
     :node => auth_throttle.verify_token_text(socket, sign_in.token, @nodes)
     :operator => auth_throttle.verify_token_text(socket, sign_in.token, @operators)

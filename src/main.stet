@@ -17,6 +17,12 @@ import ./engine { Engine }
 import ./talk
 import ./units
 
+// There's no way to the schedule that goes around the checks in talk.stet.
+claim never uses Engine except [engine.run, engine.execute, engine.report]
+claim never uses engine.execute except [talk.serve_requests]
+claim never uses engine.report except [talk.serve_requests]
+claim never uses talk.serve_requests except [talk.handle_connection]
+
 data Options is cli.Cli {
   listen: net.Address,               // where clients connect
   data: cli.File?,                   // the folder that holds the schedule (data by default)

@@ -257,6 +257,9 @@ test "a client that doesn't sign in is turned away, and its requests aren't run"
       "AUTH node guess",
       "AUTH operator {node_token}",
       "AUTH pump {node_token}",
+      "AUTH node {operator_token}",
+      "AUTH node {node_token.first_bytes(20)}",
+      "AUTH node {node_token} extra",
     )
     reply = write_bytes("stranger", "{first_line}\nJOB 0 1\n", 1s)
     expect reply.bytes() == "ERR denied\n" and reply.is_closed()
@@ -269,6 +272,36 @@ test "a node can't change the bandwidth or read the schedule" {
   with_server(() => {
     sign_in_node("a")
     expect send("a", "BANDWIDTH 1/2\nSCHEDULE\nJOB 0 1") == "ERR denied\nERR denied\nOK 4"
+  })
+}
+
+test "a node can't become an operator by signing in again" {
+  with_server(() => {
+    sign_in_node("a")
+    reply = write_bytes("a", "AUTH operator {operator_token}\nSCHEDULE\n", 1s)
+    expect reply.bytes() == "ERR unknown\n" and reply.is_closed()
+  })
+}
+
+test "no token is logged or saved, even one that's sent in the wrong place" {
+  with_server(() => {
+    since = checkpoint()
+    expect send("stranger", "AUTH operator {node_token}") == "ERR denied"
+    sign_in_operator("a")
+    expect send("a", "JOB 0 1\nJOB {operator_token}\n{operator_token}")
+      == "OK 4\nERR bad\nERR unknown"
+    send_sigterm()
+    for token in [node_token, operator_token] {
+      expect since.places_reached(token) == [] and scenarios.count_writes_containing(token) == 0
+    }
+  })
+}
+
+test "a missing list of tokens stops the start" {
+  (given, missing) = each(("NODE_TOKENS", "OPERATOR_TOKENS"), ("OPERATOR_TOKENS", "NODE_TOKENS"))
+  scenarios.run(main, autostart: false, settings: ["{given}=ann:{operator_token}"], () => {
+    result = scenarios.run_command("--listen 127.0.0.1:8090")
+    expect result.exit_code == 2 and result.stderr.contains(missing)
   })
 }
 

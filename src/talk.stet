@@ -18,6 +18,13 @@ pub const options: listener.Options = listener.Options { shutdown_timeout: 4s }
 data Denied {}
 
 pub fn handle_connection(edit connection: listener.Connection, credentials: Credentials) {
+  // A stranger can do nothing, and a client has only the role that its token was checked for.
+  claim before serve_requests(_, role) {
+    any Credentials.verify(_, _, sign_in) returned outcome {
+      outcome is :valid(_) and sign_in.role == role
+    }
+  }
+
   connection.mark_idle()
   sign_in = protocol.parse_sign_in(connection.read_line(max_line_size))
     else return connection.send("ERR denied\n")
@@ -62,6 +69,19 @@ fn serve_requests(edit connection: listener.Connection, role: Role) {
 }
 
 fn respond(edit connection: listener.Connection, role: Role, request: Request) -> Text {
+  // Nothing else is denied, and a request that is denied doesn't reach the schedule.
+  claim (fails Denied(_)) == (role is :node and request is :report | :change(:set_bandwidth(_)))
+  claim if fails Denied(_) { engine.execute never called and engine.report never called }
+
+  // The command that's run is the one that was asked for, and it's run only once.
+  claim before engine.execute(command) { request == :change(command) }
+  claim engine.execute.calls.size <= 1
+
+  // A change is confirmed only with the answer that the engine gave.
+  claim if succeeds and request is :change(_) {
+    any engine.execute(_) returned answer { result == protocol.format_answer(answer) }
+  }
+
   if not access.allows(role, request) { fail Denied {} }
   match request {
     :change(command) => protocol.format_answer(engine.execute(command))
