@@ -4,6 +4,8 @@ part proofs/history
 import bytes { Bytes }
 import error
 import server/state_machine
+import ./deadline { is_exact }
+import ./periodic { Task }
 import ./schedule { Refusal, Report, Schedule }
 import ./units { Bandwidth, Micros, Period, TaskName }
 
@@ -44,6 +46,26 @@ pub fn report() -> Report { state_machine.look_up(Engine, ()) }
 fn apply(edit schedule: Schedule, command: Command) -> Answer fails Refusal {
   // A refused command changes nothing. The log doesn't roll one back, so this has to hold.
   claim if fails { identical(schedule, old schedule) }
+
+  // Each command gets its own rule's answer, and is refused only by that rule.
+  claim match command {
+    :register(name, cost, period) => if succeeds {
+      result is :start(start) and schedule.registered.tasks.has(Task { name, cost, period, start })
+    } else {
+      Schedule.register failed _
+    }
+    :admit_job(arrival, cost) => if succeeds {
+      result is :deadline(due)
+        and is_exact(due, max(arrival, old schedule.last_deadline), cost, old schedule.bandwidth)
+    } else {
+      Schedule.admit_job failed _
+    }
+    :set_bandwidth(bandwidth) => if succeeds {
+      result is :done and schedule.bandwidth == bandwidth
+    } else {
+      Schedule.set_bandwidth failed _
+    }
+  }
 
   match command {
     :register(name, cost, period) => :start(schedule.register(name, cost, period))

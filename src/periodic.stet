@@ -66,6 +66,10 @@ pub fn TaskSet.fits_beside(self, bandwidth: Bandwidth) -> Bool {
 
 // The total utilization in millionths, rounded up. It's only for display.
 pub fn TaskSet.millionths(self) -> Int {
+  claim (result - 1) * sum_denominator(@tasks)
+    < 1_000_000 * sum_numerator(@tasks)
+    <= result * sum_denominator(@tasks)
+
   quotient = @total.numerator.mul_int(1_000_000).div_rounded(@total.denominator, :ceiling)
   quotient?.to_int() else panic("the tasks' utilization is at most one")
 }

@@ -1,7 +1,7 @@
 // Turns lines into requests, and answers into lines. README.md describes the protocol.
 import ./engine { Answer, Command }
 import ./schedule { Report }
-import ./units { parse_micros, parse_bandwidth, parse_period, TaskName }
+import ./units { parse_micros, parse_bandwidth, parse_period, Bandwidth, TaskName }
 
 pub type Role = node | operator
 pub data SignIn { role: Role, token: Text }
@@ -18,7 +18,35 @@ pub fn parse_sign_in(line: [u8]) -> SignIn? {
   SignIn { role: try Role.from_name(role), token }
 }
 
+// Whether these words are the request's name, and then its arguments in the order of README.md.
+spec fn spells(words: [List<u8>], request: Request) -> Bool {
+  match request {
+    :change(:register(name, cost, period)) => words.size == 4
+      and words[0] == "TASK".bytes
+      and words[1] == name.bytes
+      and is_number(words[2], cost)
+      and is_number(words[3], period)
+    :change(:admit_job(arrival, cost)) => words.size == 3
+      and words[0] == "JOB".bytes
+      and is_number(words[1], arrival)
+      and is_number(words[2], cost)
+    :change(:set_bandwidth(bandwidth)) =>
+      words.size == 2 and words[0] == "BANDWIDTH".bytes and is_fraction(words[1], bandwidth)
+    :report => words.size == 1 and words[0] == "SCHEDULE".bytes
+  }
+}
+
+spec fn is_number(word: [u8], number: Int) -> Bool { value_of_digits(word, 10) == number }
+
+spec fn is_fraction(word: [u8], bandwidth: Bandwidth) -> Bool {
+  word.find_where(c => c == '/') is some(slash)
+    and is_number(word[..slash], bandwidth.numerator)
+    and is_number(word[slash + 1..], bandwidth.denominator)
+}
+
 pub fn parse(line: [u8]) -> Request fails ParseError {
+  claim if succeeds { spells(line.word_list(), result) }
+
   words = (line.utf8() else fail ParseError.unknown).words().list()
   [name, ..] = words else fail ParseError.unknown
   request = match name {
@@ -48,6 +76,10 @@ fn parse_set_bandwidth(arguments: [Str]) -> Request? {
 }
 
 pub fn format_answer(answer: Answer) -> Text {
+  claim if answer is :start(time) | :deadline(time) {
+    result.bytes == "OK ".bytes + signed_decimal(time) + "\n".bytes
+  }
+
   match answer {
     :done => "OK\n"
     :start(time) | :deadline(time) => "OK {time}\n"

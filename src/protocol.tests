@@ -15,9 +15,20 @@ test "a bandwidth is a fraction" {
   expect parse("BANDWIDTH 1/1") succeeds
 }
 
+test "every command can be asked for" (command: Command) {
+  line = match command {
+    :register(name, cost, period) => "TASK {name} {cost} {period}"
+    :admit_job(arrival, cost) => "JOB {arrival} {cost}"
+    :set_bandwidth(bandwidth) => "BANDWIDTH {bandwidth.numerator}/{bandwidth.denominator}"
+  }
+
+  expect parse(line) == :change(command)
+}
+
 test "a request with a wrong argument is bad" {
   line = each(
     "TASK flow 1",
+    "TASK flow 1 2 3",
     "TASK flow 1 0",
     "TASK flow -1 2",
     "TASK a/b 1 2",
@@ -29,6 +40,8 @@ test "a request with a wrong argument is bad" {
     "JOB +1 2",
     "JOB 1 2.5",
     "JOB 9223372036854775808 1",
+    "BANDWIDTH",
+    "BANDWIDTH 1/2 1/3",
     "BANDWIDTH 1",
     "BANDWIDTH 0/1",
     "BANDWIDTH 1/0",

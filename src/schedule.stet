@@ -130,6 +130,9 @@ pub data Report {
 }
 
 pub fn Schedule.report(self) -> Report {
+  // A panic here would end the whole server. The only recursion is in big's division.
+  claim never panics except ["deep recursion"]
+
   Report {
     bandwidth: @bandwidth,
     utilization_millionths: @registered.millionths(),

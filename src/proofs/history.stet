@@ -2,7 +2,6 @@
 // restarts. The server doesn't call this.
 part of engine
 
-import /src/periodic { Task }
 import /src/schedule { Job }
 import ./on_time
 import ./windows
