@@ -359,6 +359,46 @@ fn Model.reply(edit self, step: Step) -> Text {
   }
 }
 
+type Stop = shutdown | deploy | kill | power_loss
+type Action = requests | restart(Stop)
+type Actions = List<Action> where it.size <= 12
+
+fn restart_after(stop: Stop) {
+  match stop {
+    :shutdown | :deploy => send_sigterm()
+    :kill => scenarios.kill()
+    :power_loss => power_loss()
+  }
+
+  if stop is :deploy { scenarios.start_build(1 + Sim.below(2), []) } else { start([]) }
+  scenarios.close("a")
+  sign_in_operator("a")
+}
+
+test "the server agrees with the model through any mix of requests and restarts" (
+  actions: Actions,
+) {
+  with_server(() => {
+    sign_in_operator("a")
+    var model = Model {}
+    for at, action in actions {
+      match action {
+        :requests => {
+          for i in 0..3 {
+            step = random_step("t{at}-{i}")
+            expect send("a", step.line()) == model.reply(step)
+          }
+        }
+        :restart(stop) => {
+          listing = send("a", "SCHEDULE")
+          restart_after(stop)
+          expect send("a", "SCHEDULE") == listing
+        }
+      }
+    }
+  })
+}
+
 fn make_random_calls(client: Str) -> List<Call<Step, Text>> {
   sign_in_operator(client)
   var calls = List<Call<Step, Text>>()
@@ -394,6 +434,19 @@ test "of two tasks and a new bandwidth that race for the same room, only one get
   })
 }
 
+test "of clients that race for one name, only those that ask for the same task are confirmed" {
+  with_server(() => {
+    requests = [("a", "TASK flow 1 2"), ("b", "TASK flow 1 2"), ("c", "TASK flow 1 4")]
+    for (client, _) in requests { sign_in_node(client) }
+    replies =
+      simulate(only: [], () => tasks.map(requests, ((client, request)) => send(client, request)))
+    expect replies == ["OK 0", "OK 0", "ERR exists"]
+      or replies == ["ERR exists", "ERR exists", "OK 0"]
+    sign_in_operator("reader")
+    expect send("reader", "SCHEDULE").lines().count(line => line.starts_with("task")) == 1
+  })
+}
+
 // This runs many times, with a crash, a power loss, a full disk or a failed sync at each write.
 test "whatever fails, a confirmed request is kept, and one that was turned down leaves no trace" {
   with_server(() => {
@@ -415,6 +468,22 @@ test "whatever fails, a confirmed request is kept, and one that was turned down 
       "UNSURE" | "" => expect was_kept or after == before
       else => expect reply == confirmation and was_kept
     }
+  })
+}
+
+test "whatever fails while a snapshot is saved or loaded, the schedule stays the same" {
+  with_server(() => {
+    sign_in_operator("a")
+    expect send("a", "TASK flow 1 3\nJOB 3 1\nBANDWIDTH 1/5\nTASK heat 10 100\nJOB 0 2")
+      == "OK 0\nOK 7\nOK\nOK 7\nOK 17"
+    listing = send("a", "SCHEDULE")
+    simulate(() => {
+      send_sigterm()
+      start([])
+    })
+
+    sign_in_operator("b")
+    expect send("b", "SCHEDULE") == listing
   })
 }
 
