@@ -2,6 +2,7 @@
 
 ## Open questions
 - **May a task use bandwidth that was just given up?** Jobs that were admitted before the bandwidth was lowered keep their deadlines, and so still need the old share. A task that ran in that share at once could miss a deadline, though the sum is at most one. So the task is admitted, as the spec says, and its reply gives a start time, by which those jobs are due.
+- **What if a job's arrival has already passed?** The server has no clock, so it takes the arrival on trust. A job that's submitted after its arrival has less time left than its deadline was worked out for, so it can be late, and can make a task late. Clients have to give an arrival by which the node will have both the job and its deadline.
 - **Is the "previous deadline" the rounded one?** It's taken to be the one that was answered, so each job can add up to a microsecond of slack.
 - **Should a task or a job be removable?** The spec has no such request, so there is none. A mistaken task keeps its share, and a job with an arrival far in the future pushes back every later deadline, until the server is given a new data folder.
 
@@ -22,3 +23,4 @@
 - A new task gets the later start time even if it would also have fitted beside the old bandwidth.
 - All clients share one set of task names, and one quota of tasks.
 - The server doesn't start without both lists of tokens, or if a token is in both.
+- A public address that has sent 30 wrong tokens gets `ERR busy` for a while, for any token under 16 bytes.
