@@ -39,6 +39,7 @@ pub fn promises_after(initial_bandwidth: Bandwidth, events: [Event]) -> Promises
   var schedule = Schedule(initial_bandwidth), promises = Promises {}
   proof windows.at_first(schedule)
   for event in events {
+    // This is what each command and each restart has to keep true.
     invariant backs(schedule, promises)
 
     match event {
@@ -46,6 +47,8 @@ pub fn promises_after(initial_bandwidth: Bandwidth, events: [Event]) -> Promises
       :restart_from_snapshot(bandwidth) => {
         spec saved = schedule
         schedule = schedule.reloaded(bandwidth)
+
+        // Nothing has changed, which is a special case of a new bandwidth.
         proof windows.after_bandwidth(saved, schedule, promises.jobs)
       }
     }

@@ -101,10 +101,7 @@ proof fn work_is_feasible(tasks: [Task], releases: [[Int]], jobs: [Job]) {
     }
   } by {
     spec (from, to) = (window.from, window.to)
-    prove windows.has_room(tasks, job_load(jobs, from, to), from, to)
     tasks_keep_to_their_shares(tasks, releases, from, to)
-    prove demand(task_work(tasks, releases), from, to) <= to - from - job_load(jobs, from, to)
-    prove demand(job_work(jobs), from, to) == job_load(jobs, from, to)
   }
 }
 

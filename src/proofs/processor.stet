@@ -69,7 +69,6 @@ pub proof fn feasible_work_is_on_time(work: [Work], run: [[Work]]) {
     every item in run[t] { item.due > t or item.left == 0 }
   } by {
     backlog_fits(work, run, t, t)
-    run_only_shrinks(work, run, t)
   }
 }
 
@@ -93,7 +92,9 @@ spec fn backlog(work: [Work], to: Int) -> Int {
   work.sum(item => if item.due <= to { item.left } else { 0 })
 }
 
-// What's still to do by a later time always fits in the time until then.
+// What's still to do by a later time always fits in the time until then. Either the last
+// microsecond went to that work, or none of it was ready, and so all of it lies in the window from
+// now on.
 proof fn backlog_fits(work: [Work], run: [[Work]], now: Int, to: Int) {
   require every item in work { item.release >= 0 and item.left >= 0 }
   require is_feasible(work), is_run(run, work), 0 <= now < run.size, now <= to
@@ -126,32 +127,12 @@ proof fn run_only_shrinks(work: [Work], run: [[Work]], now: Int) {
   claim only_shrinks(work, run[now])
   decreases now
 
-  if now > 0 {
-    run_only_shrinks(work, run, now - 1)
-    prove is_step(run[now - 1], run[now], now - 1)
-  }
+  if now > 0 { run_only_shrinks(work, run, now - 1) }
 }
 
 proof fn busy_step(work: [Work], next: [Work], now: Int, to: Int) {
   require is_step(work, next, now), work.any(item => is_ready(item, now) and item.due <= to)
   claim backlog(next, to) < backlog(work, to)
-
-  prove only_shrinks(work, next)
-  prove any i in 0..work.size { work[i].due <= to and next[i].left < work[i].left }
-
-  backlog_shrinks(work, next, to)
-}
-
-proof fn backlog_shrinks(work: [Work], next: [Work], to: Int) {
-  require only_shrinks(work, next)
-  claim backlog(next, to) <= backlog(work, to)
-  claim every i in 0..work.size {
-    if work[i].due <= to and next[i].left < work[i].left { backlog(next, to) < backlog(work, to) }
-  }
-
-  if work.size > 0 {
-    backlog_shrinks(work[..work.size - 1], next[..next.size - 1], to)
-  }
 }
 
 proof fn backlog_is_all_new(work: [Work], next: [Work], now: Int, to: Int) {

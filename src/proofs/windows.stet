@@ -74,13 +74,6 @@ pub proof fn covered_windows_have_room(schedule: Schedule, jobs: [Job]) {
   claim all_have_room(schedule.registered.tasks, jobs)
 }
 
-proof fn window_has_room(schedule: Schedule, jobs: [Job], from: Int, to: Int) {
-  require covers(schedule, jobs), from <= to
-  claim has_room(schedule.registered.tasks, job_load(jobs, from, to), from, to)
-
-  prove covers_window(schedule, jobs, Window { from, to })
-}
-
 // ## One lemma for each change
 
 pub proof fn at_first(schedule: Schedule) {
@@ -102,12 +95,8 @@ pub proof fn after_task(before: Schedule, after: Schedule, jobs: [Job], task: Ta
     spec cut = max(from, min(task.start, to))
     spec early = job_load(jobs, from, cut)
     spec late = job_load_after(jobs, task.start, from, to)
-    prove covers_window(before, jobs, window)
-    window_has_room(before, jobs, from, cut)
     room_before_start(before.registered.tasks, task, early, from, cut)
     room_extends(after.registered.tasks, after.bandwidth, early, late, from, cut, to)
-    prove job_load(jobs, from, to) <= early + late
-    room_for_less(after.registered.tasks, job_load(jobs, from, to), early + late, from, to)
   }
 }
 
@@ -135,7 +124,6 @@ pub proof fn after_job(before: Schedule, after: Schedule, jobs: [Job], job: Job)
       prove covers_window(before, jobs, Window { from, to: cut })
       prove job_load(jobs, from, to) == early
       prove job_load_after(jobs, start, from, to) == job_load_after(jobs, start, from, cut)
-      prove supplies(before.bandwidth, to - cut, job.cost)
       room_extends(before.registered.tasks, before.bandwidth, early, job.cost, from, cut, to)
     }
   }
@@ -154,14 +142,7 @@ pub proof fn after_bandwidth(before: Schedule, after: Schedule, jobs: [Job]) {
   prove every window: Window {
     if window.from <= window.to { covers_window(after, jobs, window) }
   } by {
-    spec (from, to, start) = (window.from, window.to, after.earliest_start)
-    spec late = job_load_after(jobs, start, from, to)
     prove covers_window(before, jobs, window)
-    if start == before.last_deadline {
-      prove late == 0
-    } else {
-      more_supplies(before.bandwidth, after.bandwidth, time_after(start, from, to), late)
-    }
   }
 }
 
@@ -181,7 +162,6 @@ proof fn room_extends(
   claim has_room(tasks, early + late, from, to)
 
   load_grows_by_share(tasks, from, cut, to)
-  prove (to - cut) * sum_numerator(tasks) <= (to - cut - late) * sum_denominator(tasks)
 }
 
 proof fn load_grows_by_share(tasks: [Task], from: Int, cut: Int, to: Int) {
@@ -195,14 +175,4 @@ proof fn load_grows_by_share(tasks: [Task], from: Int, cut: Int, to: Int) {
 proof fn room_before_start(tasks: [Task], task: Task, job_work: Int, from: Int, to: Int) {
   require has_room(tasks, job_work, from, to), time_after(task.start, from, to) == 0
   claim has_room(tasks + [task], job_work, from, to)
-}
-
-proof fn room_for_less(tasks: [Task], less: Int, more: Int, from: Int, to: Int) {
-  require has_room(tasks, more, from, to), less <= more
-  claim has_room(tasks, less, from, to)
-}
-
-proof fn more_supplies(lower: Bandwidth, higher: Bandwidth, length: Int, cost: Int) {
-  require supplies(lower, length, cost), length >= 0, not higher.is_less_than(lower)
-  claim supplies(higher, length, cost)
 }
