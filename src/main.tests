@@ -7,6 +7,7 @@ import server/scenarios { checkpoint, power_loss, send_sigterm, set_disk_fault, 
 with scenarios
 
 const node_token = "token-of-the-first-node"
+const second_node_token = "token-of-the-second-node"
 const operator_token = "token-of-the-operator"
 
 fn with_server(scenario: fn()) {
@@ -17,7 +18,7 @@ fn with_server(scenario: fn()) {
       "127.0.0.1:8090",
       "--initial-bandwidth",
       "1/4",
-      "NODE_TOKENS=pump:{node_token}",
+      "NODE_TOKENS=pump:{node_token},valve:{second_node_token}",
       "OPERATOR_TOKENS=ann:{operator_token}",
     ],
     scenario,
@@ -143,6 +144,16 @@ test "tasks keep their shares after a shutdown and a power failure" {
     sign_in_node("c")
     expect send("c", "TASK more 1 1000000") == "ERR overload"
     expect send("c", "TASK flow 1 4") == "ERR exists"
+  })
+}
+
+test "a node isn't confirmed for a task whose share is another node's" {
+  with_server(() => {
+    sign_in_node("pump")
+    expect send("valve", "AUTH node {second_node_token}") == "OK"
+    expect send("pump", "TASK sensor 600 1000") == "OK 0"
+    expect send("valve", "TASK sensor 600 1000") == "ERR exists"
+    expect send("pump", "TASK sensor 600 1000") == "OK 0"
   })
 }
 
