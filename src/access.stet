@@ -2,7 +2,8 @@
 import net
 import server/auth_throttle
 import server/config
-import ./protocol { Request, Role, SignIn }
+import ./client { Role }
+import ./protocol { Request, SignIn }
 
 pub type Credentials { nodes: config.Tokens, operators: config.Tokens }
 
@@ -20,7 +21,7 @@ pub fn Credentials.from_env() -> Credentials {
 pub fn Credentials.verify(self, socket: net.Conn, sign_in: SignIn) -> auth_throttle.Outcome<Text> {
   claim if result is :valid(_) {
     any auth_throttle.verify_token_text(_, token, tokens) returned outcome {
-      outcome is :valid(_)
+      outcome == result
         and token == sign_in.token
         and identical(tokens, if sign_in.role is :operator { @operators } else { @nodes })
     }
@@ -34,7 +35,7 @@ pub fn Credentials.verify(self, socket: net.Conn, sign_in: SignIn) -> auth_throt
 
 pub fn allows(role: Role, request: Request) -> Bool {
   match request {
-    :change(:register(_, _, _)) | :change(:admit_job(_, _)) => true
+    :change(:register_for(_, _, _, _) | :register(_, _, _) | :admit_job(_, _)) => true
     :change(:set_bandwidth(_)) | :report => role is :operator
   }
 }

@@ -4,15 +4,18 @@ part proofs/history
 import bytes { Bytes }
 import error
 import server/state_machine
+import ./client { Client }
 import ./deadline { is_exact }
 import ./periodic { Task }
 import ./schedule { Refusal, Report, Schedule }
 import ./units { Bandwidth, Micros, Period, TaskName }
 
 pub type Command =
-  | register(name: TaskName, cost: Micros, period: Period)
+  | register_for(owner: Client, name: TaskName, cost: Micros, period: Period)
   | admit_job(arrival: Micros, cost: Micros)
   | set_bandwidth(Bandwidth)
+  // This one is only in logs from before owners were recorded.
+  | register(name: TaskName, cost: Micros, period: Period)
 
 pub Command is Bytes
 
@@ -49,8 +52,9 @@ fn apply(edit schedule: Schedule, command: Command) -> Answer fails Refusal {
 
   // Each command gets its own rule's answer, and is refused only by that rule.
   claim match command {
-    :register(name, cost, period) => if succeeds {
-      result is :start(start) and schedule.registered.tasks.has(Task { name, cost, period, start })
+    :register_for(owner, name, cost, period) => if succeeds {
+      result is :start(start)
+        and schedule.registered.tasks.has(Task { name, cost, period, start, owner })
     } else {
       Schedule.register failed _
     }
@@ -65,14 +69,20 @@ fn apply(edit schedule: Schedule, command: Command) -> Answer fails Refusal {
     } else {
       Schedule.set_bandwidth failed _
     }
+    :register(name, cost, period) => if succeeds {
+      result is :start(start) and schedule.registered.tasks.has(Task { name, cost, period, start })
+    } else {
+      Schedule.register failed _
+    }
   }
 
   match command {
-    :register(name, cost, period) => :start(schedule.register(name, cost, period))
+    :register_for(owner, name, cost, period) => :start(schedule.register(name, cost, period, owner))
     :admit_job(arrival, cost) => :deadline(schedule.admit_job(arrival, cost))
     :set_bandwidth(bandwidth) => {
       schedule.set_bandwidth(bandwidth)
       :done
     }
+    :register(name, cost, period) => :start(schedule.register(name, cost, period, none))
   }
 }

@@ -5,11 +5,15 @@ type Cost = Int where 0 <= it <= 4
 type Arrival = Int where 0 <= it <= 60
 type Name = a | b | c | d | e
 
-type Step = task(Name, Cost, Small) | job(Arrival, Cost) | bandwidth(Small, Small)
+type Node = pump | valve
+
+fn Node.client(self) -> Client { Client { role: :node, name: @name } }
+
+type Step = task(Node, Name, Cost, Small) | job(Arrival, Cost) | bandwidth(Small, Small)
 
 fn Step.command(self) -> Command {
   match self {
-    :task(name, cost, period) => :register(name.name, cost, period)
+    :task(node, name, cost, period) => :register_for(node.client(), name.name, cost, period)
     :job(arrival, cost) => :admit_job(arrival, cost)
     :bandwidth(x, y) => :set_bandwidth(Bandwidth { numerator: min(x, y), denominator: max(x, y) })
   }
@@ -28,7 +32,7 @@ fn new_schedule() -> Schedule { Schedule(Bandwidth { numerator: 1, denominator: 
 // Shares are counted in 840ths, since every Small divides 840.
 const whole = 840
 
-data ModelTask { cost: Int, period: Int, start: Int }
+data ModelTask { cost: Int, period: Int, start: Int, owner: Client }
 
 type Model {
   reserved: Int = whole / 2,
@@ -41,14 +45,14 @@ fn Model.used(self) -> Int { @tasks.values().sum(task => task.cost * whole / tas
 
 fn Model.run(edit self, command: Command) -> Outcome {
   match command {
-    :register(name, cost, period) => {
+    :register_for(owner, name, cost, period) => {
       if @tasks.get(name) is some(known) {
-        is_same = known.cost == cost and known.period == period
+        is_same = known.cost == cost and known.period == period and known.owner == owner
         return if is_same { :answered(:start(known.start)) } else { :refused(:exists) }
       }
 
       if @used() + cost * whole / period + @reserved > whole { return :refused(:overload) }
-      @tasks[name] = ModelTask { cost, period, start: @earliest_start }
+      @tasks[name] = ModelTask { cost, period, start: @earliest_start, owner }
       :answered(:start(@earliest_start))
     }
     :admit_job(arrival, cost) => {
@@ -68,6 +72,7 @@ fn Model.run(edit self, command: Command) -> Outcome {
       @reserved = reserved
       :answered(:done)
     }
+    :register(_, _, _) => panic("no step makes this")
   }
 }
 
@@ -107,14 +112,14 @@ fn meets_every_deadline(take work: List<Work>) -> Bool {
 // The work that the replies to these steps allow, with tasks that start as soon as they may and run
 // until after the last job is due.
 fn admitted_work(steps: [Step]) -> List<Work> {
-  var schedule = new_schedule(), work = List<Work>(), tasks = Map<Name, ModelTask>()
+  var schedule = new_schedule(), work = List<Work>(), tasks = Map<(Node, Name), ModelTask>()
   for step in steps {
     match (step, outcome_of(edit schedule, step.command())) {
       (:job(arrival, cost), :answered(:deadline(due))) => {
         work.push(Work { release: arrival, left: cost, due })
       }
-      (:task(name, cost, period), :answered(:start(start))) => {
-        tasks[name] = ModelTask { cost, period, start }
+      (:task(node, name, cost, period), :answered(:start(start))) => {
+        tasks[(node, name)] = ModelTask { cost, period, start, owner: node.client() }
       }
       else => {}
     }
@@ -136,7 +141,7 @@ test "nothing that was admitted misses its deadline" (steps: List<Step>) {
 }
 
 test "a task that takes freed bandwidth would make a job late if it started at once" {
-  work = admitted_work([:bandwidth(1, 1), :job(0, 4), :bandwidth(1, 2), :task(:a, 1, 2)])
+  work = admitted_work([:bandwidth(1, 1), :job(0, 4), :bandwidth(1, 2), :task(:pump, :a, 1, 2)])
   expect meets_every_deadline(work)
   expect not meets_every_deadline(work + [Work { release: 0, left: 1, due: 2 }])
 }
@@ -147,20 +152,21 @@ test "a task that takes freed bandwidth would make a job late if it started at o
 test "a history lists each job and each task that was confirmed, and nothing else" {
   (half, tenth) =
     (Bandwidth { numerator: 1, denominator: 2 }, Bandwidth { numerator: 1, denominator: 10 })
+  pump = Node.pump.client()
   promises = promises_after(half, [
-    :command(:register("flow", 1, 10)),
+    :command(:register_for(pump, "flow", 1, 10)),
     :command(:admit_job(3, 50)),
-    :command(:register("heat", 8, 10)),
+    :command(:register_for(pump, "heat", 8, 10)),
     :command(:set_bandwidth(tenth)),
     :restart_from_snapshot(half),
-    :command(:register("flow", 1, 10)),
-    :command(:register("heat", 8, 10)),
+    :command(:register_for(pump, "flow", 1, 10)),
+    :command(:register_for(pump, "heat", 8, 10)),
     :command(:admit_job(Int.max_value(), 1)),
     :command(:admit_job(0, 1)),
   ])
   expect promises.tasks == [
-    Task { name: "flow", cost: 1, period: 10, start: 0 },
-    Task { name: "heat", cost: 8, period: 10, start: 103 },
+    Task { name: "flow", cost: 1, period: 10, start: 0, owner: pump },
+    Task { name: "heat", cost: 8, period: 10, start: 103, owner: pump },
   ]
   expect promises.jobs
     == [Job { arrival: 3, cost: 50, deadline: 103 }, Job { arrival: 0, cost: 1, deadline: 113 }]

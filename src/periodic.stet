@@ -1,11 +1,17 @@
 // The periodic tasks, and their exact total utilization.
 import big { Integer }
 import bytes { Bytes }
+import ./client { Client }
 import ./deadline
 import ./units { Bandwidth, Micros, Period, TaskName }
 
-// A task's first period mustn't begin before `start`.
-pub data Task { name: TaskName, cost: Micros, period: Period, start: Micros }
+pub data Task {
+  name: TaskName,
+  cost: Micros,
+  period: Period,
+  start: Micros,          // Its first period mustn't begin before this.
+  owner: Client? = none,  // Who registered it, unless that was before owners were recorded.
+}
 
 pub Task is Bytes
 

@@ -1,9 +1,9 @@
 // Turns lines into requests, and answers into lines. README.md describes the protocol.
+import ./client { Client, Role }
 import ./engine { Answer, Command }
 import ./schedule { Report }
 import ./units { parse_micros, parse_bandwidth, parse_period, Bandwidth, TaskName }
 
-pub type Role = node | operator
 pub data SignIn { role: Role, token: Text }
 
 pub type Request = change(Command) | report
@@ -21,7 +21,7 @@ pub fn parse_sign_in(line: [u8]) -> SignIn? {
 // Whether these words are the request's name, and then its arguments in the order of README.md.
 spec fn spells(words: [List<u8>], request: Request) -> Bool {
   match request {
-    :change(:register(name, cost, period)) => words.size == 4
+    :change(:register_for(_, name, cost, period)) => words.size == 4
       and words[0] == "TASK".bytes
       and words[1] == name.bytes
       and is_number(words[2], cost)
@@ -32,6 +32,7 @@ spec fn spells(words: [List<u8>], request: Request) -> Bool {
       and is_number(words[2], cost)
     :change(:set_bandwidth(bandwidth)) =>
       words.size == 2 and words[0] == "BANDWIDTH".bytes and is_fraction(words[1], bandwidth)
+    :change(:register(_, _, _)) => false
     :report => words.size == 1 and words[0] == "SCHEDULE".bytes
   }
 }
@@ -44,13 +45,14 @@ spec fn is_fraction(word: [u8], bandwidth: Bandwidth) -> Bool {
     and is_number(word[slash + 1..], bandwidth.denominator)
 }
 
-pub fn parse(line: [u8]) -> Request fails ParseError {
+pub fn parse(line: [u8], sender: Client) -> Request fails ParseError {
   claim if succeeds { spells(line.word_list(), result) }
+  claim if succeeds and result is :change(:register_for(owner, _, _, _)) { owner == sender }
 
   words = (line.utf8() else fail ParseError.unknown).words().list()
   [name, ..] = words else fail ParseError.unknown
   request = match name {
-    "TASK" => parse_task(words[1..])
+    "TASK" => parse_task(words[1..], sender)
     "JOB" => parse_job(words[1..])
     "BANDWIDTH" => parse_set_bandwidth(words[1..])
     "SCHEDULE" => if words.size == 1 { Request.report } else { none }
@@ -60,9 +62,11 @@ pub fn parse(line: [u8]) -> Request fails ParseError {
   request else fail ParseError.bad
 }
 
-fn parse_task(arguments: [Str]) -> Request? {
+fn parse_task(arguments: [Str], owner: Client) -> Request? {
   [name, cost, period] = arguments else return none
-  :change(:register(try TaskName.of(name), try parse_micros(cost), try parse_period(period)))
+  :change(
+    :register_for(owner, try TaskName.of(name), try parse_micros(cost), try parse_period(period))
+  )
 }
 
 fn parse_job(arguments: [Str]) -> Request? {

@@ -3,6 +3,7 @@ part proofs/snapshot
 
 import bytes { Bytes }
 import server/state_machine
+import ./client { Client }
 import ./deadline
 import ./periodic { Task, TaskSet }
 import ./units { Bandwidth, Micros, Period, TaskName }
@@ -44,10 +45,15 @@ pub fn Schedule.new(bandwidth: Bandwidth) -> Schedule {
 
 // Returns the task's start time. Registering the same task again gives the same answer and adds
 // nothing, so a client can safely retry.
-pub fn Schedule.register(edit self, name: TaskName, cost: Micros, period: Period) -> Micros
-    fails Refusal {
+pub fn Schedule.register(
+  edit self,
+  name: TaskName,
+  cost: Micros,
+  period: Period,
+  owner: Client?,
+) -> Micros fails Refusal {
   spec before = old @registered.tasks
-  spec wanted = Task { name, cost, period, start: old @earliest_start }
+  spec wanted = Task { name, cost, period, start: old @earliest_start, owner }
 
   // An exact repeat is always confirmed, with the start that it got before. A new task is refused
   // only if the quota is used up or it doesn't fit. Each refusal gives its own reason.
@@ -67,7 +73,7 @@ pub fn Schedule.register(edit self, name: TaskName, cost: Micros, period: Period
   }
 
   claim if succeeds {
-    @registered.tasks.has(Task { name, cost, period, start: result })
+    @registered.tasks.has(Task { name, cost, period, start: result, owner })
   }
 
   claim identical(self, Schedule { ..old self, registered: @registered })
@@ -79,7 +85,7 @@ pub fn Schedule.register(edit self, name: TaskName, cost: Micros, period: Period
   }
 
   if @registered.tasks.size >= max_tasks { fail Refusal.full }
-  task = Task { name, cost, period, start: @earliest_start }
+  task = Task { name, cost, period, start: @earliest_start, owner }
   if not @registered.add_if_fits(task, @bandwidth) { fail Refusal.overload }
   task.start
 }

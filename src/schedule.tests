@@ -1,3 +1,5 @@
+const pump = Client { role: :node, name: "pump" }
+
 fn share(numerator: Int, denominator: Int) -> Bandwidth { Bandwidth { numerator, denominator } }
 
 fn with_bandwidth(numerator: Int, denominator: Int) -> Schedule {
@@ -27,17 +29,17 @@ test "a job whose deadline is out of range leaves the last deadline alone" {
 
 test "a task is refused if it doesn't fit beside the others and the bandwidth" {
   var schedule = with_bandwidth(1, 4)
-  expect schedule.register("flow", 1, 3) == 0
-  expect schedule.register("heat", 1, 2) fails :overload
-  expect schedule.register("heat", 5, 12) == 0
+  expect schedule.register("flow", 1, 3, pump) == 0
+  expect schedule.register("heat", 1, 2, pump) fails :overload
+  expect schedule.register("heat", 5, 12, pump) == 0
 }
 
 test "a task can be registered again, but not changed" {
   var schedule = with_bandwidth(1, 4)
-  expect schedule.register("flow", 3, 4) == 0
-  expect schedule.register("flow", 3, 4) == 0
-  expect schedule.register("flow", 2, 4) fails :exists
-  expect schedule.register("flow", 3, 5) fails :exists
+  expect schedule.register("flow", 3, 4, pump) == 0
+  expect schedule.register("flow", 3, 4, pump) == 0
+  expect schedule.register("flow", 2, 4, pump) fails :exists
+  expect schedule.register("flow", 3, 5, pump) fails :exists
   expect schedule.registered.tasks.size == 1
 }
 
@@ -46,20 +48,20 @@ test "when the quota is used up, a task can still be repeated" {
 
   // Loading these is quicker than registering them, which looks up each name.
   for n in 1..10_000 {
-    schedule.restore(:task(Task { name: "t{n}", cost: 0, period: 1, start: 7 }))
+    schedule.restore(:task(Task { name: "t{n}", cost: 0, period: 1, start: 7, owner: pump }))
   }
 
-  expect schedule.register("last", 3, 4) == 0
+  expect schedule.register("last", 3, 4, pump) == 0
 
-  expect schedule.register("extra", each(0, 1), 1) fails :full
-  expect schedule.register("t1", 0, 1) == 7
-  expect schedule.register("last", 3, 4) == 0
-  expect schedule.register("last", 2, 4) fails :exists
+  expect schedule.register("extra", each(0, 1), 1, pump) fails :full
+  expect schedule.register("t1", 0, 1, pump) == 7
+  expect schedule.register("last", 3, 4, pump) == 0
+  expect schedule.register("last", 2, 4, pump) fails :exists
 }
 
 test "the bandwidth can rise as far as the tasks allow, and applies to later jobs" {
   var schedule = with_bandwidth(1, 4)
-  _ = schedule.register("flow", 1, 3)
+  _ = schedule.register("flow", 1, 3, pump)
   expect schedule.admit_job(0, 2) == 8
   expect schedule.set_bandwidth(share(667, 1_000)) fails :overload
   expect schedule.admit_job(0, 2) == 16
@@ -69,19 +71,19 @@ test "the bandwidth can rise as far as the tasks allow, and applies to later job
 
 test "after the bandwidth is lowered, a new task starts once the earlier jobs are due" {
   var schedule = with_bandwidth(1, 2)
-  expect schedule.register("flow", 1, 10) == 0
+  expect schedule.register("flow", 1, 10, pump) == 0
   expect schedule.admit_job(0, 50) == 100
   schedule.set_bandwidth(share(1, 10))
   expect schedule.admit_job(0, 50) == 600
-  expect schedule.register("heat", 8, 10) == 100
-  expect schedule.register("flow", 1, 10) == 0
+  expect schedule.register("heat", 8, 10, pump) == 100
+  expect schedule.register("flow", 1, 10, pump) == 0
 }
 
 test "keeping or raising the bandwidth delays no task" {
   var schedule = with_bandwidth(1, 2)
   _ = schedule.admit_job(0, 50)
   schedule.set_bandwidth(each(share(2, 4), share(3, 4)))
-  expect schedule.register("flow", 1, 10) == 0
+  expect schedule.register("flow", 1, 10, pump) == 0
 }
 
 test "a report has the latest 1,000 jobs" {

@@ -4,24 +4,25 @@ import error
 import net
 import server/listener
 import ./access { Credentials }
+import ./client { Client, Role }
 import ./engine
-import ./protocol { ParseError, Request, Role }
+import ./protocol { ParseError, Request }
 import ./schedule { Refusal }
 
 const max_line_size = 1_024
 
 // Enough to build the report of a full schedule.
-const report_memory = 8 << 20
+const report_memory = 12 << 20
 
 pub const options: listener.Options = listener.Options { shutdown_timeout: 4s }
 
 data Denied {}
 
 pub fn handle_connection(edit connection: listener.Connection, credentials: Credentials) {
-  // A stranger can do nothing, and a client has only the role that its token was checked for.
-  claim before serve_requests(_, role) {
+  // A stranger can do nothing, and a client has only the role and the name of its token.
+  claim before serve_requests(_, client) {
     any Credentials.verify(_, _, sign_in) returned outcome {
-      outcome is :valid(_) and sign_in.role == role
+      outcome == :valid(client.name) and sign_in.role == client.role
     }
   }
 
@@ -29,24 +30,33 @@ pub fn handle_connection(edit connection: listener.Connection, credentials: Cred
   sign_in = protocol.parse_sign_in(connection.read_line(max_line_size))
     else return connection.send("ERR denied\n")
   match credentials.verify(connection.socket, sign_in) {
-    :valid(_) => {
+    :valid(name) => {
       connection.send("OK\n")
-      serve_requests(edit connection, sign_in.role)
+      serve_requests(edit connection, Client { role: sign_in.role, name })
     }
     :invalid => connection.send("ERR denied\n")
     :try_later => connection.send("ERR busy\n")
   }
 }
 
-fn serve_requests(edit connection: listener.Connection, role: Role) {
+fn serve_requests(edit connection: listener.Connection, client: Client) {
   // A node can neither change the bandwidth nor read the schedule.
-  claim before engine.execute(command) { role is :operator or command is not :set_bandwidth(_) }
-  claim before engine.report() { role is :operator }
+  claim before engine.execute(command) {
+    client.role is :operator or command is not :set_bandwidth(_)
+  }
+
+  claim before engine.report() { client.role is :operator }
+
+  // A client registers tasks only as itself.
+  claim before engine.execute(command) {
+    command is not :register(_, _, _)
+      and if command is :register_for(owner, _, _, _) { owner == client }
+  }
 
   loop {
     connection.mark_idle()  // A shutdown doesn't wait for a connection that is between requests.
     line = connection.read_line(max_line_size)
-    reply = respond(edit connection, role, protocol.parse(line)) catch e {
+    reply = respond(edit connection, client.role, protocol.parse(line, client)) catch e {
       match e {
         listener.EndReason(reason) => fail reason
         // The client may be speaking another protocol, so its later lines mustn't run.

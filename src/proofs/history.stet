@@ -14,13 +14,18 @@ pub data Promises { tasks: List<Task> = [], jobs: List<Job> = [] }
 
 fn Promises.record(edit self, command: Command, answer: Answer) {
   match (command, answer) {
-    (:register(name, cost, period), :start(start)) => {
-      task = Task { name, cost, period, start }
-      if not @tasks.has(task) { @tasks.push(task) }
-    }
+    (:register_for(owner, name, cost, period), :start(start)) =>
+      @record_task(Task { name, cost, period, start, owner })
+    (:register(name, cost, period), :start(start)) =>
+      @record_task(Task { name, cost, period, start })
     (:admit_job(arrival, cost), :deadline(deadline)) => @jobs.push(Job { arrival, cost, deadline })
     else => {}
   }
+}
+
+// Each client runs a task of its own, even if another was confirmed for one just like it.
+fn Promises.record_task(edit self, task: Task) {
+  if not @tasks.has(task) { @tasks.push(task) }
 }
 
 pub fn promises_after(initial_bandwidth: Bandwidth, events: [Event]) -> Promises {
@@ -30,7 +35,7 @@ pub fn promises_after(initial_bandwidth: Bandwidth, events: [Event]) -> Promises
   // Deadlines never decrease in order of admission, even across restarts.
   claim are_in_order(result.jobs)
 
-  // No name is confirmed with two different costs, periods or starts.
+  // No name is confirmed with two different costs, periods or starts, or for two clients.
   claim have_distinct_names(result.tasks)
 
   // Every window of time has room for the tasks and the jobs that were admitted.
@@ -86,7 +91,7 @@ fn apply_and_record(edit schedule: Schedule, edit promises: Promises, command: C
   answer = apply(edit schedule, command) catch _ { return }
   promises.record(command, answer)
   match command {
-    :register(_, _, _) => {
+    :register_for(_, _, _, _) | :register(_, _, _) => {
       prove windows.covers(schedule, jobs) by {
         if schedule.registered.tasks.size > before.registered.tasks.size {
           windows.after_task(before, schedule, jobs, promises.tasks[promises.tasks.size - 1])
