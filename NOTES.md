@@ -9,7 +9,7 @@
 ## Rules that must always hold
 1. A job's deadline is the later of its arrival and the previous deadline, plus its cost divided by the reserved bandwidth, worked out exactly and rounded up to the next microsecond.
 2. Deadlines never decrease in order of admission.
-3. The tasks' utilizations and the reserved bandwidth never add up to more than one, as exact fractions.
+3. The tasks' utilizations and the reserved bandwidth never add up to more than one, as exact fractions. A task that's confirmed has a share of its own, which no other client is confirmed for.
 4. Nothing that was admitted makes a task or a job miss its deadline.
 5. A refused request changes nothing.
 6. What was confirmed survives a crash or a power failure.

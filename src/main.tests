@@ -33,6 +33,10 @@ fn send(connection: Str, request: Str) -> Text {
 
 fn sign_in_node(connection: Str) { expect send(connection, "AUTH node {node_token}") == "OK" }
 
+fn sign_in_second_node(connection: Str) {
+  expect send(connection, "AUTH node {second_node_token}") == "OK"
+}
+
 fn sign_in_operator(connection: Str) {
   expect send(connection, "AUTH operator {operator_token}") == "OK"
 }
@@ -150,10 +154,27 @@ test "tasks keep their shares after a shutdown and a power failure" {
 test "a node isn't confirmed for a task whose share is another node's" {
   with_server(() => {
     sign_in_node("pump")
-    expect send("valve", "AUTH node {second_node_token}") == "OK"
+    sign_in_second_node("valve")
     expect send("pump", "TASK sensor 600 1000") == "OK 0"
     expect send("valve", "TASK sensor 600 1000") == "ERR exists"
     expect send("pump", "TASK sensor 600 1000") == "OK 0"
+  })
+}
+
+test "a task stays its owner's through a restart, a new token and an operator of the same name" {
+  with_server(() => {
+    sign_in_node("a")
+    expect send("a", "TASK sensor 600 1000") == "OK 0"
+    if each(false, true) { power_loss() } else { send_sigterm() }
+    start([
+      "NODE_TOKENS=pump:the-first-node's-new-token,valve:{second_node_token}",
+      "OPERATOR_TOKENS=pump:{operator_token}",
+    ])
+    sign_in_operator("operator")
+    expect send("operator", "TASK sensor 600 1000") == "ERR exists"
+    sign_in_second_node("valve")
+    expect send("valve", "TASK sensor 600 1000") == "ERR exists"
+    expect send("pump", "AUTH node the-first-node's-new-token\nTASK sensor 600 1000") == "OK\nOK 0"
   })
 }
 
@@ -445,7 +466,17 @@ test "of two tasks and a new bandwidth that race for the same room, only one get
   })
 }
 
-test "of clients that race for one name, only those that ask for the same task are confirmed" {
+test "of two nodes that race for the same task, only one is confirmed" {
+  with_server(() => {
+    sign_in_node("pump")
+    sign_in_second_node("valve")
+    replies =
+      simulate(only: [], () => tasks.map(["pump", "valve"], node => send(node, "TASK flow 1 4")))
+    expect replies.sorted() == ["ERR exists", "OK 0"]
+  })
+}
+
+test "of a node's connections that race for a name, only those with the same task are confirmed" {
   with_server(() => {
     requests = [("a", "TASK flow 1 2"), ("b", "TASK flow 1 2"), ("c", "TASK flow 1 4")]
     for (client, _) in requests { sign_in_node(client) }

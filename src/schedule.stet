@@ -20,7 +20,7 @@ pub Job is Bytes
 
 pub type Refusal =
   | overload  // The utilizations and the bandwidth would add up to more than one.
-  | exists    // A different task has that name.
+  | exists    // A different task, or another client's, has that name.
   | full      // There are already `max_tasks` tasks.
   | range     // The job's deadline would be too late to represent.
 
@@ -43,8 +43,9 @@ pub fn Schedule.new(bandwidth: Bandwidth) -> Schedule {
   Schedule { bandwidth, registered: TaskSet() }
 }
 
-// Returns the task's start time. Registering the same task again gives the same answer and adds
-// nothing, so a client can safely retry.
+// Returns the task's start time. If its owner registers the same task again, that gives the same
+// answer and adds nothing, so a client can safely retry. Anyone else would be running a second task
+// in the first one's share.
 pub fn Schedule.register(
   edit self,
   name: TaskName,
@@ -55,11 +56,11 @@ pub fn Schedule.register(
   spec before = old @registered.tasks
   spec wanted = Task { name, cost, period, start: old @earliest_start, owner }
 
-  // An exact repeat is always confirmed, with the start that it got before. A new task is refused
-  // only if the quota is used up or it doesn't fit. Each refusal gives its own reason.
+  // The owner's exact repeat is always confirmed, with the start that it got before. A new task is
+  // refused only if the quota is used up or it doesn't fit. Each refusal gives its own reason.
   claim if before.first_where(task => task.name == name) is some(known) {
     identical(self, old self)
-      and if known.cost == cost and known.period == period {
+      and if known.cost == cost and known.period == period and known.owner == owner {
         succeeds and result == known.start
       } else {
         fails :exists
@@ -80,7 +81,7 @@ pub fn Schedule.register(
   claim if fails { identical(self, old self) }
 
   if @registered.tasks.first_where(task => task.name == name) is some(known) {
-    if known.cost != cost or known.period != period { fail Refusal.exists }
+    if known.cost != cost or known.period != period or known.owner != owner { fail Refusal.exists }
     return known.start
   }
 
