@@ -22,5 +22,7 @@
 - A new bandwidth applies only to later jobs, and is shown as it was given, without being reduced.
 - A new task gets the later start time even if it would also have fitted beside the old bandwidth.
 - All clients share one set of task names, and one quota of tasks.
+- A client whose name or role is changed in the lists of tokens no longer owns its tasks, which keep their shares.
+- A task that was saved before owners were recorded goes to the first client that repeats it. The server can't tell whether that's the client that runs it.
 - The server doesn't start without both lists of tokens, or if a token is in both.
 - A public address that has sent 30 wrong tokens gets `ERR busy` for a while, for any token under 16 bytes.

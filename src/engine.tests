@@ -91,6 +91,13 @@ test "loading a snapshot after each command changes no answer" (steps: List<Step
   }
 }
 
+test "a log from before owners were recorded gives the same answers" {
+  var schedule = new_schedule()
+  expect apply(edit schedule, :register("flow", 1, 2)) == :start(0)
+  expect apply(edit schedule, :register("flow", 1, 2)) == :start(0)
+  expect apply(edit schedule, :register("heat", 1, 2)) fails :overload
+}
+
 // ## A processor
 
 // One job, or one period of a task.

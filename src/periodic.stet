@@ -92,6 +92,36 @@ pub fn TaskSet.add_if_fits(edit self, task: Task, bandwidth: Bandwidth) -> Bool 
   true
 }
 
+pub fn TaskSet.set_owner(edit self, at: Int, owner: Client?) {
+  require 0 <= at < @tasks.size
+  claim @tasks == with_owner(old @tasks, at, owner)
+  claim sum_numerator(@tasks) == sum_numerator(old @tasks)
+  claim sum_denominator(@tasks) == sum_denominator(old @tasks)
+
+  proof sum_ignores_owner(@tasks, at, owner)
+  @tasks[at].owner = owner
+}
+
+pub spec fn with_owner(tasks: [Task], at: Int, owner: Client?) -> [Task] {
+  require 0 <= at < tasks.size
+
+  tasks.with_item_at(at, Task { ..tasks[at], owner })
+}
+
+pub proof fn sum_ignores_owner(tasks: [Task], at: Int, owner: Client?) {
+  require 0 <= at < tasks.size
+  claim sum_numerator(with_owner(tasks, at, owner)) == sum_numerator(tasks)
+  claim sum_denominator(with_owner(tasks, at, owner)) == sum_denominator(tasks)
+
+  last = tasks.size - 1
+  if at < last {
+    sum_ignores_owner(tasks[..last], at, owner)
+    prove with_owner(tasks, at, owner)[..last] == with_owner(tasks[..last], at, owner)
+  } else {
+    prove with_owner(tasks, at, owner)[..last] == tasks[..last]
+  }
+}
+
 // The total depends on nothing but the tasks.
 pub proof fn TaskSet.equals_by_tasks(self, other: TaskSet) {
   claim (self == other) == (@tasks == other.tasks)

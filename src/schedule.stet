@@ -58,13 +58,17 @@ pub fn Schedule.register(
 
   // The owner's exact repeat is always confirmed, with the start that it got before. A new task is
   // refused only if the quota is used up or it doesn't fit. Each refusal gives its own reason.
-  claim if before.first_where(task => task.name == name) is some(known) {
-    identical(self, old self)
-      and if known.cost == cost and known.period == period and known.owner == owner {
-        succeeds and result == known.start
-      } else {
-        fails :exists
-      }
+  claim if before.find_where(task => task.name == name) is some(at) {
+    known = before[at]
+    if known.cost == cost
+        and known.period == period
+        and (known.owner == owner or known.owner is none) {
+      succeeds
+        and result == known.start
+        and @registered.tasks == periodic.with_owner(before, at, owner)
+    } else {
+      fails :exists
+    }
   } else if before.size >= max_tasks {
     fails :full
   } else if not periodic.fit_beside(before + [wanted], @bandwidth) {
@@ -80,8 +84,13 @@ pub fn Schedule.register(
   claim identical(self, Schedule { ..old self, registered: @registered })
   claim if fails { identical(self, old self) }
 
-  if @registered.tasks.first_where(task => task.name == name) is some(known) {
-    if known.cost != cost or known.period != period or known.owner != owner { fail Refusal.exists }
+  if @registered.tasks.find_where(task => task.name == name) is some(at) {
+    known = @registered.tasks[at]
+    if known.cost != cost or known.period != period { fail Refusal.exists }
+    if known.owner is not none and known.owner != owner { fail Refusal.exists }
+
+    // A task from before owners were recorded goes to the first client that repeats it.
+    @registered.set_owner(at, owner)
     return known.start
   }
 

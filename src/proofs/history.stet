@@ -23,9 +23,14 @@ fn Promises.record(edit self, command: Command, answer: Answer) {
   }
 }
 
-// Each client runs a task of its own, even if another was confirmed for one just like it.
+// Each client runs a task of its own, even if another was confirmed for one just like it. A task
+// that has no owner is taken to have been run by the first client that repeats it.
 fn Promises.record_task(edit self, task: Task) {
-  if not @tasks.has(task) { @tasks.push(task) }
+  if @tasks.find(Task { ..task, owner: none }) is some(at) {
+    @tasks[at] = task
+  } else if not @tasks.has(task) {
+    @tasks.push(task)
+  }
 }
 
 pub fn promises_after(initial_bandwidth: Bandwidth, events: [Event]) -> Promises {
@@ -91,9 +96,11 @@ fn apply_and_record(edit schedule: Schedule, edit promises: Promises, command: C
   answer = apply(edit schedule, command) catch _ { return }
   promises.record(command, answer)
   match command {
-    :register_for(_, _, _, _) | :register(_, _, _) => {
+    :register_for(_, name, _, _) | :register(name, _, _) => {
       prove windows.covers(schedule, jobs) by {
-        if schedule.registered.tasks.size > before.registered.tasks.size {
+        if before.registered.tasks.find_where(task => task.name == name) is some(at) {
+          windows.after_owner(before, schedule, jobs, at, schedule.registered.tasks[at].owner)
+        } else {
           windows.after_task(before, schedule, jobs, promises.tasks[promises.tasks.size - 1])
         }
       }

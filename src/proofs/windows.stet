@@ -4,8 +4,9 @@
 // Here a task uses its share evenly from its start, so that a window can be cut in two. Each lemma
 // cuts it where the new task or job begins: the first part had room already, and in the second the
 // jobs need no more than the bandwidth, which the tasks fit beside.
+import /src/client { Client }
 import /src/deadline { supplies }
-import /src/periodic { Task, fit_beside, sum_denominator, sum_numerator }
+import /src/periodic { Task, fit_beside, sum_denominator, sum_numerator, with_owner }
 import ./processor { Window }
 import /src/schedule { Job, Schedule }
 import /src/units { Bandwidth }
@@ -100,6 +101,22 @@ pub proof fn after_task(before: Schedule, after: Schedule, jobs: [Job], task: Ta
   }
 }
 
+pub proof fn after_owner(before: Schedule, after: Schedule, jobs: [Job], at: Int, owner: Client?) {
+  require covers(before, jobs), 0 <= at < before.registered.tasks.size
+  require after.registered.tasks == with_owner(before.registered.tasks, at, owner)
+  require after.bandwidth == before.bandwidth
+  require after.earliest_start == before.earliest_start, after.last_deadline == before.last_deadline
+  claim covers(after, jobs)
+
+  periodic.sum_ignores_owner(before.registered.tasks, at, owner)
+  prove every window: Window {
+    if window.from <= window.to { covers_window(after, jobs, window) }
+  } by {
+    prove covers_window(before, jobs, window)
+    load_ignores_owner(before.registered.tasks, at, owner, window.from, window.to)
+  }
+}
+
 pub proof fn after_job(before: Schedule, after: Schedule, jobs: [Job], job: Job) {
   require covers(before, jobs)
   require supplies(
@@ -170,6 +187,20 @@ proof fn load_grows_by_share(tasks: [Task], from: Int, cut: Int, to: Int) {
     <= task_load(tasks, from, cut) + (to - cut) * sum_numerator(tasks)
 
   if tasks.size > 0 { load_grows_by_share(tasks[..tasks.size - 1], from, cut, to) }
+}
+
+proof fn load_ignores_owner(tasks: [Task], at: Int, owner: Client?, from: Int, to: Int) {
+  require 0 <= at < tasks.size
+  claim task_load(with_owner(tasks, at, owner), from, to) == task_load(tasks, from, to)
+
+  last = tasks.size - 1
+  if at < last {
+    load_ignores_owner(tasks[..last], at, owner, from, to)
+    periodic.sum_ignores_owner(tasks[..last], at, owner)
+    prove with_owner(tasks, at, owner)[..last] == with_owner(tasks[..last], at, owner)
+  } else {
+    prove with_owner(tasks, at, owner)[..last] == tasks[..last]
+  }
 }
 
 proof fn room_before_start(tasks: [Task], task: Task, job_work: Int, from: Int, to: Int) {
