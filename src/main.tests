@@ -57,6 +57,14 @@ test "a refused request leaves the connection open" {
   })
 }
 
+test "an argument that isn't UTF-8 is refused like any other malformed one" {
+  with_server(() => {
+    sign_in_node("a")
+    reply = write_bytes("a", concat(["TASK caf", [0xe9], " 1 2\nJOB 0 1\n"]), 1s)
+    expect reply.bytes() == "ERR bad\nOK 4\n" and not reply.is_closed()
+  })
+}
+
 test "a line that isn't a request closes the connection, and the lines after it aren't run" {
   with_server(() => {
     line = each("HELLO", "JOB 0 {"0".repeat(1_024)}")
