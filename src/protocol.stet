@@ -37,6 +37,14 @@ spec fn spells(words: [List<u8>], request: Request) -> Bool {
   }
 }
 
+spec fn names_a_request(words: [List<u8>]) -> Bool {
+  words.first() is some(name)
+    and (name == "TASK".bytes
+      or name == "JOB".bytes
+      or name == "BANDWIDTH".bytes
+      or name == "SCHEDULE".bytes)
+}
+
 spec fn is_number(word: [u8], number: Int) -> Bool { value_of_digits(word, 10) == number }
 
 spec fn is_fraction(word: [u8], bandwidth: Bandwidth) -> Bool {
@@ -48,6 +56,9 @@ spec fn is_fraction(word: [u8], bandwidth: Bandwidth) -> Bool {
 pub fn parse(line: [u8], sender: Client) -> Request fails ParseError {
   claim if succeeds { spells(line.word_list(), result) }
   claim if succeeds and result is :change(:register_for(owner, _, _, _)) { owner == sender }
+
+  // An unknown line ends the connection, which a mistake in an argument mustn't do.
+  claim (fails :unknown) == not names_a_request(line.word_list())
 
   words = (line.utf8() else fail ParseError.unknown).words().list()
   [name, ..] = words else fail ParseError.unknown
