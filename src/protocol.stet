@@ -60,7 +60,7 @@ pub fn parse(line: [u8], sender: Client) -> Request fails ParseError {
   // An unknown line ends the connection, which a mistake in an argument mustn't do.
   claim (fails :unknown) == not names_a_request(line.word_list())
 
-  words = (line.utf8() else fail ParseError.unknown).words().list()
+  words = line.words().list()
   [name, ..] = words else fail ParseError.unknown
   request = match name {
     "TASK" => parse_task(words[1..], sender)
@@ -73,19 +73,18 @@ pub fn parse(line: [u8], sender: Client) -> Request fails ParseError {
   request else fail ParseError.bad
 }
 
-fn parse_task(arguments: [Str], owner: Client) -> Request? {
-  [name, cost, period] = arguments else return none
-  :change(
-    :register_for(owner, try TaskName.of(name), try parse_micros(cost), try parse_period(period))
-  )
+fn parse_task(arguments: [[u8]], owner: Client) -> Request? {
+  [word, cost, period] = arguments else return none
+  name = try TaskName.of(try word.utf8())
+  :change(:register_for(owner, name, try parse_micros(cost), try parse_period(period)))
 }
 
-fn parse_job(arguments: [Str]) -> Request? {
+fn parse_job(arguments: [[u8]]) -> Request? {
   [arrival, cost] = arguments else return none
   :change(:admit_job(try parse_micros(arrival), try parse_micros(cost)))
 }
 
-fn parse_set_bandwidth(arguments: [Str]) -> Request? {
+fn parse_set_bandwidth(arguments: [[u8]]) -> Request? {
   [fraction] = arguments else return none
   :change(:set_bandwidth(try parse_bandwidth(fraction)))
 }

@@ -20,12 +20,12 @@ pub fn Bandwidth.is_less_than(self, other: Bandwidth) -> Bool {
   i128(@numerator) * other.denominator < i128(other.numerator) * @denominator
 }
 
-pub fn parse_micros(text: Str) -> Micros? { Micros.of(try text.parse_digits(10)) }
+pub fn parse_micros(text: [u8]) -> Micros? { Micros.of(try text.parse_digits(10)) }
 
-pub fn parse_period(text: Str) -> Period? { Period.of(try text.parse_digits(10)) }
+pub fn parse_period(text: [u8]) -> Period? { Period.of(try text.parse_digits(10)) }
 
 // Reads a fraction such as "1/5".
-pub fn parse_bandwidth(text: Str) -> Bandwidth? {
+pub fn parse_bandwidth(text: [u8]) -> Bandwidth? {
   (above, below) = text.cut('/')
   numerator = try above.parse_digits(10)
   denominator = try (try below).parse_digits(10)
