@@ -1,5 +1,6 @@
 // These tests run the real main on a simulated network, disk and clock.
 import concurrency_check { Call, Timing }
+import fake_net
 import sim
 import tasks
 import server/scenarios { checkpoint, power_loss, send_sigterm, set_disk_fault, start, write_bytes }
@@ -306,6 +307,27 @@ test "a client that doesn't sign in is turned away, and its requests aren't run"
     sign_in_node("a")
     expect send("a", "JOB 0 1") == "OK 4"
   })
+}
+
+test "after 30 wrong tokens, a public address can't guess for a while, but a long token works" {
+  with_server(() => {
+    replies = tasks.map_index(31, n => sign_in_from_public_address("guess-{n}"))
+    expect replies.count(reply => reply == "ERR denied\n") == 30
+    expect replies.count(reply => reply == "ERR busy\n") == 1
+    expect sign_in_from_public_address(node_token) == "OK\n"
+    scenarios.wait(2s)
+    expect sign_in_from_public_address("guess") == "ERR denied\n"
+  })
+}
+
+// A scene's own connections all come from this machine, whose wrong tokens aren't counted.
+fn sign_in_from_public_address(token: Str) -> Text {
+  fake_net.at(fake_net.nth_address(1))
+  :ok(socket) = Net.connect("127.0.0.1", 8090) else panic("the server is listening")
+  expect Net.write(socket, "AUTH node {token}\n") is :sent
+  var reply = List<u8>()
+  while not reply.ends_with("\n") { expect Net.read(socket, edit reply, 100) is :ok(_) }
+  reply.utf8_lossy()
 }
 
 test "a node can't change the bandwidth or read the schedule" {
