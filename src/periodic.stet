@@ -114,12 +114,7 @@ pub proof fn sum_ignores_owner(tasks: [Task], at: Int, owner: Client?) {
   claim sum_denominator(with_owner(tasks, at, owner)) == sum_denominator(tasks)
 
   last = tasks.size - 1
-  if at < last {
-    sum_ignores_owner(tasks[..last], at, owner)
-    prove with_owner(tasks, at, owner)[..last] == with_owner(tasks[..last], at, owner)
-  } else {
-    prove with_owner(tasks, at, owner)[..last] == tasks[..last]
-  }
+  if at < last { sum_ignores_owner(tasks[..last], at, owner) }
 }
 
 // The total depends on nothing but the tasks.

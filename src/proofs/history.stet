@@ -47,6 +47,8 @@ pub fn promises_after(initial_bandwidth: Bandwidth, events: [Event]) -> Promises
   claim windows.all_have_room(result.tasks, result.jobs)
 
   var schedule = Schedule(initial_bandwidth), promises = Promises {}
+
+  // An empty schedule has room in every window.
   proof windows.at_first(schedule)
   for event in events {
     // This is what each command and each restart has to keep true.

@@ -197,9 +197,6 @@ proof fn load_ignores_owner(tasks: [Task], at: Int, owner: Client?, from: Int, t
   if at < last {
     load_ignores_owner(tasks[..last], at, owner, from, to)
     periodic.sum_ignores_owner(tasks[..last], at, owner)
-    prove with_owner(tasks, at, owner)[..last] == with_owner(tasks[..last], at, owner)
-  } else {
-    prove with_owner(tasks, at, owner)[..last] == tasks[..last]
   }
 }
 
