@@ -29,13 +29,14 @@ def register_tasks(index, client):
 
 def check_tasks():
     on_every_client("node", register_tasks)
-    operator = Client("operator")
+    node, operator = Client("node"), Client("operator")
     assert operator.ask("TASK extra 0 1") == "ERR full"
 
     # The quota is only for new names.
     for n in [FIRST, LAST - 1]:
-        assert operator.ask(f"TASK {n:064} 1 {n * (n + 1)}") == "OK 0"
-        assert operator.ask(f"TASK {n:064} 0 {n * (n + 1)}") == "ERR exists"
+        assert node.ask(f"TASK {n:064} 1 {n * (n + 1)}") == "OK 0"
+        assert node.ask(f"TASK {n:064} 0 {n * (n + 1)}") == "ERR exists"
+        assert operator.ask(f"TASK {n:064} 1 {n * (n + 1)}") == "ERR exists"
 
     too_much = Fraction(int(ROOM * LARGEST) + 1, LARGEST)
     assert operator.ask(f"BANDWIDTH {too_much}") == "ERR overload"
