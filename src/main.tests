@@ -51,6 +51,20 @@ test "jobs from all clients share one chain of deadlines" {
   })
 }
 
+test "a job that's over 366 days ahead is refused, and doesn't hold up later ones" {
+  with_server(() => {
+    sign_in_operator("a")
+    expect send("a", "JOB 1800000000000000 1000") == "OK 1800000000004000"
+    expect send("a", "JOB 1800000000000000000 1000") == "ERR far"
+    expect send("a", "JOB 9223372036854775807 0") == "ERR far"
+    expect send("a", "JOB 9223372036854775807 1") == "ERR range"
+    expect send("a", "JOB 1800000000000000 1000") == "OK 1800000000008000"
+
+    expect send("a", "JOB 1831622400008001 0") == "ERR far"
+    expect send("a", "JOB 1831622400008000 0") == "OK 1831622400008000"
+  })
+}
+
 test "a refused request leaves the connection open" {
   with_server(() => {
     sign_in_node("a")
