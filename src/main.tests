@@ -65,6 +65,24 @@ test "a job that's over 366 days ahead is refused, and doesn't hold up later one
   })
 }
 
+// Numbers of every size are drawn, since a mistake in a unit is a mistake in size.
+type Shift = Int where 0 <= it <= 62
+
+test "whatever job one client sends, it puts off another's by 366 days at most" (
+  arrival_shift: Shift,
+  cost_shift: Shift,
+) {
+  with_server(() => {
+    sign_in_node("pump")
+    expect send("pump", "JOB 1000 0") == "OK 1000"
+    if each(false, true) { sign_in_operator("other") } else { sign_in_second_node("other") }
+    _ = send("other", "JOB {Int.max_value() >> arrival_shift} {Int.max_value() >> cost_shift}")
+
+    deadline = send("pump", "JOB 0 1").trim_prefix("OK ").to_int()
+    expect deadline is some(due) and due <= 1_004 + (366 * 24h).micros()
+  })
+}
+
 test "a refused request leaves the connection open" {
   with_server(() => {
     sign_in_node("a")
