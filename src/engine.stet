@@ -8,14 +8,17 @@ import ./client { Client }
 import ./deadline { is_exact }
 import ./periodic { Task }
 import ./schedule { Refusal, Report, Schedule }
-import ./units { Bandwidth, Micros, Period, TaskName }
+import ./units { Bandwidth, MaxAdvance, Micros, Period, TaskName }
 
 pub type Command =
   | register_for(owner: Client, name: TaskName, cost: Micros, period: Period)
-  | admit_job(arrival: Micros, cost: Micros)
+  // The limit is logged with the job, so that a restart with another one gives the same answer.
+  | admit_job_within(max_advance: MaxAdvance, arrival: Micros, cost: Micros)
   | set_bandwidth(Bandwidth)
   // This one is only in logs from before owners were recorded.
   | register(name: TaskName, cost: Micros, period: Period)
+  // This one is only in logs from before jobs had a limit.
+  | admit_job(arrival: Micros, cost: Micros)
 
 pub Command is Bytes
 
@@ -50,6 +53,14 @@ fn apply(edit schedule: Schedule, command: Command) -> Answer fails Refusal {
   // A refused command changes nothing. The log doesn't roll one back, so this has to hold.
   claim if fails { identical(schedule, old schedule) }
 
+  // Once there's a last deadline, no one job puts off the later ones by more than its limit.
+  claim if command is :admit_job_within(max_advance, _, _) and old schedule.last_deadline > 0 {
+    schedule.last_deadline <= old schedule.last_deadline + max_advance
+  }
+
+  // A job that was confirmed before there was a limit is confirmed again when its log is run.
+  claim if command is :admit_job(_, _) { succeeds or fails :range }
+
   // Each command gets its own rule's answer, and is refused only by that rule.
   claim match command {
     :register_for(owner, name, cost, period) => if succeeds {
@@ -58,7 +69,7 @@ fn apply(edit schedule: Schedule, command: Command) -> Answer fails Refusal {
     } else {
       Schedule.register failed _
     }
-    :admit_job(arrival, cost) => if succeeds {
+    :admit_job_within(_, arrival, cost) | :admit_job(arrival, cost) => if succeeds {
       result is :deadline(due)
         and is_exact(due, max(arrival, old schedule.last_deadline), cost, old schedule.bandwidth)
     } else {
@@ -78,11 +89,13 @@ fn apply(edit schedule: Schedule, command: Command) -> Answer fails Refusal {
 
   match command {
     :register_for(owner, name, cost, period) => :start(schedule.register(name, cost, period, owner))
-    :admit_job(arrival, cost) => :deadline(schedule.admit_job(arrival, cost))
+    :admit_job_within(max_advance, arrival, cost) =>
+      :deadline(schedule.admit_job(arrival, cost, max_advance))
     :set_bandwidth(bandwidth) => {
       schedule.set_bandwidth(bandwidth)
       :done
     }
     :register(name, cost, period) => :start(schedule.register(name, cost, period, none))
+    :admit_job(arrival, cost) => :deadline(schedule.admit_job(arrival, cost, Int.max_value()))
   }
 }

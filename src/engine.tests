@@ -3,18 +3,19 @@
 type Small = Int where 1 <= it <= 8
 type Cost = Int where 0 <= it <= 4
 type Arrival = Int where 0 <= it <= 60
+type Limit = Int where 1 <= it <= 100
 type Name = a | b | c | d | e
 
 type Node = pump | valve
 
 fn Node.client(self) -> Client { Client { role: :node, name: @name } }
 
-type Step = task(Node, Name, Cost, Small) | job(Arrival, Cost) | bandwidth(Small, Small)
+type Step = task(Node, Name, Cost, Small) | job(Arrival, Cost, Limit) | bandwidth(Small, Small)
 
 fn Step.command(self) -> Command {
   match self {
     :task(node, name, cost, period) => :register_for(node.client(), name.name, cost, period)
-    :job(arrival, cost) => :admit_job(arrival, cost)
+    :job(arrival, cost, limit) => :admit_job_within(limit, arrival, cost)
     :bandwidth(x, y) => :set_bandwidth(Bandwidth { numerator: min(x, y), denominator: max(x, y) })
   }
 }
@@ -55,13 +56,15 @@ fn Model.run(edit self, command: Command) -> Outcome {
       @tasks[name] = ModelTask { cost, period, start: @earliest_start, owner }
       :answered(:start(@earliest_start))
     }
-    :admit_job(arrival, cost) => {
+    :admit_job_within(limit, arrival, cost) => {
       var time = max(Int(arrival), @last_deadline), work_left = cost * whole
       while work_left > 0 {
         work_left -= @reserved
         time += 1
       }
 
+      if @last_deadline == 0 and time - arrival > limit { return :refused(:far) }
+      if @last_deadline > 0 and time - @last_deadline > limit { return :refused(:far) }
       @last_deadline = time
       :answered(:deadline(time))
     }
@@ -72,7 +75,7 @@ fn Model.run(edit self, command: Command) -> Outcome {
       @reserved = reserved
       :answered(:done)
     }
-    :register(_, _, _) => panic("no step makes this")
+    :register(_, _, _) | :admit_job(_, _) => panic("no step makes these")
   }
 }
 
@@ -96,6 +99,13 @@ test "a log from before owners were recorded gives the same answers" {
   expect apply(edit schedule, :register("flow", 1, 2)) == :start(0)
   expect apply(edit schedule, :register("flow", 1, 2)) == :start(0)
   expect apply(edit schedule, :register("heat", 1, 2)) fails :overload
+}
+
+test "a log from before jobs had a limit gives the same answers" {
+  var schedule = new_schedule()
+  expect apply(edit schedule, :admit_job(0, 1)) == :deadline(2)
+  expect apply(edit schedule, :admit_job(Int.max_value(), 0)) == :deadline(Int.max_value())
+  expect apply(edit schedule, :admit_job(0, 1)) fails :range
 }
 
 // ## A processor
@@ -122,7 +132,7 @@ fn admitted_work(steps: [Step]) -> List<Work> {
   var schedule = new_schedule(), work = List<Work>(), tasks = Map<(Node, Name), ModelTask>()
   for step in steps {
     match (step, outcome_of(edit schedule, step.command())) {
-      (:job(arrival, cost), :answered(:deadline(due))) => {
+      (:job(arrival, cost, _), :answered(:deadline(due))) => {
         work.push(Work { release: arrival, left: cost, due })
       }
       (:task(node, name, cost, period), :answered(:start(start))) => {
@@ -148,7 +158,8 @@ test "nothing that was admitted misses its deadline" (steps: List<Step>) {
 }
 
 test "a task that takes freed bandwidth would make a job late if it started at once" {
-  work = admitted_work([:bandwidth(1, 1), :job(0, 4), :bandwidth(1, 2), :task(:pump, :a, 1, 2)])
+  work =
+    admitted_work([:bandwidth(1, 1), :job(0, 4, 100), :bandwidth(1, 2), :task(:pump, :a, 1, 2)])
   expect meets_every_deadline(work)
   expect not meets_every_deadline(work + [Work { release: 0, left: 1, due: 2 }])
 }
@@ -162,13 +173,14 @@ test "a history lists each job and each task that was confirmed, and nothing els
   pump = Node.pump.client()
   promises = promises_after(half, [
     :command(:register_for(pump, "flow", 1, 10)),
-    :command(:admit_job(3, 50)),
+    :command(:admit_job_within(100, 3, 50)),
     :command(:register_for(pump, "heat", 8, 10)),
     :command(:set_bandwidth(tenth)),
     :restart_from_snapshot(half),
     :command(:register_for(pump, "flow", 1, 10)),
     :command(:register_for(pump, "heat", 8, 10)),
-    :command(:admit_job(Int.max_value(), 1)),
+    :command(:admit_job_within(100, Int.max_value(), 1)),
+    :command(:admit_job_within(100, 1_000, 1)),
     :command(:admit_job(0, 1)),
   ])
   expect promises.tasks == [

@@ -1,4 +1,4 @@
-// admitter --listen HOST:PORT [--data DIR] [--initial-bandwidth N/D]
+// admitter --listen HOST:PORT [--data DIR] [--initial-bandwidth N/D] [--max-advance MICROS]
 //
 // Admits aperiodic jobs beside periodic tasks. README.md describes the protocol, and the
 // tokens in NODE_TOKENS and OPERATOR_TOKENS.
@@ -15,7 +15,7 @@ import server/state_machine
 import ./access { Credentials }
 import ./engine { Engine }
 import ./talk
-import ./units
+import ./units { MaxAdvance }
 
 // There's no way to the schedule that goes around the checks in talk.stet.
 claim never uses Engine except [engine.run, engine.execute, engine.report]
@@ -27,15 +27,17 @@ data Options is cli.Cli {
   listen: net.Address,               // where clients connect
   data: cli.File?,                   // the folder that holds the schedule (data by default)
   initial_bandwidth: Text = "1/10",  // the share reserved for jobs, if the folder is new
+  // how far one job may move the last deadline, in microseconds (366 days by default)
+  max_advance: MaxAdvance = 31_622_400_000_000,
 }
 
-fn listen(address: net.Address, credentials: Credentials) {
+fn listen(address: net.Address, credentials: Credentials, max_advance: MaxAdvance) {
   has_listened = listener.serve(
     address.host,
     address.port,
     talk.options,
     port => Console.line("listening on {address.line_with_port(port)}"),
-    connection => talk.handle_connection(edit connection, credentials),
+    connection => talk.handle_connection(edit connection, credentials, max_advance),
     talk.send_goodbye,
   )
   if not has_listened { tasks.quit(1) }
@@ -49,6 +51,6 @@ fn main() {
   credentials = Credentials.from_env()
   folder: Path = options.data?.path() else "data"
   with Engine = state_machine.new() {
-    engine.run(folder, bandwidth, () => listen(options.listen, credentials))
+    engine.run(folder, bandwidth, () => listen(options.listen, credentials, options.max_advance))
   }
 }

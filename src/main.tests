@@ -65,6 +65,52 @@ test "a job that's over 366 days ahead is refused, and doesn't hold up later one
   })
 }
 
+fn start_with_max_advance(limit: Int) {
+  start(["--listen", "127.0.0.1:8090", "--max-advance", "{limit}"])
+}
+
+test "a new limit counts only for later jobs, even after a crash" {
+  with_server(() => {
+    send_sigterm()
+    start_with_max_advance(1_000)
+    sign_in_operator("a")
+    expect send("a", "JOB 5000 251\nJOB 5000 250") == "ERR far\nOK 6000"
+    expect send("a", "JOB 6997 1\nJOB 6996 1") == "ERR far\nOK 7000"
+    expect send("a", "JOB 0 251\nJOB 20000 0") == "ERR far\nERR far"
+
+    scenarios.kill()
+    start_with_max_advance(1_000_000)
+    sign_in_operator("b")
+    jobs = "job 5000 250 6000\njob 6996 1 7000"
+    expect send("b", "SCHEDULE").ends_with("last-deadline 7000\nearliest-start 0\n{jobs}")
+    expect send("b", "JOB 20000 0") == "OK 20000"
+
+    scenarios.kill()
+    start_with_max_advance(1)
+    sign_in_operator("c")
+    expect send("c", "SCHEDULE")
+      .ends_with("last-deadline 20000\nearliest-start 0\n{jobs}\njob 20000 0 20000")
+    expect send("c", "JOB 20002 0\nJOB 20001 0") == "ERR far\nOK 20001"
+  })
+}
+
+test "the largest limit lets any job through that's in range" {
+  with_server(() => {
+    send_sigterm()
+    start_with_max_advance(Int.max_value())
+    sign_in_node("a")
+    expect send("a", "JOB 0 1\nJOB 9223372036854775807 0") == "OK 4\nOK 9223372036854775807"
+  })
+}
+
+test "a limit that's out of range or isn't a whole number stops the start" {
+  scenarios.run(main, autostart: false, () => {
+    limit = each("0", "-1", "9223372036854775808", "1.5", "1s")
+    result = scenarios.run_command("--listen 127.0.0.1:8090 --max-advance {limit}")
+    expect result.exit_code == 2 and result.stderr.contains("--max-advance")
+  })
+}
+
 // Numbers of every size are drawn, since a mistake in a unit is a mistake in size.
 type Shift = Int where 0 <= it <= 62
 

@@ -2,7 +2,7 @@
 import ./client { Client, Role }
 import ./engine { Answer, Command }
 import ./schedule { Report }
-import ./units { parse_micros, parse_bandwidth, parse_period, Bandwidth, TaskName }
+import ./units { parse_micros, parse_bandwidth, parse_period, Bandwidth, MaxAdvance, TaskName }
 
 pub data SignIn { role: Role, token: Text }
 
@@ -26,13 +26,13 @@ spec fn spells(words: [List<u8>], request: Request) -> Bool {
       and words[1] == name.bytes
       and is_number(words[2], cost)
       and is_number(words[3], period)
-    :change(:admit_job(arrival, cost)) => words.size == 3
+    :change(:admit_job_within(_, arrival, cost)) => words.size == 3
       and words[0] == "JOB".bytes
       and is_number(words[1], arrival)
       and is_number(words[2], cost)
     :change(:set_bandwidth(bandwidth)) =>
       words.size == 2 and words[0] == "BANDWIDTH".bytes and is_fraction(words[1], bandwidth)
-    :change(:register(_, _, _)) => false
+    :change(:register(_, _, _) | :admit_job(_, _)) => false
     :report => words.size == 1 and words[0] == "SCHEDULE".bytes
   }
 }
@@ -53,9 +53,10 @@ spec fn is_fraction(word: [u8], bandwidth: Bandwidth) -> Bool {
     and is_number(word[slash + 1..], bandwidth.denominator)
 }
 
-pub fn parse(line: [u8], sender: Client) -> Request fails ParseError {
+pub fn parse(line: [u8], sender: Client, max_advance: MaxAdvance) -> Request fails ParseError {
   claim if succeeds { spells(line.word_list(), result) }
   claim if succeeds and result is :change(:register_for(owner, _, _, _)) { owner == sender }
+  claim if succeeds and result is :change(:admit_job_within(limit, _, _)) { limit == max_advance }
 
   // An unknown line ends the connection, which a mistake in an argument mustn't do.
   claim (fails :unknown) == not names_a_request(line.word_list())
@@ -64,7 +65,7 @@ pub fn parse(line: [u8], sender: Client) -> Request fails ParseError {
   [name, ..] = words else fail ParseError.unknown
   request = match name {
     "TASK" => parse_task(words[1..], sender)
-    "JOB" => parse_job(words[1..])
+    "JOB" => parse_job(words[1..], max_advance)
     "BANDWIDTH" => parse_set_bandwidth(words[1..])
     "SCHEDULE" => if words.size == 1 { Request.report } else { none }
     else => fail ParseError.unknown
@@ -79,9 +80,9 @@ fn parse_task(arguments: [[u8]], owner: Client) -> Request? {
   :change(:register_for(owner, name, try parse_micros(cost), try parse_period(period)))
 }
 
-fn parse_job(arguments: [[u8]]) -> Request? {
+fn parse_job(arguments: [[u8]], max_advance: MaxAdvance) -> Request? {
   [arrival, cost] = arguments else return none
-  :change(:admit_job(try parse_micros(arrival), try parse_micros(cost)))
+  :change(:admit_job_within(max_advance, try parse_micros(arrival), try parse_micros(cost)))
 }
 
 fn parse_set_bandwidth(arguments: [[u8]]) -> Request? {

@@ -1,33 +1,36 @@
 const pump = Client { role: :node, name: "pump" }
+const limit = 1_000
 
 test "a task has a name, a cost and a period" {
-  expect parse("TASK Node-1.flow_a 5 7", pump)
+  expect parse("TASK Node-1.flow_a 5 7", pump, limit)
     == :change(:register_for(pump, "Node-1.flow_a", 5, 7))
-  expect parse("TASK {"n".repeat(64)} 0 1", pump) succeeds
-  expect parse("TASK {"n".repeat(65)} 0 1", pump) fails :bad
+  expect parse("TASK {"n".repeat(64)} 0 1", pump, limit) succeeds
+  expect parse("TASK {"n".repeat(65)} 0 1", pump, limit) fails :bad
 }
 
 test "a job has an arrival and a cost" {
-  expect parse("JOB 5 7", pump) == :change(:admit_job(5, 7))
-  expect parse(" JOB  0\t9223372036854775807 ", pump) == :change(:admit_job(0, Int.max_value()))
+  expect parse("JOB 5 7", pump, limit) == :change(:admit_job_within(limit, 5, 7))
+  expect parse(" JOB  0\t9223372036854775807 ", pump, limit)
+    == :change(:admit_job_within(limit, 0, Int.max_value()))
 }
 
 test "a bandwidth is a fraction" {
-  expect parse("BANDWIDTH 2/6", pump)
+  expect parse("BANDWIDTH 2/6", pump, limit)
     == :change(:set_bandwidth(units.Bandwidth { numerator: 2, denominator: 6 }))
-  expect parse("BANDWIDTH 1/1", pump) succeeds
+  expect parse("BANDWIDTH 1/1", pump, limit) succeeds
 }
 
 test "every command can be asked for" (command: Command) {
   sender = if command is :register_for(owner, _, _, _) { owner } else { pump }
+  max_advance = if command is :admit_job_within(given, _, _) { given } else { limit }
   line = match command {
     :register_for(_, name, cost, period) => "TASK {name} {cost} {period}"
-    :admit_job(arrival, cost) => "JOB {arrival} {cost}"
+    :admit_job_within(_, arrival, cost) => "JOB {arrival} {cost}"
     :set_bandwidth(bandwidth) => "BANDWIDTH {bandwidth.numerator}/{bandwidth.denominator}"
-    :register(_, _, _) => return  // Only old logs have this.
+    :register(_, _, _) | :admit_job(_, _) => return  // Only old logs have these.
   }
 
-  expect parse(line, sender) == :change(command)
+  expect parse(line, sender, max_advance) == :change(command)
 }
 
 test "a request with a wrong argument is bad" {
@@ -54,10 +57,10 @@ test "a request with a wrong argument is bad" {
     "BANDWIDTH 1/2/3",
     "SCHEDULE all",
   )
-  expect parse(line, pump) fails :bad
+  expect parse(line, pump, limit) fails :bad
 }
 
 test "any other line is unknown" {
-  expect parse(each("", "job 1 2", "GET / HTTP/1.1"), pump) fails :unknown
-  expect parse([0xff], pump) fails :unknown
+  expect parse(each("", "job 1 2", "GET / HTTP/1.1"), pump, limit) fails :unknown
+  expect parse([0xff], pump, limit) fails :unknown
 }

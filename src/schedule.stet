@@ -6,7 +6,7 @@ import server/state_machine
 import ./client { Client }
 import ./deadline
 import ./periodic { Task, TaskSet }
-import ./units { Bandwidth, Micros, Period, TaskName }
+import ./units { Bandwidth, MaxAdvance, Micros, Period, TaskName }
 
 // This quota bounds the size of the exact total, and so the time that a request can take.
 const max_tasks = 10_000
@@ -23,6 +23,7 @@ pub type Refusal =
   | exists    // A different task, or another client's, has that name.
   | full      // There are already `max_tasks` tasks.
   | range     // The job's deadline would be too late to represent.
+  | far       // The job would move the last deadline further than the limit allows.
 
 pub type Schedule {
   pub readonly bandwidth: Bandwidth,
@@ -100,11 +101,24 @@ pub fn Schedule.register(
   task.start
 }
 
-// Returns the job's deadline.
-pub fn Schedule.admit_job(edit self, arrival: Micros, cost: Micros) -> Micros fails Refusal {
+// Returns the job's deadline. That may be at most `max_advance` after the last deadline, or after
+// the job's own arrival while the last deadline is 0.
+pub fn Schedule.admit_job(
+  edit self,
+  arrival: Micros,
+  cost: Micros,
+  max_advance: MaxAdvance,
+) -> Micros fails Refusal {
   spec earliest = max(arrival, old @last_deadline)
-  claim succeeds == deadline.supplies(@bandwidth, Int.max_value() - earliest, cost)
-  claim succeeds or fails :range
+  spec latest = max_advance + if old @last_deadline > 0 { old @last_deadline } else { arrival }
+  claim if not deadline.supplies(@bandwidth, Int.max_value() - earliest, cost) {
+    fails :range
+  } else if not deadline.supplies(@bandwidth, latest - earliest, cost) {
+    fails :far
+  } else {
+    succeeds
+  }
+
   claim if succeeds { deadline.is_exact(result, earliest, cost, @bandwidth) }
   claim if succeeds { @last_deadline == result }
   claim @bandwidth == old @bandwidth and @earliest_start == old @earliest_start
@@ -112,6 +126,8 @@ pub fn Schedule.admit_job(edit self, arrival: Micros, cost: Micros) -> Micros fa
   claim if fails { identical(self, old self) }
 
   due = deadline.after(max(arrival, @last_deadline), cost, @bandwidth) else fail Refusal.range
+  advance = due - if @last_deadline == 0 { arrival } else { @last_deadline }
+  if advance > max_advance { fail Refusal.far }
   @last_deadline = due
   @recent_jobs.push_back(Job { arrival, cost, deadline: due })
   if @recent_jobs.size > max_recent_jobs { @recent_jobs.pop_front() }

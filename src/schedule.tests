@@ -1,4 +1,5 @@
 const pump = Client { role: :node, name: "pump" }
+const no_limit = Int.max_value()
 
 fn share(numerator: Int, denominator: Int) -> Bandwidth { Bandwidth { numerator, denominator } }
 
@@ -8,23 +9,43 @@ fn with_bandwidth(numerator: Int, denominator: Int) -> Schedule {
 
 test "a job starts at the later of its arrival and the previous deadline" {
   var schedule = with_bandwidth(1, 4)
-  expect schedule.admit_job(3, 1) == 7
-  expect schedule.admit_job(9, 2) == 17
-  expect schedule.admit_job(14, 1) == 21
-  expect schedule.admit_job(21, 1) == 25
-  expect schedule.admit_job(0, 0) == 25
+  expect schedule.admit_job(3, 1, no_limit) == 7
+  expect schedule.admit_job(9, 2, no_limit) == 17
+  expect schedule.admit_job(14, 1, no_limit) == 21
+  expect schedule.admit_job(21, 1, no_limit) == 25
+  expect schedule.admit_job(0, 0, no_limit) == 25
 }
 
 test "the next job builds on the rounded deadline" {
   var schedule = with_bandwidth(2, 3)
-  expect schedule.admit_job(0, 1) == 2
-  expect schedule.admit_job(0, 1) == 4
+  expect schedule.admit_job(0, 1, no_limit) == 2
+  expect schedule.admit_job(0, 1, no_limit) == 4
 }
 
 test "a job whose deadline is out of range leaves the last deadline alone" {
   var schedule = with_bandwidth(1, 4)
-  expect schedule.admit_job(Int.max_value() - 3, 1) fails :range
-  expect schedule.admit_job(0, 1) == 4
+  expect schedule.admit_job(Int.max_value() - 3, 1, no_limit) fails :range
+  expect schedule.admit_job(0, 1, no_limit) == 4
+}
+
+test "any arrival is taken on trust for as long as the last deadline is 0" {
+  var schedule = with_bandwidth(1, 4)
+  expect schedule.admit_job(0, 0, 1) == 0
+  expect schedule.admit_job(5_000, 1, 3) fails :far
+  expect schedule.admit_job(5_000, 0, 1) == 5_000
+  expect schedule.admit_job(5_002, 0, 1) fails :far
+}
+
+test "jobs that cost nothing can step across a quiet spell that's longer than the limit" {
+  var schedule = with_bandwidth(1, 4)
+  for arrival in [1_000, 2_000, 3_000] { expect schedule.admit_job(arrival, 0, 1_000) == arrival }
+  expect schedule.admit_job(3_500, 1, 1_000) == 3_504
+}
+
+test "the limit applies to the rounded deadline" {
+  var schedule = with_bandwidth(2, 3)
+  expect schedule.admit_job(0, 1, 1) fails :far
+  expect schedule.admit_job(0, 1, 2) == 2
 }
 
 test "a task is refused if it doesn't fit beside the others and the bandwidth" {
@@ -74,33 +95,33 @@ test "when the quota is used up, a task can still be repeated" {
 test "the bandwidth can rise as far as the tasks allow, and applies to later jobs" {
   var schedule = with_bandwidth(1, 4)
   _ = schedule.register("flow", 1, 3, pump)
-  expect schedule.admit_job(0, 2) == 8
+  expect schedule.admit_job(0, 2, no_limit) == 8
   expect schedule.set_bandwidth(share(667, 1_000)) fails :overload
-  expect schedule.admit_job(0, 2) == 16
+  expect schedule.admit_job(0, 2, no_limit) == 16
   schedule.set_bandwidth(share(2, 3))
-  expect schedule.admit_job(0, 2) == 19
+  expect schedule.admit_job(0, 2, no_limit) == 19
 }
 
 test "after the bandwidth is lowered, a new task starts once the earlier jobs are due" {
   var schedule = with_bandwidth(1, 2)
   expect schedule.register("flow", 1, 10, pump) == 0
-  expect schedule.admit_job(0, 50) == 100
+  expect schedule.admit_job(0, 50, no_limit) == 100
   schedule.set_bandwidth(share(1, 10))
-  expect schedule.admit_job(0, 50) == 600
+  expect schedule.admit_job(0, 50, no_limit) == 600
   expect schedule.register("heat", 8, 10, pump) == 100
   expect schedule.register("flow", 1, 10, pump) == 0
 }
 
 test "keeping or raising the bandwidth delays no task" {
   var schedule = with_bandwidth(1, 2)
-  _ = schedule.admit_job(0, 50)
+  _ = schedule.admit_job(0, 50, no_limit)
   schedule.set_bandwidth(each(share(2, 4), share(3, 4)))
   expect schedule.register("flow", 1, 10, pump) == 0
 }
 
 test "a report has the latest 1,000 jobs" {
   var schedule = with_bandwidth(1, 1)
-  for arrival in 0..1_001 { _ = schedule.admit_job(arrival, 1) }
+  for arrival in 0..1_001 { _ = schedule.admit_job(arrival, 1, no_limit) }
   expect schedule.report().recent_jobs
     == List.filled_by(1_000, i => Job { arrival: i + 1, cost: 1, deadline: i + 2 })
 }

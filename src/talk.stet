@@ -8,6 +8,7 @@ import ./client { Client, Role }
 import ./engine
 import ./protocol { ParseError, Request }
 import ./schedule { Refusal }
+import ./units { MaxAdvance }
 
 const max_line_size = 1_024
 
@@ -18,9 +19,13 @@ pub const options: listener.Options = listener.Options { shutdown_timeout: 4s }
 
 data Denied {}
 
-pub fn handle_connection(edit connection: listener.Connection, credentials: Credentials) {
+pub fn handle_connection(
+  edit connection: listener.Connection,
+  credentials: Credentials,
+  max_advance: MaxAdvance,
+) {
   // A stranger can do nothing, and a client has only the role and the name of its token.
-  claim before serve_requests(_, client) {
+  claim before serve_requests(_, client, _) {
     any Credentials.verify(_, _, sign_in) returned outcome {
       outcome == :valid(client.name) and sign_in.role == client.role
     }
@@ -32,14 +37,14 @@ pub fn handle_connection(edit connection: listener.Connection, credentials: Cred
   match credentials.verify(connection.socket, sign_in) {
     :valid(name) => {
       connection.send("OK\n")
-      serve_requests(edit connection, Client { role: sign_in.role, name })
+      serve_requests(edit connection, Client { role: sign_in.role, name }, max_advance)
     }
     :invalid => connection.send("ERR denied\n")
     :try_later => connection.send("ERR busy\n")
   }
 }
 
-fn serve_requests(edit connection: listener.Connection, client: Client) {
+fn serve_requests(edit connection: listener.Connection, client: Client, max_advance: MaxAdvance) {
   // A node can neither change the bandwidth nor read the schedule.
   claim before engine.execute(command) {
     client.role is :operator or command is not :set_bandwidth(_)
@@ -53,10 +58,20 @@ fn serve_requests(edit connection: listener.Connection, client: Client) {
       and if command is :register_for(owner, _, _, _) { owner == client }
   }
 
+  // Every job is held to the limit, whoever sends it.
+  claim before engine.execute(command) {
+    command is not :admit_job(_, _)
+      and if command is :admit_job_within(limit, _, _) { limit == max_advance }
+  }
+
   loop {
     connection.mark_idle()  // A shutdown doesn't wait for a connection that is between requests.
     line = connection.read_line(max_line_size)
-    reply = respond(edit connection, client.role, protocol.parse(line, client)) catch e {
+    reply = respond(
+      edit connection,
+      client.role,
+      protocol.parse(line, client, max_advance),
+    ) catch e {
       match e {
         listener.EndReason(reason) => fail reason
         // The client may be speaking another protocol, so its later lines mustn't run.

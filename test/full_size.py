@@ -65,7 +65,8 @@ def timed(name, work):
     return result
 
 
-server = start_server()
+# The restarts below have the default limit, which would refuse these jobs if they were new.
+server = start_server("--max-advance", str(LARGEST))
 try:
     timed("tasks", check_tasks)
     timed("jobs", check_jobs)

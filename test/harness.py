@@ -7,9 +7,9 @@ PORT = int(os.environ["PORT"])
 TOKENS = {"node": "token-of-the-first-node", "operator": "token-of-the-operator"}
 
 
-def start_server(**popen_options):
+def start_server(*arguments, **popen_options):
     server = subprocess.Popen(
-        [os.environ["PROGRAM"], "--listen", f"127.0.0.1:{PORT}"],
+        [os.environ["PROGRAM"], "--listen", f"127.0.0.1:{PORT}", *arguments],
         env={
             **os.environ,
             "NODE_TOKENS": f"pump:{TOKENS['node']}",

@@ -18,7 +18,8 @@ fn Promises.record(edit self, command: Command, answer: Answer) {
       @record_task(Task { name, cost, period, start, owner })
     (:register(name, cost, period), :start(start)) =>
       @record_task(Task { name, cost, period, start })
-    (:admit_job(arrival, cost), :deadline(deadline)) => @jobs.push(Job { arrival, cost, deadline })
+    (:admit_job_within(_, arrival, cost) | :admit_job(arrival, cost), :deadline(deadline)) =>
+      @jobs.push(Job { arrival, cost, deadline })
     else => {}
   }
 }
@@ -107,7 +108,7 @@ fn apply_and_record(edit schedule: Schedule, edit promises: Promises, command: C
         }
       }
     }
-    :admit_job(_, _) => {
+    :admit_job_within(_, _, _) | :admit_job(_, _) => {
       proof windows.after_job(before, schedule, jobs, promises.jobs[jobs.size])
     }
     :set_bandwidth(_) => {
