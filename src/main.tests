@@ -277,6 +277,32 @@ test "a changed bandwidth outlasts a restart, and so does the start time that it
   })
 }
 
+test "a task that fits beside the old bandwidth too doesn't wait" {
+  with_server(() => {
+    sign_in_operator("a")
+    expect send("a", "TASK flow 100 1000\nJOB 86400000000 1000\nBANDWIDTH 1/5")
+      == "OK 0\nOK 86400004000\nOK"
+    expect send("a", "TASK heat 1 1000") == "OK 0"
+    expect send("a", "TASK level 699 1000") == "OK 86400004000"
+  })
+}
+
+test "a task waits for the latest lowering whose share it needs, even after a restart" {
+  with_server(() => {
+    sign_in_operator("a")
+    expect send("a", "BANDWIDTH 1/2\nJOB 0 500\nBANDWIDTH 1/4\nJOB 0 500\nBANDWIDTH 1/10")
+      == "OK\nOK 1000\nOK\nOK 3000\nOK"
+    expect send("a", "TASK a 1 2") == "OK 0"
+
+    if each(false, true) { power_loss() } else { send_sigterm() }
+    start([])
+    sign_in_operator("b")
+    expect send("b", "TASK b 1 4\nTASK c 1 10\nTASK d 1 10") == "OK 1000\nOK 3000\nERR overload"
+    expect send("b", "TASK a 1 2") == "OK 0"
+    expect send("b", "SCHEDULE").lines().has("earliest-start 3000")
+  })
+}
+
 test "the schedule shows what was admitted and nothing that was refused, even after a restart" {
   with_server(() => {
     sign_in_operator("a")
