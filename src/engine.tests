@@ -33,13 +33,15 @@ fn new_schedule() -> Schedule { Schedule(Bandwidth { numerator: 1, denominator: 
 // Shares are counted in 840ths, since every Small divides 840.
 const whole = 840
 
+data ModelLowering { from: Int, last_deadline: Int }
+
 data ModelTask { cost: Int, period: Int, start: Int, owner: Client }
 
 type Model {
   reserved: Int = whole / 2,
   tasks: Map<Text, ModelTask> = Map(),
   last_deadline: Int = 0,
-  earliest_start: Int = 0,
+  lowerings: List<ModelLowering> = [],
 }
 
 fn Model.used(self) -> Int { @tasks.values().sum(task => task.cost * whole / task.period) }
@@ -53,8 +55,10 @@ fn Model.run(edit self, command: Command) -> Outcome {
       }
 
       if @used() + cost * whole / period + @reserved > whole { return :refused(:overload) }
-      @tasks[name] = ModelTask { cost, period, start: @earliest_start, owner }
-      :answered(:start(@earliest_start))
+      used = @used() + cost * whole / period
+      start = @lowerings.last_where(lowering => lowering.from + used > whole)?.last_deadline else 0
+      @tasks[name] = ModelTask { cost, period, start, owner }
+      :answered(:start(start))
     }
     :admit_job_within(limit, arrival, cost) => {
       var time = max(Int(arrival), @last_deadline), work_left = cost * whole
@@ -71,7 +75,10 @@ fn Model.run(edit self, command: Command) -> Outcome {
     :set_bandwidth(bandwidth) => {
       reserved = bandwidth.numerator * whole / bandwidth.denominator
       if @used() + reserved > whole { return :refused(:overload) }
-      if reserved < @reserved { @earliest_start = @last_deadline }
+      if reserved < @reserved {
+        @lowerings.push(ModelLowering { from: @reserved, last_deadline: @last_deadline })
+      }
+
       @reserved = reserved
       :answered(:done)
     }
@@ -91,6 +98,18 @@ test "loading a snapshot after each command changes no answer" (steps: List<Step
   for step in steps {
     expect outcome_of(edit schedule, step.command()) == model.run(step.command())
     schedule = schedule.reloaded(Bandwidth { numerator: 1, denominator: 1 })
+  }
+}
+
+test "a task doesn't wait if the tasks fit beside every bandwidth so far" (steps: List<Step>) {
+  var schedule = new_schedule(), highest = schedule.bandwidth
+  for step in steps {
+    count = schedule.registered.tasks.size
+    outcome = outcome_of(edit schedule, step.command())
+    if highest.is_less_than(schedule.bandwidth) { highest = schedule.bandwidth }
+    if schedule.registered.tasks.size > count and schedule.registered.fits_beside(highest) {
+      expect outcome == :answered(:start(0))
+    }
   }
 }
 

@@ -503,14 +503,20 @@ fn random_step(name: Str) -> Step {
   }
 }
 
-data Model { used: Int = 0, reserved: Int = 3, last_deadline: Int = 0, earliest_start: Int = 0 }
+data Model {
+  used: Int = 0,
+  reserved: Int = 3,
+  last_deadline: Int = 0,
+  lowerings: List<(Int, Int)> = [],  // each one's old bandwidth, and the last deadline then
+}
 
 fn Model.reply(edit self, step: Step) -> Text {
   match step {
     :task(_, twelfths) => {
       if @used + twelfths + @reserved > 12 { return "ERR overload" }
       @used += twelfths
-      "OK {@earliest_start}"
+      (_, start_time) = @lowerings.last_where(((from, _)) => from + @used > 12) else (0, 0)
+      "OK {start_time}"
     }
     :job(arrival, cost) => {
       @last_deadline = max(arrival, @last_deadline) + (cost * 12).ceil_div(@reserved)
@@ -518,7 +524,7 @@ fn Model.reply(edit self, step: Step) -> Text {
     }
     :bandwidth(twelfths) => {
       if @used + twelfths > 12 { return "ERR overload" }
-      if twelfths < @reserved { @earliest_start = @last_deadline }
+      if twelfths < @reserved { @lowerings.push((@reserved, @last_deadline)) }
       @reserved = twelfths
       "OK"
     }
