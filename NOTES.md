@@ -1,18 +1,18 @@
 # Notes
 
 ## Open questions
-- **May a task use bandwidth that was just given up?** Jobs that were admitted before the bandwidth was lowered keep their deadlines, and so still need the old share. A task that ran in that share at once could miss a deadline, though the sum is at most one. So the task is admitted, as the spec says, and its reply gives a start time, by which those jobs are due. Every new task gets that start, even one that would have fitted beside the old bandwidth, and even if the bandwidth has been raised again. So with a job booked for tomorrow, any lowering holds back all new tasks until then. The alternative is to remember the old bandwidth, and delay only the tasks that need it.
 - **Does the server have to hold off a flood of strangers?** It's taken to be on a trusted network. A stranger who is turned away but keeps sending holds its place for 8 seconds, so enough of them give every new client `ERR busy`. Clients that have signed in keep their places.
 
 ## Rules that must always hold
 1. A job's deadline is the later of its arrival and the previous deadline, plus its cost divided by the reserved bandwidth, worked out exactly and rounded up to the next microsecond. The previous deadline is the rounded one.
 2. Deadlines never decrease in order of admission.
 3. The tasks' utilizations and the reserved bandwidth never add up to more than one, as exact fractions. A task that's confirmed has a share of its own, which no other client is confirmed for.
-4. Nothing that was admitted makes a task or a job miss its deadline.
+4. Nothing that was admitted makes a task or a job miss its deadline, through any series of lowerings, raises and restarts.
 5. A refused request changes nothing.
 6. A restart, even after a crash or a power failure or with another `--max-advance`, keeps every confirmed answer and admits no job that was refused.
 7. Only an operator can change the bandwidth or read the schedule, and a stranger can read or change nothing.
 8. No job is admitted whose advance is over `--max-advance`, whoever sends it.
+9. A new task waits only for the latest lowering whose old bandwidth doesn't fit beside all the tasks, as exact fractions.
 
 ## Other rules
 - The server has no clock. Clients must give an arrival by which the node will have both the job and its deadline, or the job can be late and can make tasks late.
@@ -24,6 +24,7 @@
 - All clients share one set of task names, and one quota of tasks. A name is its first client's.
 - The listing has the latest 1,000 jobs, and doesn't say if there were more.
 - A client whose name or role is changed in the lists of tokens no longer owns its tasks, which keep their shares.
+- A lowering whose old bandwidth wasn't saved, because an earlier build made it, counts as one from 1/1.
 - A task that was saved before owners were recorded goes to the first client that repeats it. The server can't tell whether that's the client that runs it.
 - The server doesn't start without both lists of tokens, or if a token is in both.
 - A public address that has sent 30 wrong tokens gets `ERR busy` for a while, for any token under 16 bytes.

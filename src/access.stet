@@ -35,7 +35,7 @@ pub fn Credentials.verify(self, socket: net.Conn, sign_in: SignIn) -> auth_throt
 
 pub fn allows(role: Role, request: Request) -> Bool {
   match request {
-    :change(:register_for(_, _, _, _) | :register(_, _, _)) => true
+    :change(:register_task(_, _, _, _) | :register_for(_, _, _, _) | :register(_, _, _)) => true
     :change(:admit_job_within(_, _, _) | :admit_job(_, _)) => true
     :change(:set_bandwidth(_)) | :report => role is :operator
   }

@@ -11,7 +11,7 @@ import ./schedule { Refusal, Report, Schedule }
 import ./units { Bandwidth, MaxAdvance, Micros, Period, TaskName }
 
 pub type Command =
-  | register_for(owner: Client, name: TaskName, cost: Micros, period: Period)
+  | register_task(owner: Client, name: TaskName, cost: Micros, period: Period)
   // The limit is logged with the job, so that a restart with another one gives the same answer.
   | admit_job_within(max_advance: MaxAdvance, arrival: Micros, cost: Micros)
   | set_bandwidth(Bandwidth)
@@ -19,6 +19,8 @@ pub type Command =
   | register(name: TaskName, cost: Micros, period: Period)
   // This one is only in logs from before jobs had a limit.
   | admit_job(arrival: Micros, cost: Micros)
+  // This one is only in logs from when a new task waited for every lowering.
+  | register_for(owner: Client, name: TaskName, cost: Micros, period: Period)
 
 pub Command is Bytes
 
@@ -63,12 +65,13 @@ fn apply(edit schedule: Schedule, command: Command) -> Answer fails Refusal {
 
   // Each command gets its own rule's answer, and is refused only by that rule.
   claim match command {
-    :register_for(owner, name, cost, period) => if succeeds {
-      result is :start(start)
-        and schedule.registered.tasks.has(Task { name, cost, period, start, owner })
-    } else {
-      Schedule.register failed _
-    }
+    :register_task(owner, name, cost, period)
+      | :register_for(owner, name, cost, period) => if succeeds {
+        result is :start(start)
+          and schedule.registered.tasks.has(Task { name, cost, period, start, owner })
+      } else {
+        Schedule.register failed _
+      }
     :admit_job_within(_, arrival, cost) | :admit_job(arrival, cost) => if succeeds {
       result is :deadline(due)
         and is_exact(due, max(arrival, old schedule.last_deadline), cost, old schedule.bandwidth)
@@ -88,14 +91,17 @@ fn apply(edit schedule: Schedule, command: Command) -> Answer fails Refusal {
   }
 
   match command {
-    :register_for(owner, name, cost, period) => :start(schedule.register(name, cost, period, owner))
+    :register_task(owner, name, cost, period) =>
+      :start(schedule.register(name, cost, period, owner))
     :admit_job_within(max_advance, arrival, cost) =>
       :deadline(schedule.admit_job(arrival, cost, max_advance))
     :set_bandwidth(bandwidth) => {
       schedule.set_bandwidth(bandwidth)
       :done
     }
-    :register(name, cost, period) => :start(schedule.register(name, cost, period, none))
+    :register(name, cost, period) => :start(schedule.register(name, cost, period, none, :always))
     :admit_job(arrival, cost) => :deadline(schedule.admit_job(arrival, cost, Int.max_value()))
+    :register_for(owner, name, cost, period) =>
+      :start(schedule.register(name, cost, period, owner, :always))
   }
 }

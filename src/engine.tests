@@ -14,7 +14,7 @@ type Step = task(Node, Name, Cost, Small) | job(Arrival, Cost, Limit) | bandwidt
 
 fn Step.command(self) -> Command {
   match self {
-    :task(node, name, cost, period) => :register_for(node.client(), name.name, cost, period)
+    :task(node, name, cost, period) => :register_task(node.client(), name.name, cost, period)
     :job(arrival, cost, limit) => :admit_job_within(limit, arrival, cost)
     :bandwidth(x, y) => :set_bandwidth(Bandwidth { numerator: min(x, y), denominator: max(x, y) })
   }
@@ -48,7 +48,7 @@ fn Model.used(self) -> Int { @tasks.values().sum(task => task.cost * whole / tas
 
 fn Model.run(edit self, command: Command) -> Outcome {
   match command {
-    :register_for(owner, name, cost, period) => {
+    :register_task(owner, name, cost, period) => {
       if @tasks.get(name) is some(known) {
         is_same = known.cost == cost and known.period == period and known.owner == owner
         return if is_same { :answered(:start(known.start)) } else { :refused(:exists) }
@@ -82,7 +82,8 @@ fn Model.run(edit self, command: Command) -> Outcome {
       @reserved = reserved
       :answered(:done)
     }
-    :register(_, _, _) | :admit_job(_, _) => panic("no step makes these")
+    :register(_, _, _) | :admit_job(_, _) | :register_for(_, _, _, _) =>
+      panic("no step makes these")
   }
 }
 
@@ -118,6 +119,18 @@ test "a log from before owners were recorded gives the same answers" {
   expect apply(edit schedule, :register("flow", 1, 2)) == :start(0)
   expect apply(edit schedule, :register("flow", 1, 2)) == :start(0)
   expect apply(edit schedule, :register("heat", 1, 2)) fails :overload
+}
+
+test "a log from when a task waited for every lowering gives the same starts" {
+  var schedule = new_schedule()
+  expect apply(edit schedule, :admit_job(0, 500)) == :deadline(1_000)
+  expect apply(edit schedule, :set_bandwidth(Bandwidth { numerator: 1, denominator: 4 })) == :done
+  pump = Node.pump.client()
+  expect apply(edit schedule, :register("free", 0, 10)) == :start(1_000)
+  expect apply(edit schedule, :register_for(pump, "flow", 1, 10)) == :start(1_000)
+
+  expect apply(edit schedule, :register_task(pump, "flow", 1, 10)) == :start(1_000)
+  expect apply(edit schedule, :register_task(pump, "heat", 1, 10)) == :start(0)
 }
 
 test "a log from before jobs had a limit gives the same answers" {
@@ -191,13 +204,13 @@ test "a history lists each job and each task that was confirmed, and nothing els
     (Bandwidth { numerator: 1, denominator: 2 }, Bandwidth { numerator: 1, denominator: 10 })
   pump = Node.pump.client()
   promises = promises_after(half, [
-    :command(:register_for(pump, "flow", 1, 10)),
+    :command(:register_task(pump, "flow", 1, 10)),
     :command(:admit_job_within(100, 3, 50)),
-    :command(:register_for(pump, "heat", 8, 10)),
+    :command(:register_task(pump, "heat", 8, 10)),
     :command(:set_bandwidth(tenth)),
     :restart_from_snapshot(half),
-    :command(:register_for(pump, "flow", 1, 10)),
-    :command(:register_for(pump, "heat", 8, 10)),
+    :command(:register_task(pump, "flow", 1, 10)),
+    :command(:register_task(pump, "heat", 8, 10)),
     :command(:admit_job_within(100, Int.max_value(), 1)),
     :command(:admit_job_within(100, 1_000, 1)),
     :command(:admit_job(0, 1)),

@@ -1,4 +1,5 @@
 // These tests run the real main on a simulated network, disk and clock.
+import codec
 import concurrency_check { Call, Timing }
 import fake_net
 import sim
@@ -303,21 +304,46 @@ test "a task waits for the latest lowering whose share it needs, even after a re
   })
 }
 
+// What a build that saved no old bandwidths left after SIGTERM. It began with 1/2, and was sent
+// `JOB 0 500`, `BANDWIDTH 1/4` and the operator's `TASK a 1 10`.
+const old_snapshot =
+  "0a0a0a0a0a0a0a0a0a0a0a0a0a0a0a0a0a0a0a0a0a0a0a0a0a0a0a0a0a0a0a0a0a0a0a0a0a0a0a0a0a"
+    + "0a0a0a0a0a0a313732303431303635202332203136310a0a34393931323335303820302052c38c6c82"
+    + "4e4a4cad010419e80319e803c1247c85df30f461b3b964dbcdde416119e80382df30e63d43616e6ec0"
+    + "291501fb4ac108f283894bca9b64db19e8030019f4010a0a323138343231333439362031200a"
+
+test "data with no old bandwidth opens as it was confirmed, and new tasks still wait" {
+  with_server(() => {
+    send_sigterm()
+    scenarios.write_file("old/state_machine.0", "\n{"-".repeat(62)}\n")
+    scenarios.write_file("old/state_machine.1", codec.from_hex(old_snapshot) else panic("it's hex"))
+    for task in ["b", "c"] {
+      start(["--listen", "127.0.0.1:8090", "--data", "old"])
+      sign_in_operator(task)
+      expect send(task, "TASK a 1 10\nTASK {task} 1 10") == "OK 1000\nOK 1000"
+      listing = send(task, "SCHEDULE")
+      expect listing.contains("last-deadline 1000\nearliest-start 1000\ntask a 1 10 1000\n")
+      expect listing.lines().has("bandwidth 1/4") and listing.ends_with("job 0 500 1000")
+      send_sigterm()
+    }
+  })
+}
+
 test "the schedule shows what was admitted and nothing that was refused, even after a restart" {
   with_server(() => {
     sign_in_operator("a")
-    expect send("a", "TASK flow 1 3\nJOB 3 1\nBANDWIDTH 1/5\nJOB 0 2\nTASK heat 10 100")
+    expect send("a", "TASK flow 1 3\nJOB 3 1\nBANDWIDTH 1/5\nJOB 0 2\nTASK heat 45 100")
       == "OK 0\nOK 7\nOK\nOK 17\nOK 7"
     expect send("a", "TASK big 1 2\nTASK flow 1 4\nBANDWIDTH 3/5\nJOB 0 9223372036854775807")
       == "ERR overload\nERR exists\nERR overload\nERR range"
     listing = """
       OK 8
       bandwidth 1/5
-      utilization 433334/1000000
+      utilization 783334/1000000
       last-deadline 17
       earliest-start 7
       task flow 1 3 0
-      task heat 10 100 7
+      task heat 45 100 7
       job 3 1 7
       job 0 2 17
       """
@@ -656,7 +682,7 @@ test "whatever fails, a confirmed request is kept, and one that was turned down 
 test "whatever fails while a snapshot is saved or loaded, the schedule stays the same" {
   with_server(() => {
     sign_in_operator("a")
-    expect send("a", "TASK flow 1 3\nJOB 3 1\nBANDWIDTH 1/5\nTASK heat 10 100\nJOB 0 2")
+    expect send("a", "TASK flow 1 3\nJOB 3 1\nBANDWIDTH 1/5\nTASK heat 45 100\nJOB 0 2")
       == "OK 0\nOK 7\nOK\nOK 7\nOK 17"
     listing = send("a", "SCHEDULE")
     simulate(() => {

@@ -15,6 +15,9 @@ pub data Task {
 
 pub Task is Bytes
 
+// This lets a claim range over all lists of tasks.
+pub spec data TaskList { tasks: [Task] }
+
 // These two are the sum of each task's cost / period, as a fraction that isn't reduced.
 pub spec fn sum_denominator(tasks: [Task]) -> Int {
   claim result >= 1
@@ -68,6 +71,13 @@ pub fn TaskSet.fits_beside(self, bandwidth: Bandwidth) -> Bool {
   claim result == fit_beside(@tasks, bandwidth)
 
   @total.fits_beside(bandwidth)
+}
+
+// Whether `task` would fit beside the others and `bandwidth`.
+pub fn TaskSet.has_room(self, task: Task, bandwidth: Bandwidth) -> Bool {
+  claim result == fit_beside(@tasks + [task], bandwidth)
+
+  @total.plus(task).fits_beside(bandwidth)
 }
 
 // The total utilization in millionths, rounded up. It's only for display.
@@ -131,6 +141,12 @@ pub proof fn prefix_fits(tasks: [Task], count: Int, bandwidth: Bandwidth) {
   claim fit_beside(tasks[..count], bandwidth)
 
   if count < tasks.size { prefix_fits(tasks[..tasks.size - 1], count, bandwidth) }
+}
+
+// Tasks that fit beside one bandwidth do beside any that's no higher.
+pub proof fn fit_beside_less(tasks: [Task], higher: Bandwidth, lower: Bandwidth) {
+  require not higher.is_less_than(lower)
+  claim if fit_beside(tasks, higher) { fit_beside(tasks, lower) }
 }
 
 // ## Why fitting is enough

@@ -21,7 +21,7 @@ pub fn parse_sign_in(line: [u8]) -> SignIn? {
 // Whether these words are the request's name, and then its arguments in the order of README.md.
 spec fn spells(words: [List<u8>], request: Request) -> Bool {
   match request {
-    :change(:register_for(_, name, cost, period)) => words.size == 4
+    :change(:register_task(_, name, cost, period)) => words.size == 4
       and words[0] == "TASK".bytes
       and words[1] == name.bytes
       and is_number(words[2], cost)
@@ -32,7 +32,7 @@ spec fn spells(words: [List<u8>], request: Request) -> Bool {
       and is_number(words[2], cost)
     :change(:set_bandwidth(bandwidth)) =>
       words.size == 2 and words[0] == "BANDWIDTH".bytes and is_fraction(words[1], bandwidth)
-    :change(:register(_, _, _) | :admit_job(_, _)) => false
+    :change(:register(_, _, _) | :admit_job(_, _) | :register_for(_, _, _, _)) => false
     :report => words.size == 1 and words[0] == "SCHEDULE".bytes
   }
 }
@@ -55,7 +55,7 @@ spec fn is_fraction(word: [u8], bandwidth: Bandwidth) -> Bool {
 
 pub fn parse(line: [u8], sender: Client, max_advance: MaxAdvance) -> Request fails ParseError {
   claim if succeeds { spells(line.word_list(), result) }
-  claim if succeeds and result is :change(:register_for(owner, _, _, _)) { owner == sender }
+  claim if succeeds and result is :change(:register_task(owner, _, _, _)) { owner == sender }
   claim if succeeds and result is :change(:admit_job_within(limit, _, _)) { limit == max_advance }
 
   // An unknown line ends the connection, which a mistake in an argument mustn't do.
@@ -77,7 +77,7 @@ pub fn parse(line: [u8], sender: Client, max_advance: MaxAdvance) -> Request fai
 fn parse_task(arguments: [[u8]], owner: Client) -> Request? {
   [word, cost, period] = arguments else return none
   name = try TaskName.of(try word.utf8())
-  :change(:register_for(owner, name, try parse_micros(cost), try parse_period(period)))
+  :change(:register_task(owner, name, try parse_micros(cost), try parse_period(period)))
 }
 
 fn parse_job(arguments: [[u8]], max_advance: MaxAdvance) -> Request? {

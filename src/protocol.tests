@@ -3,7 +3,7 @@ const limit = 1_000
 
 test "a task has a name, a cost and a period" {
   expect parse("TASK Node-1.flow_a 5 7", pump, limit)
-    == :change(:register_for(pump, "Node-1.flow_a", 5, 7))
+    == :change(:register_task(pump, "Node-1.flow_a", 5, 7))
   expect parse("TASK {"n".repeat(64)} 0 1", pump, limit) succeeds
   expect parse("TASK {"n".repeat(65)} 0 1", pump, limit) fails :bad
 }
@@ -21,13 +21,14 @@ test "a bandwidth is a fraction" {
 }
 
 test "every command can be asked for" (command: Command) {
-  sender = if command is :register_for(owner, _, _, _) { owner } else { pump }
+  sender = if command is :register_task(owner, _, _, _) { owner } else { pump }
   max_advance = if command is :admit_job_within(given, _, _) { given } else { limit }
   line = match command {
-    :register_for(_, name, cost, period) => "TASK {name} {cost} {period}"
+    :register_task(_, name, cost, period) => "TASK {name} {cost} {period}"
     :admit_job_within(_, arrival, cost) => "JOB {arrival} {cost}"
     :set_bandwidth(bandwidth) => "BANDWIDTH {bandwidth.numerator}/{bandwidth.denominator}"
-    :register(_, _, _) | :admit_job(_, _) => return  // Only old logs have these.
+    // Only old logs have these.
+    :register(_, _, _) | :admit_job(_, _) | :register_for(_, _, _, _) => return
   }
 
   expect parse(line, sender, max_advance) == :change(command)

@@ -5,8 +5,9 @@ import bytes { Bytes }
 import server/state_machine
 import ./client { Client }
 import ./deadline
+import ./lowerings { Lowering, Lowerings, start_after }
 import ./periodic { Task, TaskSet }
-import ./units { Bandwidth, MaxAdvance, Micros, Period, TaskName }
+import ./units { Bandwidth, MaxAdvance, Micros, Period, TaskName, whole_processor }
 
 // This quota bounds the size of the exact total, and so the time that a request can take.
 const max_tasks = 10_000
@@ -25,12 +26,15 @@ pub type Refusal =
   | range     // The job's deadline would be too late to represent.
   | far       // The job would move the last deadline further than the limit allows.
 
+// Which lowerings of the bandwidth a new task waits for.
+pub type Wait =
+  | as_needed  // Those whose old bandwidth the tasks wouldn't fit beside.
+  | always     // All of them, which was the rule when older logs were written.
+
 pub type Schedule {
   pub readonly bandwidth: Bandwidth,
   pub readonly last_deadline: Micros = 0,
-  // Jobs that are due by this time may have been promised more than the present bandwidth, so new
-  // tasks start no earlier.
-  pub readonly earliest_start: Micros = 0,
+  pub readonly lowerings: Lowerings = Lowerings(),
   pub readonly registered: TaskSet,
   recent_jobs: Deque<Job> = Deque(),
 }
@@ -53,9 +57,10 @@ pub fn Schedule.register(
   cost: Micros,
   period: Period,
   owner: Client?,
+  wait: Wait = :as_needed,
 ) -> Micros fails Refusal {
   spec before = old @registered.tasks
-  spec wanted = Task { name, cost, period, start: old @earliest_start, owner }
+  spec wanted = Task { name, cost, period, start: 0, owner }
 
   // The owner's exact repeat is always confirmed, with the start that it got before. A new task is
   // refused only if the quota is used up or it doesn't fit. Each refusal gives its own reason.
@@ -75,7 +80,10 @@ pub fn Schedule.register(
   } else if not periodic.fit_beside(before + [wanted], @bandwidth) {
     fails :overload
   } else {
-    succeeds and result == wanted.start and @registered.tasks == before + [wanted]
+    succeeds and @registered.tasks == before + [Task { ..wanted, start: result }] and match wait {
+      :as_needed => result == start_after(@lowerings.kept, @registered.tasks)
+      :always => result == @lowerings.latest_deadline()
+    }
   }
 
   claim if succeeds {
@@ -96,7 +104,13 @@ pub fn Schedule.register(
   }
 
   if @registered.tasks.size >= max_tasks { fail Refusal.full }
-  task = Task { name, cost, period, start: @earliest_start, owner }
+  var task = Task { name, cost, period, start: 0, owner }
+  task.start = match wait {
+    :as_needed => @lowerings.start_for(@registered, task)
+    :always => @lowerings.latest_deadline()
+  }
+
+  proof lowerings.start_ignores_start(@lowerings.kept, before, wanted, task.start)
   if not @registered.add_if_fits(task, @bandwidth) { fail Refusal.overload }
   task.start
 }
@@ -121,7 +135,7 @@ pub fn Schedule.admit_job(
 
   claim if succeeds { deadline.is_exact(result, earliest, cost, @bandwidth) }
   claim if succeeds { @last_deadline == result }
-  claim @bandwidth == old @bandwidth and @earliest_start == old @earliest_start
+  claim @bandwidth == old @bandwidth and @lowerings == old @lowerings
   claim identical(@registered, old @registered)
   claim if fails { identical(self, old self) }
 
@@ -139,13 +153,21 @@ pub fn Schedule.set_bandwidth(edit self, bandwidth: Bandwidth) fails Refusal {
   claim succeeds == periodic.fit_beside(@registered.tasks, bandwidth)
   claim succeeds or fails :overload
   claim if succeeds { @bandwidth == bandwidth }
-  claim @earliest_start
-    == if @bandwidth.is_less_than(old @bandwidth) { @last_deadline } else { old @earliest_start }
+  claim if @bandwidth.is_less_than(old @bandwidth) {
+    lowering = Lowering { old_bandwidth: old @bandwidth, last_deadline: @last_deadline }
+    @lowerings.follows(old @lowerings, lowering)
+  } else {
+    @lowerings == old @lowerings
+  }
+
   claim @last_deadline == old @last_deadline and identical(@registered, old @registered)
   claim if fails { identical(self, old self) }
 
   if not @registered.fits_beside(bandwidth) { fail Refusal.overload }
-  if bandwidth.is_less_than(@bandwidth) { @earliest_start = @last_deadline }
+  if bandwidth.is_less_than(@bandwidth) {
+    @lowerings.add(Lowering { old_bandwidth: @bandwidth, last_deadline: @last_deadline })
+  }
+
   @bandwidth = bandwidth
 }
 
@@ -169,7 +191,7 @@ pub fn Schedule.report(self) -> Report {
     bandwidth: @bandwidth,
     utilization_millionths: @registered.millionths(),
     last_deadline: @last_deadline,
-    earliest_start: @earliest_start,
+    earliest_start: @lowerings.latest_deadline(),
     tasks: @registered.tasks,
     recent_jobs: @recent_jobs.into_list(),
   }
@@ -177,11 +199,14 @@ pub fn Schedule.report(self) -> Report {
 
 // ## Snapshots
 
-// The reservation comes first. The total utilization isn't saved, but worked out again.
+// The head comes first. The total utilization isn't saved, but worked out again.
 pub type SavedRow =
-  | reservation(bandwidth: Bandwidth, last_deadline: Micros, earliest_start: Micros)
+  | head(bandwidth: Bandwidth, last_deadline: Micros)
+  | lowering(Lowering)
   | task(Task)
   | job(Job)
+  // This one is the head of snapshots from before old bandwidths were saved.
+  | reservation(bandwidth: Bandwidth, last_deadline: Micros, earliest_start: Micros)
 
 pub SavedRow is Bytes
 
@@ -189,20 +214,26 @@ pub Schedule is state_machine.InRows {
   Row = SavedRow
 
   fn each_row(self, save: fn(take SavedRow)) {
-    save(:reservation(@bandwidth, @last_deadline, @earliest_start))
+    save(:head(@bandwidth, @last_deadline))
+    for lowering in @lowerings.kept { save(:lowering(lowering)) }
     for task in @registered.tasks { save(:task(task)) }
     for job in @recent_jobs { save(:job(job)) }
   }
 
   fn restore(edit self, row: SavedRow) {
     match row {
-      :reservation(bandwidth, last_deadline, earliest_start) => {
-        self = Schedule { bandwidth, last_deadline, earliest_start, registered: TaskSet() }
+      :head(bandwidth, last_deadline) => {
+        self = Schedule { bandwidth, last_deadline, registered: TaskSet() }
       }
+      :lowering(lowering) => @lowerings.add(lowering)
       :task(task) => {
         if not @registered.add_if_fits(task, @bandwidth) { panic("the saved tasks don't fit") }
       }
       :job(job) => @recent_jobs.push_back(job)
+      :reservation(bandwidth, last_deadline, earliest_start) => {
+        self = Schedule { bandwidth, last_deadline, registered: TaskSet() }
+        @lowerings.add(Lowering { old_bandwidth: whole_processor, last_deadline: earliest_start })
+      }
     }
   }
 }

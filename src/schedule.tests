@@ -112,6 +112,47 @@ test "after the bandwidth is lowered, a new task starts once the earlier jobs ar
   expect schedule.register("flow", 1, 10, pump) == 0
 }
 
+test "a task that fits exactly beside the old bandwidth doesn't wait, but the least more does" {
+  var schedule = with_bandwidth(1, 3)
+  expect schedule.admit_job(0, 10, no_limit) == 30
+  schedule.set_bandwidth(share(1, 10))
+  expect schedule.register("flow", 2, 3, pump) == 0
+  expect schedule.register("free", 0, 1, pump) == 0
+  expect schedule.register("tiny", 1, Int.max_value(), pump) == 30
+  expect schedule.register("also-free", 0, 1, pump) == 30
+}
+
+test "a lowering still counts after a raise, and after a later one from a smaller bandwidth" {
+  var schedule = with_bandwidth(8, 10)
+  expect schedule.admit_job(0, 8, no_limit) == 10
+  schedule.set_bandwidth(share(1, 10))
+  schedule.set_bandwidth(share(5, 10))
+  expect schedule.admit_job(0, 5, no_limit) == 20
+  schedule.set_bandwidth(share(1, 10))
+  expect schedule.register("a", 2, 10, pump) == 0
+  expect schedule.register("b", 3, 10, pump) == 10
+  expect schedule.register("c", 1, 10, pump) == 20
+}
+
+test "going back and forth between two bandwidths keeps only the latest lowering" {
+  var schedule = with_bandwidth(1, 2)
+  for _ in 0..100 {
+    _ = schedule.admit_job(0, 1, no_limit)
+    schedule.set_bandwidth(share(1, 4))
+    schedule.set_bandwidth(share(1, 2))
+  }
+
+  expect schedule.lowerings.kept == [Lowering { old_bandwidth: share(1, 2), last_deadline: 200 }]
+}
+
+test "a lowering whose old bandwidth wasn't saved is taken as one from 1/1" {
+  var schedule = with_bandwidth(1, 2)
+  schedule.restore(:reservation(share(1, 4), 5_000, 1_000))
+  expect schedule.report().earliest_start == 1_000
+  expect schedule.register("free", 0, 1, pump) == 0
+  expect schedule.register("tiny", 1, Int.max_value(), pump) == 1_000
+}
+
 test "keeping or raising the bandwidth delays no task" {
   var schedule = with_bandwidth(1, 2)
   _ = schedule.admit_job(0, 50, no_limit)

@@ -54,8 +54,8 @@ fn serve_requests(edit connection: listener.Connection, client: Client, max_adva
 
   // A client registers tasks only as itself.
   claim before engine.execute(command) {
-    command is not :register(_, _, _)
-      and if command is :register_for(owner, _, _, _) { owner == client }
+    command is not :register(_, _, _) | :register_for(_, _, _, _)
+      and if command is :register_task(owner, _, _, _) { owner == client }
   }
 
   // Every job is held to the limit, whoever sends it.

@@ -17,6 +17,8 @@ pub data Bandwidth { numerator: Int, denominator: Int } where 1 <= numerator <= 
 
 pub Bandwidth is Bytes
 
+pub const whole_processor = Bandwidth { numerator: 1, denominator: 1 }
+
 pub fn Bandwidth.is_less_than(self, other: Bandwidth) -> Bool {
   claim result == (@numerator * other.denominator < other.numerator * @denominator)
 

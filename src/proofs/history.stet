@@ -2,6 +2,7 @@
 // restarts. The server doesn't call this.
 part of engine
 
+import /src/lowerings { Lowering }
 import /src/schedule { Job }
 import ./on_time
 import ./windows
@@ -14,8 +15,9 @@ pub data Promises { tasks: List<Task> = [], jobs: List<Job> = [] }
 
 fn Promises.record(edit self, command: Command, answer: Answer) {
   match (command, answer) {
-    (:register_for(owner, name, cost, period), :start(start)) =>
-      @record_task(Task { name, cost, period, start, owner })
+    (:register_task(owner, name, cost, period), :start(start))
+      | (:register_for(owner, name, cost, period), :start(start)) =>
+        @record_task(Task { name, cost, period, start, owner })
     (:register(name, cost, period), :start(start)) =>
       @record_task(Task { name, cost, period, start })
     (:admit_job_within(_, arrival, cost) | :admit_job(arrival, cost), :deadline(deadline)) =>
@@ -61,8 +63,8 @@ pub fn promises_after(initial_bandwidth: Bandwidth, events: [Event]) -> Promises
         spec saved = schedule
         schedule = schedule.reloaded(bandwidth)
 
-        // Nothing has changed, which is a special case of a new bandwidth.
-        proof windows.after_bandwidth(saved, schedule, promises.jobs)
+        // Nothing has changed, which is a special case of a raise.
+        proof windows.after_raise(saved, schedule, promises.jobs)
       }
     }
   }
@@ -99,7 +101,7 @@ fn apply_and_record(edit schedule: Schedule, edit promises: Promises, command: C
   answer = apply(edit schedule, command) catch _ { return }
   promises.record(command, answer)
   match command {
-    :register_for(_, name, _, _) | :register(name, _, _) => {
+    :register_task(_, name, _, _) | :register_for(_, name, _, _) | :register(name, _, _) => {
       prove windows.covers(schedule, jobs) by {
         if before.registered.tasks.find_where(task => task.name == name) is some(at) {
           windows.after_owner(before, schedule, jobs, at, schedule.registered.tasks[at].owner)
@@ -111,8 +113,19 @@ fn apply_and_record(edit schedule: Schedule, edit promises: Promises, command: C
     :admit_job_within(_, _, _) | :admit_job(_, _) => {
       proof windows.after_job(before, schedule, jobs, promises.jobs[jobs.size])
     }
-    :set_bandwidth(_) => {
-      proof windows.after_bandwidth(before, schedule, jobs)
+    :set_bandwidth(bandwidth) => {
+      spec lowering = Lowering {
+        old_bandwidth: before.bandwidth,
+        last_deadline: before.last_deadline,
+      }
+
+      prove windows.covers(schedule, jobs) by {
+        if bandwidth.is_less_than(before.bandwidth) {
+          windows.after_lowering(before, schedule, jobs, lowering)
+        } else {
+          windows.after_raise(before, schedule, jobs)
+        }
+      }
     }
   }
 }

@@ -9,6 +9,7 @@ pub fn Schedule.reloaded(self, initial_bandwidth: Bandwidth) -> Schedule {
   // No snapshot that was saved is turned down because its tasks don't fit.
   claim never panics
 
+  spec kept = @lowerings.kept
   spec tasks = @registered.tasks
   spec jobs = @recent_jobs.items()
   rows = @rows()
@@ -17,13 +18,13 @@ pub fn Schedule.reloaded(self, initial_bandwidth: Bandwidth) -> Schedule {
     invariant if at > 0 {
       loaded.bandwidth == @bandwidth
         and loaded.last_deadline == @last_deadline
-        and loaded.earliest_start == @earliest_start
-        and loaded.registered.tasks == tasks[..min(at - 1, tasks.size)]
-        and loaded.recent_jobs.items() == jobs[..max(at - 1 - tasks.size, 0)]
+        and loaded.lowerings.kept == kept[..min(at - 1, kept.size)]
+        and loaded.registered.tasks == tasks[..min(max(at - 1 - kept.size, 0), tasks.size)]
+        and loaded.recent_jobs.items() == jobs[..max(at - 1 - kept.size - tasks.size, 0)]
     }
 
-    if 1 <= at <= @registered.tasks.size {
-      proof periodic.prefix_fits(tasks, at, @bandwidth)
+    if 1 <= at - @lowerings.kept.size <= @registered.tasks.size {
+      proof periodic.prefix_fits(tasks, at - kept.size, @bandwidth)
     }
 
     loaded.restore(row)
@@ -34,7 +35,8 @@ pub fn Schedule.reloaded(self, initial_bandwidth: Bandwidth) -> Schedule {
 }
 
 spec fn Schedule.saved_rows(self) -> [SavedRow] {
-  [SavedRow.reservation(@bandwidth, @last_deadline, @earliest_start)]
+  [SavedRow.head(@bandwidth, @last_deadline)]
+    + @lowerings.kept.map(lowering => SavedRow.lowering(lowering))
     + @registered.tasks.map(task => SavedRow.task(task))
     + @recent_jobs.items().map(job => SavedRow.job(job))
 }

@@ -3,10 +3,11 @@
 //
 // Here a task uses its share evenly from its start, so that a window can be cut in two. Each lemma
 // cuts it where the new task or job begins: the first part had room already, and in the second the
-// jobs need no more than the bandwidth, which the tasks fit beside.
+// jobs need no more than the share that the tasks leave.
 import /src/client { Client }
 import /src/deadline { supplies }
-import /src/periodic { Task, fit_beside, sum_denominator, sum_numerator, with_owner }
+import /src/lowerings { Lowering, start_after }
+import /src/periodic { Task, TaskList, fit_beside, sum_denominator, sum_numerator, with_owner }
 import ./processor { Window }
 import /src/schedule { Job, Schedule }
 import /src/units { Bandwidth }
@@ -46,75 +47,125 @@ pub spec fn all_have_room(tasks: [Task], jobs: [Job]) -> Bool {
   }
 }
 
-// The window has room, and the jobs that a new task could overlap stay within the bandwidth.
-spec fn covers_window(schedule: Schedule, jobs: [Job], window: Window) -> Bool {
+// Whether the share that the tasks leave of a time that lasts `length` is enough for `job_work`.
+spec fn leave_room(tasks: [Task], length: Int, job_work: Int) -> Bool {
+  length * sum_numerator(tasks) <= (length - job_work) * sum_denominator(tasks)
+}
+
+// Whether the tasks leave room, in the part of the window after `start`, for the jobs due in it.
+spec fn leave_room_after(tasks: [Task], start: Int, jobs: [Job], window: Window) -> Bool {
   opaque
 
-  (from, to, start) = (window.from, window.to, schedule.earliest_start)
-  has_room(schedule.registered.tasks, job_load(jobs, from, to), from, to)
-    and supplies(
-      schedule.bandwidth,
-      time_after(start, from, to),
-      job_load_after(jobs, start, from, to),
-    )
+  (from, to) = (window.from, window.to)
+  leave_room(tasks, time_after(start, from, to), job_load_after(jobs, start, from, to))
+}
+
+// Any tasks that could come to be registered leave room for the jobs, from the start that the
+// lowerings give them. They also do from the latest lowering on, as older logs need.
+spec fn starts_are_safe(schedule: Schedule, jobs: [Job], tasks: [Task], window: Window) -> Bool {
+  opaque
+
+  if fit_beside(tasks, schedule.bandwidth) {
+    leave_room_after(tasks, start_after(schedule.lowerings.kept, tasks), jobs, window)
+      and leave_room_after(tasks, schedule.lowerings.latest_deadline(), jobs, window)
+  }
+}
+
+spec fn window_has_room(tasks: [Task], jobs: [Job], window: Window) -> Bool {
+  opaque
+
+  if window.from <= window.to {
+    has_room(tasks, job_load(jobs, window.from, window.to), window.from, window.to)
+  }
 }
 
 // What stays true of a schedule and all the jobs that it has admitted.
 pub spec fn covers(schedule: Schedule, jobs: [Job]) -> Bool {
   opaque
 
-  schedule.earliest_start <= schedule.last_deadline
+  schedule.lowerings.kept.all(lowering => lowering.last_deadline <= schedule.last_deadline)
     and jobs.all(job => job.deadline <= schedule.last_deadline)
-    and every window: Window {
-      if window.from <= window.to { covers_window(schedule, jobs, window) }
+    and every window: Window { window_has_room(schedule.registered.tasks, jobs, window) }
+    and every list: TaskList {
+      every window: Window { starts_are_safe(schedule, jobs, list.tasks, window) }
     }
 }
 
 pub proof fn covered_windows_have_room(schedule: Schedule, jobs: [Job]) {
   require covers(schedule, jobs)
   claim all_have_room(schedule.registered.tasks, jobs)
+
+  prove every window: Window {
+    if window.from <= window.to {
+      has_room(
+        schedule.registered.tasks,
+        job_load(jobs, window.from, window.to),
+        window.from,
+        window.to,
+      )
+    }
+  } by {
+    prove window_has_room(schedule.registered.tasks, jobs, window)
+  }
 }
 
 // ## One lemma for each change
 
 pub proof fn at_first(schedule: Schedule) {
-  require schedule.registered.tasks == [], schedule.earliest_start <= schedule.last_deadline
+  require schedule.registered.tasks == [], schedule.lowerings.kept == []
   claim covers(schedule, [])
+
+  prove every window: Window { window_has_room(schedule.registered.tasks, [], window) }
+  prove every list: TaskList {
+    every window: Window { starts_are_safe(schedule, [], list.tasks, window) }
+  } by {
+    if fit_beside(list.tasks, schedule.bandwidth) {
+      room_after_all_jobs(list.tasks, schedule.bandwidth, 0, [], window)
+    }
+  }
 }
 
 pub proof fn after_task(before: Schedule, after: Schedule, jobs: [Job], task: Task) {
-  require covers(before, jobs), task.start == before.earliest_start
+  require covers(before, jobs)
+  require task.start == start_after(before.lowerings.kept, after.registered.tasks)
+    or task.start == before.lowerings.latest_deadline()
   require after.registered.tasks == before.registered.tasks + [task]
   require after.bandwidth == before.bandwidth
-  require after.earliest_start == before.earliest_start, after.last_deadline == before.last_deadline
+  require after.lowerings == before.lowerings, after.last_deadline == before.last_deadline
   claim covers(after, jobs)
 
-  prove every window: Window {
-    if window.from <= window.to { covers_window(after, jobs, window) }
-  } by {
+  spec all = TaskList { tasks: after.registered.tasks }
+  prove every window: Window { window_has_room(all.tasks, jobs, window) } by {
     spec (from, to) = (window.from, window.to)
-    spec cut = max(from, min(task.start, to))
-    spec early = job_load(jobs, from, cut)
-    spec late = job_load_after(jobs, task.start, from, to)
-    room_before_start(before.registered.tasks, task, early, from, cut)
-    room_extends(after.registered.tasks, after.bandwidth, early, late, from, cut, to)
+    if from <= to {
+      spec cut = max(from, min(task.start, to))
+      spec early = job_load(jobs, from, cut)
+      spec late = job_load_after(jobs, task.start, from, to)
+      prove starts_are_safe(before, jobs, all.tasks, window)
+      prove leave_room_after(all.tasks, task.start, jobs, window)
+      prove window_has_room(before.registered.tasks, jobs, Window { from, to: cut })
+      room_before_start(before.registered.tasks, task, early, from, cut)
+      room_extends(all.tasks, early, late, from, cut, to)
+    }
   }
+
+  starts_stay_safe(before, after, jobs)
 }
 
 pub proof fn after_owner(before: Schedule, after: Schedule, jobs: [Job], at: Int, owner: Client?) {
   require covers(before, jobs), 0 <= at < before.registered.tasks.size
   require after.registered.tasks == with_owner(before.registered.tasks, at, owner)
   require after.bandwidth == before.bandwidth
-  require after.earliest_start == before.earliest_start, after.last_deadline == before.last_deadline
+  require after.lowerings == before.lowerings, after.last_deadline == before.last_deadline
   claim covers(after, jobs)
 
   periodic.sum_ignores_owner(before.registered.tasks, at, owner)
-  prove every window: Window {
-    if window.from <= window.to { covers_window(after, jobs, window) }
-  } by {
-    prove covers_window(before, jobs, window)
+  prove every window: Window { window_has_room(after.registered.tasks, jobs, window) } by {
+    prove window_has_room(before.registered.tasks, jobs, window)
     load_ignores_owner(before.registered.tasks, at, owner, window.from, window.to)
   }
+
+  starts_stay_safe(before, after, jobs)
 }
 
 pub proof fn after_job(before: Schedule, after: Schedule, jobs: [Job], job: Job) {
@@ -124,58 +175,130 @@ pub proof fn after_job(before: Schedule, after: Schedule, jobs: [Job], job: Job)
     job.deadline - max(job.arrival, before.last_deadline),
     job.cost,
   )
-  require after.last_deadline == job.deadline, after.earliest_start == before.earliest_start
+  require after.last_deadline == job.deadline, after.lowerings == before.lowerings
   require after.bandwidth == before.bandwidth, after.registered.tasks == before.registered.tasks
   claim covers(after, jobs + [job])
 
   spec cut = max(job.arrival, before.last_deadline)
-  spec start = before.earliest_start
-  prove start <= cut <= job.deadline
-  prove every window: Window {
-    if window.from <= window.to { covers_window(after, jobs + [job], window) }
-  } by {
+  spec tasks = before.registered.tasks
+  prove cut <= job.deadline
+  prove every window: Window { window_has_room(tasks, jobs + [job], window) } by {
     spec (from, to) = (window.from, window.to)
-    prove covers_window(before, jobs, window)
+    prove window_has_room(tasks, jobs, window)
     if from <= job.arrival and job.deadline <= to {
       spec early = job_load(jobs, from, cut)
-      prove covers_window(before, jobs, Window { from, to: cut })
+      prove window_has_room(tasks, jobs, Window { from, to: cut })
       prove job_load(jobs, from, to) == early
-      prove job_load_after(jobs, start, from, to) == job_load_after(jobs, start, from, cut)
-      room_extends(before.registered.tasks, before.bandwidth, early, job.cost, from, cut, to)
+      bandwidth_is_left(tasks, before.bandwidth, to - cut, job.cost)
+      room_extends(tasks, early, job.cost, from, cut, to)
+    }
+  }
+
+  prove every list: TaskList {
+    every window: Window { starts_are_safe(after, jobs + [job], list.tasks, window) }
+  } by {
+    if fit_beside(list.tasks, before.bandwidth) {
+      prove starts_are_safe(before, jobs, list.tasks, window)
+      prove starts_are_safe(before, jobs, list.tasks, Window { from: window.from, to: cut })
+      spec start = start_after(before.lowerings.kept, list.tasks)
+      spec latest = before.lowerings.latest_deadline()
+      room_for_job(list.tasks, before.bandwidth, start, jobs, job, cut, window)
+      room_for_job(list.tasks, before.bandwidth, latest, jobs, job, cut, window)
     }
   }
 }
 
-// New tasks have to start after the earlier jobs are due, unless the bandwidth is at least as high.
-pub proof fn after_bandwidth(before: Schedule, after: Schedule, jobs: [Job]) {
+// The bandwidth is at least as high, so any tasks that fit beside it did before.
+pub proof fn after_raise(before: Schedule, after: Schedule, jobs: [Job]) {
+  require covers(before, jobs), not after.bandwidth.is_less_than(before.bandwidth)
+  require after.lowerings == before.lowerings, after.last_deadline == before.last_deadline
+  require after.registered.tasks == before.registered.tasks
+  claim covers(after, jobs)
+
+  starts_stay_safe(before, after, jobs)
+}
+
+// Tasks that fit beside the old bandwidth keep their start, and the others wait for all the jobs.
+pub proof fn after_lowering(before: Schedule, after: Schedule, jobs: [Job], lowering: Lowering) {
   require covers(before, jobs)
-  require after.earliest_start == before.last_deadline
-    or (after.earliest_start == before.earliest_start
-      and not after.bandwidth.is_less_than(before.bandwidth))
+  require lowering.old_bandwidth == before.bandwidth, lowering.last_deadline == before.last_deadline
+  require after.lowerings.follows(before.lowerings, lowering)
   require after.last_deadline == before.last_deadline
   require after.registered.tasks == before.registered.tasks
   claim covers(after, jobs)
 
-  prove every window: Window {
-    if window.from <= window.to { covers_window(after, jobs, window) }
+  prove every list: TaskList {
+    every window: Window { starts_are_safe(after, jobs, list.tasks, window) }
   } by {
-    prove covers_window(before, jobs, window)
+    prove start_after(after.lowerings.kept, list.tasks)
+      == start_after(before.lowerings.kept + [lowering], list.tasks)
+    prove starts_are_safe(before, jobs, list.tasks, window)
+    if fit_beside(list.tasks, after.bandwidth) {
+      room_after_all_jobs(list.tasks, after.bandwidth, before.last_deadline, jobs, window)
+    }
+  }
+}
+
+proof fn starts_stay_safe(before: Schedule, after: Schedule, jobs: [Job]) {
+  require covers(before, jobs), after.lowerings == before.lowerings
+  require not after.bandwidth.is_less_than(before.bandwidth)
+  claim every list: TaskList {
+    every window: Window { starts_are_safe(after, jobs, list.tasks, window) }
+  } by {
+    prove starts_are_safe(before, jobs, list.tasks, window)
+    periodic.fit_beside_less(list.tasks, after.bandwidth, before.bandwidth)
   }
 }
 
 // ## Arithmetic
 
-proof fn room_extends(
+proof fn bandwidth_is_left(tasks: [Task], bandwidth: Bandwidth, length: Int, job_work: Int) {
+  require fit_beside(tasks, bandwidth), length >= 0, supplies(bandwidth, length, job_work)
+  claim leave_room(tasks, length, job_work)
+}
+
+proof fn room_after_all_jobs(
   tasks: [Task],
   bandwidth: Bandwidth,
-  early: Int,
-  late: Int,
-  from: Int,
-  cut: Int,
-  to: Int,
+  start: Int,
+  jobs: [Job],
+  window: Window,
 ) {
+  require fit_beside(tasks, bandwidth), jobs.all(job => job.deadline <= start)
+  claim leave_room_after(tasks, start, jobs, window)
+
+  prove job_load_after(jobs, start, window.from, window.to) == 0
+
+  bandwidth_is_left(tasks, bandwidth, time_after(start, window.from, window.to), 0)
+}
+
+// The job has the time from `cut` to its deadline to itself.
+proof fn room_for_job(
+  tasks: [Task],
+  bandwidth: Bandwidth,
+  start: Int,
+  jobs: [Job],
+  job: Job,
+  cut: Int,
+  window: Window,
+) {
+  require fit_beside(tasks, bandwidth), supplies(bandwidth, job.deadline - cut, job.cost)
+  require start <= cut, job.arrival <= cut <= job.deadline, jobs.all(other => other.deadline <= cut)
+  require leave_room_after(tasks, start, jobs, window)
+  require leave_room_after(tasks, start, jobs, Window { from: window.from, to: cut })
+  claim leave_room_after(tasks, start, jobs + [job], window)
+
+  spec (from, to) = (window.from, window.to)
+  if from <= job.arrival and start < job.deadline <= to {
+    prove job_load_after(jobs, start, from, to) == job_load_after(jobs, start, from, cut)
+    prove time_after(start, from, to) == time_after(start, from, cut) + (to - cut)
+    bandwidth_is_left(tasks, bandwidth, to - cut, job.cost)
+  }
+}
+
+proof fn room_extends(tasks: [Task], early: Int, late: Int, from: Int, cut: Int, to: Int) {
   require from <= cut <= to, has_room(tasks, early, from, cut)
-  require fit_beside(tasks, bandwidth), supplies(bandwidth, to - cut, late)
+  require leave_room(tasks, to - cut, late)
   claim has_room(tasks, early + late, from, to)
 
   load_grows_by_share(tasks, from, cut, to)

@@ -1,0 +1,89 @@
+// The times that the bandwidth was lowered, and how long a new task has to wait because of them.
+part proofs/starts
+
+import bytes { Bytes }
+import ./periodic { Task, TaskList, TaskSet, fit_beside }
+import ./units { Bandwidth, Micros }
+
+// The jobs that are due by `last_deadline` may still need `old_bandwidth`.
+pub data Lowering { old_bandwidth: Bandwidth, last_deadline: Micros }
+
+pub Lowering is Bytes
+
+// The last deadline at the latest lowering whose old bandwidth the tasks don't fit beside, or 0.
+pub spec fn start_after(lowerings: [Lowering], tasks: [Task]) -> Int {
+  claim result == 0 or lowerings.any(lowering => lowering.last_deadline == result)
+
+  latest = lowerings.last() else return 0
+  if not fit_beside(tasks, latest.old_bandwidth) { return latest.last_deadline }
+  start_after(lowerings[..lowerings.size - 1], tasks)
+}
+
+pub spec fn give_same_starts(first: [Lowering], second: [Lowering]) -> Bool {
+  every list: TaskList {
+    start_after(first, list.tasks) == start_after(second, list.tasks)
+  }
+}
+
+// A lowering is dropped once a later one has an old bandwidth that's at least as high, since it can
+// then decide no start. So those that a task has to wait for come first, and are found by halving.
+pub type Lowerings { pub readonly kept: List<Lowering> = [] }
+  claim every i in 1..@kept.size {
+    @kept[i].old_bandwidth.is_less_than(@kept[i - 1].old_bandwidth)
+  }
+
+pub fn Lowerings.new() -> Lowerings { Lowerings {} }
+
+// Whether these are the earlier ones and then `latest`, less any that can decide no start.
+pub spec fn Lowerings.follows(self, earlier: Lowerings, latest: Lowering) -> Bool {
+  give_same_starts(@kept, earlier.kept + [latest])
+    and @kept.last() == latest
+    and @kept[..@kept.size - 1].is_prefix_of(earlier.kept)
+}
+
+pub fn Lowerings.add(edit self, lowering: Lowering) {
+  claim @follows(old self, lowering)
+
+  // Those that were kept are all kept again when a snapshot is loaded.
+  spec is_lowest = (old @kept).size == 0
+    or lowering.old_bandwidth.is_less_than((old @kept)[(old @kept).size - 1].old_bandwidth)
+  claim if is_lowest { @kept == old @kept + [lowering] }
+
+  while @kept.last() is some(last) and not lowering.old_bandwidth.is_less_than(last.old_bandwidth) {
+    invariant give_same_starts(@kept + [lowering], old @kept + [lowering])
+    invariant @kept.is_prefix_of(old @kept)
+    invariant if is_lowest { @kept == old @kept }
+
+    proof dropping_keeps_starts(@kept, lowering)
+    @kept.pop()
+  }
+
+  @kept.push(lowering)
+}
+
+// The last deadline at the latest lowering, or 0.
+pub fn Lowerings.latest_deadline(self) -> Micros { @kept.last()?.last_deadline else 0 }
+
+// When `task` may start beside the registered ones. Its own `start` makes no difference.
+pub fn Lowerings.start_for(self, registered: TaskSet, task: Task) -> Micros {
+  claim result == start_after(@kept, registered.tasks + [task])
+
+  // The task has to wait for those before `low`, and for none from `high` on.
+  spec tasks = registered.tasks + [task]
+  var low = 0, high = @kept.size
+  while low < high {
+    invariant 0 <= low <= high <= @kept.size
+    invariant low == 0 or not fit_beside(tasks, @kept[low - 1].old_bandwidth)
+    invariant high == @kept.size or fit_beside(tasks, @kept[high].old_bandwidth)
+
+    middle = (low + high) / 2
+    if registered.has_room(task, @kept[middle].old_bandwidth) {
+      high = middle
+    } else {
+      low = middle + 1
+    }
+  }
+
+  proof later_ones_fit(@kept, high, tasks)
+  if low == 0 { 0 } else { @kept[low - 1].last_deadline }
+}

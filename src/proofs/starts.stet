@@ -1,0 +1,37 @@
+// Lemmas about the start that a list of lowerings gives. The server doesn't call this.
+part of lowerings
+
+// Tasks that fit beside one of the kept lowerings fit beside all the later ones.
+proof fn later_ones_fit(kept: [Lowering], at: Int, tasks: [Task]) {
+  require every i in 1..kept.size {
+    kept[i].old_bandwidth.is_less_than(kept[i - 1].old_bandwidth)
+  }
+
+  require 0 <= at <= kept.size, at == kept.size or fit_beside(tasks, kept[at].old_bandwidth)
+  claim start_after(kept, tasks) == start_after(kept[..at], tasks)
+  decreases kept.size - at
+
+  if at < kept.size { later_ones_fit(kept, at + 1, tasks) }
+}
+
+proof fn dropping_keeps_starts(kept: [Lowering], later: Lowering) {
+  require kept.size > 0, not later.old_bandwidth.is_less_than(kept[kept.size - 1].old_bandwidth)
+  claim give_same_starts(kept[..kept.size - 1] + [later], kept + [later])
+
+  prove every list: TaskList {
+    start_after(kept[..kept.size - 1] + [later], list.tasks)
+      == start_after(kept + [later], list.tasks)
+  } by {
+    periodic.fit_beside_less(list.tasks, later.old_bandwidth, kept[kept.size - 1].old_bandwidth)
+  }
+}
+
+// A task's own start has no part in what it's given.
+pub proof fn start_ignores_start(lowerings: [Lowering], tasks: [Task], task: Task, start: Micros) {
+  claim start_after(lowerings, tasks + [Task { ..task, start }])
+    == start_after(lowerings, tasks + [task])
+
+  if lowerings.size > 0 {
+    start_ignores_start(lowerings[..lowerings.size - 1], tasks, task, start)
+  }
+}
