@@ -199,7 +199,7 @@ test "a task that takes freed bandwidth would make a job late if it started at o
 // ## Histories
 
 // The claims on `promises_after` would say little if it left anything out.
-test "a history lists each job and each task that was confirmed, and nothing else" {
+test "a history lists each job, task and lowering that was confirmed, and nothing else" {
   (half, tenth) =
     (Bandwidth { numerator: 1, denominator: 2 }, Bandwidth { numerator: 1, denominator: 10 })
   pump = Node.pump.client()
@@ -221,4 +221,5 @@ test "a history lists each job and each task that was confirmed, and nothing els
   ]
   expect promises.jobs
     == [Job { arrival: 3, cost: 50, deadline: 103 }, Job { arrival: 0, cost: 1, deadline: 113 }]
+  expect promises.lowerings == [Lowering { old_bandwidth: half, last_deadline: 103 }]
 }

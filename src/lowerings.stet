@@ -20,6 +20,8 @@ pub spec fn start_after(lowerings: [Lowering], tasks: [Task]) -> Int {
 }
 
 pub spec fn give_same_starts(first: [Lowering], second: [Lowering]) -> Bool {
+  opaque
+
   every list: TaskList {
     start_after(first, list.tasks) == start_after(second, list.tasks)
   }

@@ -2,7 +2,7 @@
 // restarts. The server doesn't call this.
 part of engine
 
-import /src/lowerings { Lowering }
+import /src/lowerings { Lowering, give_same_starts, start_after }
 import /src/schedule { Job }
 import ./on_time
 import ./windows
@@ -10,8 +10,16 @@ import ./windows
 // A restart after a crash isn't an event, since it only runs the logged commands again.
 pub type Event = command(Command) | restart_from_snapshot(initial_bandwidth: Bandwidth)
 
-// What clients asked for and were told, in order of admission. Unlike a Schedule, it has every job.
-pub data Promises { tasks: List<Task> = [], jobs: List<Job> = [] }
+// What clients asked for and were told, in order of admission. Unlike a Schedule, it has every job
+// and every lowering.
+pub data Promises {
+  bandwidth: Bandwidth,
+  tasks: List<Task> = [],
+  jobs: List<Job> = [],
+  lowerings: List<Lowering> = [],
+}
+
+fn Promises.last_deadline(self) -> Micros { @jobs.last()?.deadline else 0 }
 
 fn Promises.record(edit self, command: Command, answer: Answer) {
   match (command, answer) {
@@ -22,6 +30,13 @@ fn Promises.record(edit self, command: Command, answer: Answer) {
       @record_task(Task { name, cost, period, start })
     (:admit_job_within(_, arrival, cost) | :admit_job(arrival, cost), :deadline(deadline)) =>
       @jobs.push(Job { arrival, cost, deadline })
+    (:set_bandwidth(bandwidth), :done) => {
+      if bandwidth.is_less_than(@bandwidth) {
+        @lowerings.push(Lowering { old_bandwidth: @bandwidth, last_deadline: @last_deadline() })
+      }
+
+      @bandwidth = bandwidth
+    }
     else => {}
   }
 }
@@ -49,7 +64,7 @@ pub fn promises_after(initial_bandwidth: Bandwidth, events: [Event]) -> Promises
   // Every window of time has room for the tasks and the jobs that were admitted.
   claim windows.all_have_room(result.tasks, result.jobs)
 
-  var schedule = Schedule(initial_bandwidth), promises = Promises {}
+  var schedule = Schedule(initial_bandwidth), promises = Promises { bandwidth: initial_bandwidth }
 
   // An empty schedule has room in every window.
   proof windows.at_first(schedule)
@@ -86,6 +101,10 @@ spec fn have_distinct_names(tasks: [Task]) -> Bool {
 
 spec fn backs(schedule: Schedule, promises: Promises) -> Bool {
   promises.tasks == schedule.registered.tasks
+    and promises.bandwidth == schedule.bandwidth
+    and promises.last_deadline() == schedule.last_deadline
+    and give_same_starts(schedule.lowerings.kept, promises.lowerings)
+    and promises.lowerings.last() == schedule.lowerings.kept.last()
     and have_distinct_names(promises.tasks)
     and are_in_order(promises.jobs)
     and promises.jobs.all(job => job.deadline <= schedule.last_deadline)
@@ -96,12 +115,23 @@ fn apply_and_record(edit schedule: Schedule, edit promises: Promises, command: C
   proved require backs(schedule, promises)
   claim backs(schedule, promises)
 
+  // A new task's start is the one that the whole history of lowerings gives it.
+  claim if command is :register_task(_, _, _, _)
+      and promises.tasks.size > (old promises.tasks).size {
+    promises.tasks[promises.tasks.size - 1].start == start_after(promises.lowerings, promises.tasks)
+  }
+
+  spec earlier = promises.lowerings
   spec before = schedule
   spec jobs = promises.jobs
   answer = apply(edit schedule, command) catch _ { return }
   promises.record(command, answer)
   match command {
     :register_task(_, name, _, _) | :register_for(_, name, _, _) | :register(name, _, _) => {
+      proof lowerings.same_start(schedule.lowerings.kept, earlier, periodic.TaskList {
+        tasks: promises.tasks,
+      })
+
       prove windows.covers(schedule, jobs) by {
         if before.registered.tasks.find_where(task => task.name == name) is some(at) {
           windows.after_owner(before, schedule, jobs, at, schedule.registered.tasks[at].owner)
@@ -119,6 +149,7 @@ fn apply_and_record(edit schedule: Schedule, edit promises: Promises, command: C
         last_deadline: before.last_deadline,
       }
 
+      proof lowerings.both_grow(before.lowerings.kept, earlier, lowering)
       prove windows.covers(schedule, jobs) by {
         if bandwidth.is_less_than(before.bandwidth) {
           windows.after_lowering(before, schedule, jobs, lowering)

@@ -35,3 +35,13 @@ pub proof fn start_ignores_start(lowerings: [Lowering], tasks: [Task], task: Tas
     start_ignores_start(lowerings[..lowerings.size - 1], tasks, task, start)
   }
 }
+
+pub proof fn both_grow(first: [Lowering], second: [Lowering], lowering: Lowering) {
+  require give_same_starts(first, second)
+  claim give_same_starts(first + [lowering], second + [lowering])
+}
+
+pub proof fn same_start(first: [Lowering], second: [Lowering], list: TaskList) {
+  require give_same_starts(first, second)
+  claim start_after(first, list.tasks) == start_after(second, list.tasks)
+}
