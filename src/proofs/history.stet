@@ -8,7 +8,11 @@ import ./on_time
 import ./windows
 
 // A restart after a crash isn't an event, since it only runs the logged commands again.
-pub type Event = command(Command) | restart_from_snapshot(initial_bandwidth: Bandwidth)
+pub type Event =
+  | command(Command)
+  | restart_from_snapshot(initial_bandwidth: Bandwidth)
+  // The snapshot is one from before old bandwidths were saved.
+  | upgrade(initial_bandwidth: Bandwidth)
 
 // What clients asked for and were told, in order of admission. Unlike a Schedule, it has every job
 // and every lowering.
@@ -80,6 +84,13 @@ pub fn promises_after(initial_bandwidth: Bandwidth, events: [Event]) -> Promises
 
         // Nothing has changed, which is a special case of a raise.
         proof windows.after_raise(saved, schedule, promises.jobs)
+      }
+      :upgrade(bandwidth) => {
+        spec saved = schedule
+        schedule = schedule.upgraded(bandwidth)
+        last_deadline = promises.lowerings.last()?.last_deadline else 0
+        promises.lowerings = [Lowering { old_bandwidth: units.whole_processor, last_deadline }]
+        proof windows.after_upgrade(saved, schedule, promises.jobs)
       }
     }
   }

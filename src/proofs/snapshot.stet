@@ -34,6 +34,39 @@ pub fn Schedule.reloaded(self, initial_bandwidth: Bandwidth) -> Schedule {
   loaded
 }
 
+// Loads the rows that a build which saved no old bandwidths would have written for this schedule.
+pub fn Schedule.upgraded(self, initial_bandwidth: Bandwidth) -> Schedule {
+  spec lowering = Lowering {
+    old_bandwidth: whole_processor,
+    last_deadline: @lowerings.latest_deadline(),
+  }
+
+  claim result.lowerings.kept == [lowering]
+  claim result.bandwidth == @bandwidth and result.last_deadline == @last_deadline
+  claim result.registered.tasks == @registered.tasks
+  claim never panics
+
+  var loaded = Schedule(initial_bandwidth)
+  loaded.restore(:reservation(@bandwidth, @last_deadline, @lowerings.latest_deadline()))
+  for at, task in @registered.tasks {
+    invariant loaded.bandwidth == @bandwidth and loaded.last_deadline == @last_deadline
+    invariant loaded.lowerings.kept == [lowering]
+      and loaded.registered.tasks == @registered.tasks[..at]
+
+    proof periodic.prefix_fits(@registered.tasks, at + 1, @bandwidth)
+    loaded.restore(:task(task))
+  }
+
+  for job in @recent_jobs {
+    invariant loaded.bandwidth == @bandwidth and loaded.last_deadline == @last_deadline
+    invariant loaded.lowerings.kept == [lowering] and loaded.registered.tasks == @registered.tasks
+
+    loaded.restore(:job(job))
+  }
+
+  loaded
+}
+
 spec fn Schedule.saved_rows(self) -> [SavedRow] {
   [SavedRow.head(@bandwidth, @last_deadline)]
     + @lowerings.kept.map(lowering => SavedRow.lowering(lowering))

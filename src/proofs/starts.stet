@@ -45,3 +45,11 @@ pub proof fn same_start(first: [Lowering], second: [Lowering], list: TaskList) {
   require give_same_starts(first, second)
   claim start_after(first, list.tasks) == start_after(second, list.tasks)
 }
+
+pub proof fn free_tasks_never_wait(lowerings: [Lowering], tasks: [Task]) {
+  claim if fit_beside(tasks, units.whole_processor) { start_after(lowerings, tasks) == 0 }
+
+  if lowerings.size > 0 {
+    free_tasks_never_wait(lowerings[..lowerings.size - 1], tasks)
+  }
+}

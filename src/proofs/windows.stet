@@ -10,7 +10,7 @@ import /src/lowerings { Lowering, start_after }
 import /src/periodic { Task, TaskList, fit_beside, sum_denominator, sum_numerator, with_owner }
 import ./processor { Window }
 import /src/schedule { Job, Schedule }
-import /src/units { Bandwidth }
+import /src/units { Bandwidth, whole_processor }
 
 // How much of the window comes after `start`.
 pub spec fn time_after(start: Int, from: Int, to: Int) -> Int { max(to - max(from, start), 0) }
@@ -236,6 +236,24 @@ pub proof fn after_lowering(before: Schedule, after: Schedule, jobs: [Job], lowe
     if fit_beside(list.tasks, after.bandwidth) {
       room_after_all_jobs(list.tasks, after.bandwidth, before.last_deadline, jobs, window)
     }
+  }
+}
+
+// Tasks wait for the latest lowering, unless they cost nothing, and then they never had to wait.
+pub proof fn after_upgrade(before: Schedule, after: Schedule, jobs: [Job]) {
+  require covers(before, jobs)
+  require after.lowerings.kept == [
+    Lowering { old_bandwidth: whole_processor, last_deadline: before.lowerings.latest_deadline() },
+  ]
+  require after.bandwidth == before.bandwidth, after.last_deadline == before.last_deadline
+  require after.registered.tasks == before.registered.tasks
+  claim covers(after, jobs)
+
+  prove every list: TaskList {
+    every window: Window { starts_are_safe(after, jobs, list.tasks, window) }
+  } by {
+    prove starts_are_safe(before, jobs, list.tasks, window)
+    lowerings.free_tasks_never_wait(before.lowerings.kept, list.tasks)
   }
 }
 
