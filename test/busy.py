@@ -1,16 +1,8 @@
 #!/usr/bin/env python3
 """Fills the built server with clients, and checks what becomes of one more."""
-import resource
 import time
 
-from harness import TOKENS, Client, start_server
-
-# The server takes as many clients as it has file descriptors for.
-MAX_FILES = 256
-
-
-def limit_files():
-    resource.setrlimit(resource.RLIMIT_NOFILE, (MAX_FILES, MAX_FILES))
+from harness import MAX_FILES, TOKENS, Client, limit_files, start_server
 
 
 def fill_server():

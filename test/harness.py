@@ -1,10 +1,18 @@
 """Starts the built server and talks to it, for the scripts in this folder."""
 import os
+import resource
 import socket
 import subprocess
 
 PORT = int(os.environ["PORT"])
 TOKENS = {"node": "token-of-the-first-node", "operator": "token-of-the-operator"}
+
+# The server takes as many clients as it has file descriptors for.
+MAX_FILES = 256
+
+
+def limit_files():
+    resource.setrlimit(resource.RLIMIT_NOFILE, (MAX_FILES, MAX_FILES))
 
 
 def start_server(*arguments, **popen_options):

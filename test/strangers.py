@@ -1,0 +1,50 @@
+#!/usr/bin/env python3
+"""Fills the built server with strangers that go on sending after they're refused."""
+import threading
+import time
+from contextlib import suppress
+
+from harness import Client, limit_files, start_server
+
+STRANGERS = 200
+
+# The server has room for a few more than this.
+NODES = 90
+
+
+def keep_sending(strangers, stop):
+    while not stop.wait(0.02):
+        for stranger in list(strangers):
+            with suppress(ConnectionError):
+                stranger.socket.send(b"x")
+
+
+def check_flood(first_line, refusal):
+    strangers, stop = [], threading.Event()
+    sender = threading.Thread(target=keep_sending, args=(strangers, stop))
+    sender.start()
+    try:
+        while len(strangers) < STRANGERS:
+            stranger = Client()
+            reply = stranger.ask(first_line)
+            strangers.append(stranger)
+            if reply == "ERR busy" and len(strangers) > NODES:
+                break
+            assert reply == refusal, reply
+
+        time.sleep(1.5)
+        for node in [Client("node") for _ in range(NODES)]:
+            node.close()
+    finally:
+        stop.set()
+        sender.join()
+        for stranger in strangers:
+            stranger.close()
+
+
+server = start_server(preexec_fn=limit_files)
+try:
+    check_flood("AUTH node nope", "ERR denied")
+finally:
+    server.kill()
+    server.wait()
