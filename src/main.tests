@@ -439,6 +439,42 @@ test "a client that doesn't sign in is turned away, and its requests aren't run"
   })
 }
 
+table FirstLine  | bytes: Str         | refusal: Str {
+  wrong_token    | "AUTH node nope\n" | "ERR denied\n"
+  no_sign_in     | "JOB 0 1\n"        | "ERR denied\n"
+  guess_too_many | "AUTH node nope\n" | "ERR busy\n"
+  too_long       | "AUTH node "       | "ERR unknown\n"
+}
+
+type GapMillis = Int where 5 <= it <= 1_000
+type ChunkSize = Int where 1 <= it <= 2_000
+
+test "a refused stranger gets its reply and is cut off within a second, whatever it goes on sending" (
+  gap: GapMillis,
+  size: ChunkSize,
+) {
+  with_server(() => {
+    first_line = each(FirstLine.all)
+    if first_line is :guess_too_many {
+      _ = tasks.map_index(30, n => sign_in_from_public_address("guess-{n}"))
+    }
+
+    socket = connect_from_public_address()
+    padding = if first_line is :too_long { "x".repeat(1_024) } else { "" }
+    expect Net.write(socket, "{first_line.bytes}{padding}") is :sent
+    expect read_reply(socket) == first_line.refusal
+
+    // The end of the server's output says nothing, but a write fails once it has let go.
+    _ = tasks.within(990ms, () => {
+      while tasks.sleep(Duration.from_ms(gap)) is :woke { _ = Net.write(socket, "x".repeat(size)) }
+    })
+
+    _ = Net.write(socket, "x")
+    _ = tasks.sleep(10ms)
+    expect Net.write(socket, "x") is :closed
+  })
+}
+
 test "after 30 wrong tokens, a public address can't guess for a while, but a long token works" {
   with_server(() => {
     replies = tasks.map_index(31, n => sign_in_from_public_address("guess-{n}"))
@@ -450,11 +486,20 @@ test "after 30 wrong tokens, a public address can't guess for a while, but a lon
   })
 }
 
-// A scene's own connections all come from this machine, whose wrong tokens aren't counted.
 fn sign_in_from_public_address(token: Str) -> Text {
+  socket = connect_from_public_address()
+  expect Net.write(socket, "AUTH node {token}\n") is :sent
+  read_reply(socket)
+}
+
+// A scene's own connections all come from this machine, whose wrong tokens aren't counted.
+fn connect_from_public_address() -> net.Conn {
   fake_net.at(fake_net.nth_address(1))
   :ok(socket) = Net.connect("127.0.0.1", 8090) else panic("the server is listening")
-  expect Net.write(socket, "AUTH node {token}\n") is :sent
+  socket
+}
+
+fn read_reply(socket: net.Conn) -> Text {
   var reply = List<u8>()
   while not reply.ends_with("\n") { expect Net.read(socket, edit reply, 100) is :ok(_) }
   reply.utf8_lossy()

@@ -31,6 +31,10 @@ pub fn handle_connection(
     }
   }
 
+  // After these endings the listener lets a client that goes on sending keep its place for up to 8
+  // seconds, so they're only for one that has signed in.
+  claim if succeeds or fails :too_long { serve_requests called }
+
   connection.mark_idle()
   sign_in = protocol.parse_sign_in(connection.read_line(max_line_size))
     else return connection.send("ERR denied\n")
