@@ -1,7 +1,7 @@
 # Notes
 
 ## Open questions
-- **Does the server have to hold off a flood of strangers?** It's taken to be on a trusted network. A stranger who is turned away but keeps sending holds its place for 8 seconds, so enough of them give every new client `ERR busy`. Clients that have signed in keep their places.
+None.
 
 ## Rules that must always hold
 1. A job's deadline is the later of its arrival and the previous deadline, plus its cost divided by the reserved bandwidth, worked out exactly and rounded up to the next microsecond. The previous deadline is the rounded one.
@@ -10,7 +10,7 @@
 4. Nothing that was admitted makes a task or a job miss its deadline, through any series of lowerings, raises and restarts.
 5. A refused request changes nothing.
 6. A restart, even after a crash or a power failure or with another `--max-advance`, keeps every confirmed answer and admits no job that was refused.
-7. Only an operator can change the bandwidth or read the schedule, and a stranger can read or change nothing.
+7. Only an operator can change the bandwidth or read the schedule, and a stranger can do nothing, as far as a server can see to it. It can read or change nothing. A connection whose sign-in is refused gets its reply and gives up its place within a second, whatever it goes on sending.
 8. No job is admitted whose advance is over `--max-advance`, whoever sends it.
 9. A new task waits only for the latest lowering whose old bandwidth doesn't fit beside all the tasks, as exact fractions.
 
@@ -26,5 +26,6 @@
 - A client whose name or role is changed in the lists of tokens no longer owns its tasks, which keep their shares.
 - A lowering whose old bandwidth wasn't saved, because an earlier build made it, counts as one from 1/1.
 - A task that was saved before owners were recorded goes to the first client that repeats it. The server can't tell whether that's the client that runs it.
+- A first line that's too long counts as a refused sign-in, and so does one that gets `ERR busy`.
 - The server doesn't start without both lists of tokens, or if a token is in both.
 - A public address that has sent 30 wrong tokens gets `ERR busy` for a while, for any token under 16 bytes.

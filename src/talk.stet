@@ -33,19 +33,33 @@ pub fn handle_connection(
 
   // After these endings the listener lets a client that goes on sending keep its place for up to 8
   // seconds, so they're only for one that has signed in.
-  claim if succeeds or fails :too_long { serve_requests called }
+  claim if succeeds or fails :too_long {
+    any Credentials.verify(_, _, _) returned outcome { outcome is :valid(_) }
+  }
 
   connection.mark_idle()
-  sign_in = protocol.parse_sign_in(connection.read_line(max_line_size))
-    else return connection.send("ERR denied\n")
+  line = connection.read_line(max_line_size) catch :too_long {
+    return turn_away(edit connection, "ERR unknown\n")
+  }
+
+  sign_in = protocol.parse_sign_in(line) else return turn_away(edit connection, "ERR denied\n")
   match credentials.verify(connection.socket, sign_in) {
     :valid(name) => {
       connection.send("OK\n")
       serve_requests(edit connection, Client { role: sign_in.role, name }, max_advance)
     }
-    :invalid => connection.send("ERR denied\n")
-    :try_later => connection.send("ERR busy\n")
+    :invalid => turn_away(edit connection, "ERR denied\n")
+    :try_later => turn_away(edit connection, "ERR busy\n")
   }
+}
+
+// After `:closed`, the listener lets the reply arrive but frees the place within half a second.
+// Lowering `close_wait` would do that too, but could cost a client that has signed in its replies.
+fn turn_away(edit connection: listener.Connection, reply: Str) {
+  connection.send(reply) catch _ { fail listener.EndReason.aborted }
+  connection.flush()
+  connection.mark_idle()  // Otherwise the reply counts as unfinished, and the connection is reset.
+  fail listener.EndReason.closed
 }
 
 fn serve_requests(edit connection: listener.Connection, client: Client, max_advance: MaxAdvance) {

@@ -45,6 +45,7 @@ def check_flood(first_line, refusal):
 server = start_server(preexec_fn=limit_files)
 try:
     check_flood("AUTH node nope", "ERR denied")
+    check_flood("x" * 2_000, "ERR unknown")
 finally:
     server.kill()
     server.wait()
