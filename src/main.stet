@@ -23,12 +23,14 @@ claim never uses engine.execute except [talk.serve_requests]
 claim never uses engine.report except [talk.serve_requests]
 claim never uses talk.serve_requests except [talk.handle_connection]
 
+const default_max_advance = 366 * 86_400 * 1_000_000  // 366 days
+
 data Options is cli.Cli {
   listen: net.Address,               // where clients connect
   data: cli.File?,                   // the folder that holds the schedule (data by default)
   initial_bandwidth: Text = "1/10",  // the share reserved for jobs, if the folder is new
-  // how far one job may move the last deadline, in microseconds (366 days by default)
-  max_advance: MaxAdvance = 31_622_400_000_000,
+  // how far one job may move the last deadline, in microseconds
+  max_advance: MaxAdvance = default_max_advance,
 }
 
 fn listen(address: net.Address, credentials: Credentials, max_advance: MaxAdvance) {
