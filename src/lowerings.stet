@@ -52,9 +52,8 @@ pub fn Lowerings.add(edit self, lowering: Lowering) {
   claim if is_lowest { @kept == old @kept + [lowering] }
 
   while @kept.last() is some(last) and not lowering.old_bandwidth.is_less_than(last.old_bandwidth) {
+    // What has been dropped so far changes no start.
     invariant give_same_starts(@kept + [lowering], old @kept + [lowering])
-    invariant @kept.is_prefix_of(old @kept)
-    invariant if is_lowest { @kept == old @kept }
 
     proof dropping_keeps_starts(@kept, lowering)
     @kept.pop()
@@ -70,11 +69,10 @@ pub fn Lowerings.latest_deadline(self) -> Micros { @kept.last()?.last_deadline e
 pub fn Lowerings.start_for(self, registered: TaskSet, task: Task) -> Micros {
   claim result == start_after(@kept, registered.tasks + [task])
 
-  // The task has to wait for those before `low`, and for none from `high` on.
   spec tasks = registered.tasks + [task]
   var low = 0, high = @kept.size
   while low < high {
-    invariant 0 <= low <= high <= @kept.size
+    // The task has to wait for those before `low`, and for none from `high` on.
     invariant low == 0 or not fit_beside(tasks, @kept[low - 1].old_bandwidth)
     invariant high == @kept.size or fit_beside(tasks, @kept[high].old_bandwidth)
 

@@ -143,12 +143,6 @@ pub proof fn prefix_fits(tasks: [Task], count: Int, bandwidth: Bandwidth) {
   if count < tasks.size { prefix_fits(tasks[..tasks.size - 1], count, bandwidth) }
 }
 
-// Tasks that fit beside one bandwidth do beside any that's no higher.
-pub proof fn fit_beside_less(tasks: [Task], higher: Bandwidth, lower: Bandwidth) {
-  require not higher.is_less_than(lower)
-  claim if fit_beside(tasks, higher) { fit_beside(tasks, lower) }
-}
-
 // ## Why fitting is enough
 
 // The most work that the tasks can both release and have due within a window of this length.

@@ -95,7 +95,6 @@ pub fn promises_after(initial_bandwidth: Bandwidth, events: [Event]) -> Promises
     }
   }
 
-  proof windows.covered_windows_have_room(schedule, promises.jobs)
   proof on_time.room_is_enough(promises.tasks, promises.jobs)
   promises
 }

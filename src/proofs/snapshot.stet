@@ -49,7 +49,6 @@ pub fn Schedule.upgraded(self, initial_bandwidth: Bandwidth) -> Schedule {
   var loaded = Schedule(initial_bandwidth)
   loaded.restore(:reservation(@bandwidth, @last_deadline, @lowerings.latest_deadline()))
   for at, task in @registered.tasks {
-    invariant loaded.bandwidth == @bandwidth and loaded.last_deadline == @last_deadline
     invariant loaded.lowerings.kept == [lowering]
       and loaded.registered.tasks == @registered.tasks[..at]
 
@@ -57,12 +56,7 @@ pub fn Schedule.upgraded(self, initial_bandwidth: Bandwidth) -> Schedule {
     loaded.restore(:task(task))
   }
 
-  for job in @recent_jobs {
-    invariant loaded.bandwidth == @bandwidth and loaded.last_deadline == @last_deadline
-    invariant loaded.lowerings.kept == [lowering] and loaded.registered.tasks == @registered.tasks
-
-    loaded.restore(:job(job))
-  }
+  for job in @recent_jobs { loaded.restore(:job(job)) }
 
   loaded
 }

@@ -17,13 +17,6 @@ proof fn later_ones_fit(kept: [Lowering], at: Int, tasks: [Task]) {
 proof fn dropping_keeps_starts(kept: [Lowering], later: Lowering) {
   require kept.size > 0, not later.old_bandwidth.is_less_than(kept[kept.size - 1].old_bandwidth)
   claim give_same_starts(kept[..kept.size - 1] + [later], kept + [later])
-
-  prove every list: TaskList {
-    start_after(kept[..kept.size - 1] + [later], list.tasks)
-      == start_after(kept + [later], list.tasks)
-  } by {
-    periodic.fit_beside_less(list.tasks, later.old_bandwidth, kept[kept.size - 1].old_bandwidth)
-  }
 }
 
 // A task's own start has no part in what it's given.

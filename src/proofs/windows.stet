@@ -91,38 +91,11 @@ pub spec fn covers(schedule: Schedule, jobs: [Job]) -> Bool {
     }
 }
 
-pub proof fn covered_windows_have_room(schedule: Schedule, jobs: [Job]) {
-  require covers(schedule, jobs)
-  claim all_have_room(schedule.registered.tasks, jobs)
-
-  prove every window: Window {
-    if window.from <= window.to {
-      has_room(
-        schedule.registered.tasks,
-        job_load(jobs, window.from, window.to),
-        window.from,
-        window.to,
-      )
-    }
-  } by {
-    prove window_has_room(schedule.registered.tasks, jobs, window)
-  }
-}
-
 // ## One lemma for each change
 
 pub proof fn at_first(schedule: Schedule) {
   require schedule.registered.tasks == [], schedule.lowerings.kept == []
   claim covers(schedule, [])
-
-  prove every window: Window { window_has_room(schedule.registered.tasks, [], window) }
-  prove every list: TaskList {
-    every window: Window { starts_are_safe(schedule, [], list.tasks, window) }
-  } by {
-    if fit_beside(list.tasks, schedule.bandwidth) {
-      room_after_all_jobs(list.tasks, schedule.bandwidth, 0, [], window)
-    }
-  }
 }
 
 pub proof fn after_task(before: Schedule, after: Schedule, jobs: [Job], task: Task) {
@@ -142,8 +115,6 @@ pub proof fn after_task(before: Schedule, after: Schedule, jobs: [Job], task: Ta
       spec early = job_load(jobs, from, cut)
       spec late = job_load_after(jobs, task.start, from, to)
       prove starts_are_safe(before, jobs, all.tasks, window)
-      prove leave_room_after(all.tasks, task.start, jobs, window)
-      prove window_has_room(before.registered.tasks, jobs, Window { from, to: cut })
       room_before_start(before.registered.tasks, task, early, from, cut)
       room_extends(all.tasks, early, late, from, cut, to)
     }
@@ -161,7 +132,6 @@ pub proof fn after_owner(before: Schedule, after: Schedule, jobs: [Job], at: Int
 
   periodic.sum_ignores_owner(before.registered.tasks, at, owner)
   prove every window: Window { window_has_room(after.registered.tasks, jobs, window) } by {
-    prove window_has_room(before.registered.tasks, jobs, window)
     load_ignores_owner(before.registered.tasks, at, owner, window.from, window.to)
   }
 
@@ -184,12 +154,9 @@ pub proof fn after_job(before: Schedule, after: Schedule, jobs: [Job], job: Job)
   prove cut <= job.deadline
   prove every window: Window { window_has_room(tasks, jobs + [job], window) } by {
     spec (from, to) = (window.from, window.to)
-    prove window_has_room(tasks, jobs, window)
     if from <= job.arrival and job.deadline <= to {
       spec early = job_load(jobs, from, cut)
       prove window_has_room(tasks, jobs, Window { from, to: cut })
-      prove job_load(jobs, from, to) == early
-      bandwidth_is_left(tasks, before.bandwidth, to - cut, job.cost)
       room_extends(tasks, early, job.cost, from, cut, to)
     }
   }
@@ -230,9 +197,6 @@ pub proof fn after_lowering(before: Schedule, after: Schedule, jobs: [Job], lowe
   prove every list: TaskList {
     every window: Window { starts_are_safe(after, jobs, list.tasks, window) }
   } by {
-    prove start_after(after.lowerings.kept, list.tasks)
-      == start_after(before.lowerings.kept + [lowering], list.tasks)
-    prove starts_are_safe(before, jobs, list.tasks, window)
     if fit_beside(list.tasks, after.bandwidth) {
       room_after_all_jobs(list.tasks, after.bandwidth, before.last_deadline, jobs, window)
     }
@@ -252,7 +216,6 @@ pub proof fn after_upgrade(before: Schedule, after: Schedule, jobs: [Job]) {
   prove every list: TaskList {
     every window: Window { starts_are_safe(after, jobs, list.tasks, window) }
   } by {
-    prove starts_are_safe(before, jobs, list.tasks, window)
     lowerings.free_tasks_never_wait(before.lowerings.kept, list.tasks)
   }
 }
@@ -262,9 +225,6 @@ proof fn starts_stay_safe(before: Schedule, after: Schedule, jobs: [Job]) {
   require not after.bandwidth.is_less_than(before.bandwidth)
   claim every list: TaskList {
     every window: Window { starts_are_safe(after, jobs, list.tasks, window) }
-  } by {
-    prove starts_are_safe(before, jobs, list.tasks, window)
-    periodic.fit_beside_less(list.tasks, after.bandwidth, before.bandwidth)
   }
 }
 
@@ -284,10 +244,6 @@ proof fn room_after_all_jobs(
 ) {
   require fit_beside(tasks, bandwidth), jobs.all(job => job.deadline <= start)
   claim leave_room_after(tasks, start, jobs, window)
-
-  prove job_load_after(jobs, start, window.from, window.to) == 0
-
-  bandwidth_is_left(tasks, bandwidth, time_after(start, window.from, window.to), 0)
 }
 
 // The job has the time from `cut` to its deadline to itself.
