@@ -51,6 +51,19 @@ fn Utilization.plus(self, task: Task) -> Utilization {
   }
 }
 
+// Undoes `plus`, for a task that's in the sum. Both divisions are then exact, so the numbers shrink
+// again, and nothing has to be added up afresh.
+fn Utilization.minus(self, task: Task) -> Utilization {
+  denominator = divide(@denominator, task.period)
+  numerator = divide(@numerator.sub(denominator.mul_int(task.cost)), task.period)
+  Utilization { numerator, denominator }
+}
+
+fn divide(number: Integer, period: Period) -> Integer {
+  division = number.div_rem_floor(Integer.from_int(period)) else panic("a period isn't 0")
+  take division.quotient
+}
+
 fn Utilization.fits_beside(self, bandwidth: Bandwidth) -> Bool {
   rest = bandwidth.denominator - bandwidth.numerator
   @numerator.mul_int(bandwidth.denominator).compare(@denominator.mul_int(rest)) <= 0
@@ -100,6 +113,14 @@ pub fn TaskSet.add_if_fits(edit self, task: Task, bandwidth: Bandwidth) -> Bool 
   @tasks.push(task)
   @total = total
   true
+}
+
+pub fn TaskSet.remove(edit self, at: Int) -> Task {
+  require 0 <= at < @tasks.size
+  claim result == (old @tasks)[at] and @tasks == (old @tasks).without(at)
+
+  @total = @total.minus(@tasks[at])
+  @tasks.remove(at)
 }
 
 pub fn TaskSet.set_owner(edit self, at: Int, owner: Client?) {

@@ -33,3 +33,24 @@ test "the utilization that's shown is rounded up" {
   expect set.offer(1, 2, tenth) and set.millionths() == 500_000
   expect set.offer(1, 3, tenth) and set.millionths() == 833_334
 }
+
+test "removing a task frees exactly its share" {
+  var set = TaskSet()
+  expect set.offer(1, 3, tenth) and set.offer(1, 2, tenth) and set.offer(1, 15, tenth)
+  expect set.remove(1).period == 2
+  expect set.offer(2, 4, tenth)
+  expect not set.offer(1, Int.max_value(), tenth)
+}
+
+test "removing a task leaves the set that never had it" (tasks: List<Task>, choice: Size) {
+  var set = TaskSet(), others = TaskSet()
+  for task in tasks {
+    _ = set.offer(task.cost / 8 % task.period, task.period, tenth)
+  }
+
+  if set.tasks.is_empty() { return }
+
+  _ = set.remove(choice % set.tasks.size)
+  for task in set.tasks { expect others.add_if_fits(task, tenth) }
+  expect set == others
+}
