@@ -42,9 +42,13 @@ pub spec fn fit_beside(tasks: [Task], bandwidth: Bandwidth) -> Bool {
 
 // It takes big integers, since seven periods of about a second can outgrow 128 bits. It's never
 // reduced, which keeps each step linear in its size: at most 8 bytes a task, above and below.
-type Utilization { numerator: Integer, denominator: Integer }
+pub type Utilization { numerator: Integer, denominator: Integer }
 
-fn Utilization.plus(self, task: Task) -> Utilization {
+pub fn Utilization.zero() -> Utilization {
+  Utilization { numerator: Integer.from_int(0), denominator: Integer.from_int(1) }
+}
+
+pub fn Utilization.plus(self, task: Task) -> Utilization {
   Utilization {
     numerator: @numerator.mul_int(task.period).add(@denominator.mul_int(task.cost)),
     denominator: @denominator.mul_int(task.period),
@@ -64,20 +68,27 @@ fn divide(number: Integer, period: Period) -> Integer {
   take division.quotient
 }
 
-fn Utilization.fits_beside(self, bandwidth: Bandwidth) -> Bool {
+pub fn Utilization.fits_beside(self, bandwidth: Bandwidth) -> Bool {
   rest = bandwidth.denominator - bandwidth.numerator
   @numerator.mul_int(bandwidth.denominator).compare(@denominator.mul_int(rest)) <= 0
 }
 
-pub type TaskSet { pub readonly tasks: List<Task>, total: Utilization }
+// Whether this, `other` and `bandwidth` add up to at most one.
+pub fn Utilization.fits_with(self, other: Utilization, bandwidth: Bandwidth) -> Bool {
+  rest = bandwidth.denominator - bandwidth.numerator
+  room = other.denominator.mul_int(rest).sub(other.numerator.mul_int(bandwidth.denominator))
+  whole = other.denominator.mul_int(bandwidth.denominator)
+  @numerator.mul(whole).compare(@denominator.mul(room)) <= 0
+}
+
+pub type TaskSet { pub readonly tasks: List<Task>, pub readonly total: Utilization }
   claim @total.numerator.value() == sum_numerator(@tasks)
   claim @total.denominator.value() == sum_denominator(@tasks)
 
 pub fn TaskSet.new() -> TaskSet {
   claim result.tasks == []
 
-  total = Utilization { numerator: Integer.from_int(0), denominator: Integer.from_int(1) }
-  TaskSet { tasks: [], total }
+  TaskSet { tasks: [], total: Utilization.zero() }
 }
 
 pub fn TaskSet.fits_beside(self, bandwidth: Bandwidth) -> Bool {

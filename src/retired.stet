@@ -29,7 +29,7 @@ pub fn Retirements.add(edit self, retired: Retired) {
 }
 
 // How many of the remembered tasks have ended by `time`.
-fn Retirements.count_ended(self, time: Micros) -> Size {
+pub fn Retirements.count_ended(self, time: Micros) -> Size {
   @remembered.partition_point(retired => retired.end <= time)
 }
 
