@@ -2,7 +2,8 @@
 part proofs/starts
 
 import bytes { Bytes }
-import ./periodic { Task, TaskList, TaskSet, fit_beside }
+import ./load { Load }
+import ./periodic { Task, TaskList, fit_beside }
 import ./units { Bandwidth, Micros }
 
 // The jobs that are due by `last_deadline` may still need `old_bandwidth`.
@@ -65,25 +66,17 @@ pub fn Lowerings.add(edit self, lowering: Lowering) {
 // The last deadline at the latest lowering, or 0.
 pub fn Lowerings.latest_deadline(self) -> Micros { @kept.last()?.last_deadline else 0 }
 
-// When `task` may start beside the registered ones. Its own `start` makes no difference.
-pub fn Lowerings.start_for(self, registered: TaskSet, task: Task) -> Micros {
-  claim result == start_after(@kept, registered.tasks + [task])
+// The earliest time at which the load fits beside the old bandwidth of each lowering whose last
+// deadline is after that time.
+pub fn Lowerings.start_for(self, load: Load) -> Micros {
+  // A task waits out the lowerings that it doesn't fit beside even at their last deadlines.
+  count = @kept.partition_point(lowering => {
+    not load.fits_at(lowering.last_deadline, lowering.old_bandwidth)
+  })
 
-  spec tasks = registered.tasks + [task]
-  var low = 0, high = @kept.size
-  while low < high {
-    // The task has to wait for those before `low`, and for none from `high` on.
-    invariant low == 0 or not fit_beside(tasks, @kept[low - 1].old_bandwidth)
-    invariant high == @kept.size or fit_beside(tasks, @kept[high].old_bandwidth)
+  waited = if count == 0 { 0 } else { @kept[count - 1].last_deadline }
 
-    middle = (low + high) / 2
-    if registered.has_room(task, @kept[middle].old_bandwidth) {
-      high = middle
-    } else {
-      low = middle + 1
-    }
-  }
-
-  proof later_ones_fit(@kept, high, tasks)
-  if low == 0 { 0 } else { @kept[low - 1].last_deadline }
+  // Of the others, the first has the highest old bandwidth.
+  next = @kept.get(count) else return waited
+  max(waited, load.earliest_fit(next.old_bandwidth))
 }

@@ -97,13 +97,6 @@ pub fn TaskSet.fits_beside(self, bandwidth: Bandwidth) -> Bool {
   @total.fits_beside(bandwidth)
 }
 
-// Whether `task` would fit beside the others and `bandwidth`.
-pub fn TaskSet.has_room(self, task: Task, bandwidth: Bandwidth) -> Bool {
-  claim result == fit_beside(@tasks + [task], bandwidth)
-
-  @total.plus(task).fits_beside(bandwidth)
-}
-
 // The total utilization in millionths, rounded up. It's only for display.
 pub fn TaskSet.millionths(self) -> Int {
   claim (result - 1) * sum_denominator(@tasks)

@@ -1,7 +1,7 @@
 // Turns lines into requests, and answers into lines. README.md describes the protocol.
 import ./client { Client, Role }
 import ./engine { Answer, Command }
-import ./schedule { Report }
+import ./schedule { Refusal, Report }
 import ./units { parse_micros, parse_bandwidth, parse_period, Bandwidth, MaxAdvance, TaskName }
 
 pub data SignIn { role: Role, token: Text }
@@ -98,6 +98,19 @@ pub fn format_answer(answer: Answer) -> Text {
   match answer {
     :done => "OK\n"
     :start(time) | :deadline(time) => "OK {time}\n"
+  }
+}
+
+pub fn format_refusal(refusal: Refusal) -> Text {
+  match refusal {
+    :overload => "ERR overload\n"
+    :exists => "ERR exists\n"
+    :full => "ERR full\n"
+    :range => "ERR range\n"
+    :far => "ERR far\n"
+    :missing => "ERR missing\n"
+    :denied => "ERR denied\n"
+    :held(time) => "ERR held {time}\n"
   }
 }
 

@@ -1,4 +1,5 @@
 // The tasks that have been retired, which hold their shares until their ends.
+import bytes { Bytes }
 import ./periodic { Task }
 import ./units { Micros }
 
@@ -7,6 +8,8 @@ const max_remembered = 1_000
 
 // All of the task's periods are over by `end`.
 pub data Retired { task: Task, end: Micros }
+
+pub Retired is Bytes
 
 pub type Retirements {
   // By end, and then in order of retirement.

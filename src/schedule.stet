@@ -5,8 +5,10 @@ import bytes { Bytes }
 import server/state_machine
 import ./client { Client }
 import ./deadline
+import ./load { Load }
 import ./lowerings { Lowering, Lowerings, start_after }
 import ./periodic { Task, TaskSet }
+import ./retired { Retired, Retirements }
 import ./units { Bandwidth, MaxAdvance, Micros, Period, TaskName, whole_processor }
 
 // This quota bounds the size of the exact total, and so the time that a request can take.
@@ -21,14 +23,17 @@ pub Job is Bytes
 
 pub type Refusal =
   | overload  // The utilizations and the bandwidth would add up to more than one.
-  | exists    // A different task, or another client's, has that name.
-  | full      // There are already `max_tasks` tasks.
-  | range     // The job's deadline would be too late to represent.
-  | far       // The job would move the last deadline further than the limit allows.
+  | exists  // A different task, or another client's, has that name.
+  | full  // There are already `max_tasks` tasks.
+  | range  // The job's deadline would be too late to represent.
+  | far  // A job's deadline or a task's end is further past the last deadline than the limit.
+  | missing  // No registered task has that name.
+  | denied  // The task is another client's.
+  | held(until: Micros)  // Retired tasks hold the share that a higher bandwidth needs.
 
-// Which lowerings of the bandwidth a new task waits for.
+// Which lowerings of the bandwidth, and which retired tasks, a new task waits for.
 pub type Wait =
-  | as_needed  // Those whose old bandwidth the tasks wouldn't fit beside.
+  | as_needed  // Those whose shares it needs.
   | always     // All of them, which was the rule when older logs were written.
 
 pub type Schedule {
@@ -36,6 +41,7 @@ pub type Schedule {
   pub readonly last_deadline: Micros = 0,
   pub readonly lowerings: Lowerings = Lowerings(),
   pub readonly registered: TaskSet,
+  pub readonly retirements: Retirements = Retirements(),
   recent_jobs: Deque<Job> = Deque(),
 }
   // The tasks and the reserved bandwidth never add up to more than one.
@@ -82,7 +88,7 @@ pub fn Schedule.register(
   } else {
     succeeds and @registered.tasks == before + [Task { ..wanted, start: result }] and match wait {
       :as_needed => result == start_after(@lowerings.kept, @registered.tasks)
-      :always => result == @lowerings.latest_deadline()
+      :always => result == @earliest_start()
     }
   }
 
@@ -106,13 +112,48 @@ pub fn Schedule.register(
   if @registered.tasks.size >= max_tasks { fail Refusal.full }
   var task = Task { name, cost, period, start: 0, owner }
   task.start = match wait {
-    :as_needed => @lowerings.start_for(@registered, task)
-    :always => @lowerings.latest_deadline()
+    :as_needed => @start_for(task)
+    :always => @earliest_start()
   }
 
   proof lowerings.start_ignores_start(@lowerings.kept, before, wanted, task.start)
   if not @registered.add_if_fits(task, @bandwidth) { fail Refusal.overload }
   task.start
+}
+
+// When a new task may start, if it fits beside the registered ones and the bandwidth.
+fn Schedule.start_for(self, task: Task) -> Micros {
+  load = Load(@registered.total.plus(task), @retirements)
+  max(load.earliest_fit(@bandwidth), @lowerings.start_for(load))
+}
+
+// No new task has to wait longer than this.
+pub fn Schedule.earliest_start(self) -> Micros {
+  max(@lowerings.latest_deadline(), @retirements.latest_end())
+}
+
+// The task's name and its place in the quota are free at once, but it holds its share until `end`.
+pub fn Schedule.retire(
+  edit self,
+  sender: Client,
+  name: TaskName,
+  end: Micros,
+  max_advance: MaxAdvance,
+) fails Refusal {
+  at = @find_to_change(sender, name)
+  if @is_too_far(end, max_advance) { fail Refusal.far }
+  @retirements.add(Retired { task: @registered.remove(at), end })
+}
+
+// Where the named task is, if `sender` may retire it.
+fn Schedule.find_to_change(self, sender: Client, name: TaskName) -> Size fails Refusal {
+  at = @registered.tasks.find_where(task => task.name == name) else fail Refusal.missing
+  if sender.role is not :operator and @registered.tasks[at].owner != sender { fail Refusal.denied }
+  at
+}
+
+fn Schedule.is_too_far(self, end: Micros, max_advance: MaxAdvance) -> Bool {
+  @last_deadline > 0 and end - @last_deadline > max_advance
 }
 
 // Returns the job's deadline. That may be at most `max_advance` after the last deadline, or after
@@ -166,6 +207,10 @@ pub fn Schedule.set_bandwidth(edit self, bandwidth: Bandwidth) fails Refusal {
   if not @registered.fits_beside(bandwidth) { fail Refusal.overload }
   if bandwidth.is_less_than(@bandwidth) {
     @lowerings.add(Lowering { old_bandwidth: @bandwidth, last_deadline: @last_deadline })
+  } else if @bandwidth.is_less_than(bandwidth) {
+    // The next job may have the new bandwidth from the last deadline on.
+    time = Load(@registered.total, @retirements).earliest_fit(bandwidth)
+    if time > @last_deadline { fail Refusal.held(time) }
   }
 
   @bandwidth = bandwidth
@@ -180,6 +225,7 @@ pub data Report {
   last_deadline: Micros,
   earliest_start: Micros,
   tasks: List<Task>,
+  retired: List<Retired>,
   recent_jobs: List<Job>,
 }
 
@@ -191,8 +237,9 @@ pub fn Schedule.report(self) -> Report {
     bandwidth: @bandwidth,
     utilization_millionths: @registered.millionths(),
     last_deadline: @last_deadline,
-    earliest_start: @lowerings.latest_deadline(),
+    earliest_start: @earliest_start(),
     tasks: @registered.tasks,
+    retired: @retirements.remembered,
     recent_jobs: @recent_jobs.into_list(),
   }
 }
@@ -204,6 +251,8 @@ pub type SavedRow =
   | head(bandwidth: Bandwidth, last_deadline: Micros)
   | lowering(Lowering)
   | task(Task)
+  | forgotten(end: Micros)  // This comes before the retired tasks.
+  | retired(Retired)
   | job(Job)
   // This one is the head of snapshots from before old bandwidths were saved.
   | reservation(bandwidth: Bandwidth, last_deadline: Micros, earliest_start: Micros)
@@ -217,6 +266,8 @@ pub Schedule is state_machine.InRows {
     save(:head(@bandwidth, @last_deadline))
     for lowering in @lowerings.kept { save(:lowering(lowering)) }
     for task in @registered.tasks { save(:task(task)) }
+    save(:forgotten(@retirements.forgotten_end))
+    for retired in @retirements.remembered { save(:retired(retired)) }
     for job in @recent_jobs { save(:job(job)) }
   }
 
@@ -229,6 +280,8 @@ pub Schedule is state_machine.InRows {
       :task(task) => {
         if not @registered.add_if_fits(task, @bandwidth) { panic("the saved tasks don't fit") }
       }
+      :forgotten(end) => @retirements = Retirements(forgotten_end: end)
+      :retired(retired) => @retirements.add(retired)
       :job(job) => @recent_jobs.push_back(job)
       :reservation(bandwidth, last_deadline, earliest_start) => {
         self = Schedule { bandwidth, last_deadline, registered: TaskSet() }

@@ -1,4 +1,6 @@
 const pump = Client { role: :node, name: "pump" }
+const fan = Client { role: :node, name: "fan" }
+const ann = Client { role: :operator, name: "ann" }
 const no_limit = Int.max_value()
 
 fn share(numerator: Int, denominator: Int) -> Bandwidth { Bandwidth { numerator, denominator } }
@@ -165,4 +167,79 @@ test "a report has the latest 1,000 jobs" {
   for arrival in 0..1_001 { _ = schedule.admit_job(arrival, 1, no_limit) }
   expect schedule.report().recent_jobs
     == List.filled_by(1_000, i => Job { arrival: i + 1, cost: 1, deadline: i + 2 })
+}
+
+// ## Retiring a task
+
+test "a retired task's name is free at once, and its share at its end" {
+  var schedule = with_bandwidth(1, 4)
+  _ = schedule.register("flow", 1, 2, pump)
+  schedule.retire(pump, "flow", 5_000, no_limit)
+  expect schedule.register("heat", 1, 4, fan) == 0
+  expect schedule.register("flow", 1, 2, fan) == 5_000
+  expect schedule.register("tiny", 1, Int.max_value(), fan) fails :overload
+}
+
+test "a retirement is refused as missing, denied or far, in that order" {
+  var schedule = with_bandwidth(1, 4)
+  _ = schedule.register("flow", 1, 2, pump)
+  _ = schedule.admit_job(5_000, 0, no_limit)
+  expect schedule.retire(fan, "heat", 6_001, 1_000) fails :missing
+  expect schedule.retire(fan, "flow", 6_001, 1_000) fails :denied
+  expect schedule.retire(pump, "flow", 6_001, 1_000) fails :far
+  schedule.retire(each(pump, ann), "flow", 6_000, 1_000)
+  expect schedule.retire(ann, "flow", 6_000, 1_000) fails :missing
+}
+
+test "any end is taken on trust for as long as the last deadline is 0" {
+  var schedule = with_bandwidth(1, 4)
+  _ = schedule.register("flow", 3, 4, pump)
+  schedule.retire(pump, "flow", Int.max_value(), 1)
+  expect schedule.register("heat", 1, 4, pump) == Int.max_value()
+}
+
+test "a node can't retire a task that has no owner until it has repeated it" {
+  var schedule = with_bandwidth(1, 4)
+  for name in ["flow", "heat"] {
+    schedule.restore(:task(Task { name, cost: 1, period: 4, start: 0 }))
+  }
+
+  expect schedule.retire(pump, "flow", 0, no_limit) fails :denied
+  _ = schedule.register("flow", 1, 4, pump)
+  schedule.retire(pump, "flow", 0, no_limit)
+  schedule.retire(ann, "heat", 0, no_limit)
+}
+
+test "a task that fits beside an old bandwidth once another has ended waits only for that end" {
+  var schedule = with_bandwidth(1, 2)
+  _ = schedule.register("a", 1, 2, pump)
+  expect schedule.admit_job(0, 2_000, no_limit) == 4_000
+  schedule.set_bandwidth(share(1, 4))
+  (end, start) = each((0, 0), (3_999, 3_999), (4_000, 4_000), (4_001, 4_000))
+  schedule.retire(pump, "a", end, no_limit)
+  expect schedule.register("b", 1, 4, pump) == start
+}
+
+test "a raise is held until the last deadline reaches the end of a task whose share it needs" {
+  var schedule = with_bandwidth(1, 4)
+  _ = schedule.register("a", 1, 2, pump)
+  schedule.retire(pump, "a", 3_000, no_limit)
+  schedule.set_bandwidth(share(1, 2))
+  _ = schedule.admit_job(2_999, 0, no_limit)
+  expect schedule.set_bandwidth(share(501, 1_000)) fails :held(3_000)
+  _ = schedule.admit_job(3_000, 0, no_limit)
+  schedule.set_bandwidth(share(1, 1))
+}
+
+test "before a forgotten end nothing fits, but an equal or lower bandwidth is accepted" {
+  var schedule = with_bandwidth(1, 4)
+  for end in 500..=1_500 {
+    expect schedule.register("free", 0, 1, pump) == 0
+    schedule.retire(pump, "free", end, no_limit)
+  }
+
+  schedule = schedule.reloaded(share(1, 1))
+  expect schedule.register("free", 0, 1, pump) == 500
+  expect schedule.set_bandwidth(share(1, 3)) fails :held(500)
+  schedule.set_bandwidth(each(share(2, 8), share(1, 5)))
 }

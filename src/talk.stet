@@ -96,7 +96,7 @@ fn serve_requests(edit connection: listener.Connection, client: Client, max_adva
         ParseError(:unknown) => return connection.send("ERR unknown\n")
         ParseError(:bad) => "ERR bad\n"
         Denied(_) => "ERR denied\n"
-        Refusal(reason) => "ERR {reason.name}\n"
+        Refusal(reason) => protocol.format_refusal(reason)
         error.Error(failure) => {
           Log.line("can't carry out a request: {failure}")
 

@@ -1,19 +1,6 @@
 // Lemmas about the start that a list of lowerings gives. The server doesn't call this.
 part of lowerings
 
-// Tasks that fit beside one of the kept lowerings fit beside all the later ones.
-proof fn later_ones_fit(kept: [Lowering], at: Int, tasks: [Task]) {
-  require every i in 1..kept.size {
-    kept[i].old_bandwidth.is_less_than(kept[i - 1].old_bandwidth)
-  }
-
-  require 0 <= at <= kept.size, at == kept.size or fit_beside(tasks, kept[at].old_bandwidth)
-  claim start_after(kept, tasks) == start_after(kept[..at], tasks)
-  decreases kept.size - at
-
-  if at < kept.size { later_ones_fit(kept, at + 1, tasks) }
-}
-
 proof fn dropping_keeps_starts(kept: [Lowering], later: Lowering) {
   require kept.size > 0, not later.old_bandwidth.is_less_than(kept[kept.size - 1].old_bandwidth)
   claim give_same_starts(kept[..kept.size - 1] + [later], kept + [later])
