@@ -15,6 +15,7 @@ pub type Command =
   // The limit is logged with the job, so that a restart with another one gives the same answer.
   | admit_job_within(max_advance: MaxAdvance, arrival: Micros, cost: Micros)
   | set_bandwidth(Bandwidth)
+  | retire_task(sender: Client, max_advance: MaxAdvance, name: TaskName, end: Micros)
   // This one is only in logs from before owners were recorded.
   | register(name: TaskName, cost: Micros, period: Period)
   // This one is only in logs from before jobs had a limit.
@@ -83,6 +84,7 @@ fn apply(edit schedule: Schedule, command: Command) -> Answer fails Refusal {
     } else {
       Schedule.set_bandwidth failed _
     }
+    :retire_task(_, _, _, _) => if succeeds { result is :done } else { Schedule.retire failed _ }
     :register(name, cost, period) => if succeeds {
       result is :start(start) and schedule.registered.tasks.has(Task { name, cost, period, start })
     } else {
@@ -97,6 +99,10 @@ fn apply(edit schedule: Schedule, command: Command) -> Answer fails Refusal {
       :deadline(schedule.admit_job(arrival, cost, max_advance))
     :set_bandwidth(bandwidth) => {
       schedule.set_bandwidth(bandwidth)
+      :done
+    }
+    :retire_task(sender, max_advance, name, end) => {
+      schedule.retire(sender, name, end, max_advance)
       :done
     }
     :register(name, cost, period) => :start(schedule.register(name, cost, period, none, :always))

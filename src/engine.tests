@@ -82,7 +82,7 @@ fn Model.run(edit self, command: Command) -> Outcome {
       @reserved = reserved
       :answered(:done)
     }
-    :register(_, _, _) | :admit_job(_, _) | :register_for(_, _, _, _) =>
+    :register(_, _, _) | :admit_job(_, _) | :register_for(_, _, _, _) | :retire_task(_, _, _, _) =>
       panic("no step makes these")
   }
 }

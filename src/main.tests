@@ -550,6 +550,108 @@ test "a token that both roles have stops the start" {
   })
 }
 
+// ## Retiring and replacing a task
+
+// Sends each request in turn, and checks its reply.
+fn expect_replies(connection: Str, exchanges: [(Str, Str)]) {
+  for (request, reply) in exchanges {
+    expect (request, send(connection, request)) == (request, reply)
+  }
+}
+
+test "a retired task's name is free at once, but its share is held, and only its owner retires it" {
+  with_server(() => {
+    sign_in_node("pump")
+    sign_in_second_node("fan")
+    sign_in_operator("operator")
+    expect_replies("pump", [
+      ("TASK flow 500 1000", "OK 0"),
+      ("RETIRE flow 5000", "OK"),
+      ("RETIRE flow 5000", "ERR missing"),
+    ])
+    expect_replies("fan", [
+      ("TASK heat 1 4", "OK 0"),
+      ("TASK flow 1 2", "OK 5000"),
+      ("TASK x 1 1000", "ERR overload"),
+    ])
+    expect send("operator", "SCHEDULE") == """
+      OK 7
+      bandwidth 1/4
+      utilization 750000/1000000
+      last-deadline 0
+      earliest-start 5000
+      task heat 1 4 0
+      task flow 1 2 5000
+      retired flow 500 1000 0 5000
+      """
+
+    expect_replies("pump", [("RETIRE flow 9000", "ERR denied"), ("RETIRE flow", "ERR bad")])
+  })
+}
+
+test "a raise is held until the last deadline reaches the ends of the tasks whose shares it needs" {
+  with_server(() => {
+    sign_in_operator("a")
+    for name in ["a", "b", "c"] { expect send("a", "TASK {name} 1 4") == "OK 0" }
+    expect_replies("a", [
+      ("RETIRE a 3000", "OK"),
+      ("RETIRE b 6000", "OK"),
+      ("BANDWIDTH 4/5", "ERR overload"),
+      ("BANDWIDTH 3/4", "ERR held 6000"),
+      ("JOB 2995 1", "OK 2999"),
+      ("BANDWIDTH 1/2", "ERR held 3000"),
+      ("JOB 3000 0", "OK 3000"),
+      ("BANDWIDTH 1/2", "OK"),
+      ("JOB 0 100", "OK 3200"),
+    ])
+  })
+}
+
+test "a task waits for both lowerings and retired tasks, even after a restart" {
+  with_server(() => {
+    start(["--listen", "127.0.0.1:8090", "--data", "half", "--initial-bandwidth", "1/2"])
+    sign_in_operator("a")
+    expect_replies("a", [
+      ("TASK a 1 2", "OK 0"),
+      ("JOB 0 2000", "OK 4000"),
+      ("BANDWIDTH 1/4", "OK"),
+      ("RETIRE a 7000", "OK"),
+    ])
+    if each(false, true) { power_loss() } else { send_sigterm() }
+    start(["--listen", "127.0.0.1:8090", "--data", "half"])
+    sign_in_operator("b")
+    expect_replies("b", [
+      ("TASK b 1 4", "OK 4000"),
+      ("TASK c 1 2", "OK 7000"),
+      ("BANDWIDTH 2/8", "OK"),
+      ("BANDWIDTH 1/5", "OK"),
+    ])
+  })
+}
+
+test "an end is held to the limit, and a restart with another limit changes no answer" {
+  with_server(() => {
+    send_sigterm()
+    start_with_max_advance(1_000)
+    sign_in_operator("a")
+    expect_replies("a", [
+      ("TASK a 1 10", "OK 0"),
+      ("TASK b 1 10", "OK 0"),
+      ("RETIRE a 90000", "OK"),
+      ("JOB 5000 0", "OK 5000"),
+      ("RETIRE b 6001", "ERR far"),
+      ("RETIRE b 6000", "OK"),
+    ])
+
+    scenarios.kill()
+    start_with_max_advance(each(1, 1_000_000))
+    sign_in_operator("b")
+    listing = send("b", "SCHEDULE")
+    expect listing.starts_with("OK 7\n")
+    expect listing.ends_with("retired b 1 10 0 6000\nretired a 1 10 0 90000\njob 5000 0 5000")
+  })
+}
+
 // ## Races and failures
 
 // Bandwidths and utilizations are in twelfths, so that a model can add them as whole numbers.

@@ -32,6 +32,10 @@ spec fn spells(words: [List<u8>], request: Request) -> Bool {
       and is_number(words[2], cost)
     :change(:set_bandwidth(bandwidth)) =>
       words.size == 2 and words[0] == "BANDWIDTH".bytes and is_fraction(words[1], bandwidth)
+    :change(:retire_task(_, _, name, end)) => words.size == 3
+      and words[0] == "RETIRE".bytes
+      and words[1] == name.bytes
+      and is_number(words[2], end)
     :change(:register(_, _, _) | :admit_job(_, _) | :register_for(_, _, _, _)) => false
     :report => words.size == 1 and words[0] == "SCHEDULE".bytes
   }
@@ -42,6 +46,7 @@ spec fn names_a_request(words: [List<u8>]) -> Bool {
     and (name == "TASK".bytes
       or name == "JOB".bytes
       or name == "BANDWIDTH".bytes
+      or name == "RETIRE".bytes
       or name == "SCHEDULE".bytes)
 }
 
@@ -57,6 +62,9 @@ pub fn parse(line: [u8], sender: Client, max_advance: MaxAdvance) -> Request fai
   claim if succeeds { spells(line.word_list(), result) }
   claim if succeeds and result is :change(:register_task(owner, _, _, _)) { owner == sender }
   claim if succeeds and result is :change(:admit_job_within(limit, _, _)) { limit == max_advance }
+  claim if succeeds and result is :change(:retire_task(client, limit, _, _)) {
+    client == sender and limit == max_advance
+  }
 
   // An unknown line ends the connection, which a mistake in an argument mustn't do.
   claim (fails :unknown) == not names_a_request(line.word_list())
@@ -67,6 +75,7 @@ pub fn parse(line: [u8], sender: Client, max_advance: MaxAdvance) -> Request fai
     "TASK" => parse_task(words[1..], sender)
     "JOB" => parse_job(words[1..], max_advance)
     "BANDWIDTH" => parse_set_bandwidth(words[1..])
+    "RETIRE" => parse_retire(words[1..], sender, max_advance)
     "SCHEDULE" => if words.size == 1 { Request.report } else { none }
     else => fail ParseError.unknown
   }
@@ -88,6 +97,12 @@ fn parse_job(arguments: [[u8]], max_advance: MaxAdvance) -> Request? {
 fn parse_set_bandwidth(arguments: [[u8]]) -> Request? {
   [fraction] = arguments else return none
   :change(:set_bandwidth(try parse_bandwidth(fraction)))
+}
+
+fn parse_retire(arguments: [[u8]], sender: Client, max_advance: MaxAdvance) -> Request? {
+  [word, end] = arguments else return none
+  name = try TaskName.of(try word.utf8())
+  :change(:retire_task(sender, max_advance, name, try parse_micros(end)))
 }
 
 pub fn format_answer(answer: Answer) -> Text {
@@ -123,6 +138,11 @@ pub fn format_report(report: Report) -> Text {
   ]
   for task in report.tasks {
     lines.push("task {task.name} {task.cost} {task.period} {task.start}\n")
+  }
+
+  for retired in report.retired {
+    task = retired.task
+    lines.push("retired {task.name} {task.cost} {task.period} {task.start} {retired.end}\n")
   }
 
   for job in report.recent_jobs { lines.push("job {job.arrival} {job.cost} {job.deadline}\n") }

@@ -21,12 +21,18 @@ test "a bandwidth is a fraction" {
 }
 
 test "every command can be asked for" (command: Command) {
-  sender = if command is :register_task(owner, _, _, _) { owner } else { pump }
-  max_advance = if command is :admit_job_within(given, _, _) { given } else { limit }
+  (sender, max_advance) = match command {
+    :register_task(owner, _, _, _) => (owner, limit)
+    :admit_job_within(given, _, _) => (pump, given)
+    :retire_task(client, given, _, _) => (client, given)
+    else => (pump, limit)
+  }
+
   line = match command {
     :register_task(_, name, cost, period) => "TASK {name} {cost} {period}"
     :admit_job_within(_, arrival, cost) => "JOB {arrival} {cost}"
     :set_bandwidth(bandwidth) => "BANDWIDTH {bandwidth.numerator}/{bandwidth.denominator}"
+    :retire_task(_, _, name, end) => "RETIRE {name} {end}"
     // Only old logs have these.
     :register(_, _, _) | :admit_job(_, _) | :register_for(_, _, _, _) => return
   }
@@ -56,6 +62,11 @@ test "a request with a wrong argument is bad" {
     "BANDWIDTH 1/0",
     "BANDWIDTH 3/2",
     "BANDWIDTH 1/2/3",
+    "RETIRE flow",
+    "RETIRE flow 1 2",
+    "RETIRE flow -1",
+    "RETIRE flow 9223372036854775808",
+    "RETIRE a/b 1",
     "SCHEDULE all",
   )
   expect parse(line, pump, limit) fails :bad

@@ -82,6 +82,11 @@ fn serve_requests(edit connection: listener.Connection, client: Client, max_adva
       and if command is :admit_job_within(limit, _, _) { limit == max_advance }
   }
 
+  // A client retires tasks only as itself, and each end is held to the limit.
+  claim before engine.execute(command) {
+    if command is :retire_task(sender, limit, _, _) { sender == client and limit == max_advance }
+  }
+
   loop {
     connection.mark_idle()  // A shutdown doesn't wait for a connection that is between requests.
     line = connection.read_line(max_line_size)
@@ -112,7 +117,7 @@ fn serve_requests(edit connection: listener.Connection, client: Client, max_adva
 }
 
 fn respond(edit connection: listener.Connection, role: Role, request: Request) -> Text {
-  // Nothing else is denied, and a request that is denied doesn't reach the schedule.
+  // Nothing else is denied here, and a request that is denied doesn't reach the schedule.
   claim (fails Denied(_)) == (role is :node and request is :report | :change(:set_bandwidth(_)))
   claim if fails Denied(_) { engine.execute never called and engine.report never called }
 
