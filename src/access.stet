@@ -37,7 +37,8 @@ pub fn allows(role: Role, request: Request) -> Bool {
   match request {
     :change(:register_task(_, _, _, _) | :register_for(_, _, _, _) | :register(_, _, _)) => true
     :change(:admit_job_within(_, _, _) | :admit_job(_, _)) => true
-    :change(:retire_task(_, _, _, _)) => true  // The schedule checks who owns the task.
+    // The schedule checks who owns the task.
+    :change(:retire_task(_, _, _, _) | :replace_task(_, _, _, _, _, _)) => true
     :change(:set_bandwidth(_)) | :report => role is :operator
   }
 }

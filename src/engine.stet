@@ -16,6 +16,14 @@ pub type Command =
   | admit_job_within(max_advance: MaxAdvance, arrival: Micros, cost: Micros)
   | set_bandwidth(Bandwidth)
   | retire_task(sender: Client, max_advance: MaxAdvance, name: TaskName, end: Micros)
+  | replace_task(
+    sender: Client,
+    max_advance: MaxAdvance,
+    name: TaskName,
+    cost: Micros,
+    period: Period,
+    end: Micros,
+  )
   // This one is only in logs from before owners were recorded.
   | register(name: TaskName, cost: Micros, period: Period)
   // This one is only in logs from before jobs had a limit.
@@ -85,6 +93,13 @@ fn apply(edit schedule: Schedule, command: Command) -> Answer fails Refusal {
       Schedule.set_bandwidth failed _
     }
     :retire_task(_, _, _, _) => if succeeds { result is :done } else { Schedule.retire failed _ }
+    :replace_task(_, _, name, cost, period, _) => if succeeds {
+      result is :start(start) and any task in schedule.registered.tasks {
+        task.name == name and task.cost == cost and task.period == period and task.start == start
+      }
+    } else {
+      Schedule.replace failed _
+    }
     :register(name, cost, period) => if succeeds {
       result is :start(start) and schedule.registered.tasks.has(Task { name, cost, period, start })
     } else {
@@ -105,6 +120,8 @@ fn apply(edit schedule: Schedule, command: Command) -> Answer fails Refusal {
       schedule.retire(sender, name, end, max_advance)
       :done
     }
+    :replace_task(sender, max_advance, name, cost, period, end) =>
+      :start(schedule.replace(sender, name, cost, period, end, max_advance))
     :register(name, cost, period) => :start(schedule.register(name, cost, period, none, :always))
     :admit_job(arrival, cost) => :deadline(schedule.admit_job(arrival, cost, Int.max_value()))
     :register_for(owner, name, cost, period) =>

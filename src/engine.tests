@@ -82,8 +82,11 @@ fn Model.run(edit self, command: Command) -> Outcome {
       @reserved = reserved
       :answered(:done)
     }
-    :register(_, _, _) | :admit_job(_, _) | :register_for(_, _, _, _) | :retire_task(_, _, _, _) =>
-      panic("no step makes these")
+    :register(_, _, _)
+      | :admit_job(_, _)
+      | :register_for(_, _, _, _)
+      | :retire_task(_, _, _, _)
+      | :replace_task(_, _, _, _, _, _) => panic("no step makes these")
   }
 }
 

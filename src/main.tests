@@ -559,7 +559,7 @@ fn expect_replies(connection: Str, exchanges: [(Str, Str)]) {
   }
 }
 
-test "a retired task's name is free at once, but its share is held, and only its owner retires it" {
+test "a retired task's name is free at once, its share is held, and no other node can retire it" {
   with_server(() => {
     sign_in_node("pump")
     sign_in_second_node("fan")
@@ -585,7 +585,17 @@ test "a retired task's name is free at once, but its share is held, and only its
       retired flow 500 1000 0 5000
       """
 
-    expect_replies("pump", [("RETIRE flow 9000", "ERR denied"), ("RETIRE flow", "ERR bad")])
+    expect_replies("pump", [
+      ("RETIRE flow 9000", "ERR denied"),
+      ("REPLACE flow 1 2 9000", "ERR denied"),
+      ("RETIRE flow", "ERR bad"),
+      ("REPLACE nope 1 0 0", "ERR bad"),
+      ("REPLACE nope 1 2 0", "ERR missing"),
+    ])
+
+    // An operator's replacement is still the node's task.
+    expect send("operator", "REPLACE heat 1 5 1000\nTASK heat 1 5") == "OK 1000\nERR exists"
+    expect send("fan", "TASK heat 1 5") == "OK 1000"
   })
 }
 
@@ -625,6 +635,7 @@ test "a task waits for both lowerings and retired tasks, even after a restart" {
       ("TASK c 1 2", "OK 7000"),
       ("BANDWIDTH 2/8", "OK"),
       ("BANDWIDTH 1/5", "OK"),
+      ("REPLACE b 1 8 0", "OK 4000"),
     ])
   })
 }
@@ -640,6 +651,8 @@ test "an end is held to the limit, and a restart with another limit changes no a
       ("RETIRE a 90000", "OK"),
       ("JOB 5000 0", "OK 5000"),
       ("RETIRE b 6001", "ERR far"),
+      ("REPLACE b 1 1 6001", "ERR far"),
+      ("REPLACE b 1 10 6001", "OK 0"),
       ("RETIRE b 6000", "OK"),
     ])
 
@@ -649,6 +662,43 @@ test "an end is held to the limit, and a restart with another limit changes no a
     listing = send("b", "SCHEDULE")
     expect listing.starts_with("OK 7\n")
     expect listing.ends_with("retired b 1 10 0 6000\nretired a 1 10 0 90000\njob 5000 0 5000")
+  })
+}
+
+test "a replacement starts at the old task's end, or later if it needs a share that's held" {
+  with_server(() => {
+    sign_in_operator("a")
+    expect_replies("a", [
+      ("TASK a 1 4", "OK 0"),
+      ("TASK b 1 4", "OK 0"),
+      ("RETIRE b 8000", "OK"),
+      ("REPLACE a 4 5 2000", "ERR overload"),
+      ("REPLACE a 1 2 2000", "OK 2000"),
+      ("REPLACE a 1 2 2000", "OK 2000"),
+      ("REPLACE a 3 4 3000", "OK 8000"),
+    ])
+
+    if each(false, true) { scenarios.kill() } else { send_sigterm() }
+    start([])
+    sign_in_operator("b")
+    listing = send("b", "SCHEDULE").lines()
+    expect listing[0] == "OK 8"
+      and listing.last_items(4) == [
+        "task a 3 4 8000",
+        "retired a 1 4 0 2000",
+        "retired a 1 2 2000 3000",
+        "retired b 1 4 0 8000",
+      ]
+  })
+}
+
+test "a sensor's rate can be changed again and again" {
+  with_server(() => {
+    sign_in_node("a")
+    expect send("a", "TASK flow 1 10") == "OK 0"
+    for n in 2..=20 {
+      expect send("a", "REPLACE flow {n} {10 * n} {1_000 * n}") == "OK {1_000 * n}"
+    }
   })
 }
 

@@ -15,6 +15,10 @@ pub data Task {
 
 pub Task is Bytes
 
+pub fn Task.uses_more_than(self, other: Task) -> Bool {
+  i128(@cost) * other.period > i128(other.cost) * @period
+}
+
 // This lets a claim range over all lists of tasks.
 pub spec data TaskList { tasks: [Task] }
 
@@ -95,6 +99,14 @@ pub fn TaskSet.fits_beside(self, bandwidth: Bandwidth) -> Bool {
   claim result == fit_beside(@tasks, bandwidth)
 
   @total.fits_beside(bandwidth)
+}
+
+// Whether `task` would fit beside `bandwidth` and the others, in place of the one at `at`.
+pub fn TaskSet.has_room_instead(self, at: Int, task: Task, bandwidth: Bandwidth) -> Bool {
+  require 0 <= at < @tasks.size
+  claim result == fit_beside(@tasks.without(at) + [task], bandwidth)
+
+  @total.minus(@tasks[at]).plus(task).fits_beside(bandwidth)
 }
 
 // The total utilization in millionths, rounded up. It's only for display.

@@ -36,6 +36,12 @@ spec fn spells(words: [List<u8>], request: Request) -> Bool {
       and words[0] == "RETIRE".bytes
       and words[1] == name.bytes
       and is_number(words[2], end)
+    :change(:replace_task(_, _, name, cost, period, end)) => words.size == 5
+      and words[0] == "REPLACE".bytes
+      and words[1] == name.bytes
+      and is_number(words[2], cost)
+      and is_number(words[3], period)
+      and is_number(words[4], end)
     :change(:register(_, _, _) | :admit_job(_, _) | :register_for(_, _, _, _)) => false
     :report => words.size == 1 and words[0] == "SCHEDULE".bytes
   }
@@ -47,6 +53,7 @@ spec fn names_a_request(words: [List<u8>]) -> Bool {
       or name == "JOB".bytes
       or name == "BANDWIDTH".bytes
       or name == "RETIRE".bytes
+      or name == "REPLACE".bytes
       or name == "SCHEDULE".bytes)
 }
 
@@ -62,7 +69,9 @@ pub fn parse(line: [u8], sender: Client, max_advance: MaxAdvance) -> Request fai
   claim if succeeds { spells(line.word_list(), result) }
   claim if succeeds and result is :change(:register_task(owner, _, _, _)) { owner == sender }
   claim if succeeds and result is :change(:admit_job_within(limit, _, _)) { limit == max_advance }
-  claim if succeeds and result is :change(:retire_task(client, limit, _, _)) {
+  claim if succeeds
+      and result
+        is :change(:retire_task(client, limit, _, _) | :replace_task(client, limit, _, _, _, _)) {
     client == sender and limit == max_advance
   }
 
@@ -76,6 +85,7 @@ pub fn parse(line: [u8], sender: Client, max_advance: MaxAdvance) -> Request fai
     "JOB" => parse_job(words[1..], max_advance)
     "BANDWIDTH" => parse_set_bandwidth(words[1..])
     "RETIRE" => parse_retire(words[1..], sender, max_advance)
+    "REPLACE" => parse_replace(words[1..], sender, max_advance)
     "SCHEDULE" => if words.size == 1 { Request.report } else { none }
     else => fail ParseError.unknown
   }
@@ -103,6 +113,21 @@ fn parse_retire(arguments: [[u8]], sender: Client, max_advance: MaxAdvance) -> R
   [word, end] = arguments else return none
   name = try TaskName.of(try word.utf8())
   :change(:retire_task(sender, max_advance, name, try parse_micros(end)))
+}
+
+fn parse_replace(arguments: [[u8]], sender: Client, max_advance: MaxAdvance) -> Request? {
+  [word, cost, period, end] = arguments else return none
+  name = try TaskName.of(try word.utf8())
+  :change(
+    :replace_task(
+      sender,
+      max_advance,
+      name,
+      try parse_micros(cost),
+      try parse_period(period),
+      try parse_micros(end),
+    )
+  )
 }
 
 pub fn format_answer(answer: Answer) -> Text {

@@ -24,7 +24,7 @@ test "every command can be asked for" (command: Command) {
   (sender, max_advance) = match command {
     :register_task(owner, _, _, _) => (owner, limit)
     :admit_job_within(given, _, _) => (pump, given)
-    :retire_task(client, given, _, _) => (client, given)
+    :retire_task(client, given, _, _) | :replace_task(client, given, _, _, _, _) => (client, given)
     else => (pump, limit)
   }
 
@@ -33,6 +33,7 @@ test "every command can be asked for" (command: Command) {
     :admit_job_within(_, arrival, cost) => "JOB {arrival} {cost}"
     :set_bandwidth(bandwidth) => "BANDWIDTH {bandwidth.numerator}/{bandwidth.denominator}"
     :retire_task(_, _, name, end) => "RETIRE {name} {end}"
+    :replace_task(_, _, name, cost, period, end) => "REPLACE {name} {cost} {period} {end}"
     // Only old logs have these.
     :register(_, _, _) | :admit_job(_, _) | :register_for(_, _, _, _) => return
   }
@@ -67,6 +68,11 @@ test "a request with a wrong argument is bad" {
     "RETIRE flow -1",
     "RETIRE flow 9223372036854775808",
     "RETIRE a/b 1",
+    "REPLACE flow 1 2",
+    "REPLACE flow 1 2 3 4",
+    "REPLACE flow 1 0 3",
+    "REPLACE flow 1 2 -3",
+    "REPLACE a/b 1 2 3",
     "SCHEDULE all",
   )
   expect parse(line, pump, limit) fails :bad

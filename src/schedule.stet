@@ -145,6 +145,34 @@ pub fn Schedule.retire(
   @retirements.add(Retired { task: @registered.remove(at), end })
 }
 
+// Retires the task and registers another with the same name and owner, and returns its start.
+// Asking for the cost and period that the task already has changes nothing, so a client can safely
+// retry.
+pub fn Schedule.replace(
+  edit self,
+  sender: Client,
+  name: TaskName,
+  cost: Micros,
+  period: Period,
+  end: Micros,
+  max_advance: MaxAdvance,
+) -> Micros fails Refusal {
+  at = @find_to_change(sender, name)
+  known = @registered.tasks[at]
+  if known.cost == cost and known.period == period { return known.start }
+  if @is_too_far(end, max_advance) { fail Refusal.far }
+  var task = Task { ..known, cost, period }
+  if not @registered.has_room_instead(at, task, @bandwidth) { fail Refusal.overload }
+
+  @retirements.add(Retired { task: @registered.remove(at), end })
+
+  // A task that's no larger can carry on in the old one's share.
+  as_new = @start_for(task)
+  task.start = max(end, if task.uses_more_than(known) { as_new } else { min(as_new, known.start) })
+  if not @registered.add_if_fits(task, @bandwidth) { panic("there was room for it") }
+  task.start
+}
+
 // Where the named task is, if `sender` may retire it.
 fn Schedule.find_to_change(self, sender: Client, name: TaskName) -> Size fails Refusal {
   at = @registered.tasks.find_where(task => task.name == name) else fail Refusal.missing

@@ -243,3 +243,45 @@ test "before a forgotten end nothing fits, but an equal or lower bandwidth is ac
   expect schedule.set_bandwidth(share(1, 3)) fails :held(500)
   schedule.set_bandwidth(each(share(2, 8), share(1, 5)))
 }
+
+// ## Replacing a task
+
+test "a replacement keeps the old start unless its utilization rises, by however little" {
+  var schedule = with_bandwidth(1, 4)
+  _ = schedule.register("a", 1, 4, pump)
+  _ = schedule.register("b", 1, 2, pump)
+  schedule.retire(pump, "b", 9_000, no_limit)
+  expect schedule.register("c", 1, 3, pump) == 9_000
+
+  (cost, period, start) = each((1, 5, 70), (2, 8, 70), (1 << 60, (1 << 62) - 1, 9_000))
+  expect schedule.replace(pump, "a", cost, period, 70, no_limit) == start
+  expect schedule.registered.tasks[1] == Task { name: "a", cost, period, start, owner: pump }
+}
+
+test "a smaller replacement can start before the old task could have" {
+  var schedule = with_bandwidth(1, 4)
+  _ = schedule.register("a", 1, 2, pump)
+  schedule.retire(pump, "a", 9_000, no_limit)
+  expect schedule.register("b", 1, 2, pump) == 9_000
+  expect schedule.replace(pump, "b", 1, 4, 0, no_limit) == 0
+}
+
+test "a larger replacement waits for a forgotten end, but a smaller one keeps its start" {
+  var schedule = with_bandwidth(1, 4)
+  _ = schedule.register("a", 1, 10, pump)
+  for _ in 0..1_001 {
+    _ = schedule.register("free", 0, 1, pump)
+    schedule.retire(pump, "free", 500, no_limit)
+  }
+
+  expect schedule.replace(pump, "a", 1, 11, 0, no_limit) == 0
+  expect schedule.replace(pump, "a", 1, 10, 0, no_limit) == 500
+}
+
+test "an operator's replacement for a task that has no owner has none either" {
+  var schedule = with_bandwidth(1, 4)
+  schedule.restore(:task(Task { name: "flow", cost: 1, period: 4, start: 7 }))
+  expect schedule.replace(pump, "flow", 1, 4, 0, no_limit) fails :denied
+  expect schedule.replace(ann, "flow", 1, 2, 9, no_limit) == 9
+  expect schedule.registered.tasks == [Task { name: "flow", cost: 1, period: 2, start: 9 }]
+}

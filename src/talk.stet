@@ -82,9 +82,11 @@ fn serve_requests(edit connection: listener.Connection, client: Client, max_adva
       and if command is :admit_job_within(limit, _, _) { limit == max_advance }
   }
 
-  // A client retires tasks only as itself, and each end is held to the limit.
+  // A client retires and replaces tasks only as itself, and each end is held to the limit.
   claim before engine.execute(command) {
-    if command is :retire_task(sender, limit, _, _) { sender == client and limit == max_advance }
+    if command is :retire_task(sender, limit, _, _) | :replace_task(sender, limit, _, _, _, _) {
+      sender == client and limit == max_advance
+    }
   }
 
   loop {

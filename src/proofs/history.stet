@@ -153,7 +153,7 @@ fn apply_and_record(edit schedule: Schedule, edit promises: Promises, command: C
     :admit_job_within(_, _, _) | :admit_job(_, _) => {
       proof windows.after_job(before, schedule, jobs, promises.jobs[jobs.size])
     }
-    :retire_task(_, _, _, _) => {}
+    :retire_task(_, _, _, _) | :replace_task(_, _, _, _, _, _) => {}
     :set_bandwidth(bandwidth) => {
       spec lowering = Lowering {
         old_bandwidth: before.bandwidth,
