@@ -3,6 +3,7 @@
 type Small = Int where 1 <= it <= 8
 type Cost = Int where 0 <= it <= 4
 type Arrival = Int where 0 <= it <= 60
+type End = Int where 0 <= it <= 90
 type Limit = Int where 1 <= it <= 100
 type Name = a | b | c | d | e
 
@@ -10,13 +11,28 @@ type Node = pump | valve
 
 fn Node.client(self) -> Client { Client { role: :node, name: @name } }
 
-type Step = task(Node, Name, Cost, Small) | job(Arrival, Cost, Limit) | bandwidth(Small, Small)
+// The operator has a node's name, which doesn't make it that node.
+type Sender = node(Node) | operator
+
+fn Sender.client(self) -> Client {
+  if self is :node(node) { node.client() } else { Client { role: :operator, name: "pump" } }
+}
+
+type Step =
+  | task(Node, Name, Cost, Small)
+  | job(Arrival, Cost, Limit)
+  | bandwidth(Small, Small)
+  | retire(Sender, Name, End, Limit)
+  | replace(Sender, Name, Cost, Small, End, Limit)
 
 fn Step.command(self) -> Command {
   match self {
     :task(node, name, cost, period) => :register_task(node.client(), name.name, cost, period)
     :job(arrival, cost, limit) => :admit_job_within(limit, arrival, cost)
     :bandwidth(x, y) => :set_bandwidth(Bandwidth { numerator: min(x, y), denominator: max(x, y) })
+    :retire(sender, name, end, limit) => :retire_task(sender.client(), limit, name.name, end)
+    :replace(sender, name, cost, period, end, limit) =>
+      :replace_task(sender.client(), limit, name.name, cost, period, end)
   }
 }
 
@@ -37,14 +53,42 @@ data ModelLowering { from: Int, last_deadline: Int }
 
 data ModelTask { cost: Int, period: Int, start: Int, owner: Client }
 
+fn ModelTask.share(self) -> Int { @cost * whole / @period }
+
+data ModelRetired { share: Int, end: Int }
+
+// No history is long enough for a retired task to be forgotten.
 type Model {
   reserved: Int = whole / 2,
   tasks: Map<Text, ModelTask> = Map(),
   last_deadline: Int = 0,
   lowerings: List<ModelLowering> = [],
+  retired: List<ModelRetired> = [],
 }
 
-fn Model.used(self) -> Int { @tasks.values().sum(task => task.cost * whole / task.period) }
+fn Model.used(self) -> Int { @tasks.values().sum(task => task.share()) }
+
+fn Model.load(self, time: Int) -> Int {
+  @used() + @retired.sum(retired => if retired.end > time { retired.share } else { 0 })
+}
+
+fn Model.start_for(self, share: Int) -> Int {
+  var time = 0
+  loop {
+    load = @load(time) + share
+    if load + @reserved <= whole
+        and @lowerings.all(past => past.last_deadline <= time or load + past.from <= whole) {
+      return time
+    }
+
+    time += 1
+  }
+}
+
+fn Model.retire(edit self, name: Str, end: Int) {
+  task = @tasks.swap_remove(name) else panic("it's registered")
+  @retired.push(ModelRetired { share: task.share(), end })
+}
 
 fn Model.run(edit self, command: Command) -> Outcome {
   match command {
@@ -55,8 +99,7 @@ fn Model.run(edit self, command: Command) -> Outcome {
       }
 
       if @used() + cost * whole / period + @reserved > whole { return :refused(:overload) }
-      used = @used() + cost * whole / period
-      start = @lowerings.last_where(lowering => lowering.from + used > whole)?.last_deadline else 0
+      start = @start_for(cost * whole / period)
       @tasks[name] = ModelTask { cost, period, start, owner }
       :answered(:start(start))
     }
@@ -75,6 +118,12 @@ fn Model.run(edit self, command: Command) -> Outcome {
     :set_bandwidth(bandwidth) => {
       reserved = bandwidth.numerator * whole / bandwidth.denominator
       if @used() + reserved > whole { return :refused(:overload) }
+      if reserved > @reserved and @load(@last_deadline) + reserved > whole {
+        var time = 0
+        while @load(time) + reserved > whole { time += 1 }
+        return :refused(:held(time))
+      }
+
       if reserved < @reserved {
         @lowerings.push(ModelLowering { from: @reserved, last_deadline: @last_deadline })
       }
@@ -82,11 +131,30 @@ fn Model.run(edit self, command: Command) -> Outcome {
       @reserved = reserved
       :answered(:done)
     }
-    :register(_, _, _)
-      | :admit_job(_, _)
-      | :register_for(_, _, _, _)
-      | :retire_task(_, _, _, _)
-      | :replace_task(_, _, _, _, _, _) => panic("no step makes these")
+    :retire_task(sender, limit, name, end) => {
+      known = @tasks.get(name) else return :refused(:missing)
+      if sender.role is :node and sender != known.owner { return :refused(:denied) }
+      if @last_deadline > 0 and end > @last_deadline + limit { return :refused(:far) }
+      @retire(name, end)
+      :answered(:done)
+    }
+    :replace_task(sender, limit, name, cost, period, end) => {
+      known = @tasks.get(name) else return :refused(:missing)
+      if sender.role is :node and sender != known.owner { return :refused(:denied) }
+      if known.cost == cost and known.period == period { return :answered(:start(known.start)) }
+      if @last_deadline > 0 and end > @last_deadline + limit { return :refused(:far) }
+      share = cost * whole / period
+      if @used() - known.share() + share + @reserved > whole { return :refused(:overload) }
+
+      @retire(name, end)
+      var start = @start_for(share)
+      if known.start < start and share <= known.share() { start = known.start }
+      if start < end { start = end }
+      @tasks[name] = ModelTask { cost, period, start, owner: known.owner }
+      :answered(:start(start))
+    }
+    :register(_, _, _) | :admit_job(_, _) | :register_for(_, _, _, _) =>
+      panic("no step makes these")
   }
 }
 
@@ -105,13 +173,17 @@ test "loading a snapshot after each command changes no answer" (steps: List<Step
   }
 }
 
-test "a task doesn't wait if the tasks fit beside every bandwidth so far" (steps: List<Step>) {
+test "a task doesn't wait if all tasks so far fit beside every bandwidth so far" (
+  steps: List<Step>,
+) {
   var schedule = new_schedule(), highest = schedule.bandwidth
   for step in steps {
     count = schedule.registered.tasks.size
     outcome = outcome_of(edit schedule, step.command())
     if highest.is_less_than(schedule.bandwidth) { highest = schedule.bandwidth }
-    if schedule.registered.tasks.size > count and schedule.registered.fits_beside(highest) {
+    var total = copy schedule.registered.total
+    for retired in schedule.retirements.remembered { total = total.plus(retired.task) }
+    if schedule.registered.tasks.size > count and total.fits_beside(highest) {
       expect outcome == :answered(:start(0))
     }
   }
@@ -161,25 +233,37 @@ fn meets_every_deadline(take work: List<Work>) -> Bool {
   }
 }
 
-// The work that the replies to these steps allow, with tasks that start as soon as they may and run
-// until after the last job is due.
+// The work that the replies to these steps allow. Tasks start as soon as they may, and run until
+// their ends, or else until after the last job is due and the last task has started.
 fn admitted_work(steps: [Step]) -> List<Work> {
-  var schedule = new_schedule(), work = List<Work>(), tasks = Map<(Node, Name), ModelTask>()
+  var schedule = new_schedule(), work = List<Work>()
+  var running = List<(Name, ModelTask)>(), ended = List<(ModelTask, Int)>()
   for step in steps {
     match (step, outcome_of(edit schedule, step.command())) {
       (:job(arrival, cost, _), :answered(:deadline(due))) => {
         work.push(Work { release: arrival, left: cost, due })
       }
       (:task(node, name, cost, period), :answered(:start(start))) => {
-        tasks[(node, name)] = ModelTask { cost, period, start, owner: node.client() }
+        running.push_unique((name, ModelTask { cost, period, start, owner: node.client() }))
+      }
+      (:retire(_, name, end, _), :answered(_)) => {
+        at = running.find_where(((known, _)) => known == name) else panic("it was registered")
+        ended.push((running.remove(at).1, end))
+      }
+      (:replace(_, name, cost, period, end, _), :answered(:start(start))) => {
+        at = running.find_where(((known, _)) => known == name) else panic("it was registered")
+        known = running[at].1
+        if known.cost != cost or known.period != period { ended.push((known, end)) }
+        running[at].1 = ModelTask { cost, period, start, owner: known.owner }
       }
       else => {}
     }
   }
 
-  for _, task in tasks {
+  horizon = max(schedule.last_deadline, schedule.earliest_start()) + 70
+  for (task, end) in ended + running.map(((_, task)) => (copy task, horizon)) {
     var release = task.start
-    while release < schedule.last_deadline + 60 {
+    while release + task.period <= end {
       work.push(Work { release, left: task.cost, due: release + task.period })
       release += task.period
     }
@@ -197,6 +281,17 @@ test "a task that takes freed bandwidth would make a job late if it started at o
     admitted_work([:bandwidth(1, 1), :job(0, 4, 100), :bandwidth(1, 2), :task(:pump, :a, 1, 2)])
   expect meets_every_deadline(work)
   expect not meets_every_deadline(work + [Work { release: 0, left: 1, due: 2 }])
+}
+
+test "a task that takes a retired one's share would be late if it started before the end" {
+  work = admitted_work([
+    :bandwidth(1, 4),
+    :task(:pump, :a, 3, 4),
+    :retire(:operator, :a, 8, 1),
+    :task(:valve, :b, 3, 4),
+  ])
+  expect meets_every_deadline(work)
+  expect not meets_every_deadline(work + [Work { release: 4, left: 3, due: 8 }])
 }
 
 // ## Histories
