@@ -312,11 +312,16 @@ const old_snapshot =
     + "4e4a4cad010419e80319e803c1247c85df30f461b3b964dbcdde416119e80382df30e63d43616e6ec0"
     + "291501fb4ac108f283894bca9b64db19e8030019f4010a0a323138343231333439362031200a"
 
+// Stops the server, and puts a snapshot in the data folder `old`.
+fn write_old_folder(hex: Str) {
+  send_sigterm()
+  scenarios.write_file("old/state_machine.0", "\n{"-".repeat(62)}\n")
+  scenarios.write_file("old/state_machine.1", codec.from_hex(hex) else panic("it's hex"))
+}
+
 test "data with no old bandwidth opens as it was confirmed, and new tasks still wait" {
   with_server(() => {
-    send_sigterm()
-    scenarios.write_file("old/state_machine.0", "\n{"-".repeat(62)}\n")
-    scenarios.write_file("old/state_machine.1", codec.from_hex(old_snapshot) else panic("it's hex"))
+    write_old_folder(old_snapshot)
     for task in ["b", "c"] {
       start(["--listen", "127.0.0.1:8090", "--data", "old"])
       sign_in_operator(task)
@@ -702,6 +707,25 @@ test "a sensor's rate can be changed again and again" {
   })
 }
 
+// What the build before retirements left after SIGTERM. It began with 1/4, and was sent pump's
+// `TASK flow 1 2`.
+const snapshot_before_retirements =
+  "0a0a0a0a0a0a0a0a0a0a0a0a0a0a0a0a0a0a0a0a0a0a0a0a0a0a0a0a0a0a0a0a0a0a0a0a0a0a0a0a0a"
+    + "0a0a0a0a0a0a373535323431383633202332203134310a0a3332333832363833303820302052c2aa79"
+    + "824e4a4cad010400c1247c85df30f461b3b964dbcdde44666c6f770082df30e63d4470756d70c0ccff"
+    + "01020a0a323138343231333439362031200a"
+
+test "a task that was saved before there were retirements can be replaced, by its owner" {
+  with_server(() => {
+    write_old_folder(snapshot_before_retirements)
+    start(["--listen", "127.0.0.1:8090", "--data", "old"])
+    sign_in_second_node("fan")
+    expect send("fan", "RETIRE flow 500") == "ERR denied"
+    sign_in_node("pump")
+    expect send("pump", "TASK flow 1 2\nREPLACE flow 3 4 500") == "OK 0\nOK 500"
+  })
+}
+
 // ## Races and failures
 
 // Bandwidths and utilizations are in twelfths, so that a model can add them as whole numbers.
@@ -709,47 +733,101 @@ type Step =
   | task(name: Text, twelfths: Int)
   | job(arrival: Int, cost: Int)
   | bandwidth(twelfths: Int)
+  | retire(name: Text, end: Int)
+  | replace(name: Text, twelfths: Int, end: Int)
 
 fn Step.line(self) -> Text {
   match self {
     :task(name, twelfths) => "TASK {name} {twelfths} 12"
     :job(arrival, cost) => "JOB {arrival} {cost}"
     :bandwidth(twelfths) => "BANDWIDTH {twelfths}/12"
+    :retire(name, end) => "RETIRE {name} {end}"
+    :replace(name, twelfths, end) => "REPLACE {name} {twelfths} 12 {end}"
   }
 }
 
-fn random_step(name: Str) -> Step {
-  match Sim.below(3) {
-    0 => :task(name, 1 + Sim.below(6))
-    1 => :job(Sim.below(20), 1 + Sim.below(4))
-    else => :bandwidth(1 + Sim.below(9))
+// A task gets either the fresh name, or one of two that retirements and replacements use too.
+fn random_step(fresh_name: Str) -> Step {
+  name = sim.one_of(["flow", "heat"])
+  match Sim.below(7) {
+    0 => :task(fresh_name, 1 + Sim.below(6))
+    1 | 2 => :task(name, 1 + Sim.below(6))
+    3 => :job(Sim.below(20), 1 + Sim.below(4))
+    4 => :bandwidth(1 + Sim.below(9))
+    5 => :retire(name, Sim.below(60))
+    else => :replace(name, 1 + Sim.below(6), Sim.below(60))
   }
 }
+
+data ModelTask { name: Text, twelfths: Int, start: Int }
 
 data Model {
-  used: Int = 0,
+  tasks: List<ModelTask> = [],
   reserved: Int = 3,
   last_deadline: Int = 0,
   lowerings: List<(Int, Int)> = [],  // each one's old bandwidth, and the last deadline then
+  retired: List<(Int, Int)> = [],    // each one's utilization, and its end
+}
+
+fn Model.used(self) -> Int { @tasks.sum(task => task.twelfths) }
+
+fn Model.load(self, time: Int) -> Int {
+  @used() + @retired.sum(((twelfths, end)) => if end > time { twelfths } else { 0 })
+}
+
+fn Model.start_for(self, twelfths: Int) -> Int {
+  var time = 0
+  loop {
+    room = 12 - @load(time) - twelfths
+    if @reserved <= room and @lowerings.all(((from, until)) => until <= time or from <= room) {
+      return time
+    }
+
+    time += 1
+  }
 }
 
 fn Model.reply(edit self, step: Step) -> Text {
   match step {
-    :task(_, twelfths) => {
-      if @used + twelfths + @reserved > 12 { return "ERR overload" }
-      @used += twelfths
-      (_, start_time) = @lowerings.last_where(((from, _)) => from + @used > 12) else (0, 0)
-      "OK {start_time}"
+    :task(name, twelfths) => {
+      if @tasks.first_where(task => task.name == name) is some(known) {
+        return if known.twelfths == twelfths { "OK {known.start}" } else { "ERR exists" }
+      }
+
+      if @used() + twelfths + @reserved > 12 { return "ERR overload" }
+      time = @start_for(twelfths)
+      @tasks.push(ModelTask { name, twelfths, start: time })
+      "OK {time}"
     }
     :job(arrival, cost) => {
       @last_deadline = max(arrival, @last_deadline) + (cost * 12).ceil_div(@reserved)
       "OK {@last_deadline}"
     }
     :bandwidth(twelfths) => {
-      if @used + twelfths > 12 { return "ERR overload" }
+      if @used() + twelfths > 12 { return "ERR overload" }
+      var time = 0
+      while @load(time) + twelfths > 12 { time += 1 }
+      if twelfths > @reserved and time > @last_deadline { return "ERR held {time}" }
       if twelfths < @reserved { @lowerings.push((@reserved, @last_deadline)) }
       @reserved = twelfths
       "OK"
+    }
+    :retire(name, end) => {
+      at = @tasks.find_where(task => task.name == name) else return "ERR missing"
+      @retired.push((@tasks.remove(at).twelfths, end))
+      "OK"
+    }
+    :replace(name, twelfths, end) => {
+      at = @tasks.find_where(task => task.name == name) else return "ERR missing"
+      known = @tasks[at]
+      if known.twelfths == twelfths { return "OK {known.start}" }
+      if @used() - known.twelfths + twelfths + @reserved > 12 { return "ERR overload" }
+      @retired.push((@tasks.remove(at).twelfths, end))
+      var time = @start_for(twelfths)
+      if known.start < time and twelfths <= known.twelfths { time = known.start }
+      if time < end { time = end }
+      @tasks.push(ModelTask { name, twelfths, start: time })
+      "OK {time}"
     }
   }
 }
@@ -852,6 +930,31 @@ test "of a node's connections that race for a name, only those with the same tas
   })
 }
 
+test "a task that races with a replacement never gets the share that's being replaced" {
+  with_server(() => {
+    sign_in_node("pump")
+    sign_in_second_node("fan")
+    expect send("pump", "TASK flow 3 4") == "OK 0"
+    requests = [("pump", "REPLACE flow 6 8 500"), ("fan", "TASK heat 3 4")]
+    replies =
+      simulate(only: [], () => tasks.map(requests, ((client, request)) => send(client, request)))
+    expect replies == ["OK 500", "ERR overload"]
+  })
+}
+
+test "of a node and an operator that race to retire a task, only one does" {
+  with_server(() => {
+    sign_in_node("pump")
+    sign_in_operator("ann")
+    expect send("pump", "TASK flow 3 4") == "OK 0"
+    requests = [("pump", "RETIRE flow 500"), ("ann", "RETIRE flow 900")]
+    replies =
+      simulate(only: [], () => tasks.map(requests, ((client, request)) => send(client, request)))
+    expect replies.sorted() == ["ERR missing", "OK"]
+    expect send("pump", "TASK flow 3 4") == if replies[0] == "OK" { "OK 500" } else { "OK 900" }
+  })
+}
+
 // This runs many times, with a crash, a power loss, a full disk or a failed sync at each write.
 test "whatever fails, a confirmed request is kept, and one that was turned down leaves no trace" {
   with_server(() => {
@@ -876,11 +979,37 @@ test "whatever fails, a confirmed request is kept, and one that was turned down 
   })
 }
 
+test "whatever fails, a retirement or a replacement is kept whole or not at all" {
+  with_server(() => {
+    (request, confirmation, lines) = each(
+      ("RETIRE flow 70", "OK", "earliest-start 70\nretired flow 1 2 0 70"),
+      (
+        "REPLACE flow 3 4 70",
+        "OK 70",
+        "earliest-start 70\ntask flow 3 4 70\nretired flow 1 2 0 70",
+      ),
+    )
+    sign_in_operator("writer")
+    expect send("writer", "TASK flow 1 2") == "OK 0"
+    before = send("writer", "SCHEDULE")
+    reply = simulate(() => send("writer", request))
+
+    sign_in_operator("reader")
+    after = send("reader", "SCHEDULE")
+    match reply {
+      "ERR down" => expect after == before
+      "UNSURE" | "" => expect after.ends_with(lines) or after == before
+      else => expect reply == confirmation and after.ends_with(lines)
+    }
+  })
+}
+
 test "whatever fails while a snapshot is saved or loaded, the schedule stays the same" {
   with_server(() => {
     sign_in_operator("a")
     expect send("a", "TASK flow 1 3\nJOB 3 1\nBANDWIDTH 1/5\nTASK heat 45 100\nJOB 0 2")
       == "OK 0\nOK 7\nOK\nOK 7\nOK 17"
+    expect send("a", "REPLACE flow 1 4 30") == "OK 30"
     listing = send("a", "SCHEDULE")
     simulate(() => {
       send_sigterm()
