@@ -183,7 +183,8 @@ test "a task doesn't wait if all tasks so far fit beside every bandwidth so far"
     if highest.is_less_than(schedule.bandwidth) { highest = schedule.bandwidth }
     var total = copy schedule.registered.total
     for retired in schedule.retirements.remembered { total = total.plus(retired.task) }
-    if schedule.registered.tasks.size > count and total.fits_beside(highest) {
+    if schedule.registered.tasks.size > count
+        and total.fits_with(periodic.Utilization.zero(), highest) {
       expect outcome == :answered(:start(0))
     }
   }

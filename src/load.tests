@@ -1,4 +1,3 @@
-import ./periodic { Task }
 import ./retired { Retired }
 
 fn share(numerator: Int, denominator: Int) -> Bandwidth { Bandwidth { numerator, denominator } }
@@ -8,7 +7,8 @@ fn task(cost: Micros, period: Int) -> Task { Task { name: "task", cost, period, 
 test "a retired task counts until its end, and not at it" {
   var retirements = Retirements()
   for end in [6_000, 3_000] { retirements.add(Retired { task: task(1, 4), end }) }
-  load = Load(Utilization.zero().plus(task(1, 4)), retirements)
+  registered = TaskSet()
+  load = Load(registered, retirements, task(1, 4))
 
   expect load.earliest_fit(share(1, 4)) == 0
   expect load.earliest_fit(share(1, 2)) == 3_000
@@ -18,8 +18,8 @@ test "a retired task counts until its end, and not at it" {
 }
 
 test "nothing fits before the end of a task that was forgotten" {
-  retirements = Retirements(forgotten_end: 70)
-  load = Load(Utilization.zero(), retirements)
+  (registered, retirements) = (TaskSet(), Retirements(forgotten_end: 70))
+  load = Load(registered, retirements)
   expect load.earliest_fit(share(1, 100)) == 70
   expect load.fits_at(70, share(1, 1)) and not load.fits_at(69, share(1, 100))
 }
@@ -27,16 +27,17 @@ test "nothing fits before the end of a task that was forgotten" {
 // Since 1/(n (n + 1)) = 1/n - 1/(n + 1), the load at time t is 1/t - 1/last.
 test "a load of many unlike fractions is exact" {
   (first, middle, last) = (3_000_000_000, 3_000_000_020, 3_000_000_050)
-  var registered = Utilization.zero(), retirements = Retirements()
+  var registered = TaskSet(), retirements = Retirements()
   for n in first..middle {
     retirements.add(Retired { task: task(1, n * (n + 1)), end: n + 1 })
   }
 
-  for n in middle..last { registered = registered.plus(task(1, n * (n + 1))) }
+  for n in middle..last {
+    expect registered.add_if_fits(task(1, n * (n + 1)), share(1, 2))
+  }
 
   time = each(first + 1..middle)
   bandwidth = share(time * last - last + time, time * last)
   expect Load(registered, retirements).earliest_fit(bandwidth) == time
-  expect Load(registered.plus(task(1, Int.max_value())), retirements).earliest_fit(bandwidth)
-    == time + 1
+  expect Load(registered, retirements, task(1, Int.max_value())).earliest_fit(bandwidth) == time + 1
 }

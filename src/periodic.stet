@@ -72,13 +72,29 @@ fn divide(number: Integer, period: Period) -> Integer {
   take division.quotient
 }
 
-pub fn Utilization.fits_beside(self, bandwidth: Bandwidth) -> Bool {
+fn Utilization.fits_beside(self, bandwidth: Bandwidth) -> Bool {
   rest = bandwidth.denominator - bandwidth.numerator
   @numerator.mul_int(bandwidth.denominator).compare(@denominator.mul_int(rest)) <= 0
 }
 
 // Whether this, `other` and `bandwidth` add up to at most one.
 pub fn Utilization.fits_with(self, other: Utilization, bandwidth: Bandwidth) -> Bool {
+  // Multiplying two long numbers takes milliseconds, and only a near tie needs all their bits.
+  (low, high) = @bounds()
+  (other_low, other_high) = other.bounds()
+  if high.fits_exactly_with(other_high, bandwidth) { return true }
+  low.fits_exactly_with(other_low, bandwidth) and @fits_exactly_with(other, bandwidth)
+}
+
+// Two fractions of about 256 bits or less, which this one lies between.
+fn Utilization.bounds(self) -> (Utilization, Utilization) {
+  shift = max(@denominator.magnitude.bit_length() - 256, 0)
+  (numerator, denominator) = (@numerator.shr(shift), @denominator.shr(shift))
+  low = Utilization { numerator, denominator: denominator.add_int(1) }
+  (low, Utilization { numerator: numerator.add_int(1), denominator })
+}
+
+fn Utilization.fits_exactly_with(self, other: Utilization, bandwidth: Bandwidth) -> Bool {
   rest = bandwidth.denominator - bandwidth.numerator
   room = other.denominator.mul_int(rest).sub(other.numerator.mul_int(bandwidth.denominator))
   whole = other.denominator.mul_int(bandwidth.denominator)

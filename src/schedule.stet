@@ -123,7 +123,7 @@ pub fn Schedule.register(
 
 // When a new task may start, if it fits beside the registered ones and the bandwidth.
 fn Schedule.start_for(self, task: Task) -> Micros {
-  load = Load(@registered.total.plus(task), @retirements)
+  load = Load(@registered, @retirements, task)
   max(load.earliest_fit(@bandwidth), @lowerings.start_for(load))
 }
 
@@ -237,7 +237,7 @@ pub fn Schedule.set_bandwidth(edit self, bandwidth: Bandwidth) fails Refusal {
     @lowerings.add(Lowering { old_bandwidth: @bandwidth, last_deadline: @last_deadline })
   } else if @bandwidth.is_less_than(bandwidth) {
     // The next job may have the new bandwidth from the last deadline on.
-    time = Load(@registered.total, @retirements).earliest_fit(bandwidth)
+    time = Load(@registered, @retirements).earliest_fit(bandwidth)
     if time > @last_deadline { fail Refusal.held(time) }
   }
 
