@@ -3,7 +3,8 @@ part proofs/starts
 
 import bytes { Bytes }
 import ./load { Load }
-import ./periodic { Task, TaskList, fit_beside }
+import ./proofs/shares { Instant }
+import ./retired
 import ./units { Bandwidth, Micros }
 
 // The jobs that are due by `last_deadline` may still need `old_bandwidth`.
@@ -11,28 +12,38 @@ pub data Lowering { old_bandwidth: Bandwidth, last_deadline: Micros }
 
 pub Lowering is Bytes
 
-// The last deadline at the latest lowering whose old bandwidth the tasks don't fit beside, or 0.
-pub spec fn start_after(lowerings: [Lowering], tasks: [Task]) -> Int {
-  claim result == 0 or lowerings.any(lowering => lowering.last_deadline == result)
+// The highest old bandwidth of the lowerings whose last deadlines are after `time`, or 0.
+pub spec fn old_share_at(lowerings: [Lowering], time: Int) -> Int {
+  claim result >= 0
+  claim every lowering in lowerings {
+    lowering.last_deadline <= time or lowering.old_bandwidth.share() <= result
+  }
+
+  claim result == 0 or any lowering in lowerings {
+    lowering.last_deadline > time and lowering.old_bandwidth.share() == result
+  }
 
   latest = lowerings.last() else return 0
-  if not fit_beside(tasks, latest.old_bandwidth) { return latest.last_deadline }
-  start_after(lowerings[..lowerings.size - 1], tasks)
+  earlier = old_share_at(lowerings[..lowerings.size - 1], time)
+  if latest.last_deadline > time { max(earlier, latest.old_bandwidth.share()) } else { earlier }
 }
 
 pub spec fn give_same_starts(first: [Lowering], second: [Lowering]) -> Bool {
   opaque
 
-  every list: TaskList {
-    start_after(first, list.tasks) == start_after(second, list.tasks)
+  every instant: Instant {
+    old_share_at(first, instant.time) == old_share_at(second, instant.time)
   }
 }
 
 // A lowering is dropped once a later one has an old bandwidth that's at least as high, since it can
 // then decide no start. So those that a task has to wait for come first, and are found by halving.
 pub type Lowerings { pub readonly kept: List<Lowering> = [] }
-  claim every i in 1..@kept.size {
-    @kept[i].old_bandwidth.is_less_than(@kept[i - 1].old_bandwidth)
+  claim every j in 0..@kept.size {
+    every i in 0..j {
+      @kept[j].old_bandwidth.share() < @kept[i].old_bandwidth.share()
+        and @kept[i].last_deadline <= @kept[j].last_deadline
+    }
   }
 
 pub fn Lowerings.new() -> Lowerings { Lowerings {} }
@@ -45,6 +56,7 @@ pub spec fn Lowerings.follows(self, earlier: Lowerings, latest: Lowering) -> Boo
 }
 
 pub fn Lowerings.add(edit self, lowering: Lowering) {
+  proved require @latest_deadline() <= lowering.last_deadline
   claim @follows(old self, lowering)
 
   // Those that were kept are all kept again when a snapshot is loaded.
@@ -69,6 +81,12 @@ pub fn Lowerings.latest_deadline(self) -> Micros { @kept.last()?.last_deadline e
 // The earliest time at which the load fits beside the old bandwidth of each lowering whose last
 // deadline is after that time.
 pub fn Lowerings.start_for(self, load: Load) -> Micros {
+  claim every time: Micros {
+    if load.leaves_room(0, time) {
+      load.leaves_room(old_share_at(@kept, time), time) == (time >= result)
+    }
+  }
+
   // A task waits out the lowerings that it doesn't fit beside even at their last deadlines.
   count = @kept.partition_point(lowering => {
     not load.fits_at(lowering.last_deadline, lowering.old_bandwidth)
@@ -76,7 +94,24 @@ pub fn Lowerings.start_for(self, load: Load) -> Micros {
 
   waited = if count == 0 { 0 } else { @kept[count - 1].last_deadline }
 
+  prove every time: Micros {
+    if time < waited { not load.leaves_room(old_share_at(@kept, time), time) }
+  } by {
+    retired.held_only_falls(load.retirements.remembered, time, waited)
+  }
+
   // Of the others, the first has the highest old bandwidth.
   next = @kept.get(count) else return waited
+  prove load.leaves_room(next.old_bandwidth.share(), next.last_deadline)
+  prove every time: Micros {
+    if time >= waited { old_share_at(@kept, time) <= next.old_bandwidth.share() }
+  }
+
+  prove every time: Micros {
+    if time >= next.last_deadline { load.leaves_room(next.old_bandwidth.share(), time) }
+  } by {
+    retired.held_only_falls(load.retirements.remembered, next.last_deadline, time)
+  }
+
   max(waited, load.earliest_fit(next.old_bandwidth))
 }

@@ -1,8 +1,11 @@
 // The periodic tasks, and their exact total utilization.
+part proofs/sums
+
 import big { Integer }
 import bytes { Bytes }
 import ./client { Client }
 import ./deadline
+import ./proofs/shares { parts, whole }
 import ./units { Bandwidth, Micros, Period, TaskName }
 
 pub data Task {
@@ -15,12 +18,15 @@ pub data Task {
 
 pub Task is Bytes
 
+pub spec fn Task.share(self) -> Int { parts(@cost, @period) }
+
+pub spec fn total_share(tasks: [Task]) -> Int { tasks.sum(task => task.share()) }
+
 pub fn Task.uses_more_than(self, other: Task) -> Bool {
+  claim result == (@share() > other.share())
+
   i128(@cost) * other.period > i128(other.cost) * @period
 }
-
-// This lets a claim range over all lists of tasks.
-pub spec data TaskList { tasks: [Task] }
 
 // These two are the sum of each task's cost / period, as a fraction that isn't reduced.
 pub spec fn sum_denominator(tasks: [Task]) -> Int {
@@ -40,6 +46,21 @@ pub spec fn sum_numerator(tasks: [Task]) -> Int {
 
 // Whether the tasks' utilizations and `bandwidth` add up to at most one.
 pub spec fn fit_beside(tasks: [Task], bandwidth: Bandwidth) -> Bool {
+  opaque
+
+  claim result == (total_share(tasks) + bandwidth.share() <= whole()) by {
+    sum_is_total_share(tasks)
+    fractions_fit(
+      sum_numerator(tasks),
+      sum_denominator(tasks),
+      total_share(tasks),
+      bandwidth.numerator,
+      bandwidth.denominator,
+      bandwidth.share(),
+      whole(),
+    )
+  }
+
   sum_numerator(tasks) * bandwidth.denominator + bandwidth.numerator * sum_denominator(tasks)
     <= sum_denominator(tasks) * bandwidth.denominator
 }
@@ -48,26 +69,75 @@ pub spec fn fit_beside(tasks: [Task], bandwidth: Bandwidth) -> Bool {
 // reduced, which keeps each step linear in its size: at most 8 bytes a task, above and below.
 pub type Utilization { numerator: Integer, denominator: Integer }
 
+pub spec fn Utilization.share(self) -> Int {
+  opaque
+
+  if @denominator.value() >= 1 { @numerator.value() * whole() / @denominator.value() } else { 0 }
+}
+
+// Whether `share` has rounded nothing, which is so for any sum of tasks.
+pub spec fn Utilization.is_exact(self) -> Bool {
+  opaque
+
+  @numerator.value() >= 0
+    and @denominator.value() >= 1
+    and @numerator.value() * whole() == @share() * @denominator.value()
+}
+
+spec fn Utilization.is_sum_of(self, tasks: [Task]) -> Bool {
+  @numerator.value() == sum_numerator(tasks) and @denominator.value() == sum_denominator(tasks)
+}
+
+spec fn Utilization.is_at_most(self, other: Utilization) -> Bool {
+  @denominator.value() >= 1
+    and other.denominator.value() >= 1
+    and @numerator.value() * other.denominator.value()
+      <= other.numerator.value() * @denominator.value()
+}
+
+spec fn fit_together(first: Utilization, second: Utilization, bandwidth: Bandwidth) -> Bool {
+  opaque
+
+  (a, b) = (first.numerator.value(), first.denominator.value())
+  (c, d) = (second.numerator.value(), second.denominator.value())
+  (a * d + c * b) * bandwidth.denominator + bandwidth.numerator * b * d
+    <= b * d * bandwidth.denominator
+}
+
 pub fn Utilization.zero() -> Utilization {
+  claim result.is_sum_of([]) and result.is_exact() and result.share() == 0
+
   Utilization { numerator: Integer.from_int(0), denominator: Integer.from_int(1) }
 }
 
 pub fn Utilization.plus(self, task: Task) -> Utilization {
+  claim result.numerator.value()
+    == @numerator.value() * task.period + task.cost * @denominator.value()
+  claim result.denominator.value() == @denominator.value() * task.period
+  claim if @is_exact() {
+    result.is_exact() and result.share() == @share() + task.share()
+  } by {
+    fractions_add(
+      @numerator.value(),
+      @denominator.value(),
+      @share(),
+      task.cost,
+      task.period,
+      task.share(),
+      whole(),
+    )
+    result.has_share(@share() + task.share())
+  }
+
   Utilization {
     numerator: @numerator.mul_int(task.period).add(@denominator.mul_int(task.cost)),
     denominator: @denominator.mul_int(task.period),
   }
 }
 
-// Undoes `plus`, for a task that's in the sum. Both divisions are then exact, so the numbers shrink
-// again, and nothing has to be added up afresh.
-fn Utilization.minus(self, task: Task) -> Utilization {
-  denominator = divide(@denominator, task.period)
-  numerator = divide(@numerator.sub(denominator.mul_int(task.cost)), task.period)
-  Utilization { numerator, denominator }
-}
-
 fn divide(number: Integer, period: Period) -> Integer {
+  claim result.value() * period <= number.value() < (result.value() + 1) * period
+
   division = number.div_rem_floor(Integer.from_int(period)) else panic("a period isn't 0")
   take division.quotient
 }
@@ -79,26 +149,48 @@ fn Utilization.fits_beside(self, bandwidth: Bandwidth) -> Bool {
 
 // Whether this, `other` and `bandwidth` add up to at most one.
 pub fn Utilization.fits_with(self, other: Utilization, bandwidth: Bandwidth) -> Bool {
+  proved require @is_exact(), other.is_exact()
+  claim result == (@share() + other.share() + bandwidth.share() <= whole())
+
   // Multiplying two long numbers takes milliseconds, and only a near tie needs all their bits.
   (low, high) = @bounds()
   (other_low, other_high) = other.bounds()
+  proof fit_as_shares(self, other, bandwidth)
+  proof smaller_fits(self, high, other_high, bandwidth)
+  proof smaller_fits(other, other_high, self, bandwidth)
+  proof smaller_fits(low, self, other, bandwidth)
+  proof smaller_fits(other_low, other, low, bandwidth)
   if high.fits_exactly_with(other_high, bandwidth) { return true }
   low.fits_exactly_with(other_low, bandwidth) and @fits_exactly_with(other, bandwidth)
 }
 
 // Two fractions of about 256 bits or less, which this one lies between.
 fn Utilization.bounds(self) -> (Utilization, Utilization) {
+  proved require @is_exact()
+  claim result.0.is_at_most(self) and @is_at_most(result.1)
+
   shift = max(@denominator.magnitude.bit_length() - 256, 0)
   (numerator, denominator) = (@numerator.shr(shift), @denominator.shr(shift))
+  proof big.power_of_two_is_monotonic(shift, @denominator.magnitude.bit_length() - 1)
+  prove big.power(2, shift) <= @denominator.value()
+  proof cutting_gives_bounds(
+    @numerator.value(),
+    @denominator.value(),
+    numerator.value(),
+    denominator.value(),
+    big.power(2, shift),
+  )
   low = Utilization { numerator, denominator: denominator.add_int(1) }
   (low, Utilization { numerator: numerator.add_int(1), denominator })
 }
 
 fn Utilization.fits_exactly_with(self, other: Utilization, bandwidth: Bandwidth) -> Bool {
+  claim result == fit_together(self, other, bandwidth)
+
   rest = bandwidth.denominator - bandwidth.numerator
   room = other.denominator.mul_int(rest).sub(other.numerator.mul_int(bandwidth.denominator))
-  whole = other.denominator.mul_int(bandwidth.denominator)
-  @numerator.mul(whole).compare(@denominator.mul(room)) <= 0
+  scale = other.denominator.mul_int(bandwidth.denominator)
+  @numerator.mul(scale).compare(@denominator.mul(room)) <= 0
 }
 
 pub type TaskSet { pub readonly tasks: List<Task>, pub readonly total: Utilization }
@@ -117,12 +209,25 @@ pub fn TaskSet.fits_beside(self, bandwidth: Bandwidth) -> Bool {
   @total.fits_beside(bandwidth)
 }
 
+// Both divisions are exact, so the numbers shrink again, and nothing has to be added up afresh.
+fn TaskSet.total_without(self, at: Int) -> Utilization {
+  require 0 <= at < @tasks.size
+  claim result.is_sum_of(@tasks.without(at))
+
+  task = @tasks[at]
+  proof sum_splits(@tasks, at)
+  denominator = divide(@total.denominator, task.period)
+  prove denominator.value() == sum_denominator(@tasks.without(at))
+  numerator = divide(@total.numerator.sub(denominator.mul_int(task.cost)), task.period)
+  Utilization { numerator, denominator }
+}
+
 // Whether `task` would fit beside `bandwidth` and the others, in place of the one at `at`.
 pub fn TaskSet.has_room_instead(self, at: Int, task: Task, bandwidth: Bandwidth) -> Bool {
   require 0 <= at < @tasks.size
   claim result == fit_beside(@tasks.without(at) + [task], bandwidth)
 
-  @total.minus(@tasks[at]).plus(task).fits_beside(bandwidth)
+  @total_without(at).plus(task).fits_beside(bandwidth)
 }
 
 // The total utilization in millionths, rounded up. It's only for display.
@@ -151,7 +256,7 @@ pub fn TaskSet.remove(edit self, at: Int) -> Task {
   require 0 <= at < @tasks.size
   claim result == (old @tasks)[at] and @tasks == (old @tasks).without(at)
 
-  @total = @total.minus(@tasks[at])
+  @total = @total_without(at)
   @tasks.remove(at)
 }
 
@@ -178,6 +283,13 @@ pub proof fn sum_ignores_owner(tasks: [Task], at: Int, owner: Client?) {
 
   last = tasks.size - 1
   if at < last { sum_ignores_owner(tasks[..last], at, owner) }
+}
+
+pub proof fn TaskSet.total_is_exact(self) {
+  claim @total.is_exact() and @total.share() == total_share(@tasks)
+
+  sum_is_total_share(@tasks)
+  @total.has_share(total_share(@tasks))
 }
 
 // The total depends on nothing but the tasks.

@@ -1,6 +1,9 @@
 // The tasks that have been retired, which hold their shares until their ends.
+part proofs/held
+
 import bytes { Bytes }
 import ./periodic { Task }
+import ./proofs/shares { whole }
 import ./units { Micros }
 
 // This bounds the time that it takes to work out the load.
@@ -10,6 +13,13 @@ const max_remembered = 1_000
 pub data Retired { task: Task, end: Micros }
 
 pub Retired is Bytes
+
+// The shares of the tasks whose ends are after `time`.
+pub spec fn held_at(tasks: [Retired], time: Int) -> Int {
+  claim result >= 0
+
+  tasks.sum(retired => if retired.end > time { retired.task.share() } else { 0 })
+}
 
 pub type Retirements {
   // By end, and then in order of retirement.
@@ -24,7 +34,33 @@ pub type Retirements {
 
 pub fn Retirements.new(forgotten_end: Micros = 0) -> Retirements { Retirements { forgotten_end } }
 
+// Whether `share` fits beside the tasks that are still held at `time`.
+pub spec fn Retirements.leave_room(self, share: Int, time: Int) -> Bool {
+  time >= @forgotten_end and held_at(@remembered, time) + share <= whole()
+}
+
+// Whether these are the earlier ones and `latest`, less the first of them if that's one too many.
+pub spec fn Retirements.follows(self, earlier: Retirements, latest: Retired) -> Bool {
+  opaque
+
+  at = earlier.remembered.count(retired => retired.end <= latest.end)
+  all = earlier.remembered[..at] + [latest] + earlier.remembered[at..]
+  if all.size <= max_remembered {
+    @remembered == all and @forgotten_end == earlier.forgotten_end
+  } else {
+    @remembered == all[1..] and @forgotten_end == max(earlier.forgotten_end, all[0].end)
+  }
+}
+
 pub fn Retirements.add(edit self, retired: Retired) {
+  claim @follows(old self, retired)
+
+  // Those that were remembered are all remembered again when a snapshot is loaded.
+  claim if (old @remembered).size < max_remembered
+      and (old @remembered).all(other => other.end <= retired.end) {
+    @remembered == old @remembered + [retired] and @forgotten_end == old @forgotten_end
+  }
+
   @remembered.insert(@count_ended(retired.end), retired)
   if @remembered.size > max_remembered {
     @forgotten_end = max(@forgotten_end, @remembered.remove(0).end)
@@ -33,10 +69,16 @@ pub fn Retirements.add(edit self, retired: Retired) {
 
 // How many of the remembered tasks have ended by `time`.
 pub fn Retirements.count_ended(self, time: Micros) -> Size {
+  claim result == @remembered.count(retired => retired.end <= time)
+  claim result <= @remembered.size
+    and every i in 0..@remembered.size { (i < result) == (@remembered[i].end <= time) }
+
   @remembered.partition_point(retired => retired.end <= time)
 }
 
 // The latest end of any task that was retired, or 0.
 pub fn Retirements.latest_end(self) -> Micros {
+  claim result >= @forgotten_end and held_at(@remembered, result) == 0
+
   max(@forgotten_end, @remembered.last()?.end else 0)
 }

@@ -6,8 +6,8 @@ import server/state_machine
 import ./client { Client }
 import ./deadline
 import ./load { Load }
-import ./lowerings { Lowering, Lowerings, start_after }
-import ./periodic { Task, TaskSet }
+import ./lowerings { Lowering, Lowerings, old_share_at }
+import ./periodic { Task, TaskSet, total_share }
 import ./retired { Retired, Retirements }
 import ./units { Bandwidth, MaxAdvance, Micros, Period, TaskName, whole_processor }
 
@@ -47,11 +47,27 @@ pub type Schedule {
   // The tasks and the reserved bandwidth never add up to more than one.
   claim periodic.fit_beside(@registered.tasks, @bandwidth)
 
+  claim @lowerings.latest_deadline() <= @last_deadline
+
   // Deadlines never decrease. For `restore`, see the claim on `reloaded`.
   claim every method except [restore] { @last_deadline >= old @last_deadline }
 
 pub fn Schedule.new(bandwidth: Bandwidth) -> Schedule {
   Schedule { bandwidth, registered: TaskSet() }
+}
+
+// Whether `share` fits beside the load at `time`.
+pub spec fn Schedule.has_room_at(self, share: Int, time: Int) -> Bool {
+  @retirements.leave_room(total_share(@registered.tasks) + share, time)
+}
+
+// The most that the bandwidth is, or was at a lowering whose last deadline is after `time`.
+pub spec fn Schedule.reserved_at(self, time: Int) -> Int {
+  max(@bandwidth.share(), old_share_at(@lowerings.kept, time))
+}
+
+pub spec fn Schedule.load_fits_at(self, time: Int) -> Bool {
+  @has_room_at(@reserved_at(time), time)
 }
 
 // Returns the task's start time. If its owner registers the same task again, that gives the same
@@ -87,8 +103,8 @@ pub fn Schedule.register(
     fails :overload
   } else {
     succeeds and @registered.tasks == before + [Task { ..wanted, start: result }] and match wait {
-      :as_needed => result == start_after(@lowerings.kept, @registered.tasks)
-      :always => result == @earliest_start()
+      :as_needed => every time: Micros { (time >= result) == @load_fits_at(time) }
+      :always => result == @earliest_start() and @load_fits_at(result)
     }
   }
 
@@ -116,13 +132,19 @@ pub fn Schedule.register(
     :always => @earliest_start()
   }
 
-  proof lowerings.start_ignores_start(@lowerings.kept, before, wanted, task.start)
+  proof @lowerings.are_over(@earliest_start())
   if not @registered.add_if_fits(task, @bandwidth) { fail Refusal.overload }
   task.start
 }
 
 // When a new task may start, if it fits beside the registered ones and the bandwidth.
 fn Schedule.start_for(self, task: Task) -> Micros {
+  claim if periodic.fit_beside(@registered.tasks + [task], @bandwidth) {
+    every time: Micros {
+      (time >= result) == @has_room_at(task.share() + @reserved_at(time), time)
+    }
+  }
+
   load = Load(@registered, @retirements, task)
   max(load.earliest_fit(@bandwidth), @lowerings.start_for(load))
 }
@@ -140,6 +162,24 @@ pub fn Schedule.retire(
   end: Micros,
   max_advance: MaxAdvance,
 ) fails Refusal {
+  spec before = old @registered.tasks
+  claim if before.find_where(task => task.name == name) is some(at) {
+    if sender.role is :node and before[at].owner != sender {
+      fails :denied
+    } else if @last_deadline > 0 and end > @last_deadline + max_advance {
+      fails :far
+    } else {
+      succeeds
+        and @registered.tasks == before.without(at)
+        and @retirements.follows(old @retirements, Retired { task: before[at], end })
+    }
+  } else {
+    fails :missing
+  }
+
+  claim identical(self, Schedule { ..old self, registered: @registered, retirements: @retirements })
+  claim if fails { identical(self, old self) }
+
   at = @find_to_change(sender, name)
   if @is_too_far(end, max_advance) { fail Refusal.far }
   @retirements.add(Retired { task: @registered.remove(at), end })
@@ -157,6 +197,37 @@ pub fn Schedule.replace(
   end: Micros,
   max_advance: MaxAdvance,
 ) -> Micros fails Refusal {
+  spec before = old @registered.tasks
+  claim if before.find_where(task => task.name == name) is some(at) {
+    known = before[at]
+    wanted = Task { ..known, cost, period }
+    if sender.role is :node and known.owner != sender {
+      fails :denied
+    } else if wanted == known {
+      succeeds and result == known.start and identical(self, old self)
+    } else if @last_deadline > 0 and end > @last_deadline + max_advance {
+      fails :far
+    } else if not periodic.fit_beside(before.without(at) + [wanted], @bandwidth) {
+      fails :overload
+    } else {
+      succeeds
+        and @registered.tasks == before.without(at) + [Task { ..wanted, start: result }]
+        and @retirements.follows(old @retirements, Retired { task: known, end })
+        and every time: Micros {
+          is_in_old_share = wanted.share() <= known.share() and time >= known.start
+          (time >= result) == (time >= end and (@load_fits_at(time) or is_in_old_share))
+        }
+    }
+  } else {
+    fails :missing
+  }
+
+  claim identical(self, Schedule { ..old self, registered: @registered, retirements: @retirements })
+  claim if fails { identical(self, old self) }
+
+  // A panic here would end the whole server. The only recursion is in big's arithmetic.
+  claim never panics except ["deep recursion"]
+
   at = @find_to_change(sender, name)
   known = @registered.tasks[at]
   if known.cost == cost and known.period == period { return known.start }
@@ -205,7 +276,7 @@ pub fn Schedule.admit_job(
   claim if succeeds { deadline.is_exact(result, earliest, cost, @bandwidth) }
   claim if succeeds { @last_deadline == result }
   claim @bandwidth == old @bandwidth and @lowerings == old @lowerings
-  claim identical(@registered, old @registered)
+  claim identical(@registered, old @registered) and @retirements == old @retirements
   claim if fails { identical(self, old self) }
 
   due = deadline.after(max(arrival, @last_deadline), cost, @bandwidth) else fail Refusal.range
@@ -219,8 +290,18 @@ pub fn Schedule.admit_job(
 
 // Jobs that are already admitted keep their deadlines.
 pub fn Schedule.set_bandwidth(edit self, bandwidth: Bandwidth) fails Refusal {
-  claim succeeds == periodic.fit_beside(@registered.tasks, bandwidth)
-  claim succeeds or fails :overload
+  claim if not periodic.fit_beside(@registered.tasks, bandwidth) {
+    fails :overload
+  } else if (old @bandwidth).is_less_than(bandwidth)
+      and not @has_room_at(bandwidth.share(), @last_deadline) {
+    fails :held(until)
+      and every time: Micros { (time >= until) == @has_room_at(bandwidth.share(), time) }
+  } else {
+    succeeds
+  }
+
+  // An equal or lower bandwidth is always accepted.
+  claim succeeds or (old @bandwidth).is_less_than(bandwidth)
   claim if succeeds { @bandwidth == bandwidth }
   claim if @bandwidth.is_less_than(old @bandwidth) {
     lowering = Lowering { old_bandwidth: old @bandwidth, last_deadline: @last_deadline }
@@ -230,6 +311,7 @@ pub fn Schedule.set_bandwidth(edit self, bandwidth: Bandwidth) fails Refusal {
   }
 
   claim @last_deadline == old @last_deadline and identical(@registered, old @registered)
+  claim @retirements == old @retirements
   claim if fails { identical(self, old self) }
 
   if not @registered.fits_beside(bandwidth) { fail Refusal.overload }
@@ -304,7 +386,7 @@ pub Schedule is state_machine.InRows {
       :head(bandwidth, last_deadline) => {
         self = Schedule { bandwidth, last_deadline, registered: TaskSet() }
       }
-      :lowering(lowering) => @lowerings.add(lowering)
+      :lowering(lowering) => @restore_lowering(lowering)
       :task(task) => {
         if not @registered.add_if_fits(task, @bandwidth) { panic("the saved tasks don't fit") }
       }
@@ -313,8 +395,19 @@ pub Schedule is state_machine.InRows {
       :job(job) => @recent_jobs.push_back(job)
       :reservation(bandwidth, last_deadline, earliest_start) => {
         self = Schedule { bandwidth, last_deadline, registered: TaskSet() }
-        @lowerings.add(Lowering { old_bandwidth: whole_processor, last_deadline: earliest_start })
+        @restore_lowering(Lowering {
+          old_bandwidth: whole_processor,
+          last_deadline: earliest_start,
+        })
       }
     }
   }
+}
+
+fn Schedule.restore_lowering(edit self, lowering: Lowering) {
+  if not (@lowerings.latest_deadline() <= lowering.last_deadline <= @last_deadline) {
+    panic("the saved lowerings are out of order")
+  }
+
+  @lowerings.add(lowering)
 }

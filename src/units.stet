@@ -1,5 +1,6 @@
 // The quantities that requests are made of.
 import bytes { Bytes }
+import ./proofs/shares
 
 // A time or a length of time, in microseconds. The clients choose when time 0 is.
 pub type Micros = Int where it >= 0
@@ -19,8 +20,11 @@ pub Bandwidth is Bytes
 
 pub const whole_processor = Bandwidth { numerator: 1, denominator: 1 }
 
+pub spec fn Bandwidth.share(self) -> Int { shares.parts(@numerator, @denominator) }
+
 pub fn Bandwidth.is_less_than(self, other: Bandwidth) -> Bool {
   claim result == (@numerator * other.denominator < other.numerator * @denominator)
+  claim result == (@share() < other.share())
 
   i128(@numerator) * other.denominator < i128(other.numerator) * @denominator
 }

@@ -2,24 +2,28 @@
 // restarts. The server doesn't call this.
 part of engine
 
-import /src/lowerings { Lowering, give_same_starts, start_after }
+import /src/lowerings { Lowering, give_same_starts, old_share_at }
+import /src/retired { Retired, Retirements }
 import /src/schedule { Job }
 import ./on_time
-import ./windows
+import ./shares { Instant }
+import ./windows { Turn }
 
 // A restart after a crash isn't an event, since it only runs the logged commands again.
 pub type Event =
   | command(Command)
   | restart_from_snapshot(initial_bandwidth: Bandwidth)
-  // The snapshot is one from before old bandwidths were saved.
+  // The snapshot is one from before old bandwidths were saved, and so before any retirement.
   | upgrade(initial_bandwidth: Bandwidth)
 
-// What clients asked for and were told, in order of admission. Unlike a Schedule, it has every job
-// and every lowering.
+// What clients asked for and were told, in order of admission. Unlike a Schedule, it has every job,
+// every retired task and every lowering.
 pub data Promises {
   bandwidth: Bandwidth,
   tasks: List<Task> = [],
+  retired: List<Retired> = [],
   jobs: List<Job> = [],
+  turns: List<Turn> = [],
   lowerings: List<Lowering> = [],
 }
 
@@ -32,8 +36,27 @@ fn Promises.record(edit self, command: Command, answer: Answer) {
         @record_task(Task { name, cost, period, start, owner })
     (:register(name, cost, period), :start(start)) =>
       @record_task(Task { name, cost, period, start })
-    (:admit_job_within(_, arrival, cost) | :admit_job(arrival, cost), :deadline(deadline)) =>
+    (:admit_job_within(_, arrival, cost) | :admit_job(arrival, cost), :deadline(deadline)) => {
+      @turns.push(Turn {
+        from: max(arrival, @last_deadline()),
+        until: deadline,
+        bandwidth: @bandwidth,
+      })
+
       @jobs.push(Job { arrival, cost, deadline })
+    }
+    (:retire_task(_, _, name, end), :done) => {
+      at = @tasks.find_where(task => task.name == name) else return
+      @retired.push(Retired { task: @tasks.remove(at), end })
+    }
+    (:replace_task(_, _, name, cost, period, end), :start(start)) => {
+      at = @tasks.find_where(task => task.name == name) else return
+      task = Task { ..@tasks[at], cost, period, start }
+      if task != @tasks[at] {
+        @retired.push(Retired { task: @tasks.remove(at), end })
+        @tasks.push(task)
+      }
+    }
     (:set_bandwidth(bandwidth), :done) => {
       if bandwidth.is_less_than(@bandwidth) {
         @lowerings.push(Lowering { old_bandwidth: @bandwidth, last_deadline: @last_deadline() })
@@ -56,17 +79,22 @@ fn Promises.record_task(edit self, task: Task) {
 }
 
 pub fn promises_after(initial_bandwidth: Bandwidth, events: [Event]) -> Promises {
-  // No task or job that was admitted misses its deadline, on the processor of processor.stet.
-  claim on_time.meet_every_deadline(result.tasks, result.jobs)
+  // No task or job that was admitted misses its deadline, on the processor of processor.stet, so
+  // long as retired tasks keep to their ends.
+  claim on_time.meet_every_deadline(windows.terms(result.tasks, result.retired), result.jobs)
+
+  // A retired task's share goes to no other task or job before its end, even if it's forgotten.
+  claim windows.share_nothing_twice(result.tasks, result.retired, result.turns)
 
   // Deadlines never decrease in order of admission, even across restarts.
   claim are_in_order(result.jobs)
 
-  // No name is confirmed with two different costs, periods or starts, or for two clients.
+  // Until it's retired, no name is confirmed with two different costs, periods or starts, or for
+  // two clients.
   claim have_distinct_names(result.tasks)
 
   // Every window of time has room for the tasks and the jobs that were admitted.
-  claim windows.all_have_room(result.tasks, result.jobs)
+  claim windows.all_have_room(windows.terms(result.tasks, result.retired), result.jobs)
 
   var schedule = Schedule(initial_bandwidth), promises = Promises { bandwidth: initial_bandwidth }
 
@@ -83,19 +111,21 @@ pub fn promises_after(initial_bandwidth: Bandwidth, events: [Event]) -> Promises
         schedule = schedule.reloaded(bandwidth)
 
         // Nothing has changed, which is a special case of a raise.
-        proof windows.after_raise(saved, schedule, promises.jobs)
+        proof windows.after_raise(saved, schedule, promises.retired, promises.turns)
       }
+      :upgrade(_) if schedule.retirements != Retirements() => {}
       :upgrade(bandwidth) => {
         spec saved = schedule
         schedule = schedule.upgraded(bandwidth)
         last_deadline = promises.lowerings.last()?.last_deadline else 0
         promises.lowerings = [Lowering { old_bandwidth: units.whole_processor, last_deadline }]
-        proof windows.after_upgrade(saved, schedule, promises.jobs)
+        proof windows.after_upgrade(saved, schedule, promises.retired, promises.turns)
       }
     }
   }
 
-  proof on_time.room_is_enough(promises.tasks, promises.jobs)
+  proof windows.instants_add_up(schedule, promises.retired, promises.turns, promises.jobs)
+  proof on_time.room_is_enough(windows.terms(promises.tasks, promises.retired), promises.jobs)
   promises
 }
 
@@ -118,42 +148,71 @@ spec fn backs(schedule: Schedule, promises: Promises) -> Bool {
     and have_distinct_names(promises.tasks)
     and are_in_order(promises.jobs)
     and promises.jobs.all(job => job.deadline <= schedule.last_deadline)
-    and windows.covers(schedule, promises.jobs)
+    and windows.are_turns_of(promises.turns, promises.jobs)
+    and windows.covers(schedule, promises.retired, promises.turns)
 }
 
 fn apply_and_record(edit schedule: Schedule, edit promises: Promises, command: Command) {
   proved require backs(schedule, promises)
   claim backs(schedule, promises)
 
-  // A new task's start is the one that the whole history of lowerings gives it.
-  claim if command is :register_task(_, _, _, _)
-      and promises.tasks.size > (old promises.tasks).size {
-    promises.tasks[promises.tasks.size - 1].start == start_after(promises.lowerings, promises.tasks)
+  // A start goes by the lowerings that the schedule has kept, and by the retired tasks that it
+  // remembers. Those come to the same as the whole history, from the forgotten end on.
+  claim every instant: Instant {
+    time = instant.time
+    old_share_at(schedule.lowerings.kept, time) == old_share_at(promises.lowerings, time)
+      and (time < schedule.retirements.forgotten_end
+        or retired.held_at(schedule.retirements.remembered, time)
+          == retired.held_at(promises.retired, time))
   }
 
   spec earlier = promises.lowerings
   spec before = schedule
-  spec jobs = promises.jobs
+  spec ended = promises.retired
+  spec turns = promises.turns
   answer = apply(edit schedule, command) catch _ { return }
   promises.record(command, answer)
+  spec tasks = promises.tasks
   match command {
     :register_task(_, name, _, _) | :register_for(_, name, _, _) | :register(name, _, _) => {
-      proof lowerings.same_start(schedule.lowerings.kept, earlier, periodic.TaskList {
-        tasks: promises.tasks,
-      })
-
-      prove windows.covers(schedule, jobs) by {
+      prove windows.covers(schedule, ended, turns) by {
         if before.registered.tasks.find_where(task => task.name == name) is some(at) {
-          windows.after_owner(before, schedule, jobs, at, schedule.registered.tasks[at].owner)
+          windows.after_owner(before, schedule, ended, turns, at)
         } else {
-          windows.after_task(before, schedule, jobs, promises.tasks[promises.tasks.size - 1])
+          windows.after_task(before, schedule, ended, turns, tasks[tasks.size - 1])
         }
       }
     }
     :admit_job_within(_, _, _) | :admit_job(_, _) => {
-      proof windows.after_job(before, schedule, jobs, promises.jobs[jobs.size])
+      proof windows.after_job(before, schedule, ended, turns, promises.turns[turns.size])
     }
-    :retire_task(_, _, _, _) | :replace_task(_, _, _, _, _, _) => {}
+    :retire_task(_, _, name, _) => {
+      spec at = before.registered.tasks.find_where(task => task.name == name) else 0
+      proof windows.after_retirement(
+        before,
+        schedule,
+        ended,
+        turns,
+        at,
+        promises.retired[ended.size],
+      )
+    }
+    :replace_task(_, _, name, _, _, _) => {
+      spec at = before.registered.tasks.find_where(task => task.name == name) else 0
+      prove windows.covers(schedule, promises.retired, turns) by {
+        if promises.retired.size > ended.size {
+          windows.after_replacement(
+            before,
+            schedule,
+            ended,
+            turns,
+            at,
+            promises.retired[ended.size],
+            tasks[tasks.size - 1],
+          )
+        }
+      }
+    }
     :set_bandwidth(bandwidth) => {
       spec lowering = Lowering {
         old_bandwidth: before.bandwidth,
@@ -161,11 +220,11 @@ fn apply_and_record(edit schedule: Schedule, edit promises: Promises, command: C
       }
 
       proof lowerings.both_grow(before.lowerings.kept, earlier, lowering)
-      prove windows.covers(schedule, jobs) by {
+      prove windows.covers(schedule, ended, turns) by {
         if bandwidth.is_less_than(before.bandwidth) {
-          windows.after_lowering(before, schedule, jobs, lowering)
+          windows.after_lowering(before, schedule, ended, turns, lowering)
         } else {
-          windows.after_raise(before, schedule, jobs)
+          windows.after_raise(before, schedule, ended, turns)
         }
       }
     }

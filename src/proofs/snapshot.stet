@@ -6,11 +6,14 @@ part of schedule
 pub fn Schedule.reloaded(self, initial_bandwidth: Bandwidth) -> Schedule {
   claim result == self
 
-  // No snapshot that was saved is turned down because its tasks don't fit.
+  // No snapshot that was saved is turned down because its tasks don't fit, or its lowerings are out
+  // of order.
   claim never panics
 
   spec kept = @lowerings.kept
   spec tasks = @registered.tasks
+  spec remembered = @retirements.remembered
+  spec first_retired = 2 + kept.size + tasks.size
   spec jobs = @recent_jobs.items()
   rows = @rows()
   var loaded = Schedule(initial_bandwidth)
@@ -20,7 +23,10 @@ pub fn Schedule.reloaded(self, initial_bandwidth: Bandwidth) -> Schedule {
         and loaded.last_deadline == @last_deadline
         and loaded.lowerings.kept == kept[..min(at - 1, kept.size)]
         and loaded.registered.tasks == tasks[..min(max(at - 1 - kept.size, 0), tasks.size)]
-        and loaded.recent_jobs.items() == jobs[..max(at - 1 - kept.size - tasks.size, 0)]
+        and (at < first_retired or loaded.retirements.forgotten_end == @retirements.forgotten_end)
+        and loaded.retirements.remembered
+          == remembered[..min(max(at - first_retired, 0), remembered.size)]
+        and loaded.recent_jobs.items() == jobs[..max(at - first_retired - remembered.size, 0)]
     }
 
     if 1 <= at - @lowerings.kept.size <= @registered.tasks.size {
@@ -35,6 +41,7 @@ pub fn Schedule.reloaded(self, initial_bandwidth: Bandwidth) -> Schedule {
 }
 
 // Loads the rows that a build which saved no old bandwidths would have written for this schedule.
+// It had no retired tasks.
 pub fn Schedule.upgraded(self, initial_bandwidth: Bandwidth) -> Schedule {
   spec lowering = Lowering {
     old_bandwidth: whole_processor,
@@ -43,7 +50,7 @@ pub fn Schedule.upgraded(self, initial_bandwidth: Bandwidth) -> Schedule {
 
   claim result.lowerings.kept == [lowering]
   claim result.bandwidth == @bandwidth and result.last_deadline == @last_deadline
-  claim result.registered.tasks == @registered.tasks
+  claim result.registered.tasks == @registered.tasks and result.retirements == Retirements()
   claim never panics
 
   var loaded = Schedule(initial_bandwidth)
@@ -65,6 +72,8 @@ spec fn Schedule.saved_rows(self) -> [SavedRow] {
   [SavedRow.head(@bandwidth, @last_deadline)]
     + @lowerings.kept.map(lowering => SavedRow.lowering(lowering))
     + @registered.tasks.map(task => SavedRow.task(task))
+    + [SavedRow.forgotten(@retirements.forgotten_end)]
+    + @retirements.remembered.map(retired => SavedRow.retired(retired))
     + @recent_jobs.items().map(job => SavedRow.job(job))
 }
 

@@ -1,19 +1,10 @@
-// Lemmas about the start that a list of lowerings gives. The server doesn't call this.
+// Lemmas about the share that a list of lowerings keeps from tasks. The server doesn't call this.
 part of lowerings
 
 proof fn dropping_keeps_starts(kept: [Lowering], later: Lowering) {
   require kept.size > 0, not later.old_bandwidth.is_less_than(kept[kept.size - 1].old_bandwidth)
+  require kept[kept.size - 1].last_deadline <= later.last_deadline
   claim give_same_starts(kept[..kept.size - 1] + [later], kept + [later])
-}
-
-// A task's own start has no part in what it's given.
-pub proof fn start_ignores_start(lowerings: [Lowering], tasks: [Task], task: Task, start: Micros) {
-  claim start_after(lowerings, tasks + [Task { ..task, start }])
-    == start_after(lowerings, tasks + [task])
-
-  if lowerings.size > 0 {
-    start_ignores_start(lowerings[..lowerings.size - 1], tasks, task, start)
-  }
 }
 
 pub proof fn both_grow(first: [Lowering], second: [Lowering], lowering: Lowering) {
@@ -21,15 +12,17 @@ pub proof fn both_grow(first: [Lowering], second: [Lowering], lowering: Lowering
   claim give_same_starts(first + [lowering], second + [lowering])
 }
 
-pub proof fn same_start(first: [Lowering], second: [Lowering], list: TaskList) {
+pub proof fn same_old_share(first: [Lowering], second: [Lowering], instant: Instant) {
   require give_same_starts(first, second)
-  claim start_after(first, list.tasks) == start_after(second, list.tasks)
+  claim old_share_at(first, instant.time) == old_share_at(second, instant.time)
 }
 
-pub proof fn free_tasks_never_wait(lowerings: [Lowering], tasks: [Task]) {
-  claim if fit_beside(tasks, units.whole_processor) { start_after(lowerings, tasks) == 0 }
+pub proof fn old_share_only_falls(lowerings: [Lowering], earlier: Int, later: Int) {
+  require earlier <= later
+  claim old_share_at(lowerings, later) <= old_share_at(lowerings, earlier)
+}
 
-  if lowerings.size > 0 {
-    free_tasks_never_wait(lowerings[..lowerings.size - 1], tasks)
-  }
+pub proof fn Lowerings.are_over(self, time: Int) {
+  require time >= @latest_deadline()
+  claim old_share_at(@kept, time) == 0
 }

@@ -1,26 +1,307 @@
-// Proves that each change to the schedule leaves room, in every window of time, for the tasks and
-// for all the jobs that were ever admitted. It's only for proofs.
+// Proves that each change to the schedule leaves room, in every window of time, for all the tasks
+// and jobs that were ever admitted. It's only for proofs.
 //
-// Here a task uses its share evenly from its start, so that a window can be cut in two. Each lemma
-// cuts it where the new task or job begins: the first part had room already, and in the second the
-// jobs need no more than the share that the tasks leave.
-import /src/client { Client }
+// Here a task uses its share evenly from its start to its end, and a job uses the bandwidth during
+// its turn. Each change keeps what's in use at every instant to at most one, and a window is just
+// the sum of its instants.
 import /src/deadline { supplies }
-import /src/lowerings { Lowering, start_after }
-import /src/periodic { Task, TaskList, fit_beside, sum_denominator, sum_numerator, with_owner }
+import /src/lowerings { Lowering, old_share_at }
+import /src/periodic { Task, total_share }
 import ./processor { Window }
+import /src/retired { Retired, held_at }
 import /src/schedule { Job, Schedule }
-import /src/units { Bandwidth, whole_processor }
+import ./shares { Instant, whole }
+import /src/units { Bandwidth, Micros, whole_processor }
+
+// A job's turn begins at the later of its arrival and the previous deadline, and ends when it's
+// due.
+pub data Turn { from: Micros, until: Micros, bandwidth: Bandwidth }
+
+pub spec fn are_turns_of(turns: [Turn], jobs: [Job]) -> Bool {
+  turns.size == jobs.size and every i in 0..jobs.size {
+    jobs[i].arrival <= turns[i].from
+      and turns[i].until == jobs[i].deadline
+      and supplies(turns[i].bandwidth, turns[i].until - turns[i].from, jobs[i].cost)
+  }
+}
+
+// ## Instants
+
+spec fn registered_use(tasks: [Task], time: Int) -> Int {
+  tasks.sum(task => if task.start <= time { task.share() } else { 0 })
+}
+
+spec fn retired_use(ended: [Retired], time: Int) -> Int {
+  ended.sum(retired => if retired.task.start <= time < retired.end {
+    retired.task.share()
+  } else {
+    0
+  })
+}
+
+spec fn job_use(turns: [Turn], time: Int) -> Int {
+  turns.sum(turn => if turn.from <= time < turn.until { turn.bandwidth.share() } else { 0 })
+}
+
+// At no time do the tasks that have started and not ended, and the job whose turn it is, have more
+// than the whole processor between them.
+pub spec fn share_nothing_twice(tasks: [Task], ended: [Retired], turns: [Turn]) -> Bool {
+  opaque
+
+  every instant: Instant {
+    registered_use(tasks, instant.time)
+        + retired_use(ended, instant.time)
+        + job_use(turns, instant.time)
+      <= whole()
+  }
+}
+
+spec fn covers_at(schedule: Schedule, ended: [Retired], turns: [Turn], time: Int) -> Bool {
+  opaque
+
+  by_tasks = registered_use(schedule.registered.tasks, time) + retired_use(ended, time)
+  by_jobs = job_use(turns, time)
+
+  // From the last deadline on, the bandwidth is free for the next job. Before it, jobs use no more
+  // than a new task has to fit beside.
+  by_tasks + by_jobs <= whole()
+    and (time < schedule.last_deadline
+      or (by_jobs == 0 and by_tasks + schedule.bandwidth.share() <= whole()))
+    and by_jobs <= max(schedule.bandwidth.share(), old_share_at(schedule.lowerings.kept, time))
+    and (time < schedule.retirements.forgotten_end
+      or held_at(ended, time) == held_at(schedule.retirements.remembered, time))
+}
+
+// What stays true of a schedule, all the tasks that it has retired, and all its jobs' turns.
+pub spec fn covers(schedule: Schedule, ended: [Retired], turns: [Turn]) -> Bool {
+  opaque
+
+  every instant: Instant { covers_at(schedule, ended, turns, instant.time) }
+}
+
+// ## One lemma for each change
+
+pub proof fn at_first(schedule: Schedule) {
+  require schedule.registered.tasks == [], schedule.retirements.remembered == []
+  claim covers(schedule, [], [])
+}
+
+spec fn differ_only_in_tasks(before: Schedule, after: Schedule) -> Bool {
+  after.bandwidth == before.bandwidth
+    and after.lowerings == before.lowerings
+    and after.last_deadline == before.last_deadline
+}
+
+spec fn have_same_tasks(before: Schedule, after: Schedule) -> Bool {
+  after.registered.tasks == before.registered.tasks and after.retirements == before.retirements
+}
+
+pub proof fn after_task(
+  before: Schedule,
+  after: Schedule,
+  ended: [Retired],
+  turns: [Turn],
+  task: Task,
+) {
+  require covers(before, ended, turns), differ_only_in_tasks(before, after)
+  require after.registered.tasks == before.registered.tasks + [task]
+  require after.retirements == before.retirements, after.load_fits_at(task.start)
+  claim covers(after, ended, turns)
+
+  prove every instant: Instant { covers_at(after, ended, turns, instant.time) } by {
+    prove covers_at(before, ended, turns, instant.time)
+    if instant.time >= task.start {
+      load_only_falls(after, task.start, instant.time)
+      use_is_within_load(after.registered.tasks, ended, instant.time)
+    }
+  }
+}
+
+pub proof fn after_owner(
+  before: Schedule,
+  after: Schedule,
+  ended: [Retired],
+  turns: [Turn],
+  at: Int,
+) {
+  require covers(before, ended, turns), differ_only_in_tasks(before, after)
+  require 0 <= at < before.registered.tasks.size, at < after.registered.tasks.size
+  require after.registered.tasks
+    == periodic.with_owner(before.registered.tasks, at, after.registered.tasks[at].owner)
+  require after.retirements == before.retirements
+  claim covers(after, ended, turns)
+
+  prove every instant: Instant { covers_at(after, ended, turns, instant.time) } by {
+    prove covers_at(before, ended, turns, instant.time)
+    prove registered_use(after.registered.tasks, instant.time)
+      == registered_use(before.registered.tasks, instant.time)
+  }
+}
+
+pub proof fn after_retirement(
+  before: Schedule,
+  after: Schedule,
+  ended: [Retired],
+  turns: [Turn],
+  at: Int,
+  latest: Retired,
+) {
+  require covers(before, ended, turns), differ_only_in_tasks(before, after)
+  require before.registered.tasks.get(at) == latest.task
+  require after.registered.tasks == before.registered.tasks.without(at)
+  require after.retirements.follows(before.retirements, latest)
+  claim covers(after, ended + [latest], turns)
+
+  prove every instant: Instant { covers_at(after, ended + [latest], turns, instant.time) } by {
+    prove covers_at(before, ended, turns, instant.time)
+    retired.forgetting_is_safe(after.retirements, before.retirements, latest, instant.time)
+    use_without(before.registered.tasks, at, instant.time)
+  }
+}
+
+// Either the load fits from the new task's start, or the task only uses what the old one would
+// have.
+pub proof fn after_replacement(
+  before: Schedule,
+  after: Schedule,
+  ended: [Retired],
+  turns: [Turn],
+  at: Int,
+  latest: Retired,
+  task: Task,
+) {
+  require covers(before, ended, turns), differ_only_in_tasks(before, after)
+  require before.registered.tasks.get(at) == latest.task
+  require after.registered.tasks == before.registered.tasks.without(at) + [task]
+  require after.retirements.follows(before.retirements, latest)
+  require task.start >= latest.end
+  require after.load_fits_at(task.start)
+    or (task.share() <= latest.task.share() and task.start >= latest.task.start)
+  claim covers(after, ended + [latest], turns)
+
+  prove every instant: Instant { covers_at(after, ended + [latest], turns, instant.time) } by {
+    prove covers_at(before, ended, turns, instant.time)
+    retired.forgetting_is_safe(after.retirements, before.retirements, latest, instant.time)
+    use_without(before.registered.tasks, at, instant.time)
+    if instant.time >= task.start and after.load_fits_at(task.start) {
+      load_only_falls(after, task.start, instant.time)
+      use_is_within_load(after.registered.tasks, ended + [latest], instant.time)
+    }
+  }
+}
+
+pub proof fn after_job(
+  before: Schedule,
+  after: Schedule,
+  ended: [Retired],
+  turns: [Turn],
+  turn: Turn,
+) {
+  require covers(before, ended, turns), have_same_tasks(before, after)
+  require before.last_deadline <= turn.from <= turn.until, after.last_deadline == turn.until
+  require turn.bandwidth == before.bandwidth, after.bandwidth == before.bandwidth
+  require after.lowerings == before.lowerings
+  claim covers(after, ended, turns + [turn])
+
+  prove every instant: Instant { covers_at(after, ended, turns + [turn], instant.time) } by {
+    prove covers_at(before, ended, turns, instant.time)
+  }
+}
+
+// The bandwidth is the same, or it's higher and fits beside the load at the last deadline.
+pub proof fn after_raise(before: Schedule, after: Schedule, ended: [Retired], turns: [Turn]) {
+  require covers(before, ended, turns), have_same_tasks(before, after)
+  require after.lowerings == before.lowerings, after.last_deadline == before.last_deadline
+  require after.bandwidth.share() >= before.bandwidth.share()
+  require after.bandwidth.share() == before.bandwidth.share()
+    or after.has_room_at(after.bandwidth.share(), after.last_deadline)
+  claim covers(after, ended, turns)
+
+  prove every instant: Instant { covers_at(after, ended, turns, instant.time) } by {
+    prove covers_at(before, ended, turns, instant.time)
+    if instant.time >= after.last_deadline {
+      retired.held_only_falls(after.retirements.remembered, after.last_deadline, instant.time)
+      use_is_within_load(after.registered.tasks, ended, instant.time)
+    }
+  }
+}
+
+// The jobs so far are all due by the lowering's last deadline.
+pub proof fn after_lowering(
+  before: Schedule,
+  after: Schedule,
+  ended: [Retired],
+  turns: [Turn],
+  lowering: Lowering,
+) {
+  require covers(before, ended, turns), have_same_tasks(before, after)
+  require lowering.old_bandwidth == before.bandwidth, lowering.last_deadline == before.last_deadline
+  require after.lowerings.follows(before.lowerings, lowering)
+  require after.last_deadline == before.last_deadline
+  require after.bandwidth.share() <= before.bandwidth.share()
+  claim covers(after, ended, turns)
+
+  prove every instant: Instant { covers_at(after, ended, turns, instant.time) } by {
+    prove covers_at(before, ended, turns, instant.time)
+    lowerings.same_old_share(after.lowerings.kept, before.lowerings.kept + [lowering], instant)
+  }
+}
+
+// No lowering was from more than the whole processor, or came after the latest.
+pub proof fn after_upgrade(before: Schedule, after: Schedule, ended: [Retired], turns: [Turn]) {
+  require covers(before, ended, turns), have_same_tasks(before, after)
+  require after.lowerings.kept == [
+    Lowering { old_bandwidth: whole_processor, last_deadline: before.lowerings.latest_deadline() },
+  ]
+  require after.bandwidth == before.bandwidth, after.last_deadline == before.last_deadline
+  claim covers(after, ended, turns)
+
+  prove every instant: Instant { covers_at(after, ended, turns, instant.time) } by {
+    prove covers_at(before, ended, turns, instant.time)
+    prove old_share_at(before.lowerings.kept, instant.time)
+      <= old_share_at(after.lowerings.kept, instant.time)
+  }
+}
+
+proof fn load_only_falls(schedule: Schedule, earlier: Int, later: Int) {
+  require schedule.load_fits_at(earlier), earlier <= later
+  claim schedule.load_fits_at(later)
+
+  retired.held_only_falls(schedule.retirements.remembered, earlier, later)
+  lowerings.old_share_only_falls(schedule.lowerings.kept, earlier, later)
+}
+
+proof fn use_is_within_load(tasks: [Task], ended: [Retired], time: Int) {
+  claim registered_use(tasks, time) <= total_share(tasks)
+  claim retired_use(ended, time) <= held_at(ended, time)
+}
+
+proof fn use_without(tasks: [Task], at: Int, time: Int) {
+  require 0 <= at < tasks.size
+  claim registered_use(tasks.without(at), time)
+    == registered_use(tasks, time) - registered_use([tasks[at]], time)
+}
+
+// ## Windows
+
+// A task that's registered has no end.
+pub spec data Term { task: Task, end: Int? }
+
+pub spec fn terms(tasks: [Task], ended: [Retired]) -> [Term] {
+  tasks.map(task => Term { task, end: none })
+    + ended.map(retired => Term { task: retired.task, end: retired.end })
+}
 
 // How much of the window comes after `start`.
 pub spec fn time_after(start: Int, from: Int, to: Int) -> Int { max(to - max(from, start), 0) }
 
-// The tasks' shares of the window, as a fraction over `sum_denominator(tasks)`.
-pub spec fn task_load(tasks: [Task], from: Int, to: Int) -> Int {
-  last = tasks.last() else return 0
-  others = tasks[..tasks.size - 1]
-  task_load(others, from, to) * last.period
-    + last.cost * time_after(last.start, from, to) * sum_denominator(others)
+// The task's share of the window, in parts.
+pub spec fn Term.load(self, from: Int, to: Int) -> Int {
+  @task.share() * time_after(@task.start, from, min(to, @end else to))
+}
+
+pub spec fn task_load(all: [Term], from: Int, to: Int) -> Int {
+  all.sum(term => term.load(from, to))
 }
 
 // The cost of the jobs that both arrive and are due within the window.
@@ -28,276 +309,97 @@ pub spec fn job_load(jobs: [Job], from: Int, to: Int) -> Int {
   jobs.sum(job => if from <= job.arrival and job.deadline <= to { job.cost } else { 0 })
 }
 
-// The same, for just those that are due after `start`.
-spec fn job_load_after(jobs: [Job], start: Int, from: Int, to: Int) -> Int {
-  jobs.sum(job => if from <= job.arrival and start < job.deadline <= to { job.cost } else { 0 })
-}
-
-pub spec fn has_room(tasks: [Task], job_work: Int, from: Int, to: Int) -> Bool {
-  task_load(tasks, from, to) <= (to - from - job_work) * sum_denominator(tasks)
-}
-
-pub spec fn all_have_room(tasks: [Task], jobs: [Job]) -> Bool {
+pub spec fn all_have_room(all: [Term], jobs: [Job]) -> Bool {
   opaque
 
   every window: Window {
     if window.from <= window.to {
-      has_room(tasks, job_load(jobs, window.from, window.to), window.from, window.to)
+      task_load(all, window.from, window.to) + job_load(jobs, window.from, window.to) * whole()
+        <= (window.to - window.from) * whole()
     }
   }
 }
 
-// Whether the share that the tasks leave of a time that lasts `length` is enough for `job_work`.
-spec fn leave_room(tasks: [Task], length: Int, job_work: Int) -> Bool {
-  length * sum_numerator(tasks) <= (length - job_work) * sum_denominator(tasks)
-}
+pub proof fn instants_add_up(schedule: Schedule, ended: [Retired], turns: [Turn], jobs: [Job]) {
+  require covers(schedule, ended, turns), are_turns_of(turns, jobs)
+  claim share_nothing_twice(schedule.registered.tasks, ended, turns)
+  claim all_have_room(terms(schedule.registered.tasks, ended), jobs)
 
-// Whether the tasks leave room, in the part of the window after `start`, for the jobs due in it.
-spec fn leave_room_after(tasks: [Task], start: Int, jobs: [Job], window: Window) -> Bool {
-  opaque
-
-  (from, to) = (window.from, window.to)
-  leave_room(tasks, time_after(start, from, to), job_load_after(jobs, start, from, to))
-}
-
-// Any tasks that could come to be registered leave room for the jobs, from the start that the
-// lowerings give them. They also do from the latest lowering on, as older logs need.
-spec fn starts_are_safe(schedule: Schedule, jobs: [Job], tasks: [Task], window: Window) -> Bool {
-  opaque
-
-  if fit_beside(tasks, schedule.bandwidth) {
-    leave_room_after(tasks, start_after(schedule.lowerings.kept, tasks), jobs, window)
-      and leave_room_after(tasks, schedule.lowerings.latest_deadline(), jobs, window)
-  }
-}
-
-spec fn window_has_room(tasks: [Task], jobs: [Job], window: Window) -> Bool {
-  opaque
-
-  if window.from <= window.to {
-    has_room(tasks, job_load(jobs, window.from, window.to), window.from, window.to)
-  }
-}
-
-// What stays true of a schedule and all the jobs that it has admitted.
-pub spec fn covers(schedule: Schedule, jobs: [Job]) -> Bool {
-  opaque
-
-  schedule.lowerings.kept.all(lowering => lowering.last_deadline <= schedule.last_deadline)
-    and jobs.all(job => job.deadline <= schedule.last_deadline)
-    and every window: Window { window_has_room(schedule.registered.tasks, jobs, window) }
-    and every list: TaskList {
-      every window: Window { starts_are_safe(schedule, jobs, list.tasks, window) }
+  tasks = schedule.registered.tasks
+  prove share_nothing_twice(tasks, ended, turns)
+  prove every window: Window {
+    if window.from <= window.to {
+      task_load(terms(tasks, ended), window.from, window.to)
+          + job_load(jobs, window.from, window.to) * whole()
+        <= (window.to - window.from) * whole()
     }
-}
-
-// ## One lemma for each change
-
-pub proof fn at_first(schedule: Schedule) {
-  require schedule.registered.tasks == [], schedule.lowerings.kept == []
-  claim covers(schedule, [])
-}
-
-pub proof fn after_task(before: Schedule, after: Schedule, jobs: [Job], task: Task) {
-  require covers(before, jobs)
-  require task.start == start_after(before.lowerings.kept, after.registered.tasks)
-    or task.start == before.lowerings.latest_deadline()
-  require after.registered.tasks == before.registered.tasks + [task]
-  require after.bandwidth == before.bandwidth
-  require after.lowerings == before.lowerings, after.last_deadline == before.last_deadline
-  claim covers(after, jobs)
-
-  spec all = TaskList { tasks: after.registered.tasks }
-  prove every window: Window { window_has_room(all.tasks, jobs, window) } by {
-    spec (from, to) = (window.from, window.to)
-    if from <= to {
-      spec cut = max(from, min(task.start, to))
-      spec early = job_load(jobs, from, cut)
-      spec late = job_load_after(jobs, task.start, from, to)
-      prove starts_are_safe(before, jobs, all.tasks, window)
-      room_before_start(before.registered.tasks, task, early, from, cut)
-      room_extends(all.tasks, early, late, from, cut, to)
-    }
-  }
-
-  starts_stay_safe(before, after, jobs)
-}
-
-pub proof fn after_owner(before: Schedule, after: Schedule, jobs: [Job], at: Int, owner: Client?) {
-  require covers(before, jobs), 0 <= at < before.registered.tasks.size
-  require after.registered.tasks == with_owner(before.registered.tasks, at, owner)
-  require after.bandwidth == before.bandwidth
-  require after.lowerings == before.lowerings, after.last_deadline == before.last_deadline
-  claim covers(after, jobs)
-
-  periodic.sum_ignores_owner(before.registered.tasks, at, owner)
-  prove every window: Window { window_has_room(after.registered.tasks, jobs, window) } by {
-    load_ignores_owner(before.registered.tasks, at, owner, window.from, window.to)
-  }
-
-  starts_stay_safe(before, after, jobs)
-}
-
-pub proof fn after_job(before: Schedule, after: Schedule, jobs: [Job], job: Job) {
-  require covers(before, jobs)
-  require supplies(
-    before.bandwidth,
-    job.deadline - max(job.arrival, before.last_deadline),
-    job.cost,
-  )
-  require after.last_deadline == job.deadline, after.lowerings == before.lowerings
-  require after.bandwidth == before.bandwidth, after.registered.tasks == before.registered.tasks
-  claim covers(after, jobs + [job])
-
-  spec cut = max(job.arrival, before.last_deadline)
-  spec tasks = before.registered.tasks
-  prove cut <= job.deadline
-  prove every window: Window { window_has_room(tasks, jobs + [job], window) } by {
-    spec (from, to) = (window.from, window.to)
-    if from <= job.arrival and job.deadline <= to {
-      spec early = job_load(jobs, from, cut)
-      prove window_has_room(tasks, jobs, Window { from, to: cut })
-      room_extends(tasks, early, job.cost, from, cut, to)
-    }
-  }
-
-  prove every list: TaskList {
-    every window: Window { starts_are_safe(after, jobs + [job], list.tasks, window) }
   } by {
-    if fit_beside(list.tasks, before.bandwidth) {
-      prove starts_are_safe(before, jobs, list.tasks, window)
-      prove starts_are_safe(before, jobs, list.tasks, Window { from: window.from, to: cut })
-      spec start = start_after(before.lowerings.kept, list.tasks)
-      spec latest = before.lowerings.latest_deadline()
-      room_for_job(list.tasks, before.bandwidth, start, jobs, job, cut, window)
-      room_for_job(list.tasks, before.bandwidth, latest, jobs, job, cut, window)
-    }
+    window_fits(tasks, ended, turns, window.from, window.to)
+    turns_are_enough(turns, jobs, window.from, window.to)
   }
 }
 
-// The bandwidth is at least as high, so any tasks that fit beside it did before.
-pub proof fn after_raise(before: Schedule, after: Schedule, jobs: [Job]) {
-  require covers(before, jobs), not after.bandwidth.is_less_than(before.bandwidth)
-  require after.lowerings == before.lowerings, after.last_deadline == before.last_deadline
-  require after.registered.tasks == before.registered.tasks
-  claim covers(after, jobs)
-
-  starts_stay_safe(before, after, jobs)
+spec fn Turn.load(self, from: Int, to: Int) -> Int {
+  @bandwidth.share() * time_after(@from, from, min(to, @until))
 }
 
-// Tasks that fit beside the old bandwidth keep their start, and the others wait for all the jobs.
-pub proof fn after_lowering(before: Schedule, after: Schedule, jobs: [Job], lowering: Lowering) {
-  require covers(before, jobs)
-  require lowering.old_bandwidth == before.bandwidth, lowering.last_deadline == before.last_deadline
-  require after.lowerings.follows(before.lowerings, lowering)
-  require after.last_deadline == before.last_deadline
-  require after.registered.tasks == before.registered.tasks
-  claim covers(after, jobs)
+spec fn turn_load(turns: [Turn], from: Int, to: Int) -> Int {
+  turns.sum(turn => turn.load(from, to))
+}
 
-  prove every list: TaskList {
-    every window: Window { starts_are_safe(after, jobs, list.tasks, window) }
-  } by {
-    if fit_beside(list.tasks, after.bandwidth) {
-      room_after_all_jobs(list.tasks, after.bandwidth, before.last_deadline, jobs, window)
-    }
+proof fn window_fits(tasks: [Task], ended: [Retired], turns: [Turn], from: Int, to: Int) {
+  require share_nothing_twice(tasks, ended, turns), from <= to
+  claim task_load(terms(tasks, ended), from, to) + turn_load(turns, from, to)
+    <= (to - from) * whole()
+  decreases to - from
+
+  if from == to { return }
+  last = Instant { time: to - 1 }
+  window_fits(tasks, ended, turns, from, last.time)
+  task_load_grows(tasks, ended, from, last.time)
+  turn_load_grows(turns, from, last.time)
+  prove registered_use(tasks, last.time) + retired_use(ended, last.time) + job_use(turns, last.time)
+    <= whole()
+}
+
+proof fn task_load_grows(tasks: [Task], ended: [Retired], from: Int, time: Int) {
+  require from <= time
+  claim task_load(terms(tasks, ended), from, time + 1)
+    == task_load(terms(tasks, ended), from, time)
+      + registered_use(tasks, time)
+      + retired_use(ended, time)
+
+  if ended.last() is some(last) {
+    others = ended[..ended.size - 1]
+    task_load_grows(tasks, others, from, time)
+    prove terms(tasks, ended) == terms(tasks, others) + [Term { task: last.task, end: last.end }]
+  } else if tasks.last() is some(last) {
+    others = tasks[..tasks.size - 1]
+    task_load_grows(others, ended, from, time)
+    prove terms(tasks, ended) == terms(others, ended) + [Term { task: last, end: none }]
   }
 }
 
-// Tasks wait for the latest lowering, unless they cost nothing, and then they never had to wait.
-pub proof fn after_upgrade(before: Schedule, after: Schedule, jobs: [Job]) {
-  require covers(before, jobs)
-  require after.lowerings.kept == [
-    Lowering { old_bandwidth: whole_processor, last_deadline: before.lowerings.latest_deadline() },
-  ]
-  require after.bandwidth == before.bandwidth, after.last_deadline == before.last_deadline
-  require after.registered.tasks == before.registered.tasks
-  claim covers(after, jobs)
+proof fn turn_load_grows(turns: [Turn], from: Int, time: Int) {
+  require from <= time
+  claim turn_load(turns, from, time + 1) == turn_load(turns, from, time) + job_use(turns, time)
 
-  prove every list: TaskList {
-    every window: Window { starts_are_safe(after, jobs, list.tasks, window) }
-  } by {
-    lowerings.free_tasks_never_wait(before.lowerings.kept, list.tasks)
-  }
+  if turns.size > 0 { turn_load_grows(turns[..turns.size - 1], from, time) }
 }
 
-proof fn starts_stay_safe(before: Schedule, after: Schedule, jobs: [Job]) {
-  require covers(before, jobs), after.lowerings == before.lowerings
-  require not after.bandwidth.is_less_than(before.bandwidth)
-  claim every list: TaskList {
-    every window: Window { starts_are_safe(after, jobs, list.tasks, window) }
-  }
+// A job that's within a window has the whole of its turn there.
+proof fn turns_are_enough(turns: [Turn], jobs: [Job], from: Int, to: Int) {
+  require are_turns_of(turns, jobs)
+  claim job_load(jobs, from, to) * whole() <= turn_load(turns, from, to)
+
+  if jobs.size == 0 { return }
+  last = jobs.size - 1
+  turns_are_enough(turns[..last], jobs[..last], from, to)
+  bandwidth_is_enough(turns[last].bandwidth, turns[last].until - turns[last].from, jobs[last].cost)
+  prove turns[last].load(from, to) >= job_load([jobs[last]], from, to) * whole()
 }
 
-// ## Arithmetic
-
-proof fn bandwidth_is_left(tasks: [Task], bandwidth: Bandwidth, length: Int, job_work: Int) {
-  require fit_beside(tasks, bandwidth), length >= 0, supplies(bandwidth, length, job_work)
-  claim leave_room(tasks, length, job_work)
-}
-
-proof fn room_after_all_jobs(
-  tasks: [Task],
-  bandwidth: Bandwidth,
-  start: Int,
-  jobs: [Job],
-  window: Window,
-) {
-  require fit_beside(tasks, bandwidth), jobs.all(job => job.deadline <= start)
-  claim leave_room_after(tasks, start, jobs, window)
-}
-
-// The job has the time from `cut` to its deadline to itself.
-proof fn room_for_job(
-  tasks: [Task],
-  bandwidth: Bandwidth,
-  start: Int,
-  jobs: [Job],
-  job: Job,
-  cut: Int,
-  window: Window,
-) {
-  require fit_beside(tasks, bandwidth), supplies(bandwidth, job.deadline - cut, job.cost)
-  require start <= cut, job.arrival <= cut <= job.deadline, jobs.all(other => other.deadline <= cut)
-  require leave_room_after(tasks, start, jobs, window)
-  require leave_room_after(tasks, start, jobs, Window { from: window.from, to: cut })
-  claim leave_room_after(tasks, start, jobs + [job], window)
-
-  spec (from, to) = (window.from, window.to)
-  if from <= job.arrival and start < job.deadline <= to {
-    prove job_load_after(jobs, start, from, to) == job_load_after(jobs, start, from, cut)
-    prove time_after(start, from, to) == time_after(start, from, cut) + (to - cut)
-    bandwidth_is_left(tasks, bandwidth, to - cut, job.cost)
-  }
-}
-
-proof fn room_extends(tasks: [Task], early: Int, late: Int, from: Int, cut: Int, to: Int) {
-  require from <= cut <= to, has_room(tasks, early, from, cut)
-  require leave_room(tasks, to - cut, late)
-  claim has_room(tasks, early + late, from, to)
-
-  load_grows_by_share(tasks, from, cut, to)
-}
-
-proof fn load_grows_by_share(tasks: [Task], from: Int, cut: Int, to: Int) {
-  require from <= cut <= to
-  claim task_load(tasks, from, to)
-    <= task_load(tasks, from, cut) + (to - cut) * sum_numerator(tasks)
-
-  if tasks.size > 0 { load_grows_by_share(tasks[..tasks.size - 1], from, cut, to) }
-}
-
-proof fn load_ignores_owner(tasks: [Task], at: Int, owner: Client?, from: Int, to: Int) {
-  require 0 <= at < tasks.size
-  claim task_load(with_owner(tasks, at, owner), from, to) == task_load(tasks, from, to)
-
-  last = tasks.size - 1
-  if at < last {
-    load_ignores_owner(tasks[..last], at, owner, from, to)
-    periodic.sum_ignores_owner(tasks[..last], at, owner)
-  }
-}
-
-proof fn room_before_start(tasks: [Task], task: Task, job_work: Int, from: Int, to: Int) {
-  require has_room(tasks, job_work, from, to), time_after(task.start, from, to) == 0
-  claim has_room(tasks + [task], job_work, from, to)
+proof fn bandwidth_is_enough(bandwidth: Bandwidth, length: Int, cost: Micros) {
+  require supplies(bandwidth, length, cost)
+  claim length >= 0 and cost * whole() <= bandwidth.share() * length
 }

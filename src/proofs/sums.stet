@@ -1,0 +1,115 @@
+// Lemmas about sums of fractions. The server doesn't call this.
+part of periodic
+
+proof fn sum_is_total_share(tasks: [Task]) {
+  claim sum_numerator(tasks) * whole() == total_share(tasks) * sum_denominator(tasks)
+
+  last = tasks.last() else return
+  others = tasks[..tasks.size - 1]
+  sum_is_total_share(others)
+  fractions_add(
+    sum_numerator(others),
+    sum_denominator(others),
+    total_share(others),
+    last.cost,
+    last.period,
+    last.share(),
+    whole(),
+  )
+}
+
+// Here and below, `a / b` is `x / scale` and `c / d` is `y / scale`.
+proof fn fractions_add(a: Int, b: Int, x: Int, c: Int, d: Int, y: Int, scale: Int) {
+  require a * scale == x * b, c * scale == y * d
+  claim (a * d + c * b) * scale == (x + y) * (b * d)
+}
+
+proof fn fractions_fit(a: Int, b: Int, x: Int, c: Int, d: Int, y: Int, scale: Int) {
+  require a * scale == x * b, c * scale == y * d, b >= 1, d >= 1, scale >= 1
+  claim (a * d + c * b <= b * d) == (x + y <= scale)
+
+  fractions_add(a, b, x, c, d, y, scale)
+  prove b * d >= 1
+}
+
+proof fn Utilization.has_share(self, share: Int) {
+  require @numerator.value() >= 0, @denominator.value() >= 1
+  require @numerator.value() * whole() == share * @denominator.value()
+  claim @is_exact() and @share() == share
+}
+
+// The sum is the same as if the task had been added last.
+proof fn sum_splits(tasks: [Task], at: Int) {
+  require 0 <= at < tasks.size
+  claim sum_denominator(tasks) == sum_denominator(tasks.without(at)) * tasks[at].period
+  claim sum_numerator(tasks)
+    == sum_numerator(tasks.without(at)) * tasks[at].period
+      + tasks[at].cost * sum_denominator(tasks.without(at))
+
+  last = tasks.size - 1
+  if at < last {
+    sum_splits(tasks[..last], at)
+    prove tasks.without(at) == tasks[..last].without(at) + [tasks[last]]
+  } else {
+    prove tasks.without(at) == tasks[..last]
+  }
+}
+
+// Making a fraction smaller never stops it from fitting.
+proof fn smaller_fits(
+  small: Utilization,
+  large: Utilization,
+  other: Utilization,
+  bandwidth: Bandwidth,
+) {
+  require small.is_at_most(large), other.denominator.value() >= 1
+  claim if fit_together(large, other, bandwidth) { fit_together(small, other, bandwidth) }
+  claim if fit_together(other, large, bandwidth) { fit_together(other, small, bandwidth) }
+
+  spec (c, d) = (other.numerator.value(), other.denominator.value())
+  spec scale = d * bandwidth.denominator
+  spec room = d * (bandwidth.denominator - bandwidth.numerator) - c * bandwidth.denominator
+  prove scale >= 1
+  order_is_transitive(
+    small.numerator.value(),
+    small.denominator.value(),
+    large.numerator.value(),
+    large.denominator.value(),
+    room,
+    scale,
+  )
+}
+
+proof fn order_is_transitive(a: Int, b: Int, c: Int, d: Int, e: Int, f: Int) {
+  require b >= 1, d >= 1, f >= 1, a * d <= c * b
+  claim if c * f <= d * e { a * f <= b * e }
+}
+
+proof fn fit_as_shares(first: Utilization, second: Utilization, bandwidth: Bandwidth) {
+  require first.is_exact(), second.is_exact()
+  claim fit_together(first, second, bandwidth)
+    == (first.share() + second.share() + bandwidth.share() <= whole())
+
+  spec (a, b) = (first.numerator.value(), first.denominator.value())
+  spec (c, d) = (second.numerator.value(), second.denominator.value())
+  fractions_add(a, b, first.share(), c, d, second.share(), whole())
+  fractions_fit(
+    a * d + c * b,
+    b * d,
+    first.share() + second.share(),
+    bandwidth.numerator,
+    bandwidth.denominator,
+    bandwidth.share(),
+    whole(),
+  )
+}
+
+// `c` and `d` are `a` and `b` divided by `unit`, rounded down.
+proof fn cutting_gives_bounds(a: Int, b: Int, c: Int, d: Int, unit: Int) {
+  require c * unit <= a < (c + 1) * unit, d * unit <= b < (d + 1) * unit, a >= 0, unit <= b
+  claim d >= 1 and c * b <= a * (d + 1) and a * d <= (c + 1) * b
+
+  prove unit >= 1 and c >= 0 and d >= 1
+  prove c * b <= c * unit * (d + 1)
+  prove a * d <= (c + 1) * unit * d
+}
