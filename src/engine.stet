@@ -72,6 +72,16 @@ fn apply(edit schedule: Schedule, command: Command) -> Answer fails Refusal {
   // A job that was confirmed before there was a limit is confirmed again when its log is run.
   claim if command is :admit_job(_, _) { succeeds or fails :range }
 
+  // A node can take away no task but its own, and no end gets in that's over the limit.
+  claim if command is :retire_task(sender, limit, _, end)
+      | :replace_task(sender, limit, _, _, _, end) {
+    is_far = old schedule.last_deadline > 0 and end > old schedule.last_deadline + limit
+    every task in old schedule.registered.tasks {
+      schedule.registered.tasks.has(task)
+        or (not is_far and (sender.role is :operator or task.owner == sender))
+    }
+  }
+
   // Each command gets its own rule's answer, and is refused only by that rule.
   claim match command {
     :register_task(owner, name, cost, period)

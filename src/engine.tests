@@ -322,3 +322,26 @@ test "a history lists each job, task and lowering that was confirmed, and nothin
     == [Job { arrival: 3, cost: 50, deadline: 103 }, Job { arrival: 0, cost: 1, deadline: 113 }]
   expect promises.lowerings == [Lowering { old_bandwidth: half, last_deadline: 103 }]
 }
+
+test "a history lists each task that was retired or replaced, and each job's turn" {
+  half = Bandwidth { numerator: 1, denominator: 2 }
+  pump = Node.pump.client()
+  promises = promises_after(half, [
+    :command(:register_task(pump, "flow", 1, 10)),
+    :command(:register_task(pump, "heat", 1, 5)),
+    :command(:admit_job_within(100, 3, 5)),
+    :command(:admit_job_within(100, 4, 5)),
+    :command(:retire_task(Node.valve.client(), 100, "heat", 40)),
+    :command(:retire_task(pump, 100, "heat", 50)),
+    :restart_from_snapshot(half),
+    :command(:replace_task(pump, 100, "flow", 1, 2, 30)),
+    :command(:replace_task(pump, 100, "flow", 1, 2, 30)),
+  ])
+  expect promises.tasks == [Task { name: "flow", cost: 1, period: 2, start: 50, owner: pump }]
+  expect promises.retired == [
+    Retired { task: Task { name: "heat", cost: 1, period: 5, start: 0, owner: pump }, end: 50 },
+    Retired { task: Task { name: "flow", cost: 1, period: 10, start: 0, owner: pump }, end: 30 },
+  ]
+  expect promises.turns
+    == [Turn { from: 3, until: 13, bandwidth: half }, Turn { from: 13, until: 23, bandwidth: half }]
+}
