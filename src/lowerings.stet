@@ -68,7 +68,6 @@ pub fn Lowerings.add(edit self, lowering: Lowering) {
     // What has been dropped so far changes no start.
     invariant give_same_starts(@kept + [lowering], old @kept + [lowering])
 
-    proof dropping_keeps_starts(@kept, lowering)
     @kept.pop()
   }
 

@@ -172,7 +172,6 @@ fn Utilization.bounds(self) -> (Utilization, Utilization) {
   shift = max(@denominator.magnitude.bit_length() - 256, 0)
   (numerator, denominator) = (@numerator.shr(shift), @denominator.shr(shift))
   proof big.power_of_two_is_monotonic(shift, @denominator.magnitude.bit_length() - 1)
-  prove big.power(2, shift) <= @denominator.value()
   proof cutting_gives_bounds(
     @numerator.value(),
     @denominator.value(),
@@ -289,7 +288,6 @@ pub proof fn TaskSet.total_is_exact(self) {
   claim @total.is_exact() and @total.share() == total_share(@tasks)
 
   sum_is_total_share(@tasks)
-  @total.has_share(total_share(@tasks))
 }
 
 // The total depends on nothing but the tasks.

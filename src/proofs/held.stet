@@ -23,8 +23,6 @@ pub proof fn held_from(tasks: [Retired], first: Int, time: Int) {
   claim if every i in 0..first { tasks[i].end <= time } {
     held_at(tasks, time) <= shares_from(tasks, first)
   }
-
-  prove held_at(tasks, time) == held_at(tasks[..first], time) + held_at(tasks[first..], time)
 }
 
 // From the forgotten end on, forgetting a task makes no difference to the load.
@@ -43,5 +41,4 @@ pub proof fn forgetting_is_safe(
   at = before.remembered.count(retired => retired.end <= latest.end)
   all = before.remembered[..at] + [latest] + before.remembered[at..]
   prove held_at(all, time) == held_at(before.remembered + [latest], time)
-  prove held_at(all, time) == held_at([all[0]], time) + held_at(all[1..], time)
 }

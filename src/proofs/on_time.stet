@@ -118,9 +118,6 @@ proof fn tasks_keep_to_their_shares(tasks: [Term], releases: [[Int]], from: Int,
   last = tasks.size - 1
   tasks_keep_to_their_shares(tasks[..last], releases[..last], from, to)
   task_keeps_to_its_share(tasks[last], releases[last], from, to)
-  prove demand(task_work(tasks, releases), from, to)
-    == demand(task_work(tasks[..last], releases[..last]), from, to)
-      + demand(periods(tasks[last].task, releases[last]), from, to)
 }
 
 proof fn task_keeps_to_its_share(term: Term, releases: [Int], from: Int, to: Int) {
@@ -131,8 +128,6 @@ proof fn task_keeps_to_its_share(term: Term, releases: [Int], from: Int, to: Int
   task = term.task
   last = releases.last() else return
   others = releases[..releases.size - 1]
-  prove periods(task, releases)
-    == periods(task, others) + [Work { release: last, left: task.cost, due: last + task.period }]
   if from <= last and last + task.period <= to {
     task_keeps_to_its_share(term, others, from, last)
     earlier_periods_have_ended(term, releases, releases.size - 1)

@@ -41,8 +41,5 @@ proof fn divides_factorial(divisor: Int, n: Int) {
   claim factorial(n) % divisor == 0
   decreases n
 
-  if divisor < n {
-    divides_factorial(divisor, n - 1)
-    prove factorial(n) == divisor * (n * (factorial(n - 1) / divisor))
-  }
+  if divisor < n { divides_factorial(divisor, n - 1) }
 }

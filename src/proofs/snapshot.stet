@@ -59,7 +59,6 @@ pub fn Schedule.upgraded(self, initial_bandwidth: Bandwidth) -> Schedule {
     invariant loaded.lowerings.kept == [lowering]
       and loaded.registered.tasks == @registered.tasks[..at]
 
-    proof periodic.prefix_fits(@registered.tasks, at + 1, @bandwidth)
     loaded.restore(:task(task))
   }
 

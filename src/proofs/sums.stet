@@ -27,9 +27,6 @@ proof fn fractions_add(a: Int, b: Int, x: Int, c: Int, d: Int, y: Int, scale: In
 proof fn fractions_fit(a: Int, b: Int, x: Int, c: Int, d: Int, y: Int, scale: Int) {
   require a * scale == x * b, c * scale == y * d, b >= 1, d >= 1, scale >= 1
   claim (a * d + c * b <= b * d) == (x + y <= scale)
-
-  fractions_add(a, b, x, c, d, y, scale)
-  prove b * d >= 1
 }
 
 proof fn Utilization.has_share(self, share: Int) {
@@ -47,12 +44,7 @@ proof fn sum_splits(tasks: [Task], at: Int) {
       + tasks[at].cost * sum_denominator(tasks.without(at))
 
   last = tasks.size - 1
-  if at < last {
-    sum_splits(tasks[..last], at)
-    prove tasks.without(at) == tasks[..last].without(at) + [tasks[last]]
-  } else {
-    prove tasks.without(at) == tasks[..last]
-  }
+  if at < last { sum_splits(tasks[..last], at) }
 }
 
 // Making a fraction smaller never stops it from fitting.
@@ -68,21 +60,7 @@ proof fn smaller_fits(
 
   spec (c, d) = (other.numerator.value(), other.denominator.value())
   spec scale = d * bandwidth.denominator
-  spec room = d * (bandwidth.denominator - bandwidth.numerator) - c * bandwidth.denominator
   prove scale >= 1
-  order_is_transitive(
-    small.numerator.value(),
-    small.denominator.value(),
-    large.numerator.value(),
-    large.denominator.value(),
-    room,
-    scale,
-  )
-}
-
-proof fn order_is_transitive(a: Int, b: Int, c: Int, d: Int, e: Int, f: Int) {
-  require b >= 1, d >= 1, f >= 1, a * d <= c * b
-  claim if c * f <= d * e { a * f <= b * e }
 }
 
 proof fn fit_as_shares(first: Utilization, second: Utilization, bandwidth: Bandwidth) {
@@ -92,7 +70,6 @@ proof fn fit_as_shares(first: Utilization, second: Utilization, bandwidth: Bandw
 
   spec (a, b) = (first.numerator.value(), first.denominator.value())
   spec (c, d) = (second.numerator.value(), second.denominator.value())
-  fractions_add(a, b, first.share(), c, d, second.share(), whole())
   fractions_fit(
     a * d + c * b,
     b * d,
@@ -108,8 +85,4 @@ proof fn fit_as_shares(first: Utilization, second: Utilization, bandwidth: Bandw
 proof fn cutting_gives_bounds(a: Int, b: Int, c: Int, d: Int, unit: Int) {
   require c * unit <= a < (c + 1) * unit, d * unit <= b < (d + 1) * unit, a >= 0, unit <= b
   claim d >= 1 and c * b <= a * (d + 1) and a * d <= (c + 1) * b
-
-  prove unit >= 1 and c >= 0 and d >= 1
-  prove c * b <= c * unit * (d + 1)
-  prove a * d <= (c + 1) * unit * d
 }

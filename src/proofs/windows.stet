@@ -202,10 +202,6 @@ pub proof fn after_job(
   require turn.bandwidth == before.bandwidth, after.bandwidth == before.bandwidth
   require after.lowerings == before.lowerings
   claim covers(after, ended, turns + [turn])
-
-  prove every instant: Instant { covers_at(after, ended, turns + [turn], instant.time) } by {
-    prove covers_at(before, ended, turns, instant.time)
-  }
 }
 
 // The bandwidth is the same, or it's higher and fits beside the load at the last deadline.
@@ -218,7 +214,6 @@ pub proof fn after_raise(before: Schedule, after: Schedule, ended: [Retired], tu
   claim covers(after, ended, turns)
 
   prove every instant: Instant { covers_at(after, ended, turns, instant.time) } by {
-    prove covers_at(before, ended, turns, instant.time)
     if instant.time >= after.last_deadline {
       retired.held_only_falls(after.retirements.remembered, after.last_deadline, instant.time)
       use_is_within_load(after.registered.tasks, ended, instant.time)
@@ -240,11 +235,6 @@ pub proof fn after_lowering(
   require after.last_deadline == before.last_deadline
   require after.bandwidth.share() <= before.bandwidth.share()
   claim covers(after, ended, turns)
-
-  prove every instant: Instant { covers_at(after, ended, turns, instant.time) } by {
-    prove covers_at(before, ended, turns, instant.time)
-    lowerings.same_old_share(after.lowerings.kept, before.lowerings.kept + [lowering], instant)
-  }
 }
 
 // No lowering was from more than the whole processor, or came after the latest.
@@ -268,7 +258,6 @@ proof fn load_only_falls(schedule: Schedule, earlier: Int, later: Int) {
   claim schedule.load_fits_at(later)
 
   retired.held_only_falls(schedule.retirements.remembered, earlier, later)
-  lowerings.old_share_only_falls(schedule.lowerings.kept, earlier, later)
 }
 
 proof fn use_is_within_load(tasks: [Task], ended: [Retired], time: Int) {
@@ -358,8 +347,6 @@ proof fn window_fits(tasks: [Task], ended: [Retired], turns: [Turn], from: Int, 
   window_fits(tasks, ended, turns, from, last.time)
   task_load_grows(tasks, ended, from, last.time)
   turn_load_grows(turns, from, last.time)
-  prove registered_use(tasks, last.time) + retired_use(ended, last.time) + job_use(turns, last.time)
-    <= whole()
 }
 
 proof fn task_load_grows(tasks: [Task], ended: [Retired], from: Int, time: Int) {
@@ -372,7 +359,6 @@ proof fn task_load_grows(tasks: [Task], ended: [Retired], from: Int, time: Int) 
   if ended.last() is some(last) {
     others = ended[..ended.size - 1]
     task_load_grows(tasks, others, from, time)
-    prove terms(tasks, ended) == terms(tasks, others) + [Term { task: last.task, end: last.end }]
   } else if tasks.last() is some(last) {
     others = tasks[..tasks.size - 1]
     task_load_grows(others, ended, from, time)
@@ -395,11 +381,5 @@ proof fn turns_are_enough(turns: [Turn], jobs: [Job], from: Int, to: Int) {
   if jobs.size == 0 { return }
   last = jobs.size - 1
   turns_are_enough(turns[..last], jobs[..last], from, to)
-  bandwidth_is_enough(turns[last].bandwidth, turns[last].until - turns[last].from, jobs[last].cost)
   prove turns[last].load(from, to) >= job_load([jobs[last]], from, to) * whole()
-}
-
-proof fn bandwidth_is_enough(bandwidth: Bandwidth, length: Int, cost: Micros) {
-  require supplies(bandwidth, length, cost)
-  claim length >= 0 and cost * whole() <= bandwidth.share() * length
 }
