@@ -697,6 +697,13 @@ test "a replacement starts at the old task's end, or later if it needs a share t
   })
 }
 
+test "the change of rate in README.md" {
+  with_server(() => {
+    sign_in_node("a")
+    expect send("a", "TASK flow 100 1000\nREPLACE flow 100 500 60000") == "OK 0\nOK 60000"
+  })
+}
+
 test "a sensor's rate can be changed again and again" {
   with_server(() => {
     sign_in_node("a")

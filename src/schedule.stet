@@ -44,9 +44,10 @@ pub type Schedule {
   pub readonly retirements: Retirements = Retirements(),
   recent_jobs: Deque<Job> = Deque(),
 }
-  // The tasks and the reserved bandwidth never add up to more than one.
+  // The registered tasks and the reserved bandwidth never add up to more than one.
   claim periodic.fit_beside(@registered.tasks, @bandwidth)
 
+  // So each new lowering comes after the others.
   claim @lowerings.latest_deadline() <= @last_deadline
 
   // Deadlines never decrease. For `restore`, see the claim on `reloaded`.
