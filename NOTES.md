@@ -1,20 +1,21 @@
 # Notes
 
 ## Open questions
-- Should an operator be able to correct a mistaken `end`? As the ticket has it, nobody can, and while the last deadline is 0 any end is accepted. One node can also retire 1,001 tasks that cost nothing, with late ends, and so make every new task and every raise wait until then.
+- Should `END` accept a later end when the task's share has already been given out for that time? The ticket that added it says `OK`, and that earlier starts and deadlines stay. But two would then have one share, and deadlines could be missed, against rules 4 and 10. So the server keeps those rules, and answers `ERR overload`, after the ticket's four refusals. It does the same where it has forgotten too much to rule that out.
 
 ## Rules that must always hold
 1. A job's deadline is the later of its arrival and the previous deadline, plus its cost divided by the reserved bandwidth, worked out exactly and rounded up to the next microsecond. The previous deadline is the rounded one.
 2. Deadlines never decrease in order of admission.
 3. The registered tasks' utilizations and the reserved bandwidth never add up to more than one, as exact fractions. A task that's confirmed has a share of its own, which no other client is confirmed for.
-4. Nothing that was admitted makes a task or a job miss its deadline, through any series of lowerings, raises, retirements, replacements and restarts, so long as retired tasks keep to their ends.
+4. Nothing that was admitted makes a task or a job miss its deadline, through any series of lowerings, raises, retirements, replacements, corrections and restarts, so long as retired tasks keep to their ends, as last corrected.
 5. A refused request changes nothing.
-6. A restart, even after a crash or a power failure or with another `--max-advance`, keeps every confirmed answer and admits no job that was refused.
-7. Only an operator can change the bandwidth or read the schedule, and a stranger can do nothing, as far as a server can see to it. It can read or change nothing. A connection whose sign-in is refused gets its reply and gives up its place within a second, whatever it goes on sending.
+6. A restart, even after a crash or a power failure or with another `--max-advance`, keeps every confirmed answer and correction, and admits no job that was refused.
+7. Only an operator can change the bandwidth, correct an end or read the schedule, and a stranger can do nothing, as far as a server can see to it. It can read or change nothing. A connection whose sign-in is refused gets its reply and gives up its place within a second, whatever it goes on sending.
 8. No job is admitted whose advance is over `--max-advance`, whoever sends it.
 9. A new task's start is the earliest time at which the load, with the new task, fits beside the bandwidth and beside the old bandwidth of each lowering whose last deadline is after that time, as exact fractions. The load at a time is the registered tasks, and the retired ones whose ends are after it. Nothing fits before the end of a retired task that was forgotten.
-10. A retired task's share goes to no other task or job before its end.
+10. A retired task's share goes to no other task or job before its end, as last corrected.
 11. Only a task's owner or an operator can retire or replace it, and a replacement has the same owner.
+12. A correction forgets no task, and changes no start or deadline that was already given.
 
 ## Other rules
 - The server has no clock. Clients must give an arrival by which the node will have both the job and its deadline, or the job can be late and can make tasks late.
