@@ -4,7 +4,7 @@ part proofs/held
 import bytes { Bytes }
 import ./periodic { Task }
 import ./proofs/shares { whole }
-import ./units { Micros }
+import ./units { Micros, TaskName }
 
 // This bounds the time that it takes to work out the load.
 const max_remembered = 1_000
@@ -22,7 +22,7 @@ pub spec fn held_at(tasks: [Retired], time: Int) -> Int {
 }
 
 pub type Retirements {
-  // By end, and then in order of retirement.
+  // By end, and then in order of retirement or correction.
   pub readonly remembered: List<Retired> = [],
   // The latest end of a task that was forgotten, or 0. The load before it isn't known.
   pub readonly forgotten_end: Micros = 0,
@@ -65,6 +65,31 @@ pub fn Retirements.add(edit self, retired: Retired) {
   if @remembered.size > max_remembered {
     @forgotten_end = max(@forgotten_end, @remembered.remove(0).end)
   }
+}
+
+// Where the last remembered task with that name and end is.
+pub fn Retirements.find(self, name: TaskName, end: Micros) -> Size? {
+  @remembered.find_last_where(retired => retired.task.name == name and retired.end == end)
+}
+
+// Whether these are the earlier ones, with the one at `at` moved to after all that end by `end`.
+pub spec fn Retirements.corrects(self, earlier: Retirements, at: Int, end: Micros) -> Bool {
+  opaque
+
+  require 0 <= at < earlier.remembered.size
+
+  others = earlier.remembered.without(at)
+  place = others.count(retired => retired.end <= end)
+  @remembered == others[..place] + [Retired { ..earlier.remembered[at], end }] + others[place..]
+    and @forgotten_end == earlier.forgotten_end
+}
+
+pub fn Retirements.correct(edit self, at: Int, end: Micros) {
+  require 0 <= at < @remembered.size
+  claim @corrects(old self, at, end)
+
+  retired = Retired { ..@remembered.remove(at), end }
+  @remembered.insert(@count_ended(end), retired)
 }
 
 // How many of the remembered tasks have ended by `time`.

@@ -24,3 +24,26 @@ test "at 1,001 the first in that order is forgotten, even if it's the newest" {
   retirements.retire("never-ran", 0)
   expect retirements.forgotten_end == 100 and retirements.remembered.size == 1_000
 }
+
+test "a corrected task comes after the others that have its new end" {
+  var retirements = Retirements()
+  for (name, end) in [("a", 1), ("b", 5), ("c", 9)] { retirements.retire(name, end) }
+  (at, end, order) = each((0, 5, "bac"), (2, 1, "acb"), (2, 0, "cab"), (1, 6, "abc"))
+  retirements.correct(at, end)
+  expect retirements.remembered.map(retired => copy retired.task.name).join("") == order
+}
+
+test "of the tasks with one name and end, the last is found" {
+  var retirements = Retirements()
+  for (name, end) in [("a", 5), ("a", 5), ("b", 5), ("a", 9)] { retirements.retire(name, end) }
+  expect retirements.find("a", 5) == 1
+  expect retirements.find("b", 9) is none
+}
+
+test "a correction forgets no task, and leaves the forgotten end alone" {
+  var retirements = Retirements()
+  for n in 0..1_001 { retirements.retire("t{n}", 500) }
+  retirements.correct(999, 0)
+  expect retirements.remembered.size == 1_000 and retirements.find("t1000", 0) == 0
+  expect retirements.forgotten_end == 500
+}
