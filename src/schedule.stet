@@ -14,10 +14,15 @@ import ./units { Bandwidth, MaxAdvance, Micros, Period, TaskName, whole_processo
 // This quota bounds the size of the exact total, and so the time that a request can take.
 const max_tasks = 10_000
 
-// Only the latest jobs are kept, for operators to see. No decision depends on them.
+// Only the latest jobs are kept, for operators to see, and to tell when jobs have used a share.
 const max_recent_jobs = 1_000
 
-pub data Job { arrival: Micros, cost: Micros, deadline: Micros }
+pub data Job {
+  arrival: Micros,
+  cost: Micros,
+  deadline: Micros,
+  bandwidth: Bandwidth? = none,  // What it was admitted under, unless an earlier build saved it.
+}
 
 pub Job is Bytes
 
@@ -284,9 +289,32 @@ pub fn Schedule.admit_job(
   advance = due - if @last_deadline == 0 { arrival } else { @last_deadline }
   if advance > max_advance { fail Refusal.far }
   @last_deadline = due
-  @recent_jobs.push_back(Job { arrival, cost, deadline: due })
+  @recent_jobs.push_back(Job { arrival, cost, deadline: due, bandwidth: @bandwidth })
   if @recent_jobs.size > max_recent_jobs { @recent_jobs.pop_front() }
   due
+}
+
+// The bandwidth that a job has at `time`, or may yet get. A job has it from the later of its
+// arrival and the previous deadline, until it's due.
+fn Schedule.job_bandwidth_at(self, time: Micros) -> Bandwidth? {
+  for at, job in @recent_jobs {
+    if job.deadline <= time { continue }
+
+    // Jobs that are no longer kept may have come before this one.
+    if at == 0 and @recent_jobs.size >= max_recent_jobs { break }
+    if time < job.arrival { return none }
+    return job.bandwidth else @reserved_bandwidth_at(time)
+  }
+
+  @reserved_bandwidth_at(time)
+}
+
+fn Schedule.reserved_bandwidth_at(self, time: Micros) -> Bandwidth {
+  claim result.share() == @reserved_at(time)
+
+  highest =
+    @lowerings.kept.first_where(lowering => lowering.last_deadline > time) else return @bandwidth
+  if @bandwidth.is_less_than(highest.old_bandwidth) { highest.old_bandwidth } else { @bandwidth }
 }
 
 // Jobs that are already admitted keep their deadlines.

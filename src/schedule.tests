@@ -165,8 +165,37 @@ test "keeping or raising the bandwidth delays no task" {
 test "a report has the latest 1,000 jobs" {
   var schedule = with_bandwidth(1, 1)
   for arrival in 0..1_001 { _ = schedule.admit_job(arrival, 1, no_limit) }
-  expect schedule.report().recent_jobs
-    == List.filled_by(1_000, i => Job { arrival: i + 1, cost: 1, deadline: i + 2 })
+  expect schedule.report().recent_jobs == List.filled_by(1_000, i => Job {
+    arrival: i + 1,
+    cost: 1,
+    deadline: i + 2,
+    bandwidth: share(1, 1),
+  })
+}
+
+test "a job has the bandwidth that it was admitted under, and only during its turn" {
+  var schedule = with_bandwidth(1, 4)
+  expect schedule.admit_job(10, 5, no_limit) == 30
+  schedule.set_bandwidth(share(1, 2))
+  expect schedule.admit_job(0, 5, no_limit) == 40
+  expect schedule.admit_job(50, 0, no_limit) == 50
+  schedule.set_bandwidth(share(1, 10))
+
+  for time in [0, 9, 40, 49] { expect schedule.job_bandwidth_at(time) is none }
+  for time in [10, 29] { expect schedule.job_bandwidth_at(time) == share(1, 4) }
+  for time in [30, 39] { expect schedule.job_bandwidth_at(time) == share(1, 2) }
+  expect schedule.job_bandwidth_at(50) == share(1, 10)
+}
+
+test "where jobs are no longer kept, they may have had any bandwidth since" {
+  var schedule = with_bandwidth(1, 2)
+  _ = schedule.admit_job(100, 0, no_limit)
+  schedule.set_bandwidth(share(1, 4))
+  for n in 0..1_000 { _ = schedule.admit_job(200 + n, 0, no_limit) }
+
+  expect schedule.job_bandwidth_at(99) == share(1, 2)
+  expect schedule.job_bandwidth_at(199) == share(1, 4)
+  expect schedule.job_bandwidth_at(200) is none
 }
 
 // ## Retiring a task
