@@ -135,6 +135,13 @@ pub fn Utilization.plus(self, task: Task) -> Utilization {
   }
 }
 
+pub fn Utilization.minus(self, task: Task) -> Utilization {
+  Utilization {
+    numerator: @numerator.mul_int(task.period).sub(@denominator.mul_int(task.cost)),
+    denominator: @denominator.mul_int(task.period),
+  }
+}
+
 fn divide(number: Integer, period: Period) -> Integer {
   claim result.value() * period <= number.value() < (result.value() + 1) * period
 
@@ -145,6 +152,11 @@ fn divide(number: Integer, period: Period) -> Integer {
 fn Utilization.fits_beside(self, bandwidth: Bandwidth) -> Bool {
   rest = bandwidth.denominator - bandwidth.numerator
   @numerator.mul_int(bandwidth.denominator).compare(@denominator.mul_int(rest)) <= 0
+}
+
+// Whether this and the bandwidth, if there is one, add up to at most one.
+pub fn Utilization.leaves_room_for(self, bandwidth: Bandwidth?) -> Bool {
+  if bandwidth is some(share) { @fits_beside(share) } else { @numerator.compare(@denominator) <= 0 }
 }
 
 // Whether this, `other` and `bandwidth` add up to at most one.

@@ -7,9 +7,10 @@ import ./client { Client }
 import ./deadline
 import ./load { Load }
 import ./lowerings { Lowering, Lowerings, old_share_at }
-import ./periodic { Task, TaskSet, total_share }
+import ./periodic { Task, TaskSet, Utilization, total_share }
 import ./retired { Retired, Retirements }
 import ./units { Bandwidth, MaxAdvance, Micros, Period, TaskName, whole_processor }
+import ./usage
 
 // This quota bounds the size of the exact total, and so the time that a request can take.
 const max_tasks = 10_000
@@ -32,7 +33,7 @@ pub type Refusal =
   | full  // There are already `max_tasks` tasks.
   | range  // The job's deadline would be too late to represent.
   | far  // A job's deadline or a task's end is further past the last deadline than the limit.
-  | missing  // No registered task has that name.
+  | missing  // No registered task has that name, or no retired one has that name and end.
   | denied  // The task is another client's.
   | held(until: Micros)  // Retired tasks hold the share that a higher bandwidth needs.
 
@@ -259,6 +260,48 @@ fn Schedule.find_to_change(self, sender: Client, name: TaskName) -> Size fails R
 
 fn Schedule.is_too_far(self, end: Micros, max_advance: MaxAdvance) -> Bool {
   @last_deadline > 0 and end - @last_deadline > max_advance
+}
+
+// Changes the end of a retired task. Starts and deadlines that were already given stay as they are,
+// so a later end is refused if they need the task's share.
+pub fn Schedule.correct_end(
+  edit self,
+  name: TaskName,
+  old_end: Micros,
+  new_end: Micros,
+  max_advance: MaxAdvance,
+) fails Refusal {
+  at = @retirements.find(name, old_end) else fail Refusal.missing
+  if new_end == old_end { return }
+  if new_end > old_end {
+    if @is_too_far(new_end, max_advance) { fail Refusal.far }
+    task = @retirements.remembered[at].task
+    if not @is_share_free(task, max(task.start, old_end), new_end) { fail Refusal.overload }
+  }
+
+  @retirements.correct(at, new_end)
+}
+
+// Whether the task fits beside what has been given out, at every time in `from..until`.
+fn Schedule.is_share_free(self, task: Task, from: Micros, until: Micros) -> Bool {
+  if task.cost == 0 or from >= until { return true }
+  if from < @retirements.forgotten_end { return false }
+
+  var total = Utilization.zero().plus(task), checked = -1, time = from
+  while time < until {
+    usage.advance(edit total, @registered.tasks, @retirements.remembered, checked, time)
+    if not total.leaves_room_for(@job_bandwidth_at(time)) { return false }
+    checked = time
+
+    // More can only come into use when a task starts, or a turn begins or ends.
+    time = usage.next_start(@registered.tasks, @retirements.remembered, checked, until)
+    for job in @recent_jobs {
+      if checked < job.arrival < time { time = job.arrival }
+      if checked < job.deadline < time { time = job.deadline }
+    }
+  }
+
+  true
 }
 
 // Returns the job's deadline. That may be at most `max_advance` after the last deadline, or after

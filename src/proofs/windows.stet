@@ -12,6 +12,7 @@ import /src/retired { Retired, held_at }
 import /src/schedule { Job, Schedule }
 import ./shares { Instant, whole }
 import /src/units { Bandwidth, Micros, whole_processor }
+import /src/usage { registered_use, retired_use }
 
 // A job's turn begins at the later of its arrival and the previous deadline, and ends when it's
 // due.
@@ -26,18 +27,6 @@ pub spec fn are_turns_of(turns: [Turn], jobs: [Job]) -> Bool {
 }
 
 // ## Instants
-
-spec fn registered_use(tasks: [Task], time: Int) -> Int {
-  tasks.sum(task => if task.start <= time { task.share() } else { 0 })
-}
-
-spec fn retired_use(ended: [Retired], time: Int) -> Int {
-  ended.sum(retired => if retired.task.start <= time < retired.end {
-    retired.task.share()
-  } else {
-    0
-  })
-}
 
 spec fn job_use(turns: [Turn], time: Int) -> Int {
   turns.sum(turn => if turn.from <= time < turn.until { turn.bandwidth.share() } else { 0 })
