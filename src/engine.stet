@@ -24,6 +24,7 @@ pub type Command =
     period: Period,
     end: Micros,
   )
+  | correct_end(max_advance: MaxAdvance, name: TaskName, old_end: Micros, new_end: Micros)
   // This one is only in logs from before owners were recorded.
   | register(name: TaskName, cost: Micros, period: Period)
   // This one is only in logs from before jobs had a limit.
@@ -110,6 +111,13 @@ fn apply(edit schedule: Schedule, command: Command) -> Answer fails Refusal {
     } else {
       Schedule.replace failed _
     }
+    :correct_end(_, name, _, end) => if succeeds {
+      result is :done and any retired in schedule.retirements.remembered {
+        retired.task.name == name and retired.end == end
+      }
+    } else {
+      Schedule.correct_end failed _
+    }
     :register(name, cost, period) => if succeeds {
       result is :start(start) and schedule.registered.tasks.has(Task { name, cost, period, start })
     } else {
@@ -132,6 +140,10 @@ fn apply(edit schedule: Schedule, command: Command) -> Answer fails Refusal {
     }
     :replace_task(sender, max_advance, name, cost, period, end) =>
       :start(schedule.replace(sender, name, cost, period, end, max_advance))
+    :correct_end(max_advance, name, old_end, new_end) => {
+      schedule.correct_end(name, old_end, new_end, max_advance)
+      :done
+    }
     :register(name, cost, period) => :start(schedule.register(name, cost, period, none, :always))
     :admit_job(arrival, cost) => :deadline(schedule.admit_job(arrival, cost, Int.max_value()))
     :register_for(owner, name, cost, period) =>

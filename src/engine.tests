@@ -153,7 +153,7 @@ fn Model.run(edit self, command: Command) -> Outcome {
       @tasks[name] = ModelTask { cost, period, start, owner: known.owner }
       :answered(:start(start))
     }
-    :register(_, _, _) | :admit_job(_, _) | :register_for(_, _, _, _) =>
+    :correct_end(_, _, _, _) | :register(_, _, _) | :admit_job(_, _) | :register_for(_, _, _, _) =>
       panic("no step makes these")
   }
 }

@@ -733,6 +733,158 @@ test "a task that was saved before there were retirements can be replaced, by it
   })
 }
 
+// ## Correcting an end
+
+test "an operator's correction ends a long wait, and a refused one changes nothing" {
+  with_server(() => {
+    sign_in_node("pump")
+    sign_in_operator("operator")
+    expect send("pump", "TASK flow 1 2\nRETIRE flow 9000000") == "OK 0\nOK"
+    expect_replies("operator", [
+      ("BANDWIDTH 3/4", "ERR held 9000000"),
+      ("END flow 9000000 9000", "OK"),
+      ("END flow 9000000 9000", "ERR missing"),
+      ("BANDWIDTH 3/4", "ERR held 9000"),
+      ("TASK heat 1 2", "OK 9000"),
+    ])
+    listing = """
+      OK 6
+      bandwidth 1/4
+      utilization 500000/1000000
+      last-deadline 0
+      earliest-start 9000
+      task heat 1 2 9000
+      retired flow 1 2 0 9000
+      """
+    expect send("operator", "SCHEDULE") == listing
+
+    expect_replies("pump", [
+      ("END flow 9000", "ERR bad"),
+      ("END flow 9000 8000", "ERR denied"),
+      ("END nope 1 0", "ERR denied"),
+    ])
+    expect_replies("operator", [
+      ("END flow 9000 -1", "ERR bad"),
+      ("END flow 8999 0", "ERR missing"),
+      ("END heat 9000 0", "ERR missing"),
+      ("END flow 9000 9001", "ERR overload"),
+      ("SCHEDULE", listing),
+    ])
+  })
+}
+
+test "a task keeps its start after a correction, until it's retired and registered again" {
+  with_server(() => {
+    sign_in_node("pump")
+    sign_in_operator("operator")
+    expect send("pump", "TASK a 1 2\nREPLACE a 3 4 70000") == "OK 0\nOK 70000"
+    expect send("operator", "END a 70000 7000") == "OK"
+    expect send("pump", "TASK a 3 4\nRETIRE a 0\nTASK a 3 4") == "OK 70000\nOK\nOK 7000"
+  })
+}
+
+test "a corrected task is listed after the others with its end, even after a crash" {
+  with_server(() => {
+    sign_in_operator("a")
+    expect send("a", "TASK a 1 10\nTASK b 1 10") == "OK 0\nOK 0"
+    for request in ["RETIRE a 1000", "RETIRE b 2000", "END a 1000 2000", "END b 2000 2000"] {
+      expect send("a", request) == "OK"
+    }
+
+    scenarios.kill()
+    start([])
+    sign_in_operator("b")
+    listing = send("b", "SCHEDULE")
+    expect listing.starts_with("OK 6\n")
+    expect listing.ends_with("earliest-start 2000\nretired b 1 10 0 2000\nretired a 1 10 0 2000")
+    expect send("b", "TASK c 13 20") == "OK 2000"
+  })
+}
+
+test "of two retired tasks that match, the last one listed is corrected" {
+  with_server(() => {
+    sign_in_operator("a")
+    expect_replies("a", [
+      ("TASK a 1 10", "OK 0"),
+      ("REPLACE a 1 5 5000", "OK 5000"),
+      ("RETIRE a 5000", "OK"),
+      ("END a 5000 0", "OK"),
+    ])
+
+    send_sigterm()
+    start([])
+    sign_in_operator("b")
+    listing = send("b", "SCHEDULE")
+    expect listing.starts_with("OK 6\n")
+    expect listing.ends_with("retired a 1 5 5000 0\nretired a 1 10 0 5000")
+
+    // So a repeat corrects the other one.
+    expect send("b", "END a 5000 0\nEND a 5000 0") == "OK\nERR missing"
+  })
+}
+
+test "only a later end is held to the limit, and a restart with another one keeps it" {
+  with_server(() => {
+    send_sigterm()
+    start_with_max_advance(1_000)
+    sign_in_operator("a")
+    expect_replies("a", [
+      ("TASK a 1 10", "OK 0"),
+      ("RETIRE a 90000", "OK"),
+      ("JOB 5000 0", "OK 5000"),
+      ("END a 90000 90001", "ERR far"),
+      ("END a 90000 80000", "OK"),
+      ("END a 80000 5500", "OK"),
+      ("END a 5500 6001", "ERR far"),
+      ("END a 5500 6000", "OK"),
+    ])
+
+    scenarios.kill()
+    start_with_max_advance(each(1, 1_000_000))
+    sign_in_operator("b")
+    listing = send("b", "SCHEDULE")
+    expect listing.starts_with("OK 6\n")
+    expect listing.ends_with("retired a 1 10 0 6000\njob 5000 0 5000")
+  })
+}
+
+// What the build before corrections left after SIGTERM. It began with 1/4, and was sent pump's
+// `TASK flow 1 2`, `JOB 2000 100`, `RETIRE flow 9000` and `TASK heat 1 2`.
+const snapshot_before_corrections =
+  "0a0a0a0a0a0a0a0a0a0a0a0a0a0a0a0a0a0a0a0a0a0a0a0a0a0a0a0a0a0a0a0a0a0a0a0a0a0a0a0a0a"
+    + "0a0a0a0a0a31373531373535313030202332203231300a0a3239383837313637363820302052c2aa79"
+    + "824e4a4cad0104196009c1247c85df30f461b3b964dbcdde446865617419282382df30e63d4470756d"
+    + "70c0ccff0102c136cb00c11df182241f247c19282385df30f461b3b964dbcdde44666c6f770082df30"
+    + "e63d4470756d70c0ccff0102c108f283894bca9b64db19600919d00718640a0a323138343231333439"
+    + "362031200a"
+
+test "an end that was saved before there were corrections can be corrected" {
+  with_server(() => {
+    write_old_folder(snapshot_before_corrections)
+    start(["--listen", "127.0.0.1:8090", "--data", "old"])
+    sign_in_operator("a")
+    expect send("a", "SCHEDULE") == """
+      OK 7
+      bandwidth 1/4
+      utilization 500000/1000000
+      last-deadline 2400
+      earliest-start 9000
+      task heat 1 2 9000
+      retired flow 1 2 0 9000
+      job 2000 100 2400
+      """
+
+    // The job's bandwidth wasn't saved, but its turn still counts.
+    expect_replies("a", [
+      ("END flow 9000 0", "OK"),
+      ("RETIRE heat 0", "OK"),
+      ("TASK level 1 2", "OK 0"),
+      ("END flow 0 2001", "ERR overload"),
+      ("END flow 0 2000", "OK"),
+    ])
+  })
+}
+
 // ## Races and failures
 
 // Bandwidths and utilizations are in twelfths, so that a model can add them as whole numbers.

@@ -42,6 +42,11 @@ spec fn spells(words: [List<u8>], request: Request) -> Bool {
       and is_number(words[2], cost)
       and is_number(words[3], period)
       and is_number(words[4], end)
+    :change(:correct_end(_, name, old_end, new_end)) => words.size == 4
+      and words[0] == "END".bytes
+      and words[1] == name.bytes
+      and is_number(words[2], old_end)
+      and is_number(words[3], new_end)
     :change(:register(_, _, _) | :admit_job(_, _) | :register_for(_, _, _, _)) => false
     :report => words.size == 1 and words[0] == "SCHEDULE".bytes
   }
@@ -54,6 +59,7 @@ spec fn names_a_request(words: [List<u8>]) -> Bool {
       or name == "BANDWIDTH".bytes
       or name == "RETIRE".bytes
       or name == "REPLACE".bytes
+      or name == "END".bytes
       or name == "SCHEDULE".bytes)
 }
 
@@ -68,7 +74,11 @@ spec fn is_fraction(word: [u8], bandwidth: Bandwidth) -> Bool {
 pub fn parse(line: [u8], sender: Client, max_advance: MaxAdvance) -> Request fails ParseError {
   claim if succeeds { spells(line.word_list(), result) }
   claim if succeeds and result is :change(:register_task(owner, _, _, _)) { owner == sender }
-  claim if succeeds and result is :change(:admit_job_within(limit, _, _)) { limit == max_advance }
+  claim if succeeds
+      and result is :change(:admit_job_within(limit, _, _) | :correct_end(limit, _, _, _)) {
+    limit == max_advance
+  }
+
   claim if succeeds
       and result
         is :change(:retire_task(client, limit, _, _) | :replace_task(client, limit, _, _, _, _)) {
@@ -86,6 +96,7 @@ pub fn parse(line: [u8], sender: Client, max_advance: MaxAdvance) -> Request fai
     "BANDWIDTH" => parse_set_bandwidth(words[1..])
     "RETIRE" => parse_retire(words[1..], sender, max_advance)
     "REPLACE" => parse_replace(words[1..], sender, max_advance)
+    "END" => parse_end(words[1..], max_advance)
     "SCHEDULE" => if words.size == 1 { Request.report } else { none }
     else => fail ParseError.unknown
   }
@@ -128,6 +139,12 @@ fn parse_replace(arguments: [[u8]], sender: Client, max_advance: MaxAdvance) -> 
       try parse_micros(end),
     )
   )
+}
+
+fn parse_end(arguments: [[u8]], max_advance: MaxAdvance) -> Request? {
+  [word, old_end, new_end] = arguments else return none
+  name = try TaskName.of(try word.utf8())
+  :change(:correct_end(max_advance, name, try parse_micros(old_end), try parse_micros(new_end)))
 }
 
 pub fn format_answer(answer: Answer) -> Text {

@@ -23,7 +23,7 @@ test "a bandwidth is a fraction" {
 test "every command can be asked for" (command: Command) {
   (sender, max_advance) = match command {
     :register_task(owner, _, _, _) => (owner, limit)
-    :admit_job_within(given, _, _) => (pump, given)
+    :admit_job_within(given, _, _) | :correct_end(given, _, _, _) => (pump, given)
     :retire_task(client, given, _, _) | :replace_task(client, given, _, _, _, _) => (client, given)
     else => (pump, limit)
   }
@@ -34,6 +34,7 @@ test "every command can be asked for" (command: Command) {
     :set_bandwidth(bandwidth) => "BANDWIDTH {bandwidth.numerator}/{bandwidth.denominator}"
     :retire_task(_, _, name, end) => "RETIRE {name} {end}"
     :replace_task(_, _, name, cost, period, end) => "REPLACE {name} {cost} {period} {end}"
+    :correct_end(_, name, old_end, new_end) => "END {name} {old_end} {new_end}"
     // Only old logs have these.
     :register(_, _, _) | :admit_job(_, _) | :register_for(_, _, _, _) => return
   }
@@ -73,6 +74,11 @@ test "a request with a wrong argument is bad" {
     "REPLACE flow 1 0 3",
     "REPLACE flow 1 2 -3",
     "REPLACE a/b 1 2 3",
+    "END flow 1",
+    "END flow 1 2 3",
+    "END flow -1 2",
+    "END flow 1 9223372036854775808",
+    "END a/b 1 2",
     "SCHEDULE all",
   )
   expect parse(line, pump, limit) fails :bad

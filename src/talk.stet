@@ -63,9 +63,9 @@ fn turn_away(edit connection: listener.Connection, reply: Str) {
 }
 
 fn serve_requests(edit connection: listener.Connection, client: Client, max_advance: MaxAdvance) {
-  // A node can neither change the bandwidth nor read the schedule.
+  // A node can't change the bandwidth, correct an end or read the schedule.
   claim before engine.execute(command) {
-    client.role is :operator or command is not :set_bandwidth(_)
+    client.role is :operator or command is not :set_bandwidth(_) | :correct_end(_, _, _, _)
   }
 
   claim before engine.report() { client.role is :operator }
@@ -76,10 +76,12 @@ fn serve_requests(edit connection: listener.Connection, client: Client, max_adva
       and if command is :register_task(owner, _, _, _) { owner == client }
   }
 
-  // Every job is held to the limit, whoever sends it.
+  // Every job and every correction is held to the limit, whoever sends it.
   claim before engine.execute(command) {
     command is not :admit_job(_, _)
-      and if command is :admit_job_within(limit, _, _) { limit == max_advance }
+      and if command is :admit_job_within(limit, _, _) | :correct_end(limit, _, _, _) {
+        limit == max_advance
+      }
   }
 
   // A client retires and replaces tasks only as itself, and each end is held to the limit.
@@ -120,7 +122,9 @@ fn serve_requests(edit connection: listener.Connection, client: Client, max_adva
 
 fn respond(edit connection: listener.Connection, role: Role, request: Request) -> Text {
   // Nothing else is denied here, and a request that is denied doesn't reach the schedule.
-  claim (fails Denied(_)) == (role is :node and request is :report | :change(:set_bandwidth(_)))
+  claim (fails Denied(_))
+    == (role is :node
+      and request is :report | :change(:set_bandwidth(_) | :correct_end(_, _, _, _)))
   claim if fails Denied(_) { engine.execute never called and engine.report never called }
 
   // The command that's run is the one that was asked for, and it's run only once.

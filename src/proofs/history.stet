@@ -213,6 +213,7 @@ fn apply_and_record(edit schedule: Schedule, edit promises: Promises, command: C
         }
       }
     }
+    :correct_end(_, _, _, _) => {}
     :set_bandwidth(bandwidth) => {
       spec lowering = Lowering {
         old_bandwidth: before.bandwidth,
