@@ -9,8 +9,13 @@ import ./units { Micros, TaskName }
 // This bounds the time that it takes to work out the load.
 const max_remembered = 1_000
 
-// All of the task's periods are over by `end`.
-pub data Retired { task: Task, end: Micros }
+pub data Retired {
+  task: Task,
+  end: Micros,  // All of the task's periods are over by this.
+  // Nothing new is put before the forgotten end. So if a correction gives up time before that, the
+  // share stays free until this, and another correction can take it back.
+  free_until: Micros = 0,
+}
 
 pub Retired is Bytes
 
@@ -78,9 +83,11 @@ pub spec fn Retirements.corrects(self, earlier: Retirements, at: Int, end: Micro
 
   require 0 <= at < earlier.remembered.size
 
+  known = earlier.remembered[at]
+  free_until = max(known.free_until, min(known.end, earlier.forgotten_end))
   others = earlier.remembered.without(at)
   place = others.count(retired => retired.end <= end)
-  @remembered == others[..place] + [Retired { ..earlier.remembered[at], end }] + others[place..]
+  @remembered == others[..place] + [Retired { ..known, end, free_until }] + others[place..]
     and @forgotten_end == earlier.forgotten_end
 }
 
@@ -88,8 +95,9 @@ pub fn Retirements.correct(edit self, at: Int, end: Micros) {
   require 0 <= at < @remembered.size
   claim @corrects(old self, at, end)
 
-  retired = Retired { ..@remembered.remove(at), end }
-  @remembered.insert(@count_ended(end), retired)
+  known = @remembered.remove(at)
+  free_until = max(known.free_until, min(known.end, @forgotten_end))
+  @remembered.insert(@count_ended(end), Retired { ..known, end, free_until })
 }
 
 // How many of the remembered tasks have ended by `time`.

@@ -275,8 +275,9 @@ pub fn Schedule.correct_end(
   if new_end == old_end { return }
   if new_end > old_end {
     if @is_too_far(new_end, max_advance) { fail Refusal.far }
-    task = @retirements.remembered[at].task
-    if not @is_share_free(task, max(task.start, old_end), new_end) { fail Refusal.overload }
+    known = @retirements.remembered[at]
+    from = max(known.task.start, max(known.end, known.free_until))
+    if not @is_share_free(known.task, from, new_end) { fail Refusal.overload }
   }
 
   @retirements.correct(at, new_end)

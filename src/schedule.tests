@@ -427,3 +427,17 @@ test "a later end can't take a share that a forgotten task has" {
   expect schedule.replace(pump, "a", 1, 4, 1_000, no_limit) == 1_000
   schedule.expect_latest_end("a", 1_000, 1_000)
 }
+
+test "a correction to before the forgotten end can be undone, unless the share was given out" {
+  var schedule = with_forgotten_quarter()
+  schedule.retire(pump, "a", 3_000, no_limit)
+  schedule.correct_end("a", 3_000, 30, no_limit)
+  schedule.correct_end("a", 30, 300, no_limit)
+  schedule = schedule.reloaded(share(1, 1))
+  if each(false, true) {
+    expect schedule.register("b", 3, 4, pump) == 2_000
+    schedule.expect_latest_end("a", 300, 2_000)
+  } else {
+    schedule.correct_end("a", 300, 4_000, no_limit)
+  }
+}
