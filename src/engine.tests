@@ -24,8 +24,9 @@ type Step =
   | bandwidth(Small, Small)
   | retire(Sender, Name, End, Limit)
   | replace(Sender, Name, Cost, Small, End, Limit)
+  | correct(which: Small, End, Limit)
 
-fn Step.command(self) -> Command {
+fn Step.command(self, schedule: Schedule) -> Command {
   match self {
     :task(node, name, cost, period) => :register_task(node.client(), name.name, cost, period)
     :job(arrival, cost, limit) => :admit_job_within(limit, arrival, cost)
@@ -33,6 +34,13 @@ fn Step.command(self) -> Command {
     :retire(sender, name, end, limit) => :retire_task(sender.client(), limit, name.name, end)
     :replace(sender, name, cost, period, end, limit) =>
       :replace_task(sender.client(), limit, name.name, cost, period, end)
+    // A name and an end that were drawn would seldom match, so they come from the listing.
+    :correct(which, end, limit) => {
+      listed = schedule.retirements.remembered
+      if listed.is_empty() { return :correct_end(limit, "a", 0, end) }
+      retired = listed[which % listed.size]
+      :correct_end(limit, retired.task.name, retired.end, end)
+    }
   }
 }
 
@@ -55,7 +63,7 @@ data ModelTask { cost: Int, period: Int, start: Int, owner: Client }
 
 fn ModelTask.share(self) -> Int { @cost * whole / @period }
 
-data ModelRetired { share: Int, end: Int }
+data ModelRetired { name: Text, share: Int, start: Int, end: Int }
 
 // No history is long enough for a retired task to be forgotten.
 type Model {
@@ -64,12 +72,20 @@ type Model {
   last_deadline: Int = 0,
   lowerings: List<ModelLowering> = [],
   retired: List<ModelRetired> = [],
+  job_shares: Map<Int, Int> = Map(),  // by the microsecond
 }
 
 fn Model.used(self) -> Int { @tasks.values().sum(task => task.share()) }
 
 fn Model.load(self, time: Int) -> Int {
   @used() + @retired.sum(retired => if retired.end > time { retired.share } else { 0 })
+}
+
+fn Model.in_use(self, time: Int) -> Int {
+  by_jobs = if time >= @last_deadline { @reserved } else { @job_shares.get(time) else 0 }
+  by_jobs
+    + @tasks.values().filter(task => task.start <= time).sum(task => task.share())
+    + @retired.filter(task => task.start <= time < task.end).sum(task => task.share)
 }
 
 fn Model.start_for(self, share: Int) -> Int {
@@ -87,7 +103,7 @@ fn Model.start_for(self, share: Int) -> Int {
 
 fn Model.retire(edit self, name: Str, end: Int) {
   task = @tasks.swap_remove(name) else panic("it's registered")
-  @retired.push(ModelRetired { share: task.share(), end })
+  @retired.push(ModelRetired { name, share: task.share(), start: task.start, end })
 }
 
 fn Model.run(edit self, command: Command) -> Outcome {
@@ -112,6 +128,7 @@ fn Model.run(edit self, command: Command) -> Outcome {
 
       if @last_deadline == 0 and time - arrival > limit { return :refused(:far) }
       if @last_deadline > 0 and time - @last_deadline > limit { return :refused(:far) }
+      for instant in max(Int(arrival), @last_deadline)..time { @job_shares[instant] = @reserved }
       @last_deadline = time
       :answered(:deadline(time))
     }
@@ -153,7 +170,24 @@ fn Model.run(edit self, command: Command) -> Outcome {
       @tasks[name] = ModelTask { cost, period, start, owner: known.owner }
       :answered(:start(start))
     }
-    :correct_end(_, _, _, _) | :register(_, _, _) | :admit_job(_, _) | :register_for(_, _, _, _) =>
+    :correct_end(limit, name, old_end, end) => {
+      at = @retired.find_last_where(task => task.name == name and task.end == old_end)
+        else return :refused(:missing)
+      if end == old_end { return :answered(:done) }
+      if end > old_end and @last_deadline > 0 and end > @last_deadline + limit {
+        return :refused(:far)
+      }
+
+      var corrected = copy self
+      corrected.retired.push(ModelRetired { ..corrected.retired.remove(at), end })
+      for time in 0..end {
+        if corrected.in_use(time) > whole { return :refused(:overload) }
+      }
+
+      self = corrected
+      :answered(:done)
+    }
+    :register(_, _, _) | :admit_job(_, _) | :register_for(_, _, _, _) =>
       panic("no step makes these")
   }
 }
@@ -161,14 +195,35 @@ fn Model.run(edit self, command: Command) -> Outcome {
 test "every command ends as it does in the model" (steps: List<Step>) {
   var schedule = new_schedule(), model = Model {}
   for step in steps {
-    expect outcome_of(edit schedule, step.command()) == model.run(step.command())
+    command = step.command(schedule)
+    expect outcome_of(edit schedule, command) == model.run(command)
+  }
+}
+
+// Most histories have few retired tasks, and few shares that have been passed on.
+fn after_a_handover(end: End, steps: [Step]) -> List<Step> {
+  opening: List<Step> = [
+    :task(:pump, :a, 1, 4),
+    :task(:pump, :b, 1, 4),
+    :retire(:operator, :a, end, 1),
+    :replace(:operator, :b, 1, 3, end / 2, 1),
+  ]
+  opening + steps
+}
+
+test "so does every command after a share has been passed on" (end: End, steps: List<Step>) {
+  var schedule = new_schedule(), model = Model {}
+  for step in after_a_handover(end, steps) {
+    command = step.command(schedule)
+    expect outcome_of(edit schedule, command) == model.run(command)
   }
 }
 
 test "loading a snapshot after each command changes no answer" (steps: List<Step>) {
   var schedule = new_schedule(), model = Model {}
   for step in steps {
-    expect outcome_of(edit schedule, step.command()) == model.run(step.command())
+    command = step.command(schedule)
+    expect outcome_of(edit schedule, command) == model.run(command)
     schedule = schedule.reloaded(Bandwidth { numerator: 1, denominator: 1 })
   }
 }
@@ -179,7 +234,7 @@ test "a task doesn't wait if all tasks so far fit beside every bandwidth so far"
   var schedule = new_schedule(), highest = schedule.bandwidth
   for step in steps {
     count = schedule.registered.tasks.size
-    outcome = outcome_of(edit schedule, step.command())
+    outcome = outcome_of(edit schedule, step.command(schedule))
     if highest.is_less_than(schedule.bandwidth) { highest = schedule.bandwidth }
     var total = copy schedule.registered.total
     for retired in schedule.retirements.remembered { total = total.plus(retired.task) }
@@ -238,9 +293,10 @@ fn meets_every_deadline(take work: List<Work>) -> Bool {
 // their ends, or else until after the last job is due and the last task has started.
 fn admitted_work(steps: [Step]) -> List<Work> {
   var schedule = new_schedule(), work = List<Work>()
-  var running = List<(Name, ModelTask)>(), ended = List<(ModelTask, Int)>()
+  var running = List<(Name, ModelTask)>(), ended = List<(Text, ModelTask, Int)>()
   for step in steps {
-    match (step, outcome_of(edit schedule, step.command())) {
+    command = step.command(schedule)
+    match (step, outcome_of(edit schedule, command)) {
       (:job(arrival, cost, _), :answered(:deadline(due))) => {
         work.push(Work { release: arrival, left: cost, due })
       }
@@ -249,20 +305,25 @@ fn admitted_work(steps: [Step]) -> List<Work> {
       }
       (:retire(_, name, end, _), :answered(_)) => {
         at = running.find_where(((known, _)) => known == name) else panic("it was registered")
-        ended.push((running.remove(at).1, end))
+        ended.push((name.name, running.remove(at).1, end))
       }
       (:replace(_, name, cost, period, end, _), :answered(:start(start))) => {
         at = running.find_where(((known, _)) => known == name) else panic("it was registered")
         known = running[at].1
-        if known.cost != cost or known.period != period { ended.push((known, end)) }
+        if known.cost != cost or known.period != period { ended.push((name.name, known, end)) }
         running[at].1 = ModelTask { cost, period, start, owner: known.owner }
+      }
+      (_, :answered(_)) if command is :correct_end(_, name, old_end, end) and end != old_end => {
+        at = ended.find_last_where(((known, _, until)) => known == name and until == old_end)
+          else panic("it was retired")
+        ended.push((name, ended.remove(at).1, end))
       }
       else => {}
     }
   }
 
   horizon = max(schedule.last_deadline, schedule.earliest_start()) + 70
-  for (task, end) in ended + running.map(((_, task)) => (copy task, horizon)) {
+  for (_, task, end) in ended + running.map(((name, task)) => ("{name.name}", copy task, horizon)) {
     var release = task.start
     while release + task.period <= end {
       work.push(Work { release, left: task.cost, due: release + task.period })
@@ -275,6 +336,10 @@ fn admitted_work(steps: [Step]) -> List<Work> {
 
 test "nothing that was admitted misses its deadline" (steps: List<Step>) {
   expect meets_every_deadline(admitted_work(steps))
+}
+
+test "nor does anything after a share has been passed on" (end: End, steps: List<Step>) {
+  expect meets_every_deadline(admitted_work(after_a_handover(end, steps)))
 }
 
 test "a task that takes freed bandwidth would make a job late if it started at once" {
@@ -293,6 +358,18 @@ test "a task that takes a retired one's share would be late if it started before
   ])
   expect meets_every_deadline(work)
   expect not meets_every_deadline(work + [Work { release: 4, left: 3, due: 8 }])
+}
+
+test "a task would be late if an end could move past the start of the one that took its share" {
+  work = admitted_work([
+    :bandwidth(1, 4),
+    :task(:pump, :a, 3, 4),
+    :retire(:operator, :a, 8, 1),
+    :task(:valve, :b, 3, 4),
+    :correct(1, 12, 1),
+  ])
+  expect meets_every_deadline(work)
+  expect not meets_every_deadline(work + [Work { release: 8, left: 3, due: 12 }])
 }
 
 // ## Histories

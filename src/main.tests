@@ -894,6 +894,7 @@ type Step =
   | bandwidth(twelfths: Int)
   | retire(name: Text, end: Int)
   | replace(name: Text, twelfths: Int, end: Int)
+  | correct(name: Text, old_end: Int, end: Int)
 
 fn Step.line(self) -> Text {
   match self {
@@ -902,19 +903,24 @@ fn Step.line(self) -> Text {
     :bandwidth(twelfths) => "BANDWIDTH {twelfths}/12"
     :retire(name, end) => "RETIRE {name} {end}"
     :replace(name, twelfths, end) => "REPLACE {name} {twelfths} 12 {end}"
+    :correct(name, old_end, end) => "END {name} {old_end} {end}"
   }
 }
 
 // A task gets either the fresh name, or one of two that retirements and replacements use too.
 fn random_step(fresh_name: Str) -> Step {
   name = sim.one_of(["flow", "heat"])
-  match Sim.below(7) {
+
+  // Half of the ends are one of two, so that a correction often finds its task.
+  end = if Sim.below(2) == 0 { sim.one_of([10, 40]) } else { Sim.below(60) }
+  match Sim.below(9) {
     0 => :task(fresh_name, 1 + Sim.below(6))
     1 | 2 => :task(name, 1 + Sim.below(6))
     3 => :job(Sim.below(20), 1 + Sim.below(4))
     4 => :bandwidth(1 + Sim.below(9))
-    5 => :retire(name, Sim.below(60))
-    else => :replace(name, 1 + Sim.below(6), Sim.below(60))
+    5 => :retire(name, end)
+    6 => :replace(name, 1 + Sim.below(6), end)
+    else => :correct(name, sim.one_of([10, 40]), end)
   }
 }
 
@@ -925,13 +931,21 @@ data Model {
   reserved: Int = 3,
   last_deadline: Int = 0,
   lowerings: List<(Int, Int)> = [],  // each one's old bandwidth, and the last deadline then
-  retired: List<(Int, Int)> = [],    // each one's utilization, and its end
+  retired: List<(ModelTask, Int)> = [],  // each one with its end
+  turns: List<(Int, Int, Int)> = [],  // each job's bandwidth, and from and until when it has that
 }
 
 fn Model.used(self) -> Int { @tasks.sum(task => task.twelfths) }
 
 fn Model.load(self, time: Int) -> Int {
-  @used() + @retired.sum(((twelfths, end)) => if end > time { twelfths } else { 0 })
+  @used() + @retired.sum(((task, end)) => if end > time { task.twelfths } else { 0 })
+}
+
+fn Model.in_use(self, time: Int) -> Int {
+  @tasks.sum(task => if task.start <= time { task.twelfths } else { 0 })
+    + @retired.sum(((task, end)) => if task.start <= time < end { task.twelfths } else { 0 })
+    + @turns.sum(((twelfths, from, until)) => if from <= time < until { twelfths } else { 0 })
+    + if time >= @last_deadline { @reserved } else { 0 }
 }
 
 fn Model.start_for(self, twelfths: Int) -> Int {
@@ -959,7 +973,9 @@ fn Model.reply(edit self, step: Step) -> Text {
       "OK {time}"
     }
     :job(arrival, cost) => {
-      @last_deadline = max(arrival, @last_deadline) + (cost * 12).ceil_div(@reserved)
+      from = max(arrival, @last_deadline)
+      @last_deadline = from + (cost * 12).ceil_div(@reserved)
+      @turns.push((@reserved, from, @last_deadline))
       "OK {@last_deadline}"
     }
     :bandwidth(twelfths) => {
@@ -973,7 +989,7 @@ fn Model.reply(edit self, step: Step) -> Text {
     }
     :retire(name, end) => {
       at = @tasks.find_where(task => task.name == name) else return "ERR missing"
-      @retired.push((@tasks.remove(at).twelfths, end))
+      @retired.push((@tasks.remove(at), end))
       "OK"
     }
     :replace(name, twelfths, end) => {
@@ -981,12 +997,23 @@ fn Model.reply(edit self, step: Step) -> Text {
       known = @tasks[at]
       if known.twelfths == twelfths { return "OK {known.start}" }
       if @used() - known.twelfths + twelfths + @reserved > 12 { return "ERR overload" }
-      @retired.push((@tasks.remove(at).twelfths, end))
+      @retired.push((@tasks.remove(at), end))
       var time = @start_for(twelfths)
       if known.start < time and twelfths <= known.twelfths { time = known.start }
       if time < end { time = end }
       @tasks.push(ModelTask { name, twelfths, start: time })
       "OK {time}"
+    }
+    :correct(name, old_end, end) => {
+      at = @retired.find_last_where(((task, until)) => task.name == name and until == old_end)
+        else return "ERR missing"
+      task = copy @retired[at].0
+      for time in max(task.start, old_end)..end {
+        if @in_use(time) + task.twelfths > 12 { return "ERR overload" }
+      }
+
+      if end != old_end { @retired.push((@retired.remove(at).0, end)) }
+      "OK"
     }
   }
 }
@@ -1114,6 +1141,18 @@ test "of a node and an operator that race to retire a task, only one does" {
   })
 }
 
+test "a task that races with a later end either waits for it or has it refused" {
+  with_server(() => {
+    sign_in_node("pump")
+    sign_in_operator("ann")
+    expect send("pump", "TASK flow 3 4\nRETIRE flow 500") == "OK 0\nOK"
+    requests = [("pump", "TASK heat 3 4"), ("ann", "END flow 500 900")]
+    replies =
+      simulate(only: [], () => tasks.map(requests, ((client, request)) => send(client, request)))
+    expect replies == ["OK 900", "OK"] or replies == ["OK 500", "ERR overload"]
+  })
+}
+
 // This runs many times, with a crash, a power loss, a full disk or a failed sync at each write.
 test "whatever fails, a confirmed request is kept, and one that was turned down leaves no trace" {
   with_server(() => {
@@ -1159,6 +1198,25 @@ test "whatever fails, a retirement or a replacement is kept whole or not at all"
       "ERR down" => expect after == before
       "UNSURE" | "" => expect after.ends_with(lines) or after == before
       else => expect reply == confirmation and after.ends_with(lines)
+    }
+  })
+}
+
+test "whatever fails, a confirmed correction is kept, and no task is lost" {
+  with_server(() => {
+    end = each(7, 700)
+    sign_in_operator("writer")
+    expect send("writer", "TASK flow 1 2\nRETIRE flow 70") == "OK 0\nOK"
+    before = send("writer", "SCHEDULE")
+    corrected = before.replace(" 70", " {end}")
+    reply = simulate(() => send("writer", "END flow 70 {end}"))
+
+    sign_in_operator("reader")
+    after = send("reader", "SCHEDULE")
+    match reply {
+      "ERR down" => expect after == before
+      "UNSURE" | "" => expect after == corrected or after == before
+      else => expect reply == "OK" and after == corrected
     }
   })
 }
