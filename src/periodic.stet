@@ -136,6 +136,21 @@ pub fn Utilization.plus(self, task: Task) -> Utilization {
 }
 
 pub fn Utilization.minus(self, task: Task) -> Utilization {
+  claim if @is_exact() and @share() >= task.share() {
+    result.is_exact() and result.share() == @share() - task.share()
+  } by {
+    fractions_add(
+      @numerator.value(),
+      @denominator.value(),
+      @share(),
+      -task.cost,
+      task.period,
+      -task.share(),
+      whole(),
+    )
+    result.has_share(@share() - task.share())
+  }
+
   Utilization {
     numerator: @numerator.mul_int(task.period).sub(@denominator.mul_int(task.cost)),
     denominator: @denominator.mul_int(task.period),
@@ -156,6 +171,18 @@ fn Utilization.fits_beside(self, bandwidth: Bandwidth) -> Bool {
 
 // Whether this and the bandwidth, if there is one, add up to at most one.
 pub fn Utilization.leaves_room_for(self, bandwidth: Bandwidth?) -> Bool {
+  proved require @is_exact()
+  claim result == (@share() + (bandwidth?.share() else 0) <= whole())
+
+  proof fractions_fit(
+    @numerator.value(),
+    @denominator.value(),
+    @share(),
+    bandwidth?.numerator else 0,
+    bandwidth?.denominator else 1,
+    bandwidth?.share() else 0,
+    whole(),
+  )
   if bandwidth is some(share) { @fits_beside(share) } else { @numerator.compare(@denominator) <= 0 }
 }
 

@@ -8,6 +8,7 @@ import ./deadline
 import ./load { Load }
 import ./lowerings { Lowering, Lowerings, old_share_at }
 import ./periodic { Task, TaskSet, Utilization, total_share }
+import ./proofs/shares { whole }
 import ./retired { Retired, Retirements }
 import ./units { Bandwidth, MaxAdvance, Micros, Period, TaskName, whole_processor }
 import ./usage
@@ -48,7 +49,7 @@ pub type Schedule {
   pub readonly lowerings: Lowerings = Lowerings(),
   pub readonly registered: TaskSet,
   pub readonly retirements: Retirements = Retirements(),
-  recent_jobs: Deque<Job> = Deque(),
+  pub readonly recent_jobs: Deque<Job> = Deque(),
 }
   // The registered tasks and the reserved bandwidth never add up to more than one.
   claim periodic.fit_beside(@registered.tasks, @bandwidth)
@@ -75,6 +76,28 @@ pub spec fn Schedule.reserved_at(self, time: Int) -> Int {
 
 pub spec fn Schedule.load_fits_at(self, time: Int) -> Bool {
   @has_room_at(@reserved_at(time), time)
+}
+
+// The share of the job whose turn it is at `time`, or 0 between turns, if the latest jobs tell.
+pub spec fn listed_share_at(jobs: [Job], time: Int) -> Int? {
+  at = try jobs.find_where(job => job.deadline > time)
+  if at == 0 and jobs.size >= max_recent_jobs { return none }
+  if time < jobs[at].arrival { 0 } else { jobs[at].bandwidth?.share() }
+}
+
+pub spec fn Schedule.job_share_at(self, time: Int) -> Int {
+  listed_share_at(@recent_jobs.items(), time) else @reserved_at(time)
+}
+
+// Whether the task is known to fit beside all that has been given out for `time`.
+pub spec fn Schedule.has_share_for(self, task: Task, time: Int) -> Bool {
+  in_use = usage.use_at(@registered.tasks, @retirements.remembered, time) + @job_share_at(time)
+  task.cost == 0 or (time >= @retirements.forgotten_end and in_use + task.share() <= whole())
+}
+
+// Whether these jobs are the earlier ones and `latest`, less the first if that's one too many.
+pub spec fn jobs_follow(jobs: [Job], earlier: [Job], latest: Job) -> Bool {
+  jobs == if earlier.size < max_recent_jobs { earlier + [latest] } else { earlier[1..] + [latest] }
 }
 
 // Returns the task's start time. If its owner registers the same task again, that gives the same
@@ -271,6 +294,30 @@ pub fn Schedule.correct_end(
   new_end: Micros,
   max_advance: MaxAdvance,
 ) fails Refusal {
+  spec before = old @retirements.remembered
+  claim if before.find_last_where(retired => retired.task.name == name and retired.end == old_end)
+      is some(at) {
+    known = before[at]
+    added_from = max(known.task.start, max(old_end, known.free_until))
+    if new_end == old_end {
+      succeeds and identical(self, old self)
+    } else if new_end > old_end and @last_deadline > 0 and new_end > @last_deadline + max_advance {
+      fails :far
+    } else if every time in added_from..new_end { (old self).has_share_for(known.task, time) } {
+      succeeds and @retirements.corrects(old @retirements, at, new_end)
+    } else {
+      fails :overload
+    }
+  } else {
+    fails :missing
+  }
+
+  claim identical(self, Schedule { ..old self, retirements: @retirements })
+  claim if fails { identical(self, old self) }
+
+  // A panic here would end the whole server.
+  claim never panics
+
   at = @retirements.find(name, old_end) else fail Refusal.missing
   if new_end == old_end { return }
   if new_end > old_end {
@@ -285,24 +332,52 @@ pub fn Schedule.correct_end(
 
 // Whether the task fits beside what has been given out, at every time in `from..until`.
 fn Schedule.is_share_free(self, task: Task, from: Micros, until: Micros) -> Bool {
+  claim result == every time in from..until { @has_share_for(task, time) }
+
   if task.cost == 0 or from >= until { return true }
+  prove if from < @retirements.forgotten_end { not @has_share_for(task, from) }
   if from < @retirements.forgotten_end { return false }
 
   var total = Utilization.zero().plus(task), checked = -1, time = from
   while time < until {
+    invariant checked < time and from <= time and total.is_exact()
+    invariant total.share()
+      == task.share() + usage.use_at(@registered.tasks, @retirements.remembered, checked)
+    invariant every earlier in from..time { @has_share_for(task, earlier) }
+
     usage.advance(edit total, @registered.tasks, @retirements.remembered, checked, time)
-    if not total.leaves_room_for(@job_bandwidth_at(time)) { return false }
-    checked = time
+    if not total.leaves_room_for(@job_bandwidth_at(time)) {
+      prove not @has_share_for(task, time)
+      return false
+    }
 
     // More can only come into use when a task starts, or a turn begins or ends.
-    time = usage.next_start(@registered.tasks, @retirements.remembered, checked, until)
-    for job in @recent_jobs {
-      if checked < job.arrival < time { time = job.arrival }
-      if checked < job.deadline < time { time = job.deadline }
+    checked = time
+    next_start = usage.next_start(@registered.tasks, @retirements.remembered, checked, until)
+    time = @next_job_time(checked, next_start)
+    prove every later in checked..time { @has_share_for(task, later) } by {
+      usage.falls_between_starts(@registered.tasks, @retirements.remembered, checked, later)
+      prove @job_share_at(later) <= @job_share_at(checked)
     }
   }
 
   true
+}
+
+// The first arrival or deadline after `time`, or `limit` if that's sooner.
+fn Schedule.next_job_time(self, time: Micros, limit: Micros) -> Micros {
+  claim if time < limit { time < result <= limit }
+  claim every job in @recent_jobs.items() {
+    not (time < job.arrival < result) and not (time < job.deadline < result)
+  }
+
+  var next = limit
+  for job in @recent_jobs {
+    if time < job.arrival < next { next = job.arrival }
+    if time < job.deadline < next { next = job.deadline }
+  }
+
+  next
 }
 
 // Returns the job's deadline. That may be at most `max_advance` after the last deadline, or after
@@ -325,6 +400,11 @@ pub fn Schedule.admit_job(
 
   claim if succeeds { deadline.is_exact(result, earliest, cost, @bandwidth) }
   claim if succeeds { @last_deadline == result }
+  claim if succeeds {
+    job = Job { arrival, cost, deadline: result, bandwidth: @bandwidth }
+    jobs_follow(@recent_jobs.items(), (old @recent_jobs).items(), job)
+  }
+
   claim @bandwidth == old @bandwidth and @lowerings == old @lowerings
   claim identical(@registered, old @registered) and @retirements == old @retirements
   claim if fails { identical(self, old self) }
@@ -341,6 +421,8 @@ pub fn Schedule.admit_job(
 // The bandwidth that a job has at `time`, or may yet get. A job has it from the later of its
 // arrival and the previous deadline, until it's due.
 fn Schedule.job_bandwidth_at(self, time: Micros) -> Bandwidth? {
+  claim (result?.share() else 0) == @job_share_at(time)
+
   for at, job in @recent_jobs {
     if job.deadline <= time { continue }
 
