@@ -422,3 +422,18 @@ test "a history lists each task that was retired or replaced, and each job's tur
   expect promises.turns
     == [Turn { from: 3, until: 13, bandwidth: half }, Turn { from: 13, until: 23, bandwidth: half }]
 }
+
+test "a history has each retired task's end as it was last corrected" {
+  pump = Node.pump.client()
+  promises = promises_after(Bandwidth { numerator: 1, denominator: 2 }, [
+    :command(:register_task(pump, "flow", 1, 10)),
+    :command(:replace_task(pump, 100, "flow", 1, 5, 30)),
+    :command(:retire_task(pump, 100, "flow", 30)),
+    :command(:correct_end(100, "flow", 30, 60)),
+    :lose_job_bandwidths,
+    :command(:register_task(pump, "heat", 1, 2)),
+    :command(:correct_end(100, "flow", 60, 61)),
+    :command(:correct_end(100, "flow", 30, 20)),
+  ])
+  expect promises.retired.map(retired => (retired.task.period, retired.end)) == [(10, 20), (5, 60)]
+}

@@ -77,17 +77,22 @@ pub fn Retirements.find(self, name: TaskName, end: Micros) -> Size? {
   @remembered.find_last_where(retired => retired.task.name == name and retired.end == end)
 }
 
+pub spec fn Retirements.corrected(self, at: Int, end: Micros) -> Retired {
+  require 0 <= at < @remembered.size
+
+  known = @remembered[at]
+  Retired { ..known, end, free_until: min(max(known.end, known.free_until), @forgotten_end) }
+}
+
 // Whether these are the earlier ones, with the one at `at` moved to after all that end by `end`.
 pub spec fn Retirements.corrects(self, earlier: Retirements, at: Int, end: Micros) -> Bool {
   opaque
 
   require 0 <= at < earlier.remembered.size
 
-  known = earlier.remembered[at]
-  free_until = max(known.free_until, min(known.end, earlier.forgotten_end))
   others = earlier.remembered.without(at)
   place = others.count(retired => retired.end <= end)
-  @remembered == others[..place] + [Retired { ..known, end, free_until }] + others[place..]
+  @remembered == others[..place] + [earlier.corrected(at, end)] + others[place..]
     and @forgotten_end == earlier.forgotten_end
 }
 
@@ -96,7 +101,7 @@ pub fn Retirements.correct(edit self, at: Int, end: Micros) {
   claim @corrects(old self, at, end)
 
   known = @remembered.remove(at)
-  free_until = max(known.free_until, min(known.end, @forgotten_end))
+  free_until = min(max(known.end, known.free_until), @forgotten_end)
   @remembered.insert(@count_ended(end), Retired { ..known, end, free_until })
 }
 

@@ -5,6 +5,7 @@ part of engine
 import /src/lowerings { Lowering, give_same_starts, old_share_at }
 import /src/retired { Retired, Retirements }
 import /src/schedule { Job }
+import ./corrections
 import ./on_time
 import ./shares { Instant }
 import ./windows { Turn }
@@ -15,6 +16,8 @@ pub type Event =
   | restart_from_snapshot(initial_bandwidth: Bandwidth)
   // The snapshot is one from before old bandwidths were saved, and so before any retirement.
   | upgrade(initial_bandwidth: Bandwidth)
+  // The snapshot that was just loaded is one from before jobs' bandwidths were saved.
+  | lose_job_bandwidths
 
 // What clients asked for and were told, in order of admission. Unlike a Schedule, it has every job,
 // every retired task and every lowering.
@@ -29,7 +32,8 @@ pub data Promises {
 
 fn Promises.last_deadline(self) -> Micros { @jobs.last()?.deadline else 0 }
 
-fn Promises.record(edit self, command: Command, answer: Answer) {
+// A correction names a task by its place among those that were `listed` as retired.
+fn Promises.record(edit self, command: Command, answer: Answer, listed: [Retired]) {
   match (command, answer) {
     (:register_task(owner, name, cost, period), :start(start))
       | (:register_for(owner, name, cost, period), :start(start)) =>
@@ -57,6 +61,14 @@ fn Promises.record(edit self, command: Command, answer: Answer) {
         @tasks.push(task)
       }
     }
+    (:correct_end(_, name, old_end, end), :done) if end != old_end => {
+      at = listed.find_last_where(retired => retired.task.name == name and retired.end == old_end)
+        else return
+      place = @retired.find_where(
+        retired => retired.task == listed[at].task and retired.end == old_end
+      ) else return
+      @retired[place].end = end
+    }
     (:set_bandwidth(bandwidth), :done) => {
       if bandwidth.is_less_than(@bandwidth) {
         @lowerings.push(Lowering { old_bandwidth: @bandwidth, last_deadline: @last_deadline() })
@@ -80,7 +92,7 @@ fn Promises.record_task(edit self, task: Task) {
 
 pub fn promises_after(initial_bandwidth: Bandwidth, events: [Event]) -> Promises {
   // No task or job that was admitted misses its deadline, on the processor of processor.stet, so
-  // long as retired tasks keep to their ends.
+  // long as retired tasks keep to their ends, as last corrected.
   claim on_time.meet_every_deadline(windows.terms(result.tasks, result.retired), result.jobs)
 
   // A retired task's share goes to no other task or job before its end, even if it's forgotten.
@@ -100,6 +112,8 @@ pub fn promises_after(initial_bandwidth: Bandwidth, events: [Event]) -> Promises
 
   // An empty schedule has room in every window.
   proof windows.at_first(schedule)
+  proof corrections.no_turns_at_first()
+  proof corrections.none_at_first()
   for event in events {
     // This is what each command and each restart has to keep true.
     invariant backs(schedule, promises)
@@ -120,6 +134,16 @@ pub fn promises_after(initial_bandwidth: Bandwidth, events: [Event]) -> Promises
         last_deadline = promises.lowerings.last()?.last_deadline else 0
         promises.lowerings = [Lowering { old_bandwidth: units.whole_processor, last_deadline }]
         proof windows.after_upgrade(saved, schedule, promises.retired, promises.turns)
+      }
+      :lose_job_bandwidths => {
+        spec saved = schedule
+        schedule.lose_job_bandwidths()
+        proof windows.after_raise(saved, schedule, promises.retired, promises.turns)
+        proof corrections.after_upgrade(
+          saved.recent_jobs.items(),
+          promises.turns,
+          saved.last_deadline,
+        )
       }
     }
   }
@@ -150,6 +174,8 @@ spec fn backs(schedule: Schedule, promises: Promises) -> Bool {
     and promises.jobs.all(job => job.deadline <= schedule.last_deadline)
     and windows.are_turns_of(promises.turns, promises.jobs)
     and windows.covers(schedule, promises.retired, promises.turns)
+    and corrections.list_turns(schedule.recent_jobs.items(), promises.turns, schedule.last_deadline)
+    and corrections.are_among(schedule.retirements.remembered, promises.retired)
 }
 
 fn apply_and_record(edit schedule: Schedule, edit promises: Promises, command: Command) {
@@ -170,8 +196,9 @@ fn apply_and_record(edit schedule: Schedule, edit promises: Promises, command: C
   spec before = schedule
   spec ended = promises.retired
   spec turns = promises.turns
+  listed = copy schedule.retirements.remembered
   answer = apply(edit schedule, command) catch _ { return }
-  promises.record(command, answer)
+  promises.record(command, answer, listed)
   spec tasks = promises.tasks
   match command {
     :register_task(_, name, _, _) | :register_for(_, name, _, _) | :register(name, _, _) => {
@@ -183,11 +210,25 @@ fn apply_and_record(edit schedule: Schedule, edit promises: Promises, command: C
         }
       }
     }
-    :admit_job_within(_, _, _) | :admit_job(_, _) => {
+    :admit_job_within(_, arrival, cost) | :admit_job(arrival, cost) => {
+      proof corrections.after_job(
+        before.recent_jobs.items(),
+        schedule.recent_jobs.items(),
+        turns,
+        before.last_deadline,
+        Job { arrival, cost, deadline: schedule.last_deadline, bandwidth: before.bandwidth },
+        promises.turns[turns.size],
+      )
       proof windows.after_job(before, schedule, ended, turns, promises.turns[turns.size])
     }
     :retire_task(_, _, name, _) => {
       spec at = before.registered.tasks.find_where(task => task.name == name) else 0
+      proof corrections.still_among(
+        schedule.retirements,
+        before.retirements,
+        ended,
+        promises.retired[ended.size],
+      )
       proof windows.after_retirement(
         before,
         schedule,
@@ -199,8 +240,15 @@ fn apply_and_record(edit schedule: Schedule, edit promises: Promises, command: C
     }
     :replace_task(_, _, name, _, _, _) => {
       spec at = before.registered.tasks.find_where(task => task.name == name) else 0
-      prove windows.covers(schedule, promises.retired, turns) by {
+      prove windows.covers(schedule, promises.retired, turns)
+          and corrections.are_among(schedule.retirements.remembered, promises.retired) by {
         if promises.retired.size > ended.size {
+          corrections.still_among(
+            schedule.retirements,
+            before.retirements,
+            ended,
+            promises.retired[ended.size],
+          )
           windows.after_replacement(
             before,
             schedule,
@@ -213,7 +261,25 @@ fn apply_and_record(edit schedule: Schedule, edit promises: Promises, command: C
         }
       }
     }
-    :correct_end(_, _, _, _) => {}
+    :correct_end(_, name, old_end, end) => {
+      spec at = listed.find_last_where(
+        retired => retired.task.name == name and retired.end == old_end
+      ) else 0
+      proof corrections.is_found(listed, ended, at)
+      spec place = ended.find_where(
+        retired => retired.task == listed[at].task and retired.end == old_end
+      ) else 0
+      prove windows.covers(schedule, promises.retired, turns)
+          and corrections.are_among(schedule.retirements.remembered, promises.retired) by {
+        if end != old_end {
+          prove promises.retired == corrections.with_end(ended, place, end)
+          corrections.corrected_is_among(
+            schedule.retirements, before.retirements, at, ended, place, end,
+          )
+          windows.after_correction(before, schedule, ended, turns, at, place, end)
+        }
+      }
+    }
     :set_bandwidth(bandwidth) => {
       spec lowering = Lowering {
         old_bandwidth: before.bandwidth,

@@ -51,6 +51,7 @@ pub fn Schedule.upgraded(self, initial_bandwidth: Bandwidth) -> Schedule {
   claim result.lowerings.kept == [lowering]
   claim result.bandwidth == @bandwidth and result.last_deadline == @last_deadline
   claim result.registered.tasks == @registered.tasks and result.retirements == Retirements()
+  claim result.recent_jobs.items() == @recent_jobs.items()
   claim never panics
 
   var loaded = Schedule(initial_bandwidth)
@@ -65,6 +66,15 @@ pub fn Schedule.upgraded(self, initial_bandwidth: Bandwidth) -> Schedule {
   for job in @recent_jobs { loaded.restore(:job(job)) }
 
   loaded
+}
+
+// A build from before corrections saved no job's bandwidth.
+pub fn Schedule.lose_job_bandwidths(edit self) {
+  claim identical(self, Schedule { ..old self, recent_jobs: @recent_jobs })
+  claim @recent_jobs.items()
+    == (old @recent_jobs).items().map(job => Job { ..job, bandwidth: none })
+
+  @recent_jobs = Deque.of(@recent_jobs.map(job => Job { ..job, bandwidth: none }))
 }
 
 spec fn Schedule.saved_rows(self) -> [SavedRow] {

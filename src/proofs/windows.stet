@@ -4,6 +4,7 @@
 // Here a task uses its share evenly from its start to its end, and a job uses the bandwidth during
 // its turn. Each change keeps what's in use at every instant to at most one, and a window is just
 // the sum of its instants.
+import ./corrections { freed_at }
 import /src/deadline { supplies }
 import /src/lowerings { Lowering, old_share_at }
 import /src/periodic { Task, total_share }
@@ -28,7 +29,7 @@ pub spec fn are_turns_of(turns: [Turn], jobs: [Job]) -> Bool {
 
 // ## Instants
 
-spec fn job_use(turns: [Turn], time: Int) -> Int {
+pub spec fn job_use(turns: [Turn], time: Int) -> Int {
   turns.sum(turn => if turn.from <= time < turn.until { turn.bandwidth.share() } else { 0 })
 }
 
@@ -48,7 +49,10 @@ pub spec fn share_nothing_twice(tasks: [Task], ended: [Retired], turns: [Turn]) 
 spec fn covers_at(schedule: Schedule, ended: [Retired], turns: [Turn], time: Int) -> Bool {
   opaque
 
-  by_tasks = registered_use(schedule.registered.tasks, time) + retired_use(ended, time)
+  remembered = schedule.retirements.remembered
+  by_tasks = registered_use(schedule.registered.tasks, time)
+    + retired_use(ended, time)
+    + freed_at(remembered, time)
   by_jobs = job_use(turns, time)
 
   // From the last deadline on, the bandwidth is free for the next job. Before it, jobs use no more
@@ -58,7 +62,9 @@ spec fn covers_at(schedule: Schedule, ended: [Retired], turns: [Turn], time: Int
       or (by_jobs == 0 and by_tasks + schedule.bandwidth.share() <= whole()))
     and by_jobs <= max(schedule.bandwidth.share(), old_share_at(schedule.lowerings.kept, time))
     and (time < schedule.retirements.forgotten_end
-      or held_at(ended, time) == held_at(schedule.retirements.remembered, time))
+      or (held_at(ended, time) == held_at(remembered, time)
+        and retired_use(ended, time) == retired_use(remembered, time)
+        and freed_at(remembered, time) == 0))
 }
 
 // What stays true of a schedule, all the tasks that it has retired, and all its jobs' turns.
@@ -138,12 +144,13 @@ pub proof fn after_retirement(
   require covers(before, ended, turns), differ_only_in_tasks(before, after)
   require before.registered.tasks.get(at) == latest.task
   require after.registered.tasks == before.registered.tasks.without(at)
-  require after.retirements.follows(before.retirements, latest)
+  require after.retirements.follows(before.retirements, latest), latest.free_until == 0
   claim covers(after, ended + [latest], turns)
 
   prove every instant: Instant { covers_at(after, ended + [latest], turns, instant.time) } by {
     prove covers_at(before, ended, turns, instant.time)
     retired.forgetting_is_safe(after.retirements, before.retirements, latest, instant.time)
+    corrections.forgetting_keeps_use(after.retirements, before.retirements, latest, instant.time)
     use_without(before.registered.tasks, at, instant.time)
   }
 }
@@ -162,7 +169,7 @@ pub proof fn after_replacement(
   require covers(before, ended, turns), differ_only_in_tasks(before, after)
   require before.registered.tasks.get(at) == latest.task
   require after.registered.tasks == before.registered.tasks.without(at) + [task]
-  require after.retirements.follows(before.retirements, latest)
+  require after.retirements.follows(before.retirements, latest), latest.free_until == 0
   require task.start >= latest.end
   require after.load_fits_at(task.start)
     or (task.share() <= latest.task.share() and task.start >= latest.task.start)
@@ -171,10 +178,55 @@ pub proof fn after_replacement(
   prove every instant: Instant { covers_at(after, ended + [latest], turns, instant.time) } by {
     prove covers_at(before, ended, turns, instant.time)
     retired.forgetting_is_safe(after.retirements, before.retirements, latest, instant.time)
+    corrections.forgetting_keeps_use(after.retirements, before.retirements, latest, instant.time)
     use_without(before.registered.tasks, at, instant.time)
     if instant.time >= task.start and after.load_fits_at(task.start) {
       load_only_falls(after, task.start, instant.time)
       use_is_within_load(after.registered.tasks, ended + [latest], instant.time)
+    }
+  }
+}
+
+// Each time that the new end adds has room for the task, or was freed by an earlier correction.
+pub proof fn after_correction(
+  before: Schedule,
+  after: Schedule,
+  ended: [Retired],
+  turns: [Turn],
+  at: Int,
+  place: Int,
+  end: Micros,
+) {
+  require covers(before, ended, turns), differ_only_in_tasks(before, after)
+  require corrections.list_turns(before.recent_jobs.items(), turns, before.last_deadline)
+  require corrections.is_at(before.retirements, at, ended, place)
+  require after.registered.tasks == before.registered.tasks
+  require after.retirements.corrects(before.retirements, at, end)
+
+  spec known = before.retirements.remembered[at]
+
+  require every time in max(known.task.start, max(known.end, known.free_until))..end {
+    before.has_share_for(known.task, time)
+  }
+
+  claim covers(after, corrections.with_end(ended, place, end), turns)
+
+  spec corrected = corrections.with_end(ended, place, end)
+  prove every instant: Instant { covers_at(after, corrected, turns, instant.time) } by {
+    spec time = instant.time
+    prove covers_at(before, ended, turns, time)
+    corrections.totals_change(after.retirements, before.retirements, at, end, time)
+    spec moved = before.retirements.corrected(at, end)
+    prove held_at(corrected, time)
+      == held_at(ended, time) - held_at([known], time) + held_at([moved], time)
+    prove retired_use(corrected, time)
+      == retired_use(ended, time) - retired_use([known], time) + retired_use([moved], time)
+    prove corrections.is_listed_right(before.recent_jobs.items(), turns, time)
+    prove job_use(turns, time) <= before.job_share_at(time)
+    prove if time >= before.last_deadline { before.bandwidth.share() <= before.job_share_at(time) }
+    prove if known.task.cost == 0 { known.task.share() == 0 }
+    if max(known.task.start, max(known.end, known.free_until)) <= time < end {
+      prove before.has_share_for(known.task, time)
     }
   }
 }
