@@ -340,16 +340,12 @@ fn Schedule.is_share_free(self, task: Task, from: Micros, until: Micros) -> Bool
 
   var total = Utilization.zero().plus(task), checked = -1, time = from
   while time < until {
-    invariant checked < time and from <= time and total.is_exact()
     invariant total.share()
       == task.share() + usage.use_at(@registered.tasks, @retirements.remembered, checked)
     invariant every earlier in from..time { @has_share_for(task, earlier) }
 
     usage.advance(edit total, @registered.tasks, @retirements.remembered, checked, time)
-    if not total.leaves_room_for(@job_bandwidth_at(time)) {
-      prove not @has_share_for(task, time)
-      return false
-    }
+    if not total.leaves_room_for(@job_bandwidth_at(time)) { return false }
 
     // More can only come into use when a task starts, or a turn begins or ends.
     checked = time
@@ -357,7 +353,6 @@ fn Schedule.is_share_free(self, task: Task, from: Micros, until: Micros) -> Bool
     time = @next_job_time(checked, next_start)
     prove every later in checked..time { @has_share_for(task, later) } by {
       usage.falls_between_starts(@registered.tasks, @retirements.remembered, checked, later)
-      prove @job_share_at(later) <= @job_share_at(checked)
     }
   }
 

@@ -26,8 +26,6 @@ pub spec fn is_listed_right(jobs: [Job], turns: [Turn], time: Int) -> Bool {
   if listed_share_at(jobs, time) is some(share) { job_use(turns, time) == share } else { true }
 }
 
-pub proof fn no_turns_at_first() { claim list_turns([], [], 0) }
-
 pub proof fn after_job(
   before: [Job],
   after: [Job],
@@ -49,11 +47,6 @@ pub proof fn after_job(
 pub proof fn after_upgrade(jobs: [Job], turns: [Turn], last_deadline: Int) {
   require list_turns(jobs, turns, last_deadline)
   claim list_turns(jobs.map(job => Job { ..job, bandwidth: none }), turns, last_deadline)
-
-  spec loaded = jobs.map(job => Job { ..job, bandwidth: none })
-  prove every instant: Instant { is_listed_right(loaded, turns, instant.time) } by {
-    prove is_listed_right(jobs, turns, instant.time)
-  }
 }
 
 // ## Retired tasks
@@ -79,8 +72,6 @@ pub spec fn are_among(remembered: [Retired], ended: [Retired]) -> Bool {
 
   every retired: Retired { copies(remembered, retired) <= copies(ended, retired) }
 }
-
-pub proof fn none_at_first() { claim are_among([], []) }
 
 pub proof fn still_among(
   after: Retirements,
@@ -123,9 +114,6 @@ pub proof fn is_found(remembered: [Retired], ended: [Retired], at: Int) {
   claim any retired in ended {
     retired.task == remembered[at].task and retired.end == remembered[at].end
   }
-
-  prove copies(remembered, remembered[at]) >= 1
-  prove copies(ended, remembered[at]) >= 1
 }
 
 // The task at `at` in the list of remembered ones is the one at `place` in `ended`.
@@ -153,18 +141,6 @@ pub proof fn corrected_is_among(
   require is_at(before, at, ended, place), are_among(before.remembered, ended)
   require after.corrects(before, at, end)
   claim are_among(after.remembered, with_end(ended, place, end))
-
-  prove every retired: Retired {
-    copies(after.remembered, retired) <= copies(with_end(ended, place, end), retired)
-  } by {
-    after.sum_after_correction(
-      before,
-      at,
-      end,
-      other => if other.task == retired.task and other.end == retired.end { 1 } else { 0 },
-    )
-    prove copies(before.remembered, retired) <= copies(ended, retired)
-  }
 }
 
 // A correction changes each total only by the corrected task's part in it.
@@ -187,7 +163,6 @@ pub proof fn totals_change(
   claim freed_at(after.remembered, time) - freed_at([corrected], time)
     == freed_at(before.remembered, time) - freed_at([before.remembered[at]], time)
 
-  after.sum_after_correction(before, at, end, retired => held_at([retired], time))
   place = others.count(retired => retired.end <= end)
   prove after.remembered == others[..place] + [corrected] + others[place..]
 }

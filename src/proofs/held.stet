@@ -42,20 +42,3 @@ pub proof fn forgetting_is_safe(
   all = before.remembered[..at] + [latest] + before.remembered[at..]
   prove held_at(all, time) == held_at(before.remembered + [latest], time)
 }
-
-pub proof fn Retirements.sum_after_correction(
-  self,
-  before: Retirements,
-  at: Int,
-  end: Micros,
-  f: fn(Retired) -> Int,
-) {
-  require 0 <= at < before.remembered.size, @corrects(before, at, end)
-  claim @remembered.sum(f)
-    == before.remembered.sum(f) - f(before.remembered[at]) + f(before.corrected(at, end))
-
-  others = before.remembered.without(at)
-  place = others.count(retired => retired.end <= end)
-  prove others == others[..place] + others[place..]
-  prove @remembered.sum(f) == others.sum(f) + f(before.corrected(at, end))
-}

@@ -112,8 +112,6 @@ pub fn promises_after(initial_bandwidth: Bandwidth, events: [Event]) -> Promises
 
   // An empty schedule has room in every window.
   proof windows.at_first(schedule)
-  proof corrections.no_turns_at_first()
-  proof corrections.none_at_first()
   for event in events {
     // This is what each command and each restart has to keep true.
     invariant backs(schedule, promises)

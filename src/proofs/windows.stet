@@ -286,12 +286,6 @@ pub proof fn after_upgrade(before: Schedule, after: Schedule, ended: [Retired], 
   ]
   require after.bandwidth == before.bandwidth, after.last_deadline == before.last_deadline
   claim covers(after, ended, turns)
-
-  prove every instant: Instant { covers_at(after, ended, turns, instant.time) } by {
-    prove covers_at(before, ended, turns, instant.time)
-    prove old_share_at(before.lowerings.kept, instant.time)
-      <= old_share_at(after.lowerings.kept, instant.time)
-  }
 }
 
 proof fn load_only_falls(schedule: Schedule, earlier: Int, later: Int) {
