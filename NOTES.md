@@ -1,7 +1,7 @@
 # Notes
 
 ## Open questions
-- Should `END` accept a later end when the task's share has already been given out for that time? The ticket that added it says `OK`, and that earlier starts and deadlines stay. But two would then have one share, and deadlines could be missed, against rules 4 and 10. So the server keeps those rules, and answers `ERR overload`, after the ticket's four refusals. It does the same where it has forgotten too much to rule that out.
+- Should `END` accept a later end when the task's share has already been given out for that time? The ticket that added it says `OK`, and that earlier starts and deadlines stay. But two would then have one share, and deadlines could be missed, against rules 4 and 10. So the server keeps those rules, and answers `ERR overload`, after the ticket's four refusals. It does the same where it has forgotten too much to rule that out. README.md has the details.
 
 ## Rules that must always hold
 1. A job's deadline is the later of its arrival and the previous deadline, plus its cost divided by the reserved bandwidth, worked out exactly and rounded up to the next microsecond. The previous deadline is the rounded one.
@@ -31,6 +31,7 @@
 - A task that was saved before owners were recorded goes to the first client that repeats it. The server can't tell whether that's the client that runs it. Until then only an operator can retire or replace it, and its replacement has no owner either.
 - A task's end may be before its start. Its share is held until that end all the same.
 - The task that's forgotten may be the one that has just been retired.
+- A task's end may be corrected to after its replacement's start, if both fit. The replacement keeps its start.
 - A first line that's too long counts as a refused sign-in, and so does one that gets `ERR busy`.
 - The server doesn't start without both lists of tokens, or if a token is in both.
 - A public address that has sent 30 wrong tokens gets `ERR busy` for a while, for any token under 16 bytes.
