@@ -697,6 +697,44 @@ test "a replacement starts at the old task's end, or later if it needs a share t
   })
 }
 
+test "a REPLACE that's sent again with a later end is refused, and an operator corrects the end" {
+  with_server(() => {
+    sign_in_node("pump")
+    sign_in_second_node("fan")
+    sign_in_operator("operator")
+    expect_replies("pump", [
+      ("TASK a 3 4", "OK 0"),
+      ("REPLACE a 1 4 5000", "OK 5000"),
+      ("REPLACE a 1 4 50000", "ERR exists"),
+      ("REPLACE a 1 4 5001", "ERR exists"),
+      ("REPLACE a 1 4 5000", "OK 5000"),
+      ("REPLACE a 1 4 500", "OK 5000"),
+    ])
+    expect send("fan", "REPLACE a 1 4 50000") == "ERR denied"
+
+    expect send("operator", "END a 5000 50000") == "ERR overload"
+    expect send("pump", "RETIRE a 0") == "OK"
+    expect send("operator", "END a 5000 50000") == "OK"
+    expect send("pump", "TASK a 1 4") == "OK 50000"
+    expect send("fan", "TASK b 1 2") == "OK 50000"
+  })
+}
+
+test "a REPLACE with the task's own cost and period is answered before its end is held to a limit" {
+  with_server(() => {
+    send_sigterm()
+    start_with_max_advance(1_000)
+    sign_in_operator("a")
+    expect_replies("a", [
+      ("TASK b 1 10", "OK 0"),
+      ("JOB 5000 0", "OK 5000"),
+      ("REPLACE b 1 10 6001", "ERR exists"),
+      ("REPLACE b 1 10 0", "OK 0"),
+      ("RETIRE b 1", "OK"),
+    ])
+  })
+}
+
 test "the change of rate in README.md" {
   with_server(() => {
     sign_in_node("a")
