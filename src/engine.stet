@@ -83,6 +83,11 @@ fn apply(edit schedule: Schedule, command: Command) -> Answer fails Refusal {
     }
   }
 
+  // A node runs its old task until the end that it gave, so it's never told to start before that.
+  claim if succeeds and command is :replace_task(_, _, _, _, _, end) {
+    result is :start(start) and start >= end
+  }
+
   // Each command gets its own rule's answer, and is refused only by that rule.
   claim match command {
     :register_task(owner, name, cost, period)
