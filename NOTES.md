@@ -16,6 +16,7 @@
 10. A retired task's share goes to no other task or job before its end, as last corrected.
 11. Only a task's owner or an operator can retire or replace it, and a replacement has the same owner.
 12. A correction forgets no task, and changes no start or deadline that was already given.
+13. A `REPLACE` is never confirmed with a start before the end that it gave. Repeating one that took effect gets the same start and changes nothing, unless the task has been retired or replaced since.
 
 ## Other rules
 - The server has no clock. Clients must give an arrival by which the node will have both the job and its deadline, or the job can be late and can make tasks late.

@@ -158,7 +158,10 @@ fn Model.run(edit self, command: Command) -> Outcome {
     :replace_task(sender, limit, name, cost, period, end) => {
       known = @tasks.get(name) else return :refused(:missing)
       if sender.role is :node and sender != known.owner { return :refused(:denied) }
-      if known.cost == cost and known.period == period { return :answered(:start(known.start)) }
+      if known.cost == cost and known.period == period {
+        return if end > known.start { :refused(:exists) } else { :answered(:start(known.start)) }
+      }
+
       if @last_deadline > 0 and end > @last_deadline + limit { return :refused(:far) }
       share = cost * whole / period
       if @used() - known.share() + share + @reserved > whole { return :refused(:overload) }
@@ -225,6 +228,22 @@ test "loading a snapshot after each command changes no answer" (steps: List<Step
     command = step.command(schedule)
     expect outcome_of(edit schedule, command) == model.run(command)
     schedule = schedule.reloaded(Bandwidth { numerator: 1, denominator: 1 })
+  }
+}
+
+test "a replacement that was confirmed can be repeated under any limit, and that changes nothing" (
+  end: End,
+  steps: List<Step>,
+) {
+  var schedule = new_schedule()
+  for step in after_a_handover(end, steps) {
+    outcome = outcome_of(edit schedule, step.command(schedule))
+    if step is :replace(sender, name, cost, period, until, _) and outcome is :answered(_) {
+      listing = schedule.report()
+      repeat = Step.replace(sender, name, cost, period, until, 1)
+      expect outcome_of(edit schedule, repeat.command(schedule)) == outcome
+      expect schedule.report() == listing
+    }
   }
 }
 

@@ -657,7 +657,7 @@ test "an end is held to the limit, and a restart with another limit changes no a
       ("JOB 5000 0", "OK 5000"),
       ("RETIRE b 6001", "ERR far"),
       ("REPLACE b 1 1 6001", "ERR far"),
-      ("REPLACE b 1 10 6001", "OK 0"),
+      ("REPLACE b 1 10 6001", "ERR exists"),
       ("RETIRE b 6000", "OK"),
     ])
 
@@ -1033,7 +1033,10 @@ fn Model.reply(edit self, step: Step) -> Text {
     :replace(name, twelfths, end) => {
       at = @tasks.find_where(task => task.name == name) else return "ERR missing"
       known = @tasks[at]
-      if known.twelfths == twelfths { return "OK {known.start}" }
+      if known.twelfths == twelfths {
+        return if end > known.start { "ERR exists" } else { "OK {known.start}" }
+      }
+
       if @used() - known.twelfths + twelfths + @reserved > 12 { return "ERR overload" }
       @retired.push((@tasks.remove(at), end))
       var time = @start_for(twelfths)

@@ -30,7 +30,7 @@ pub Job is Bytes
 
 pub type Refusal =
   | overload  // The utilizations and the bandwidth would add up to more than one.
-  | exists  // A different task, or another client's, has that name.
+  | exists  // A different task, or another client's, has that name, or it starts before the end.
   | full  // There are already `max_tasks` tasks.
   | range  // The job's deadline would be too late to represent.
   | far  // A job's deadline or a task's end is further past the last deadline than the limit.
@@ -217,7 +217,7 @@ pub fn Schedule.retire(
 
 // Retires the task and registers another with the same name and owner, and returns its start.
 // Asking for the cost and period that the task already has changes nothing, so a client can safely
-// retry.
+// retry. An end after the task's start can't be a retry's, and confirming it would mislead.
 pub fn Schedule.replace(
   edit self,
   sender: Client,
@@ -233,6 +233,8 @@ pub fn Schedule.replace(
     wanted = Task { ..known, cost, period }
     if sender.role is :node and known.owner != sender {
       fails :denied
+    } else if wanted == known and end > known.start {
+      fails :exists
     } else if wanted == known {
       succeeds and result == known.start and identical(self, old self)
     } else if @last_deadline > 0 and end > @last_deadline + max_advance {
@@ -260,7 +262,11 @@ pub fn Schedule.replace(
 
   at = @find_to_change(sender, name)
   known = @registered.tasks[at]
-  if known.cost == cost and known.period == period { return known.start }
+  if known.cost == cost and known.period == period {
+    if end > known.start { fail Refusal.exists }
+    return known.start
+  }
+
   if @is_too_far(end, max_advance) { fail Refusal.far }
   var task = Task { ..known, cost, period }
   if not @registered.has_room_instead(at, task, @bandwidth) { fail Refusal.overload }
