@@ -923,6 +923,63 @@ test "an end that was saved before there were corrections can be corrected" {
   })
 }
 
+// ## Ends that are too early
+
+test "an end that's over 366 days before the last deadline is refused, unless it's 0" {
+  with_server(() => {
+    sign_in_node("pump")
+    sign_in_second_node("fan")
+    sign_in_operator("operator")
+    expect send("operator", "JOB 1800000000000000 0") == "OK 1800000000000000"
+    expect_replies("pump", [
+      ("TASK a 3 4", "OK 0"),
+      ("RETIRE a 180000006000000", "ERR far"),
+      ("REPLACE a 1 1 180000006000000", "ERR far"),
+      ("RETIRE a 1768377599999999", "ERR far"),
+      ("RETIRE a 1768377600000000", "OK"),
+    ])
+    expect_replies("operator", [
+      ("END a 1768377600000000 1768377599999999", "ERR far"),
+      ("END a 1768377600000000 0", "OK"),
+      ("END a 0 5", "ERR far"),
+      ("END a 0 1800000060000000", "OK"),
+    ])
+    expect send("fan", "TASK b 3 4\nRETIRE b 0") == "OK 1800000060000000\nOK"
+  })
+}
+
+test "a larger limit lets an earlier end in, and a restart with another one changes no answer" {
+  with_server(() => {
+    send_sigterm()
+    start_with_max_advance(1_700_000_000_000_000)
+    sign_in_operator("a")
+    expect_replies("a", [
+      ("JOB 1800000000000000 0", "OK 1800000000000000"),
+      ("TASK a 1 10", "OK 0"),
+      ("TASK b 1 10", "OK 0"),
+      ("RETIRE a 100000000000000", "OK"),
+      ("RETIRE b 99999999999999", "ERR far"),
+    ])
+
+    scenarios.kill()
+    if each(false, true) {
+      start(["--listen", "127.0.0.1:8090"])
+    } else {
+      start_with_max_advance(Int.max_value())
+    }
+
+    sign_in_operator("b")
+    expect send("b", "END a 100000000000000 100000000000000") == "OK"
+    listing = send("b", "SCHEDULE").lines()
+    expect listing[0] == "OK 7"
+      and listing.last_items(3) == [
+        "task b 1 10 0",
+        "retired a 1 10 0 100000000000000",
+        "job 1800000000000000 0 1800000000000000",
+      ]
+  })
+}
+
 // ## Races and failures
 
 // Bandwidths and utilizations are in twelfths, so that a model can add them as whole numbers.
