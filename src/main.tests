@@ -980,6 +980,34 @@ test "a larger limit lets an earlier end in, and a restart with another one chan
   })
 }
 
+type WayToEnd = retire | replace | correct_to_earlier | correct_to_later
+
+test "however an end is given, its share is passed on from that end only if it's recent or 0" (
+  end_shift: Shift,
+  limit_shift: Shift,
+) {
+  with_server(() => {
+    (now, limit) = (1_800_000_000_000_000, Int.max_value() >> limit_shift)
+    earliest = now - max(limit, (366 * 24h).micros())
+    end = max(0, each(now >> end_shift, earliest - 1, earliest))
+    send_sigterm()
+    start_with_max_advance(limit)
+    sign_in_operator("a")
+    expect send("a", "JOB {now} 0\nTASK a 3 4") == "OK {now}\nOK 0"
+
+    // If the end is refused, the task ends now. Otherwise the last request has no effect.
+    _ = send("a", match each(WayToEnd.all) {
+      :retire => "RETIRE a {end}\nRETIRE a {now}"
+      :replace => "REPLACE a 0 1 {end}\nREPLACE a 0 1 {now}"
+      :correct_to_earlier => "RETIRE a {now}\nEND a {now} {end}"
+      :correct_to_later => "RETIRE a 0\nEND a 0 {end}\nEND a 0 {if end == 0 { 0 } else { now }}"
+    })
+
+    expect send("a", "TASK b 3 4")
+      == if end == 0 or end >= earliest { "OK {end}" } else { "OK {now}" }
+  })
+}
+
 // ## Races and failures
 
 // Bandwidths and utilizations are in twelfths, so that a model can add them as whole numbers.
