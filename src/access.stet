@@ -38,7 +38,9 @@ pub fn allows(role: Role, request: Request) -> Bool {
     :change(:register_task(_, _, _, _) | :register_for(_, _, _, _) | :register(_, _, _)) => true
     :change(:admit_job_within(_, _, _) | :admit_job(_, _)) => true
     // The schedule checks who owns the task.
+    :change(:retire_within(_, _, _, _) | :replace_within(_, _, _, _, _, _)) => true
     :change(:retire_task(_, _, _, _) | :replace_task(_, _, _, _, _, _)) => true
-    :change(:set_bandwidth(_) | :correct_end(_, _, _, _)) | :report => role is :operator
+    :change(:set_bandwidth(_) | :correct_within(_, _, _, _) | :correct_end(_, _, _, _)) | :report =>
+      role is :operator
   }
 }

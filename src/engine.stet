@@ -15,6 +15,23 @@ pub type Command =
   // The limit is logged with the job, so that a restart with another one gives the same answer.
   | admit_job_within(max_advance: MaxAdvance, arrival: Micros, cost: Micros)
   | set_bandwidth(Bandwidth)
+  | retire_within(sender: Client, max_advance: MaxAdvance, name: TaskName, end: Micros)
+  | replace_within(
+    sender: Client,
+    max_advance: MaxAdvance,
+    name: TaskName,
+    cost: Micros,
+    period: Period,
+    end: Micros,
+  )
+  | correct_within(max_advance: MaxAdvance, name: TaskName, old_end: Micros, new_end: Micros)
+  // This one is only in logs from before owners were recorded.
+  | register(name: TaskName, cost: Micros, period: Period)
+  // This one is only in logs from before jobs had a limit.
+  | admit_job(arrival: Micros, cost: Micros)
+  // This one is only in logs from when a new task waited for every lowering.
+  | register_for(owner: Client, name: TaskName, cost: Micros, period: Period)
+  // These three are only in logs from when an end could only be refused as too late.
   | retire_task(sender: Client, max_advance: MaxAdvance, name: TaskName, end: Micros)
   | replace_task(
     sender: Client,
@@ -25,12 +42,6 @@ pub type Command =
     end: Micros,
   )
   | correct_end(max_advance: MaxAdvance, name: TaskName, old_end: Micros, new_end: Micros)
-  // This one is only in logs from before owners were recorded.
-  | register(name: TaskName, cost: Micros, period: Period)
-  // This one is only in logs from before jobs had a limit.
-  | admit_job(arrival: Micros, cost: Micros)
-  // This one is only in logs from when a new task waited for every lowering.
-  | register_for(owner: Client, name: TaskName, cost: Micros, period: Period)
 
 pub Command is Bytes
 
@@ -74,7 +85,9 @@ fn apply(edit schedule: Schedule, command: Command) -> Answer fails Refusal {
   claim if command is :admit_job(_, _) { succeeds or fails :range }
 
   // A node can take away no task but its own, and no end gets in that's over the limit.
-  claim if command is :retire_task(sender, limit, _, end)
+  claim if command is :retire_within(sender, limit, _, end)
+      | :replace_within(sender, limit, _, _, _, end)
+      | :retire_task(sender, limit, _, end)
       | :replace_task(sender, limit, _, _, _, end) {
     is_far = old schedule.last_deadline > 0 and end > old schedule.last_deadline + limit
     every task in old schedule.registered.tasks {
@@ -83,8 +96,15 @@ fn apply(edit schedule: Schedule, command: Command) -> Answer fails Refusal {
     }
   }
 
+  // No share is freed by an end that's long past, whichever request gives it.
+  claim if command is :retire_within(_, limit, _, end)
+      | :replace_within(_, limit, _, _, _, end)
+      | :correct_within(limit, _, _, end) {
+    identical(schedule, old schedule) or not (old schedule).is_long_past(end, limit)
+  }
+
   // A node runs its old task until the end that it gave, so it's never told to start before that.
-  claim if succeeds and command is :replace_task(_, _, _, _, _, end) {
+  claim if succeeds and command is :replace_within(_, _, _, _, _, end) {
     result is :start(start) and start >= end
   }
 
@@ -108,15 +128,20 @@ fn apply(edit schedule: Schedule, command: Command) -> Answer fails Refusal {
     } else {
       Schedule.set_bandwidth failed _
     }
-    :retire_task(_, _, _, _) => if succeeds { result is :done } else { Schedule.retire failed _ }
-    :replace_task(_, _, name, cost, period, _) => if succeeds {
-      result is :start(start) and any task in schedule.registered.tasks {
-        task.name == name and task.cost == cost and task.period == period and task.start == start
-      }
+    :retire_within(_, _, _, _) | :retire_task(_, _, _, _) => if succeeds {
+      result is :done
     } else {
-      Schedule.replace failed _
+      Schedule.retire failed _
     }
-    :correct_end(_, name, _, end) => if succeeds {
+    :replace_within(_, _, name, cost, period, _)
+      | :replace_task(_, _, name, cost, period, _) => if succeeds {
+        result is :start(start) and any task in schedule.registered.tasks {
+          task.name == name and task.cost == cost and task.period == period and task.start == start
+        }
+      } else {
+        Schedule.replace failed _
+      }
+    :correct_within(_, name, _, end) | :correct_end(_, name, _, end) => if succeeds {
       result is :done and any retired in schedule.retirements.remembered {
         retired.task.name == name and retired.end == end
       }
@@ -139,13 +164,13 @@ fn apply(edit schedule: Schedule, command: Command) -> Answer fails Refusal {
       schedule.set_bandwidth(bandwidth)
       :done
     }
-    :retire_task(sender, max_advance, name, end) => {
+    :retire_within(sender, max_advance, name, end) => {
       schedule.retire(sender, name, end, max_advance)
       :done
     }
-    :replace_task(sender, max_advance, name, cost, period, end) =>
+    :replace_within(sender, max_advance, name, cost, period, end) =>
       :start(schedule.replace(sender, name, cost, period, end, max_advance))
-    :correct_end(max_advance, name, old_end, new_end) => {
+    :correct_within(max_advance, name, old_end, new_end) => {
       schedule.correct_end(name, old_end, new_end, max_advance)
       :done
     }
@@ -153,5 +178,15 @@ fn apply(edit schedule: Schedule, command: Command) -> Answer fails Refusal {
     :admit_job(arrival, cost) => :deadline(schedule.admit_job(arrival, cost, Int.max_value()))
     :register_for(owner, name, cost, period) =>
       :start(schedule.register(name, cost, period, owner, :always))
+    :retire_task(sender, max_advance, name, end) => {
+      schedule.retire(sender, name, end, max_advance, :trusted)
+      :done
+    }
+    :replace_task(sender, max_advance, name, cost, period, end) =>
+      :start(schedule.replace(sender, name, cost, period, end, max_advance, :trusted))
+    :correct_end(max_advance, name, old_end, new_end) => {
+      schedule.correct_end(name, old_end, new_end, max_advance, :trusted)
+      :done
+    }
   }
 }

@@ -31,15 +31,15 @@ fn Step.command(self, schedule: Schedule) -> Command {
     :task(node, name, cost, period) => :register_task(node.client(), name.name, cost, period)
     :job(arrival, cost, limit) => :admit_job_within(limit, arrival, cost)
     :bandwidth(x, y) => :set_bandwidth(Bandwidth { numerator: min(x, y), denominator: max(x, y) })
-    :retire(sender, name, end, limit) => :retire_task(sender.client(), limit, name.name, end)
+    :retire(sender, name, end, limit) => :retire_within(sender.client(), limit, name.name, end)
     :replace(sender, name, cost, period, end, limit) =>
-      :replace_task(sender.client(), limit, name.name, cost, period, end)
+      :replace_within(sender.client(), limit, name.name, cost, period, end)
     // A name and an end that were drawn would seldom match, so they come from the listing.
     :correct(which, end, limit) => {
       listed = schedule.retirements.remembered
-      if listed.is_empty() { return :correct_end(limit, "a", 0, end) }
+      if listed.is_empty() { return :correct_within(limit, "a", 0, end) }
       retired = listed[which % listed.size]
-      :correct_end(limit, retired.task.name, retired.end, end)
+      :correct_within(limit, retired.task.name, retired.end, end)
     }
   }
 }
@@ -65,7 +65,7 @@ fn ModelTask.share(self) -> Int { @cost * whole / @period }
 
 data ModelRetired { name: Text, share: Int, start: Int, end: Int }
 
-// No history is long enough for a retired task to be forgotten.
+// No history is long enough for a retired task to be forgotten, or for an end to be too early.
 type Model {
   reserved: Int = whole / 2,
   tasks: Map<Text, ModelTask> = Map(),
@@ -148,14 +148,14 @@ fn Model.run(edit self, command: Command) -> Outcome {
       @reserved = reserved
       :answered(:done)
     }
-    :retire_task(sender, limit, name, end) => {
+    :retire_within(sender, limit, name, end) => {
       known = @tasks.get(name) else return :refused(:missing)
       if sender.role is :node and sender != known.owner { return :refused(:denied) }
       if @last_deadline > 0 and end > @last_deadline + limit { return :refused(:far) }
       @retire(name, end)
       :answered(:done)
     }
-    :replace_task(sender, limit, name, cost, period, end) => {
+    :replace_within(sender, limit, name, cost, period, end) => {
       known = @tasks.get(name) else return :refused(:missing)
       if sender.role is :node and sender != known.owner { return :refused(:denied) }
       if known.cost == cost and known.period == period {
@@ -173,7 +173,7 @@ fn Model.run(edit self, command: Command) -> Outcome {
       @tasks[name] = ModelTask { cost, period, start, owner: known.owner }
       :answered(:start(start))
     }
-    :correct_end(limit, name, old_end, end) => {
+    :correct_within(limit, name, old_end, end) => {
       at = @retired.find_last_where(task => task.name == name and task.end == old_end)
         else return :refused(:missing)
       if end == old_end { return :answered(:done) }
@@ -190,8 +190,12 @@ fn Model.run(edit self, command: Command) -> Outcome {
       self = corrected
       :answered(:done)
     }
-    :register(_, _, _) | :admit_job(_, _) | :register_for(_, _, _, _) =>
-      panic("no step makes these")
+    :register(_, _, _)
+      | :admit_job(_, _)
+      | :register_for(_, _, _, _)
+      | :retire_task(_, _, _, _)
+      | :replace_task(_, _, _, _, _, _)
+      | :correct_end(_, _, _, _) => panic("no step makes these")
   }
 }
 
@@ -290,6 +294,18 @@ test "a log from before jobs had a limit gives the same answers" {
   expect apply(edit schedule, :admit_job(0, 1)) fails :range
 }
 
+test "a log from when an end could only be refused as too late gives the same answers" {
+  var schedule = new_schedule()
+  pump = Node.pump.client()
+  _ = apply(edit schedule, :admit_job(1_800_000_000_000_000, 0))
+  _ = apply(edit schedule, :register_task(pump, "flow", 1, 10))
+  expect apply(edit schedule, :replace_task(pump, 1, "flow", 1, 5, 30)) == :start(30)
+  expect apply(edit schedule, :replace_task(pump, 1, "flow", 1, 5, 300)) == :start(30)
+  expect apply(edit schedule, :retire_task(pump, 1, "flow", 1_800_000_000_000_002)) fails :far
+  expect apply(edit schedule, :retire_task(pump, 1, "flow", 40)) == :done
+  expect apply(edit schedule, :correct_end(1, "flow", 40, each(35, 50))) == :done
+}
+
 // ## A processor
 
 // One job, or one period of a task.
@@ -332,7 +348,7 @@ fn admitted_work(steps: [Step]) -> List<Work> {
         if known.cost != cost or known.period != period { ended.push((name.name, known, end)) }
         running[at].1 = ModelTask { cost, period, start, owner: known.owner }
       }
-      (_, :answered(_)) if command is :correct_end(_, name, old_end, end) and end != old_end => {
+      (_, :answered(_)) if command is :correct_within(_, name, old_end, end) and end != old_end => {
         at = ended.find_last_where(((known, _, until)) => known == name and until == old_end)
           else panic("it was retired")
         ended.push((name, ended.remove(at).1, end))
@@ -427,11 +443,11 @@ test "a history lists each task that was retired or replaced, and each job's tur
     :command(:register_task(pump, "heat", 1, 5)),
     :command(:admit_job_within(100, 3, 5)),
     :command(:admit_job_within(100, 4, 5)),
-    :command(:retire_task(Node.valve.client(), 100, "heat", 40)),
-    :command(:retire_task(pump, 100, "heat", 50)),
+    :command(:retire_within(Node.valve.client(), 100, "heat", 40)),
+    :command(:retire_within(pump, 100, "heat", 50)),
     :restart_from_snapshot(half),
-    :command(:replace_task(pump, 100, "flow", 1, 2, 30)),
-    :command(:replace_task(pump, 100, "flow", 1, 2, 30)),
+    :command(:replace_within(pump, 100, "flow", 1, 2, 30)),
+    :command(:replace_within(pump, 100, "flow", 1, 2, 30)),
   ])
   expect promises.tasks == [Task { name: "flow", cost: 1, period: 2, start: 50, owner: pump }]
   expect promises.retired == [
@@ -446,13 +462,13 @@ test "a history has each retired task's end as it was last corrected" {
   pump = Node.pump.client()
   promises = promises_after(Bandwidth { numerator: 1, denominator: 2 }, [
     :command(:register_task(pump, "flow", 1, 10)),
-    :command(:replace_task(pump, 100, "flow", 1, 5, 30)),
-    :command(:retire_task(pump, 100, "flow", 30)),
-    :command(:correct_end(100, "flow", 30, 60)),
+    :command(:replace_within(pump, 100, "flow", 1, 5, 30)),
+    :command(:retire_within(pump, 100, "flow", 30)),
+    :command(:correct_within(100, "flow", 30, 60)),
     :lose_job_bandwidths,
     :command(:register_task(pump, "heat", 1, 2)),
-    :command(:correct_end(100, "flow", 60, 61)),
-    :command(:correct_end(100, "flow", 30, 20)),
+    :command(:correct_within(100, "flow", 60, 61)),
+    :command(:correct_within(100, "flow", 30, 20)),
   ])
   expect promises.retired.map(retired => (retired.task.period, retired.end)) == [(10, 20), (5, 60)]
 }

@@ -23,7 +23,7 @@ claim never uses engine.execute except [talk.serve_requests]
 claim never uses engine.report except [talk.serve_requests]
 claim never uses talk.serve_requests except [talk.handle_connection]
 
-const default_max_advance = 366 * 86_400 * 1_000_000  // 366 days
+const default_max_advance = units.leap_year
 
 data Options is cli.Cli {
   listen: net.Address,               // where clients connect

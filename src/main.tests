@@ -312,11 +312,12 @@ const old_snapshot =
     + "4e4a4cad010419e80319e803c1247c85df30f461b3b964dbcdde416119e80382df30e63d43616e6ec0"
     + "291501fb4ac108f283894bca9b64db19e8030019f4010a0a323138343231333439362031200a"
 
-// Stops the server, and puts a snapshot in the data folder `old`.
-fn write_old_folder(hex: Str) {
+// Stops the server, and puts a snapshot or a log in the data folder `old`. One of its two files is
+// in use.
+fn write_old_folder(hex: Str, in_use: Int = 1) {
   send_sigterm()
-  scenarios.write_file("old/state_machine.0", "\n{"-".repeat(62)}\n")
-  scenarios.write_file("old/state_machine.1", codec.from_hex(hex) else panic("it's hex"))
+  scenarios.write_file("old/state_machine.{1 - in_use}", "\n{"-".repeat(62)}\n")
+  scenarios.write_file("old/state_machine.{in_use}", codec.from_hex(hex) else panic("it's hex"))
 }
 
 test "data with no old bandwidth opens as it was confirmed, and new tasks still wait" {
@@ -977,6 +978,62 @@ test "a larger limit lets an earlier end in, and a restart with another one chan
         "retired a 1 10 0 100000000000000",
         "job 1800000000000000 0 1800000000000000",
       ]
+  })
+}
+
+// What the build that took any early end left after SIGTERM. It began with 1/4, and was sent the
+// operator's `JOB 1800000000000000 0`, `TASK a 3 4` and `RETIRE a 180000006000000`.
+const snapshot_with_early_end =
+  "0a0a0a0a0a0a0a0a0a0a0a0a0a0a0a0a0a0a0a0a0a0a0a0a0a0a0a0a0a0a0a0a0a0a0a0a0a0a0a0a0a"
+    + "0a0a0a0a0a33343135383534373136202332203139370a0a323736383631303420302052c2aa79824e"
+    + "4a4cad01041e00809828176506c136cb00c11df183241f3631247c1d80cd6a84b5a30085df30f461b3"
+    + "b964dbcdde41610082df30e63d43616e6ec029150304c108f2840106894bca9b64db824e4a4cad0104"
+    + "1e008098281765061e00809828176506000a0a323138343231333439362031200a"
+
+test "an end that was saved before it could be too early is kept, and can be corrected" {
+  with_server(() => {
+    write_old_folder(snapshot_with_early_end)
+    start(["--listen", "127.0.0.1:8090", "--data", "old"])
+    sign_in_operator("a")
+    listing = send("a", "SCHEDULE").lines()
+    expect listing[0] == "OK 6" and listing.has("retired a 3 4 0 180000006000000")
+    expect send("a", "END a 180000006000000 1800000060000000") == "OK"
+    expect send("a", "TASK b 3 4") == "OK 1800000060000000"
+  })
+}
+
+// What that build left when it was killed. It was sent the same, and then `TASK b 1 4`,
+// `REPLACE b 1 2 5000`, `END b 5000 4000` and `REPLACE b 1 2 1800000000000000`, which it confirmed,
+// and `RETIRE b 1831622400000001`, which it refused.
+const log_with_early_ends =
+  "0a323138343231333439362031200a0a3539343434373239312031352052c2aa79824e4a4cad010400"
+    + "c136cb000a0a32323830363530343920343620546275696c6443933c5d7a5656410a0a313633343735"
+    + "333536352034362043c3d5041d0040eba9c21c1e00809828176506000a0a3337343334373836333020"
+    + "3131312043c45d7782df30e63d43616e6ec02915416103040a0a313131383736373230362031343820"
+    + "43c437f382df30e63d43616e6ec029151d0040eba9c21c41611d80cd6a84b5a30a0a32313338303438"
+    + "363039203139372043c45d7782df30e63d43616e6ec02915416201040a0a3135323130323133303120"
+    + "3233342043c6289682df30e63d43616e6ec029151d0040eba9c21c416201021988130a0a3137303437"
+    + "3137323435203238312043c47d211d0040eba9c21c416219881319a00f0a0a34323337323331303937"
+    + "203331372043c6289682df30e63d43616e6ec029151d0040eba9c21c416201021e008098281765060a"
+    + "0a393737313834363238203336392046c437f382df30e63d43616e6ec029151d0040eba9c21c41621e"
+    + "01c083d2d981060a"
+
+test "so is one that was only logged, whichever request gave it" {
+  with_server(() => {
+    write_old_folder(log_with_early_ends, in_use: 0)
+    start(["--listen", "127.0.0.1:8090", "--data", "old", "DATA_NEW_RULES=1"])
+    sign_in_operator("a")
+    expect send("a", "SCHEDULE") == """
+      OK 8
+      bandwidth 1/4
+      utilization 500000/1000000
+      last-deadline 1800000000000000
+      earliest-start 180000006000000
+      task b 1 2 180000006000000
+      retired b 1 4 180000006000000 4000
+      retired a 3 4 0 180000006000000
+      job 1800000000000000 0 1800000000000000
+      """
   })
 }
 

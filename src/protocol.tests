@@ -23,8 +23,9 @@ test "a bandwidth is a fraction" {
 test "every command can be asked for" (command: Command) {
   (sender, max_advance) = match command {
     :register_task(owner, _, _, _) => (owner, limit)
-    :admit_job_within(given, _, _) | :correct_end(given, _, _, _) => (pump, given)
-    :retire_task(client, given, _, _) | :replace_task(client, given, _, _, _, _) => (client, given)
+    :admit_job_within(given, _, _) | :correct_within(given, _, _, _) => (pump, given)
+    :retire_within(client, given, _, _) | :replace_within(client, given, _, _, _, _) =>
+      (client, given)
     else => (pump, limit)
   }
 
@@ -32,11 +33,12 @@ test "every command can be asked for" (command: Command) {
     :register_task(_, name, cost, period) => "TASK {name} {cost} {period}"
     :admit_job_within(_, arrival, cost) => "JOB {arrival} {cost}"
     :set_bandwidth(bandwidth) => "BANDWIDTH {bandwidth.numerator}/{bandwidth.denominator}"
-    :retire_task(_, _, name, end) => "RETIRE {name} {end}"
-    :replace_task(_, _, name, cost, period, end) => "REPLACE {name} {cost} {period} {end}"
-    :correct_end(_, name, old_end, new_end) => "END {name} {old_end} {new_end}"
+    :retire_within(_, _, name, end) => "RETIRE {name} {end}"
+    :replace_within(_, _, name, cost, period, end) => "REPLACE {name} {cost} {period} {end}"
+    :correct_within(_, name, old_end, new_end) => "END {name} {old_end} {new_end}"
     // Only old logs have these.
     :register(_, _, _) | :admit_job(_, _) | :register_for(_, _, _, _) => return
+    :retire_task(_, _, _, _) | :replace_task(_, _, _, _, _, _) | :correct_end(_, _, _, _) => return
   }
 
   expect parse(line, sender, max_advance) == :change(command)

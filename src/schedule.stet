@@ -10,7 +10,7 @@ import ./lowerings { Lowering, Lowerings, old_share_at }
 import ./periodic { Task, TaskSet, Utilization, total_share }
 import ./proofs/shares { whole }
 import ./retired { Retired, Retirements }
-import ./units { Bandwidth, MaxAdvance, Micros, Period, TaskName, whole_processor }
+import ./units { Bandwidth, MaxAdvance, Micros, Period, TaskName, leap_year, whole_processor }
 import ./usage
 
 // This quota bounds the size of the exact total, and so the time that a request can take.
@@ -33,7 +33,7 @@ pub type Refusal =
   | exists  // A different task, or another client's, has that name, or it starts before the end.
   | full  // There are already `max_tasks` tasks.
   | range  // The job's deadline would be too late to represent.
-  | far  // A job's deadline or a task's end is further past the last deadline than the limit.
+  | far  // A job's deadline or a task's end is too far from the last deadline.
   | missing  // No registered task has that name, or no retired one has that name and end.
   | denied  // The task is another client's.
   | held(until: Micros)  // Retired tasks hold the share that a higher bandwidth needs.
@@ -42,6 +42,11 @@ pub type Refusal =
 pub type Wait =
   | as_needed  // Those whose shares it needs.
   | always     // All of them, which was the rule when older logs were written.
+
+// What becomes of an end that's too early, or that a replacement would ignore.
+pub type Ends =
+  | checked  // It's refused.
+  | trusted  // It's accepted, which was the rule when older logs were written.
 
 pub type Schedule {
   pub readonly bandwidth: Bandwidth,
@@ -93,6 +98,11 @@ pub spec fn Schedule.job_share_at(self, time: Int) -> Int {
 pub spec fn Schedule.has_share_for(self, task: Task, time: Int) -> Bool {
   in_use = usage.use_at(@registered.tasks, @retirements.remembered, time) + @job_share_at(time)
   task.cost == 0 or (time >= @retirements.forgotten_end and in_use + task.share() <= whole())
+}
+
+// Whether an end above 0 is before the last deadline by more than both 366 days and the limit.
+pub spec fn Schedule.is_long_past(self, end: Int, max_advance: Int) -> Bool {
+  end > 0 and end + 31_622_400_000_000 < @last_deadline and end + max_advance < @last_deadline
 }
 
 // Whether these jobs are the earlier ones and `latest`, less the first if that's one too many.
@@ -191,12 +201,15 @@ pub fn Schedule.retire(
   name: TaskName,
   end: Micros,
   max_advance: MaxAdvance,
+  ends: Ends = :checked,
 ) fails Refusal {
   spec before = old @registered.tasks
   claim if before.find_where(task => task.name == name) is some(at) {
     if sender.role is :node and before[at].owner != sender {
       fails :denied
     } else if @last_deadline > 0 and end > @last_deadline + max_advance {
+      fails :far
+    } else if ends is :checked and @is_long_past(end, max_advance) {
       fails :far
     } else {
       succeeds
@@ -211,7 +224,7 @@ pub fn Schedule.retire(
   claim if fails { identical(self, old self) }
 
   at = @find_to_change(sender, name)
-  if @is_too_far(end, max_advance) { fail Refusal.far }
+  if @is_too_late(end, max_advance) or @is_too_early(end, max_advance, ends) { fail Refusal.far }
   @retirements.add(Retired { task: @registered.remove(at), end })
 }
 
@@ -226,6 +239,7 @@ pub fn Schedule.replace(
   period: Period,
   end: Micros,
   max_advance: MaxAdvance,
+  ends: Ends = :checked,
 ) -> Micros fails Refusal {
   spec before = old @registered.tasks
   claim if before.find_where(task => task.name == name) is some(at) {
@@ -233,11 +247,13 @@ pub fn Schedule.replace(
     wanted = Task { ..known, cost, period }
     if sender.role is :node and known.owner != sender {
       fails :denied
-    } else if wanted == known and end > known.start {
+    } else if wanted == known and ends is :checked and end > known.start {
       fails :exists
     } else if wanted == known {
       succeeds and result == known.start and identical(self, old self)
     } else if @last_deadline > 0 and end > @last_deadline + max_advance {
+      fails :far
+    } else if ends is :checked and @is_long_past(end, max_advance) {
       fails :far
     } else if not periodic.fit_beside(before.without(at) + [wanted], @bandwidth) {
       fails :overload
@@ -263,11 +279,11 @@ pub fn Schedule.replace(
   at = @find_to_change(sender, name)
   known = @registered.tasks[at]
   if known.cost == cost and known.period == period {
-    if end > known.start { fail Refusal.exists }
+    if ends is :checked and end > known.start { fail Refusal.exists }
     return known.start
   }
 
-  if @is_too_far(end, max_advance) { fail Refusal.far }
+  if @is_too_late(end, max_advance) or @is_too_early(end, max_advance, ends) { fail Refusal.far }
   var task = Task { ..known, cost, period }
   if not @registered.has_room_instead(at, task, @bandwidth) { fail Refusal.overload }
 
@@ -287,8 +303,13 @@ fn Schedule.find_to_change(self, sender: Client, name: TaskName) -> Size fails R
   at
 }
 
-fn Schedule.is_too_far(self, end: Micros, max_advance: MaxAdvance) -> Bool {
+fn Schedule.is_too_late(self, end: Micros, max_advance: MaxAdvance) -> Bool {
   @last_deadline > 0 and end - @last_deadline > max_advance
+}
+
+// An end of 0 is for a task that never ran.
+fn Schedule.is_too_early(self, end: Micros, max_advance: MaxAdvance, ends: Ends) -> Bool {
+  ends is :checked and end > 0 and @last_deadline - end > max(leap_year, max_advance)
 }
 
 // Changes the end of a retired task. Starts and deadlines that were already given stay as they are,
@@ -299,6 +320,7 @@ pub fn Schedule.correct_end(
   old_end: Micros,
   new_end: Micros,
   max_advance: MaxAdvance,
+  ends: Ends = :checked,
 ) fails Refusal {
   spec before = old @retirements.remembered
   claim if before.find_last_where(retired => retired.task.name == name and retired.end == old_end)
@@ -308,6 +330,8 @@ pub fn Schedule.correct_end(
     if new_end == old_end {
       succeeds and identical(self, old self)
     } else if new_end > old_end and @last_deadline > 0 and new_end > @last_deadline + max_advance {
+      fails :far
+    } else if ends is :checked and @is_long_past(new_end, max_advance) {
       fails :far
     } else if every time in added_from..new_end { (old self).has_share_for(known.task, time) } {
       succeeds and @retirements.corrects(old @retirements, at, new_end)
@@ -326,8 +350,9 @@ pub fn Schedule.correct_end(
 
   at = @retirements.find(name, old_end) else fail Refusal.missing
   if new_end == old_end { return }
+  if @is_too_early(new_end, max_advance, ends) { fail Refusal.far }
   if new_end > old_end {
-    if @is_too_far(new_end, max_advance) { fail Refusal.far }
+    if @is_too_late(new_end, max_advance) { fail Refusal.far }
     known = @retirements.remembered[at]
     from = max(known.task.start, max(known.end, known.free_until))
     if not @is_share_free(known.task, from, new_end) { fail Refusal.overload }

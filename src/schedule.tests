@@ -342,6 +342,20 @@ test "a correction is refused as missing, far or overload, in that order" {
   schedule.correct_end("a", 1_000, each(1_000, 999, 0), 1)
 }
 
+test "an end that's too early is refused as far, at that refusal's place in each order" {
+  var schedule = with_retired_half()
+  expect schedule.register("b", 1, 2, pump) == 1_000
+  _ = schedule.admit_job(1_800_000_000_000_000, 0, no_limit)
+  expect schedule.retire(pump, "a", 5, 1) fails :missing
+  expect schedule.retire(fan, "b", 5, 1) fails :denied
+  expect schedule.replace(pump, "b", 1, 2, 5, 1) == 1_000
+  expect schedule.replace(pump, "b", 1, 2, 1_001, 1) fails :exists
+  expect schedule.replace(pump, "b", 1, 1, 5, 1) fails :far
+  expect schedule.correct_end("a", 999, 5, 1) fails :missing
+  expect schedule.correct_end("a", 1_000, 1_001, 1) fails :far
+  schedule.correct_end("a", 1_000, 1_000, 1)
+}
+
 test "an end can move up to the start of a task that needs its share, and no further" {
   var schedule = with_retired_half()
   _ = schedule.register("b", 1, 4, pump)

@@ -65,7 +65,8 @@ fn turn_away(edit connection: listener.Connection, reply: Str) {
 fn serve_requests(edit connection: listener.Connection, client: Client, max_advance: MaxAdvance) {
   // A node can't change the bandwidth, correct an end or read the schedule.
   claim before engine.execute(command) {
-    client.role is :operator or command is not :set_bandwidth(_) | :correct_end(_, _, _, _)
+    client.role is :operator
+      or command is not :set_bandwidth(_) | :correct_within(_, _, _, _) | :correct_end(_, _, _, _)
   }
 
   claim before engine.report() { client.role is :operator }
@@ -78,17 +79,19 @@ fn serve_requests(edit connection: listener.Connection, client: Client, max_adva
 
   // Every job and every correction is held to the limit, whoever sends it.
   claim before engine.execute(command) {
-    command is not :admit_job(_, _)
-      and if command is :admit_job_within(limit, _, _) | :correct_end(limit, _, _, _) {
+    command is not :admit_job(_, _) | :correct_end(_, _, _, _)
+      and if command is :admit_job_within(limit, _, _) | :correct_within(limit, _, _, _) {
         limit == max_advance
       }
   }
 
   // A client retires and replaces tasks only as itself, and each end is held to the limit.
   claim before engine.execute(command) {
-    if command is :retire_task(sender, limit, _, _) | :replace_task(sender, limit, _, _, _, _) {
-      sender == client and limit == max_advance
-    }
+    command is not :retire_task(_, _, _, _) | :replace_task(_, _, _, _, _, _)
+      and if command is :retire_within(sender, limit, _, _)
+          | :replace_within(sender, limit, _, _, _, _) {
+            sender == client and limit == max_advance
+          }
   }
 
   loop {
@@ -124,7 +127,8 @@ fn respond(edit connection: listener.Connection, role: Role, request: Request) -
   // Nothing else is denied here, and a request that is denied doesn't reach the schedule.
   claim (fails Denied(_))
     == (role is :node
-      and request is :report | :change(:set_bandwidth(_) | :correct_end(_, _, _, _)))
+      and request is :report
+        | :change(:set_bandwidth(_) | :correct_within(_, _, _, _) | :correct_end(_, _, _, _)))
   claim if fails Denied(_) { engine.execute never called and engine.report never called }
 
   // The command that's run is the one that was asked for, and it's run only once.

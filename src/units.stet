@@ -9,6 +9,8 @@ pub type Period = Int where it >= 1
 // How far one job may move the last deadline.
 pub type MaxAdvance = Int where it >= 1
 
+pub const leap_year = 366 * 86_400 * 1_000_000
+
 const name_characters = ascii_set_where(c => c.is_letter() or c.is_digit() or c is '-' | '_' | '.')
 
 pub type TaskName = Text where 1 <= it.size <= 64 and it.skip(0, name_characters) == it.size

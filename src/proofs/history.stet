@@ -49,11 +49,14 @@ fn Promises.record(edit self, command: Command, answer: Answer, listed: [Retired
 
       @jobs.push(Job { arrival, cost, deadline })
     }
-    (:retire_task(_, _, name, end), :done) => {
+    (:retire_within(_, _, name, end) | :retire_task(_, _, name, end), :done) => {
       at = @tasks.find_where(task => task.name == name) else return
       @retired.push(Retired { task: @tasks.remove(at), end })
     }
-    (:replace_task(_, _, name, cost, period, end), :start(start)) => {
+    (
+      :replace_within(_, _, name, cost, period, end) | :replace_task(_, _, name, cost, period, end),
+      :start(start),
+    ) => {
       at = @tasks.find_where(task => task.name == name) else return
       task = Task { ..@tasks[at], cost, period, start }
       if task != @tasks[at] {
@@ -61,7 +64,8 @@ fn Promises.record(edit self, command: Command, answer: Answer, listed: [Retired
         @tasks.push(task)
       }
     }
-    (:correct_end(_, name, old_end, end), :done) if end != old_end => {
+    (:correct_within(_, name, old_end, end) | :correct_end(_, name, old_end, end), :done)
+        if end != old_end => {
       at = listed.find_last_where(retired => retired.task.name == name and retired.end == old_end)
         else return
       place = @retired.find_where(
@@ -219,7 +223,7 @@ fn apply_and_record(edit schedule: Schedule, edit promises: Promises, command: C
       )
       proof windows.after_job(before, schedule, ended, turns, promises.turns[turns.size])
     }
-    :retire_task(_, _, name, _) => {
+    :retire_within(_, _, name, _) | :retire_task(_, _, name, _) => {
       spec at = before.registered.tasks.find_where(task => task.name == name) else 0
       proof corrections.still_among(
         schedule.retirements,
@@ -236,7 +240,7 @@ fn apply_and_record(edit schedule: Schedule, edit promises: Promises, command: C
         promises.retired[ended.size],
       )
     }
-    :replace_task(_, _, name, _, _, _) => {
+    :replace_within(_, _, name, _, _, _) | :replace_task(_, _, name, _, _, _) => {
       spec at = before.registered.tasks.find_where(task => task.name == name) else 0
       prove windows.covers(schedule, promises.retired, turns)
           and corrections.are_among(schedule.retirements.remembered, promises.retired) by {
@@ -259,7 +263,7 @@ fn apply_and_record(edit schedule: Schedule, edit promises: Promises, command: C
         }
       }
     }
-    :correct_end(_, name, old_end, end) => {
+    :correct_within(_, name, old_end, end) | :correct_end(_, name, old_end, end) => {
       spec at = listed.find_last_where(
         retired => retired.task.name == name and retired.end == old_end
       ) else 0
