@@ -556,6 +556,39 @@ test "a token that both roles have stops the start" {
   })
 }
 
+// Starts the server with these tokens in the named list, and a good one in the other.
+fn with_token_list(list: Str, tokens: Str, scenario: fn()) {
+  other = if list == "NODE_TOKENS" { "OPERATOR_TOKENS" } else { "NODE_TOKENS" }
+  settings: List<Text> = ["{list}={tokens}", "{other}=pump:token-in-the-other-list"]
+  scenarios.run(main, autostart: false, settings: settings.map(setting => setting[..]), scenario)
+}
+
+fn expect_no_start(list: Str, fault: Str, tokens: [Str]) {
+  result = scenarios.run_command("--listen 127.0.0.1:8090")
+  expect result.exit_code == 2 and result.stderr.contains("error: {list}: {fault}")
+  for token in tokens { expect not "{result.stdout}{result.stderr}".contains(token) }
+  expect scenarios.main_host().edit_disk(disk => disk.files.is_empty() and disk.folders.is_empty())
+}
+
+fn expect_sign_ins(list: Str, tokens: [Str]) {
+  start(["--listen", "127.0.0.1:8090"])
+  role = if list == "NODE_TOKENS" { "node" } else { "operator" }
+  for token in tokens { expect send(token, "AUTH {role} {token}") == "OK" }
+}
+
+test "a name that comes twice in a list stops the start" {
+  (list, name) = each(("NODE_TOKENS", "pump"), ("OPERATOR_TOKENS", "ann"))
+  tokens: [Str] = ["first-node-token-0001", "second-node-token-0002", "third-node-token-0003"]
+  with_token_list(list, "{name}:{tokens[0]},fan:{tokens[1]},{name}:{tokens[2]}", () => {
+    expect_no_start(list, "has the same name twice", tokens)
+  })
+}
+
+test "a node and an operator may share a name" {
+  list = each("NODE_TOKENS", "OPERATOR_TOKENS")
+  with_token_list(list, "pump:{node_token}", () => expect_sign_ins(list, [node_token]))
+}
+
 // ## Retiring and replacing a task
 
 // Sends each request in turn, and checks its reply.
