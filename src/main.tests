@@ -2,6 +2,7 @@
 import codec
 import concurrency_check { Call, Timing }
 import fake_net
+import json
 import sim
 import tasks
 import server/scenarios { checkpoint, power_loss, send_sigterm, set_disk_fault, start, write_bytes }
@@ -571,7 +572,7 @@ fn expect_no_start(list: Str, fault: Str, tokens: [Str]) {
 }
 
 fn expect_sign_ins(list: Str, tokens: [Str]) {
-  start(["--listen", "127.0.0.1:8090"])
+  start(["--listen", "127.0.0.1:8090", "--initial-bandwidth", "1/4"])
   role = if list == "NODE_TOKENS" { "node" } else { "operator" }
   for token in tokens { expect send(token, "AUTH {role} {token}") == "OK" }
 }
@@ -581,6 +582,34 @@ test "a name that comes twice in a list stops the start" {
   tokens: [Str] = ["first-node-token-0001", "second-node-token-0002", "third-node-token-0003"]
   with_token_list(list, "{name}:{tokens[0]},fan:{tokens[1]},{name}:{tokens[2]}", () => {
     expect_no_start(list, "has the same name twice", tokens)
+  })
+}
+
+type Holder = pump | pump_2 | fan | ann
+type Holders = List<Holder> where it.size <= 4
+
+// The library reads both of these forms.
+fn token_list(pairs: [(Text, Text)], is_json: Bool) -> Text {
+  if is_json or pairs.is_empty() {
+    " {json.encode(Map.of(pairs, ((name, token)) => (token, name)))}"
+  } else {
+    pairs.map(((name, token)) => "{name}:{token}").join(",")
+  }
+}
+
+test "a list is accepted exactly when each token is a client of its own" (holders: Holders) {
+  list = each("NODE_TOKENS", "OPERATOR_TOKENS")
+  pairs = List.filled_by(holders.size, at => ("{holders[at].name}", "a-token:number-{at}"))
+  tokens = pairs.map(((_, token)) => token[..])
+  with_token_list(list, token_list(pairs, each(false, true)), () => {
+    if Set.of(holders).size < holders.size {
+      return expect_no_start(list, "has the same name twice", tokens)
+    }
+
+    expect_sign_ins(list, tokens)
+    for at, token in tokens {
+      expect send(token, "TASK a 3 4") == if at == 0 { "OK 0" } else { "ERR exists" }
+    }
   })
 }
 
