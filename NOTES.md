@@ -18,6 +18,7 @@
 12. A correction forgets no task, and changes no start or deadline that was already given.
 13. A `REPLACE` is never confirmed with a start before the end that it gave. Repeating one that took effect gets the same start and changes nothing, unless the task has been retired or replaced since.
 14. No request puts in an end that's above 0, and before the last deadline by more than both 366 days and `--max-advance`. Such an end that was confirmed earlier, even by an earlier build, stays.
+15. No two tokens sign in as one client. The server doesn't start with a name twice in a list.
 
 ## Other rules
 - The server has no clock. Clients must give an arrival by which the node will have both the job and its deadline, or the job can be late and can make tasks late.
@@ -35,5 +36,5 @@
 - The task that's forgotten may be the one that has just been retired.
 - A task's end may be corrected to after its replacement's start, if both fit. The replacement keeps its start.
 - A first line that's too long counts as a refused sign-in, and so does one that gets `ERR busy`.
-- The server doesn't start without both lists of tokens, or if a token is in both.
+- The server doesn't start without both lists of tokens, or if a token is in both. When it refuses its tokens, it exits with 2 and doesn't touch the data. Its message names the list and what's wrong, and shows no token.
 - A public address that has sent 30 wrong tokens gets `ERR busy` for a while, for any token under 16 bytes.

@@ -1,5 +1,7 @@
 // Who a client is, and what it may do.
+import json
 import net
+import settings
 import server/auth_throttle
 import server/config
 import ./client { Role }
@@ -8,13 +10,30 @@ import ./protocol { Request, SignIn }
 pub type Credentials { nodes: config.Tokens, operators: config.Tokens }
 
 pub fn Credentials.from_env() -> Credentials {
-  nodes = config.tokens_from_env("NODE_TOKENS")
-  operators = config.tokens_from_env("OPERATOR_TOKENS")
+  nodes = read_tokens("NODE_TOKENS")
+  operators = read_tokens("OPERATOR_TOKENS")
   if nodes.overlaps(operators) {
     fail config.invalid("NODE_TOKENS", "has a token that is also in OPERATOR_TOKENS")
   }
 
   Credentials { nodes, operators }
+}
+
+// A message shows nothing from the list, since even a name may be a token in the wrong place.
+fn read_tokens(list: Literal) -> config.Tokens {
+  tokens = config.tokens_from_env(list)
+
+  // The library's table only has hashes, and doesn't say how many, so the list is read again.
+  secret = settings.secret(list) else panic("the library has just read it")
+  listed = tokens_in(secret.expose())
+  if listed.size > tokens.names().size { fail config.invalid(list, "has the same name twice") }
+  tokens
+}
+
+// The library has accepted this text, as `name:token` pairs or as JSON that maps tokens to names.
+fn tokens_in(text: Str) -> List<Text> {
+  if json.try_decode<Map<Text, Text>>(text) is some(names) { return names.keys() }
+  text.split(',').map(pair => pair.cut(':').1 else panic("each pair has a colon"))
 }
 
 // Checks the token against those of the role that the client asked for.

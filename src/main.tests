@@ -565,10 +565,11 @@ fn with_token_list(list: Str, tokens: Str, scenario: fn()) {
 }
 
 fn expect_no_start(list: Str, fault: Str, tokens: [Str]) {
-  result = scenarios.run_command("--listen 127.0.0.1:8090")
+  result = scenarios.run_command("--listen 127.0.0.1:8090 --data new")
   expect result.exit_code == 2 and result.stderr.contains("error: {list}: {fault}")
   for token in tokens { expect not "{result.stdout}{result.stderr}".contains(token) }
-  expect scenarios.main_host().edit_disk(disk => disk.files.is_empty() and disk.folders.is_empty())
+  expect scenarios.main_host()
+    .edit_disk(disk => disk.files.is_empty() and not disk.folders.has("new"))
 }
 
 fn expect_sign_ins(list: Str, tokens: [Str]) {
