@@ -614,6 +614,15 @@ test "a list is accepted exactly when each token is a client of its own" (holder
   })
 }
 
+test "a token of 15 bytes stops the start, and one of 16 signs in" {
+  (list, token) =
+    (each("NODE_TOKENS", "OPERATOR_TOKENS"), each("0123456789abcde", "0123456789abcdef"))
+  with_token_list(list, "ann:{token}", () => {
+    if token.size == 16 { return expect_sign_ins(list, [token]) }
+    expect_no_start(list, "has a token under 16 bytes", [token])
+  })
+}
+
 test "a node and an operator may share a name" {
   list = each("NODE_TOKENS", "OPERATOR_TOKENS")
   with_token_list(list, "pump:{node_token}", () => expect_sign_ins(list, [node_token]))
