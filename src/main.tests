@@ -623,6 +623,31 @@ test "a token of 15 bytes stops the start, and one of 16 signs in" {
   })
 }
 
+// What a token ends with. In JSON, a backslash takes two bytes to write.
+table Letter | text: Str {
+  ascii      | "q"
+  colon      | ":"
+  backslash  | "\\"
+  two_bytes  | "é"
+}
+
+type TokenSize = Int where 12 <= it <= 19
+
+test "wherever a token is in a list, and however it's written, it needs 16 bytes" (
+  letter: Letter,
+  size: TokenSize,
+) {
+  list = each("NODE_TOKENS", "OPERATOR_TOKENS")
+  token = "X".repeat(size - 2 * letter.text.size) + letter.text.repeat(2)
+  var pairs: List<(Text, Text)> = [("pump", node_token), ("valve", second_node_token)]
+  pairs.insert(each(0..=2), ("a-name-of-over-16-bytes", token))
+  tokens = pairs.map(pair => pair.1[..])
+  with_token_list(list, token_list(pairs, each(false, true)), () => {
+    if size >= 16 { return expect_sign_ins(list, tokens) }
+    expect_no_start(list, "has a token under 16 bytes", tokens)
+  })
+}
+
 test "a node and an operator may share a name" {
   list = each("NODE_TOKENS", "OPERATOR_TOKENS")
   with_token_list(list, "pump:{node_token}", () => expect_sign_ins(list, [node_token]))
