@@ -19,6 +19,7 @@
 13. A `REPLACE` is never confirmed with a start before the end that it gave. Repeating one that took effect gets the same start and changes nothing, unless the task has been retired or replaced since.
 14. No request puts in an end that's above 0, and before the last deadline by more than both 366 days and `--max-advance`. Such an end that was confirmed earlier, even by an earlier build, stays.
 15. No two tokens sign in as one client. The server doesn't start with a name twice in a list.
+16. No token under 16 bytes signs in. The server doesn't start with one.
 
 ## Other rules
 - The server has no clock. Clients must give an arrival by which the node will have both the job and its deadline, or the job can be late and can make tasks late.

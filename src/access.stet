@@ -7,6 +7,8 @@ import server/config
 import ./client { Role }
 import ./protocol { Request, SignIn }
 
+const min_token_size = 16
+
 pub type Credentials { nodes: config.Tokens, operators: config.Tokens }
 
 pub fn Credentials.from_env() -> Credentials {
@@ -27,6 +29,10 @@ fn read_tokens(list: Literal) -> config.Tokens {
   secret = settings.secret(list) else panic("the library has just read it")
   listed = tokens_in(secret.expose())
   if listed.size > tokens.names().size { fail config.invalid(list, "has the same name twice") }
+  if listed.any(token => token.size < min_token_size) {
+    fail config.invalid(list, "has a token under {min_token_size} bytes")
+  }
+
   tokens
 }
 
