@@ -2,14 +2,14 @@
 """Fills the built server with clients, and checks what becomes of one more."""
 import time
 
-from harness import MAX_FILES, TOKENS, Client, limit_files, start_server
+from harness import MAX_FILES, Client, limit_files, start_server, token
 
 
 def fill_server():
     clients = []
-    for _ in range(MAX_FILES):
+    for number in range(MAX_FILES):
         client = Client()
-        reply = client.sign_in("node")
+        reply = client.sign_in("node", number)
         if reply != "OK":
             assert reply == "ERR busy", reply
             client.close()
@@ -36,7 +36,7 @@ try:
 
     # One more is told so, its connection closes, and its job isn't run.
     extra = Client()
-    assert extra.ask(f"AUTH node {TOKENS['node']}\nJOB 0 1") == "ERR busy"
+    assert extra.ask(f"AUTH node {token('node')}\nJOB 0 1") == "ERR busy"
     assert extra.replies.read() == ""
     extra.close()
 

@@ -18,8 +18,11 @@ ROOM = 1 - Fraction(1, FIRST) + Fraction(1, LAST)
 
 
 def on_every_client(role, work):
+    def connect_and_work(index):
+        return work(index, Client(role, index if role == "node" else 0))
+
     with ThreadPoolExecutor(CLIENTS) as pool:
-        return list(pool.map(lambda index: work(index, Client(role)), range(CLIENTS)))
+        return list(pool.map(connect_and_work, range(CLIENTS)))
 
 
 def register_tasks(index, client):
@@ -29,11 +32,12 @@ def register_tasks(index, client):
 
 def check_tasks():
     on_every_client("node", register_tasks)
-    node, operator = Client("node"), Client("operator")
+    operator = Client("operator")
     assert operator.ask("TASK extra 0 1") == "ERR full"
 
     # The quota is only for new names.
     for n in [FIRST, LAST - 1]:
+        node = Client("node", (n - FIRST) % CLIENTS)
         assert node.ask(f"TASK {n:064} 1 {n * (n + 1)}") == "OK 0"
         assert node.ask(f"TASK {n:064} 0 {n * (n + 1)}") == "ERR exists"
         assert operator.ask(f"TASK {n:064} 1 {n * (n + 1)}") == "ERR exists"

@@ -5,10 +5,16 @@ import socket
 import subprocess
 
 PORT = int(os.environ["PORT"])
-TOKENS = {"node": "token-of-the-first-node", "operator": "token-of-the-operator"}
 
 # The server takes as many clients as it has file descriptors for.
 MAX_FILES = 256
+
+# There are enough nodes for each client to be one of its own.
+NODES = MAX_FILES
+
+
+def token(role, number=0):
+    return f"token-of-{role}-number-{number}"
 
 
 def limit_files():
@@ -20,8 +26,8 @@ def start_server(*arguments, **popen_options):
         [os.environ["PROGRAM"], "--listen", f"127.0.0.1:{PORT}", *arguments],
         env={
             **os.environ,
-            "NODE_TOKENS": f"pump:{TOKENS['node']}",
-            "OPERATOR_TOKENS": f"ann:{TOKENS['operator']}",
+            "NODE_TOKENS": ",".join(f"node-{n}:{token('node', n)}" for n in range(NODES)),
+            "OPERATOR_TOKENS": f"ann:{token('operator')}",
         },
         stdout=subprocess.PIPE,
         **popen_options,
@@ -33,14 +39,14 @@ def start_server(*arguments, **popen_options):
 class Client:
     """Connects, and signs in if it's given a role."""
 
-    def __init__(self, role=None):
+    def __init__(self, role=None, number=0):
         self.socket = socket.create_connection(("127.0.0.1", PORT), timeout=60)
         self.replies = self.socket.makefile()
         if role:
-            assert self.sign_in(role) == "OK"
+            assert self.sign_in(role, number) == "OK"
 
-    def sign_in(self, role):
-        return self.ask(f"AUTH {role} {TOKENS[role]}")
+    def sign_in(self, role, number=0):
+        return self.ask(f"AUTH {role} {token(role, number)}")
 
     def close(self):
         self.replies.close()

@@ -33,7 +33,7 @@ def check_flood(first_line, refusal):
             assert reply == refusal, reply
 
         time.sleep(1.5)
-        for node in [Client("node") for _ in range(NODES)]:
+        for node in [Client("node", number) for number in range(NODES)]:
             node.close()
     finally:
         stop.set()
