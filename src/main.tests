@@ -1162,6 +1162,87 @@ test "however an end is given, its share is passed on from that end only if it's
   })
 }
 
+// ## A node's connections
+
+// Returns a new connection, and the reply to its sign-in.
+fn try_to_sign_in(role: Str, token: Str) -> (net.Conn, Text) {
+  :ok(socket) = Net.connect("127.0.0.1", 8090) else panic("the server is listening")
+  reply = ask(socket, "AUTH {role} {token}")
+  (socket, reply)
+}
+
+fn ask(socket: net.Conn, request: Str) -> Text {
+  expect Net.write(socket, "{request}\n") is :sent
+  read_reply(socket).trim_end()
+}
+
+// Signs pump in until it's refused, and returns the connections that it got.
+fn sign_in_until_refused() -> List<net.Conn> {
+  var sockets = List<net.Conn>()
+  loop {
+    (socket, reply) = try_to_sign_in("node", node_token)
+    if reply == "ERR busy" { return sockets }
+    expect reply == "OK" and sockets.size < 16
+    sockets.push(socket)
+  }
+}
+
+type Ending =
+  | closes
+  | resets
+  | stops_sending
+  | closes_in_mid_line
+  | closes_before_its_reply
+  | closes_while_the_disk_is_slow
+  | resets_while_the_disk_is_slow
+  | sends_unknown_line
+  | sends_long_line
+
+type Endings = List<Ending> where it.size <= 6
+
+fn end_connection(socket: net.Conn, ending: Ending) {
+  if ending is :closes_while_the_disk_is_slow | :resets_while_the_disk_is_slow {
+    set_disk_fault(:slow(5s))
+  }
+
+  _ = Net.write(socket, match ending {
+    :closes | :resets | :stops_sending => ""
+    :closes_in_mid_line => "JOB 0"
+    :closes_before_its_reply | :closes_while_the_disk_is_slow | :resets_while_the_disk_is_slow =>
+      "JOB 0 0\nJOB 0 0\n"
+    :sends_unknown_line => "NOPE\n"
+    :sends_long_line => "x".repeat(2_000)
+  })
+
+  if ending is :resets_while_the_disk_is_slow { scenarios.wait(10ms) }
+  if ending is :resets | :resets_while_the_disk_is_slow { Net.reset_on_close(socket) }
+  match ending {
+    :stops_sending => Net.shutdown(socket)
+    :sends_unknown_line | :sends_long_line => {}  // The server closes these.
+    else => Net.close(socket)
+  }
+}
+
+test "a node has 16 connections, and gets one back within a second for each that ends, in any way" (
+  endings: Endings,
+) {
+  with_server(() => {
+    var open = sign_in_until_refused(), ended = List<net.Conn>()
+    for ending in endings {
+      socket = open.remove(Sim.below(open.size))
+      end_connection(socket, ending)
+      ended.push(socket)
+      scenarios.wait(990ms)
+      open.append(sign_in_until_refused())
+      expect open.size == 16
+    }
+
+    expect open.size == 16 and open.all(socket => ask(socket, "JOB") == "ERR bad")
+    sign_in_second_node("fan")
+    sign_in_operator("ann")
+  })
+}
+
 // ## Races and failures
 
 // Bandwidths and utilizations are in twelfths, so that a model can add them as whole numbers.
