@@ -20,6 +20,7 @@
 14. No request puts in an end that's above 0, and before the last deadline by more than both 366 days and `--max-advance`. Such an end that was confirmed earlier, even by an earlier build, stays.
 15. No two tokens sign in as one client. The server doesn't start with a name twice in a list.
 16. No token under 16 bytes signs in. The server doesn't start with one.
+17. No node has more than 16 connections signed in at once, and one that has closed stops counting within a second. Operators have no limit.
 
 ## Other rules
 - The server has no clock. Clients must give an arrival by which the node will have both the job and its deadline, or the job can be late and can make tasks late.
@@ -37,5 +38,7 @@
 - The task that's forgotten may be the one that has just been retired.
 - A task's end may be corrected to after its replacement's start, if both fit. The replacement keeps its start.
 - A first line that's too long counts as a refused sign-in, and so does one that gets `ERR busy`.
+- A connection that got `ERR unknown`, `ERR down` or `UNSURE` no longer counts toward its node's 16, though it can keep its place in the server for up to 8 seconds if it goes on sending.
+- A node that has only stopped sending can't be told from one that has closed, until a reply is sent. So if a request then waits over a quarter of a second, the connection stops counting, but still gets its replies.
 - The server doesn't start without both lists of tokens, or if a token is in both. When it refuses its tokens, it exits with 2 and doesn't touch the data. Its message names the list and what's wrong, and shows no token.
 - A public address that has sent 30 wrong tokens gets `ERR busy` for a while, for any token under 16 bytes.

@@ -14,6 +14,7 @@ import server/listener
 import server/state_machine
 import ./access { Credentials }
 import ./engine { Engine }
+import ./seats { Seating, Seats }
 import ./talk
 import ./units { MaxAdvance }
 
@@ -52,7 +53,7 @@ fn main() {
     else fail cli.invalid("admitter", "--initial-bandwidth must be N/D, with 1 <= N <= D")
   credentials = Credentials.from_env()
   folder: Path = options.data?.path() else "data"
-  with Engine = state_machine.new() {
+  with Engine = state_machine.new(), Seats = Seating() {
     engine.run(folder, bandwidth, () => listen(options.listen, credentials, options.max_advance))
   }
 }

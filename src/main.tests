@@ -446,11 +446,12 @@ test "a client that doesn't sign in is turned away, and its requests aren't run"
   })
 }
 
-table FirstLine  | bytes: Str         | refusal: Str {
-  wrong_token    | "AUTH node nope\n" | "ERR denied\n"
-  no_sign_in     | "JOB 0 1\n"        | "ERR denied\n"
-  guess_too_many | "AUTH node nope\n" | "ERR busy\n"
-  too_long       | "AUTH node "       | "ERR unknown\n"
+table FirstLine  | bytes: Str                 | refusal: Str {
+  wrong_token    | "AUTH node nope\n"         | "ERR denied\n"
+  no_sign_in     | "JOB 0 1\n"                | "ERR denied\n"
+  guess_too_many | "AUTH node nope\n"         | "ERR busy\n"
+  one_too_many   | "AUTH node {node_token}\n" | "ERR busy\n"
+  too_long       | "AUTH node "               | "ERR unknown\n"
 }
 
 type GapMillis = Int where 5 <= it <= 1_000
@@ -464,6 +465,10 @@ test "a refused stranger gets its reply and is cut off within a second, whatever
     first_line = each(FirstLine.all)
     if first_line is :guess_too_many {
       _ = tasks.map_index(30, n => sign_in_from_public_address("guess-{n}"))
+    }
+
+    if first_line is :one_too_many {
+      for n in 0..16 { sign_in_node("pump-{n}") }
     }
 
     socket = connect_from_public_address()
@@ -1240,6 +1245,59 @@ test "a node has 16 connections, and gets one back within a second for each that
     expect open.size == 16 and open.all(socket => ask(socket, "JOB") == "ERR bad")
     sign_in_second_node("fan")
     sign_in_operator("ann")
+  })
+}
+
+test "a connection counts for as long as it waits for the disk, or its node doesn't read" {
+  with_server(() => {
+    open = sign_in_until_refused()
+    if each(false, true) {
+      set_disk_fault(:slow(5s))
+      expect Net.write(open[0], "JOB 0 0\n") is :sent
+    } else {
+      expect Net.write(open[0], "JOB\n".repeat(15_000)) is :sent
+      Net.shutdown(open[0])
+    }
+
+    scenarios.wait(2s)
+    expect sign_in_until_refused().is_empty()
+  })
+}
+
+test "a node that has stopped sending still gets its replies from a slow disk" {
+  with_server(() => {
+    (socket, _) = try_to_sign_in("node", node_token)
+    set_disk_fault(:slow(1s))
+    expect Net.write(socket, "JOB 0 1\nJOB 0 1\n") is :sent
+    Net.shutdown(socket)
+    for deadline in [4, 8] { expect read_reply(socket) == "OK {deadline}\n" }
+  })
+}
+
+test "a connection that's closed for its silence stops counting" {
+  with_server(() => {
+    open = sign_in_until_refused()
+    scenarios.wait(30s)
+    for socket in open[3..] { expect ask(socket, "JOB") == "ERR bad" }
+    scenarios.wait(31s)
+    expect sign_in_until_refused().size == 3 and open.size == 16
+  })
+}
+
+test "of sign-ins that race, each node gets 16, and an operator with a node's name gets them all" {
+  with_token_list("OPERATOR_TOKENS", "pump:{operator_token}", () => {
+    start(["--listen", "127.0.0.1:8090", "NODE_TOKENS=pump:{node_token},fan:{second_node_token}"])
+    clients: [(Str, Str)] = [
+      ("node", node_token),
+      ("node", second_node_token),
+      ("operator", operator_token),
+    ]
+    tries = simulate(only: [], () => tasks.map(clients, ((role, token)) => {
+      tasks.map_index(18, _ => try_to_sign_in(role, token))
+    }))
+
+    expect tries.map(all => all.count(one => one.1 == "OK")) == [16, 16, 18]
+    expect tries.map(all => all.count(one => one.1 == "ERR busy")) == [2, 2, 0]
   })
 }
 

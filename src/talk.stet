@@ -2,12 +2,14 @@
 // sends the reply.
 import error
 import net
+import tasks
 import server/listener
 import ./access { Credentials }
 import ./client { Client, Role }
 import ./engine
 import ./protocol { ParseError, Request }
 import ./schedule { Refusal }
+import ./seats { Seat, Seats }
 import ./units { MaxAdvance }
 
 const max_line_size = 1_024
@@ -25,16 +27,22 @@ pub fn handle_connection(
   max_advance: MaxAdvance,
 ) {
   // A stranger can do nothing, and a client has only the role and the name of its token.
-  claim before serve_requests(_, client, _) {
+  claim before serve_requests(_, client, _, _) {
     any Credentials.verify(_, _, sign_in) returned outcome {
       outcome == :valid(client.name) and sign_in.role == client.role
     }
+  }
+
+  // Each connection that's served has a seat.
+  claim before serve_requests(_, client, _, _) {
+    any Seats.hold(holder) returned seat { holder == client and seat is not none }
   }
 
   // After these endings the listener lets a client that goes on sending keep its place for up to 8
   // seconds, so they're only for one that has signed in.
   claim if succeeds or fails :too_long {
     any Credentials.verify(_, _, _) returned outcome { outcome is :valid(_) }
+      and any Seats.hold(_) returned seat { seat is not none }
   }
 
   connection.mark_idle()
@@ -45,8 +53,10 @@ pub fn handle_connection(
   sign_in = protocol.parse_sign_in(line) else return turn_away(edit connection, "ERR denied\n")
   match credentials.verify(connection.socket, sign_in) {
     :valid(name) => {
+      client = Client { role: sign_in.role, name }
+      seat = Seats.hold(client) else return turn_away(edit connection, "ERR busy\n")
       connection.send("OK\n")
-      serve_requests(edit connection, Client { role: sign_in.role, name }, max_advance)
+      serve_requests(edit connection, client, seat, max_advance)
     }
     :invalid => turn_away(edit connection, "ERR denied\n")
     :try_later => turn_away(edit connection, "ERR busy\n")
@@ -62,7 +72,12 @@ fn turn_away(edit connection: listener.Connection, reply: Str) {
   fail listener.EndReason.closed
 }
 
-fn serve_requests(edit connection: listener.Connection, client: Client, max_advance: MaxAdvance) {
+fn serve_requests(
+  edit connection: listener.Connection,
+  client: Client,
+  seat: Seat,
+  max_advance: MaxAdvance,
+) {
   // A node can't change the bandwidth, correct an end or read the schedule.
   claim before engine.execute(command) {
     client.role is :operator
@@ -97,10 +112,10 @@ fn serve_requests(edit connection: listener.Connection, client: Client, max_adva
   loop {
     connection.mark_idle()  // A shutdown doesn't wait for a connection that is between requests.
     line = connection.read_line(max_line_size)
-    reply = respond(
-      edit connection,
-      client.role,
-      protocol.parse(line, client, max_advance),
+    socket = connection.socket
+    reply = tasks.cancel_when(
+      () => respond(edit connection, client.role, protocol.parse(line, client, max_advance)),
+      () => release_on_close(seat, socket),
     ) catch e {
       match e {
         listener.EndReason(reason) => fail reason
@@ -121,6 +136,13 @@ fn serve_requests(edit connection: listener.Connection, client: Client, max_adva
     connection.send(reply)
     connection.flush()  // The next request may wait for the disk.
   }
+}
+
+// While a request waits for a slow disk, no read or write can show that its client has gone. This
+// runs until it's canceled, so the request is still carried out.
+fn release_on_close(seat: Seat, socket: net.Conn) {
+  if tasks.sleep(250ms) is :woke and Net.wait_for_close(socket) is :closed { seat.release_early() }
+  _ = tasks.sleep(forever)
 }
 
 fn respond(edit connection: listener.Connection, role: Role, request: Request) -> Text {
