@@ -10,19 +10,28 @@ pub unique type Seat { client: Client, id: Int } cleanup Seats.release(client, i
 
 pub fn Seat.release_early(self) { Seats.release(@client, @id) }
 
-pub type Seating { held: Map<Client, Set<Int>> = Map(), next_id: Size = 0 }
+pub type Seating { held: Map<Client, Set<Int>> = Map(), last_id: Size = 0 }
   claim every client, ids in @held { client.role is :operator or ids.size <= 16 }
+  claim every _, ids in @held { ids.all(id => id <= @last_id) }
 
 pub fn Seating.new() -> Seating { Seating {} }
 
+spec fn Seating.count(self, client: Client) -> Int { @held.get(client)?.size else 0 }
+
 fn Seating.hold(edit self, client: Client) -> Seat? {
-  claim (result is none) == (client.role is :node and ((old @held).get(client)?.size else 0) >= 16)
+  claim (result is none) == (client.role is :node and (old self).count(client) >= 16)
+
+  // A seat counts once, and only for its own client.
+  claim every other: Client {
+    @count(other)
+      == (old self).count(other) + if other == client and result is not none { 1 } else { 0 }
+  }
 
   edit ids = @held.get_or_insert(client, Set())
   if client.role is :node and ids.size >= max_per_node { return none }
-  @next_id += 1
-  ids.add(@next_id)
-  Seat { client, id: @next_id }
+  @last_id += 1
+  ids.add(@last_id)
+  Seat { client, id: @last_id }
 }
 
 // Releasing a seat again does nothing.
