@@ -1,7 +1,7 @@
 # Notes
 
 ## Open questions
-- Should `END` accept a later end when the task's share has already been given out for that time? The ticket that added it says `OK`, and that earlier starts and deadlines stay. But two would then have one share, and deadlines could be missed, against rules 4 and 10. So the server keeps those rules, and answers `ERR overload`, after the ticket's four refusals. It does the same where it has forgotten too much to rule that out. README.md has the details.
+None.
 
 ## Rules that must always hold
 1. A job's deadline is the later of its arrival and the previous deadline, plus its cost divided by the reserved bandwidth, worked out exactly and rounded up to the next microsecond. The previous deadline is the rounded one.
