@@ -1,4 +1,5 @@
 // Generated histories of commands, checked against a plain model and run on a simulated processor.
+import codec
 
 type Small = Int where 1 <= it <= 8
 type Cost = Int where 0 <= it <= 4
@@ -266,6 +267,25 @@ test "a task doesn't wait if all tasks so far fit beside every bandwidth so far"
       expect outcome == :answered(:start(0))
     }
   }
+}
+
+test "each command has the bytes that earlier builds wrote for it" {
+  (pump, pump_hex) = (Node.pump.client(), "82df30e63d4470756d70c0ccff")
+  commands: List<(Command, Text)> = [
+    (:register_task(pump, "a", 1, 2), "c45d77{pump_hex}41610102"),
+    (:admit_job_within(9, 1, 2), "c3d504090102"),
+    (:set_bandwidth(Bandwidth { numerator: 1, denominator: 2 }), "c12f67824e4a4cad0102"),
+    (:retire_within(pump, 9, "a", 3), "c46c9a{pump_hex}09416103"),
+    (:replace_within(pump, 9, "a", 1, 2, 3), "c605de{pump_hex}094161010203"),
+    (:correct_within(9, "a", 3, 4), "c411c10941610304"),
+    (:register("a", 1, 2), "c3a85c41610102"),
+    (:admit_job(1, 2), "c291730102"),
+    (:register_for(pump, "a", 1, 2), "c49c7c{pump_hex}41610102"),
+    (:retire_task(pump, 9, "a", 3), "c437f3{pump_hex}09416103"),
+    (:replace_task(pump, 9, "a", 1, 2, 3), "c62896{pump_hex}094161010203"),
+    (:correct_end(9, "a", 3, 4), "c47d210941610304"),
+  ]
+  for (command, hex) in commands { expect codec.hex(bytes.encode(command)) == hex }
 }
 
 test "a log from before owners were recorded gives the same answers" {

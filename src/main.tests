@@ -658,6 +658,19 @@ test "a node and an operator may share a name" {
   with_token_list(list, "pump:{node_token}", () => expect_sign_ins(list, [node_token]))
 }
 
+test "with DATA_THERE=1, a missing data folder stops the start, and isn't made" {
+  settings: [Str] = [
+    "NODE_TOKENS=pump:{node_token}",
+    "OPERATOR_TOKENS=ann:{operator_token}",
+    "DATA_THERE=1",
+  ]
+  scenarios.run(main, autostart: false, settings: settings, () => {
+    result = scenarios.run_command("--listen 127.0.0.1:8090 --data new")
+    expect result.exit_code == 2 and result.stderr.contains("DATA_THERE")
+    expect scenarios.main_host().edit_disk(disk => not disk.folders.has("new"))
+  })
+}
+
 // ## Retiring and replacing a task
 
 // Sends each request in turn, and checks its reply.
@@ -838,6 +851,47 @@ test "a REPLACE with the task's own cost and period is answered before its end i
   })
 }
 
+test "leading zeros are dropped, a name's case matters, and a bandwidth isn't reduced" {
+  with_server(() => {
+    sign_in_operator("a")
+    expect_replies("a", [
+      ("JOB 007 01", "OK 11"),
+      ("TASK a 1 10", "OK 0"),
+      ("TASK A 1 10", "OK 0"),
+      ("BANDWIDTH 02/08", "OK"),
+      ("REPLACE a 2 20 0", "OK 0"),
+    ])
+    expect send("a", "SCHEDULE") == """
+      OK 8
+      bandwidth 2/8
+      utilization 200000/1000000
+      last-deadline 11
+      earliest-start 0
+      task A 1 10 0
+      task a 2 20 0
+      retired a 1 10 0 0
+      job 7 1 11
+      """
+  })
+}
+
+test "a node whose name is changed no longer owns its tasks, and an operator has to retire them" {
+  with_server(() => {
+    sign_in_node("pump")
+    expect send("pump", "TASK a 1 2") == "OK 0"
+    start(["NODE_TOKENS=mixer:{node_token}"])
+    sign_in_node("mixer")
+    sign_in_operator("operator")
+    expect_replies("mixer", [
+      ("TASK a 1 2", "ERR exists"),
+      ("RETIRE a 500", "ERR denied"),
+      ("TASK b 1 2", "ERR overload"),
+    ])
+    expect send("operator", "RETIRE a 500") == "OK"
+    expect send("mixer", "TASK a 1 2") == "OK 500"
+  })
+}
+
 test "the change of rate in README.md" {
   with_server(() => {
     sign_in_node("a")
@@ -921,6 +975,36 @@ test "a task keeps its start after a correction, until it's retired and register
     expect send("pump", "TASK a 1 2\nREPLACE a 3 4 70000") == "OK 0\nOK 70000"
     expect send("operator", "END a 70000 7000") == "OK"
     expect send("pump", "TASK a 3 4\nRETIRE a 0\nTASK a 3 4") == "OK 70000\nOK\nOK 7000"
+  })
+}
+
+test "a task whose end is before its start holds its share until that end" {
+  with_server(() => {
+    sign_in_operator("a")
+    expect_replies("a", [
+      ("TASK a 3 4", "OK 0"),
+      ("RETIRE a 1000", "OK"),
+      ("TASK b 1 2", "OK 1000"),
+      ("RETIRE b 600", "OK"),
+      ("END a 1000 0", "OK"),
+      ("TASK c 1 2", "OK 600"),
+    ])
+  })
+}
+
+test "an end can be corrected to after the start of its replacement, which keeps that start" {
+  with_server(() => {
+    sign_in_node("pump")
+    sign_in_second_node("fan")
+    sign_in_operator("operator")
+    expect_replies("pump", [("TASK a 1 4", "OK 0"), ("REPLACE a 1 2 1000", "OK 1000")])
+    expect send("operator", "END a 1000 3000") == "OK"
+    expect_replies("pump", [
+      ("TASK a 1 2", "OK 1000"),
+      ("REPLACE a 1 2 1000", "OK 1000"),
+      ("REPLACE a 1 2 3000", "ERR exists"),
+    ])
+    expect send("fan", "TASK b 1 4") == "OK 3000"
   })
 }
 
@@ -1136,6 +1220,58 @@ test "so is one that was only logged, whichever request gave it" {
       retired a 3 4 0 180000006000000
       job 1800000000000000 0 1800000000000000
       """
+  })
+}
+
+// What the first build to refuse early ends left after SIGTERM, and what it left when it was
+// killed. It began with 1/4, and was sent pump's `TASK a 1 2` and `JOB 100 50`, the operator's
+// `BANDWIDTH 1/10`, pump's `REPLACE a 4 5 200` and `REPLACE a 4 5 301`, which it refused, fan's
+// `TASK b 1 10` and `RETIRE b 900`, and the operator's `END b 900 700`.
+const snapshot_of_every_request =
+  "0a0a0a0a0a0a0a0a0a0a0a0a0a0a0a0a0a0a0a0a0a0a0a0a0a0a0a0a0a0a0a0a0a0a0a0a0a0a0a0a0a"
+    + "0a0a0a0a0a33353830363634393635202332203237370a0a32333436323239363620302052c2aa7982"
+    + "4e4a4cad01fb4a192c01c1ba0e827652bef8192c01824e4a4cad0104c1247c85df30f461b3b964dbcd"
+    + "de4161192c0182df30e63d4470756d70c0ccff0405c136cb00c11df183241f3631247c18c80085df30"
+    + "f461b3b964dbcdde41610082df30e63d4470756d70c0ccff0102c11df183241f3631247c19bc020085"
+    + "df30f461b3b964dbcdde4162192c0182df30e63d4366616ec0ccff01fb4ac108f2840106894bca9b64"
+    + "db824e4a4cad0104192c01186418320a0a323138343231333439362031200a"
+
+const log_of_every_request =
+  "0a323138343231333439362031200a0a3539343434373239312031352052c2aa79824e4a4cad010400"
+    + "c136cb000a0a3231353130353139303120343620546275696c642a4ff5c381ab32520a0a3232333633"
+    + "34343839342034362043c45d7782df30e63d4470756d70c0ccff416101020a0a393731353330303220"
+    + "3131332043c3d5041d0040eba9c21c186418320a0a32393030333236383734203134332043c12f6782"
+    + "4e4a4cad01fb4a0a0a313732353230373737203137322043c605de82df30e63d4470756d70c0ccff1d"
+    + "0040eba9c21c4161040518c80a0a32333238353230383335203231382046c605de82df30e63d447075"
+    + "6d70c0ccff1d0040eba9c21c41610405192d010a0a353737383239303831203236362043c45d7782df"
+    + "30e63d4366616ec0ccff416201fb4a0a0a33383031393833383630203330332043c46c9a82df30e63d"
+    + "4366616ec0ccff1d0040eba9c21c41621984030a0a31353437303336363332203334382043c411c11d"
+    + "0040eba9c21c416219840319bc020a"
+
+test "a snapshot or a log that has every kind of request opens as it was confirmed" {
+  with_server(() => {
+    if each(false, true) {
+      write_old_folder(log_of_every_request, in_use: 0)
+      start(["--listen", "127.0.0.1:8090", "--data", "old", "DATA_NEW_RULES=1"])
+    } else {
+      write_old_folder(snapshot_of_every_request)
+      start(["--listen", "127.0.0.1:8090", "--data", "old"])
+    }
+
+    sign_in_operator("operator")
+    expect send("operator", "SCHEDULE") == """
+      OK 8
+      bandwidth 1/10
+      utilization 800000/1000000
+      last-deadline 300
+      earliest-start 700
+      task a 4 5 300
+      retired a 1 2 0 200
+      retired b 1 10 300 700
+      job 100 50 300
+      """
+    sign_in_second_node("fan")
+    expect send("fan", "TASK c 1 10") == "OK 700"
   })
 }
 
