@@ -5,6 +5,7 @@ import bytes { Bytes }
 import error
 import server/state_machine
 import ./client { Client }
+import ./command_log { end_unless_repeat, limit_if_too_late, no_limit, register_with_longest_wait }
 import ./deadline { is_exact }
 import ./periodic { Task }
 import ./schedule { Refusal, Report, Schedule }
@@ -115,7 +116,7 @@ fn apply(edit schedule: Schedule, command: Command) -> Answer fails Refusal {
         result is :start(start)
           and schedule.registered.tasks.has(Task { name, cost, period, start, owner })
       } else {
-        Schedule.register failed _
+        Schedule.register failed _ or register_with_longest_wait failed _
       }
     :admit_job_within(_, arrival, cost) | :admit_job(arrival, cost) => if succeeds {
       result is :deadline(due)
@@ -151,7 +152,7 @@ fn apply(edit schedule: Schedule, command: Command) -> Answer fails Refusal {
     :register(name, cost, period) => if succeeds {
       result is :start(start) and schedule.registered.tasks.has(Task { name, cost, period, start })
     } else {
-      Schedule.register failed _
+      register_with_longest_wait failed _
     }
   }
 
@@ -174,18 +175,27 @@ fn apply(edit schedule: Schedule, command: Command) -> Answer fails Refusal {
       schedule.correct_end(name, old_end, new_end, max_advance)
       :done
     }
-    :register(name, cost, period) => :start(schedule.register(name, cost, period, none, :always))
-    :admit_job(arrival, cost) => :deadline(schedule.admit_job(arrival, cost, Int.max_value()))
+    :register(name, cost, period) =>
+      :start(register_with_longest_wait(edit schedule, name, cost, period, none))
+    :admit_job(arrival, cost) => :deadline(schedule.admit_job(arrival, cost, no_limit))
     :register_for(owner, name, cost, period) =>
-      :start(schedule.register(name, cost, period, owner, :always))
+      :start(register_with_longest_wait(edit schedule, name, cost, period, owner))
     :retire_task(sender, max_advance, name, end) => {
-      schedule.retire(sender, name, end, max_advance, :trusted)
+      schedule.retire(sender, name, end, limit_if_too_late(schedule, end, max_advance))
       :done
     }
-    :replace_task(sender, max_advance, name, cost, period, end) =>
-      :start(schedule.replace(sender, name, cost, period, end, max_advance, :trusted))
+    :replace_task(sender, max_advance, name, cost, period, end) => {
+      limit = limit_if_too_late(schedule, end, max_advance)
+      counted_end = end_unless_repeat(schedule, name, cost, period, end)
+      :start(schedule.replace(sender, name, cost, period, counted_end, limit))
+    }
     :correct_end(max_advance, name, old_end, new_end) => {
-      schedule.correct_end(name, old_end, new_end, max_advance, :trusted)
+      schedule.correct_end(
+        name,
+        old_end,
+        new_end,
+        limit_if_too_late(schedule, new_end, max_advance),
+      )
       :done
     }
   }

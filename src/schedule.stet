@@ -14,7 +14,7 @@ import ./units { Bandwidth, MaxAdvance, Micros, Period, TaskName, leap_year, who
 import ./usage
 
 // This quota bounds the size of the exact total, and so the time that a request can take.
-const max_tasks = 10_000
+pub const max_tasks = 10_000
 
 // Only the latest jobs are kept, for operators to see, and to tell when jobs have used a share.
 const max_recent_jobs = 1_000
@@ -37,16 +37,6 @@ pub type Refusal =
   | missing  // No registered task has that name, or no retired one has that name and end.
   | denied  // The task is another client's.
   | held(until: Micros)  // Retired tasks hold the share that a higher bandwidth needs.
-
-// Which lowerings of the bandwidth, and which retired tasks, a new task waits for.
-pub type Wait =
-  | as_needed  // Those whose shares it needs.
-  | always     // All of them, which was the rule when older logs were written.
-
-// What becomes of an end that's too early, or that a replacement would ignore.
-pub type Ends =
-  | checked  // It's refused.
-  | trusted  // It's accepted, which was the rule when older logs were written.
 
 pub type Schedule {
   pub readonly bandwidth: Bandwidth,
@@ -110,16 +100,17 @@ pub spec fn jobs_follow(jobs: [Job], earlier: [Job], latest: Job) -> Bool {
   jobs == if earlier.size < max_recent_jobs { earlier + [latest] } else { earlier[1..] + [latest] }
 }
 
-// Returns the task's start time. If its owner registers the same task again, that gives the same
-// answer and adds nothing, so a client can safely retry. Anyone else would be running a second task
-// in the first one's share.
+pub spec fn Schedule.differs_only_in_registered(self, earlier: Schedule) -> Bool {
+  identical(self, Schedule { ..earlier, registered: @registered })
+}
+
+// Returns the task's start time.
 pub fn Schedule.register(
   edit self,
   name: TaskName,
   cost: Micros,
   period: Period,
-  owner: Client?,
-  wait: Wait = :as_needed,
+  owner: Client,
 ) -> Micros fails Refusal {
   spec before = old @registered.tasks
   spec wanted = Task { name, cost, period, start: 0, owner }
@@ -142,39 +133,48 @@ pub fn Schedule.register(
   } else if not periodic.fit_beside(before + [wanted], @bandwidth) {
     fails :overload
   } else {
-    succeeds and @registered.tasks == before + [Task { ..wanted, start: result }] and match wait {
-      :as_needed => every time: Micros { (time >= result) == @load_fits_at(time) }
-      :always => result == @earliest_start() and @load_fits_at(result)
-    }
+    succeeds
+      and @registered.tasks == before + [Task { ..wanted, start: result }]
+      and every time: Micros { (time >= result) == @load_fits_at(time) }
   }
 
   claim if succeeds {
     @registered.tasks.has(Task { name, cost, period, start: result, owner })
   }
 
-  claim identical(self, Schedule { ..old self, registered: @registered })
+  claim @differs_only_in_registered(old self)
   claim if fails { identical(self, old self) }
 
-  if @registered.tasks.find_where(task => task.name == name) is some(at) {
-    known = @registered.tasks[at]
-    if known.cost != cost or known.period != period { fail Refusal.exists }
-    if known.owner is not none and known.owner != owner { fail Refusal.exists }
-
-    // A task from before owners were recorded goes to the first client that repeats it.
-    @registered.set_owner(at, owner)
-    return known.start
-  }
-
-  if @registered.tasks.size >= max_tasks { fail Refusal.full }
   var task = Task { name, cost, period, start: 0, owner }
-  task.start = match wait {
-    :as_needed => @start_for(task)
-    :always => @earliest_start()
-  }
-
-  proof @lowerings.are_over(@earliest_start())
-  if not @registered.add_if_fits(task, @bandwidth) { fail Refusal.overload }
+  if @confirm_repeat(task) is some(start) { return start }
+  if @is_full() { fail Refusal.full }
+  task.start = @start_for(task)
+  @add_task(task)
   task.start
+}
+
+// If the task's owner has registered it already, this returns the start that it got then, so a
+// client can safely retry. Anyone else would be running a second task in the first one's share.
+// Returns none if the name is free.
+pub fn Schedule.confirm_repeat(edit self, task: Task) -> Micros? fails Refusal {
+  at = try @registered.tasks.find_where(known => known.name == task.name)
+  known = @registered.tasks[at]
+  if known.cost != task.cost or known.period != task.period { fail Refusal.exists }
+  if known.owner is not none and known.owner != task.owner { fail Refusal.exists }
+
+  // A task from before owners were recorded goes to the first client that repeats it.
+  @registered.set_owner(at, task.owner)
+  known.start
+}
+
+pub fn Schedule.is_full(self) -> Bool { @registered.tasks.size >= max_tasks }
+
+// The caller chooses the start, and has to prove that the task's share is free from then on.
+pub fn Schedule.add_task(edit self, task: Task) fails Refusal {
+  proved require not periodic.fit_beside(@registered.tasks + [task], @bandwidth)
+    or @has_room_at(task.share() + @reserved_at(task.start), task.start)
+
+  if not @registered.add_if_fits(task, @bandwidth) { fail Refusal.overload }
 }
 
 // When a new task may start, if it fits beside the registered ones and the bandwidth.
@@ -201,7 +201,6 @@ pub fn Schedule.retire(
   name: TaskName,
   end: Micros,
   max_advance: MaxAdvance,
-  ends: Ends = :checked,
 ) fails Refusal {
   spec before = old @registered.tasks
   claim if before.find_where(task => task.name == name) is some(at) {
@@ -209,7 +208,7 @@ pub fn Schedule.retire(
       fails :denied
     } else if @last_deadline > 0 and end > @last_deadline + max_advance {
       fails :far
-    } else if ends is :checked and @is_long_past(end, max_advance) {
+    } else if @is_long_past(end, max_advance) {
       fails :far
     } else {
       succeeds
@@ -224,7 +223,7 @@ pub fn Schedule.retire(
   claim if fails { identical(self, old self) }
 
   at = @find_to_change(sender, name)
-  if @is_too_late(end, max_advance) or @is_too_early(end, max_advance, ends) { fail Refusal.far }
+  if @is_too_late(end, max_advance) or @is_too_early(end, max_advance) { fail Refusal.far }
   @retirements.add(Retired { task: @registered.remove(at), end })
 }
 
@@ -239,7 +238,6 @@ pub fn Schedule.replace(
   period: Period,
   end: Micros,
   max_advance: MaxAdvance,
-  ends: Ends = :checked,
 ) -> Micros fails Refusal {
   spec before = old @registered.tasks
   claim if before.find_where(task => task.name == name) is some(at) {
@@ -247,13 +245,13 @@ pub fn Schedule.replace(
     wanted = Task { ..known, cost, period }
     if sender.role is :node and known.owner != sender {
       fails :denied
-    } else if wanted == known and ends is :checked and end > known.start {
+    } else if wanted == known and end > known.start {
       fails :exists
     } else if wanted == known {
       succeeds and result == known.start and identical(self, old self)
     } else if @last_deadline > 0 and end > @last_deadline + max_advance {
       fails :far
-    } else if ends is :checked and @is_long_past(end, max_advance) {
+    } else if @is_long_past(end, max_advance) {
       fails :far
     } else if not periodic.fit_beside(before.without(at) + [wanted], @bandwidth) {
       fails :overload
@@ -279,11 +277,11 @@ pub fn Schedule.replace(
   at = @find_to_change(sender, name)
   known = @registered.tasks[at]
   if known.cost == cost and known.period == period {
-    if ends is :checked and end > known.start { fail Refusal.exists }
+    if end > known.start { fail Refusal.exists }
     return known.start
   }
 
-  if @is_too_late(end, max_advance) or @is_too_early(end, max_advance, ends) { fail Refusal.far }
+  if @is_too_late(end, max_advance) or @is_too_early(end, max_advance) { fail Refusal.far }
   var task = Task { ..known, cost, period }
   if not @registered.has_room_instead(at, task, @bandwidth) { fail Refusal.overload }
 
@@ -303,13 +301,13 @@ fn Schedule.find_to_change(self, sender: Client, name: TaskName) -> Size fails R
   at
 }
 
-fn Schedule.is_too_late(self, end: Micros, max_advance: MaxAdvance) -> Bool {
+pub fn Schedule.is_too_late(self, end: Micros, max_advance: MaxAdvance) -> Bool {
   @last_deadline > 0 and end - @last_deadline > max_advance
 }
 
 // An end of 0 is for a task that never ran.
-fn Schedule.is_too_early(self, end: Micros, max_advance: MaxAdvance, ends: Ends) -> Bool {
-  ends is :checked and end > 0 and @last_deadline - end > max(leap_year, max_advance)
+fn Schedule.is_too_early(self, end: Micros, max_advance: MaxAdvance) -> Bool {
+  end > 0 and @last_deadline - end > max(leap_year, max_advance)
 }
 
 // Changes the end of a retired task. Starts and deadlines that were already given stay as they are,
@@ -320,7 +318,6 @@ pub fn Schedule.correct_end(
   old_end: Micros,
   new_end: Micros,
   max_advance: MaxAdvance,
-  ends: Ends = :checked,
 ) fails Refusal {
   spec before = old @retirements.remembered
   claim if before.find_last_where(retired => retired.task.name == name and retired.end == old_end)
@@ -331,7 +328,7 @@ pub fn Schedule.correct_end(
       succeeds and identical(self, old self)
     } else if new_end > old_end and @last_deadline > 0 and new_end > @last_deadline + max_advance {
       fails :far
-    } else if ends is :checked and @is_long_past(new_end, max_advance) {
+    } else if @is_long_past(new_end, max_advance) {
       fails :far
     } else if every time in added_from..new_end { (old self).has_share_for(known.task, time) } {
       succeeds and @retirements.corrects(old @retirements, at, new_end)
@@ -350,7 +347,7 @@ pub fn Schedule.correct_end(
 
   at = @retirements.find(name, old_end) else fail Refusal.missing
   if new_end == old_end { return }
-  if @is_too_early(new_end, max_advance, ends) { fail Refusal.far }
+  if @is_too_early(new_end, max_advance) { fail Refusal.far }
   if new_end > old_end {
     if @is_too_late(new_end, max_advance) { fail Refusal.far }
     known = @retirements.remembered[at]
