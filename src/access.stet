@@ -60,12 +60,9 @@ pub fn Credentials.verify(self, socket: net.Conn, sign_in: SignIn) -> auth_throt
 
 pub fn allows(role: Role, request: Request) -> Bool {
   match request {
-    :change(:register_task(_, _, _, _) | :register_for(_, _, _, _) | :register(_, _, _)) => true
-    :change(:admit_job_within(_, _, _) | :admit_job(_, _)) => true
+    :change(:register(_, _, _, _) | :admit_job(_, _, _)) => true
     // The schedule checks who owns the task.
-    :change(:retire_within(_, _, _, _) | :replace_within(_, _, _, _, _, _)) => true
-    :change(:retire_task(_, _, _, _) | :replace_task(_, _, _, _, _, _)) => true
-    :change(:set_bandwidth(_) | :correct_within(_, _, _, _) | :correct_end(_, _, _, _)) | :report =>
-      role is :operator
+    :change(:retire(_, _, _, _) | :replace(_, _, _, _, _, _)) => true
+    :change(:set_bandwidth(_) | :correct_end(_, _, _, _)) | :report => role is :operator
   }
 }

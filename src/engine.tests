@@ -1,5 +1,4 @@
 // Generated histories of commands, checked against a plain model and run on a simulated processor.
-import codec
 
 type Small = Int where 1 <= it <= 8
 type Cost = Int where 0 <= it <= 4
@@ -29,18 +28,18 @@ type Step =
 
 fn Step.command(self, schedule: Schedule) -> Command {
   match self {
-    :task(node, name, cost, period) => :register_task(node.client(), name.name, cost, period)
-    :job(arrival, cost, limit) => :admit_job_within(limit, arrival, cost)
+    :task(node, name, cost, period) => :register(node.client(), name.name, cost, period)
+    :job(arrival, cost, limit) => :admit_job(limit, arrival, cost)
     :bandwidth(x, y) => :set_bandwidth(Bandwidth { numerator: min(x, y), denominator: max(x, y) })
-    :retire(sender, name, end, limit) => :retire_within(sender.client(), limit, name.name, end)
+    :retire(sender, name, end, limit) => :retire(sender.client(), limit, name.name, end)
     :replace(sender, name, cost, period, end, limit) =>
-      :replace_within(sender.client(), limit, name.name, cost, period, end)
+      :replace(sender.client(), limit, name.name, cost, period, end)
     // A name and an end that were drawn would seldom match, so they come from the listing.
     :correct(which, end, limit) => {
       listed = schedule.retirements.remembered
-      if listed.is_empty() { return :correct_within(limit, "a", 0, end) }
+      if listed.is_empty() { return :correct_end(limit, "a", 0, end) }
       retired = listed[which % listed.size]
-      :correct_within(limit, retired.task.name, retired.end, end)
+      :correct_end(limit, retired.task.name, retired.end, end)
     }
   }
 }
@@ -109,7 +108,7 @@ fn Model.retire(edit self, name: Str, end: Int) {
 
 fn Model.run(edit self, command: Command) -> Outcome {
   match command {
-    :register_task(owner, name, cost, period) => {
+    :register(owner, name, cost, period) => {
       if @tasks.get(name) is some(known) {
         is_same = known.cost == cost and known.period == period and known.owner == owner
         return if is_same { :answered(:start(known.start)) } else { :refused(:exists) }
@@ -120,7 +119,7 @@ fn Model.run(edit self, command: Command) -> Outcome {
       @tasks[name] = ModelTask { cost, period, start, owner }
       :answered(:start(start))
     }
-    :admit_job_within(limit, arrival, cost) => {
+    :admit_job(limit, arrival, cost) => {
       var time = max(Int(arrival), @last_deadline), work_left = cost * whole
       while work_left > 0 {
         work_left -= @reserved
@@ -149,14 +148,14 @@ fn Model.run(edit self, command: Command) -> Outcome {
       @reserved = reserved
       :answered(:done)
     }
-    :retire_within(sender, limit, name, end) => {
+    :retire(sender, limit, name, end) => {
       known = @tasks.get(name) else return :refused(:missing)
       if sender.role is :node and sender != known.owner { return :refused(:denied) }
       if @last_deadline > 0 and end > @last_deadline + limit { return :refused(:far) }
       @retire(name, end)
       :answered(:done)
     }
-    :replace_within(sender, limit, name, cost, period, end) => {
+    :replace(sender, limit, name, cost, period, end) => {
       known = @tasks.get(name) else return :refused(:missing)
       if sender.role is :node and sender != known.owner { return :refused(:denied) }
       if known.cost == cost and known.period == period {
@@ -174,7 +173,7 @@ fn Model.run(edit self, command: Command) -> Outcome {
       @tasks[name] = ModelTask { cost, period, start, owner: known.owner }
       :answered(:start(start))
     }
-    :correct_within(limit, name, old_end, end) => {
+    :correct_end(limit, name, old_end, end) => {
       at = @retired.find_last_where(task => task.name == name and task.end == old_end)
         else return :refused(:missing)
       if end == old_end { return :answered(:done) }
@@ -191,12 +190,6 @@ fn Model.run(edit self, command: Command) -> Outcome {
       self = corrected
       :answered(:done)
     }
-    :register(_, _, _)
-      | :admit_job(_, _)
-      | :register_for(_, _, _, _)
-      | :retire_task(_, _, _, _)
-      | :replace_task(_, _, _, _, _, _)
-      | :correct_end(_, _, _, _) => panic("no step makes these")
   }
 }
 
@@ -269,63 +262,6 @@ test "a task doesn't wait if all tasks so far fit beside every bandwidth so far"
   }
 }
 
-test "each command has the bytes that earlier builds wrote for it" {
-  (pump, pump_hex) = (Node.pump.client(), "82df30e63d4470756d70c0ccff")
-  commands: List<(Command, Text)> = [
-    (:register_task(pump, "a", 1, 2), "c45d77{pump_hex}41610102"),
-    (:admit_job_within(9, 1, 2), "c3d504090102"),
-    (:set_bandwidth(Bandwidth { numerator: 1, denominator: 2 }), "c12f67824e4a4cad0102"),
-    (:retire_within(pump, 9, "a", 3), "c46c9a{pump_hex}09416103"),
-    (:replace_within(pump, 9, "a", 1, 2, 3), "c605de{pump_hex}094161010203"),
-    (:correct_within(9, "a", 3, 4), "c411c10941610304"),
-    (:register("a", 1, 2), "c3a85c41610102"),
-    (:admit_job(1, 2), "c291730102"),
-    (:register_for(pump, "a", 1, 2), "c49c7c{pump_hex}41610102"),
-    (:retire_task(pump, 9, "a", 3), "c437f3{pump_hex}09416103"),
-    (:replace_task(pump, 9, "a", 1, 2, 3), "c62896{pump_hex}094161010203"),
-    (:correct_end(9, "a", 3, 4), "c47d210941610304"),
-  ]
-  for (command, hex) in commands { expect codec.hex(bytes.encode(command)) == hex }
-}
-
-test "a log from before owners were recorded gives the same answers" {
-  var schedule = new_schedule()
-  expect apply(edit schedule, :register("flow", 1, 2)) == :start(0)
-  expect apply(edit schedule, :register("flow", 1, 2)) == :start(0)
-  expect apply(edit schedule, :register("heat", 1, 2)) fails :overload
-}
-
-test "a log from when a task waited for every lowering gives the same starts" {
-  var schedule = new_schedule()
-  expect apply(edit schedule, :admit_job(0, 500)) == :deadline(1_000)
-  expect apply(edit schedule, :set_bandwidth(Bandwidth { numerator: 1, denominator: 4 })) == :done
-  pump = Node.pump.client()
-  expect apply(edit schedule, :register("free", 0, 10)) == :start(1_000)
-  expect apply(edit schedule, :register_for(pump, "flow", 1, 10)) == :start(1_000)
-
-  expect apply(edit schedule, :register_task(pump, "flow", 1, 10)) == :start(1_000)
-  expect apply(edit schedule, :register_task(pump, "heat", 1, 10)) == :start(0)
-}
-
-test "a log from before jobs had a limit gives the same answers" {
-  var schedule = new_schedule()
-  expect apply(edit schedule, :admit_job(0, 1)) == :deadline(2)
-  expect apply(edit schedule, :admit_job(Int.max_value(), 0)) == :deadline(Int.max_value())
-  expect apply(edit schedule, :admit_job(0, 1)) fails :range
-}
-
-test "a log from when an end could only be refused as too late gives the same answers" {
-  var schedule = new_schedule()
-  pump = Node.pump.client()
-  _ = apply(edit schedule, :admit_job(1_800_000_000_000_000, 0))
-  _ = apply(edit schedule, :register_task(pump, "flow", 1, 10))
-  expect apply(edit schedule, :replace_task(pump, 1, "flow", 1, 5, 30)) == :start(30)
-  expect apply(edit schedule, :replace_task(pump, 1, "flow", 1, 5, 300)) == :start(30)
-  expect apply(edit schedule, :retire_task(pump, 1, "flow", 1_800_000_000_000_002)) fails :far
-  expect apply(edit schedule, :retire_task(pump, 1, "flow", 40)) == :done
-  expect apply(edit schedule, :correct_end(1, "flow", 40, each(35, 50))) == :done
-}
-
 // ## A processor
 
 // One job, or one period of a task.
@@ -368,7 +304,7 @@ fn admitted_work(steps: [Step]) -> List<Work> {
         if known.cost != cost or known.period != period { ended.push((name.name, known, end)) }
         running[at].1 = ModelTask { cost, period, start, owner: known.owner }
       }
-      (_, :answered(_)) if command is :correct_within(_, name, old_end, end) and end != old_end => {
+      (_, :answered(_)) if command is :correct_end(_, name, old_end, end) and end != old_end => {
         at = ended.find_last_where(((known, _, until)) => known == name and until == old_end)
           else panic("it was retired")
         ended.push((name, ended.remove(at).1, end))
@@ -435,16 +371,16 @@ test "a history lists each job, task and lowering that was confirmed, and nothin
     (Bandwidth { numerator: 1, denominator: 2 }, Bandwidth { numerator: 1, denominator: 10 })
   pump = Node.pump.client()
   promises = promises_after(half, [
-    :command(:register_task(pump, "flow", 1, 10)),
-    :command(:admit_job_within(100, 3, 50)),
-    :command(:register_task(pump, "heat", 8, 10)),
-    :command(:set_bandwidth(tenth)),
+    :entry(:register_task(pump, "flow", 1, 10)),
+    :entry(:admit_job_within(100, 3, 50)),
+    :entry(:register_task(pump, "heat", 8, 10)),
+    :entry(:set_bandwidth(tenth)),
     :restart_from_snapshot(half),
-    :command(:register_task(pump, "flow", 1, 10)),
-    :command(:register_task(pump, "heat", 8, 10)),
-    :command(:admit_job_within(100, Int.max_value(), 1)),
-    :command(:admit_job_within(100, 1_000, 1)),
-    :command(:admit_job(0, 1)),
+    :entry(:register_task(pump, "flow", 1, 10)),
+    :entry(:register_task(pump, "heat", 8, 10)),
+    :entry(:admit_job_within(100, Int.max_value(), 1)),
+    :entry(:admit_job_within(100, 1_000, 1)),
+    :entry(:old_admit_job(0, 1)),
   ])
   expect promises.tasks == [
     Task { name: "flow", cost: 1, period: 10, start: 0, owner: pump },
@@ -459,15 +395,15 @@ test "a history lists each task that was retired or replaced, and each job's tur
   half = Bandwidth { numerator: 1, denominator: 2 }
   pump = Node.pump.client()
   promises = promises_after(half, [
-    :command(:register_task(pump, "flow", 1, 10)),
-    :command(:register_task(pump, "heat", 1, 5)),
-    :command(:admit_job_within(100, 3, 5)),
-    :command(:admit_job_within(100, 4, 5)),
-    :command(:retire_within(Node.valve.client(), 100, "heat", 40)),
-    :command(:retire_within(pump, 100, "heat", 50)),
+    :entry(:register_task(pump, "flow", 1, 10)),
+    :entry(:register_task(pump, "heat", 1, 5)),
+    :entry(:admit_job_within(100, 3, 5)),
+    :entry(:admit_job_within(100, 4, 5)),
+    :entry(:retire_within(Node.valve.client(), 100, "heat", 40)),
+    :entry(:retire_within(pump, 100, "heat", 50)),
     :restart_from_snapshot(half),
-    :command(:replace_within(pump, 100, "flow", 1, 2, 30)),
-    :command(:replace_within(pump, 100, "flow", 1, 2, 30)),
+    :entry(:replace_within(pump, 100, "flow", 1, 2, 30)),
+    :entry(:replace_within(pump, 100, "flow", 1, 2, 30)),
   ])
   expect promises.tasks == [Task { name: "flow", cost: 1, period: 2, start: 50, owner: pump }]
   expect promises.retired == [
@@ -481,14 +417,14 @@ test "a history lists each task that was retired or replaced, and each job's tur
 test "a history has each retired task's end as it was last corrected" {
   pump = Node.pump.client()
   promises = promises_after(Bandwidth { numerator: 1, denominator: 2 }, [
-    :command(:register_task(pump, "flow", 1, 10)),
-    :command(:replace_within(pump, 100, "flow", 1, 5, 30)),
-    :command(:retire_within(pump, 100, "flow", 30)),
-    :command(:correct_within(100, "flow", 30, 60)),
+    :entry(:register_task(pump, "flow", 1, 10)),
+    :entry(:replace_within(pump, 100, "flow", 1, 5, 30)),
+    :entry(:retire_within(pump, 100, "flow", 30)),
+    :entry(:correct_within(100, "flow", 30, 60)),
     :lose_job_bandwidths,
-    :command(:register_task(pump, "heat", 1, 2)),
-    :command(:correct_within(100, "flow", 60, 61)),
-    :command(:correct_within(100, "flow", 30, 20)),
+    :entry(:register_task(pump, "heat", 1, 2)),
+    :entry(:correct_within(100, "flow", 60, 61)),
+    :entry(:correct_within(100, "flow", 30, 20)),
   ])
   expect promises.retired.map(retired => (retired.task.period, retired.end)) == [(10, 20), (5, 60)]
 }

@@ -21,36 +21,32 @@ pub fn parse_sign_in(line: [u8]) -> SignIn? {
 // Whether these words are the request's name, and then its arguments in the order of README.md.
 spec fn spells(words: [List<u8>], request: Request) -> Bool {
   match request {
-    :change(:register_task(_, name, cost, period)) => words.size == 4
+    :change(:register(_, name, cost, period)) => words.size == 4
       and words[0] == "TASK".bytes
       and words[1] == name.bytes
       and is_number(words[2], cost)
       and is_number(words[3], period)
-    :change(:admit_job_within(_, arrival, cost)) => words.size == 3
+    :change(:admit_job(_, arrival, cost)) => words.size == 3
       and words[0] == "JOB".bytes
       and is_number(words[1], arrival)
       and is_number(words[2], cost)
     :change(:set_bandwidth(bandwidth)) =>
       words.size == 2 and words[0] == "BANDWIDTH".bytes and is_fraction(words[1], bandwidth)
-    :change(:retire_within(_, _, name, end)) => words.size == 3
+    :change(:retire(_, _, name, end)) => words.size == 3
       and words[0] == "RETIRE".bytes
       and words[1] == name.bytes
       and is_number(words[2], end)
-    :change(:replace_within(_, _, name, cost, period, end)) => words.size == 5
+    :change(:replace(_, _, name, cost, period, end)) => words.size == 5
       and words[0] == "REPLACE".bytes
       and words[1] == name.bytes
       and is_number(words[2], cost)
       and is_number(words[3], period)
       and is_number(words[4], end)
-    :change(:correct_within(_, name, old_end, new_end)) => words.size == 4
+    :change(:correct_end(_, name, old_end, new_end)) => words.size == 4
       and words[0] == "END".bytes
       and words[1] == name.bytes
       and is_number(words[2], old_end)
       and is_number(words[3], new_end)
-    :change(:register(_, _, _) | :admit_job(_, _) | :register_for(_, _, _, _)) => false
-    :change(
-      :retire_task(_, _, _, _) | :replace_task(_, _, _, _, _, _) | :correct_end(_, _, _, _)
-    ) => false
     :report => words.size == 1 and words[0] == "SCHEDULE".bytes
   }
 }
@@ -76,16 +72,13 @@ spec fn is_fraction(word: [u8], bandwidth: Bandwidth) -> Bool {
 
 pub fn parse(line: [u8], sender: Client, max_advance: MaxAdvance) -> Request fails ParseError {
   claim if succeeds { spells(line.word_list(), result) }
-  claim if succeeds and result is :change(:register_task(owner, _, _, _)) { owner == sender }
-  claim if succeeds
-      and result is :change(:admit_job_within(limit, _, _) | :correct_within(limit, _, _, _)) {
+  claim if succeeds and result is :change(:register(owner, _, _, _)) { owner == sender }
+  claim if succeeds and result is :change(:admit_job(limit, _, _) | :correct_end(limit, _, _, _)) {
     limit == max_advance
   }
 
   claim if succeeds
-      and result is :change(
-        :retire_within(client, limit, _, _) | :replace_within(client, limit, _, _, _, _)
-      ) {
+      and result is :change(:retire(client, limit, _, _) | :replace(client, limit, _, _, _, _)) {
     client == sender and limit == max_advance
   }
 
@@ -111,12 +104,12 @@ pub fn parse(line: [u8], sender: Client, max_advance: MaxAdvance) -> Request fai
 fn parse_task(arguments: [[u8]], owner: Client) -> Request? {
   [word, cost, period] = arguments else return none
   name = try TaskName.of(try word.utf8())
-  :change(:register_task(owner, name, try parse_micros(cost), try parse_period(period)))
+  :change(:register(owner, name, try parse_micros(cost), try parse_period(period)))
 }
 
 fn parse_job(arguments: [[u8]], max_advance: MaxAdvance) -> Request? {
   [arrival, cost] = arguments else return none
-  :change(:admit_job_within(max_advance, try parse_micros(arrival), try parse_micros(cost)))
+  :change(:admit_job(max_advance, try parse_micros(arrival), try parse_micros(cost)))
 }
 
 fn parse_set_bandwidth(arguments: [[u8]]) -> Request? {
@@ -127,14 +120,14 @@ fn parse_set_bandwidth(arguments: [[u8]]) -> Request? {
 fn parse_retire(arguments: [[u8]], sender: Client, max_advance: MaxAdvance) -> Request? {
   [word, end] = arguments else return none
   name = try TaskName.of(try word.utf8())
-  :change(:retire_within(sender, max_advance, name, try parse_micros(end)))
+  :change(:retire(sender, max_advance, name, try parse_micros(end)))
 }
 
 fn parse_replace(arguments: [[u8]], sender: Client, max_advance: MaxAdvance) -> Request? {
   [word, cost, period, end] = arguments else return none
   name = try TaskName.of(try word.utf8())
   :change(
-    :replace_within(
+    :replace(
       sender,
       max_advance,
       name,
@@ -148,7 +141,7 @@ fn parse_replace(arguments: [[u8]], sender: Client, max_advance: MaxAdvance) -> 
 fn parse_end(arguments: [[u8]], max_advance: MaxAdvance) -> Request? {
   [word, old_end, new_end] = arguments else return none
   name = try TaskName.of(try word.utf8())
-  :change(:correct_within(max_advance, name, try parse_micros(old_end), try parse_micros(new_end)))
+  :change(:correct_end(max_advance, name, try parse_micros(old_end), try parse_micros(new_end)))
 }
 
 pub fn format_answer(answer: Answer) -> Text {

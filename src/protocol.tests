@@ -3,15 +3,15 @@ const limit = 1_000
 
 test "a task has a name, a cost and a period" {
   expect parse("TASK Node-1.flow_a 5 7", pump, limit)
-    == :change(:register_task(pump, "Node-1.flow_a", 5, 7))
+    == :change(:register(pump, "Node-1.flow_a", 5, 7))
   expect parse("TASK {"n".repeat(64)} 0 1", pump, limit) succeeds
   expect parse("TASK {"n".repeat(65)} 0 1", pump, limit) fails :bad
 }
 
 test "a job has an arrival and a cost" {
-  expect parse("JOB 5 7", pump, limit) == :change(:admit_job_within(limit, 5, 7))
+  expect parse("JOB 5 7", pump, limit) == :change(:admit_job(limit, 5, 7))
   expect parse(" JOB  0\t9223372036854775807 ", pump, limit)
-    == :change(:admit_job_within(limit, 0, Int.max_value()))
+    == :change(:admit_job(limit, 0, Int.max_value()))
 }
 
 test "a bandwidth is a fraction" {
@@ -22,23 +22,19 @@ test "a bandwidth is a fraction" {
 
 test "every command can be asked for" (command: Command) {
   (sender, max_advance) = match command {
-    :register_task(owner, _, _, _) => (owner, limit)
-    :admit_job_within(given, _, _) | :correct_within(given, _, _, _) => (pump, given)
-    :retire_within(client, given, _, _) | :replace_within(client, given, _, _, _, _) =>
-      (client, given)
+    :register(owner, _, _, _) => (owner, limit)
+    :admit_job(given, _, _) | :correct_end(given, _, _, _) => (pump, given)
+    :retire(client, given, _, _) | :replace(client, given, _, _, _, _) => (client, given)
     else => (pump, limit)
   }
 
   line = match command {
-    :register_task(_, name, cost, period) => "TASK {name} {cost} {period}"
-    :admit_job_within(_, arrival, cost) => "JOB {arrival} {cost}"
+    :register(_, name, cost, period) => "TASK {name} {cost} {period}"
+    :admit_job(_, arrival, cost) => "JOB {arrival} {cost}"
     :set_bandwidth(bandwidth) => "BANDWIDTH {bandwidth.numerator}/{bandwidth.denominator}"
-    :retire_within(_, _, name, end) => "RETIRE {name} {end}"
-    :replace_within(_, _, name, cost, period, end) => "REPLACE {name} {cost} {period} {end}"
-    :correct_within(_, name, old_end, new_end) => "END {name} {old_end} {new_end}"
-    // Only old logs have these.
-    :register(_, _, _) | :admit_job(_, _) | :register_for(_, _, _, _) => return
-    :retire_task(_, _, _, _) | :replace_task(_, _, _, _, _, _) | :correct_end(_, _, _, _) => return
+    :retire(_, _, name, end) => "RETIRE {name} {end}"
+    :replace(_, _, name, cost, period, end) => "REPLACE {name} {cost} {period} {end}"
+    :correct_end(_, name, old_end, new_end) => "END {name} {old_end} {new_end}"
   }
 
   expect parse(line, sender, max_advance) == :change(command)

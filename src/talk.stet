@@ -80,33 +80,26 @@ fn serve_requests(
 ) {
   // A node can't change the bandwidth, correct an end or read the schedule.
   claim before engine.execute(command) {
-    client.role is :operator
-      or command is not :set_bandwidth(_) | :correct_within(_, _, _, _) | :correct_end(_, _, _, _)
+    client.role is :operator or command is not :set_bandwidth(_) | :correct_end(_, _, _, _)
   }
 
   claim before engine.report() { client.role is :operator }
 
   // A client registers tasks only as itself.
   claim before engine.execute(command) {
-    command is not :register(_, _, _) | :register_for(_, _, _, _)
-      and if command is :register_task(owner, _, _, _) { owner == client }
+    if command is :register(owner, _, _, _) { owner == client }
   }
 
   // Every job and every correction is held to the limit, whoever sends it.
   claim before engine.execute(command) {
-    command is not :admit_job(_, _) | :correct_end(_, _, _, _)
-      and if command is :admit_job_within(limit, _, _) | :correct_within(limit, _, _, _) {
-        limit == max_advance
-      }
+    if command is :admit_job(limit, _, _) | :correct_end(limit, _, _, _) { limit == max_advance }
   }
 
   // A client retires and replaces tasks only as itself, and each end is held to the limit.
   claim before engine.execute(command) {
-    command is not :retire_task(_, _, _, _) | :replace_task(_, _, _, _, _, _)
-      and if command is :retire_within(sender, limit, _, _)
-          | :replace_within(sender, limit, _, _, _, _) {
-            sender == client and limit == max_advance
-          }
+    if command is :retire(sender, limit, _, _) | :replace(sender, limit, _, _, _, _) {
+      sender == client and limit == max_advance
+    }
   }
 
   loop {
@@ -149,8 +142,7 @@ fn respond(edit connection: listener.Connection, role: Role, request: Request) -
   // Nothing else is denied here, and a request that is denied doesn't reach the schedule.
   claim (fails Denied(_))
     == (role is :node
-      and request is :report
-        | :change(:set_bandwidth(_) | :correct_within(_, _, _, _) | :correct_end(_, _, _, _)))
+      and request is :report | :change(:set_bandwidth(_) | :correct_end(_, _, _, _)))
   claim if fails Denied(_) { engine.execute never called and engine.report never called }
 
   // The command that's run is the one that was asked for, and it's run only once.

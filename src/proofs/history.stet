@@ -2,6 +2,7 @@
 // restarts. The server doesn't call this.
 part of engine
 
+import /src/command_log { Meaning }
 import /src/lowerings { Lowering, give_same_starts, old_share_at }
 import /src/retired { Retired, Retirements }
 import /src/schedule { Job }
@@ -10,9 +11,9 @@ import ./on_time
 import ./shares { Instant }
 import ./windows { Turn }
 
-// A restart after a crash isn't an event, since it only runs the logged commands again.
+// A restart after a crash isn't an event, since it only runs the logged entries again.
 pub type Event =
-  | command(Command)
+  | entry(Entry)  // This may be one of an old log's.
   | restart_from_snapshot(initial_bandwidth: Bandwidth)
   // The snapshot is one from before old bandwidths were saved, and so before any retirement.
   | upgrade(initial_bandwidth: Bandwidth)
@@ -33,14 +34,20 @@ pub data Promises {
 fn Promises.last_deadline(self) -> Micros { @jobs.last()?.deadline else 0 }
 
 // A correction names a task by its place among those that were `listed` as retired.
-fn Promises.record(edit self, command: Command, answer: Answer, listed: [Retired]) {
+fn Promises.record(edit self, meaning: Meaning, answer: Answer, listed: [Retired]) {
+  match meaning {
+    :command(command) => @record_command(command, answer, listed)
+    :task_with_longest_wait(owner, name, cost, period) => if answer is :start(start) {
+      @record_task(Task { name, cost, period, start, owner })
+    }
+  }
+}
+
+fn Promises.record_command(edit self, command: Command, answer: Answer, listed: [Retired]) {
   match (command, answer) {
-    (:register_task(owner, name, cost, period), :start(start))
-      | (:register_for(owner, name, cost, period), :start(start)) =>
-        @record_task(Task { name, cost, period, start, owner })
-    (:register(name, cost, period), :start(start)) =>
-      @record_task(Task { name, cost, period, start })
-    (:admit_job_within(_, arrival, cost) | :admit_job(arrival, cost), :deadline(deadline)) => {
+    (:register(owner, name, cost, period), :start(start)) =>
+      @record_task(Task { name, cost, period, start, owner })
+    (:admit_job(_, arrival, cost), :deadline(deadline)) => {
       @turns.push(Turn {
         from: max(arrival, @last_deadline()),
         until: deadline,
@@ -49,14 +56,11 @@ fn Promises.record(edit self, command: Command, answer: Answer, listed: [Retired
 
       @jobs.push(Job { arrival, cost, deadline })
     }
-    (:retire_within(_, _, name, end) | :retire_task(_, _, name, end), :done) => {
+    (:retire(_, _, name, end), :done) => {
       at = @tasks.find_where(task => task.name == name) else return
       @retired.push(Retired { task: @tasks.remove(at), end })
     }
-    (
-      :replace_within(_, _, name, cost, period, end) | :replace_task(_, _, name, cost, period, end),
-      :start(start),
-    ) => {
+    (:replace(_, _, name, cost, period, end), :start(start)) => {
       at = @tasks.find_where(task => task.name == name) else return
       task = Task { ..@tasks[at], cost, period, start }
       if task != @tasks[at] {
@@ -64,8 +68,7 @@ fn Promises.record(edit self, command: Command, answer: Answer, listed: [Retired
         @tasks.push(task)
       }
     }
-    (:correct_within(_, name, old_end, end) | :correct_end(_, name, old_end, end), :done)
-        if end != old_end => {
+    (:correct_end(_, name, old_end, end), :done) if end != old_end => {
       at = listed.find_last_where(retired => retired.task.name == name and retired.end == old_end)
         else return
       place = @retired.find_where(
@@ -121,7 +124,7 @@ pub fn promises_after(initial_bandwidth: Bandwidth, events: [Event]) -> Promises
     invariant backs(schedule, promises)
 
     match event {
-      :command(command) => apply_and_record(edit schedule, edit promises, command)
+      :entry(entry) => run_and_record(edit schedule, edit promises, entry)
       :restart_from_snapshot(bandwidth) => {
         spec saved = schedule
         schedule = schedule.reloaded(bandwidth)
@@ -180,7 +183,7 @@ spec fn backs(schedule: Schedule, promises: Promises) -> Bool {
     and corrections.are_among(schedule.retirements.remembered, promises.retired)
 }
 
-fn apply_and_record(edit schedule: Schedule, edit promises: Promises, command: Command) {
+fn run_and_record(edit schedule: Schedule, edit promises: Promises, entry: Entry) {
   proved require backs(schedule, promises)
   claim backs(schedule, promises)
 
@@ -192,6 +195,8 @@ fn apply_and_record(edit schedule: Schedule, edit promises: Promises, command: C
       and (time < schedule.retirements.forgotten_end
         or retired.held_at(schedule.retirements.remembered, time)
           == retired.held_at(promises.retired, time))
+  } by {
+    windows.remembered_hold_as_much(schedule, promises.retired, promises.turns, instant)
   }
 
   spec earlier = promises.lowerings
@@ -199,11 +204,12 @@ fn apply_and_record(edit schedule: Schedule, edit promises: Promises, command: C
   spec ended = promises.retired
   spec turns = promises.turns
   listed = copy schedule.retirements.remembered
-  answer = apply(edit schedule, command) catch _ { return }
-  promises.record(command, answer, listed)
+  meaning = entry.meaning(schedule)
+  answer = command_log.run(edit schedule, entry) catch _ { return }
+  promises.record(meaning, answer, listed)
   spec tasks = promises.tasks
-  match command {
-    :register_task(_, name, _, _) | :register_for(_, name, _, _) | :register(name, _, _) => {
+  match meaning {
+    :command(:register(_, name, _, _)) | :task_with_longest_wait(_, name, _, _) => {
       prove windows.covers(schedule, ended, turns) by {
         if before.registered.tasks.find_where(task => task.name == name) is some(at) {
           windows.after_owner(before, schedule, ended, turns, at)
@@ -212,7 +218,7 @@ fn apply_and_record(edit schedule: Schedule, edit promises: Promises, command: C
         }
       }
     }
-    :admit_job_within(_, arrival, cost) | :admit_job(arrival, cost) => {
+    :command(:admit_job(_, arrival, cost)) => {
       proof corrections.after_job(
         before.recent_jobs.items(),
         schedule.recent_jobs.items(),
@@ -223,7 +229,7 @@ fn apply_and_record(edit schedule: Schedule, edit promises: Promises, command: C
       )
       proof windows.after_job(before, schedule, ended, turns, promises.turns[turns.size])
     }
-    :retire_within(_, _, name, _) | :retire_task(_, _, name, _) => {
+    :command(:retire(_, _, name, _)) => {
       spec at = before.registered.tasks.find_where(task => task.name == name) else 0
       proof corrections.still_among(
         schedule.retirements,
@@ -240,7 +246,7 @@ fn apply_and_record(edit schedule: Schedule, edit promises: Promises, command: C
         promises.retired[ended.size],
       )
     }
-    :replace_within(_, _, name, _, _, _) | :replace_task(_, _, name, _, _, _) => {
+    :command(:replace(_, _, name, _, _, _)) => {
       spec at = before.registered.tasks.find_where(task => task.name == name) else 0
       prove windows.covers(schedule, promises.retired, turns)
           and corrections.are_among(schedule.retirements.remembered, promises.retired) by {
@@ -263,7 +269,7 @@ fn apply_and_record(edit schedule: Schedule, edit promises: Promises, command: C
         }
       }
     }
-    :correct_within(_, name, old_end, end) | :correct_end(_, name, old_end, end) => {
+    :command(:correct_end(_, name, old_end, end)) => {
       spec at = listed.find_last_where(
         retired => retired.task.name == name and retired.end == old_end
       ) else 0
@@ -282,7 +288,7 @@ fn apply_and_record(edit schedule: Schedule, edit promises: Promises, command: C
         }
       }
     }
-    :set_bandwidth(bandwidth) => {
+    :command(:set_bandwidth(bandwidth)) => {
       spec lowering = Lowering {
         old_bandwidth: before.bandwidth,
         last_deadline: before.last_deadline,

@@ -74,6 +74,19 @@ pub spec fn covers(schedule: Schedule, ended: [Retired], turns: [Turn]) -> Bool 
   every instant: Instant { covers_at(schedule, ended, turns, instant.time) }
 }
 
+pub proof fn remembered_hold_as_much(
+  schedule: Schedule,
+  ended: [Retired],
+  turns: [Turn],
+  instant: Instant,
+) {
+  require covers(schedule, ended, turns)
+  claim instant.time < schedule.retirements.forgotten_end
+    or held_at(schedule.retirements.remembered, instant.time) == held_at(ended, instant.time)
+
+  prove covers_at(schedule, ended, turns, instant.time)
+}
+
 // ## One lemma for each change
 
 pub proof fn at_first(schedule: Schedule) {
