@@ -47,7 +47,8 @@ fn sign_in_operator(connection: Str) {
 test "jobs from all clients share one chain of deadlines" {
   with_server(() => {
     sign_in_node("a")
-    expect send("a", "JOB 3 1\nJOB 9 2") == "OK 7\nOK 17"
+    expect send("a", "JOB 3 1") == "OK 7"
+    expect send("a", "JOB 9 2") == "OK 17"
     sign_in_node("b")
     expect send("b", "JOB 14 1") == "OK 21"
   })
@@ -76,9 +77,12 @@ test "a new limit counts only for later jobs, even after a crash" {
     send_sigterm()
     start_with_max_advance(1_000)
     sign_in_operator("a")
-    expect send("a", "JOB 5000 251\nJOB 5000 250") == "ERR far\nOK 6000"
-    expect send("a", "JOB 6997 1\nJOB 6996 1") == "ERR far\nOK 7000"
-    expect send("a", "JOB 0 251\nJOB 20000 0") == "ERR far\nERR far"
+    expect send("a", "JOB 5000 251") == "ERR far"
+    expect send("a", "JOB 5000 250") == "OK 6000"
+    expect send("a", "JOB 6997 1") == "ERR far"
+    expect send("a", "JOB 6996 1") == "OK 7000"
+    expect send("a", "JOB 0 251") == "ERR far"
+    expect send("a", "JOB 20000 0") == "ERR far"
 
     scenarios.kill()
     start_with_max_advance(1_000_000)
@@ -92,7 +96,8 @@ test "a new limit counts only for later jobs, even after a crash" {
     sign_in_operator("c")
     expect send("c", "SCHEDULE")
       .ends_with("last-deadline 20000\nearliest-start 0\n{jobs}\njob 20000 0 20000")
-    expect send("c", "JOB 20002 0\nJOB 20001 0") == "ERR far\nOK 20001"
+    expect send("c", "JOB 20002 0") == "ERR far"
+    expect send("c", "JOB 20001 0") == "OK 20001"
   })
 }
 
@@ -101,7 +106,8 @@ test "the largest limit lets any job through that's in range" {
     send_sigterm()
     start_with_max_advance(Int.max_value())
     sign_in_node("a")
-    expect send("a", "JOB 0 1\nJOB 9223372036854775807 0") == "OK 4\nOK 9223372036854775807"
+    expect send("a", "JOB 0 1") == "OK 4"
+    expect send("a", "JOB 9223372036854775807 0") == "OK 9223372036854775807"
   })
 }
 
@@ -134,7 +140,26 @@ test "whatever job one client sends, it puts off another's by 366 days at most" 
 test "a refused request leaves the connection open" {
   with_server(() => {
     sign_in_node("a")
-    expect send("a", "JOB 1\nJOB 9223372036854775807 1\nJOB 0 1") == "ERR bad\nERR range\nOK 4"
+    expect send("a", "JOB 1") == "ERR bad"
+    expect send("a", "JOB 9223372036854775807 1") == "ERR range"
+    expect send("a", "JOB 0 1") == "OK 4"
+  })
+}
+
+test "requests that are sent together are answered in order, whichever of them are refused" {
+  with_server(() => {
+    sign_in_node("pump")
+    sign_in_operator("operator")
+    from_node = "JOB 1\nJOB 9223372036854775807 1\nBANDWIDTH 1/2\nSCHEDULE\nJOB 3 1\nTASK a 1 2\n"
+    expect write_bytes("pump", from_node, 10s).bytes()
+      == "ERR bad\nERR range\nERR denied\nERR denied\nOK 7\nOK 0\n"
+
+    from_operator = "TASK a 1 2\nBANDWIDTH 1/5\nREPLACE a 1 4 30\nRETIRE a 0\nEND a 30 20\nNOPE\n"
+    expect write_bytes("operator", from_operator, 10s).bytes()
+      == "ERR exists\nOK\nOK 30\nOK\nOK\nERR unknown\n"
+
+    with_sign_in = "AUTH node {node_token}\nTASK b 4 5\nTASK c 1 2\nJOB 0 2\n"
+    expect write_bytes("new", with_sign_in, 10s).bytes() == "OK\nOK 20\nERR overload\nOK 17\n"
   })
 }
 
@@ -263,18 +288,21 @@ test "a task stays its owner's through a restart, a new token and an operator of
     expect send("operator", "TASK sensor 600 1000") == "ERR exists"
     sign_in_second_node("valve")
     expect send("valve", "TASK sensor 600 1000") == "ERR exists"
-    expect send("pump", "AUTH node the-first-node's-new-token\nTASK sensor 600 1000") == "OK\nOK 0"
+    expect send("pump", "AUTH node the-first-node's-new-token") == "OK"
+    expect send("pump", "TASK sensor 600 1000") == "OK 0"
   })
 }
 
 test "a changed bandwidth outlasts a restart, and so does the start time that it set" {
   with_server(() => {
     sign_in_operator("a")
-    expect send("a", "JOB 0 25\nBANDWIDTH 1/10") == "OK 100\nOK"
+    expect send("a", "JOB 0 25") == "OK 100"
+    expect send("a", "BANDWIDTH 1/10") == "OK"
     if each(false, true) { power_loss() } else { send_sigterm() }
     start([])
     sign_in_operator("b")
-    expect send("b", "JOB 0 1\nTASK flow 9 10") == "OK 110\nOK 100"
+    expect send("b", "JOB 0 1") == "OK 110"
+    expect send("b", "TASK flow 9 10") == "OK 100"
     expect send("b", "BANDWIDTH 1/9") == "ERR overload"
   })
 }
@@ -282,8 +310,9 @@ test "a changed bandwidth outlasts a restart, and so does the start time that it
 test "a task that fits beside the old bandwidth too doesn't wait" {
   with_server(() => {
     sign_in_operator("a")
-    expect send("a", "TASK flow 100 1000\nJOB 86400000000 1000\nBANDWIDTH 1/5")
-      == "OK 0\nOK 86400004000\nOK"
+    expect send("a", "TASK flow 100 1000") == "OK 0"
+    expect send("a", "JOB 86400000000 1000") == "OK 86400004000"
+    expect send("a", "BANDWIDTH 1/5") == "OK"
     expect send("a", "TASK heat 1 1000") == "OK 0"
     expect send("a", "TASK level 699 1000") == "OK 86400004000"
   })
@@ -292,14 +321,19 @@ test "a task that fits beside the old bandwidth too doesn't wait" {
 test "a task waits for the latest lowering whose share it needs, even after a restart" {
   with_server(() => {
     sign_in_operator("a")
-    expect send("a", "BANDWIDTH 1/2\nJOB 0 500\nBANDWIDTH 1/4\nJOB 0 500\nBANDWIDTH 1/10")
-      == "OK\nOK 1000\nOK\nOK 3000\nOK"
+    expect send("a", "BANDWIDTH 1/2") == "OK"
+    expect send("a", "JOB 0 500") == "OK 1000"
+    expect send("a", "BANDWIDTH 1/4") == "OK"
+    expect send("a", "JOB 0 500") == "OK 3000"
+    expect send("a", "BANDWIDTH 1/10") == "OK"
     expect send("a", "TASK a 1 2") == "OK 0"
 
     if each(false, true) { power_loss() } else { send_sigterm() }
     start([])
     sign_in_operator("b")
-    expect send("b", "TASK b 1 4\nTASK c 1 10\nTASK d 1 10") == "OK 1000\nOK 3000\nERR overload"
+    expect send("b", "TASK b 1 4") == "OK 1000"
+    expect send("b", "TASK c 1 10") == "OK 3000"
+    expect send("b", "TASK d 1 10") == "ERR overload"
     expect send("b", "TASK a 1 2") == "OK 0"
     expect send("b", "SCHEDULE").lines().has("earliest-start 3000")
   })
@@ -327,7 +361,8 @@ test "data with no old bandwidth opens as it was confirmed, and new tasks still 
     for task in ["b", "c"] {
       start(["--listen", "127.0.0.1:8090", "--data", "old"])
       sign_in_operator(task)
-      expect send(task, "TASK a 1 10\nTASK {task} 1 10") == "OK 1000\nOK 1000"
+      expect send(task, "TASK a 1 10") == "OK 1000"
+      expect send(task, "TASK {task} 1 10") == "OK 1000"
       listing = send(task, "SCHEDULE")
       expect listing.contains("last-deadline 1000\nearliest-start 1000\ntask a 1 10 1000\n")
       expect listing.lines().has("bandwidth 1/4") and listing.ends_with("job 0 500 1000")
@@ -339,10 +374,15 @@ test "data with no old bandwidth opens as it was confirmed, and new tasks still 
 test "the schedule shows what was admitted and nothing that was refused, even after a restart" {
   with_server(() => {
     sign_in_operator("a")
-    expect send("a", "TASK flow 1 3\nJOB 3 1\nBANDWIDTH 1/5\nJOB 0 2\nTASK heat 45 100")
-      == "OK 0\nOK 7\nOK\nOK 17\nOK 7"
-    expect send("a", "TASK big 1 2\nTASK flow 1 4\nBANDWIDTH 3/5\nJOB 0 9223372036854775807")
-      == "ERR overload\nERR exists\nERR overload\nERR range"
+    expect send("a", "TASK flow 1 3") == "OK 0"
+    expect send("a", "JOB 3 1") == "OK 7"
+    expect send("a", "BANDWIDTH 1/5") == "OK"
+    expect send("a", "JOB 0 2") == "OK 17"
+    expect send("a", "TASK heat 45 100") == "OK 7"
+    expect send("a", "TASK big 1 2") == "ERR overload"
+    expect send("a", "TASK flow 1 4") == "ERR exists"
+    expect send("a", "BANDWIDTH 3/5") == "ERR overload"
+    expect send("a", "JOB 0 9223372036854775807") == "ERR range"
     listing = """
       OK 8
       bandwidth 1/5
@@ -393,14 +433,16 @@ test "the initial bandwidth is ignored on an old folder, even one that has had n
     if each(false, true) { power_loss() } else { send_sigterm() }
     start(["--listen", "127.0.0.1:8090", "--initial-bandwidth", "1/2"])
     sign_in_node("a")
-    expect send("a", "JOB 0 1\nTASK flow 3 4") == "OK 4\nOK 0"
+    expect send("a", "JOB 0 1") == "OK 4"
+    expect send("a", "TASK flow 3 4") == "OK 0"
   })
 }
 
 test "logged requests are run again under the old bandwidth, and not the new initial one" {
   with_server(() => {
     sign_in_operator("a")
-    expect send("a", "JOB 0 1\nTASK flow 3 4") == "OK 4\nOK 0"
+    expect send("a", "JOB 0 1") == "OK 4"
+    expect send("a", "TASK flow 3 4") == "OK 0"
     listing = send("a", "SCHEDULE")
     power_loss()
     start(["--listen", "127.0.0.1:8090", "--initial-bandwidth", "1/2"])
@@ -520,7 +562,9 @@ fn read_reply(socket: net.Conn) -> Text {
 test "a node can't change the bandwidth or read the schedule" {
   with_server(() => {
     sign_in_node("a")
-    expect send("a", "BANDWIDTH 1/2\nSCHEDULE\nJOB 0 1") == "ERR denied\nERR denied\nOK 4"
+    expect send("a", "BANDWIDTH 1/2") == "ERR denied"
+    expect send("a", "SCHEDULE") == "ERR denied"
+    expect send("a", "JOB 0 1") == "OK 4"
   })
 }
 
@@ -537,8 +581,9 @@ test "no token is logged or saved, even one that's sent in the wrong place" {
     since = checkpoint()
     expect send("stranger", "AUTH operator {node_token}") == "ERR denied"
     sign_in_operator("a")
-    expect send("a", "JOB 0 1\nJOB {operator_token}\n{operator_token}")
-      == "OK 4\nERR bad\nERR unknown"
+    expect send("a", "JOB 0 1") == "OK 4"
+    expect send("a", "JOB {operator_token}") == "ERR bad"
+    expect send("a", "{operator_token}") == "ERR unknown"
     send_sigterm()
     for token in [node_token, operator_token] {
       expect since.places_reached(token) == [] and scenarios.count_writes_containing(token) == 0
@@ -673,28 +718,17 @@ test "with DATA_THERE=1, a missing data folder stops the start, and isn't made" 
 
 // ## Retiring and replacing a task
 
-// Sends each request in turn, and checks its reply.
-fn expect_replies(connection: Str, exchanges: [(Str, Str)]) {
-  for (request, reply) in exchanges {
-    expect (request, send(connection, request)) == (request, reply)
-  }
-}
-
 test "a retired task's name is free at once, its share is held, and no other node can retire it" {
   with_server(() => {
     sign_in_node("pump")
     sign_in_second_node("fan")
     sign_in_operator("operator")
-    expect_replies("pump", [
-      ("TASK flow 500 1000", "OK 0"),
-      ("RETIRE flow 5000", "OK"),
-      ("RETIRE flow 5000", "ERR missing"),
-    ])
-    expect_replies("fan", [
-      ("TASK heat 1 4", "OK 0"),
-      ("TASK flow 1 2", "OK 5000"),
-      ("TASK x 1 1000", "ERR overload"),
-    ])
+    expect send("pump", "TASK flow 500 1000") == "OK 0"
+    expect send("pump", "RETIRE flow 5000") == "OK"
+    expect send("pump", "RETIRE flow 5000") == "ERR missing"
+    expect send("fan", "TASK heat 1 4") == "OK 0"
+    expect send("fan", "TASK flow 1 2") == "OK 5000"
+    expect send("fan", "TASK x 1 1000") == "ERR overload"
     expect send("operator", "SCHEDULE") == """
       OK 7
       bandwidth 1/4
@@ -706,16 +740,15 @@ test "a retired task's name is free at once, its share is held, and no other nod
       retired flow 500 1000 0 5000
       """
 
-    expect_replies("pump", [
-      ("RETIRE flow 9000", "ERR denied"),
-      ("REPLACE flow 1 2 9000", "ERR denied"),
-      ("RETIRE flow", "ERR bad"),
-      ("REPLACE nope 1 0 0", "ERR bad"),
-      ("REPLACE nope 1 2 0", "ERR missing"),
-    ])
+    expect send("pump", "RETIRE flow 9000") == "ERR denied"
+    expect send("pump", "REPLACE flow 1 2 9000") == "ERR denied"
+    expect send("pump", "RETIRE flow") == "ERR bad"
+    expect send("pump", "REPLACE nope 1 0 0") == "ERR bad"
+    expect send("pump", "REPLACE nope 1 2 0") == "ERR missing"
 
     // An operator's replacement is still the node's task.
-    expect send("operator", "REPLACE heat 1 5 1000\nTASK heat 1 5") == "OK 1000\nERR exists"
+    expect send("operator", "REPLACE heat 1 5 1000") == "OK 1000"
+    expect send("operator", "TASK heat 1 5") == "ERR exists"
     expect send("fan", "TASK heat 1 5") == "OK 1000"
   })
 }
@@ -724,17 +757,15 @@ test "a raise is held until the last deadline reaches the ends of the tasks whos
   with_server(() => {
     sign_in_operator("a")
     for name in ["a", "b", "c"] { expect send("a", "TASK {name} 1 4") == "OK 0" }
-    expect_replies("a", [
-      ("RETIRE a 3000", "OK"),
-      ("RETIRE b 6000", "OK"),
-      ("BANDWIDTH 4/5", "ERR overload"),
-      ("BANDWIDTH 3/4", "ERR held 6000"),
-      ("JOB 2995 1", "OK 2999"),
-      ("BANDWIDTH 1/2", "ERR held 3000"),
-      ("JOB 3000 0", "OK 3000"),
-      ("BANDWIDTH 1/2", "OK"),
-      ("JOB 0 100", "OK 3200"),
-    ])
+    expect send("a", "RETIRE a 3000") == "OK"
+    expect send("a", "RETIRE b 6000") == "OK"
+    expect send("a", "BANDWIDTH 4/5") == "ERR overload"
+    expect send("a", "BANDWIDTH 3/4") == "ERR held 6000"
+    expect send("a", "JOB 2995 1") == "OK 2999"
+    expect send("a", "BANDWIDTH 1/2") == "ERR held 3000"
+    expect send("a", "JOB 3000 0") == "OK 3000"
+    expect send("a", "BANDWIDTH 1/2") == "OK"
+    expect send("a", "JOB 0 100") == "OK 3200"
   })
 }
 
@@ -742,22 +773,18 @@ test "a task waits for both lowerings and retired tasks, even after a restart" {
   with_server(() => {
     start(["--listen", "127.0.0.1:8090", "--data", "half", "--initial-bandwidth", "1/2"])
     sign_in_operator("a")
-    expect_replies("a", [
-      ("TASK a 1 2", "OK 0"),
-      ("JOB 0 2000", "OK 4000"),
-      ("BANDWIDTH 1/4", "OK"),
-      ("RETIRE a 7000", "OK"),
-    ])
+    expect send("a", "TASK a 1 2") == "OK 0"
+    expect send("a", "JOB 0 2000") == "OK 4000"
+    expect send("a", "BANDWIDTH 1/4") == "OK"
+    expect send("a", "RETIRE a 7000") == "OK"
     if each(false, true) { power_loss() } else { send_sigterm() }
     start(["--listen", "127.0.0.1:8090", "--data", "half"])
     sign_in_operator("b")
-    expect_replies("b", [
-      ("TASK b 1 4", "OK 4000"),
-      ("TASK c 1 2", "OK 7000"),
-      ("BANDWIDTH 2/8", "OK"),
-      ("BANDWIDTH 1/5", "OK"),
-      ("REPLACE b 1 8 0", "OK 4000"),
-    ])
+    expect send("b", "TASK b 1 4") == "OK 4000"
+    expect send("b", "TASK c 1 2") == "OK 7000"
+    expect send("b", "BANDWIDTH 2/8") == "OK"
+    expect send("b", "BANDWIDTH 1/5") == "OK"
+    expect send("b", "REPLACE b 1 8 0") == "OK 4000"
   })
 }
 
@@ -766,16 +793,14 @@ test "an end is held to the limit, and a restart with another limit changes no a
     send_sigterm()
     start_with_max_advance(1_000)
     sign_in_operator("a")
-    expect_replies("a", [
-      ("TASK a 1 10", "OK 0"),
-      ("TASK b 1 10", "OK 0"),
-      ("RETIRE a 90000", "OK"),
-      ("JOB 5000 0", "OK 5000"),
-      ("RETIRE b 6001", "ERR far"),
-      ("REPLACE b 1 1 6001", "ERR far"),
-      ("REPLACE b 1 10 6001", "ERR exists"),
-      ("RETIRE b 6000", "OK"),
-    ])
+    expect send("a", "TASK a 1 10") == "OK 0"
+    expect send("a", "TASK b 1 10") == "OK 0"
+    expect send("a", "RETIRE a 90000") == "OK"
+    expect send("a", "JOB 5000 0") == "OK 5000"
+    expect send("a", "RETIRE b 6001") == "ERR far"
+    expect send("a", "REPLACE b 1 1 6001") == "ERR far"
+    expect send("a", "REPLACE b 1 10 6001") == "ERR exists"
+    expect send("a", "RETIRE b 6000") == "OK"
 
     scenarios.kill()
     start_with_max_advance(each(1, 1_000_000))
@@ -789,15 +814,13 @@ test "an end is held to the limit, and a restart with another limit changes no a
 test "a replacement starts at the old task's end, or later if it needs a share that's held" {
   with_server(() => {
     sign_in_operator("a")
-    expect_replies("a", [
-      ("TASK a 1 4", "OK 0"),
-      ("TASK b 1 4", "OK 0"),
-      ("RETIRE b 8000", "OK"),
-      ("REPLACE a 4 5 2000", "ERR overload"),
-      ("REPLACE a 1 2 2000", "OK 2000"),
-      ("REPLACE a 1 2 2000", "OK 2000"),
-      ("REPLACE a 3 4 3000", "OK 8000"),
-    ])
+    expect send("a", "TASK a 1 4") == "OK 0"
+    expect send("a", "TASK b 1 4") == "OK 0"
+    expect send("a", "RETIRE b 8000") == "OK"
+    expect send("a", "REPLACE a 4 5 2000") == "ERR overload"
+    expect send("a", "REPLACE a 1 2 2000") == "OK 2000"
+    expect send("a", "REPLACE a 1 2 2000") == "OK 2000"
+    expect send("a", "REPLACE a 3 4 3000") == "OK 8000"
 
     if each(false, true) { scenarios.kill() } else { send_sigterm() }
     start([])
@@ -818,14 +841,12 @@ test "a REPLACE that's sent again with a later end is refused, and an operator c
     sign_in_node("pump")
     sign_in_second_node("fan")
     sign_in_operator("operator")
-    expect_replies("pump", [
-      ("TASK a 3 4", "OK 0"),
-      ("REPLACE a 1 4 5000", "OK 5000"),
-      ("REPLACE a 1 4 50000", "ERR exists"),
-      ("REPLACE a 1 4 5001", "ERR exists"),
-      ("REPLACE a 1 4 5000", "OK 5000"),
-      ("REPLACE a 1 4 500", "OK 5000"),
-    ])
+    expect send("pump", "TASK a 3 4") == "OK 0"
+    expect send("pump", "REPLACE a 1 4 5000") == "OK 5000"
+    expect send("pump", "REPLACE a 1 4 50000") == "ERR exists"
+    expect send("pump", "REPLACE a 1 4 5001") == "ERR exists"
+    expect send("pump", "REPLACE a 1 4 5000") == "OK 5000"
+    expect send("pump", "REPLACE a 1 4 500") == "OK 5000"
     expect send("fan", "REPLACE a 1 4 50000") == "ERR denied"
 
     expect send("operator", "END a 5000 50000") == "ERR overload"
@@ -841,26 +862,22 @@ test "a REPLACE with the task's own cost and period is answered before its end i
     send_sigterm()
     start_with_max_advance(1_000)
     sign_in_operator("a")
-    expect_replies("a", [
-      ("TASK b 1 10", "OK 0"),
-      ("JOB 5000 0", "OK 5000"),
-      ("REPLACE b 1 10 6001", "ERR exists"),
-      ("REPLACE b 1 10 0", "OK 0"),
-      ("RETIRE b 1", "OK"),
-    ])
+    expect send("a", "TASK b 1 10") == "OK 0"
+    expect send("a", "JOB 5000 0") == "OK 5000"
+    expect send("a", "REPLACE b 1 10 6001") == "ERR exists"
+    expect send("a", "REPLACE b 1 10 0") == "OK 0"
+    expect send("a", "RETIRE b 1") == "OK"
   })
 }
 
 test "leading zeros are dropped, a name's case matters, and a bandwidth isn't reduced" {
   with_server(() => {
     sign_in_operator("a")
-    expect_replies("a", [
-      ("JOB 007 01", "OK 11"),
-      ("TASK a 1 10", "OK 0"),
-      ("TASK A 1 10", "OK 0"),
-      ("BANDWIDTH 02/08", "OK"),
-      ("REPLACE a 2 20 0", "OK 0"),
-    ])
+    expect send("a", "JOB 007 01") == "OK 11"
+    expect send("a", "TASK a 1 10") == "OK 0"
+    expect send("a", "TASK A 1 10") == "OK 0"
+    expect send("a", "BANDWIDTH 02/08") == "OK"
+    expect send("a", "REPLACE a 2 20 0") == "OK 0"
     expect send("a", "SCHEDULE") == """
       OK 8
       bandwidth 2/8
@@ -882,11 +899,9 @@ test "a node whose name is changed no longer owns its tasks, and an operator has
     start(["NODE_TOKENS=mixer:{node_token}"])
     sign_in_node("mixer")
     sign_in_operator("operator")
-    expect_replies("mixer", [
-      ("TASK a 1 2", "ERR exists"),
-      ("RETIRE a 500", "ERR denied"),
-      ("TASK b 1 2", "ERR overload"),
-    ])
+    expect send("mixer", "TASK a 1 2") == "ERR exists"
+    expect send("mixer", "RETIRE a 500") == "ERR denied"
+    expect send("mixer", "TASK b 1 2") == "ERR overload"
     expect send("operator", "RETIRE a 500") == "OK"
     expect send("mixer", "TASK a 1 2") == "OK 500"
   })
@@ -895,7 +910,8 @@ test "a node whose name is changed no longer owns its tasks, and an operator has
 test "the change of rate in README.md" {
   with_server(() => {
     sign_in_node("a")
-    expect send("a", "TASK flow 100 1000\nREPLACE flow 100 500 60000") == "OK 0\nOK 60000"
+    expect send("a", "TASK flow 100 1000") == "OK 0"
+    expect send("a", "REPLACE flow 100 500 60000") == "OK 60000"
   })
 }
 
@@ -924,7 +940,8 @@ test "a task that was saved before there were retirements can be replaced, by it
     sign_in_second_node("fan")
     expect send("fan", "RETIRE flow 500") == "ERR denied"
     sign_in_node("pump")
-    expect send("pump", "TASK flow 1 2\nREPLACE flow 3 4 500") == "OK 0\nOK 500"
+    expect send("pump", "TASK flow 1 2") == "OK 0"
+    expect send("pump", "REPLACE flow 3 4 500") == "OK 500"
   })
 }
 
@@ -934,14 +951,13 @@ test "an operator's correction ends a long wait, and a refused one changes nothi
   with_server(() => {
     sign_in_node("pump")
     sign_in_operator("operator")
-    expect send("pump", "TASK flow 1 2\nRETIRE flow 9000000") == "OK 0\nOK"
-    expect_replies("operator", [
-      ("BANDWIDTH 3/4", "ERR held 9000000"),
-      ("END flow 9000000 9000", "OK"),
-      ("END flow 9000000 9000", "ERR missing"),
-      ("BANDWIDTH 3/4", "ERR held 9000"),
-      ("TASK heat 1 2", "OK 9000"),
-    ])
+    expect send("pump", "TASK flow 1 2") == "OK 0"
+    expect send("pump", "RETIRE flow 9000000") == "OK"
+    expect send("operator", "BANDWIDTH 3/4") == "ERR held 9000000"
+    expect send("operator", "END flow 9000000 9000") == "OK"
+    expect send("operator", "END flow 9000000 9000") == "ERR missing"
+    expect send("operator", "BANDWIDTH 3/4") == "ERR held 9000"
+    expect send("operator", "TASK heat 1 2") == "OK 9000"
     listing = """
       OK 6
       bandwidth 1/4
@@ -953,18 +969,14 @@ test "an operator's correction ends a long wait, and a refused one changes nothi
       """
     expect send("operator", "SCHEDULE") == listing
 
-    expect_replies("pump", [
-      ("END flow 9000", "ERR bad"),
-      ("END flow 9000 8000", "ERR denied"),
-      ("END nope 1 0", "ERR denied"),
-    ])
-    expect_replies("operator", [
-      ("END flow 9000 -1", "ERR bad"),
-      ("END flow 8999 0", "ERR missing"),
-      ("END heat 9000 0", "ERR missing"),
-      ("END flow 9000 9001", "ERR overload"),
-      ("SCHEDULE", listing),
-    ])
+    expect send("pump", "END flow 9000") == "ERR bad"
+    expect send("pump", "END flow 9000 8000") == "ERR denied"
+    expect send("pump", "END nope 1 0") == "ERR denied"
+    expect send("operator", "END flow 9000 -1") == "ERR bad"
+    expect send("operator", "END flow 8999 0") == "ERR missing"
+    expect send("operator", "END heat 9000 0") == "ERR missing"
+    expect send("operator", "END flow 9000 9001") == "ERR overload"
+    expect send("operator", "SCHEDULE") == listing
   })
 }
 
@@ -972,23 +984,24 @@ test "a task keeps its start after a correction, until it's retired and register
   with_server(() => {
     sign_in_node("pump")
     sign_in_operator("operator")
-    expect send("pump", "TASK a 1 2\nREPLACE a 3 4 70000") == "OK 0\nOK 70000"
+    expect send("pump", "TASK a 1 2") == "OK 0"
+    expect send("pump", "REPLACE a 3 4 70000") == "OK 70000"
     expect send("operator", "END a 70000 7000") == "OK"
-    expect send("pump", "TASK a 3 4\nRETIRE a 0\nTASK a 3 4") == "OK 70000\nOK\nOK 7000"
+    expect send("pump", "TASK a 3 4") == "OK 70000"
+    expect send("pump", "RETIRE a 0") == "OK"
+    expect send("pump", "TASK a 3 4") == "OK 7000"
   })
 }
 
 test "a task whose end is before its start holds its share until that end" {
   with_server(() => {
     sign_in_operator("a")
-    expect_replies("a", [
-      ("TASK a 3 4", "OK 0"),
-      ("RETIRE a 1000", "OK"),
-      ("TASK b 1 2", "OK 1000"),
-      ("RETIRE b 600", "OK"),
-      ("END a 1000 0", "OK"),
-      ("TASK c 1 2", "OK 600"),
-    ])
+    expect send("a", "TASK a 3 4") == "OK 0"
+    expect send("a", "RETIRE a 1000") == "OK"
+    expect send("a", "TASK b 1 2") == "OK 1000"
+    expect send("a", "RETIRE b 600") == "OK"
+    expect send("a", "END a 1000 0") == "OK"
+    expect send("a", "TASK c 1 2") == "OK 600"
   })
 }
 
@@ -997,13 +1010,12 @@ test "an end can be corrected to after the start of its replacement, which keeps
     sign_in_node("pump")
     sign_in_second_node("fan")
     sign_in_operator("operator")
-    expect_replies("pump", [("TASK a 1 4", "OK 0"), ("REPLACE a 1 2 1000", "OK 1000")])
+    expect send("pump", "TASK a 1 4") == "OK 0"
+    expect send("pump", "REPLACE a 1 2 1000") == "OK 1000"
     expect send("operator", "END a 1000 3000") == "OK"
-    expect_replies("pump", [
-      ("TASK a 1 2", "OK 1000"),
-      ("REPLACE a 1 2 1000", "OK 1000"),
-      ("REPLACE a 1 2 3000", "ERR exists"),
-    ])
+    expect send("pump", "TASK a 1 2") == "OK 1000"
+    expect send("pump", "REPLACE a 1 2 1000") == "OK 1000"
+    expect send("pump", "REPLACE a 1 2 3000") == "ERR exists"
     expect send("fan", "TASK b 1 4") == "OK 3000"
   })
 }
@@ -1011,7 +1023,8 @@ test "an end can be corrected to after the start of its replacement, which keeps
 test "a corrected task is listed after the others with its end, even after a crash" {
   with_server(() => {
     sign_in_operator("a")
-    expect send("a", "TASK a 1 10\nTASK b 1 10") == "OK 0\nOK 0"
+    expect send("a", "TASK a 1 10") == "OK 0"
+    expect send("a", "TASK b 1 10") == "OK 0"
     for request in ["RETIRE a 1000", "RETIRE b 2000", "END a 1000 2000", "END b 2000 2000"] {
       expect send("a", request) == "OK"
     }
@@ -1029,12 +1042,10 @@ test "a corrected task is listed after the others with its end, even after a cra
 test "of two retired tasks that match, the last one listed is corrected" {
   with_server(() => {
     sign_in_operator("a")
-    expect_replies("a", [
-      ("TASK a 1 10", "OK 0"),
-      ("REPLACE a 1 5 5000", "OK 5000"),
-      ("RETIRE a 5000", "OK"),
-      ("END a 5000 0", "OK"),
-    ])
+    expect send("a", "TASK a 1 10") == "OK 0"
+    expect send("a", "REPLACE a 1 5 5000") == "OK 5000"
+    expect send("a", "RETIRE a 5000") == "OK"
+    expect send("a", "END a 5000 0") == "OK"
 
     send_sigterm()
     start([])
@@ -1044,7 +1055,8 @@ test "of two retired tasks that match, the last one listed is corrected" {
     expect listing.ends_with("retired a 1 5 5000 0\nretired a 1 10 0 5000")
 
     // So a repeat corrects the other one.
-    expect send("b", "END a 5000 0\nEND a 5000 0") == "OK\nERR missing"
+    expect send("b", "END a 5000 0") == "OK"
+    expect send("b", "END a 5000 0") == "ERR missing"
   })
 }
 
@@ -1053,16 +1065,14 @@ test "only a later end is held to the limit, and a restart with another one keep
     send_sigterm()
     start_with_max_advance(1_000)
     sign_in_operator("a")
-    expect_replies("a", [
-      ("TASK a 1 10", "OK 0"),
-      ("RETIRE a 90000", "OK"),
-      ("JOB 5000 0", "OK 5000"),
-      ("END a 90000 90001", "ERR far"),
-      ("END a 90000 80000", "OK"),
-      ("END a 80000 5500", "OK"),
-      ("END a 5500 6001", "ERR far"),
-      ("END a 5500 6000", "OK"),
-    ])
+    expect send("a", "TASK a 1 10") == "OK 0"
+    expect send("a", "RETIRE a 90000") == "OK"
+    expect send("a", "JOB 5000 0") == "OK 5000"
+    expect send("a", "END a 90000 90001") == "ERR far"
+    expect send("a", "END a 90000 80000") == "OK"
+    expect send("a", "END a 80000 5500") == "OK"
+    expect send("a", "END a 5500 6001") == "ERR far"
+    expect send("a", "END a 5500 6000") == "OK"
 
     scenarios.kill()
     start_with_max_advance(each(1, 1_000_000))
@@ -1100,13 +1110,11 @@ test "an end that was saved before there were corrections can be corrected" {
       """
 
     // The job's bandwidth wasn't saved, but its turn still counts.
-    expect_replies("a", [
-      ("END flow 9000 0", "OK"),
-      ("RETIRE heat 0", "OK"),
-      ("TASK level 1 2", "OK 0"),
-      ("END flow 0 2001", "ERR overload"),
-      ("END flow 0 2000", "OK"),
-    ])
+    expect send("a", "END flow 9000 0") == "OK"
+    expect send("a", "RETIRE heat 0") == "OK"
+    expect send("a", "TASK level 1 2") == "OK 0"
+    expect send("a", "END flow 0 2001") == "ERR overload"
+    expect send("a", "END flow 0 2000") == "OK"
   })
 }
 
@@ -1118,20 +1126,17 @@ test "an end that's over 366 days before the last deadline is refused, unless it
     sign_in_second_node("fan")
     sign_in_operator("operator")
     expect send("operator", "JOB 1800000000000000 0") == "OK 1800000000000000"
-    expect_replies("pump", [
-      ("TASK a 3 4", "OK 0"),
-      ("RETIRE a 180000006000000", "ERR far"),
-      ("REPLACE a 1 1 180000006000000", "ERR far"),
-      ("RETIRE a 1768377599999999", "ERR far"),
-      ("RETIRE a 1768377600000000", "OK"),
-    ])
-    expect_replies("operator", [
-      ("END a 1768377600000000 1768377599999999", "ERR far"),
-      ("END a 1768377600000000 0", "OK"),
-      ("END a 0 5", "ERR far"),
-      ("END a 0 1800000060000000", "OK"),
-    ])
-    expect send("fan", "TASK b 3 4\nRETIRE b 0") == "OK 1800000060000000\nOK"
+    expect send("pump", "TASK a 3 4") == "OK 0"
+    expect send("pump", "RETIRE a 180000006000000") == "ERR far"
+    expect send("pump", "REPLACE a 1 1 180000006000000") == "ERR far"
+    expect send("pump", "RETIRE a 1768377599999999") == "ERR far"
+    expect send("pump", "RETIRE a 1768377600000000") == "OK"
+    expect send("operator", "END a 1768377600000000 1768377599999999") == "ERR far"
+    expect send("operator", "END a 1768377600000000 0") == "OK"
+    expect send("operator", "END a 0 5") == "ERR far"
+    expect send("operator", "END a 0 1800000060000000") == "OK"
+    expect send("fan", "TASK b 3 4") == "OK 1800000060000000"
+    expect send("fan", "RETIRE b 0") == "OK"
   })
 }
 
@@ -1140,13 +1145,11 @@ test "a larger limit lets an earlier end in, and a restart with another one chan
     send_sigterm()
     start_with_max_advance(1_700_000_000_000_000)
     sign_in_operator("a")
-    expect_replies("a", [
-      ("JOB 1800000000000000 0", "OK 1800000000000000"),
-      ("TASK a 1 10", "OK 0"),
-      ("TASK b 1 10", "OK 0"),
-      ("RETIRE a 100000000000000", "OK"),
-      ("RETIRE b 99999999999999", "ERR far"),
-    ])
+    expect send("a", "JOB 1800000000000000 0") == "OK 1800000000000000"
+    expect send("a", "TASK a 1 10") == "OK 0"
+    expect send("a", "TASK b 1 10") == "OK 0"
+    expect send("a", "RETIRE a 100000000000000") == "OK"
+    expect send("a", "RETIRE b 99999999999999") == "ERR far"
 
     scenarios.kill()
     if each(false, true) {
@@ -1288,15 +1291,22 @@ test "however an end is given, its share is passed on from that end only if it's
     send_sigterm()
     start_with_max_advance(limit)
     sign_in_operator("a")
-    expect send("a", "JOB {now} 0\nTASK a 3 4") == "OK {now}\nOK 0"
+    expect send("a", "JOB {now} 0") == "OK {now}"
+    expect send("a", "TASK a 3 4") == "OK 0"
 
     // If the end is refused, the task ends now. Otherwise the last request has no effect.
-    _ = send("a", match each(WayToEnd.all) {
-      :retire => "RETIRE a {end}\nRETIRE a {now}"
-      :replace => "REPLACE a 0 1 {end}\nREPLACE a 0 1 {now}"
-      :correct_to_earlier => "RETIRE a {now}\nEND a {now} {end}"
-      :correct_to_later => "RETIRE a 0\nEND a 0 {end}\nEND a 0 {if end == 0 { 0 } else { now }}"
-    })
+    requests: List<Text> = match each(WayToEnd.all) {
+      :retire => ["RETIRE a {end}", "RETIRE a {now}"]
+      :replace => ["REPLACE a 0 1 {end}", "REPLACE a 0 1 {now}"]
+      :correct_to_earlier => ["RETIRE a {now}", "END a {now} {end}"]
+      :correct_to_later => [
+        "RETIRE a 0",
+        "END a 0 {end}",
+        "END a 0 {if end == 0 { 0 } else { now }}",
+      ]
+    }
+
+    for request in requests { _ = send("a", request) }
 
     expect send("a", "TASK b 3 4")
       == if end == 0 or end >= earliest { "OK {end}" } else { "OK {now}" }
@@ -1308,13 +1318,14 @@ test "however an end is given, its share is passed on from that end only if it's
 // Returns a new connection, and the reply to its sign-in.
 fn try_to_sign_in(role: Str, token: Str) -> (net.Conn, Text) {
   :ok(socket) = Net.connect("127.0.0.1", 8090) else panic("the server is listening")
-  reply = ask(socket, "AUTH {role} {token}")
+  expect Net.write(socket, "AUTH {role} {token}\n") is :sent
+  reply = read_reply(socket).trim_end()
   (socket, reply)
 }
 
-fn ask(socket: net.Conn, request: Str) -> Text {
-  expect Net.write(socket, "{request}\n") is :sent
-  read_reply(socket).trim_end()
+// Tries a request that changes nothing, and doesn't wait for the disk.
+fn is_served(socket: net.Conn) -> Bool {
+  Net.write(socket, "JOB\n") is :sent and read_reply(socket) == "ERR bad\n"
 }
 
 // Signs pump in until it's refused, and returns the connections that it got.
@@ -1378,7 +1389,7 @@ test "a node has 16 connections, and gets one back within a second for each that
       expect open.size == 16
     }
 
-    expect open.size == 16 and open.all(socket => ask(socket, "JOB") == "ERR bad")
+    expect open.size == 16 and open.all(socket => is_served(socket))
     sign_in_second_node("fan")
     sign_in_operator("ann")
   })
@@ -1414,7 +1425,7 @@ test "a connection that's closed for its silence stops counting" {
   with_server(() => {
     open = sign_in_until_refused()
     scenarios.wait(30s)
-    for socket in open[3..] { expect ask(socket, "JOB") == "ERR bad" }
+    for socket in open[3..] { expect is_served(socket) }
     scenarios.wait(31s)
     expect sign_in_until_refused().size == 3 and open.size == 16
   })
@@ -1700,7 +1711,8 @@ test "a task that races with a later end either waits for it or has it refused" 
   with_server(() => {
     sign_in_node("pump")
     sign_in_operator("ann")
-    expect send("pump", "TASK flow 3 4\nRETIRE flow 500") == "OK 0\nOK"
+    expect send("pump", "TASK flow 3 4") == "OK 0"
+    expect send("pump", "RETIRE flow 500") == "OK"
     requests = [("pump", "TASK heat 3 4"), ("ann", "END flow 500 900")]
     replies =
       simulate(only: [], () => tasks.map(requests, ((client, request)) => send(client, request)))
@@ -1761,7 +1773,8 @@ test "whatever fails, a confirmed correction is kept, and no task is lost" {
   with_server(() => {
     end = each(7, 700)
     sign_in_operator("writer")
-    expect send("writer", "TASK flow 1 2\nRETIRE flow 70") == "OK 0\nOK"
+    expect send("writer", "TASK flow 1 2") == "OK 0"
+    expect send("writer", "RETIRE flow 70") == "OK"
     before = send("writer", "SCHEDULE")
     corrected = before.replace(" 70", " {end}")
     reply = simulate(() => send("writer", "END flow 70 {end}"))
@@ -1779,8 +1792,11 @@ test "whatever fails, a confirmed correction is kept, and no task is lost" {
 test "whatever fails while a snapshot is saved or loaded, the schedule stays the same" {
   with_server(() => {
     sign_in_operator("a")
-    expect send("a", "TASK flow 1 3\nJOB 3 1\nBANDWIDTH 1/5\nTASK heat 45 100\nJOB 0 2")
-      == "OK 0\nOK 7\nOK\nOK 7\nOK 17"
+    expect send("a", "TASK flow 1 3") == "OK 0"
+    expect send("a", "JOB 3 1") == "OK 7"
+    expect send("a", "BANDWIDTH 1/5") == "OK"
+    expect send("a", "TASK heat 45 100") == "OK 7"
+    expect send("a", "JOB 0 2") == "OK 17"
     expect send("a", "REPLACE flow 1 4 30") == "OK 30"
     listing = send("a", "SCHEDULE")
     simulate(() => {
