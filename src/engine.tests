@@ -7,7 +7,7 @@ type End = Int where 0 <= it <= 90
 type Limit = Int where 1 <= it <= 100
 type Name = a | b | c | d | e
 
-type Node = pump | valve
+type Node = pump | fan
 
 fn Node.client(self) -> Client { Client { role: :node, name: @name } }
 
@@ -345,7 +345,7 @@ test "a task that takes a retired one's share would be late if it started before
     :bandwidth(1, 4),
     :task(:pump, :a, 3, 4),
     :retire(:operator, :a, 8, 1),
-    :task(:valve, :b, 3, 4),
+    :task(:fan, :b, 3, 4),
   ])
   expect meets_every_deadline(work)
   expect not meets_every_deadline(work + [Work { release: 4, left: 3, due: 8 }])
@@ -356,7 +356,7 @@ test "a task would be late if an end could move past the start of the one that t
     :bandwidth(1, 4),
     :task(:pump, :a, 3, 4),
     :retire(:operator, :a, 8, 1),
-    :task(:valve, :b, 3, 4),
+    :task(:fan, :b, 3, 4),
     :correct(1, 12, 1),
   ])
   expect meets_every_deadline(work)
@@ -399,7 +399,7 @@ test "a history lists each task that was retired or replaced, and each job's tur
     :entry(:register_task(pump, "heat", 1, 5)),
     :entry(:admit_job_within(100, 3, 5)),
     :entry(:admit_job_within(100, 4, 5)),
-    :entry(:retire_within(Node.valve.client(), 100, "heat", 40)),
+    :entry(:retire_within(Node.fan.client(), 100, "heat", 40)),
     :entry(:retire_within(pump, 100, "heat", 50)),
     :restart_from_snapshot(half),
     :entry(:replace_within(pump, 100, "flow", 1, 2, 30)),

@@ -5,99 +5,136 @@ import fake_net
 import json
 import sim
 import tasks
-import server/scenarios { checkpoint, power_loss, send_sigterm, set_disk_fault, start, write_bytes }
+import server/scenarios { checkpoint, power_loss, send_sigterm, set_disk_fault, start }
 
 with scenarios
 
-const node_token = "token-of-the-first-node"
-const second_node_token = "token-of-the-second-node"
-const operator_token = "token-of-the-operator"
+pub const host = "127.0.0.1"
+const address = "{host}:{scenarios.port}"
 
-fn with_server(scenario: fn()) {
+// The clients in the lists of tokens.
+pub table Caller | role: Str  | token: Str {
+  pump           | "node"     | "token-of-the-first-node"
+  fan            | "node"     | "token-of-the-second-node"
+  ann            | "operator" | "token-of-the-operator"
+}
+
+// How the caller is written in a list of tokens.
+pub fn Caller.pair(self) -> Text { "{@name}:{@token}" }
+
+pub fn Caller.sign_in_line(self) -> Text { "AUTH {@role} {@token}" }
+
+// Runs the scene on a server that has a new data folder, and a bandwidth of 1/4.
+pub fn with_server(scene: fn()) {
   scenarios.run(
     main,
     settings: [
       "--listen",
-      "127.0.0.1:8090",
+      address,
       "--initial-bandwidth",
       "1/4",
-      "NODE_TOKENS=pump:{node_token},valve:{second_node_token}",
-      "OPERATOR_TOKENS=ann:{operator_token}",
+      "NODE_TOKENS={Caller.pump.pair()},{Caller.fan.pair()}",
+      "OPERATOR_TOKENS={Caller.ann.pair()}",
     ],
-    scenario,
+    scene,
   )
 }
 
-// Sends a request on the named connection, which stays open. Returns the reply, which is empty if
-// there wasn't one.
-fn send(connection: Str, request: Str) -> Text {
-  write_bytes(connection, "{request}\n", 10s).bytes().utf8_lossy().trim_end()
+// Runs the scene on a machine that has these variables, where no server has been started.
+pub fn without_server(variables: [Text], scene: fn()) {
+  scenarios.run(main, autostart: false, settings: variables.map(variable => variable[..]), scene)
 }
 
-fn sign_in_node(connection: Str) { expect send(connection, "AUTH node {node_token}") == "OK" }
+// Starts the server, after stopping it with SIGTERM if it's running. Earlier options are dropped,
+// where `start([])` keeps them.
+pub fn start_with(options: [Text]) { start(["--listen", address] + options) }
 
-fn sign_in_second_node(connection: Str) {
-  expect send(connection, "AUTH node {second_node_token}") == "OK"
+pub fn start_with_max_advance(limit: Int) { start_with(["--max-advance", "{limit}"]) }
+
+// Expects the server to refuse to start, with a message that has `complaint`. Returns all that it
+// printed.
+pub fn expect_no_start(options: Str, complaint: Str) -> Text {
+  result = scenarios.run_command("--listen {address} {options}")
+  expect result.exit_code == 2 and result.stderr.contains(complaint)
+  result.stdout + result.stderr
 }
 
-fn sign_in_operator(connection: Str) {
-  expect send(connection, "AUTH operator {operator_token}") == "OK"
+// A scene's connection, which is opened when it's first used.
+pub data Connection { name: Text, caller: Caller? = none }
+
+// Returns the reply, which is empty if there wasn't one.
+pub fn Connection.send(self, request: Str) -> Text {
+  @send_bytes("{request}\n", 10s).bytes().utf8_lossy().trim_end()
+}
+
+pub fn Connection.send_bytes(self, bytes: [u8], timeout: Duration = 1s) -> scenarios.Reply {
+  scenarios.write_bytes(@name, bytes, timeout)
+}
+
+// A caller's further connections each need a label.
+pub fn sign_in(caller: Caller, label: Str = "") -> Connection {
+  connection = Connection { name: "{caller.name} {label}", caller }
+  expect connection.send(caller.sign_in_line()) == "OK"
+  connection
+}
+
+// Hangs up, and signs in again on a new connection.
+pub fn Connection.reconnect(self) {
+  caller = @caller else panic("it came from sign_in")
+  scenarios.close(@name)
+  expect @send(caller.sign_in_line()) == "OK"
 }
 
 test "jobs from all clients share one chain of deadlines" {
   with_server(() => {
-    sign_in_node("a")
-    expect send("a", "JOB 3 1") == "OK 7"
-    expect send("a", "JOB 9 2") == "OK 17"
-    sign_in_node("b")
-    expect send("b", "JOB 14 1") == "OK 21"
+    pump = sign_in(:pump)
+    expect pump.send("JOB 3 1") == "OK 7"
+    expect pump.send("JOB 9 2") == "OK 17"
+    pump_again = sign_in(:pump, "again")
+    expect pump_again.send("JOB 14 1") == "OK 21"
   })
 }
 
 test "a job that's over 366 days ahead is refused, and doesn't hold up later ones" {
   with_server(() => {
-    sign_in_operator("a")
-    expect send("a", "JOB 1800000000000000 1000") == "OK 1800000000004000"
-    expect send("a", "JOB 1800000000000000000 1000") == "ERR far"
-    expect send("a", "JOB 9223372036854775807 0") == "ERR far"
-    expect send("a", "JOB 9223372036854775807 1") == "ERR range"
-    expect send("a", "JOB 1800000000000000 1000") == "OK 1800000000008000"
+    ann = sign_in(:ann)
+    expect ann.send("JOB 1800000000000000 1000") == "OK 1800000000004000"
+    expect ann.send("JOB 1800000000000000000 1000") == "ERR far"
+    expect ann.send("JOB 9223372036854775807 0") == "ERR far"
+    expect ann.send("JOB 9223372036854775807 1") == "ERR range"
+    expect ann.send("JOB 1800000000000000 1000") == "OK 1800000000008000"
 
-    expect send("a", "JOB 1831622400008001 0") == "ERR far"
-    expect send("a", "JOB 1831622400008000 0") == "OK 1831622400008000"
+    expect ann.send("JOB 1831622400008001 0") == "ERR far"
+    expect ann.send("JOB 1831622400008000 0") == "OK 1831622400008000"
   })
-}
-
-fn start_with_max_advance(limit: Int) {
-  start(["--listen", "127.0.0.1:8090", "--max-advance", "{limit}"])
 }
 
 test "a new limit counts only for later jobs, even after a crash" {
   with_server(() => {
     send_sigterm()
     start_with_max_advance(1_000)
-    sign_in_operator("a")
-    expect send("a", "JOB 5000 251") == "ERR far"
-    expect send("a", "JOB 5000 250") == "OK 6000"
-    expect send("a", "JOB 6997 1") == "ERR far"
-    expect send("a", "JOB 6996 1") == "OK 7000"
-    expect send("a", "JOB 0 251") == "ERR far"
-    expect send("a", "JOB 20000 0") == "ERR far"
+    ann = sign_in(:ann)
+    expect ann.send("JOB 5000 251") == "ERR far"
+    expect ann.send("JOB 5000 250") == "OK 6000"
+    expect ann.send("JOB 6997 1") == "ERR far"
+    expect ann.send("JOB 6996 1") == "OK 7000"
+    expect ann.send("JOB 0 251") == "ERR far"
+    expect ann.send("JOB 20000 0") == "ERR far"
 
     scenarios.kill()
     start_with_max_advance(1_000_000)
-    sign_in_operator("b")
+    ann.reconnect()
     jobs = "job 5000 250 6000\njob 6996 1 7000"
-    expect send("b", "SCHEDULE").ends_with("last-deadline 7000\nearliest-start 0\n{jobs}")
-    expect send("b", "JOB 20000 0") == "OK 20000"
+    expect ann.send("SCHEDULE").ends_with("last-deadline 7000\nearliest-start 0\n{jobs}")
+    expect ann.send("JOB 20000 0") == "OK 20000"
 
     scenarios.kill()
     start_with_max_advance(1)
-    sign_in_operator("c")
-    expect send("c", "SCHEDULE")
+    ann.reconnect()
+    expect ann.send("SCHEDULE")
       .ends_with("last-deadline 20000\nearliest-start 0\n{jobs}\njob 20000 0 20000")
-    expect send("c", "JOB 20002 0") == "ERR far"
-    expect send("c", "JOB 20001 0") == "OK 20001"
+    expect ann.send("JOB 20002 0") == "ERR far"
+    expect ann.send("JOB 20001 0") == "OK 20001"
   })
 }
 
@@ -105,17 +142,16 @@ test "the largest limit lets any job through that's in range" {
   with_server(() => {
     send_sigterm()
     start_with_max_advance(Int.max_value())
-    sign_in_node("a")
-    expect send("a", "JOB 0 1") == "OK 4"
-    expect send("a", "JOB 9223372036854775807 0") == "OK 9223372036854775807"
+    pump = sign_in(:pump)
+    expect pump.send("JOB 0 1") == "OK 4"
+    expect pump.send("JOB 9223372036854775807 0") == "OK 9223372036854775807"
   })
 }
 
 test "a limit that's out of range or isn't a whole number stops the start" {
-  scenarios.run(main, autostart: false, () => {
+  without_server([], () => {
     limit = each("0", "-1", "9223372036854775808", "1.5", "1s")
-    result = scenarios.run_command("--listen 127.0.0.1:8090 --max-advance {limit}")
-    expect result.exit_code == 2 and result.stderr.contains("--max-advance")
+    _ = expect_no_start("--max-advance {limit}", "--max-advance")
   })
 }
 
@@ -127,46 +163,47 @@ test "whatever job one client sends, it puts off another's by 366 days at most" 
   cost_shift: Shift,
 ) {
   with_server(() => {
-    sign_in_node("pump")
-    expect send("pump", "JOB 1000 0") == "OK 1000"
-    if each(false, true) { sign_in_operator("other") } else { sign_in_second_node("other") }
-    _ = send("other", "JOB {Int.max_value() >> arrival_shift} {Int.max_value() >> cost_shift}")
+    pump = sign_in(:pump)
+    expect pump.send("JOB 1000 0") == "OK 1000"
+    other = sign_in(each(Caller.fan, Caller.ann))
+    _ = other.send("JOB {Int.max_value() >> arrival_shift} {Int.max_value() >> cost_shift}")
 
-    deadline = send("pump", "JOB 0 1").trim_prefix("OK ").to_int()
+    deadline = pump.send("JOB 0 1").trim_prefix("OK ").to_int()
     expect deadline is some(due) and due <= 1_004 + (366 * 24h).micros()
   })
 }
 
 test "a refused request leaves the connection open" {
   with_server(() => {
-    sign_in_node("a")
-    expect send("a", "JOB 1") == "ERR bad"
-    expect send("a", "JOB 9223372036854775807 1") == "ERR range"
-    expect send("a", "JOB 0 1") == "OK 4"
+    pump = sign_in(:pump)
+    expect pump.send("JOB 1") == "ERR bad"
+    expect pump.send("JOB 9223372036854775807 1") == "ERR range"
+    expect pump.send("JOB 0 1") == "OK 4"
   })
 }
 
 test "requests that are sent together are answered in order, whichever of them are refused" {
   with_server(() => {
-    sign_in_node("pump")
-    sign_in_operator("operator")
+    pump = sign_in(:pump)
+    ann = sign_in(:ann)
     from_node = "JOB 1\nJOB 9223372036854775807 1\nBANDWIDTH 1/2\nSCHEDULE\nJOB 3 1\nTASK a 1 2\n"
-    expect write_bytes("pump", from_node, 10s).bytes()
+    expect pump.send_bytes(from_node, 10s).bytes()
       == "ERR bad\nERR range\nERR denied\nERR denied\nOK 7\nOK 0\n"
 
     from_operator = "TASK a 1 2\nBANDWIDTH 1/5\nREPLACE a 1 4 30\nRETIRE a 0\nEND a 30 20\nNOPE\n"
-    expect write_bytes("operator", from_operator, 10s).bytes()
+    expect ann.send_bytes(from_operator, 10s).bytes()
       == "ERR exists\nOK\nOK 30\nOK\nOK\nERR unknown\n"
 
-    with_sign_in = "AUTH node {node_token}\nTASK b 4 5\nTASK c 1 2\nJOB 0 2\n"
-    expect write_bytes("new", with_sign_in, 10s).bytes() == "OK\nOK 20\nERR overload\nOK 17\n"
+    with_sign_in = "AUTH node {Caller.pump.token}\nTASK b 4 5\nTASK c 1 2\nJOB 0 2\n"
+    newcomer = Connection { name: "newcomer" }
+    expect newcomer.send_bytes(with_sign_in, 10s).bytes() == "OK\nOK 20\nERR overload\nOK 17\n"
   })
 }
 
 test "an argument that isn't UTF-8 is refused like any other malformed one" {
   with_server(() => {
-    sign_in_node("a")
-    reply = write_bytes("a", concat(["TASK caf", [0xe9], " 1 2\nJOB 0 1\n"]), 1s)
+    pump = sign_in(:pump)
+    reply = pump.send_bytes(concat(["TASK caf", [0xe9], " 1 2\nJOB 0 1\n"]))
     expect reply.bytes() == "ERR bad\nOK 4\n" and not reply.is_closed()
   })
 }
@@ -174,23 +211,24 @@ test "an argument that isn't UTF-8 is refused like any other malformed one" {
 test "a line that isn't a request closes the connection, and the lines after it aren't run" {
   with_server(() => {
     line = each("HELLO", "JOB 0 {"0".repeat(1_024)}")
-    sign_in_node("a")
-    reply = write_bytes("a", "{line}\nJOB 0 1\n", 1s)
+    pump = sign_in(:pump)
+    reply = pump.send_bytes("{line}\nJOB 0 1\n")
     expect reply.bytes() == "ERR unknown\n" and reply.is_closed()
-    sign_in_node("b")
-    expect send("b", "JOB 0 1") == "OK 4"
+    pump.reconnect()
+    expect pump.send("JOB 0 1") == "OK 4"
   })
 }
 
 test "a line may have 1,024 bytes, besides its ending, and no more" {
   with_server(() => {
     ending = each("\n", "\r\n")
-    expect write_bytes("a", "AUTH node {node_token}".pad_end(1_024) + ending, 1s).bytes() == "OK\n"
-    expect write_bytes("a", "JOB 0 1".pad_end(1_024) + ending, 1s).bytes() == "OK 4\n"
+    (pump, stranger) = (Connection { name: "pump" }, Connection { name: "stranger" })
+    expect pump.send_bytes(Caller.pump.sign_in_line().pad_end(1_024) + ending).bytes() == "OK\n"
+    expect pump.send_bytes("JOB 0 1".pad_end(1_024) + ending).bytes() == "OK 4\n"
 
-    too_long = write_bytes("a", "JOB 0 1".pad_end(1_025) + ending, 1s)
+    too_long = pump.send_bytes("JOB 0 1".pad_end(1_025) + ending)
     expect too_long.bytes() == "ERR unknown\n" and too_long.is_closed()
-    first_line = write_bytes("b", "AUTH node {node_token}".pad_end(1_025) + ending, 1s)
+    first_line = stranger.send_bytes(Caller.pump.sign_in_line().pad_end(1_025) + ending)
     expect first_line.bytes() == "ERR unknown\n" and first_line.is_closed()
   })
 }
@@ -199,143 +237,144 @@ test "a connection that's silent for a minute is closed, and half a request isn'
   with_server(() => {
     (sent, replies) = each(
       ("", ""),
-      ("AUTH node {node_token}\n", "OK\n"),
-      ("AUTH node {node_token}\nJOB 0 1", "OK\n"),
+      ("AUTH node {Caller.pump.token}\n", "OK\n"),
+      ("AUTH node {Caller.pump.token}\nJOB 0 1", "OK\n"),
     )
-    expect write_bytes("a", sent, 100ms).bytes() == replies
-    expect not write_bytes("a", "", 59s).is_closed()
-    last_reply = write_bytes("a", "", 2s)
+    silent = Connection { name: "silent" }
+    expect silent.send_bytes(sent, 100ms).bytes() == replies
+    expect not silent.send_bytes("", 59s).is_closed()
+    last_reply = silent.send_bytes("", 2s)
     expect last_reply.bytes() == "" and last_reply.is_closed()
-    sign_in_node("b")
-    expect send("b", "JOB 0 1") == "OK 4"
+    pump = sign_in(:pump)
+    expect pump.send("JOB 0 1") == "OK 4"
   })
 }
 
 test "each request gives a connection another minute" {
   with_server(() => {
-    sign_in_node("a")
+    pump = sign_in(:pump)
     for deadline in [4, 8] {
       scenarios.wait(59s)
-      expect send("a", "JOB 0 1") == "OK {deadline}"
+      expect pump.send("JOB 0 1") == "OK {deadline}"
     }
   })
 }
 
 test "a request that's cut short by a client that hangs up isn't run" {
   with_server(() => {
-    sign_in_node("a")
-    expect write_bytes("a", "JOB 0 1", 1s).bytes() == ""
-    scenarios.close("a")
-    sign_in_node("b")
-    expect send("b", "JOB 0 1") == "OK 4"
+    pump = sign_in(:pump)
+    expect pump.send_bytes("JOB 0 1").bytes() == ""
+    pump.reconnect()
+    expect pump.send("JOB 0 1") == "OK 4"
   })
 }
 
 test "the last deadline survives a shutdown and a power failure" {
   with_server(() => {
-    sign_in_node("a")
-    expect send("a", "JOB 0 1") == "OK 4"
+    pump = sign_in(:pump)
+    expect pump.send("JOB 0 1") == "OK 4"
     since = checkpoint()
     send_sigterm()
     expect since.exit_codes() == [0]
 
     start([])
-    sign_in_node("b")
-    expect send("b", "JOB 0 1") == "OK 8"
+    pump.reconnect()
+    expect pump.send("JOB 0 1") == "OK 8"
     power_loss()
     start([])
-    sign_in_node("c")
-    expect send("c", "JOB 0 1") == "OK 12"
+    pump.reconnect()
+    expect pump.send("JOB 0 1") == "OK 12"
   })
 }
 
 test "tasks keep their shares after a shutdown and a power failure" {
   with_server(() => {
-    sign_in_node("a")
-    expect send("a", "TASK flow 1 3") == "OK 0"
+    pump = sign_in(:pump)
+    expect pump.send("TASK flow 1 3") == "OK 0"
     send_sigterm()
     start([])
-    sign_in_node("b")
-    expect send("b", "TASK heat 5 12") == "OK 0"
+    pump.reconnect()
+    expect pump.send("TASK heat 5 12") == "OK 0"
     power_loss()
     start([])
-    sign_in_node("c")
-    expect send("c", "TASK more 1 1000000") == "ERR overload"
-    expect send("c", "TASK flow 1 4") == "ERR exists"
+    pump.reconnect()
+    expect pump.send("TASK more 1 1000000") == "ERR overload"
+    expect pump.send("TASK flow 1 4") == "ERR exists"
   })
 }
 
 test "a node isn't confirmed for a task whose share is another node's" {
   with_server(() => {
-    sign_in_node("pump")
-    sign_in_second_node("valve")
-    expect send("pump", "TASK sensor 600 1000") == "OK 0"
-    expect send("valve", "TASK sensor 600 1000") == "ERR exists"
-    expect send("pump", "TASK sensor 600 1000") == "OK 0"
+    pump = sign_in(:pump)
+    fan = sign_in(:fan)
+    expect pump.send("TASK sensor 600 1000") == "OK 0"
+    expect fan.send("TASK sensor 600 1000") == "ERR exists"
+    expect pump.send("TASK sensor 600 1000") == "OK 0"
   })
 }
 
 test "a task stays its owner's through a restart, a new token and an operator of the same name" {
   with_server(() => {
-    sign_in_node("a")
-    expect send("a", "TASK sensor 600 1000") == "OK 0"
+    pump = sign_in(:pump)
+    expect pump.send("TASK sensor 600 1000") == "OK 0"
     if each(false, true) { power_loss() } else { send_sigterm() }
     start([
-      "NODE_TOKENS=pump:the-first-node's-new-token,valve:{second_node_token}",
-      "OPERATOR_TOKENS=pump:{operator_token}",
+      "NODE_TOKENS=pump:the-first-node's-new-token,{Caller.fan.pair()}",
+      "OPERATOR_TOKENS=pump:{Caller.ann.token}",
     ])
-    sign_in_operator("operator")
-    expect send("operator", "TASK sensor 600 1000") == "ERR exists"
-    sign_in_second_node("valve")
-    expect send("valve", "TASK sensor 600 1000") == "ERR exists"
-    expect send("pump", "AUTH node the-first-node's-new-token") == "OK"
-    expect send("pump", "TASK sensor 600 1000") == "OK 0"
+    namesake = sign_in(:ann)
+    expect namesake.send("TASK sensor 600 1000") == "ERR exists"
+    fan = sign_in(:fan)
+    expect fan.send("TASK sensor 600 1000") == "ERR exists"
+    renewed = Connection { name: "renewed" }
+    expect renewed.send("AUTH node the-first-node's-new-token") == "OK"
+    expect renewed.send("TASK sensor 600 1000") == "OK 0"
   })
 }
 
 test "a changed bandwidth outlasts a restart, and so does the start time that it set" {
   with_server(() => {
-    sign_in_operator("a")
-    expect send("a", "JOB 0 25") == "OK 100"
-    expect send("a", "BANDWIDTH 1/10") == "OK"
+    ann = sign_in(:ann)
+    expect ann.send("JOB 0 25") == "OK 100"
+    expect ann.send("BANDWIDTH 1/10") == "OK"
     if each(false, true) { power_loss() } else { send_sigterm() }
     start([])
-    sign_in_operator("b")
-    expect send("b", "JOB 0 1") == "OK 110"
-    expect send("b", "TASK flow 9 10") == "OK 100"
-    expect send("b", "BANDWIDTH 1/9") == "ERR overload"
+    ann.reconnect()
+    expect ann.send("JOB 0 1") == "OK 110"
+    expect ann.send("TASK flow 9 10") == "OK 100"
+    expect ann.send("BANDWIDTH 1/9") == "ERR overload"
   })
 }
 
 test "a task that fits beside the old bandwidth too doesn't wait" {
   with_server(() => {
-    sign_in_operator("a")
-    expect send("a", "TASK flow 100 1000") == "OK 0"
-    expect send("a", "JOB 86400000000 1000") == "OK 86400004000"
-    expect send("a", "BANDWIDTH 1/5") == "OK"
-    expect send("a", "TASK heat 1 1000") == "OK 0"
-    expect send("a", "TASK level 699 1000") == "OK 86400004000"
+    ann = sign_in(:ann)
+    expect ann.send("TASK flow 100 1000") == "OK 0"
+    expect ann.send("JOB 86400000000 1000") == "OK 86400004000"
+    expect ann.send("BANDWIDTH 1/5") == "OK"
+    expect ann.send("TASK heat 1 1000") == "OK 0"
+    expect ann.send("TASK level 699 1000") == "OK 86400004000"
   })
 }
 
 test "a task waits for the latest lowering whose share it needs, even after a restart" {
   with_server(() => {
-    sign_in_operator("a")
-    expect send("a", "BANDWIDTH 1/2") == "OK"
-    expect send("a", "JOB 0 500") == "OK 1000"
-    expect send("a", "BANDWIDTH 1/4") == "OK"
-    expect send("a", "JOB 0 500") == "OK 3000"
-    expect send("a", "BANDWIDTH 1/10") == "OK"
-    expect send("a", "TASK a 1 2") == "OK 0"
+    ann = sign_in(:ann)
+    expect ann.send("BANDWIDTH 1/2") == "OK"
+    expect ann.send("JOB 0 500") == "OK 1000"
+    expect ann.send("BANDWIDTH 1/4") == "OK"
+    expect ann.send("JOB 0 500") == "OK 3000"
+    expect ann.send("BANDWIDTH 1/10") == "OK"
+    expect ann.send("TASK a 1 2") == "OK 0"
 
     if each(false, true) { power_loss() } else { send_sigterm() }
     start([])
-    sign_in_operator("b")
-    expect send("b", "TASK b 1 4") == "OK 1000"
-    expect send("b", "TASK c 1 10") == "OK 3000"
-    expect send("b", "TASK d 1 10") == "ERR overload"
-    expect send("b", "TASK a 1 2") == "OK 0"
-    expect send("b", "SCHEDULE").lines().has("earliest-start 3000")
+    ann.reconnect()
+    expect ann.send("TASK b 1 4") == "OK 1000"
+    expect ann.send("TASK c 1 10") == "OK 3000"
+    expect ann.send("TASK d 1 10") == "ERR overload"
+    expect ann.send("TASK a 1 2") == "OK 0"
+    expect ann.send("SCHEDULE").lines().has("earliest-start 3000")
   })
 }
 
@@ -359,11 +398,11 @@ test "data with no old bandwidth opens as it was confirmed, and new tasks still 
   with_server(() => {
     write_old_folder(old_snapshot)
     for task in ["b", "c"] {
-      start(["--listen", "127.0.0.1:8090", "--data", "old"])
-      sign_in_operator(task)
-      expect send(task, "TASK a 1 10") == "OK 1000"
-      expect send(task, "TASK {task} 1 10") == "OK 1000"
-      listing = send(task, "SCHEDULE")
+      start_with(["--data", "old"])
+      ann = sign_in(:ann, task)
+      expect ann.send("TASK a 1 10") == "OK 1000"
+      expect ann.send("TASK {task} 1 10") == "OK 1000"
+      listing = ann.send("SCHEDULE")
       expect listing.contains("last-deadline 1000\nearliest-start 1000\ntask a 1 10 1000\n")
       expect listing.lines().has("bandwidth 1/4") and listing.ends_with("job 0 500 1000")
       send_sigterm()
@@ -373,16 +412,16 @@ test "data with no old bandwidth opens as it was confirmed, and new tasks still 
 
 test "the schedule shows what was admitted and nothing that was refused, even after a restart" {
   with_server(() => {
-    sign_in_operator("a")
-    expect send("a", "TASK flow 1 3") == "OK 0"
-    expect send("a", "JOB 3 1") == "OK 7"
-    expect send("a", "BANDWIDTH 1/5") == "OK"
-    expect send("a", "JOB 0 2") == "OK 17"
-    expect send("a", "TASK heat 45 100") == "OK 7"
-    expect send("a", "TASK big 1 2") == "ERR overload"
-    expect send("a", "TASK flow 1 4") == "ERR exists"
-    expect send("a", "BANDWIDTH 3/5") == "ERR overload"
-    expect send("a", "JOB 0 9223372036854775807") == "ERR range"
+    ann = sign_in(:ann)
+    expect ann.send("TASK flow 1 3") == "OK 0"
+    expect ann.send("JOB 3 1") == "OK 7"
+    expect ann.send("BANDWIDTH 1/5") == "OK"
+    expect ann.send("JOB 0 2") == "OK 17"
+    expect ann.send("TASK heat 45 100") == "OK 7"
+    expect ann.send("TASK big 1 2") == "ERR overload"
+    expect ann.send("TASK flow 1 4") == "ERR exists"
+    expect ann.send("BANDWIDTH 3/5") == "ERR overload"
+    expect ann.send("JOB 0 9223372036854775807") == "ERR range"
     listing = """
       OK 8
       bandwidth 1/5
@@ -394,78 +433,77 @@ test "the schedule shows what was admitted and nothing that was refused, even af
       job 3 1 7
       job 0 2 17
       """
-    expect send("a", "SCHEDULE") == listing
+    expect ann.send("SCHEDULE") == listing
 
     if each(false, true) { power_loss() } else { send_sigterm() }
     start([])
-    sign_in_operator("b")
-    expect send("b", "SCHEDULE") == listing
+    ann.reconnect()
+    expect ann.send("SCHEDULE") == listing
   })
 }
 
 test "a job that can't be saved isn't admitted" {
   with_server(() => {
-    sign_in_node("a")
+    pump = sign_in(:pump)
     set_disk_fault(:full)
-    expect send("a", "JOB 0 100") == "ERR down"
+    expect pump.send("JOB 0 100") == "ERR down"
     set_disk_fault(:ok)
     scenarios.wait(10s)
-    sign_in_node("b")
-    expect send("b", "JOB 0 1") == "OK 4"
+    pump.reconnect()
+    expect pump.send("JOB 0 1") == "OK 4"
   })
 }
 
 test "a failed sync is answered with UNSURE, and the requests behind it aren't run" {
   with_server(() => {
-    sign_in_operator("a")
+    ann = sign_in(:ann)
     set_disk_fault(:error)
-    reply = write_bytes("a", "JOB 0 1\nTASK flow 1 2\n", 30s)
+    reply = ann.send_bytes("JOB 0 1\nTASK flow 1 2\n", 30s)
     expect reply.bytes() == "UNSURE\n" and reply.is_closed()
     set_disk_fault(:ok)
     start([])
-    sign_in_operator("b")
-    expect send("b", "TASK flow 3 4") == "OK 0"
+    ann.reconnect()
+    expect ann.send("TASK flow 3 4") == "OK 0"
   })
 }
 
 test "the initial bandwidth is ignored on an old folder, even one that has had no request" {
   with_server(() => {
     if each(false, true) { power_loss() } else { send_sigterm() }
-    start(["--listen", "127.0.0.1:8090", "--initial-bandwidth", "1/2"])
-    sign_in_node("a")
-    expect send("a", "JOB 0 1") == "OK 4"
-    expect send("a", "TASK flow 3 4") == "OK 0"
+    start_with(["--initial-bandwidth", "1/2"])
+    pump = sign_in(:pump)
+    expect pump.send("JOB 0 1") == "OK 4"
+    expect pump.send("TASK flow 3 4") == "OK 0"
   })
 }
 
 test "logged requests are run again under the old bandwidth, and not the new initial one" {
   with_server(() => {
-    sign_in_operator("a")
-    expect send("a", "JOB 0 1") == "OK 4"
-    expect send("a", "TASK flow 3 4") == "OK 0"
-    listing = send("a", "SCHEDULE")
+    ann = sign_in(:ann)
+    expect ann.send("JOB 0 1") == "OK 4"
+    expect ann.send("TASK flow 3 4") == "OK 0"
+    listing = ann.send("SCHEDULE")
     power_loss()
-    start(["--listen", "127.0.0.1:8090", "--initial-bandwidth", "1/2"])
-    sign_in_operator("b")
-    expect send("b", "SCHEDULE") == listing
+    start_with(["--initial-bandwidth", "1/2"])
+    ann.reconnect()
+    expect ann.send("SCHEDULE") == listing
   })
 }
 
 test "a new folder starts afresh, with a bandwidth of 1/10 by default" {
   with_server(() => {
-    sign_in_node("a")
-    expect send("a", "JOB 0 1") == "OK 4"
-    start(["--listen", "127.0.0.1:8090", "--data", "other"])
-    sign_in_node("b")
-    expect send("b", "JOB 0 1") == "OK 10"
+    pump = sign_in(:pump)
+    expect pump.send("JOB 0 1") == "OK 4"
+    start_with(["--data", "other"])
+    pump.reconnect()
+    expect pump.send("JOB 0 1") == "OK 10"
   })
 }
 
 test "a bandwidth that isn't a share of the processor stops the start" {
-  scenarios.run(main, autostart: false, () => {
+  without_server([], () => {
     bandwidth = each("0/1", "3/2", "1/0", "0.5")
-    result = scenarios.run_command("--listen 127.0.0.1:8090 --initial-bandwidth {bandwidth}")
-    expect result.exit_code == 2 and result.stderr.contains("--initial-bandwidth")
+    _ = expect_no_start("--initial-bandwidth {bandwidth}", "--initial-bandwidth")
   })
 }
 
@@ -475,25 +513,26 @@ test "a client that doesn't sign in is turned away, and its requests aren't run"
       "JOB 0 1",
       "AUTH node",
       "AUTH node guess",
-      "AUTH operator {node_token}",
-      "AUTH pump {node_token}",
-      "AUTH node {operator_token}",
-      "AUTH node {node_token.first_bytes(20)}",
-      "AUTH node {node_token} extra",
+      "AUTH operator {Caller.pump.token}",
+      "AUTH pump {Caller.pump.token}",
+      "AUTH node {Caller.ann.token}",
+      "AUTH node {Caller.pump.token.first_bytes(20)}",
+      "AUTH node {Caller.pump.token} extra",
     )
-    reply = write_bytes("stranger", "{first_line}\nJOB 0 1\n", 1s)
+    stranger = Connection { name: "stranger" }
+    reply = stranger.send_bytes("{first_line}\nJOB 0 1\n")
     expect reply.bytes() == "ERR denied\n" and reply.is_closed()
-    sign_in_node("a")
-    expect send("a", "JOB 0 1") == "OK 4"
+    pump = sign_in(:pump)
+    expect pump.send("JOB 0 1") == "OK 4"
   })
 }
 
-table FirstLine  | bytes: Str                 | refusal: Str {
-  wrong_token    | "AUTH node nope\n"         | "ERR denied\n"
-  no_sign_in     | "JOB 0 1\n"                | "ERR denied\n"
-  guess_too_many | "AUTH node nope\n"         | "ERR busy\n"
-  one_too_many   | "AUTH node {node_token}\n" | "ERR busy\n"
-  too_long       | "AUTH node "               | "ERR unknown\n"
+table FirstLine  | bytes: Str                        | refusal: Str {
+  wrong_token    | "AUTH node nope\n"                | "ERR denied\n"
+  no_sign_in     | "JOB 0 1\n"                       | "ERR denied\n"
+  guess_too_many | "AUTH node nope\n"                | "ERR busy\n"
+  one_too_many   | "AUTH node {Caller.pump.token}\n" | "ERR busy\n"
+  too_long       | "AUTH node "                      | "ERR unknown\n"
 }
 
 type GapMillis = Int where 5 <= it <= 1_000
@@ -510,7 +549,7 @@ test "a refused stranger gets its reply and is cut off within a second, whatever
     }
 
     if first_line is :one_too_many {
-      for n in 0..16 { sign_in_node("pump-{n}") }
+      for n in 0..16 { _ = sign_in(:pump, "{n}") }
     }
 
     socket = connect_from_public_address()
@@ -534,7 +573,7 @@ test "after 30 wrong tokens, a public address can't guess for a while, but a lon
     replies = tasks.map_index(31, n => sign_in_from_public_address("guess-{n}"))
     expect replies.count(reply => reply == "ERR denied\n") == 30
     expect replies.count(reply => reply == "ERR busy\n") == 1
-    expect sign_in_from_public_address(node_token) == "OK\n"
+    expect sign_in_from_public_address(Caller.pump.token) == "OK\n"
     scenarios.wait(2s)
     expect sign_in_from_public_address("guess") == "ERR denied\n"
   })
@@ -549,7 +588,7 @@ fn sign_in_from_public_address(token: Str) -> Text {
 // A scene's own connections all come from this machine, whose wrong tokens aren't counted.
 fn connect_from_public_address() -> net.Conn {
   fake_net.at(fake_net.nth_address(1))
-  :ok(socket) = Net.connect("127.0.0.1", 8090) else panic("the server is listening")
+  :ok(socket) = Net.connect(host, scenarios.port) else panic("the server is listening")
   socket
 }
 
@@ -561,17 +600,17 @@ fn read_reply(socket: net.Conn) -> Text {
 
 test "a node can't change the bandwidth or read the schedule" {
   with_server(() => {
-    sign_in_node("a")
-    expect send("a", "BANDWIDTH 1/2") == "ERR denied"
-    expect send("a", "SCHEDULE") == "ERR denied"
-    expect send("a", "JOB 0 1") == "OK 4"
+    pump = sign_in(:pump)
+    expect pump.send("BANDWIDTH 1/2") == "ERR denied"
+    expect pump.send("SCHEDULE") == "ERR denied"
+    expect pump.send("JOB 0 1") == "OK 4"
   })
 }
 
 test "a node can't become an operator by signing in again" {
   with_server(() => {
-    sign_in_node("a")
-    reply = write_bytes("a", "AUTH operator {operator_token}\nSCHEDULE\n", 1s)
+    pump = sign_in(:pump)
+    reply = pump.send_bytes("AUTH operator {Caller.ann.token}\nSCHEDULE\n")
     expect reply.bytes() == "ERR unknown\n" and reply.is_closed()
   })
 }
@@ -579,13 +618,14 @@ test "a node can't become an operator by signing in again" {
 test "no token is logged or saved, even one that's sent in the wrong place" {
   with_server(() => {
     since = checkpoint()
-    expect send("stranger", "AUTH operator {node_token}") == "ERR denied"
-    sign_in_operator("a")
-    expect send("a", "JOB 0 1") == "OK 4"
-    expect send("a", "JOB {operator_token}") == "ERR bad"
-    expect send("a", "{operator_token}") == "ERR unknown"
+    stranger = Connection { name: "stranger" }
+    expect stranger.send("AUTH operator {Caller.pump.token}") == "ERR denied"
+    ann = sign_in(:ann)
+    expect ann.send("JOB 0 1") == "OK 4"
+    expect ann.send("JOB {Caller.ann.token}") == "ERR bad"
+    expect ann.send("{Caller.ann.token}") == "ERR unknown"
     send_sigterm()
-    for token in [node_token, operator_token] {
+    for token in [Caller.pump.token, Caller.ann.token] {
       expect since.places_reached(token) == [] and scenarios.count_writes_containing(token) == 0
     }
   })
@@ -593,46 +633,44 @@ test "no token is logged or saved, even one that's sent in the wrong place" {
 
 test "a missing list of tokens stops the start" {
   (given, missing) = each(("NODE_TOKENS", "OPERATOR_TOKENS"), ("OPERATOR_TOKENS", "NODE_TOKENS"))
-  scenarios.run(main, autostart: false, settings: ["{given}=ann:{operator_token}"], () => {
-    result = scenarios.run_command("--listen 127.0.0.1:8090")
-    expect result.exit_code == 2 and result.stderr.contains(missing)
-  })
+  without_server(["{given}={Caller.ann.pair()}"], () => { _ = expect_no_start("", missing) })
 }
 
 test "a token that both roles have stops the start" {
-  settings: [Str] = ["NODE_TOKENS=pump:{node_token}", "OPERATOR_TOKENS=ann:{node_token}"]
-  scenarios.run(main, autostart: false, settings: settings, () => {
-    result = scenarios.run_command("--listen 127.0.0.1:8090")
-    expect result.exit_code == 2 and result.stderr.contains("also in OPERATOR_TOKENS")
-  })
+  variables: List<Text> = [
+    "NODE_TOKENS={Caller.pump.pair()}",
+    "OPERATOR_TOKENS=ann:{Caller.pump.token}",
+  ]
+  without_server(variables, () => { _ = expect_no_start("", "also in OPERATOR_TOKENS") })
 }
 
 // Starts the server with these tokens in the named list, and a good one in the other.
-fn with_token_list(list: Str, tokens: Str, scenario: fn()) {
+fn with_token_list(list: Str, tokens: Str, scene: fn()) {
   other = if list == "NODE_TOKENS" { "OPERATOR_TOKENS" } else { "NODE_TOKENS" }
-  settings: List<Text> = ["{list}={tokens}", "{other}=pump:token-in-the-other-list"]
-  scenarios.run(main, autostart: false, settings: settings.map(setting => setting[..]), scenario)
+  without_server(["{list}={tokens}", "{other}=pump:token-in-the-other-list"], scene)
 }
 
-fn expect_no_start(list: Str, fault: Str, tokens: [Str]) {
-  result = scenarios.run_command("--listen 127.0.0.1:8090 --data new")
-  expect result.exit_code == 2 and result.stderr.contains("error: {list}: {fault}")
-  for token in tokens { expect not "{result.stdout}{result.stderr}".contains(token) }
+fn expect_list_refused(list: Str, fault: Str, tokens: [Str]) {
+  output = expect_no_start("--data new", "error: {list}: {fault}")
+  for token in tokens { expect not output.contains(token) }
   expect scenarios.main_host()
     .edit_disk(disk => disk.files.is_empty() and not disk.folders.has("new"))
 }
 
-fn expect_sign_ins(list: Str, tokens: [Str]) {
-  start(["--listen", "127.0.0.1:8090", "--initial-bandwidth", "1/4"])
+// Starts the server, and signs in with each token.
+fn sign_in_each(list: Str, tokens: [Str]) -> List<Connection> {
+  start_with(["--initial-bandwidth", "1/4"])
   role = if list == "NODE_TOKENS" { "node" } else { "operator" }
-  for token in tokens { expect send(token, "AUTH {role} {token}") == "OK" }
+  clients = tokens.map(token => Connection { name: token })
+  for at, client in clients { expect client.send("AUTH {role} {tokens[at]}") == "OK" }
+  clients
 }
 
 test "a name that comes twice in a list stops the start" {
   (list, name) = each(("NODE_TOKENS", "pump"), ("OPERATOR_TOKENS", "ann"))
   tokens: [Str] = ["first-node-token-0001", "second-node-token-0002", "third-node-token-0003"]
   with_token_list(list, "{name}:{tokens[0]},fan:{tokens[1]},{name}:{tokens[2]}", () => {
-    expect_no_start(list, "has the same name twice", tokens)
+    expect_list_refused(list, "has the same name twice", tokens)
   })
 }
 
@@ -654,12 +692,11 @@ test "a list is accepted exactly when each token is a client of its own" (holder
   tokens = pairs.map(((_, token)) => token[..])
   with_token_list(list, token_list(pairs, each(false, true)), () => {
     if Set.of(holders).size < holders.size {
-      return expect_no_start(list, "has the same name twice", tokens)
+      return expect_list_refused(list, "has the same name twice", tokens)
     }
 
-    expect_sign_ins(list, tokens)
-    for at, token in tokens {
-      expect send(token, "TASK a 3 4") == if at == 0 { "OK 0" } else { "ERR exists" }
+    for at, client in sign_in_each(list, tokens) {
+      expect client.send("TASK a 3 4") == if at == 0 { "OK 0" } else { "ERR exists" }
     }
   })
 }
@@ -668,8 +705,11 @@ test "a token of 15 bytes stops the start, and one of 16 signs in" {
   (list, token) =
     (each("NODE_TOKENS", "OPERATOR_TOKENS"), each("0123456789abcde", "0123456789abcdef"))
   with_token_list(list, "ann:{token}", () => {
-    if token.size == 16 { return expect_sign_ins(list, [token]) }
-    expect_no_start(list, "has a token under 16 bytes", [token])
+    if token.size == 16 {
+      _ = sign_in_each(list, [token])
+    } else {
+      expect_list_refused(list, "has a token under 16 bytes", [token])
+    }
   })
 }
 
@@ -689,29 +729,33 @@ test "wherever a token is in a list, and however it's written, it needs 16 bytes
 ) {
   list = each("NODE_TOKENS", "OPERATOR_TOKENS")
   token = "X".repeat(size - 2 * letter.text.size) + letter.text.repeat(2)
-  var pairs: List<(Text, Text)> = [("pump", node_token), ("valve", second_node_token)]
+  var pairs: List<(Text, Text)> = [("pump", Caller.pump.token), ("fan", Caller.fan.token)]
   pairs.insert(each(0..=2), ("a-name-of-over-16-bytes", token))
   tokens = pairs.map(pair => pair.1[..])
   with_token_list(list, token_list(pairs, each(false, true)), () => {
-    if size >= 16 { return expect_sign_ins(list, tokens) }
-    expect_no_start(list, "has a token under 16 bytes", tokens)
+    if size >= 16 {
+      _ = sign_in_each(list, tokens)
+    } else {
+      expect_list_refused(list, "has a token under 16 bytes", tokens)
+    }
   })
 }
 
 test "a node and an operator may share a name" {
   list = each("NODE_TOKENS", "OPERATOR_TOKENS")
-  with_token_list(list, "pump:{node_token}", () => expect_sign_ins(list, [node_token]))
+  with_token_list(list, "{Caller.pump.pair()}", () => {
+    _ = sign_in_each(list, [Caller.pump.token])
+  })
 }
 
 test "with DATA_THERE=1, a missing data folder stops the start, and isn't made" {
-  settings: [Str] = [
-    "NODE_TOKENS=pump:{node_token}",
-    "OPERATOR_TOKENS=ann:{operator_token}",
+  variables: List<Text> = [
+    "NODE_TOKENS={Caller.pump.pair()}",
+    "OPERATOR_TOKENS={Caller.ann.pair()}",
     "DATA_THERE=1",
   ]
-  scenarios.run(main, autostart: false, settings: settings, () => {
-    result = scenarios.run_command("--listen 127.0.0.1:8090 --data new")
-    expect result.exit_code == 2 and result.stderr.contains("DATA_THERE")
+  without_server(variables, () => {
+    _ = expect_no_start("--data new", "DATA_THERE")
     expect scenarios.main_host().edit_disk(disk => not disk.folders.has("new"))
   })
 }
@@ -720,16 +764,16 @@ test "with DATA_THERE=1, a missing data folder stops the start, and isn't made" 
 
 test "a retired task's name is free at once, its share is held, and no other node can retire it" {
   with_server(() => {
-    sign_in_node("pump")
-    sign_in_second_node("fan")
-    sign_in_operator("operator")
-    expect send("pump", "TASK flow 500 1000") == "OK 0"
-    expect send("pump", "RETIRE flow 5000") == "OK"
-    expect send("pump", "RETIRE flow 5000") == "ERR missing"
-    expect send("fan", "TASK heat 1 4") == "OK 0"
-    expect send("fan", "TASK flow 1 2") == "OK 5000"
-    expect send("fan", "TASK x 1 1000") == "ERR overload"
-    expect send("operator", "SCHEDULE") == """
+    pump = sign_in(:pump)
+    fan = sign_in(:fan)
+    ann = sign_in(:ann)
+    expect pump.send("TASK flow 500 1000") == "OK 0"
+    expect pump.send("RETIRE flow 5000") == "OK"
+    expect pump.send("RETIRE flow 5000") == "ERR missing"
+    expect fan.send("TASK heat 1 4") == "OK 0"
+    expect fan.send("TASK flow 1 2") == "OK 5000"
+    expect fan.send("TASK x 1 1000") == "ERR overload"
+    expect ann.send("SCHEDULE") == """
       OK 7
       bandwidth 1/4
       utilization 750000/1000000
@@ -740,51 +784,51 @@ test "a retired task's name is free at once, its share is held, and no other nod
       retired flow 500 1000 0 5000
       """
 
-    expect send("pump", "RETIRE flow 9000") == "ERR denied"
-    expect send("pump", "REPLACE flow 1 2 9000") == "ERR denied"
-    expect send("pump", "RETIRE flow") == "ERR bad"
-    expect send("pump", "REPLACE nope 1 0 0") == "ERR bad"
-    expect send("pump", "REPLACE nope 1 2 0") == "ERR missing"
+    expect pump.send("RETIRE flow 9000") == "ERR denied"
+    expect pump.send("REPLACE flow 1 2 9000") == "ERR denied"
+    expect pump.send("RETIRE flow") == "ERR bad"
+    expect pump.send("REPLACE nope 1 0 0") == "ERR bad"
+    expect pump.send("REPLACE nope 1 2 0") == "ERR missing"
 
     // An operator's replacement is still the node's task.
-    expect send("operator", "REPLACE heat 1 5 1000") == "OK 1000"
-    expect send("operator", "TASK heat 1 5") == "ERR exists"
-    expect send("fan", "TASK heat 1 5") == "OK 1000"
+    expect ann.send("REPLACE heat 1 5 1000") == "OK 1000"
+    expect ann.send("TASK heat 1 5") == "ERR exists"
+    expect fan.send("TASK heat 1 5") == "OK 1000"
   })
 }
 
 test "a raise is held until the last deadline reaches the ends of the tasks whose shares it needs" {
   with_server(() => {
-    sign_in_operator("a")
-    for name in ["a", "b", "c"] { expect send("a", "TASK {name} 1 4") == "OK 0" }
-    expect send("a", "RETIRE a 3000") == "OK"
-    expect send("a", "RETIRE b 6000") == "OK"
-    expect send("a", "BANDWIDTH 4/5") == "ERR overload"
-    expect send("a", "BANDWIDTH 3/4") == "ERR held 6000"
-    expect send("a", "JOB 2995 1") == "OK 2999"
-    expect send("a", "BANDWIDTH 1/2") == "ERR held 3000"
-    expect send("a", "JOB 3000 0") == "OK 3000"
-    expect send("a", "BANDWIDTH 1/2") == "OK"
-    expect send("a", "JOB 0 100") == "OK 3200"
+    ann = sign_in(:ann)
+    for name in ["a", "b", "c"] { expect ann.send("TASK {name} 1 4") == "OK 0" }
+    expect ann.send("RETIRE a 3000") == "OK"
+    expect ann.send("RETIRE b 6000") == "OK"
+    expect ann.send("BANDWIDTH 4/5") == "ERR overload"
+    expect ann.send("BANDWIDTH 3/4") == "ERR held 6000"
+    expect ann.send("JOB 2995 1") == "OK 2999"
+    expect ann.send("BANDWIDTH 1/2") == "ERR held 3000"
+    expect ann.send("JOB 3000 0") == "OK 3000"
+    expect ann.send("BANDWIDTH 1/2") == "OK"
+    expect ann.send("JOB 0 100") == "OK 3200"
   })
 }
 
 test "a task waits for both lowerings and retired tasks, even after a restart" {
   with_server(() => {
-    start(["--listen", "127.0.0.1:8090", "--data", "half", "--initial-bandwidth", "1/2"])
-    sign_in_operator("a")
-    expect send("a", "TASK a 1 2") == "OK 0"
-    expect send("a", "JOB 0 2000") == "OK 4000"
-    expect send("a", "BANDWIDTH 1/4") == "OK"
-    expect send("a", "RETIRE a 7000") == "OK"
+    start_with(["--data", "half", "--initial-bandwidth", "1/2"])
+    ann = sign_in(:ann)
+    expect ann.send("TASK a 1 2") == "OK 0"
+    expect ann.send("JOB 0 2000") == "OK 4000"
+    expect ann.send("BANDWIDTH 1/4") == "OK"
+    expect ann.send("RETIRE a 7000") == "OK"
     if each(false, true) { power_loss() } else { send_sigterm() }
-    start(["--listen", "127.0.0.1:8090", "--data", "half"])
-    sign_in_operator("b")
-    expect send("b", "TASK b 1 4") == "OK 4000"
-    expect send("b", "TASK c 1 2") == "OK 7000"
-    expect send("b", "BANDWIDTH 2/8") == "OK"
-    expect send("b", "BANDWIDTH 1/5") == "OK"
-    expect send("b", "REPLACE b 1 8 0") == "OK 4000"
+    start_with(["--data", "half"])
+    ann.reconnect()
+    expect ann.send("TASK b 1 4") == "OK 4000"
+    expect ann.send("TASK c 1 2") == "OK 7000"
+    expect ann.send("BANDWIDTH 2/8") == "OK"
+    expect ann.send("BANDWIDTH 1/5") == "OK"
+    expect ann.send("REPLACE b 1 8 0") == "OK 4000"
   })
 }
 
@@ -792,20 +836,20 @@ test "an end is held to the limit, and a restart with another limit changes no a
   with_server(() => {
     send_sigterm()
     start_with_max_advance(1_000)
-    sign_in_operator("a")
-    expect send("a", "TASK a 1 10") == "OK 0"
-    expect send("a", "TASK b 1 10") == "OK 0"
-    expect send("a", "RETIRE a 90000") == "OK"
-    expect send("a", "JOB 5000 0") == "OK 5000"
-    expect send("a", "RETIRE b 6001") == "ERR far"
-    expect send("a", "REPLACE b 1 1 6001") == "ERR far"
-    expect send("a", "REPLACE b 1 10 6001") == "ERR exists"
-    expect send("a", "RETIRE b 6000") == "OK"
+    ann = sign_in(:ann)
+    expect ann.send("TASK a 1 10") == "OK 0"
+    expect ann.send("TASK b 1 10") == "OK 0"
+    expect ann.send("RETIRE a 90000") == "OK"
+    expect ann.send("JOB 5000 0") == "OK 5000"
+    expect ann.send("RETIRE b 6001") == "ERR far"
+    expect ann.send("REPLACE b 1 1 6001") == "ERR far"
+    expect ann.send("REPLACE b 1 10 6001") == "ERR exists"
+    expect ann.send("RETIRE b 6000") == "OK"
 
     scenarios.kill()
     start_with_max_advance(each(1, 1_000_000))
-    sign_in_operator("b")
-    listing = send("b", "SCHEDULE")
+    ann.reconnect()
+    listing = ann.send("SCHEDULE")
     expect listing.starts_with("OK 7\n")
     expect listing.ends_with("retired b 1 10 0 6000\nretired a 1 10 0 90000\njob 5000 0 5000")
   })
@@ -813,19 +857,19 @@ test "an end is held to the limit, and a restart with another limit changes no a
 
 test "a replacement starts at the old task's end, or later if it needs a share that's held" {
   with_server(() => {
-    sign_in_operator("a")
-    expect send("a", "TASK a 1 4") == "OK 0"
-    expect send("a", "TASK b 1 4") == "OK 0"
-    expect send("a", "RETIRE b 8000") == "OK"
-    expect send("a", "REPLACE a 4 5 2000") == "ERR overload"
-    expect send("a", "REPLACE a 1 2 2000") == "OK 2000"
-    expect send("a", "REPLACE a 1 2 2000") == "OK 2000"
-    expect send("a", "REPLACE a 3 4 3000") == "OK 8000"
+    ann = sign_in(:ann)
+    expect ann.send("TASK a 1 4") == "OK 0"
+    expect ann.send("TASK b 1 4") == "OK 0"
+    expect ann.send("RETIRE b 8000") == "OK"
+    expect ann.send("REPLACE a 4 5 2000") == "ERR overload"
+    expect ann.send("REPLACE a 1 2 2000") == "OK 2000"
+    expect ann.send("REPLACE a 1 2 2000") == "OK 2000"
+    expect ann.send("REPLACE a 3 4 3000") == "OK 8000"
 
     if each(false, true) { scenarios.kill() } else { send_sigterm() }
     start([])
-    sign_in_operator("b")
-    listing = send("b", "SCHEDULE").lines()
+    ann.reconnect()
+    listing = ann.send("SCHEDULE").lines()
     expect listing[0] == "OK 8"
       and listing.last_items(4) == [
         "task a 3 4 8000",
@@ -838,22 +882,22 @@ test "a replacement starts at the old task's end, or later if it needs a share t
 
 test "a REPLACE that's sent again with a later end is refused, and an operator corrects the end" {
   with_server(() => {
-    sign_in_node("pump")
-    sign_in_second_node("fan")
-    sign_in_operator("operator")
-    expect send("pump", "TASK a 3 4") == "OK 0"
-    expect send("pump", "REPLACE a 1 4 5000") == "OK 5000"
-    expect send("pump", "REPLACE a 1 4 50000") == "ERR exists"
-    expect send("pump", "REPLACE a 1 4 5001") == "ERR exists"
-    expect send("pump", "REPLACE a 1 4 5000") == "OK 5000"
-    expect send("pump", "REPLACE a 1 4 500") == "OK 5000"
-    expect send("fan", "REPLACE a 1 4 50000") == "ERR denied"
+    pump = sign_in(:pump)
+    fan = sign_in(:fan)
+    ann = sign_in(:ann)
+    expect pump.send("TASK a 3 4") == "OK 0"
+    expect pump.send("REPLACE a 1 4 5000") == "OK 5000"
+    expect pump.send("REPLACE a 1 4 50000") == "ERR exists"
+    expect pump.send("REPLACE a 1 4 5001") == "ERR exists"
+    expect pump.send("REPLACE a 1 4 5000") == "OK 5000"
+    expect pump.send("REPLACE a 1 4 500") == "OK 5000"
+    expect fan.send("REPLACE a 1 4 50000") == "ERR denied"
 
-    expect send("operator", "END a 5000 50000") == "ERR overload"
-    expect send("pump", "RETIRE a 0") == "OK"
-    expect send("operator", "END a 5000 50000") == "OK"
-    expect send("pump", "TASK a 1 4") == "OK 50000"
-    expect send("fan", "TASK b 1 2") == "OK 50000"
+    expect ann.send("END a 5000 50000") == "ERR overload"
+    expect pump.send("RETIRE a 0") == "OK"
+    expect ann.send("END a 5000 50000") == "OK"
+    expect pump.send("TASK a 1 4") == "OK 50000"
+    expect fan.send("TASK b 1 2") == "OK 50000"
   })
 }
 
@@ -861,24 +905,24 @@ test "a REPLACE with the task's own cost and period is answered before its end i
   with_server(() => {
     send_sigterm()
     start_with_max_advance(1_000)
-    sign_in_operator("a")
-    expect send("a", "TASK b 1 10") == "OK 0"
-    expect send("a", "JOB 5000 0") == "OK 5000"
-    expect send("a", "REPLACE b 1 10 6001") == "ERR exists"
-    expect send("a", "REPLACE b 1 10 0") == "OK 0"
-    expect send("a", "RETIRE b 1") == "OK"
+    ann = sign_in(:ann)
+    expect ann.send("TASK b 1 10") == "OK 0"
+    expect ann.send("JOB 5000 0") == "OK 5000"
+    expect ann.send("REPLACE b 1 10 6001") == "ERR exists"
+    expect ann.send("REPLACE b 1 10 0") == "OK 0"
+    expect ann.send("RETIRE b 1") == "OK"
   })
 }
 
 test "leading zeros are dropped, a name's case matters, and a bandwidth isn't reduced" {
   with_server(() => {
-    sign_in_operator("a")
-    expect send("a", "JOB 007 01") == "OK 11"
-    expect send("a", "TASK a 1 10") == "OK 0"
-    expect send("a", "TASK A 1 10") == "OK 0"
-    expect send("a", "BANDWIDTH 02/08") == "OK"
-    expect send("a", "REPLACE a 2 20 0") == "OK 0"
-    expect send("a", "SCHEDULE") == """
+    ann = sign_in(:ann)
+    expect ann.send("JOB 007 01") == "OK 11"
+    expect ann.send("TASK a 1 10") == "OK 0"
+    expect ann.send("TASK A 1 10") == "OK 0"
+    expect ann.send("BANDWIDTH 02/08") == "OK"
+    expect ann.send("REPLACE a 2 20 0") == "OK 0"
+    expect ann.send("SCHEDULE") == """
       OK 8
       bandwidth 2/8
       utilization 200000/1000000
@@ -894,33 +938,33 @@ test "leading zeros are dropped, a name's case matters, and a bandwidth isn't re
 
 test "a node whose name is changed no longer owns its tasks, and an operator has to retire them" {
   with_server(() => {
-    sign_in_node("pump")
-    expect send("pump", "TASK a 1 2") == "OK 0"
-    start(["NODE_TOKENS=mixer:{node_token}"])
-    sign_in_node("mixer")
-    sign_in_operator("operator")
-    expect send("mixer", "TASK a 1 2") == "ERR exists"
-    expect send("mixer", "RETIRE a 500") == "ERR denied"
-    expect send("mixer", "TASK b 1 2") == "ERR overload"
-    expect send("operator", "RETIRE a 500") == "OK"
-    expect send("mixer", "TASK a 1 2") == "OK 500"
+    pump = sign_in(:pump)
+    expect pump.send("TASK a 1 2") == "OK 0"
+    start(["NODE_TOKENS=mixer:{Caller.pump.token}"])
+    mixer = sign_in(:pump, "as mixer")
+    ann = sign_in(:ann)
+    expect mixer.send("TASK a 1 2") == "ERR exists"
+    expect mixer.send("RETIRE a 500") == "ERR denied"
+    expect mixer.send("TASK b 1 2") == "ERR overload"
+    expect ann.send("RETIRE a 500") == "OK"
+    expect mixer.send("TASK a 1 2") == "OK 500"
   })
 }
 
 test "the change of rate in README.md" {
   with_server(() => {
-    sign_in_node("a")
-    expect send("a", "TASK flow 100 1000") == "OK 0"
-    expect send("a", "REPLACE flow 100 500 60000") == "OK 60000"
+    pump = sign_in(:pump)
+    expect pump.send("TASK flow 100 1000") == "OK 0"
+    expect pump.send("REPLACE flow 100 500 60000") == "OK 60000"
   })
 }
 
 test "a sensor's rate can be changed again and again" {
   with_server(() => {
-    sign_in_node("a")
-    expect send("a", "TASK flow 1 10") == "OK 0"
+    pump = sign_in(:pump)
+    expect pump.send("TASK flow 1 10") == "OK 0"
     for n in 2..=20 {
-      expect send("a", "REPLACE flow {n} {10 * n} {1_000 * n}") == "OK {1_000 * n}"
+      expect pump.send("REPLACE flow {n} {10 * n} {1_000 * n}") == "OK {1_000 * n}"
     }
   })
 }
@@ -936,12 +980,12 @@ const snapshot_before_retirements =
 test "a task that was saved before there were retirements can be replaced, by its owner" {
   with_server(() => {
     write_old_folder(snapshot_before_retirements)
-    start(["--listen", "127.0.0.1:8090", "--data", "old"])
-    sign_in_second_node("fan")
-    expect send("fan", "RETIRE flow 500") == "ERR denied"
-    sign_in_node("pump")
-    expect send("pump", "TASK flow 1 2") == "OK 0"
-    expect send("pump", "REPLACE flow 3 4 500") == "OK 500"
+    start_with(["--data", "old"])
+    fan = sign_in(:fan)
+    expect fan.send("RETIRE flow 500") == "ERR denied"
+    pump = sign_in(:pump)
+    expect pump.send("TASK flow 1 2") == "OK 0"
+    expect pump.send("REPLACE flow 3 4 500") == "OK 500"
   })
 }
 
@@ -949,15 +993,15 @@ test "a task that was saved before there were retirements can be replaced, by it
 
 test "an operator's correction ends a long wait, and a refused one changes nothing" {
   with_server(() => {
-    sign_in_node("pump")
-    sign_in_operator("operator")
-    expect send("pump", "TASK flow 1 2") == "OK 0"
-    expect send("pump", "RETIRE flow 9000000") == "OK"
-    expect send("operator", "BANDWIDTH 3/4") == "ERR held 9000000"
-    expect send("operator", "END flow 9000000 9000") == "OK"
-    expect send("operator", "END flow 9000000 9000") == "ERR missing"
-    expect send("operator", "BANDWIDTH 3/4") == "ERR held 9000"
-    expect send("operator", "TASK heat 1 2") == "OK 9000"
+    pump = sign_in(:pump)
+    ann = sign_in(:ann)
+    expect pump.send("TASK flow 1 2") == "OK 0"
+    expect pump.send("RETIRE flow 9000000") == "OK"
+    expect ann.send("BANDWIDTH 3/4") == "ERR held 9000000"
+    expect ann.send("END flow 9000000 9000") == "OK"
+    expect ann.send("END flow 9000000 9000") == "ERR missing"
+    expect ann.send("BANDWIDTH 3/4") == "ERR held 9000"
+    expect ann.send("TASK heat 1 2") == "OK 9000"
     listing = """
       OK 6
       bandwidth 1/4
@@ -967,96 +1011,96 @@ test "an operator's correction ends a long wait, and a refused one changes nothi
       task heat 1 2 9000
       retired flow 1 2 0 9000
       """
-    expect send("operator", "SCHEDULE") == listing
+    expect ann.send("SCHEDULE") == listing
 
-    expect send("pump", "END flow 9000") == "ERR bad"
-    expect send("pump", "END flow 9000 8000") == "ERR denied"
-    expect send("pump", "END nope 1 0") == "ERR denied"
-    expect send("operator", "END flow 9000 -1") == "ERR bad"
-    expect send("operator", "END flow 8999 0") == "ERR missing"
-    expect send("operator", "END heat 9000 0") == "ERR missing"
-    expect send("operator", "END flow 9000 9001") == "ERR overload"
-    expect send("operator", "SCHEDULE") == listing
+    expect pump.send("END flow 9000") == "ERR bad"
+    expect pump.send("END flow 9000 8000") == "ERR denied"
+    expect pump.send("END nope 1 0") == "ERR denied"
+    expect ann.send("END flow 9000 -1") == "ERR bad"
+    expect ann.send("END flow 8999 0") == "ERR missing"
+    expect ann.send("END heat 9000 0") == "ERR missing"
+    expect ann.send("END flow 9000 9001") == "ERR overload"
+    expect ann.send("SCHEDULE") == listing
   })
 }
 
 test "a task keeps its start after a correction, until it's retired and registered again" {
   with_server(() => {
-    sign_in_node("pump")
-    sign_in_operator("operator")
-    expect send("pump", "TASK a 1 2") == "OK 0"
-    expect send("pump", "REPLACE a 3 4 70000") == "OK 70000"
-    expect send("operator", "END a 70000 7000") == "OK"
-    expect send("pump", "TASK a 3 4") == "OK 70000"
-    expect send("pump", "RETIRE a 0") == "OK"
-    expect send("pump", "TASK a 3 4") == "OK 7000"
+    pump = sign_in(:pump)
+    ann = sign_in(:ann)
+    expect pump.send("TASK a 1 2") == "OK 0"
+    expect pump.send("REPLACE a 3 4 70000") == "OK 70000"
+    expect ann.send("END a 70000 7000") == "OK"
+    expect pump.send("TASK a 3 4") == "OK 70000"
+    expect pump.send("RETIRE a 0") == "OK"
+    expect pump.send("TASK a 3 4") == "OK 7000"
   })
 }
 
 test "a task whose end is before its start holds its share until that end" {
   with_server(() => {
-    sign_in_operator("a")
-    expect send("a", "TASK a 3 4") == "OK 0"
-    expect send("a", "RETIRE a 1000") == "OK"
-    expect send("a", "TASK b 1 2") == "OK 1000"
-    expect send("a", "RETIRE b 600") == "OK"
-    expect send("a", "END a 1000 0") == "OK"
-    expect send("a", "TASK c 1 2") == "OK 600"
+    ann = sign_in(:ann)
+    expect ann.send("TASK a 3 4") == "OK 0"
+    expect ann.send("RETIRE a 1000") == "OK"
+    expect ann.send("TASK b 1 2") == "OK 1000"
+    expect ann.send("RETIRE b 600") == "OK"
+    expect ann.send("END a 1000 0") == "OK"
+    expect ann.send("TASK c 1 2") == "OK 600"
   })
 }
 
 test "an end can be corrected to after the start of its replacement, which keeps that start" {
   with_server(() => {
-    sign_in_node("pump")
-    sign_in_second_node("fan")
-    sign_in_operator("operator")
-    expect send("pump", "TASK a 1 4") == "OK 0"
-    expect send("pump", "REPLACE a 1 2 1000") == "OK 1000"
-    expect send("operator", "END a 1000 3000") == "OK"
-    expect send("pump", "TASK a 1 2") == "OK 1000"
-    expect send("pump", "REPLACE a 1 2 1000") == "OK 1000"
-    expect send("pump", "REPLACE a 1 2 3000") == "ERR exists"
-    expect send("fan", "TASK b 1 4") == "OK 3000"
+    pump = sign_in(:pump)
+    fan = sign_in(:fan)
+    ann = sign_in(:ann)
+    expect pump.send("TASK a 1 4") == "OK 0"
+    expect pump.send("REPLACE a 1 2 1000") == "OK 1000"
+    expect ann.send("END a 1000 3000") == "OK"
+    expect pump.send("TASK a 1 2") == "OK 1000"
+    expect pump.send("REPLACE a 1 2 1000") == "OK 1000"
+    expect pump.send("REPLACE a 1 2 3000") == "ERR exists"
+    expect fan.send("TASK b 1 4") == "OK 3000"
   })
 }
 
 test "a corrected task is listed after the others with its end, even after a crash" {
   with_server(() => {
-    sign_in_operator("a")
-    expect send("a", "TASK a 1 10") == "OK 0"
-    expect send("a", "TASK b 1 10") == "OK 0"
+    ann = sign_in(:ann)
+    expect ann.send("TASK a 1 10") == "OK 0"
+    expect ann.send("TASK b 1 10") == "OK 0"
     for request in ["RETIRE a 1000", "RETIRE b 2000", "END a 1000 2000", "END b 2000 2000"] {
-      expect send("a", request) == "OK"
+      expect ann.send(request) == "OK"
     }
 
     scenarios.kill()
     start([])
-    sign_in_operator("b")
-    listing = send("b", "SCHEDULE")
+    ann.reconnect()
+    listing = ann.send("SCHEDULE")
     expect listing.starts_with("OK 6\n")
     expect listing.ends_with("earliest-start 2000\nretired b 1 10 0 2000\nretired a 1 10 0 2000")
-    expect send("b", "TASK c 13 20") == "OK 2000"
+    expect ann.send("TASK c 13 20") == "OK 2000"
   })
 }
 
 test "of two retired tasks that match, the last one listed is corrected" {
   with_server(() => {
-    sign_in_operator("a")
-    expect send("a", "TASK a 1 10") == "OK 0"
-    expect send("a", "REPLACE a 1 5 5000") == "OK 5000"
-    expect send("a", "RETIRE a 5000") == "OK"
-    expect send("a", "END a 5000 0") == "OK"
+    ann = sign_in(:ann)
+    expect ann.send("TASK a 1 10") == "OK 0"
+    expect ann.send("REPLACE a 1 5 5000") == "OK 5000"
+    expect ann.send("RETIRE a 5000") == "OK"
+    expect ann.send("END a 5000 0") == "OK"
 
     send_sigterm()
     start([])
-    sign_in_operator("b")
-    listing = send("b", "SCHEDULE")
+    ann.reconnect()
+    listing = ann.send("SCHEDULE")
     expect listing.starts_with("OK 6\n")
     expect listing.ends_with("retired a 1 5 5000 0\nretired a 1 10 0 5000")
 
     // So a repeat corrects the other one.
-    expect send("b", "END a 5000 0") == "OK"
-    expect send("b", "END a 5000 0") == "ERR missing"
+    expect ann.send("END a 5000 0") == "OK"
+    expect ann.send("END a 5000 0") == "ERR missing"
   })
 }
 
@@ -1064,20 +1108,20 @@ test "only a later end is held to the limit, and a restart with another one keep
   with_server(() => {
     send_sigterm()
     start_with_max_advance(1_000)
-    sign_in_operator("a")
-    expect send("a", "TASK a 1 10") == "OK 0"
-    expect send("a", "RETIRE a 90000") == "OK"
-    expect send("a", "JOB 5000 0") == "OK 5000"
-    expect send("a", "END a 90000 90001") == "ERR far"
-    expect send("a", "END a 90000 80000") == "OK"
-    expect send("a", "END a 80000 5500") == "OK"
-    expect send("a", "END a 5500 6001") == "ERR far"
-    expect send("a", "END a 5500 6000") == "OK"
+    ann = sign_in(:ann)
+    expect ann.send("TASK a 1 10") == "OK 0"
+    expect ann.send("RETIRE a 90000") == "OK"
+    expect ann.send("JOB 5000 0") == "OK 5000"
+    expect ann.send("END a 90000 90001") == "ERR far"
+    expect ann.send("END a 90000 80000") == "OK"
+    expect ann.send("END a 80000 5500") == "OK"
+    expect ann.send("END a 5500 6001") == "ERR far"
+    expect ann.send("END a 5500 6000") == "OK"
 
     scenarios.kill()
     start_with_max_advance(each(1, 1_000_000))
-    sign_in_operator("b")
-    listing = send("b", "SCHEDULE")
+    ann.reconnect()
+    listing = ann.send("SCHEDULE")
     expect listing.starts_with("OK 6\n")
     expect listing.ends_with("retired a 1 10 0 6000\njob 5000 0 5000")
   })
@@ -1096,9 +1140,9 @@ const snapshot_before_corrections =
 test "an end that was saved before there were corrections can be corrected" {
   with_server(() => {
     write_old_folder(snapshot_before_corrections)
-    start(["--listen", "127.0.0.1:8090", "--data", "old"])
-    sign_in_operator("a")
-    expect send("a", "SCHEDULE") == """
+    start_with(["--data", "old"])
+    ann = sign_in(:ann)
+    expect ann.send("SCHEDULE") == """
       OK 7
       bandwidth 1/4
       utilization 500000/1000000
@@ -1110,11 +1154,11 @@ test "an end that was saved before there were corrections can be corrected" {
       """
 
     // The job's bandwidth wasn't saved, but its turn still counts.
-    expect send("a", "END flow 9000 0") == "OK"
-    expect send("a", "RETIRE heat 0") == "OK"
-    expect send("a", "TASK level 1 2") == "OK 0"
-    expect send("a", "END flow 0 2001") == "ERR overload"
-    expect send("a", "END flow 0 2000") == "OK"
+    expect ann.send("END flow 9000 0") == "OK"
+    expect ann.send("RETIRE heat 0") == "OK"
+    expect ann.send("TASK level 1 2") == "OK 0"
+    expect ann.send("END flow 0 2001") == "ERR overload"
+    expect ann.send("END flow 0 2000") == "OK"
   })
 }
 
@@ -1122,21 +1166,21 @@ test "an end that was saved before there were corrections can be corrected" {
 
 test "an end that's over 366 days before the last deadline is refused, unless it's 0" {
   with_server(() => {
-    sign_in_node("pump")
-    sign_in_second_node("fan")
-    sign_in_operator("operator")
-    expect send("operator", "JOB 1800000000000000 0") == "OK 1800000000000000"
-    expect send("pump", "TASK a 3 4") == "OK 0"
-    expect send("pump", "RETIRE a 180000006000000") == "ERR far"
-    expect send("pump", "REPLACE a 1 1 180000006000000") == "ERR far"
-    expect send("pump", "RETIRE a 1768377599999999") == "ERR far"
-    expect send("pump", "RETIRE a 1768377600000000") == "OK"
-    expect send("operator", "END a 1768377600000000 1768377599999999") == "ERR far"
-    expect send("operator", "END a 1768377600000000 0") == "OK"
-    expect send("operator", "END a 0 5") == "ERR far"
-    expect send("operator", "END a 0 1800000060000000") == "OK"
-    expect send("fan", "TASK b 3 4") == "OK 1800000060000000"
-    expect send("fan", "RETIRE b 0") == "OK"
+    pump = sign_in(:pump)
+    fan = sign_in(:fan)
+    ann = sign_in(:ann)
+    expect ann.send("JOB 1800000000000000 0") == "OK 1800000000000000"
+    expect pump.send("TASK a 3 4") == "OK 0"
+    expect pump.send("RETIRE a 180000006000000") == "ERR far"
+    expect pump.send("REPLACE a 1 1 180000006000000") == "ERR far"
+    expect pump.send("RETIRE a 1768377599999999") == "ERR far"
+    expect pump.send("RETIRE a 1768377600000000") == "OK"
+    expect ann.send("END a 1768377600000000 1768377599999999") == "ERR far"
+    expect ann.send("END a 1768377600000000 0") == "OK"
+    expect ann.send("END a 0 5") == "ERR far"
+    expect ann.send("END a 0 1800000060000000") == "OK"
+    expect fan.send("TASK b 3 4") == "OK 1800000060000000"
+    expect fan.send("RETIRE b 0") == "OK"
   })
 }
 
@@ -1144,23 +1188,19 @@ test "a larger limit lets an earlier end in, and a restart with another one chan
   with_server(() => {
     send_sigterm()
     start_with_max_advance(1_700_000_000_000_000)
-    sign_in_operator("a")
-    expect send("a", "JOB 1800000000000000 0") == "OK 1800000000000000"
-    expect send("a", "TASK a 1 10") == "OK 0"
-    expect send("a", "TASK b 1 10") == "OK 0"
-    expect send("a", "RETIRE a 100000000000000") == "OK"
-    expect send("a", "RETIRE b 99999999999999") == "ERR far"
+    ann = sign_in(:ann)
+    expect ann.send("JOB 1800000000000000 0") == "OK 1800000000000000"
+    expect ann.send("TASK a 1 10") == "OK 0"
+    expect ann.send("TASK b 1 10") == "OK 0"
+    expect ann.send("RETIRE a 100000000000000") == "OK"
+    expect ann.send("RETIRE b 99999999999999") == "ERR far"
 
     scenarios.kill()
-    if each(false, true) {
-      start(["--listen", "127.0.0.1:8090"])
-    } else {
-      start_with_max_advance(Int.max_value())
-    }
+    if each(false, true) { start_with([]) } else { start_with_max_advance(Int.max_value()) }
 
-    sign_in_operator("b")
-    expect send("b", "END a 100000000000000 100000000000000") == "OK"
-    listing = send("b", "SCHEDULE").lines()
+    ann.reconnect()
+    expect ann.send("END a 100000000000000 100000000000000") == "OK"
+    listing = ann.send("SCHEDULE").lines()
     expect listing[0] == "OK 7"
       and listing.last_items(3) == [
         "task b 1 10 0",
@@ -1182,12 +1222,12 @@ const snapshot_with_early_end =
 test "an end that was saved before it could be too early is kept, and can be corrected" {
   with_server(() => {
     write_old_folder(snapshot_with_early_end)
-    start(["--listen", "127.0.0.1:8090", "--data", "old"])
-    sign_in_operator("a")
-    listing = send("a", "SCHEDULE").lines()
+    start_with(["--data", "old"])
+    ann = sign_in(:ann)
+    listing = ann.send("SCHEDULE").lines()
     expect listing[0] == "OK 6" and listing.has("retired a 3 4 0 180000006000000")
-    expect send("a", "END a 180000006000000 1800000060000000") == "OK"
-    expect send("a", "TASK b 3 4") == "OK 1800000060000000"
+    expect ann.send("END a 180000006000000 1800000060000000") == "OK"
+    expect ann.send("TASK b 3 4") == "OK 1800000060000000"
   })
 }
 
@@ -1210,9 +1250,9 @@ const log_with_early_ends =
 test "so is one that was only logged, whichever request gave it" {
   with_server(() => {
     write_old_folder(log_with_early_ends, in_use: 0)
-    start(["--listen", "127.0.0.1:8090", "--data", "old", "DATA_NEW_RULES=1"])
-    sign_in_operator("a")
-    expect send("a", "SCHEDULE") == """
+    start_with(["--data", "old", "DATA_NEW_RULES=1"])
+    ann = sign_in(:ann)
+    expect ann.send("SCHEDULE") == """
       OK 8
       bandwidth 1/4
       utilization 500000/1000000
@@ -1255,14 +1295,14 @@ test "a snapshot or a log that has every kind of request opens as it was confirm
   with_server(() => {
     if each(false, true) {
       write_old_folder(log_of_every_request, in_use: 0)
-      start(["--listen", "127.0.0.1:8090", "--data", "old", "DATA_NEW_RULES=1"])
+      start_with(["--data", "old", "DATA_NEW_RULES=1"])
     } else {
       write_old_folder(snapshot_of_every_request)
-      start(["--listen", "127.0.0.1:8090", "--data", "old"])
+      start_with(["--data", "old"])
     }
 
-    sign_in_operator("operator")
-    expect send("operator", "SCHEDULE") == """
+    ann = sign_in(:ann)
+    expect ann.send("SCHEDULE") == """
       OK 8
       bandwidth 1/10
       utilization 800000/1000000
@@ -1273,8 +1313,8 @@ test "a snapshot or a log that has every kind of request opens as it was confirm
       retired b 1 10 300 700
       job 100 50 300
       """
-    sign_in_second_node("fan")
-    expect send("fan", "TASK c 1 10") == "OK 700"
+    fan = sign_in(:fan)
+    expect fan.send("TASK c 1 10") == "OK 700"
   })
 }
 
@@ -1290,9 +1330,9 @@ test "however an end is given, its share is passed on from that end only if it's
     end = max(0, each(now >> end_shift, earliest - 1, earliest))
     send_sigterm()
     start_with_max_advance(limit)
-    sign_in_operator("a")
-    expect send("a", "JOB {now} 0") == "OK {now}"
-    expect send("a", "TASK a 3 4") == "OK 0"
+    ann = sign_in(:ann)
+    expect ann.send("JOB {now} 0") == "OK {now}"
+    expect ann.send("TASK a 3 4") == "OK 0"
 
     // If the end is refused, the task ends now. Otherwise the last request has no effect.
     requests: List<Text> = match each(WayToEnd.all) {
@@ -1306,9 +1346,9 @@ test "however an end is given, its share is passed on from that end only if it's
       ]
     }
 
-    for request in requests { _ = send("a", request) }
+    for request in requests { _ = ann.send(request) }
 
-    expect send("a", "TASK b 3 4")
+    expect ann.send("TASK b 3 4")
       == if end == 0 or end >= earliest { "OK {end}" } else { "OK {now}" }
   })
 }
@@ -1316,9 +1356,9 @@ test "however an end is given, its share is passed on from that end only if it's
 // ## A node's connections
 
 // Returns a new connection, and the reply to its sign-in.
-fn try_to_sign_in(role: Str, token: Str) -> (net.Conn, Text) {
-  :ok(socket) = Net.connect("127.0.0.1", 8090) else panic("the server is listening")
-  expect Net.write(socket, "AUTH {role} {token}\n") is :sent
+fn try_to_sign_in(caller: Caller) -> (net.Conn, Text) {
+  :ok(socket) = Net.connect(host, scenarios.port) else panic("the server is listening")
+  expect Net.write(socket, "{caller.sign_in_line()}\n") is :sent
   reply = read_reply(socket).trim_end()
   (socket, reply)
 }
@@ -1332,7 +1372,7 @@ fn is_served(socket: net.Conn) -> Bool {
 fn sign_in_until_refused() -> List<net.Conn> {
   var sockets = List<net.Conn>()
   loop {
-    (socket, reply) = try_to_sign_in("node", node_token)
+    (socket, reply) = try_to_sign_in(:pump)
     if reply == "ERR busy" { return sockets }
     expect reply == "OK" and sockets.size < 16
     sockets.push(socket)
@@ -1390,8 +1430,7 @@ test "a node has 16 connections, and gets one back within a second for each that
     }
 
     expect open.size == 16 and open.all(socket => is_served(socket))
-    sign_in_second_node("fan")
-    sign_in_operator("ann")
+    for caller in [Caller.fan, Caller.ann] { _ = sign_in(caller) }
   })
 }
 
@@ -1413,7 +1452,7 @@ test "a connection counts for as long as it waits for the disk, or its node does
 
 test "a node that has stopped sending still gets its replies from a slow disk" {
   with_server(() => {
-    (socket, _) = try_to_sign_in("node", node_token)
+    (socket, _) = try_to_sign_in(:pump)
     set_disk_fault(:slow(1s))
     expect Net.write(socket, "JOB 0 1\nJOB 0 1\n") is :sent
     Net.shutdown(socket)
@@ -1432,15 +1471,10 @@ test "a connection that's closed for its silence stops counting" {
 }
 
 test "of sign-ins that race, each node gets 16, and an operator with a node's name gets them all" {
-  with_token_list("OPERATOR_TOKENS", "pump:{operator_token}", () => {
-    start(["--listen", "127.0.0.1:8090", "NODE_TOKENS=pump:{node_token},fan:{second_node_token}"])
-    clients: [(Str, Str)] = [
-      ("node", node_token),
-      ("node", second_node_token),
-      ("operator", operator_token),
-    ]
-    tries = simulate(only: [], () => tasks.map(clients, ((role, token)) => {
-      tasks.map_index(18, _ => try_to_sign_in(role, token))
+  with_token_list("OPERATOR_TOKENS", "pump:{Caller.ann.token}", () => {
+    start_with(["NODE_TOKENS={Caller.pump.pair()},{Caller.fan.pair()}"])
+    tries = simulate(only: [], () => tasks.map(Caller.all, caller => {
+      tasks.map_index(18, _ => try_to_sign_in(caller))
     }))
 
     expect tries.map(all => all.count(one => one.1 == "OK")) == [16, 16, 18]
@@ -1596,28 +1630,27 @@ fn restart_after(stop: Stop) {
   }
 
   if stop is :deploy { scenarios.start_build(1 + Sim.below(2), []) } else { start([]) }
-  scenarios.close("a")
-  sign_in_operator("a")
 }
 
 test "the server agrees with the model through any mix of requests and restarts" (
   actions: Actions,
 ) {
   with_server(() => {
-    sign_in_operator("a")
+    ann = sign_in(:ann)
     var model = Model {}
     for at, action in actions {
       match action {
         :requests => {
           for i in 0..3 {
             step = random_step("t{at}-{i}")
-            expect send("a", step.line()) == model.reply(step)
+            expect ann.send(step.line()) == model.reply(step)
           }
         }
         :restart(stop) => {
-          listing = send("a", "SCHEDULE")
+          listing = ann.send("SCHEDULE")
           restart_after(stop)
-          expect send("a", "SCHEDULE") == listing
+          ann.reconnect()
+          expect ann.send("SCHEDULE") == listing
         }
       }
     }
@@ -1625,12 +1658,12 @@ test "the server agrees with the model through any mix of requests and restarts"
 }
 
 fn make_random_calls(client: Str) -> List<Call<Step, Text>> {
-  sign_in_operator(client)
+  connection = sign_in(:ann, client)
   var calls = List<Call<Step, Text>>()
   for i in 0..3 {
     step = random_step("{client}-{i}")
     pace = Timing { gaps: [0s, 1ms, 150ms] }
-    calls.push(concurrency_check.call(step, pace, request => send(client, request.line())))
+    calls.push(concurrency_check.call(step, pace, request => connection.send(request.line())))
   }
 
   calls
@@ -1649,11 +1682,15 @@ test "clients that act at once get replies that some order of their requests exp
   })
 }
 
+// Sends each request on its connection, all at once, and returns the replies.
+fn race(requests: [(Connection, Text)]) -> List<Text> {
+  simulate(only: [], () => tasks.map(requests, ((connection, request)) => connection.send(request)))
+}
+
 test "of two tasks and a new bandwidth that race for the same room, only one gets it" {
   with_server(() => {
     requests = ["TASK flow 3 4", "TASK heat 3 4", "BANDWIDTH 1/1"]
-    for request in requests { sign_in_operator(request) }
-    replies = simulate(only: [], () => tasks.map(requests, request => send(request, request)))
+    replies = race(requests.map(request => (sign_in(:ann, request), copy request)))
     expect replies.count(reply => reply.starts_with("OK")) == 1
     expect replies.count(reply => reply == "ERR overload") == 2
   })
@@ -1661,61 +1698,53 @@ test "of two tasks and a new bandwidth that race for the same room, only one get
 
 test "of two nodes that race for the same task, only one is confirmed" {
   with_server(() => {
-    sign_in_node("pump")
-    sign_in_second_node("valve")
-    replies =
-      simulate(only: [], () => tasks.map(["pump", "valve"], node => send(node, "TASK flow 1 4")))
+    replies = race([(sign_in(:pump), "TASK flow 1 4"), (sign_in(:fan), "TASK flow 1 4")])
     expect replies.sorted() == ["ERR exists", "OK 0"]
   })
 }
 
 test "of a node's connections that race for a name, only those with the same task are confirmed" {
   with_server(() => {
-    requests = [("a", "TASK flow 1 2"), ("b", "TASK flow 1 2"), ("c", "TASK flow 1 4")]
-    for (client, _) in requests { sign_in_node(client) }
-    replies =
-      simulate(only: [], () => tasks.map(requests, ((client, request)) => send(client, request)))
+    replies = race([
+      (sign_in(:pump, "a"), "TASK flow 1 2"),
+      (sign_in(:pump, "b"), "TASK flow 1 2"),
+      (sign_in(:pump, "c"), "TASK flow 1 4"),
+    ])
     expect replies == ["OK 0", "OK 0", "ERR exists"]
       or replies == ["ERR exists", "ERR exists", "OK 0"]
-    sign_in_operator("reader")
-    expect send("reader", "SCHEDULE").lines().count(line => line.starts_with("task")) == 1
+    ann = sign_in(:ann)
+    expect ann.send("SCHEDULE").lines().count(line => line.starts_with("task")) == 1
   })
 }
 
 test "a task that races with a replacement never gets the share that's being replaced" {
   with_server(() => {
-    sign_in_node("pump")
-    sign_in_second_node("fan")
-    expect send("pump", "TASK flow 3 4") == "OK 0"
-    requests = [("pump", "REPLACE flow 6 8 500"), ("fan", "TASK heat 3 4")]
-    replies =
-      simulate(only: [], () => tasks.map(requests, ((client, request)) => send(client, request)))
+    pump = sign_in(:pump)
+    fan = sign_in(:fan)
+    expect pump.send("TASK flow 3 4") == "OK 0"
+    replies = race([(pump, "REPLACE flow 6 8 500"), (fan, "TASK heat 3 4")])
     expect replies == ["OK 500", "ERR overload"]
   })
 }
 
 test "of a node and an operator that race to retire a task, only one does" {
   with_server(() => {
-    sign_in_node("pump")
-    sign_in_operator("ann")
-    expect send("pump", "TASK flow 3 4") == "OK 0"
-    requests = [("pump", "RETIRE flow 500"), ("ann", "RETIRE flow 900")]
-    replies =
-      simulate(only: [], () => tasks.map(requests, ((client, request)) => send(client, request)))
+    pump = sign_in(:pump)
+    ann = sign_in(:ann)
+    expect pump.send("TASK flow 3 4") == "OK 0"
+    replies = race([(pump, "RETIRE flow 500"), (ann, "RETIRE flow 900")])
     expect replies.sorted() == ["ERR missing", "OK"]
-    expect send("pump", "TASK flow 3 4") == if replies[0] == "OK" { "OK 500" } else { "OK 900" }
+    expect pump.send("TASK flow 3 4") == if replies[0] == "OK" { "OK 500" } else { "OK 900" }
   })
 }
 
 test "a task that races with a later end either waits for it or has it refused" {
   with_server(() => {
-    sign_in_node("pump")
-    sign_in_operator("ann")
-    expect send("pump", "TASK flow 3 4") == "OK 0"
-    expect send("pump", "RETIRE flow 500") == "OK"
-    requests = [("pump", "TASK heat 3 4"), ("ann", "END flow 500 900")]
-    replies =
-      simulate(only: [], () => tasks.map(requests, ((client, request)) => send(client, request)))
+    pump = sign_in(:pump)
+    ann = sign_in(:ann)
+    expect pump.send("TASK flow 3 4") == "OK 0"
+    expect pump.send("RETIRE flow 500") == "OK"
+    replies = race([(pump, "TASK heat 3 4"), (ann, "END flow 500 900")])
     expect replies == ["OK 900", "OK"] or replies == ["OK 500", "ERR overload"]
   })
 }
@@ -1728,13 +1757,12 @@ test "whatever fails, a confirmed request is kept, and one that was turned down 
       ("TASK flow 1 2", "OK 0", "task flow 1 2 0"),
       ("BANDWIDTH 1/3", "OK", "bandwidth 1/3"),
     )
-    sign_in_operator("writer")
-    expect send("writer", "JOB 0 1") == "OK 4"
-    before = send("writer", "SCHEDULE")
-    reply = simulate(() => send("writer", request))
+    ann = sign_in(:ann)
+    expect ann.send("JOB 0 1") == "OK 4"
+    before = ann.send("SCHEDULE")
+    reply = simulate(() => ann.send(request))
 
-    sign_in_operator("reader")
-    after = send("reader", "SCHEDULE")
+    after = sign_in(:ann, "reader").send("SCHEDULE")
     was_kept = after.lines().has(change) and after.lines().has("job 0 1 4")
     match reply {
       "ERR down" => expect after == before
@@ -1754,13 +1782,12 @@ test "whatever fails, a retirement or a replacement is kept whole or not at all"
         "earliest-start 70\ntask flow 3 4 70\nretired flow 1 2 0 70",
       ),
     )
-    sign_in_operator("writer")
-    expect send("writer", "TASK flow 1 2") == "OK 0"
-    before = send("writer", "SCHEDULE")
-    reply = simulate(() => send("writer", request))
+    ann = sign_in(:ann)
+    expect ann.send("TASK flow 1 2") == "OK 0"
+    before = ann.send("SCHEDULE")
+    reply = simulate(() => ann.send(request))
 
-    sign_in_operator("reader")
-    after = send("reader", "SCHEDULE")
+    after = sign_in(:ann, "reader").send("SCHEDULE")
     match reply {
       "ERR down" => expect after == before
       "UNSURE" | "" => expect after.ends_with(lines) or after == before
@@ -1772,15 +1799,14 @@ test "whatever fails, a retirement or a replacement is kept whole or not at all"
 test "whatever fails, a confirmed correction is kept, and no task is lost" {
   with_server(() => {
     end = each(7, 700)
-    sign_in_operator("writer")
-    expect send("writer", "TASK flow 1 2") == "OK 0"
-    expect send("writer", "RETIRE flow 70") == "OK"
-    before = send("writer", "SCHEDULE")
+    ann = sign_in(:ann)
+    expect ann.send("TASK flow 1 2") == "OK 0"
+    expect ann.send("RETIRE flow 70") == "OK"
+    before = ann.send("SCHEDULE")
     corrected = before.replace(" 70", " {end}")
-    reply = simulate(() => send("writer", "END flow 70 {end}"))
+    reply = simulate(() => ann.send("END flow 70 {end}"))
 
-    sign_in_operator("reader")
-    after = send("reader", "SCHEDULE")
+    after = sign_in(:ann, "reader").send("SCHEDULE")
     match reply {
       "ERR down" => expect after == before
       "UNSURE" | "" => expect after == corrected or after == before
@@ -1791,30 +1817,29 @@ test "whatever fails, a confirmed correction is kept, and no task is lost" {
 
 test "whatever fails while a snapshot is saved or loaded, the schedule stays the same" {
   with_server(() => {
-    sign_in_operator("a")
-    expect send("a", "TASK flow 1 3") == "OK 0"
-    expect send("a", "JOB 3 1") == "OK 7"
-    expect send("a", "BANDWIDTH 1/5") == "OK"
-    expect send("a", "TASK heat 45 100") == "OK 7"
-    expect send("a", "JOB 0 2") == "OK 17"
-    expect send("a", "REPLACE flow 1 4 30") == "OK 30"
-    listing = send("a", "SCHEDULE")
+    ann = sign_in(:ann)
+    expect ann.send("TASK flow 1 3") == "OK 0"
+    expect ann.send("JOB 3 1") == "OK 7"
+    expect ann.send("BANDWIDTH 1/5") == "OK"
+    expect ann.send("TASK heat 45 100") == "OK 7"
+    expect ann.send("JOB 0 2") == "OK 17"
+    expect ann.send("REPLACE flow 1 4 30") == "OK 30"
+    listing = ann.send("SCHEDULE")
     simulate(() => {
       send_sigterm()
       start([])
     })
 
-    sign_in_operator("b")
-    expect send("b", "SCHEDULE") == listing
+    expect sign_in(:ann, "reader").send("SCHEDULE") == listing
   })
 }
 
 test "a shutdown answers a job that is being saved" {
   with_server(() => {
-    sign_in_node("a")
+    pump = sign_in(:pump)
     set_disk_fault(:slow(1s))
     (reply, _) = tasks.all(
-      () => send("a", "JOB 0 1"),
+      () => pump.send("JOB 0 1"),
       () => {
         scenarios.wait(100ms)
         send_sigterm()

@@ -67,12 +67,11 @@ test "a task can be registered again, but not changed" {
 }
 
 test "a task that was saved with no owner goes to the first client that repeats it" {
-  valve = Client { role: :node, name: "valve" }
   var schedule = with_bandwidth(1, 4)
   schedule.restore(:task(Task { name: "flow", cost: 3, period: 4, start: 7 }))
-  expect schedule.register("flow", 2, 4, valve) fails :exists
+  expect schedule.register("flow", 2, 4, fan) fails :exists
   expect schedule.register("flow", 3, 4, pump) == 7
-  expect schedule.register("flow", 3, 4, valve) fails :exists
+  expect schedule.register("flow", 3, 4, fan) fails :exists
   expect schedule.register("flow", 3, 4, pump) == 7
   expect schedule.registered.tasks
     == [Task { name: "flow", cost: 3, period: 4, start: 7, owner: pump }]
