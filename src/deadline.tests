@@ -9,7 +9,7 @@ test "a deadline is rounded up, but only if it isn't whole" {
   expect after(100, 0, share(3, 10)) == 100
 }
 
-test "the largest numbers are exact" {
+test "a deadline is exact for the largest numbers" {
   expect after(0, latest, share(latest, latest)) == latest
   expect after(0, latest - 1, share(latest - 1, latest)) == latest
   expect after(0, 1, share(latest - 1, latest)) == 2

@@ -193,13 +193,16 @@ fn Model.run(edit self, command: Command) -> Outcome {
   }
 }
 
-test "every command ends as it does in the model" (steps: List<Step>) {
+fn expect_model_agrees(steps: [Step], reloads_each_time: Bool = false) {
   var schedule = new_schedule(), model = Model {}
   for step in steps {
     command = step.command(schedule)
     expect outcome_of(edit schedule, command) == model.run(command)
+    if reloads_each_time { schedule = schedule.reloaded(units.whole_processor) }
   }
 }
+
+test "every command ends as it does in the model" (steps: List<Step>) { expect_model_agrees(steps) }
 
 // Most histories have few retired tasks, and few shares that have been passed on.
 fn after_a_handover(end: End, steps: [Step]) -> List<Step> {
@@ -212,21 +215,15 @@ fn after_a_handover(end: End, steps: [Step]) -> List<Step> {
   opening + steps
 }
 
-test "so does every command after a share has been passed on" (end: End, steps: List<Step>) {
-  var schedule = new_schedule(), model = Model {}
-  for step in after_a_handover(end, steps) {
-    command = step.command(schedule)
-    expect outcome_of(edit schedule, command) == model.run(command)
-  }
+test "after a share has been passed on, every command ends as it does in the model" (
+  end: End,
+  steps: List<Step>,
+) {
+  expect_model_agrees(after_a_handover(end, steps))
 }
 
 test "loading a snapshot after each command changes no answer" (steps: List<Step>) {
-  var schedule = new_schedule(), model = Model {}
-  for step in steps {
-    command = step.command(schedule)
-    expect outcome_of(edit schedule, command) == model.run(command)
-    schedule = schedule.reloaded(Bandwidth { numerator: 1, denominator: 1 })
-  }
+  expect_model_agrees(steps, reloads_each_time: true)
 }
 
 test "a replacement that was confirmed can be repeated under any limit, and that changes nothing" (
@@ -329,7 +326,7 @@ test "nothing that was admitted misses its deadline" (steps: List<Step>) {
   expect meets_every_deadline(admitted_work(steps))
 }
 
-test "nor does anything after a share has been passed on" (end: End, steps: List<Step>) {
+test "after a share has been passed on, nothing misses its deadline" (end: End, steps: List<Step>) {
   expect meets_every_deadline(admitted_work(after_a_handover(end, steps)))
 }
 

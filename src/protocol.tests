@@ -82,7 +82,7 @@ test "a request with a wrong argument is bad" {
   expect parse(line, pump, limit) fails :bad
 }
 
-test "any other line is unknown" {
+test "a line that doesn't begin with a request's name is unknown" {
   expect parse(each("", "job 1 2", "GET / HTTP/1.1"), pump, limit) fails :unknown
   expect parse([0xff], pump, limit) fails :unknown
 }

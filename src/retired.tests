@@ -10,7 +10,7 @@ test "retired tasks are in order of end, and then of retirement" {
   expect retirements.latest_end() == 9
 }
 
-test "at 1,001 the first in that order is forgotten, even if it's the newest" {
+test "at 1,001 retired tasks, the first to end is forgotten, even if it's the newest" {
   var retirements = Retirements()
   for n in 0..1_000 { retirements.retire("t{n}", 100 + n / 2) }
   expect retirements.forgotten_end == 0

@@ -44,7 +44,7 @@ test "jobs that cost nothing can step across a quiet spell that's longer than th
   expect schedule.admit_job(3_500, 1, 1_000) == 3_504
 }
 
-test "the limit applies to the rounded deadline" {
+test "the limit on a job's advance applies to the rounded deadline" {
   var schedule = with_bandwidth(2, 3)
   expect schedule.admit_job(0, 1, 1) fails :far
   expect schedule.admit_job(0, 1, 2) == 2

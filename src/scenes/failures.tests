@@ -1,7 +1,7 @@
 // Full and failing disks, crashes, power failures and shutdowns.
 import tasks
 import server/scenarios { send_sigterm, set_disk_fault, start }
-import /src/main { sign_in, with_server }
+import /src/main { Connection, sign_in, with_server }
 
 with scenarios
 
@@ -30,7 +30,25 @@ test "a failed sync is answered with UNSURE, and the requests behind it aren't r
   })
 }
 
-// This runs many times, with a crash, a power loss, a full disk or a failed sync at each write.
+// Sends the request in many runs, with a crash, a power loss, a full disk or a failed sync at each
+// write. `is_kept` says whether a listing shows the whole of its change.
+fn expect_all_or_nothing(
+  ann: Connection,
+  request: Str,
+  confirmation: Str,
+  is_kept: fn(Str) -> Bool,
+) {
+  before = ann.send("SCHEDULE")
+  reply = simulate(() => ann.send(request))
+
+  after = sign_in(:ann, "reader").send("SCHEDULE")
+  match reply {
+    "ERR down" => expect after == before
+    "UNSURE" | "" => expect is_kept(after) or after == before
+    else => expect reply == confirmation and is_kept(after)
+  }
+}
+
 test "whatever fails, a confirmed request is kept, and one that was turned down leaves no trace" {
   with_server(() => {
     (request, confirmation, change) = each(
@@ -40,16 +58,9 @@ test "whatever fails, a confirmed request is kept, and one that was turned down 
     )
     ann = sign_in(:ann)
     expect ann.send("JOB 0 1") == "OK 4"
-    before = ann.send("SCHEDULE")
-    reply = simulate(() => ann.send(request))
-
-    after = sign_in(:ann, "reader").send("SCHEDULE")
-    was_kept = after.lines().has(change) and after.lines().has("job 0 1 4")
-    match reply {
-      "ERR down" => expect after == before
-      "UNSURE" | "" => expect was_kept or after == before
-      else => expect reply == confirmation and was_kept
-    }
+    expect_all_or_nothing(ann, request, confirmation, listing => {
+      listing.lines().has(change) and listing.lines().has("job 0 1 4")
+    })
   })
 }
 
@@ -65,15 +76,7 @@ test "whatever fails, a retirement or a replacement is kept whole or not at all"
     )
     ann = sign_in(:ann)
     expect ann.send("TASK flow 1 2") == "OK 0"
-    before = ann.send("SCHEDULE")
-    reply = simulate(() => ann.send(request))
-
-    after = sign_in(:ann, "reader").send("SCHEDULE")
-    match reply {
-      "ERR down" => expect after == before
-      "UNSURE" | "" => expect after.ends_with(lines) or after == before
-      else => expect reply == confirmation and after.ends_with(lines)
-    }
+    expect_all_or_nothing(ann, request, confirmation, listing => listing.ends_with(lines))
   })
 }
 
@@ -83,16 +86,8 @@ test "whatever fails, a confirmed correction is kept, and no task is lost" {
     ann = sign_in(:ann)
     expect ann.send("TASK flow 1 2") == "OK 0"
     expect ann.send("RETIRE flow 70") == "OK"
-    before = ann.send("SCHEDULE")
-    corrected = before.replace(" 70", " {end}")
-    reply = simulate(() => ann.send("END flow 70 {end}"))
-
-    after = sign_in(:ann, "reader").send("SCHEDULE")
-    match reply {
-      "ERR down" => expect after == before
-      "UNSURE" | "" => expect after == corrected or after == before
-      else => expect reply == "OK" and after == corrected
-    }
+    corrected = ann.send("SCHEDULE").replace(" 70", " {end}")
+    expect_all_or_nothing(ann, "END flow 70 {end}", "OK", listing => listing == corrected)
   })
 }
 

@@ -15,7 +15,7 @@ fn write_old_folder(hex: Str, in_use: Int = 1) {
 
 // What a build that saved no old bandwidths left after SIGTERM. It began with 1/2, and was sent
 // `JOB 0 500`, `BANDWIDTH 1/4` and the operator's `TASK a 1 10`.
-const old_snapshot =
+const snapshot_before_old_bandwidths =
   "0a0a0a0a0a0a0a0a0a0a0a0a0a0a0a0a0a0a0a0a0a0a0a0a0a0a0a0a0a0a0a0a0a0a0a0a0a0a0a0a0a"
     + "0a0a0a0a0a0a313732303431303635202332203136310a0a34393931323335303820302052c38c6c82"
     + "4e4a4cad010419e80319e803c1247c85df30f461b3b964dbcdde416119e80382df30e63d43616e6ec0"
@@ -23,7 +23,7 @@ const old_snapshot =
 
 test "data with no old bandwidth opens as it was confirmed, and new tasks still wait" {
   with_server(() => {
-    write_old_folder(old_snapshot)
+    write_old_folder(snapshot_before_old_bandwidths)
     for task in ["b", "c"] {
       start_with(["--data", "old"])
       ann = sign_in(:ann, task)
@@ -113,7 +113,7 @@ test "an end that was saved before it could be too early is kept, and can be cor
   })
 }
 
-// What that build left when it was killed. It was sent the same, and then `TASK b 1 4`,
+// What the same build left when it was killed. It was sent those too, and then `TASK b 1 4`,
 // `REPLACE b 1 2 5000`, `END b 5000 4000` and `REPLACE b 1 2 1800000000000000`, which it confirmed,
 // and `RETIRE b 1831622400000001`, which it refused.
 const log_with_early_ends =
@@ -129,7 +129,7 @@ const log_with_early_ends =
     + "0a393737313834363238203336392046c437f382df30e63d43616e6ec029151d0040eba9c21c41621e"
     + "01c083d2d981060a"
 
-test "so is one that was only logged, whichever request gave it" {
+test "an end that was only logged before it could be too early is kept, whichever request gave it" {
   with_server(() => {
     write_old_folder(log_with_early_ends, in_use: 0)
     start_with(["--data", "old", "DATA_NEW_RULES=1"])

@@ -156,7 +156,7 @@ test "a REPLACE with the task's own cost and period is answered before its end i
   })
 }
 
-test "the change of rate in README.md" {
+test "a sensor's rate is doubled from its old task's end, as in README.md" {
   with_server(() => {
     pump = sign_in(:pump)
     expect pump.send("TASK flow 100 1000") == "OK 0"

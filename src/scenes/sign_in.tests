@@ -117,7 +117,7 @@ test "no token is logged or saved, even one that's sent in the wrong place" {
     ann = sign_in(:ann)
     expect ann.send("JOB 0 1") == "OK 4"
     expect ann.send("JOB {Caller.ann.token}") == "ERR bad"
-    expect ann.send("{Caller.ann.token}") == "ERR unknown"
+    expect ann.send(Caller.ann.token) == "ERR unknown"
     send_sigterm()
     for token in [Caller.pump.token, Caller.ann.token] {
       expect since.places_reached(token) == [] and scenarios.count_writes_containing(token) == 0

@@ -18,7 +18,8 @@ test "a token that both roles have stops the start" {
   without_server(variables, () => { _ = expect_no_start("", "also in OPERATOR_TOKENS") })
 }
 
-// Starts the server with these tokens in the named list, and a good one in the other.
+// Runs the scene with these tokens in the named list, and a good one in the other. The server isn't
+// started.
 pub fn with_token_list(list: Str, tokens: Str, scene: fn()) {
   other = if list == "NODE_TOKENS" { "OPERATOR_TOKENS" } else { "NODE_TOKENS" }
   without_server(["{list}={tokens}", "{other}=pump:token-in-the-other-list"], scene)
@@ -117,7 +118,5 @@ test "wherever a token is in a list, and however it's written, it needs 16 bytes
 
 test "a node and an operator may share a name" {
   list = each("NODE_TOKENS", "OPERATOR_TOKENS")
-  with_token_list(list, "{Caller.pump.pair()}", () => {
-    _ = sign_in_each(list, [Caller.pump.token])
-  })
+  with_token_list(list, Caller.pump.pair(), () => { _ = sign_in_each(list, [Caller.pump.token]) })
 }
