@@ -2,7 +2,7 @@
 """Fills the built server with clients, and checks what becomes of one more."""
 import time
 
-from harness import MAX_FILES, Client, limit_files, start_server, token
+from harness import MAX_FILES, Client, Server, limit_files, token
 
 
 def fill_server():
@@ -30,8 +30,7 @@ def sign_in_once_there_is_room():
     raise AssertionError("a client left, but no room was made")
 
 
-server = start_server(preexec_fn=limit_files)
-try:
+with Server(preexec_fn=limit_files):
     clients = fill_server()
 
     # One more is told so, its connection closes, and its job isn't run.
@@ -46,6 +45,3 @@ try:
 
     clients[0].close()
     assert sign_in_once_there_is_room().ask("JOB 0 1") == f"OK {10 * (len(clients) + 1)}"
-finally:
-    server.kill()
-    server.wait()

@@ -1,21 +1,14 @@
 #!/usr/bin/env python3
 """Moves an end past the starts of a full quota of tasks, as many retired ones as are remembered,
 and as many jobs as are kept. All have different times, and the tasks have the largest periods."""
-import time
-
-from harness import Client, start_server
-
-MAX_TASKS = 10_000
-REMEMBERED = 1_000
-LARGEST = 2**63 - 1
+from harness import LARGEST, MAX_JOBS, MAX_RETIRED, MAX_TASKS, Client, Server, timed
 
 
 def period(n):
     return LARGEST - n
 
 
-server = start_server("--initial-bandwidth", "1/4")
-try:
+with Server("--initial-bandwidth", "1/4") as server:
     operator = Client("operator")
     assert operator.ask("TASK half 1 2") == "OK 0"
     assert operator.ask("RETIRE half 1") == "OK"
@@ -25,27 +18,21 @@ try:
         assert operator.ask(f"TASK {n:064} 0 1") == "OK 0"
         assert operator.ask(f"REPLACE {n:064} 1 {period(n)} {10 * n}") == f"OK {10 * n}"
         assert operator.ask(f"END {n:064} {10 * n} 0") == "OK"
-    for n in range(1, REMEMBERED - 1):
-        end = 10 * (n + REMEMBERED) + 5
+    for n in range(1, MAX_RETIRED - 1):
+        end = 10 * (n + MAX_RETIRED) + 5
         assert operator.ask(f"REPLACE {n:064} 2 {period(n)} {end}") == f"OK {end}"
 
     # This one is the first whose share leaves no room for `half`.
     assert operator.ask("TASK last 0 1") == "OK 0"
     assert operator.ask("REPLACE last 1 4 200000") == "OK 200000"
-    for n in range(REMEMBERED):
+    for n in range(MAX_JOBS):
         assert operator.ask(f"JOB {100 * n + 3} 1") == f"OK {100 * n + 7}"
 
     for end, reply in [(200_001, "ERR overload"), (200_000, "OK")]:
-        began = time.monotonic()
-        assert operator.ask(f"END half 1 {end}") == reply
-        print(f"a correction that gets {reply}: {time.monotonic() - began:.2f} s", flush=True)
+        with timed(f"a correction that gets {reply}"):
+            assert operator.ask(f"END half 1 {end}") == reply
 
     schedule = operator.schedule()
-    assert len(schedule) == 4 + MAX_TASKS + 2 * REMEMBERED
-    server.kill()
-    server.wait()
-    server = start_server()
+    assert len(schedule) == 4 + MAX_TASKS + MAX_RETIRED + MAX_JOBS
+    server.restart_from_log()
     assert Client("operator").schedule() == schedule
-finally:
-    server.kill()
-    server.wait()

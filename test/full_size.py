@@ -1,18 +1,14 @@
 #!/usr/bin/env python3
 """Fills the built server to its quotas with the largest numbers, from many clients at once."""
-import time
 from concurrent.futures import ThreadPoolExecutor
 from fractions import Fraction
 from math import ceil
 
-from harness import Client, start_server
+from harness import FIRST, LARGEST, MAX_JOBS, MAX_TASKS, Client, Server, timed
 
 CLIENTS = 100
-MAX_TASKS = 10_000
-LARGEST = 2**63 - 1
 
-# Each task costs 1 and has a period of n (n + 1), so together they use exactly 1/FIRST - 1/LAST.
-FIRST = 3_000_000_000
+# Together, the tasks use exactly 1/FIRST - 1/LAST.
 LAST = FIRST + MAX_TASKS
 ROOM = 1 - Fraction(1, FIRST) + Fraction(1, LAST)
 
@@ -62,31 +58,20 @@ def check_reports(expected):
     assert all(on_every_client("operator", lambda _, client: client.schedule() == expected))
 
 
-def timed(name, work):
-    began = time.monotonic()
-    result = work()
-    print(f"{name}: {time.monotonic() - began:.2f} s")
-    return result
-
-
 # The restarts below have the default limit, which would refuse these jobs if they were new.
-server = start_server("--max-advance", str(LARGEST))
-try:
-    timed("tasks", check_tasks)
-    timed("jobs", check_jobs)
-    schedule = timed("one report", Client("operator").schedule)
-    assert len(schedule) == 4 + MAX_TASKS + 1_000
-    timed("many reports", lambda: check_reports(schedule))
+with Server("--max-advance", str(LARGEST)) as server:
+    with timed("tasks"):
+        check_tasks()
+    with timed("jobs"):
+        check_jobs()
+    with timed("one report"):
+        schedule = Client("operator").schedule()
+    assert len(schedule) == 4 + MAX_TASKS + MAX_JOBS
+    with timed("many reports"):
+        check_reports(schedule)
 
-    server.kill()
-    server.wait()
-    server = timed("start from the log", start_server)
+    server.restart_from_log()
     assert Client("operator").schedule() == schedule
 
-    server.terminate()
-    assert server.wait(30) == 0
-    server = timed("start from a snapshot", start_server)
+    server.restart_from_snapshot()
     assert Client("operator").schedule() == schedule
-finally:
-    server.kill()
-    server.wait()

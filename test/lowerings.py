@@ -2,20 +2,14 @@
 """Gives each task of a full quota a lowering of its own, which it fits beside exactly."""
 from fractions import Fraction
 
-from harness import Client, start_server
-
-MAX_TASKS = 10_000
-
-# Each task costs 1 and has a period of n (n + 1), so the first k use 1/FIRST - 1/(FIRST + k).
-FIRST = 3_000_000_000
+from harness import FIRST, MAX_TASKS, Client, Server
 
 
 def room_beside(count):
     return 1 - Fraction(1, FIRST) + Fraction(1, FIRST + count)
 
 
-server = start_server("--initial-bandwidth", "1/1")
-try:
+with Server("--initial-bandwidth", "1/1") as server:
     operator = Client("operator")
     for count in range(1, MAX_TASKS + 1):
         assert operator.ask(f"JOB {count} 0") == f"OK {count}"
@@ -25,10 +19,5 @@ try:
     for count, n in enumerate(range(FIRST, FIRST + MAX_TASKS), start=1):
         assert operator.ask(f"TASK t{count} 1 {n * (n + 1)}") == f"OK {count}"
         if count == MAX_TASKS // 2:
-            server.terminate()
-            assert server.wait(30) == 0
-            server = start_server()
+            server.restart_from_snapshot()
             operator = Client("operator")
-finally:
-    server.kill()
-    server.wait()

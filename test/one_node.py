@@ -2,12 +2,11 @@
 """Has one node try to fill the built server, and checks that others can still sign in."""
 import time
 
-from harness import Client, limit_files, start_server
+from harness import Client, Server, limit_files
 
 MAX_PER_NODE = 16
 
-server = start_server(preexec_fn=limit_files)
-try:
+with Server(preexec_fn=limit_files):
     pump = [Client("node") for _ in range(MAX_PER_NODE)]
     extras = [Client() for _ in range(50)]
     for extra in extras:
@@ -24,6 +23,3 @@ try:
     time.sleep(1.5)
     pump[:2] = [Client("node"), Client("node")]
     assert Client().sign_in("node") == "ERR busy"
-finally:
-    server.kill()
-    server.wait()

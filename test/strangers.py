@@ -4,7 +4,7 @@ import threading
 import time
 from contextlib import suppress
 
-from harness import Client, limit_files, start_server
+from harness import Client, Server, limit_files
 
 STRANGERS = 200
 
@@ -42,10 +42,6 @@ def check_flood(first_line, refusal):
             stranger.close()
 
 
-server = start_server(preexec_fn=limit_files)
-try:
+with Server(preexec_fn=limit_files):
     check_flood("AUTH node nope", "ERR denied")
     check_flood("x" * 2_000, "ERR unknown")
-finally:
-    server.kill()
-    server.wait()
