@@ -1,8 +1,7 @@
 // What has been admitted, and the rules for admitting more.
-part proofs/snapshot
+part report, snapshot, proofs/snapshot
 
 import bytes { Bytes }
-import server/state_machine
 import ./client { Client }
 import ./deadline
 import ./load { Load }
@@ -10,7 +9,7 @@ import ./lowerings { Lowering, Lowerings, old_share_at }
 import ./periodic { Task, TaskSet, Utilization, total_share }
 import ./proofs/shares { whole }
 import ./retired { Retired, Retirements }
-import ./units { Bandwidth, MaxAdvance, Micros, Period, TaskName, leap_year, whole_processor }
+import ./units { Bandwidth, MaxAdvance, Micros, Period, TaskName, leap_year }
 import ./usage
 
 // This quota bounds the size of the exact total, and so the time that a request can take.
@@ -30,7 +29,9 @@ pub Job is Bytes
 
 pub type Refusal =
   | overload  // The utilizations and the bandwidth would add up to more than one.
-  | exists  // A different task, or another client's, has that name, or it starts before the end.
+  // A different task, or another client's, has that name. For a replacement, the task already has
+  // that cost and period, and starts before the end that the request gave.
+  | exists
   | full  // There are already `max_tasks` tasks.
   | range  // The job's deadline would be too late to represent.
   | far  // A job's deadline or a task's end is too far from the last deadline.
@@ -502,90 +503,4 @@ pub fn Schedule.set_bandwidth(edit self, bandwidth: Bandwidth) fails Refusal {
   }
 
   @bandwidth = bandwidth
-}
-
-// ## Queries
-
-// A copy of the schedule at one moment. Tasks and jobs are in order of admission.
-pub data Report {
-  bandwidth: Bandwidth,
-  utilization_millionths: Int,
-  last_deadline: Micros,
-  earliest_start: Micros,
-  tasks: List<Task>,
-  retired: List<Retired>,
-  recent_jobs: List<Job>,
-}
-
-pub fn Schedule.report(self) -> Report {
-  // A panic here would end the whole server. The only recursion is in big's division.
-  claim never panics except ["deep recursion"]
-
-  Report {
-    bandwidth: @bandwidth,
-    utilization_millionths: @registered.millionths(),
-    last_deadline: @last_deadline,
-    earliest_start: @earliest_start(),
-    tasks: @registered.tasks,
-    retired: @retirements.remembered,
-    recent_jobs: @recent_jobs.into_list(),
-  }
-}
-
-// ## Snapshots
-
-// The head comes first. The total utilization isn't saved, but worked out again.
-pub type SavedRow =
-  | head(bandwidth: Bandwidth, last_deadline: Micros)
-  | lowering(Lowering)
-  | task(Task)
-  | forgotten(end: Micros)  // This comes before the retired tasks.
-  | retired(Retired)
-  | job(Job)
-  // This one is the head of snapshots from before old bandwidths were saved.
-  | reservation(bandwidth: Bandwidth, last_deadline: Micros, earliest_start: Micros)
-
-pub SavedRow is Bytes
-
-pub Schedule is state_machine.InRows {
-  Row = SavedRow
-
-  fn each_row(self, save: fn(take SavedRow)) {
-    save(:head(@bandwidth, @last_deadline))
-    for lowering in @lowerings.kept { save(:lowering(lowering)) }
-    for task in @registered.tasks { save(:task(task)) }
-    save(:forgotten(@retirements.forgotten_end))
-    for retired in @retirements.remembered { save(:retired(retired)) }
-    for job in @recent_jobs { save(:job(job)) }
-  }
-
-  fn restore(edit self, row: SavedRow) {
-    match row {
-      :head(bandwidth, last_deadline) => {
-        self = Schedule { bandwidth, last_deadline, registered: TaskSet() }
-      }
-      :lowering(lowering) => @restore_lowering(lowering)
-      :task(task) => {
-        if not @registered.add_if_fits(task, @bandwidth) { panic("the saved tasks don't fit") }
-      }
-      :forgotten(end) => @retirements = Retirements(forgotten_end: end)
-      :retired(retired) => @retirements.add(retired)
-      :job(job) => @recent_jobs.push_back(job)
-      :reservation(bandwidth, last_deadline, earliest_start) => {
-        self = Schedule { bandwidth, last_deadline, registered: TaskSet() }
-        @restore_lowering(Lowering {
-          old_bandwidth: whole_processor,
-          last_deadline: earliest_start,
-        })
-      }
-    }
-  }
-}
-
-fn Schedule.restore_lowering(edit self, lowering: Lowering) {
-  if not (@lowerings.latest_deadline() <= lowering.last_deadline <= @last_deadline) {
-    panic("the saved lowerings are out of order")
-  }
-
-  @lowerings.add(lowering)
 }

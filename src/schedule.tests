@@ -148,7 +148,7 @@ test "going back and forth between two bandwidths keeps only the latest lowering
 
 test "a lowering whose old bandwidth wasn't saved is taken as one from 1/1" {
   var schedule = with_bandwidth(1, 2)
-  schedule.restore(:reservation(share(1, 4), 5_000, 1_000))
+  schedule.restore(:old_head(share(1, 4), 5_000, 1_000))
   expect schedule.report().earliest_start == 1_000
   expect schedule.register("free", 0, 1, pump) == 0
   expect schedule.register("tiny", 1, Int.max_value(), pump) == 1_000

@@ -44,7 +44,7 @@ pub fn Schedule.reloaded(self, initial_bandwidth: Bandwidth) -> Schedule {
 // It had no retired tasks.
 pub fn Schedule.upgraded(self, initial_bandwidth: Bandwidth) -> Schedule {
   spec lowering = Lowering {
-    old_bandwidth: whole_processor,
+    old_bandwidth: units.whole_processor,
     last_deadline: @lowerings.latest_deadline(),
   }
 
@@ -55,7 +55,7 @@ pub fn Schedule.upgraded(self, initial_bandwidth: Bandwidth) -> Schedule {
   claim never panics
 
   var loaded = Schedule(initial_bandwidth)
-  loaded.restore(:reservation(@bandwidth, @last_deadline, @lowerings.latest_deadline()))
+  loaded.restore(:old_head(@bandwidth, @last_deadline, @lowerings.latest_deadline()))
   for at, task in @registered.tasks {
     invariant loaded.lowerings.kept == [lowering]
       and loaded.registered.tasks == @registered.tasks[..at]
