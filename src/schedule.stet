@@ -4,19 +4,18 @@ part report, snapshot, proofs/snapshot
 import bytes { Bytes }
 import ./client { Client }
 import ./deadline
+import ./later_end
 import ./load { Load }
 import ./lowerings { Lowering, Lowerings, old_share_at }
-import ./periodic { Task, TaskSet, Utilization, total_share }
-import ./proofs/shares { whole }
+import ./periodic { Task, TaskSet, total_share }
 import ./retired { Retired, Retirements }
 import ./units { Bandwidth, MaxAdvance, Micros, Period, TaskName, leap_year }
-import ./usage
 
 // This quota bounds the size of the exact total, and so the time that a request can take.
 pub const max_tasks = 10_000
 
 // Only the latest jobs are kept, for operators to see, and to tell when jobs have used a share.
-const max_recent_jobs = 1_000
+pub const max_recent_jobs = 1_000
 
 pub data Job {
   arrival: Micros,
@@ -72,23 +71,6 @@ pub spec fn Schedule.reserved_at(self, time: Int) -> Int {
 
 pub spec fn Schedule.load_fits_at(self, time: Int) -> Bool {
   @has_room_at(@reserved_at(time), time)
-}
-
-// The share of the job whose turn it is at `time`, or 0 between turns, if the latest jobs tell.
-pub spec fn listed_share_at(jobs: [Job], time: Int) -> Int? {
-  at = try jobs.find_where(job => job.deadline > time)
-  if at == 0 and jobs.size >= max_recent_jobs { return none }
-  if time < jobs[at].arrival { 0 } else { jobs[at].bandwidth?.share() }
-}
-
-pub spec fn Schedule.job_share_at(self, time: Int) -> Int {
-  listed_share_at(@recent_jobs.items(), time) else @reserved_at(time)
-}
-
-// Whether the task is known to fit beside all that has been given out for `time`.
-pub spec fn Schedule.has_share_for(self, task: Task, time: Int) -> Bool {
-  in_use = usage.use_at(@registered.tasks, @retirements.remembered, time) + @job_share_at(time)
-  task.cost == 0 or (time >= @retirements.forgotten_end and in_use + task.share() <= whole())
 }
 
 // Whether an end above 0 is before the last deadline by more than both 366 days and the limit.
@@ -331,7 +313,9 @@ pub fn Schedule.correct_end(
       fails :far
     } else if @is_long_past(new_end, max_advance) {
       fails :far
-    } else if every time in added_from..new_end { (old self).has_share_for(known.task, time) } {
+    } else if every time in added_from..new_end {
+      later_end.has_share_for(old self, known.task, time)
+    } {
       succeeds and @retirements.corrects(old @retirements, at, new_end)
     } else {
       fails :overload
@@ -351,57 +335,10 @@ pub fn Schedule.correct_end(
   if @is_too_early(new_end, max_advance) { fail Refusal.far }
   if new_end > old_end {
     if @is_too_late(new_end, max_advance) { fail Refusal.far }
-    known = @retirements.remembered[at]
-    from = max(known.task.start, max(known.end, known.free_until))
-    if not @is_share_free(known.task, from, new_end) { fail Refusal.overload }
+    if not later_end.fits(self, @retirements.remembered[at], new_end) { fail Refusal.overload }
   }
 
   @retirements.correct(at, new_end)
-}
-
-// Whether the task fits beside what has been given out, at every time in `from..until`.
-fn Schedule.is_share_free(self, task: Task, from: Micros, until: Micros) -> Bool {
-  claim result == every time in from..until { @has_share_for(task, time) }
-
-  if task.cost == 0 or from >= until { return true }
-  prove if from < @retirements.forgotten_end { not @has_share_for(task, from) }
-  if from < @retirements.forgotten_end { return false }
-
-  var total = Utilization.zero().plus(task), checked = -1, time = from
-  while time < until {
-    invariant total.share()
-      == task.share() + usage.use_at(@registered.tasks, @retirements.remembered, checked)
-    invariant every earlier in from..time { @has_share_for(task, earlier) }
-
-    usage.advance(edit total, @registered.tasks, @retirements.remembered, checked, time)
-    if not total.leaves_room_for(@job_bandwidth_at(time)) { return false }
-
-    // More can only come into use when a task starts, or a turn begins or ends.
-    checked = time
-    next_start = usage.next_start(@registered.tasks, @retirements.remembered, checked, until)
-    time = @next_job_time(checked, next_start)
-    prove every later in checked..time { @has_share_for(task, later) } by {
-      usage.falls_between_starts(@registered.tasks, @retirements.remembered, checked, later)
-    }
-  }
-
-  true
-}
-
-// The first arrival or deadline after `time`, or `limit` if that's sooner.
-fn Schedule.next_job_time(self, time: Micros, limit: Micros) -> Micros {
-  claim if time < limit { time < result <= limit }
-  claim every job in @recent_jobs.items() {
-    not (time < job.arrival < result) and not (time < job.deadline < result)
-  }
-
-  var next = limit
-  for job in @recent_jobs {
-    if time < job.arrival < next { next = job.arrival }
-    if time < job.deadline < next { next = job.deadline }
-  }
-
-  next
 }
 
 // Returns the job's deadline. That may be at most `max_advance` after the last deadline, or after
@@ -440,31 +377,6 @@ pub fn Schedule.admit_job(
   @recent_jobs.push_back(Job { arrival, cost, deadline: due, bandwidth: @bandwidth })
   if @recent_jobs.size > max_recent_jobs { @recent_jobs.pop_front() }
   due
-}
-
-// The bandwidth that a job has at `time`, or may yet get. A job has it from the later of its
-// arrival and the previous deadline, until it's due.
-fn Schedule.job_bandwidth_at(self, time: Micros) -> Bandwidth? {
-  claim (result?.share() else 0) == @job_share_at(time)
-
-  for at, job in @recent_jobs {
-    if job.deadline <= time { continue }
-
-    // Jobs that are no longer kept may have come before this one.
-    if at == 0 and @recent_jobs.size >= max_recent_jobs { break }
-    if time < job.arrival { return none }
-    return job.bandwidth else @reserved_bandwidth_at(time)
-  }
-
-  @reserved_bandwidth_at(time)
-}
-
-fn Schedule.reserved_bandwidth_at(self, time: Micros) -> Bandwidth {
-  claim result.share() == @reserved_at(time)
-
-  highest =
-    @lowerings.kept.first_where(lowering => lowering.last_deadline > time) else return @bandwidth
-  if @bandwidth.is_less_than(highest.old_bandwidth) { highest.old_bandwidth } else { @bandwidth }
 }
 
 // Jobs that are already admitted keep their deadlines.

@@ -1,13 +1,15 @@
-const pump = Client { role: :node, name: "pump" }
+pub const pump = Client { role: :node, name: "pump" }
 const fan = Client { role: :node, name: "fan" }
 const ann = Client { role: :operator, name: "ann" }
-const no_limit = Int.max_value()
+pub const no_limit = Int.max_value()
 
-fn share(numerator: Int, denominator: Int) -> Bandwidth { Bandwidth { numerator, denominator } }
+pub fn share(numerator: Int, denominator: Int) -> Bandwidth { Bandwidth { numerator, denominator } }
 
-fn with_bandwidth(numerator: Int, denominator: Int) -> Schedule {
+pub fn with_bandwidth(numerator: Int, denominator: Int) -> Schedule {
   Schedule(share(numerator, denominator))
 }
+
+// ## Jobs
 
 test "a job starts at the later of its arrival and the previous deadline" {
   var schedule = with_bandwidth(1, 4)
@@ -49,6 +51,19 @@ test "the limit on a job's advance applies to the rounded deadline" {
   expect schedule.admit_job(0, 1, 1) fails :far
   expect schedule.admit_job(0, 1, 2) == 2
 }
+
+test "a report has the latest 1,000 jobs" {
+  var schedule = with_bandwidth(1, 1)
+  for arrival in 0..1_001 { _ = schedule.admit_job(arrival, 1, no_limit) }
+  expect schedule.report().recent_jobs == List.filled_by(1_000, i => Job {
+    arrival: i + 1,
+    cost: 1,
+    deadline: i + 2,
+    bandwidth: share(1, 1),
+  })
+}
+
+// ## Tasks
 
 test "a task is refused if it doesn't fit beside the others and the bandwidth" {
   var schedule = with_bandwidth(1, 4)
@@ -92,6 +107,8 @@ test "when the quota is used up, a task can still be repeated" {
   expect schedule.register("last", 3, 4, pump) == 0
   expect schedule.register("last", 2, 4, pump) fails :exists
 }
+
+// ## The bandwidth
 
 test "the bandwidth can rise as far as the tasks allow, and applies to later jobs" {
   var schedule = with_bandwidth(1, 4)
@@ -159,42 +176,6 @@ test "keeping or raising the bandwidth delays no task" {
   _ = schedule.admit_job(0, 50, no_limit)
   schedule.set_bandwidth(each(share(2, 4), share(3, 4)))
   expect schedule.register("flow", 1, 10, pump) == 0
-}
-
-test "a report has the latest 1,000 jobs" {
-  var schedule = with_bandwidth(1, 1)
-  for arrival in 0..1_001 { _ = schedule.admit_job(arrival, 1, no_limit) }
-  expect schedule.report().recent_jobs == List.filled_by(1_000, i => Job {
-    arrival: i + 1,
-    cost: 1,
-    deadline: i + 2,
-    bandwidth: share(1, 1),
-  })
-}
-
-test "a job has the bandwidth that it was admitted under, and only during its turn" {
-  var schedule = with_bandwidth(1, 4)
-  expect schedule.admit_job(10, 5, no_limit) == 30
-  schedule.set_bandwidth(share(1, 2))
-  expect schedule.admit_job(0, 5, no_limit) == 40
-  expect schedule.admit_job(50, 0, no_limit) == 50
-  schedule.set_bandwidth(share(1, 10))
-
-  for time in [0, 9, 40, 49] { expect schedule.job_bandwidth_at(time) is none }
-  for time in [10, 29] { expect schedule.job_bandwidth_at(time) == share(1, 4) }
-  for time in [30, 39] { expect schedule.job_bandwidth_at(time) == share(1, 2) }
-  expect schedule.job_bandwidth_at(50) == share(1, 10)
-}
-
-test "where jobs are no longer kept, they may have had any bandwidth since" {
-  var schedule = with_bandwidth(1, 2)
-  _ = schedule.admit_job(100, 0, no_limit)
-  schedule.set_bandwidth(share(1, 4))
-  for n in 0..1_000 { _ = schedule.admit_job(200 + n, 0, no_limit) }
-
-  expect schedule.job_bandwidth_at(99) == share(1, 2)
-  expect schedule.job_bandwidth_at(199) == share(1, 4)
-  expect schedule.job_bandwidth_at(200) is none
 }
 
 // ## Retiring a task
@@ -317,18 +298,11 @@ test "an operator's replacement for a task that has no owner has none either" {
 // ## Correcting an end
 
 // A bandwidth of 1/4, and the task `a`, which has 1/2 from 0 to 1,000.
-fn with_retired_half() -> Schedule {
+pub fn with_retired_half() -> Schedule {
   var schedule = with_bandwidth(1, 4)
   _ = schedule.register("a", 1, 2, pump)
   schedule.retire(pump, "a", 1_000, no_limit)
   schedule
-}
-
-fn Schedule.expect_latest_end(edit self, name: Str, end: Micros, latest: Micros) {
-  listing = @report()
-  expect @correct_end(name, end, latest + 1, no_limit) fails :overload
-  expect @report() == listing
-  @correct_end(name, end, latest, no_limit)
 }
 
 test "a correction is refused as missing, far or overload, in that order" {
@@ -353,104 +327,4 @@ test "an end that's too early is refused as far, at that refusal's place in each
   expect schedule.correct_end("a", 999, 5, 1) fails :missing
   expect schedule.correct_end("a", 1_000, 1_001, 1) fails :far
   schedule.correct_end("a", 1_000, 1_000, 1)
-}
-
-test "an end can move up to the start of a task that needs its share, and no further" {
-  var schedule = with_retired_half()
-  _ = schedule.register("b", 1, 4, pump)
-  schedule.retire(pump, "b", 5_000, no_limit)
-  expect schedule.register("c", 3, 4, pump) == 5_000
-  if each(false, true) { schedule.retire(pump, "c", 5_001, no_limit) }
-  schedule.expect_latest_end("a", 1_000, 5_000)
-}
-
-test "a task that has ended, or never ran, leaves its share for a later end" {
-  var schedule = with_retired_half()
-  expect schedule.register("b", 1, 4, pump) == 0
-  schedule.retire(pump, "b", 2_000, no_limit)
-  expect schedule.register("c", 3, 4, pump) == 2_000
-  expect schedule.replace(pump, "c", 1, 4, 2_000, no_limit) == 2_000
-  schedule.correct_end("a", 1_000, Int.max_value(), no_limit)
-}
-
-test "a later end has to fit beside registered and retired tasks together" {
-  var schedule = with_retired_half()
-  expect schedule.register("b", 1, 4, pump) == 0
-  schedule.retire(pump, "b", 2_000, no_limit)
-  expect schedule.register("c", 1, 4, pump) == 1_000
-  schedule.expect_latest_end("a", 1_000, 1_000)
-}
-
-test "a later end may fill the processor exactly, but the least more is refused" {
-  var schedule = with_retired_half()
-  expect schedule.register("b", 1, 4, pump) == 0
-  schedule.correct_end("a", 1_000, 2_000, no_limit)
-  expect schedule.register("tiny", 1, Int.max_value(), pump) == 2_000
-  schedule.expect_latest_end("a", 2_000, 2_000)
-}
-
-test "an end can move up to where a raise took its share, even if that was lowered again" {
-  var schedule = with_retired_half()
-  expect schedule.admit_job(0, 750, no_limit) == 3_000
-  schedule.set_bandwidth(share(3, 4))
-  if each(false, true) {
-    expect schedule.admit_job(0, 3, no_limit) == 3_004
-    schedule.set_bandwidth(share(1, 4))
-  }
-
-  schedule.expect_latest_end("a", 1_000, 3_000)
-}
-
-test "a later end can use a bandwidth that no job had or can still get" {
-  var schedule = with_retired_half()
-  expect schedule.register("b", 1, 2, pump) == 1_000
-  expect schedule.admit_job(4_000, 1, no_limit) == 4_004
-  schedule.expect_latest_end("a", 1_000, 4_000)
-}
-
-test "a task needs no share before its start, or if it costs nothing" {
-  var schedule = with_retired_half()
-  _ = schedule.register("free", 0, 1, pump)
-  expect schedule.register("b", 3, 4, pump) == 1_000
-  for name in ["b", "free"] { schedule.retire(pump, name, 0, no_limit) }
-  expect schedule.register("c", 3, 4, pump) == 1_000
-  schedule.expect_latest_end("b", 0, 1_000)
-  schedule.correct_end("free", 0, Int.max_value(), no_limit)
-}
-
-// A bandwidth of 1/4, the task `a` with 1/2, and a forgotten one that has 1/4 until 2,000.
-fn with_forgotten_quarter() -> Schedule {
-  var schedule = with_bandwidth(1, 4)
-  _ = schedule.register("a", 1, 2, pump)
-  _ = schedule.register("forgotten", 1, 4, pump)
-  schedule.retire(pump, "forgotten", 2_000, no_limit)
-  for _ in 0..1_000 {
-    _ = schedule.register("free", 0, 1, pump)
-    schedule.retire(pump, "free", 2_000, no_limit)
-  }
-
-  schedule
-}
-
-test "a later end can't take a share that a forgotten task has" {
-  var schedule = with_forgotten_quarter()
-
-  // So that this one is the next to be forgotten, and not the old `a`.
-  schedule.correct_end("free", 2_000, 0, no_limit)
-  expect schedule.replace(pump, "a", 1, 4, 1_000, no_limit) == 1_000
-  schedule.expect_latest_end("a", 1_000, 1_000)
-}
-
-test "a correction to before the forgotten end can be undone, unless the share was given out" {
-  var schedule = with_forgotten_quarter()
-  schedule.retire(pump, "a", 3_000, no_limit)
-  schedule.correct_end("a", 3_000, 30, no_limit)
-  schedule.correct_end("a", 30, 300, no_limit)
-  schedule = schedule.reloaded(share(1, 1))
-  if each(false, true) {
-    expect schedule.register("b", 3, 4, pump) == 2_000
-    schedule.expect_latest_end("a", 300, 2_000)
-  } else {
-    schedule.correct_end("a", 300, 4_000, no_limit)
-  }
 }

@@ -1,11 +1,11 @@
 // Proves that what a correction goes by, the latest jobs and the remembered tasks, is true of the
 // whole history. It's only for proofs.
+import /src/later_end { listed_share_at, retired_use }
 import /src/periodic { Task }
 import /src/retired { Retired, Retirements, held_at }
-import /src/schedule { Job, jobs_follow, listed_share_at }
+import /src/schedule { Job, jobs_follow }
 import ./shares { Instant }
 import /src/units { Micros }
-import /src/usage { retired_use }
 import ./windows { Turn, job_use }
 
 // ## Jobs

@@ -6,6 +6,7 @@
 // the sum of its instants.
 import ./corrections { freed_at }
 import /src/deadline { supplies }
+import /src/later_end { has_share_for, job_share_at, registered_use, retired_use }
 import /src/lowerings { Lowering, old_share_at }
 import /src/periodic { Task, total_share }
 import ./processor { Window }
@@ -13,7 +14,6 @@ import /src/retired { Retired, held_at }
 import /src/schedule { Job, Schedule }
 import ./shares { Instant, whole }
 import /src/units { Bandwidth, Micros, whole_processor }
-import /src/usage { registered_use, retired_use }
 
 // A job's turn begins at the later of its arrival and the previous deadline, and ends when it's
 // due.
@@ -219,7 +219,7 @@ pub proof fn after_correction(
   spec known = before.retirements.remembered[at]
 
   require every time in max(known.task.start, max(known.end, known.free_until))..end {
-    before.has_share_for(known.task, time)
+    has_share_for(before, known.task, time)
   }
 
   claim covers(after, corrections.with_end(ended, place, end), turns)
@@ -235,11 +235,11 @@ pub proof fn after_correction(
     prove retired_use(corrected, time)
       == retired_use(ended, time) - retired_use([known], time) + retired_use([moved], time)
     prove corrections.is_listed_right(before.recent_jobs.items(), turns, time)
-    prove job_use(turns, time) <= before.job_share_at(time)
-    prove if time >= before.last_deadline { before.bandwidth.share() <= before.job_share_at(time) }
+    prove job_use(turns, time) <= job_share_at(before, time)
+    prove if time >= before.last_deadline { before.bandwidth.share() <= job_share_at(before, time) }
     prove if known.task.cost == 0 { known.task.share() == 0 }
     if max(known.task.start, max(known.end, known.free_until)) <= time < end {
-      prove before.has_share_for(known.task, time)
+      prove has_share_for(before, known.task, time)
     }
   }
 }
