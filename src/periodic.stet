@@ -4,7 +4,6 @@ part proofs/sums
 import big { Integer }
 import bytes { Bytes }
 import ./client { Client }
-import ./deadline
 import ./proofs/shares { parts, whole }
 import ./units { Bandwidth, Micros, Period, TaskName }
 
@@ -343,32 +342,4 @@ pub proof fn prefix_fits(tasks: [Task], count: Int, bandwidth: Bandwidth) {
   claim fit_beside(tasks[..count], bandwidth)
 
   if count < tasks.size { prefix_fits(tasks[..tasks.size - 1], count, bandwidth) }
-}
-
-// ## Why fitting is enough
-
-// The most work that the tasks can both release and have due within a window of this length.
-pub spec fn demand(tasks: [Task], length: Micros) -> Int {
-  last = tasks.last() else return 0
-  demand(tasks[..tasks.size - 1], length) + length / last.period * last.cost
-}
-
-// Tasks that fit, together with jobs that stay within the bandwidth, never need more time in any
-// window than it has.
-pub proof fn no_window_is_overfull(
-  tasks: [Task],
-  bandwidth: Bandwidth,
-  length: Micros,
-  job_work: Micros,
-) {
-  require fit_beside(tasks, bandwidth), deadline.supplies(bandwidth, length, job_work)
-  claim demand(tasks, length) + job_work <= length
-
-  demand_is_within_share(tasks, length)
-}
-
-proof fn demand_is_within_share(tasks: [Task], length: Micros) {
-  claim demand(tasks, length) * sum_denominator(tasks) <= length * sum_numerator(tasks)
-
-  if tasks.size > 0 { demand_is_within_share(tasks[..tasks.size - 1], length) }
 }
