@@ -1,4 +1,5 @@
 // Generated histories of commands, checked against a plain model and run on a simulated processor.
+import ./utilization { Utilization }
 
 type Small = Int where 1 <= it <= 8
 type Cost = Int where 0 <= it <= 4
@@ -252,8 +253,7 @@ test "a task doesn't wait if all tasks so far fit beside every bandwidth so far"
     if highest.is_less_than(schedule.bandwidth) { highest = schedule.bandwidth }
     var total = copy schedule.registered.total
     for retired in schedule.retirements.remembered { total = total.plus(retired.task) }
-    if schedule.registered.tasks.size > count
-        and total.fits_with(periodic.Utilization.zero(), highest) {
+    if schedule.registered.tasks.size > count and total.fits_with(Utilization.zero(), highest) {
       expect outcome == :answered(:start(0))
     }
   }

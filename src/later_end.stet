@@ -1,11 +1,12 @@
 // Checks whether a retired task's end can be moved later, without taking a share that has been
 // given out. That goes by what's *in use* at each time. Unlike the load, it leaves out a task that
 // hasn't started, and a bandwidth that no job had or can still get.
-import ./periodic { Task, Utilization }
+import ./periodic { Task }
 import ./proofs/shares { whole }
 import ./retired { Retired }
 import ./schedule { Job, Schedule, max_recent_jobs }
 import ./units { Bandwidth, Micros }
+import ./utilization { Utilization }
 
 // ## What's in use
 

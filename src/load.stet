@@ -1,8 +1,9 @@
 // The load at each time: the registered tasks, and the retired ones whose ends are after it.
-import ./periodic { Task, TaskSet, Utilization, total_share }
+import ./periodic { Task, TaskSet, total_share }
 import ./proofs/shares { whole }
 import ./retired { Retirements, held_at, held_from, shares_from }
 import ./units { Bandwidth, Micros }
+import ./utilization { Utilization }
 
 // `others[i]` is the utilization of any new task, and of the remembered ones from the i-th on. It's
 // kept apart from that of the registered tasks, whose numbers can be ten times as long.

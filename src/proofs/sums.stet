@@ -1,4 +1,4 @@
-// Lemmas about sums of fractions. The server doesn't call this.
+// Lemmas about the total utilization of a list of tasks. The server doesn't call this.
 part of periodic
 
 proof fn sum_is_total_share(tasks: [Task]) {
@@ -18,23 +18,6 @@ proof fn sum_is_total_share(tasks: [Task]) {
   )
 }
 
-// Here and below, `a / b` is `x / scale` and `c / d` is `y / scale`.
-proof fn fractions_add(a: Int, b: Int, x: Int, c: Int, d: Int, y: Int, scale: Int) {
-  require a * scale == x * b, c * scale == y * d
-  claim (a * d + c * b) * scale == (x + y) * (b * d)
-}
-
-proof fn fractions_fit(a: Int, b: Int, x: Int, c: Int, d: Int, y: Int, scale: Int) {
-  require a * scale == x * b, c * scale == y * d, b >= 1, d >= 1, scale >= 1
-  claim (a * d + c * b <= b * d) == (x + y <= scale)
-}
-
-proof fn Utilization.has_share(self, share: Int) {
-  require @numerator.value() >= 0, @denominator.value() >= 1
-  require @numerator.value() * whole() == share * @denominator.value()
-  claim @is_exact() and @share() == share
-}
-
 // The sum is the same as if the task had been added last.
 proof fn sum_splits(tasks: [Task], at: Int) {
   require 0 <= at < tasks.size
@@ -47,42 +30,33 @@ proof fn sum_splits(tasks: [Task], at: Int) {
   if at < last { sum_splits(tasks[..last], at) }
 }
 
-// Making a fraction smaller never stops it from fitting.
-proof fn smaller_fits(
-  small: Utilization,
-  large: Utilization,
-  other: Utilization,
-  bandwidth: Bandwidth,
-) {
-  require small.is_at_most(large), other.denominator.value() >= 1
-  claim if fit_together(large, other, bandwidth) { fit_together(small, other, bandwidth) }
-  claim if fit_together(other, large, bandwidth) { fit_together(other, small, bandwidth) }
+pub proof fn sum_ignores_owner(tasks: [Task], at: Int, owner: Client?) {
+  require 0 <= at < tasks.size
+  claim sum_numerator(with_owner(tasks, at, owner)) == sum_numerator(tasks)
+  claim sum_denominator(with_owner(tasks, at, owner)) == sum_denominator(tasks)
 
-  spec (c, d) = (other.numerator.value(), other.denominator.value())
-  spec scale = d * bandwidth.denominator
-  prove scale >= 1
+  last = tasks.size - 1
+  if at < last { sum_ignores_owner(tasks[..last], at, owner) }
 }
 
-proof fn fit_as_shares(first: Utilization, second: Utilization, bandwidth: Bandwidth) {
-  require first.is_exact(), second.is_exact()
-  claim fit_together(first, second, bandwidth)
-    == (first.share() + second.share() + bandwidth.share() <= whole())
+pub proof fn TaskSet.total_is_exact(self) {
+  claim @total.is_exact() and @total.share() == total_share(@tasks)
 
-  spec (a, b) = (first.numerator.value(), first.denominator.value())
-  spec (c, d) = (second.numerator.value(), second.denominator.value())
-  fractions_fit(
-    a * d + c * b,
-    b * d,
-    first.share() + second.share(),
-    bandwidth.numerator,
-    bandwidth.denominator,
-    bandwidth.share(),
-    whole(),
-  )
+  sum_is_total_share(@tasks)
 }
 
-// `c` and `d` are `a` and `b` divided by `unit`, rounded down.
-proof fn cutting_gives_bounds(a: Int, b: Int, c: Int, d: Int, unit: Int) {
-  require c * unit <= a < (c + 1) * unit, d * unit <= b < (d + 1) * unit, a >= 0, unit <= b
-  claim d >= 1 and c * b <= a * (d + 1) and a * d <= (c + 1) * b
+// The total depends on nothing but the tasks.
+pub proof fn TaskSet.equals_by_tasks(self, other: TaskSet) {
+  claim (self == other) == (@tasks == other.tasks)
+
+  @total.numerator.equals_by_value(other.total.numerator)
+  @total.denominator.equals_by_value(other.total.denominator)
+}
+
+// Tasks that fit still do without the later ones.
+pub proof fn prefix_fits(tasks: [Task], count: Int, bandwidth: Bandwidth) {
+  require fit_beside(tasks, bandwidth), 0 <= count <= tasks.size
+  claim fit_beside(tasks[..count], bandwidth)
+
+  if count < tasks.size { prefix_fits(tasks[..tasks.size - 1], count, bandwidth) }
 }
