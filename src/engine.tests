@@ -281,7 +281,7 @@ fn meets_every_deadline(take work: List<Work>) -> Bool {
 // their ends, or else until after the last job is due and the last task has started.
 fn admitted_work(steps: [Step]) -> List<Work> {
   var schedule = new_schedule(), work = List<Work>()
-  var running = List<(Name, ModelTask)>(), ended = List<(Text, ModelTask, Int)>()
+  var running = List<(Name, ModelTask)>(), retired = List<(Text, ModelTask, Int)>()
   for step in steps {
     command = step.command(schedule)
     match (step, outcome_of(edit schedule, command)) {
@@ -293,25 +293,26 @@ fn admitted_work(steps: [Step]) -> List<Work> {
       }
       (:retire(_, name, end, _), :answered(_)) => {
         at = running.find_where(((known, _)) => known == name) else panic("it was registered")
-        ended.push((name.name, running.remove(at).1, end))
+        retired.push((name.name, running.remove(at).1, end))
       }
       (:replace(_, name, cost, period, end, _), :answered(:start(start))) => {
         at = running.find_where(((known, _)) => known == name) else panic("it was registered")
         known = running[at].1
-        if known.cost != cost or known.period != period { ended.push((name.name, known, end)) }
+        if known.cost != cost or known.period != period { retired.push((name.name, known, end)) }
         running[at].1 = ModelTask { cost, period, start, owner: known.owner }
       }
       (_, :answered(_)) if command is :correct_end(_, name, old_end, end) and end != old_end => {
-        at = ended.find_last_where(((known, _, until)) => known == name and until == old_end)
+        at = retired.find_last_where(((known, _, until)) => known == name and until == old_end)
           else panic("it was retired")
-        ended.push((name, ended.remove(at).1, end))
+        retired.push((name, retired.remove(at).1, end))
       }
       else => {}
     }
   }
 
   horizon = max(schedule.last_deadline, schedule.earliest_start()) + 70
-  for (_, task, end) in ended + running.map(((name, task)) => ("{name.name}", copy task, horizon)) {
+  for (_, task, end) in retired
+      + running.map(((name, task)) => ("{name.name}", copy task, horizon)) {
     var release = task.start
     while release + task.period <= end {
       work.push(Work { release, left: task.cost, due: release + task.period })

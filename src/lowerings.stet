@@ -1,5 +1,5 @@
 // The times that the bandwidth was lowered, and how long a new task has to wait because of them.
-part proofs/starts
+part proofs/lowerings
 
 import bytes { Bytes }
 import ./load { Load }

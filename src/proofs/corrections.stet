@@ -44,7 +44,7 @@ pub proof fn after_job(
   }
 }
 
-pub proof fn after_upgrade(jobs: [Job], turns: [Turn], last_deadline: Int) {
+pub proof fn after_losing_job_bandwidths(jobs: [Job], turns: [Turn], last_deadline: Int) {
   require list_turns(jobs, turns, last_deadline)
   claim list_turns(jobs.map(job => Job { ..job, bandwidth: none }), turns, last_deadline)
 }
@@ -66,26 +66,26 @@ spec fn copies(tasks: [Retired], of: Retired) -> Int {
   tasks.sum(retired => if retired.task == of.task and retired.end == of.end { 1 } else { 0 })
 }
 
-// Whether each remembered task is in `ended`, at least as many times.
-pub spec fn are_among(remembered: [Retired], ended: [Retired]) -> Bool {
+// Whether each remembered task is in `all_retired`, at least as many times.
+pub spec fn are_among(remembered: [Retired], all_retired: [Retired]) -> Bool {
   opaque
 
-  every retired: Retired { copies(remembered, retired) <= copies(ended, retired) }
+  every retired: Retired { copies(remembered, retired) <= copies(all_retired, retired) }
 }
 
 pub proof fn still_among(
   after: Retirements,
   before: Retirements,
-  ended: [Retired],
+  all_retired: [Retired],
   latest: Retired,
 ) {
-  require after.follows(before, latest), are_among(before.remembered, ended)
-  claim are_among(after.remembered, ended + [latest])
+  require after.follows(before, latest), are_among(before.remembered, all_retired)
+  claim are_among(after.remembered, all_retired + [latest])
 
   at = before.remembered.count(retired => retired.end <= latest.end)
   all = before.remembered[..at] + [latest] + before.remembered[at..]
   prove every retired: Retired {
-    copies(after.remembered, retired) <= copies(ended + [latest], retired)
+    copies(after.remembered, retired) <= copies(all_retired + [latest], retired)
   } by {
     prove copies(all, retired) == copies(before.remembered + [latest], retired)
   }
@@ -109,38 +109,38 @@ pub proof fn forgetting_keeps_use(
   prove retired_use(all, time) == retired_use(before.remembered + [latest], time)
 }
 
-pub proof fn is_found(remembered: [Retired], ended: [Retired], at: Int) {
-  require are_among(remembered, ended), 0 <= at < remembered.size
-  claim any retired in ended {
+pub proof fn is_found(remembered: [Retired], all_retired: [Retired], at: Int) {
+  require are_among(remembered, all_retired), 0 <= at < remembered.size
+  claim any retired in all_retired {
     retired.task == remembered[at].task and retired.end == remembered[at].end
   }
 }
 
-// The task at `at` in the list of remembered ones is the one at `place` in `ended`.
-pub spec fn is_at(before: Retirements, at: Int, ended: [Retired], place: Int) -> Bool {
+// The task at `at` in the list of remembered ones is the one at `place` in `all_retired`.
+pub spec fn is_at(before: Retirements, at: Int, all_retired: [Retired], place: Int) -> Bool {
   0 <= at < before.remembered.size
-    and 0 <= place < ended.size
-    and ended[place].task == before.remembered[at].task
-    and ended[place].end == before.remembered[at].end
+    and 0 <= place < all_retired.size
+    and all_retired[place].task == before.remembered[at].task
+    and all_retired[place].end == before.remembered[at].end
 }
 
-pub spec fn with_end(ended: [Retired], place: Int, end: Micros) -> [Retired] {
-  require 0 <= place < ended.size
+pub spec fn with_end(all_retired: [Retired], place: Int, end: Micros) -> [Retired] {
+  require 0 <= place < all_retired.size
 
-  ended.with_item_at(place, Retired { ..ended[place], end })
+  all_retired.with_item_at(place, Retired { ..all_retired[place], end })
 }
 
 pub proof fn corrected_is_among(
   after: Retirements,
   before: Retirements,
   at: Int,
-  ended: [Retired],
+  all_retired: [Retired],
   place: Int,
   end: Micros,
 ) {
-  require is_at(before, at, ended, place), are_among(before.remembered, ended)
+  require is_at(before, at, all_retired, place), are_among(before.remembered, all_retired)
   require after.corrects(before, at, end)
-  claim are_among(after.remembered, with_end(ended, place, end))
+  claim are_among(after.remembered, with_end(all_retired, place, end))
 }
 
 // A correction changes each total only by the corrected task's part in it.

@@ -13,10 +13,10 @@ import ./windows { Turn }
 
 // A restart after a crash isn't an event, since it only runs the logged entries again.
 pub type Event =
-  | entry(Entry)  // This may be one of an old log's.
+  | entry(Entry)  // This may be one that only old logs have.
   | restart_from_snapshot(initial_bandwidth: Bandwidth)
   // The snapshot is one from before old bandwidths were saved, and so before any retirement.
-  | upgrade(initial_bandwidth: Bandwidth)
+  | restart_without_old_bandwidths(initial_bandwidth: Bandwidth)
   // The snapshot that was just loaded is one from before jobs' bandwidths were saved.
   | lose_job_bandwidths
 
@@ -128,23 +128,21 @@ pub fn promises_after(initial_bandwidth: Bandwidth, events: [Event]) -> Promises
       :restart_from_snapshot(bandwidth) => {
         spec saved = schedule
         schedule = schedule.reloaded(bandwidth)
-
-        // Nothing has changed, which is a special case of a raise.
-        proof windows.after_raise(saved, schedule, promises.retired, promises.turns)
+        proof windows.after_restart(saved, schedule, promises.retired, promises.turns)
       }
-      :upgrade(_) if schedule.retirements != Retirements() => {}
-      :upgrade(bandwidth) => {
+      :restart_without_old_bandwidths(_) if schedule.retirements != Retirements() => {}
+      :restart_without_old_bandwidths(bandwidth) => {
         spec saved = schedule
-        schedule = schedule.upgraded(bandwidth)
+        schedule = schedule.reloaded_without_old_bandwidths(bandwidth)
         last_deadline = promises.lowerings.last()?.last_deadline else 0
         promises.lowerings = [Lowering { old_bandwidth: units.whole_processor, last_deadline }]
-        proof windows.after_upgrade(saved, schedule, promises.retired, promises.turns)
+        proof windows.after_losing_old_bandwidths(saved, schedule, promises.retired, promises.turns)
       }
       :lose_job_bandwidths => {
         spec saved = schedule
         schedule.lose_job_bandwidths()
-        proof windows.after_raise(saved, schedule, promises.retired, promises.turns)
-        proof corrections.after_upgrade(
+        proof windows.after_restart(saved, schedule, promises.retired, promises.turns)
+        proof corrections.after_losing_job_bandwidths(
           saved.recent_jobs.items(),
           promises.turns,
           saved.last_deadline,
@@ -201,7 +199,7 @@ fn run_and_record(edit schedule: Schedule, edit promises: Promises, entry: Entry
 
   spec earlier = promises.lowerings
   spec before = schedule
-  spec ended = promises.retired
+  spec all_retired = promises.retired
   spec turns = promises.turns
   listed = copy schedule.retirements.remembered
   meaning = entry.meaning(schedule)
@@ -212,11 +210,11 @@ fn run_and_record(edit schedule: Schedule, edit promises: Promises, entry: Entry
     :command(:register(_, name, _, _)) | :task_with_longest_wait(_, name, _, _) => {
       // Without this step, the search takes over a minute.
       prove tasks == schedule.registered.tasks by { cases entry }
-      prove windows.covers(schedule, ended, turns) by {
+      prove windows.covers(schedule, all_retired, turns) by {
         if before.registered.tasks.find_where(task => task.name == name) is some(at) {
-          windows.after_owner(before, schedule, ended, turns, at)
+          windows.after_owner(before, schedule, all_retired, turns, at)
         } else {
-          windows.after_task(before, schedule, ended, turns, tasks[tasks.size - 1])
+          windows.after_task(before, schedule, all_retired, turns, tasks[tasks.size - 1])
         }
       }
     }
@@ -229,43 +227,43 @@ fn run_and_record(edit schedule: Schedule, edit promises: Promises, entry: Entry
         Job { arrival, cost, deadline: schedule.last_deadline, bandwidth: before.bandwidth },
         promises.turns[turns.size],
       )
-      proof windows.after_job(before, schedule, ended, turns, promises.turns[turns.size])
+      proof windows.after_job(before, schedule, all_retired, turns, promises.turns[turns.size])
     }
     :command(:retire(_, _, name, _)) => {
       spec at = before.registered.tasks.find_where(task => task.name == name) else 0
       proof corrections.still_among(
         schedule.retirements,
         before.retirements,
-        ended,
-        promises.retired[ended.size],
+        all_retired,
+        promises.retired[all_retired.size],
       )
       proof windows.after_retirement(
         before,
         schedule,
-        ended,
+        all_retired,
         turns,
         at,
-        promises.retired[ended.size],
+        promises.retired[all_retired.size],
       )
     }
     :command(:replace(_, _, name, _, _, _)) => {
       spec at = before.registered.tasks.find_where(task => task.name == name) else 0
       prove windows.covers(schedule, promises.retired, turns)
           and corrections.are_among(schedule.retirements.remembered, promises.retired) by {
-        if promises.retired.size > ended.size {
+        if promises.retired.size > all_retired.size {
           corrections.still_among(
             schedule.retirements,
             before.retirements,
-            ended,
-            promises.retired[ended.size],
+            all_retired,
+            promises.retired[all_retired.size],
           )
           windows.after_replacement(
             before,
             schedule,
-            ended,
+            all_retired,
             turns,
             at,
-            promises.retired[ended.size],
+            promises.retired[all_retired.size],
             tasks[tasks.size - 1],
           )
         }
@@ -275,18 +273,18 @@ fn run_and_record(edit schedule: Schedule, edit promises: Promises, entry: Entry
       spec at = listed.find_last_where(
         retired => retired.task.name == name and retired.end == old_end
       ) else 0
-      proof corrections.is_found(listed, ended, at)
-      spec place = ended.find_where(
+      proof corrections.is_found(listed, all_retired, at)
+      spec place = all_retired.find_where(
         retired => retired.task == listed[at].task and retired.end == old_end
       ) else 0
       prove windows.covers(schedule, promises.retired, turns)
           and corrections.are_among(schedule.retirements.remembered, promises.retired) by {
         if end != old_end {
-          prove promises.retired == corrections.with_end(ended, place, end)
+          prove promises.retired == corrections.with_end(all_retired, place, end)
           corrections.corrected_is_among(
-            schedule.retirements, before.retirements, at, ended, place, end,
+            schedule.retirements, before.retirements, at, all_retired, place, end,
           )
-          windows.after_correction(before, schedule, ended, turns, at, place, end)
+          windows.after_correction(before, schedule, all_retired, turns, at, place, end)
         }
       }
     }
@@ -297,11 +295,11 @@ fn run_and_record(edit schedule: Schedule, edit promises: Promises, entry: Entry
       }
 
       proof lowerings.both_grow(before.lowerings.kept, earlier, lowering)
-      prove windows.covers(schedule, ended, turns) by {
+      prove windows.covers(schedule, all_retired, turns) by {
         if bandwidth.is_less_than(before.bandwidth) {
-          windows.after_lowering(before, schedule, ended, turns, lowering)
+          windows.after_lowering(before, schedule, all_retired, turns, lowering)
         } else {
-          windows.after_raise(before, schedule, ended, turns)
+          windows.after_raise(before, schedule, all_retired, turns)
         }
       }
     }

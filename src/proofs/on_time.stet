@@ -4,7 +4,7 @@ import /src/periodic { Task }
 import /src/schedule { Job }
 import ./processor { Window, Work, demand }
 import ./shares { whole }
-import ./windows { Term, job_load, task_load, time_after }
+import ./windows { Term, job_cost, task_allowance, time_after }
 
 // One way that things may go. `releases[i]` has the times at which task i's periods begin.
 pub spec data Execution { releases: [[Int]], run: [[Work]] }
@@ -112,7 +112,7 @@ proof fn work_is_feasible(tasks: [Term], releases: [[Int]], jobs: [Job]) {
 
 proof fn tasks_keep_to_their_shares(tasks: [Term], releases: [[Int]], from: Int, to: Int) {
   require are_allowed(tasks, releases)
-  claim demand(task_work(tasks, releases), from, to) * whole() <= task_load(tasks, from, to)
+  claim demand(task_work(tasks, releases), from, to) * whole() <= task_allowance(tasks, from, to)
 
   if tasks.size == 0 { return }
   last = tasks.size - 1
@@ -122,7 +122,7 @@ proof fn tasks_keep_to_their_shares(tasks: [Term], releases: [[Int]], from: Int,
 
 proof fn task_keeps_to_its_share(term: Term, releases: [Int], from: Int, to: Int) {
   require keeps_to(term, releases)
-  claim demand(periods(term.task, releases), from, to) * whole() <= term.load(from, to)
+  claim demand(periods(term.task, releases), from, to) * whole() <= term.allowance(from, to)
   decreases releases.size
 
   task = term.task
@@ -132,7 +132,7 @@ proof fn task_keeps_to_its_share(term: Term, releases: [Int], from: Int, to: Int
     task_keeps_to_its_share(term, others, from, last)
     earlier_periods_have_ended(term, releases, releases.size - 1)
     prove demand(periods(task, others), from, to) == demand(periods(task, others), from, last)
-    prove term.load(from, last) + task.share() * task.period <= term.load(from, to)
+    prove term.allowance(from, last) + task.share() * task.period <= term.allowance(from, to)
   } else {
     task_keeps_to_its_share(term, others, from, to)
   }

@@ -42,7 +42,7 @@ pub fn Schedule.reloaded(self, initial_bandwidth: Bandwidth) -> Schedule {
 
 // Loads the rows that a build which saved no old bandwidths would have written for this schedule.
 // It had no retired tasks.
-pub fn Schedule.upgraded(self, initial_bandwidth: Bandwidth) -> Schedule {
+pub fn Schedule.reloaded_without_old_bandwidths(self, initial_bandwidth: Bandwidth) -> Schedule {
   spec lowering = Lowering {
     old_bandwidth: units.whole_processor,
     last_deadline: @lowerings.latest_deadline(),
