@@ -17,6 +17,16 @@ const max_line_size = 1_024
 // Enough to build the report of a full schedule.
 const report_memory = 12 << 20
 
+// README.md promises that a connection stops counting toward its node's limit this soon after it
+// closes.
+const max_release_time = 1s
+
+// How long a request waits before its connection is watched for a close. A node that has only
+// stopped sending looks closed too, so a quick request isn't watched.
+const close_watch_delay = 250ms
+
+claim close_watch_delay < max_release_time
+
 pub const options: listener.Options = listener.Options { shutdown_timeout: 4s }
 
 data Denied {}
@@ -134,7 +144,10 @@ fn serve_requests(
 // While a request waits for a slow disk, no read or write can show that its client has gone. This
 // runs until it's canceled, so the request is still carried out.
 fn release_on_close(seat: Seat, socket: net.Conn) {
-  if tasks.sleep(250ms) is :woke and Net.wait_for_close(socket) is :closed { seat.release_early() }
+  if tasks.sleep(close_watch_delay) is :woke and Net.wait_for_close(socket) is :closed {
+    seat.release_early()
+  }
+
   _ = tasks.sleep(forever)
 }
 
