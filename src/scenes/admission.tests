@@ -4,6 +4,26 @@ import /src/main { Caller, Connection, sign_in, with_server }
 
 with scenarios
 
+test "the first example in README.md gets the replies that it shows" {
+  with_server(() => {
+    ann = sign_in(:ann)
+    expect ann.send("TASK flow 1000 2000") == "OK 0"
+    expect ann.send("TASK heat 1000 3000") == "ERR overload"
+    expect ann.send("JOB 500 100") == "OK 900"
+    expect ann.send("JOB 600 100") == "OK 1300"
+    expect ann.send("SCHEDULE") == """
+      OK 7
+      bandwidth 1/4
+      utilization 500000/1000000
+      last-deadline 1300
+      earliest-start 0
+      task flow 1000 2000 0
+      job 500 100 900
+      job 600 100 1300
+      """
+  })
+}
+
 test "a node isn't confirmed for a task whose share is another node's" {
   with_server(() => {
     pump = sign_in(:pump)
