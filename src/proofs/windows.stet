@@ -83,8 +83,6 @@ pub proof fn remembered_hold_as_much(
   require covers(schedule, all_retired, turns)
   claim instant.time < schedule.retirements.forgotten_end
     or held_at(schedule.retirements.remembered, instant.time) == held_at(all_retired, instant.time)
-
-  prove covers_at(schedule, all_retired, turns, instant.time)
 }
 
 // ## One lemma for each change
