@@ -208,8 +208,6 @@ fn run_and_record(edit schedule: Schedule, edit promises: Promises, entry: Entry
   spec tasks = promises.tasks
   match meaning {
     :command(:register(_, name, _, _)) | :task_with_longest_wait(_, name, _, _) => {
-      // Without this step, the search takes over a minute.
-      prove tasks == schedule.registered.tasks by { cases entry }
       prove windows.covers(schedule, all_retired, turns) by {
         if before.registered.tasks.find_where(task => task.name == name) is some(at) {
           windows.after_owner(before, schedule, all_retired, turns, at)
